@@ -1,0 +1,17 @@
+// What happens in a room. Events are saved as they were told, and games are worked out from them
+// afterward, so one that arrives late still takes its proper place.
+import ./words { Name }
+
+pub type Happening =
+  // From a prop:
+  | touch(puzzle: Name)
+  | solved(puzzle: Name)
+  | reset(puzzle: Name)
+  // From the host's console:
+  | stop
+  | resume
+
+pub data Event { at: Moment, what: Happening }
+
+// Whether staff may be in the room from now on.
+pub fn Event.stops_play(self) -> Bool { @what is :stop | :reset(_) }
