@@ -1,0 +1,30 @@
+// It needs puzzles 0 and 1, or else puzzle 2.
+const door = Puzzle { name: "door", routes: [Route { clues: [0, 1] }, Route { clues: [2] }] }
+
+fn judge_door(own: Finish, clues: [Finish]) -> Outcome { judge(door, own, clues, 1h) }
+
+test "the clock starts with the last clue of the first route that's complete" {
+  expect judge_door(:solved(20m), [:solved(9m), :solved(4m), :solved(15m)])
+    == :solved(Span { from: 9m, to: 20m })
+  expect judge_door(:solved(20m), [:solved(9m), :not_yet, :skipped(15m)])
+    == :solved(Span { from: 15m, to: 20m })
+}
+
+test "an early solution is a bypass, even if the clues are solved later" {
+  clues: List<Finish> = [:solved(1m), each(Finish.not_yet, :solved(5m + 1us)), :not_yet]
+  expect judge_door(:solved(5m), clues) == :bypassed(5m)
+  expect missing_clues(door, clues, 5m) == [1]
+}
+
+test "a solution at the same moment as its last clue isn't early" {
+  expect judge_door(:solved(5m), [:not_yet, :not_yet, :solved(5m)])
+    == :solved(Span { from: 5m, to: 5m })
+}
+
+test "a puzzle that the team didn't solve is unfinished, skipped or locked" {
+  span = Span { from: 40m, to: 1h }
+  expect judge_door(:not_yet, [:not_yet, :not_yet, :solved(40m)]) == :unfinished(span)
+  expect judge_door(:skipped(1h), [:not_yet, :not_yet, :solved(40m)]) == :skipped(span)
+  expect judge_door(:skipped(9m), [:not_yet, :not_yet, :solved(40m)]) == :skipped(none)
+  expect judge_door(:not_yet, [:solved(40m), :not_yet, :not_yet]) == :locked
+}
