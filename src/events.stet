@@ -10,6 +10,7 @@ pub type Happening =
   // From the host's console:
   | stop
   | resume
+  | skip(puzzle: Name)
 
 pub data Event { at: Moment, what: Happening }
 

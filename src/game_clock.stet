@@ -65,3 +65,14 @@ pub fn GameClock.reading(self, at: Moment) -> Duration {
 
   played
 }
+
+// A moment from which nothing that a prop feels can count, in a game with this time limit.
+pub fn GameClock.closes_at(self, time_limit: Duration) -> Moment {
+  var left = time_limit
+  for period in @periods {
+    if period.to - period.from >= left { return period.from + left }
+    left -= period.to - period.from
+  }
+
+  @periods.last()?.to else panic("a game's first period begins at its start")
+}

@@ -25,3 +25,9 @@ test "of a stop and a resume at the same moment, the one that was told last hold
   stopped = clock_with([(15, :stop), (20, :resume), (20, :stop)])
   expect not stopped.is_running and not stopped.is_team_alone(minute(20))
 }
+
+test "a game closes at its time limit, not counting stops, or else when it was last stopped" {
+  clock = clock_with([(20, :stop), (30, :resume), (60, :stop)])
+  expect clock.closes_at(5m) == minute(15) and clock.closes_at(15m) == minute(35)
+  expect clock.closes_at(1h) == minute(60)
+}

@@ -1,0 +1,55 @@
+import ./events { Happening }
+import ./cellar { diary, door, play, portrait, safe, vent }
+import ./timing { Span }
+
+test "a team escapes by one route, and the other stays unfinished" {
+  played = play([(4m, :solved("portrait")), (10m, :solved("vent")), (25m, :solved("door"))])
+  expect played.status == :escaped and played.end == 25m
+  expect played.outcomes == [
+    :unfinished(Span { from: 0s, to: 25m }),
+    :solved(Span { from: 0s, to: 4m }),
+    :locked,
+    :solved(Span { from: 4m, to: 10m }),
+    :solved(Span { from: 10m, to: 25m }),
+  ]
+}
+
+test "a bypassed puzzle still unlocks what follows it, and only its first solution counts" {
+  played = play([(3m, :solved("vent")), (4m, :solved("portrait")), (5m, :solved("vent"))], 9m)
+  expect played.outcomes[vent] == :bypassed(3m)
+  expect played.outcomes[door] == :unfinished(Span { from: 3m, to: 9m })
+  expect played.status == :playing
+}
+
+test "staff aren't players after a stop, a reset, an escape or the time limit" {
+  (when, what, status) = each<(Duration, Happening, Status)>(
+    (20m, :stop, :stopped),
+    (20m, :reset("vent"), :stopped),
+    (20m, :solved("door"), :escaped),
+    (20m, :skip("door"), :let_out),
+    (1h, :touch("safe"), :out_of_time),
+  )
+  played = play([(when, what), (when + 1ms, :touch("diary")), (when + 1ms, :solved("diary"))])
+  expect played.status == status and played.touches.all(times => times.is_empty())
+  expect played.outcomes[diary] == :unfinished(Span { from: 0s, to: when })
+}
+
+test "a repair takes no game time, and takes back nothing that the team solved" {
+  played = play([
+    (5m, :solved("portrait")),
+    (8m, :reset("portrait")),
+    (9m, :solved("diary")),
+    (10m, :skip("vent")),
+    (18m, :resume),
+    (20m, :touch("diary")),
+    (69m, :solved("door")),
+  ])
+  expect played.finishes[portrait] == :solved(5m) and played.finishes[diary] == :not_yet
+  expect played.outcomes[vent] == :skipped(Span { from: 5m, to: 8m })
+  expect played.outcomes[door] == :solved(Span { from: 8m, to: 59m })
+  expect played.touches[diary] == [10m] and played.outcomes[safe] == :locked
+}
+
+test "a prop that isn't in the design is ignored" {
+  expect play([(1m, :solved("ghost")), (2m, :touch("ghost"))]) == play([])
+}
