@@ -12,19 +12,20 @@ import server/saved_state
 import server/saved_state_disk
 import ./state { database }
 import ./talk
+import ./timebase { Timebase }
 
 data Options is cli.Cli {
   listen: net.Address,  // where consoles connect
   data: cli.File?,      // the folder for saved data (data by default)
 }
 
-fn serve_consoles(address: net.Address, tokens: config.Tokens) {
+fn serve_consoles(address: net.Address, tokens: config.Tokens, timebase: Timebase) {
   has_listened = listener.serve(
     address.host,
     address.port,
     talk.options,
     port => Console.line("listening on {address.line_with_port(port)}"),
-    connection => talk.handle_connection(edit connection, tokens),
+    connection => talk.handle_connection(edit connection, tokens, timebase),
     talk.send_goodbye,
   )
   if not has_listened { tasks.quit(1) }
@@ -38,6 +39,7 @@ fn main() {
   tokens = config.tokens_from_env("CONSOLE_TOKENS")
   folder: Path = options.data?.path() else "data"
   with saved_state.Store = saved_state_disk.open_in(database, folder) {
-    database.upkeep().run(() => serve_consoles(options.listen, tokens))
+    timebase = Timebase(database.state().latest_time)
+    database.upkeep().run(() => serve_consoles(options.listen, tokens, timebase))
   }
 }

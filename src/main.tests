@@ -1,5 +1,8 @@
 // These tests run the real main on a simulated network, disk and clock.
-import server/scenarios { checkpoint, power_loss, send_sigterm, start, write_bytes }
+import tasks
+import server/scenarios {
+  checkpoint, move_clock, power_loss, send_sigterm, start, wait, write_bytes,
+}
 
 with scenarios
 
@@ -85,5 +88,75 @@ test "a faulty design changes nothing" {
       == "ERR design: puzzle 101: a room can have at most 100 puzzles"
     expect host("DESIGN cellar {each("0m", "25h", "60")}").starts_with("ERR syntax")
     expect host("SHOW cellar") == "OK 7\n{cellar}"
+  })
+}
+
+// ## The host
+
+test "the host starts, stops and resumes a game, and may do so afterward" {
+  with_cellar(() => {
+    expect host("AGO 20m START cellar The Smiths") == "OK game 1 playing 20:00"
+    expect host("AGO 15m STOP cellar") == "OK game 1 stopped 5:00"
+    expect host("AGO 10m RESUME cellar") == "OK game 1 playing 15:00"
+    expect host("AGO 5m SKIP cellar door") == "OK game 1 let-out 10:00"
+    expect host("RESUME cellar").starts_with("ERR over")
+    expect host("START cellar The Joneses") == "OK game 2 playing 0:00"
+  })
+}
+
+test "games never overlap" {
+  with_cellar(() => {
+    expect host("AGO 3h START cellar First") == "OK game 1 out-of-time 60:00"
+    expect host("AGO {each("4h", "150m")} START cellar Second").starts_with("ERR overlap")
+    expect host("AGO 170m STOP cellar") == "OK game 1 stopped 10:00"
+    expect host("AGO 150m START cellar Second") == "OK game 2 out-of-time 60:00"
+    expect host("AGO 155m RESUME cellar") == "OK game 1 stopped 15:00"
+  })
+}
+
+test "a stop that's sent along with the next start doesn't stop the new game" {
+  with_cellar(() => {
+    expect host("AGO 9m START cellar First\nSTOP cellar\nSTART cellar Second").lines()
+      == ["OK game 1 playing 9:00", "OK game 1 stopped 9:00", "OK game 2 playing 0:00"]
+  })
+}
+
+test "when two hosts start a game at once, there's one game" {
+  with_cellar(() => {
+    for i in 0..2 { sign_in("host-{i}") }
+    replies = simulate(only: [], () => tasks.map_index(2, i => send("host-{i}", "START cellar A")))
+    expect replies.map(reply => reply.cut(':').0).sorted() == ["ERR overlap", "OK game 1 playing 0"]
+  })
+}
+
+test "a command that makes no sense is refused" {
+  with_cellar(() => {
+    expect host("STOP cellar").starts_with("ERR game")
+    expect host("{each("STOP attic", "START attic A")}").starts_with("ERR room")
+    expect host("START cellar A") == "OK game 1 playing 0:00"
+    expect host("SKIP cellar ghost").starts_with("ERR puzzle")
+    for line in [
+      "START cellar",
+      "START cellar \u{1b}[2J",
+      "AGO 721h STOP cellar",
+      "AGO 5m",
+      "STOP",
+    ] {
+      expect host(line).starts_with("ERR syntax")
+    }
+  })
+}
+
+test "a change to the machine's clock doesn't disturb a game, even across a restart" {
+  with_cellar(() => {
+    expect host("START cellar A") == "OK game 1 playing 0:00"
+    move_clock(-1h)
+    wait(20s)
+    expect host("STOP cellar") == "OK game 1 stopped 0:20"
+
+    power_loss()
+    start([])
+    sign_in("back")
+    expect send("back", "RESUME cellar") == "OK game 1 playing 0:20"
   })
 }

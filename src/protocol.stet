@@ -1,13 +1,17 @@
 // Parses a line from the console. README.md lists the commands.
 import ./design { Length }
+import ./events { Happening }
 import ./refusal { Refusal }
-import ./words { Name }
+import ./words { Name, Phrase }
 
 const default_hint_window = 5m
 
 pub type Request =
   | design(room: Name, time_limit: Length, hint_window: Length)
+  | command(room: Name, command: Command, age: Duration)
   | query(room: Name, query: Query)
+
+pub type Command = start(team: Phrase) | mark(Happening)
 
 // A number that's left out means the latest.
 pub type Query = show(version: Int?)
@@ -19,9 +23,25 @@ pub fn parse(line: [u8]) -> Request fails Refusal {
     ["DESIGN", room, limit, window] => :design(name(room), length(limit), length(window))
     ["SHOW", room, ..] => :query(name(room), :show(optional_number(parts[2..])))
     ["DESIGN" | "SHOW", ..] => fail :syntax
-    else => fail :unknown
+    ["AGO", age, ..] => parse_command(parts[2..], words.parse_age(age) else fail :syntax)
+    else => parse_command(parts, 0s)
   }
 }
+
+fn parse_command(parts: [Str], age: Duration) -> Request fails Refusal {
+  command: Command = match parts {
+    ["START", _, ..] => :start(phrase(parts[2..]))
+    ["STOP", _] => :mark(:stop)
+    ["RESUME", _] => :mark(:resume)
+    ["SKIP", _, puzzle] => :mark(:skip(name(puzzle)))
+    [] | ["AGO" | "START" | "STOP" | "RESUME" | "SKIP", ..] => fail :syntax
+    else => fail :unknown
+  }
+
+  :command(name(parts[1]), command, age)
+}
+
+fn phrase(parts: [Str]) -> Phrase fails Refusal { Phrase.of(parts.join(" ")) else fail :syntax }
 
 fn name(word: Str) -> Name fails Refusal { Name.of(word) else fail :syntax }
 

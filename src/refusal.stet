@@ -4,5 +4,9 @@ pub table Refusal | message: Str {
   syntax          | "the arguments are malformed or out of range"
   room            | "there's no such room"
   version         | "the room has no such version"
+  puzzle          | "the room's design has no such puzzle"
+  game            | "there's no such game"
+  overlap         | "the room's last game hadn't stopped by then"
+  over            | "the game was over by then"
   full            | "a quota is used up"
 }

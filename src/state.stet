@@ -3,14 +3,34 @@ import server/rules
 import server/saved_state
 import server/store
 import ./design { Design }
+import ./events { Event, Happening }
+import ./game { Game }
+import ./game_clock { GameClock }
 import ./refusal { Refusal }
-import ./words { Name }
+import ./words { Name, Phrase }
 
 const max_designs = 10_000
+
+// A room's events sort by time, and then by a serial number, in the order that they were told.
+type EventKey = (Name, Moment, Int)
+
+// What the host said at the start of a game. `serial` is that of the stop which began it.
+pub data Booking { team: Phrase, version: Int, start: Moment, serial: Int }
 
 pub type State {
   // By room and version. Versions count from 1.
   designs: store.Table<(Name, Int), Design> = store.Table(max_rows: max_designs),
+
+  // By room and number. Numbers count from 1, in the order that the games started.
+  bookings: store.Table<(Name, Int), Booking, store.OnDisk> = store.Table(),
+
+  // Touches and solutions are kept apart from the other events, so that a game can be read without
+  // all that the props felt before the next one.
+  activity: store.Table<EventKey, Happening, store.OnDisk> = store.Table(),
+  marks: store.Table<EventKey, Happening, store.OnDisk> = store.Table(),
+
+  last_serial: Int = 0,
+  pub readonly latest_time: Moment = Moment.epoch(),  // No event is later than this.
 }
 
 pub State is store.Tables
@@ -21,11 +41,16 @@ pub State is saved_state.Stored {
   fn rules(before: State, after: State, edit tx: saved_state.Tx) {
     designs_are_fixed = after.designs.all_old_rows(before.designs, _ => false)
     tx.guard_rule("a version of a design is never changed or removed", designs_are_fixed)
+
+    history_is_fixed = after.bookings.all_old_rows(before.bookings, _ => false)
+      and after.activity.all_old_rows(before.activity, _ => false)
+      and after.marks.all_old_rows(before.marks, _ => false)
+    tx.guard_rule("a game or an event is never changed or removed", history_is_fixed)
   }
 }
 
 // Runs `apply` on a draft of the State, and waits until its edits are on disk.
-pub fn change<T: Copy + Owned>(apply: pure fn(edit State) -> T fails Refusal) -> T {
+pub fn change<T: Copy + Owned>(apply: fn(edit State) -> T fails Refusal) -> T {
   database.change(rules.no_caller(), (state, _) => apply(edit state))
 }
 
@@ -48,4 +73,75 @@ pub fn State.add_design(edit self, room: Name, plan: Design) -> Int {
   if @designs.size() >= max_designs { fail Refusal.full }
   @designs.insert((room, latest + 1), plan)
   latest + 1
+}
+
+// ## Events
+
+pub fn State.add_event(edit self, room: Name, event: Event) {
+  @last_serial += 1
+  @latest_time = max(@latest_time, event.at)
+  key = (room, event.at, @last_serial)
+  if event.what is :touch(_) | :solved(_) {
+    @activity.insert(key, event.what)
+  } else {
+    @marks.insert(key, event.what)
+  }
+}
+
+// ## Games
+
+pub fn State.game_count(self, room: Name) -> Int {
+  latest = @bookings.all().under(room).reversed().limit(1).keys()
+  if latest is [(_, number)] { number } else { 0 }
+}
+
+pub fn State.booking(self, room: Name, number: Int) -> Booking {
+  @bookings.get((room, number)) else fail Refusal.game
+}
+
+// The number of the last game that had started by then.
+pub fn State.game_at(self, room: Name, at: Moment) -> Int {
+  for row in @bookings.all().under(room).reversed() {
+    if row.value().start <= at { return row.key().1 }
+  }
+
+  fail Refusal.game
+}
+
+// Returns the game's number. It begins with a stop, so that the last game can't run into it, even
+// if that one is resumed by a backdated command.
+pub fn State.start_game(edit self, room: Name, team: Phrase, start: Moment) -> Int {
+  version = @latest_version(room)
+  last = @game_count(room)
+  if last > 0 {
+    if start < @booking(room, last).start or @game(room, last, start).status is :playing {
+      fail Refusal.overlap
+    }
+  }
+
+  @add_event(room, Event { at: start, what: :stop })
+  @bookings.insert((room, last + 1), Booking { team, version, start, serial: @last_serial })
+  last + 1
+}
+
+// The game as it stood at `until`.
+pub fn State.game(self, room: Name, number: Int, until: Moment) -> Game {
+  booking = @booking(room, number)
+  plan = @design(room, booking.version)
+
+  var last_key: EventKey = (room, until, @last_serial)
+  if @bookings.get((room, number + 1)) is some(next) and next.start <= until {
+    last_key = (room, next.start, next.serial)
+  }
+
+  marks = @marks.all()
+    .after((room, booking.start, booking.serial))
+    .through(last_key)
+    .map(row => Event { at: row.key().1, what: row.value() })
+  clock = GameClock(booking.start, marks, until)
+  activity = @activity.all()
+    .from((room, booking.start))
+    .before((room, clock.closes_at(plan.time_limit)))
+    .map(row => Event { at: row.key().1, what: row.value() })
+  game.replay(plan, clock, marks + activity)
 }

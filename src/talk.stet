@@ -4,11 +4,13 @@ import net
 import server/auth_throttle
 import server/config
 import server/listener
+import ./commands
 import ./design { InvalidDesign, Length }
 import ./protocol
 import ./queries
 import ./refusal { Refusal }
 import ./state
+import ./timebase { Timebase }
 
 const max_line_size = 4_096
 
@@ -20,7 +22,11 @@ pub const options: listener.Options = listener.Options {
   memory_per_connection: 1 << 20,
 }
 
-pub fn handle_connection(edit connection: listener.Connection, tokens: config.Tokens) {
+pub fn handle_connection(
+  edit connection: listener.Connection,
+  tokens: config.Tokens,
+  timebase: Timebase,
+) {
   if not sign_in(edit connection, tokens) { return connection.send("ERR token\n") }
   connection.idle_timeout = signed_in_idle_timeout
   connection.send("OK\n")
@@ -30,7 +36,7 @@ pub fn handle_connection(edit connection: listener.Connection, tokens: config.To
     line = connection.read_line(max_line_size)
     if line.trim().is_empty() { continue }
 
-    reply = respond(edit connection, line) catch e {
+    reply = respond(edit connection, line, timebase.now()) catch e {
       match e {
         // The lines after it may be the puzzles of a design, and mustn't run as commands.
         Refusal(:unknown) => return connection.send("{refusal_line(:unknown)}\n")
@@ -66,11 +72,14 @@ fn sign_in(edit connection: listener.Connection, tokens: config.Tokens) -> Bool 
 
 fn refusal_line(reason: Refusal) -> Text { "ERR {reason.name}: {reason.message}" }
 
-fn respond(edit connection: listener.Connection, line: [u8]) -> Text {
+fn respond(edit connection: listener.Connection, line: [u8], now: Moment) -> Text {
   match protocol.parse(line) {
     :design(room, time_limit, hint_window) => {
       plan = design.parse(time_limit, hint_window, read_puzzle_lines(edit connection))
       "OK version {state.change(draft => draft.add_design(room, plan))}"
+    }
+    :command(room, command, age) => {
+      state.change(draft => commands.run(edit draft, room, command, now - age, now))
     }
     :query(room, query) => {
       lines = queries.answer(room, query)

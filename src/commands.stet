@@ -1,0 +1,33 @@
+// The host's commands. Each edits a draft of the State, which is discarded if it's refused.
+import ./events { Event }
+import ./protocol { Command }
+import ./refusal { Refusal }
+import ./state { State }
+import ./words { clock_text, Name }
+
+// Carries out a command as of `at`. The reply says how its game stands `now`.
+pub fn run(edit state: State, room: Name, command: Command, at: Moment, now: Moment) -> Text {
+  number = match command {
+    :start(team) => state.start_game(room, team, at)
+    :mark(what) => mark(edit state, room, Event { at, what })
+  }
+
+  played = state.game(room, number, now)
+  "OK game {number} {played.status.label} {clock_text(played.end)}"
+}
+
+// Returns the number of the game that the event is part of.
+fn mark(edit state: State, room: Name, event: Event) -> Int {
+  _ = state.latest_version(room)  // This fails if there's no such room.
+  number = state.game_at(room, event.at)
+  plan = state.design(room, state.booking(room, number).version)
+  if event.what is :skip(puzzle) and plan.position(puzzle) is none { fail Refusal.puzzle }
+
+  // A stop is always saved, since a later correction may show that the game was still going on.
+  if event.what is not :stop and state.game(room, number, event.at).status.is_over {
+    fail Refusal.over
+  }
+
+  state.add_event(room, event)
+  number
+}
