@@ -18,7 +18,7 @@ pub fn run(edit state: State, room: Name, command: Command, at: Moment, now: Mom
 
 // Returns the number of the game that the event is part of.
 fn mark(edit state: State, room: Name, event: Event) -> Int {
-  _ = state.latest_version(room)  // This fails if there's no such room.
+  state.check_room(room)
   number = state.game_at(room, event.at)
   plan = state.design(room, state.booking(room, number).version)
   if event.what is :skip(puzzle) and plan.position(puzzle) is none { fail Refusal.puzzle }

@@ -1,21 +1,24 @@
-// stuck --listen HOST:PORT [--data DIR]
+// stuck --listen HOST:PORT --props HOST:PORT [--data DIR]
 //
 // Collects the events of escape rooms, and shows where teams get stuck. README.md has the
 // protocols.
 import cli
 import net
+import serving
 import system
 import tasks
 import server/config
 import server/listener
 import server/saved_state
 import server/saved_state_disk
+import ./props
 import ./state { database }
 import ./talk
 import ./timebase { Timebase }
 
 data Options is cli.Cli {
-  listen: net.Address,  // where consoles connect
+  listen: net.Address,  // where consoles connect, over TCP
+  props: net.Address,   // where props send their events, over UDP
   data: cli.File?,      // the folder for saved data (data by default)
 }
 
@@ -37,9 +40,19 @@ fn main() {
   system.private_file_modes()
   options = cli.read<Options>("stuck")
   tokens = config.tokens_from_env("CONSOLE_TOKENS")
+  key_hash = config.secret_hash("PROP_KEY")
   folder: Path = options.data?.path() else "data"
   with saved_state.Store = saved_state_disk.open_in(database, folder) {
     timebase = Timebase(database.state().latest_time)
-    database.upkeep().run(() => serve_consoles(options.listen, tokens, timebase))
+    database.upkeep().run(() => {
+      _serving = serving.begin()
+      socket = net.listen_udp(options.props.host, options.props.port)
+      tasks.cancel_when(
+        () => serve_consoles(options.listen, tokens, timebase),
+        () => props.serve(socket, key_hash, timebase),
+      )
+    })
   }
+
+  if not serving.is_shutting_down() { fail config.exit_error(1, "the props' socket failed") }
 }

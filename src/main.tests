@@ -1,12 +1,15 @@
 // These tests run the real main on a simulated network, disk and clock.
 import tasks
 import server/scenarios {
-  checkpoint, move_clock, power_loss, send_sigterm, start, wait, write_bytes,
+  checkpoint, move_clock, power_loss, send_sigterm, set_disk_fault, start, udp_connect_to, wait,
+  write_bytes,
 }
 
 with scenarios
 
 const token = "0123456789abcdef"
+
+const key = "fedcba9876543210"
 
 const cellar = """
   DESIGN cellar 1h 5m
@@ -28,9 +31,25 @@ fn sign_in(connection: Str) { expect send(connection, "AUTH {token}") == "OK" }
 
 fn host(request: Str) -> Text { send("host", request) }
 
+// Sends a datagram from the named socket, and returns the reply, if there is one.
+fn datagram(socket: Str, text: Str) -> Text {
+  udp_connect_to(socket, 8091)
+  send(socket, text)
+}
+
+// Sends an event such as "safe solved 7 90s" for the cellar.
+fn prop(event: Str, socket: Str = "prop") -> Text { datagram(socket, "{key} cellar {event}") }
+
 // Starts the server, signs the host in and describes the cellar.
 fn with_cellar(scenario: fn()) {
-  settings = ["--listen", "127.0.0.1:8090", "CONSOLE_TOKENS=ann:{token}"]
+  settings = [
+    "--listen",
+    "127.0.0.1:8090",
+    "--props",
+    "127.0.0.1:8091",
+    "CONSOLE_TOKENS=ann:{token}",
+    "PROP_KEY={key}",
+  ]
   scenarios.run(main, settings: settings.map(each => each[..]), () => {
     sign_in("host")
     expect host(cellar) == "OK version 1"
@@ -158,5 +177,71 @@ test "a change to the machine's clock doesn't disturb a game, even across a rest
     start([])
     sign_in("back")
     expect send("back", "RESUME cellar") == "OK game 1 playing 0:20"
+  })
+}
+
+// ## Props
+
+test "an event counts from when it happened, and not from when it arrived" {
+  with_cellar(() => {
+    expect prop("door solved a 10m") == "OK a"
+    expect host("AGO 30m START cellar A") == "OK game 1 escaped 20:00"
+  })
+}
+
+test "a reset stops the game, even if it arrives after what staff did next" {
+  with_cellar(() => {
+    expect host("AGO 30m START cellar A") == "OK game 1 playing 30:00"
+    expect prop("door solved a 10m") == "OK a"
+    expect prop("safe reset a 11m") == "OK a"
+    expect host("RESUME cellar") == "OK game 1 playing 19:00"
+  })
+}
+
+test "a late copy of a reset doesn't stop the next game" {
+  with_cellar(() => {
+    expect prop("safe reset a 0s") == "OK a"
+    expect host("START cellar A") == "OK game 1 playing 0:00"
+    wait(20s)
+    expect prop("safe reset a 0s") == "OK a"
+    wait(20s)
+    expect host("STOP cellar") == "OK game 1 stopped 0:40"
+  })
+}
+
+test "a prop is told if it uses an id again for another event" {
+  with_cellar(() => {
+    expect prop("safe touch a 5m") == "OK a"
+    expect prop(each("safe solved a 5m", "safe touch a 0s")) == "ERR a reused"
+  })
+}
+
+test "a bad datagram is refused, or ignored if it isn't an event" {
+  with_cellar(() => {
+    expect host("START cellar A") == "OK game 1 playing 0:00"
+    expect datagram("prop", "{token} cellar door solved a 0s") == "ERR a key"
+    expect datagram("prop", "{key} attic door solved a 0s") == "ERR a room"
+    expect prop("ghost reset a 0s") == "ERR a puzzle"
+    for event in [
+      "door opened a 0s", "door solved a -1s", "door solved a 721h", "DOOR solved a 0s",
+    ] {
+      expect prop(event) == "ERR a syntax"
+    }
+
+    expect datagram("prop", "ERR a key") == "" and prop("door solved ? 0s") == ""
+    expect host("STOP cellar").starts_with("OK game 1 stopped")
+  })
+}
+
+test "an event that can't be saved gets no reply, so the prop sends it again" {
+  with_cellar(() => {
+    expect host("AGO 5m START cellar A") == "OK game 1 playing 5:00"
+    set_disk_fault(:full)
+    expect prop("door solved a 0s") == ""
+
+    set_disk_fault(:ok)
+    wait(20s)  // The store takes writes again once it has set its reserve aside.
+    expect prop("door solved a 30s") == "OK a"
+    expect host("STOP cellar") == "OK game 1 escaped 5:00"
   })
 }

@@ -8,5 +8,6 @@ pub table Refusal | message: Str {
   game            | "there's no such game"
   overlap         | "the room's last game hadn't stopped by then"
   over            | "the game was over by then"
+  reused          | "the prop used this id for a different event"
   full            | "a quota is used up"
 }

@@ -11,6 +11,9 @@ import ./words { Name, Phrase }
 
 const max_designs = 10_000
 
+// Copies of one datagram can disagree about its time by as long as the network held them up.
+const max_network_delay = 1m
+
 // A room's events sort by time, and then by a serial number, in the order that they were told.
 type EventKey = (Name, Moment, Int)
 
@@ -20,6 +23,12 @@ pub data Booking { team: Phrase, version: Int, start: Moment, serial: Int }
 pub type State {
   // By room and version. Versions count from 1.
   designs: store.Table<(Name, Int), Design> = store.Table(max_rows: max_designs),
+
+  // By room and puzzle, the first version that had it. Props may still send for an older version.
+  props: store.Table<(Name, Name), Int> = store.Table(),
+
+  // By room, puzzle and the id that the prop chose.
+  received: store.Table<(Name, Name, Name), Event, store.OnDisk> = store.Table(),
 
   // By room and number. Numbers count from 1, in the order that the games started.
   bookings: store.Table<(Name, Int), Booking, store.OnDisk> = store.Table(),
@@ -56,10 +65,13 @@ pub fn change<T: Copy + Owned>(apply: fn(edit State) -> T fails Refusal) -> T {
 
 // ## Designs
 
+pub fn State.check_room(self, room: Name) {
+  if not @designs.has((room, 1)) { fail Refusal.room }
+}
+
 pub fn State.latest_version(self, room: Name) -> Int {
-  versions = @designs.count_under(room)
-  if versions == 0 { fail Refusal.room }
-  versions
+  @check_room(room)
+  @designs.count_under(room)
 }
 
 pub fn State.design(self, room: Name, version: Int) -> Design {
@@ -72,6 +84,10 @@ pub fn State.add_design(edit self, room: Name, plan: Design) -> Int {
   if @designs.get((room, latest)) == plan { return latest }
   if @designs.size() >= max_designs { fail Refusal.full }
   @designs.insert((room, latest + 1), plan)
+  for puzzle in plan.puzzles {
+    if not @props.has((room, puzzle.name)) { @props.insert((room, puzzle.name), latest + 1) }
+  }
+
   latest + 1
 }
 
@@ -86,6 +102,21 @@ pub fn State.add_event(edit self, room: Name, event: Event) {
   } else {
     @marks.insert(key, event.what)
   }
+}
+
+// A copy of an event that's already saved changes nothing.
+pub fn State.add_prop_event(edit self, room: Name, puzzle: Name, id: Name, event: Event) {
+  @check_room(room)
+  if not @props.has((room, puzzle)) { fail Refusal.puzzle }
+
+  if @received.get((room, puzzle, id)) is some(first) {
+    is_copy = first.what == event.what and (first.at - event.at).abs() <= max_network_delay
+    if is_copy { return }
+    fail Refusal.reused
+  }
+
+  @received.insert((room, puzzle, id), event)
+  @add_event(room, event)
 }
 
 // ## Games

@@ -1,0 +1,72 @@
+// Takes the props' events over UDP. A prop repeats a datagram until it gets a reply, so copies can
+// arrive late, out of order and at the same time.
+import error
+import net
+import sha256
+import tasks
+import ./events { Event, Happening }
+import ./refusal { Refusal }
+import ./state
+import ./timebase { Timebase }
+import ./words { Name }
+
+const max_datagram_size = 512
+
+pub type KeyHash = [u8; 32]
+
+data Datagram { sender: net.Peer, bytes: List<u8>, arrived: Moment }
+
+// Gives each datagram a task of its own, until it's canceled or the socket fails.
+pub fn serve(socket: net.Socket, key_hash: KeyHash, timebase: Timebase) {
+  tasks.workers<Datagram>(
+    limits: tasks.request_limits,
+    () => next_datagram(socket, timebase),
+    datagram => {
+      reply = respond(datagram.bytes, datagram.arrived, key_hash) else return
+      _ = Udp.reply(socket, datagram.sender, reply)  // If it's lost, the prop will ask again.
+    },
+  )
+}
+
+fn next_datagram(socket: net.Socket, timebase: Timebase) -> tasks.Next<Datagram> {
+  var bytes = List<u8>()
+  match Udp.receive(socket, edit bytes, max_datagram_size) {
+    :ok(_, sender) => :ok(Datagram { sender, bytes, arrived: timebase.now() })
+    :refused | :timed_out => :not_yet
+    :closed | :canceled | :malformed => :done
+  }
+}
+
+// Any reply is final, so there's none if the store fails. A reply never has six words, so two
+// servers can't be set to answer each other.
+fn respond(bytes: [u8], arrived: Moment, key_hash: KeyHash) -> Text? {
+  [key, room, puzzle, kind, id_word, age] = (try bytes.utf8()).words().list()[..] else return none
+  id = try Name.of(id_word)
+  if not sha256.constant_time_eq(sha256.sha256(key), key_hash) { return "ERR {id} key\n" }
+
+  save(room, puzzle, kind, id, age, arrived) catch e {
+    match e {
+      Refusal(reason) => return "ERR {id} {reason.name}\n"
+      error.Error(failure) => {
+        Log.line("can't save an event: {failure}")
+        return none
+      }
+    }
+  }
+
+  "OK {id}\n"
+}
+
+fn save(room_word: Str, puzzle_word: Str, kind: Str, id: Name, age: Str, arrived: Moment) {
+  room = Name.of(room_word) else fail Refusal.syntax
+  puzzle = Name.of(puzzle_word) else fail Refusal.syntax
+  what: Happening = match kind {
+    "touch" => :touch(puzzle)
+    "solved" => :solved(puzzle)
+    "reset" => :reset(puzzle)
+    else => fail Refusal.syntax
+  }
+
+  event = Event { at: arrived - (words.parse_age(age) else fail Refusal.syntax), what }
+  state.change(draft => draft.add_prop_event(room, puzzle, id, event))
+}
