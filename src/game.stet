@@ -21,6 +21,12 @@ pub data Game {
   touches: List<List<Duration>>,  // Each puzzle's are in order.
 }
 
+// The touches from before the puzzle was solvable, which show that it draws teams too soon.
+pub fn Game.early_touches(self, puzzle: Size) -> Size {
+  locked_until = @outcomes[puzzle].span()?.from else @finishes[puzzle].time() else forever
+  @touches[puzzle].count(time => time < locked_until)
+}
+
 // An event that's part of the game.
 data Move { puzzle: Size, time: Duration, action: Action }
 type Action = touch | solve | skip

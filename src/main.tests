@@ -245,3 +245,91 @@ test "an event that can't be saved gets no reply, so the prop sends it again" {
     expect host("STOP cellar") == "OK game 1 escaped 5:00"
   })
 }
+
+// ## Reading games
+
+// The lines of a reply's section, with one space between columns.
+fn section(reply: Str, index: Int) -> List<Text> {
+  body = reply.cut('\n').1 else panic("a listing has lines")
+  body.split_text("\n\n").list()[index].lines().map(line => line.words().list().join(" "))
+}
+
+test "a game shows each puzzle's true time, and what a bypass left out" {
+  with_cellar(() => {
+    expect host("AGO 30m START cellar The Smiths") == "OK game 1 playing 30:00"
+    for event in [
+      "diary solved a 26m", "safe touch a 25m", "safe solved b 20m", "door touch a 19m",
+    ] {
+      expect prop(event).starts_with("OK")
+    }
+
+    expect host("AGO 5m STOP cellar") == "OK game 1 stopped 25:00"
+    expect prop("portrait solved a 1m") == "OK a"
+    expect section(host("GAME cellar"), 1) == [
+      "PUZZLE SOLVABLE FINISHED SPENT TOUCHES EARLY OUTCOME",
+      "diary 0:00 4:00 4:00 0 0 solved",
+      "portrait 0:00 - 25:00 0 0 unfinished",
+      "safe - 10:00 - 1 1 bypassed, without portrait",
+      "vent - - - 0 0 locked",
+      "door 10:00 - 15:00 1 0 unfinished",
+    ]
+  })
+}
+
+test "a game keeps the design that it started with" {
+  with_cellar(() => {
+    expect host("AGO 5m START cellar A") == "OK game 1 playing 5:00"
+    expect host("DESIGN cellar 1m\nhatch\n.") == "OK version 2"
+    expect prop("door solved a 1m") == "OK a"
+    expect host("START cellar B") == "OK game 2 playing 0:00"
+    expect section(host("GAME cellar 1"), 1)[5] == "door - 4:00 - 0 0 bypassed, without safe"
+    expect section(host("GAME cellar 2"), 1)[1..] == ["hatch 0:00 - 0:00 0 0 unfinished"]
+    expect host("GAME cellar 3").starts_with("ERR game")
+  })
+}
+
+test "games are listed fifty at a time, newest first" {
+  with_cellar(() => {
+    expect host("GAMES cellar") == "OK 1\nGAME  STARTED  VERSION  STATUS  PLAYED  TEAM"
+    for n in 1..=52 {
+      expect host("AGO {60 - n}h START cellar Team {n}").starts_with("OK")
+    }
+
+    page = section(host("GAMES cellar"), 0)
+    expect page.size == 51 and page[1].starts_with("52 ") and page[50].starts_with("3 ")
+    expect page[1].ends_with("Z 1 out-of-time 60:00 Team 52")
+    expect section(host("GAMES cellar 2"), 0).size == 3
+  })
+}
+
+fn diary_touches(connection: Str) -> Text {
+  Text(section(send(connection, "GAME cellar"), 1)[1].words().list()[4])
+}
+
+test "copies of a datagram that arrive together count once" {
+  with_cellar(() => {
+    expect host("AGO 5m START cellar A") == "OK game 1 playing 5:00"
+    replies = simulate(only: [], () => {
+      tasks.map_index(3, i => prop("diary touch a 1s", socket: "prop-{i}"))
+    })
+
+    expect replies == ["OK a", "OK a", "OK a"] and diary_touches("host") == "1"
+  })
+}
+
+// This runs many times, with a crash, a power loss or a bad disk at each write and sync in turn.
+test "whatever fails, an acknowledged event is kept, and a repeated one counts once" {
+  with_cellar(() => {
+    expect host("AGO 5m START cellar A") == "OK game 1 playing 5:00"
+    sent_at = Clock.monotonic()
+    reply = simulate(() => prop("diary touch a 0s"))
+
+    sign_in("reader")
+    if reply == "OK a" { expect diary_touches("reader") == "1" }
+
+    wait(20s)
+    age = Clock.monotonic() - sent_at
+    expect prop("diary touch a {age.ms()}ms", socket: "again") == "OK a"
+    expect diary_touches("reader") == "1"
+  })
+}

@@ -82,7 +82,7 @@ fn respond(edit connection: listener.Connection, line: [u8], now: Moment) -> Tex
       state.change(draft => commands.run(edit draft, room, command, now - age, now))
     }
     :query(room, query) => {
-      lines = queries.answer(room, query)
+      lines = queries.answer(room, query, now)
       (["OK {lines.size}"] + lines).join("\n")
     }
   }

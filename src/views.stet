@@ -1,0 +1,69 @@
+// Lays out games for people to read.
+import unicode
+import ./design { Design }
+import ./game { Game }
+import ./state { Booking }
+import ./timing { Outcome }
+import ./words { clock_text }
+
+// Lines up columns under a header. In `layout`, each column has a "<" or a ">" for its alignment.
+pub fn columns(header: Str, layout: Str, rows: [List<Text>]) -> List<Text> {
+  titles = header.words().map(title => Text(title))
+  alignments =
+    layout.bytes.map(c => if c == '<' { unicode.Align.left } else { unicode.Align.right })
+  unicode.format_table([titles] + rows, alignments).lines().map(line => Text(line.trim_end()))
+}
+
+pub fn game_row(number: Int, booking: Booking, played: Game) -> List<Text> {
+  started = "{booking.start.round_down(1s)}".replace(".000", "")
+  [
+    "{number}",
+    started,
+    "{booking.version}",
+    played.status.label,
+    clock_text(played.end),
+    booking.team,
+  ]
+}
+
+pub fn game_list(rows: [List<Text>]) -> List<Text> {
+  columns("GAME STARTED VERSION STATUS PLAYED TEAM", "><><><", rows)
+}
+
+pub fn game_page(number: Int, booking: Booking, plan: Design, played: Game) -> List<Text> {
+  sections = [game_list([game_row(number, booking, played)]), puzzle_table(plan, played)]
+  sections.map(lines => lines.join("\n")).join("\n\n").lines().map(line => Text(line))
+}
+
+fn puzzle_table(plan: Design, played: Game) -> List<Text> {
+  rows = List.filled_by(plan.puzzles.size, i => {
+    span = played.outcomes[i].span()
+    row: List<Text> = [
+      plan.puzzles[i].name,
+      time_or_dash(span?.from),
+      time_or_dash(played.finishes[i].time()),
+      time_or_dash(span?.length()),
+      "{played.touches[i].size}",
+      "{played.early_touches(i)}",
+      outcome_text(plan, played, i),
+    ]
+    row
+  })
+
+  columns("PUZZLE SOLVABLE FINISHED SPENT TOUCHES EARLY OUTCOME", "<>>>>><", rows)
+}
+
+fn time_or_dash(time: Duration?) -> Text { time.map(clock_text) else "-" }
+
+fn outcome_text(plan: Design, played: Game, puzzle: Size) -> Text {
+  match played.outcomes[puzzle] {
+    :solved(_) => "solved"
+    :bypassed(at) => {
+      missing = timing.missing_clues(plan.puzzles[puzzle], played.finishes, at)
+      "bypassed, without {plan.names(missing).join(" and ")}"
+    }
+    :unfinished(_) => "unfinished"
+    :skipped(_) => "skipped"
+    :locked => "locked"
+  }
+}
