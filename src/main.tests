@@ -273,6 +273,12 @@ test "a game shows each puzzle's true time, and what a bypass left out" {
       "vent - - - 0 0 locked",
       "door 10:00 - 15:00 1 0 unfinished",
     ]
+    expect section(host("GAME cellar"), 2) == [
+      "FROM TO OPEN",
+      "0:00 4:00 diary, portrait",
+      "4:00 10:00 portrait (bottleneck)",
+      "10:00 25:00 portrait, door",
+    ]
   })
 }
 

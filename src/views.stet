@@ -3,6 +3,7 @@ import unicode
 import ./design { Design }
 import ./game { Game }
 import ./state { Booking }
+import ./stretches
 import ./timing { Outcome }
 import ./words { clock_text }
 
@@ -31,7 +32,11 @@ pub fn game_list(rows: [List<Text>]) -> List<Text> {
 }
 
 pub fn game_page(number: Int, booking: Booking, plan: Design, played: Game) -> List<Text> {
-  sections = [game_list([game_row(number, booking, played)]), puzzle_table(plan, played)]
+  sections = [
+    game_list([game_row(number, booking, played)]),
+    puzzle_table(plan, played),
+    stretch_table(plan, played),
+  ]
   sections.map(lines => lines.join("\n")).join("\n\n").lines().map(line => Text(line))
 }
 
@@ -66,4 +71,18 @@ fn outcome_text(plan: Design, played: Game, puzzle: Size) -> Text {
     :skipped(_) => "skipped"
     :locked => "locked"
   }
+}
+
+fn stretch_table(plan: Design, played: Game) -> List<Text> {
+  rows = stretches.of(played.outcomes).map(stretch => {
+    open = plan.names(stretch.open).join(", ")
+    row: List<Text> = [
+      clock_text(stretch.from),
+      clock_text(stretch.to),
+      if stretch.bottleneck() is none { open } else { "{open} (bottleneck)" },
+    ]
+    row
+  })
+
+  columns("FROM TO OPEN", ">><", rows)
 }
