@@ -21,7 +21,9 @@ fn mark(edit state: State, room: Name, event: Event) -> Int {
   state.check_room(room)
   number = state.game_at(room, event.at)
   plan = state.design(room, state.booking(room, number).version)
-  if event.what is :skip(puzzle) and plan.position(puzzle) is none { fail Refusal.puzzle }
+  if event.what is :skip(puzzle) | :hint(puzzle, _) and plan.position(puzzle) is none {
+    fail Refusal.puzzle
+  }
 
   // A stop is always saved, since a later correction may show that the game was still going on.
   if event.what is not :stop and state.game(room, number, event.at).status.is_over {

@@ -1,6 +1,6 @@
 // What happens in a room. Events are saved as they were told, and games are worked out from them
 // afterward, so one that arrives late still takes its proper place.
-import ./words { Name }
+import ./words { Name, Phrase }
 
 pub type Happening =
   // From a prop:
@@ -11,6 +11,7 @@ pub type Happening =
   | stop
   | resume
   | skip(puzzle: Name)
+  | hint(puzzle: Name, text: Phrase)
 
 pub data Event { at: Moment, what: Happening }
 

@@ -3,6 +3,7 @@ import ./design { Design }
 import ./events { Event }
 import ./game_clock { GameClock }
 import ./timing { Finish, Outcome }
+import ./words { Phrase }
 
 pub table Status | is_over: Bool | label: Str {
   playing        | false         | "playing"
@@ -12,10 +13,15 @@ pub table Status | is_over: Bool | label: Str {
   out_of_time    | true          | "out-of-time"
 }
 
-// Its lists have an item for each puzzle of the design, and its times are readings of the clock.
+pub data Hint { puzzle: Size, time: Duration, text: Phrase }
+
+// Its times are readings of the clock.
 pub data Game {
   status: Status,
-  end: Duration,  // How long the team played, or has played so far.
+  end: Duration,      // How long the team played, or has played so far.
+  hints: List<Hint>,  // In order.
+
+  // These have an item for each puzzle of the design.
   finishes: List<Finish>,
   outcomes: List<Outcome>,
   touches: List<List<Duration>>,  // Each puzzle's are in order.
@@ -29,7 +35,7 @@ pub fn Game.early_touches(self, puzzle: Size) -> Size {
 
 // An event that's part of the game.
 data Move { puzzle: Size, time: Duration, action: Action }
-type Action = touch | solve | skip
+type Action = touch | solve | skip | hint(Phrase)
 
 // Returns none for an event that's staff's, or isn't about one of this design's puzzles. The host
 // can act while the clock is stopped, and the team can't.
@@ -40,6 +46,7 @@ fn move_of(event: Event, plan: Design, clock: GameClock) -> Move? {
     :touch(name) if clock.is_team_alone(event.at) => (name, Action.touch)
     :solved(name) if clock.is_team_alone(event.at) => (name, Action.solve)
     :skip(name) => (name, Action.skip)
+    :hint(name, text) => (name, Action.hint(text))
     :touch(_) | :solved(_) | :reset(_) | :stop | :resume => return none
   }
 
@@ -52,7 +59,7 @@ fn Move.finish(self) -> Finish {
   match @action {
     :solve => :solved(@time)
     :skip => :skipped(@time)
-    :touch => :not_yet
+    :touch | :hint(_) => :not_yet
   }
 }
 
@@ -108,7 +115,8 @@ pub fn replay(plan: Design, clock: GameClock, events: [Event]) -> Game {
     timing.judge(plan.puzzles[i], finishes[i], finishes, end)
   })
 
-  Game { status, end, finishes, outcomes, touches: touch_times(moves, plan.puzzles.size, end) }
+  touches = touch_times(moves, plan.puzzles.size, end)
+  Game { status, end, hints: hints_given(moves, end), finishes, outcomes, touches }
 }
 
 // Each puzzle's earliest finish, up to and including `end`.
@@ -140,6 +148,17 @@ fn touch_times(moves: [Move], puzzle_count: Size, end: Duration) -> List<List<Du
   for edit times in touches { times.sort() }
 
   touches
+}
+
+fn hints_given(moves: [Move], end: Duration) -> List<Hint> {
+  var hints = List<Hint>()
+  for move in moves {
+    if move.action is :hint(text) and move.time <= end {
+      hints.push(Hint { puzzle: move.puzzle, time: move.time, text })
+    }
+  }
+
+  hints.sorted_by(hint => hint.time)
 }
 
 fn ending(plan: Design, clock: GameClock, finishes: [Finish]) -> (Status, Duration) {

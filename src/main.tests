@@ -282,6 +282,19 @@ test "a game shows each puzzle's true time, and what a bypass left out" {
   })
 }
 
+test "a game shows what came of each hint" {
+  with_cellar(() => {
+    expect host("AGO 30m START cellar A") == "OK game 1 playing 30:00"
+    expect host("AGO 10m HINT cellar diary Page nine") == "OK game 1 playing 30:00"
+    expect host("AGO 20m HINT cellar diary Déjà lu?") == "OK game 1 playing 30:00"
+    expect prop("diary solved a 8m") == "OK a"
+    expect host("HINT cellar ghost Boo").starts_with("ERR puzzle")
+    expect host("HINT cellar diary").starts_with("ERR syntax")
+    expect section(host("GAME cellar"), 3)
+      == ["AT PUZZLE VERDICT HINT", "10:00 diary ignored Déjà lu?", "20:00 diary helped Page nine"]
+  })
+}
+
 test "a game keeps the design that it started with" {
   with_cellar(() => {
     expect host("AGO 5m START cellar A") == "OK game 1 playing 5:00"

@@ -36,7 +36,8 @@ fn parse_command(parts: [Str], age: Duration) -> Request fails Refusal {
     ["STOP", _] => :mark(:stop)
     ["RESUME", _] => :mark(:resume)
     ["SKIP", _, puzzle] => :mark(:skip(name(puzzle)))
-    [] | ["AGO" | "START" | "STOP" | "RESUME" | "SKIP", ..] => fail :syntax
+    ["HINT", _, puzzle, ..] => :mark(:hint(name(puzzle), phrase(parts[3..])))
+    [] | ["AGO" | "START" | "STOP" | "RESUME" | "SKIP" | "HINT", ..] => fail :syntax
     else => fail :unknown
   }
 

@@ -2,6 +2,7 @@
 import unicode
 import ./design { Design }
 import ./game { Game }
+import ./hints
 import ./state { Booking }
 import ./stretches
 import ./timing { Outcome }
@@ -36,6 +37,7 @@ pub fn game_page(number: Int, booking: Booking, plan: Design, played: Game) -> L
     game_list([game_row(number, booking, played)]),
     puzzle_table(plan, played),
     stretch_table(plan, played),
+    hint_table(plan, played),
   ]
   sections.map(lines => lines.join("\n")).join("\n\n").lines().map(line => Text(line))
 }
@@ -85,4 +87,14 @@ fn stretch_table(plan: Design, played: Game) -> List<Text> {
   })
 
   columns("FROM TO OPEN", ">><", rows)
+}
+
+fn hint_table(plan: Design, played: Game) -> List<Text> {
+  verdicts = hints.verdicts(plan, played)
+  var rows = List<List<Text>>()
+  for i, hint in played.hints {
+    rows.push([clock_text(hint.time), plan.puzzles[hint.puzzle].name, verdicts[i].label, hint.text])
+  }
+
+  columns("AT PUZZLE VERDICT HINT", "><<<", rows)
 }

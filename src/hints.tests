@@ -1,0 +1,35 @@
+import ./cellar { plan, play }
+import ./events { Happening }
+
+// The cellar's hint window is five minutes.
+fn judged(script: [(Duration, Happening)]) -> List<Verdict> { verdicts(plan(), play(script)) }
+
+const nudge: (Duration, Happening) = (10m, :hint("diary", "Read it"))
+
+expect judged([nudge, (15m, :solved("diary"))]) == [:helped]
+expect judged([nudge, (15m + 1ms, :solved("diary"))]) == [:ignored]
+expect judged([(9m, :touch("diary")), nudge, (11m, :touch("portrait"))]) == [:ignored]
+expect judged([nudge, (11m, :touch("diary"))]) == [:tried]
+expect judged([(9m, :solved("diary")), nudge]) == [:too_late]
+expect judged([(10m, :hint("safe", "Try 1234"))]) == [:too_early]
+
+test "only the last hint before a solution gets the credit" {
+  again: (Duration, Happening) = (12m, :hint("diary", "Page nine"))
+  expect judged([nudge, again, (13m, :solved("diary"))]) == [:needed_another, :helped]
+  expect judged([nudge, (11m, :solved("diary")), again]) == [:helped, :too_late]
+}
+
+test "a hint isn't blamed if the game ends within its window" {
+  expect judged([nudge, (14m, :stop)]) == [:undecided]
+  expect judged([nudge, (15m, :stop)]) == [:ignored]
+}
+
+test "a hint gets no credit for what staff or the host did" {
+  expect judged([nudge, (11m, :reset("safe")), (12m, :solved("diary")), (13m, :resume)])
+    == [:ignored]
+  expect judged([nudge, (11m, :skip("diary"))]) == [:ignored]
+}
+
+test "a hint can be given while the clock is stopped, and its window waits" {
+  expect judged([(9m, :stop), nudge, (30m, :resume), (34m, :solved("diary"))]) == [:helped]
+}
