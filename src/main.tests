@@ -352,3 +352,70 @@ test "whatever fails, an acknowledged event is kept, and a repeated one counts o
     expect diary_touches("reader") == "1"
   })
 }
+
+// ## Reports
+
+// Tells of a game that started `hours` ago. Each event is a minute of that game, and either a
+// host's command or a prop's puzzle and kind.
+fn tell_game(hours: Int, events: [(Int, Str)]) {
+  expect host("AGO {hours}h START cellar Team").starts_with("OK")
+  for i, (minute, event) in events {
+    // Each call takes a tenth of a second, which is added so that the times come out whole.
+    age = "{(1h * hours - 1m * minute + 100ms * (i + 1)).ms()}ms"
+    is_command = event[0] is 'A'..='Z'
+    reply = if is_command { host("AGO {age} {event}") } else { prop("{event} {hours}-{i} {age}") }
+    expect reply.starts_with("OK")
+  }
+}
+
+test "a report adds up the games of one version" {
+  with_cellar(() => {
+    tell_game(6, [
+      (2, "diary solved"),
+      (4, "HINT cellar portrait Look up"),
+      (10, "HINT cellar portrait Behind the frame"),
+      (12, "portrait solved"),
+      (20, "safe solved"),
+      (30, "door solved"),
+      (35, "vent solved"),
+    ])
+    tell_game(4, [
+      (4, "diary solved"),
+      (5, "HINT cellar portrait Look up"),
+      (6, "portrait touch"),
+      (7, "safe touch"),
+      (24, "safe solved"),
+      (50, "door reset"),
+      (51, "portrait solved"),
+    ])
+    tell_game(2, [(6, "diary solved"), (36, "SKIP cellar portrait"), (40, "vent solved")])
+    expect host("DESIGN cellar 1h\nhatch\n.") == "OK version 2"
+    expect host("START cellar Later") == "OK game 4 playing 0:00"
+
+    reply = host("REPORT cellar 1")
+    expect section(reply, 0) == ["Version 1, 3 games, 1 stopped, 1 escaped, 1 out-of-time"]
+    expect section(reply, 1) == [
+      "PUZZLE MEDIAN SOLVED BYPASSED UNFINISHED SKIPPED LOCKED EARLY",
+      "diary 4:00 3 0 0 0 0 0",
+      "portrait 36:00+ 1 0 1 1 0 0",
+      "safe 8:00 1 1 1 0 0 1",
+      "vent 4:00 1 0 1 0 1 0",
+      "door 20:00+ 1 0 2 0 0 0",
+    ]
+    expect section(reply, 2) == ["SHORTCUT GAMES WITHOUT", "safe 1 portrait"]
+    expect section(reply, 3) == ["BOTTLENECK GAMES AVERAGE SHARE", "portrait 3 20:00 43%"]
+    expect section(reply, 4) == [
+      "PUZZLE GIVEN HELPED NOWHERE WHY HINT",
+      "portrait 2 0 2 1 ignored, 1 tried Look up",
+      "portrait 1 1 0 - Behind the frame",
+    ]
+    expect section(host("REPORT cellar"), 0) == ["Version 2, 1 game, 1 playing"]
+  })
+}
+
+test "a room with no games has an empty report" {
+  with_cellar(() => {
+    expect section(host("REPORT cellar"), 1)[1] == "diary - 0 0 0 0 0 0"
+    expect host("REPORT cellar 2").starts_with("ERR version")
+  })
+}

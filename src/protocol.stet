@@ -14,7 +14,11 @@ pub type Request =
 pub type Command = start(team: Phrase) | mark(Happening)
 
 // A number that's left out means the latest.
-pub type Query = show(version: Int?) | games(last: Int?) | game(number: Int?)
+pub type Query =
+  | show(version: Int?)
+  | games(last: Int?)
+  | game(number: Int?)
+  | report(version: Int?)
 
 pub fn parse(line: [u8]) -> Request fails Refusal {
   parts = (line.utf8() else fail :unknown).words().list()
@@ -24,7 +28,8 @@ pub fn parse(line: [u8]) -> Request fails Refusal {
     ["SHOW", room, ..] => :query(name(room), :show(optional_number(parts[2..])))
     ["GAMES", room, ..] => :query(name(room), :games(optional_number(parts[2..])))
     ["GAME", room, ..] => :query(name(room), :game(optional_number(parts[2..])))
-    ["DESIGN" | "SHOW" | "GAMES" | "GAME", ..] => fail :syntax
+    ["REPORT", room, ..] => :query(name(room), :report(optional_number(parts[2..])))
+    ["DESIGN" | "SHOW" | "GAMES" | "GAME" | "REPORT", ..] => fail :syntax
     ["AGO", age, ..] => parse_command(parts[2..], words.parse_age(age) else fail :syntax)
     else => parse_command(parts, 0s)
   }

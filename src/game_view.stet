@@ -1,22 +1,14 @@
 // Lays out games for people to read.
-import unicode
 import ./design { Design }
 import ./game { Game }
 import ./hints
+import ./layout { columns, Row }
 import ./state { Booking }
 import ./stretches
 import ./timing { Outcome }
 import ./words { clock_text }
 
-// Lines up columns under a header. In `layout`, each column has a "<" or a ">" for its alignment.
-pub fn columns(header: Str, layout: Str, rows: [List<Text>]) -> List<Text> {
-  titles = header.words().map(title => Text(title))
-  alignments =
-    layout.bytes.map(c => if c == '<' { unicode.Align.left } else { unicode.Align.right })
-  unicode.format_table([titles] + rows, alignments).lines().map(line => Text(line.trim_end()))
-}
-
-pub fn game_row(number: Int, booking: Booking, played: Game) -> List<Text> {
+pub fn summary_row(number: Int, booking: Booking, played: Game) -> Row {
   started = "{booking.start.round_down(1s)}".replace(".000", "")
   [
     "{number}",
@@ -28,24 +20,23 @@ pub fn game_row(number: Int, booking: Booking, played: Game) -> List<Text> {
   ]
 }
 
-pub fn game_list(rows: [List<Text>]) -> List<Text> {
+pub fn list(rows: [Row]) -> List<Text> {
   columns("GAME STARTED VERSION STATUS PLAYED TEAM", "><><><", rows)
 }
 
-pub fn game_page(number: Int, booking: Booking, plan: Design, played: Game) -> List<Text> {
-  sections = [
-    game_list([game_row(number, booking, played)]),
+pub fn page(number: Int, booking: Booking, plan: Design, played: Game) -> List<Text> {
+  layout.page([
+    list([summary_row(number, booking, played)]),
     puzzle_table(plan, played),
     stretch_table(plan, played),
     hint_table(plan, played),
-  ]
-  sections.map(lines => lines.join("\n")).join("\n\n").lines().map(line => Text(line))
+  ])
 }
 
 fn puzzle_table(plan: Design, played: Game) -> List<Text> {
   rows = List.filled_by(plan.puzzles.size, i => {
     span = played.outcomes[i].span()
-    row: List<Text> = [
+    row: Row = [
       plan.puzzles[i].name,
       time_or_dash(span?.from),
       time_or_dash(played.finishes[i].time()),
@@ -78,7 +69,7 @@ fn outcome_text(plan: Design, played: Game, puzzle: Size) -> Text {
 fn stretch_table(plan: Design, played: Game) -> List<Text> {
   rows = stretches.of(played.outcomes).map(stretch => {
     open = plan.names(stretch.open).join(", ")
-    row: List<Text> = [
+    row: Row = [
       clock_text(stretch.from),
       clock_text(stretch.to),
       if stretch.bottleneck() is none { open } else { "{open} (bottleneck)" },
@@ -91,7 +82,7 @@ fn stretch_table(plan: Design, played: Game) -> List<Text> {
 
 fn hint_table(plan: Design, played: Game) -> List<Text> {
   verdicts = hints.verdicts(plan, played)
-  var rows = List<List<Text>>()
+  var rows = List<Row>()
   for i, hint in played.hints {
     rows.push([clock_text(hint.time), plan.puzzles[hint.puzzle].name, verdicts[i].label, hint.text])
   }
