@@ -1,0 +1,169 @@
+// Compares games that are worked out from saved events with a plain model, which is written from
+// README.md and lives through a game one minute at a time.
+import ./design { Puzzle, Route }
+import ./stretches
+import ./timing { Outcome, Span }
+
+const puzzle_count = 4
+const time_limit = 12
+const first_minute = 2
+const last_minute = 20
+
+type Minute = Int where 0 <= it < last_minute
+type Position = Int where 0 <= it < puzzle_count
+
+// Each bit of a route stands for a puzzle, and only those of earlier puzzles are used.
+type Bits = Int where 0 <= it < 8
+type Needs { route: Bits, alternative: Bits? }
+
+type Kind = touch | solved | reset | stop | resume | skip
+type Told { minute: Minute, kind: Kind, puzzle: Position, is_repeated: Bool }
+
+fn routes_of(needs: [Needs; puzzle_count], puzzle: Size) -> List<List<Size>> {
+  var all: List<Bits> = [needs[puzzle].route]
+  if needs[puzzle].alternative is some(bits) { all.push(bits) }
+  all.map(bits => {
+    List.filled_by(puzzle, clue => Size(clue)).filter(clue => ((bits >> clue) & 1) == 1)
+  })
+}
+
+// ## The model
+
+type Model {
+  played: Int = 0,
+  outcomes: List<Outcome> = List.filled(puzzle_count, Outcome.locked),
+  touches: List<Int> = List.filled(puzzle_count, 0),
+  open_by_minute: List<List<Size>> = [],
+}
+
+fn run_model(needs: [Needs; puzzle_count], story: [Told]) -> Model {
+  var model = Model {}, is_running = true
+  var finished_by: List<Kind?> = List.filled(puzzle_count, none)
+  var opened: List<Int?> = List.filled(puzzle_count, none)
+  var judged = Set<Size>()
+
+  for minute in first_minute..=last_minute {
+    news = story.filter(told => told.minute == minute and model.played < time_limit)
+    for told in news {
+      if told.kind is :stop | :reset { is_running = false }
+      if told.kind is :resume { is_running = true }
+      if told.kind is :skip and finished_by[told.puzzle] is none {
+        finished_by[told.puzzle] = :skip
+      }
+    }
+
+    for told in news {
+      if not is_running { break }
+      if told.kind is :touch { model.touches[told.puzzle] += 1 }
+      if told.kind is :solved and finished_by[told.puzzle] is none {
+        finished_by[told.puzzle] = :solved
+      }
+    }
+
+    if not is_running and minute < last_minute { continue }
+
+    var open = List<Size>()
+    for puzzle in 0..puzzle_count {
+      if judged.has(puzzle) { continue }
+      has_clues =
+        routes_of(needs, puzzle).any(route => route.all(clue => finished_by[clue] is not none))
+      if has_clues and opened[puzzle] is none { opened[puzzle] = model.played }
+
+      so_far = opened[puzzle].map(from => Span { from: 1m * from, to: 1m * model.played })
+      model.outcomes[puzzle] = match (finished_by[puzzle], so_far) {
+        (some(:skip), _) => :skipped(so_far)
+        (some(_), some(span)) => :solved(span)
+        (some(_), none) => :bypassed(1m * model.played)
+        (none, some(span)) => :unfinished(span)
+        (none, none) => :locked
+      }
+
+      if finished_by[puzzle] is not none {
+        judged.add(puzzle)
+      } else if has_clues {
+        open.push(puzzle)
+      }
+    }
+
+    has_left = finished_by[puzzle_count - 1] is not none
+    if has_left or model.played == time_limit or minute == last_minute { break }
+    model.open_by_minute.push(open)
+    model.played += 1
+  }
+
+  model
+}
+
+// ## The real code
+
+fn moment(minute: Int) -> Moment { Moment.epoch() + 1m * minute }
+fn puzzle_name(puzzle: Size) -> Name { "p{puzzle}" }
+
+fn new_room(needs: [Needs; puzzle_count]) -> State {
+  puzzles = List.filled_by(puzzle_count, puzzle => Puzzle {
+    name: puzzle_name(puzzle),
+    routes: routes_of(needs, puzzle).map(clues => Route { clues }),
+  })
+
+  var state = State {}
+  _ = state.add_design("room", Design { time_limit: 1m * time_limit, hint_window: 1m, puzzles })
+  _ = state.start_game("room", "Team", moment(first_minute))
+  state
+}
+
+fn State.tell(edit self, id: Int, told: Told) {
+  puzzle = puzzle_name(told.puzzle)
+  what: Happening = match told.kind {
+    :touch => :touch(puzzle)
+    :solved => :solved(puzzle)
+    :reset => :reset(puzzle)
+    :stop => :stop
+    :resume => :resume
+    :skip => :skip(puzzle)
+  }
+
+  event = Event { at: moment(told.minute), what }
+  if told.kind is :touch | :solved | :reset {
+    @add_prop_event("room", puzzle, "{id}", event)
+  } else {
+    @add_event("room", event)
+  }
+}
+
+fn expect_agreement(needs: [Needs; puzzle_count], story: [Told]) {
+  var state = new_room(needs)
+  for id, told in story { state.tell(id, told) }
+  for id, told in story {
+    if told.is_repeated and told.kind is :touch | :solved | :reset { state.tell(id, told) }
+  }
+
+  played = state.game("room", 1, moment(last_minute))
+  model = run_model(needs, story)
+  expect played.end == 1m * model.played
+  expect played.outcomes == model.outcomes
+  expect played.touches.map(times => Int(times.size)) == model.touches
+
+  open_by_minute = stretches.of(played.outcomes)
+    .flat_map(stretch => List.filled((stretch.to - stretch.from) / 1m, stretch.open))
+  expect open_by_minute == model.open_by_minute
+}
+
+test "any events, in any order and with repeats, give the model's game" (
+  needs: [Needs; puzzle_count],
+  story: List<Told>,
+) {
+  expect_agreement(needs, story)
+}
+
+// Random events soon stop a game, so this one has only solutions.
+test "any order of solutions gives the model's game" (
+  needs: [Needs; puzzle_count],
+  minutes: [Minute?; puzzle_count],
+) {
+  var story = List<Told>()
+  for puzzle, solved_in in minutes {
+    story.push(Told { minute: solved_in else continue, kind: :solved, puzzle, is_repeated: true })
+  }
+
+  expect_agreement(needs, story)
+}
