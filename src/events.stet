@@ -13,6 +13,17 @@ pub type Happening =
   | skip(puzzle: Name)
   | hint(puzzle: Name, text: Phrase)
 
+// What a prop can say. Its datagram has the case's name.
+pub type PropSignal = touch | solved | reset
+
+pub fn PropSignal.about(self, puzzle: Name) -> Happening {
+  match self {
+    :touch => :touch(puzzle)
+    :solved => :solved(puzzle)
+    :reset => :reset(puzzle)
+  }
+}
+
 pub data Event { at: Moment, what: Happening }
 
 // Whether staff may be in the room from now on.

@@ -4,7 +4,7 @@ import error
 import net
 import sha256
 import tasks
-import ./events { Event, Happening }
+import ./events { PropSignal }
 import ./refusal { Refusal }
 import ./state
 import ./timebase { Timebase }
@@ -60,13 +60,7 @@ fn respond(bytes: [u8], arrived: Moment, key_hash: KeyHash) -> Text? {
 fn save(room_word: Str, puzzle_word: Str, kind: Str, id: Name, age: Str, arrived: Moment) {
   room = Name.of(room_word) else fail Refusal.syntax
   puzzle = Name.of(puzzle_word) else fail Refusal.syntax
-  what: Happening = match kind {
-    "touch" => :touch(puzzle)
-    "solved" => :solved(puzzle)
-    "reset" => :reset(puzzle)
-    else => fail Refusal.syntax
-  }
-
-  event = Event { at: arrived - (words.parse_age(age) else fail Refusal.syntax), what }
-  state.change(draft => draft.add_prop_event(room, puzzle, id, event))
+  signal = PropSignal.from_name(kind) else fail Refusal.syntax
+  at = arrived - (words.parse_age(age) else fail Refusal.syntax)
+  state.change(draft => draft.add_prop_event(room, puzzle, id, signal, at))
 }

@@ -3,13 +3,16 @@ import server/rules
 import server/saved_state
 import server/store
 import ./design { Design }
-import ./events { Event, Happening }
+import ./events { Event, Happening, PropSignal }
 import ./game { Game }
 import ./game_clock { GameClock }
 import ./refusal { Refusal }
 import ./words { Name, Phrase }
 
 const max_designs = 10_000
+
+// For each signal of each puzzle, so that a stuck sensor can't fill the disk or crowd out a reset.
+const max_signals_per_hour = 3_600
 
 // Copies of one datagram can disagree about its time by as long as the network held them up.
 const max_network_delay = 1m
@@ -29,6 +32,9 @@ pub type State {
 
   // By room, puzzle and the id that the prop chose.
   received: store.Table<(Name, Name, Name), Event, store.OnDisk> = store.Table(),
+
+  // By room, puzzle, signal and hour.
+  signal_counts: store.Table<(Name, Name, Text, Moment), Int, store.OnDisk> = store.Table(),
 
   // By room and number. Numbers count from 1, in the order that the games started.
   bookings: store.Table<(Name, Int), Booking, store.OnDisk> = store.Table(),
@@ -105,16 +111,29 @@ pub fn State.add_event(edit self, room: Name, event: Event) {
 }
 
 // A copy of an event that's already saved changes nothing.
-pub fn State.add_prop_event(edit self, room: Name, puzzle: Name, id: Name, event: Event) {
+pub fn State.add_prop_event(
+  edit self,
+  room: Name,
+  puzzle: Name,
+  id: Name,
+  signal: PropSignal,
+  at: Moment,
+) {
   @check_room(room)
   if not @props.has((room, puzzle)) { fail Refusal.puzzle }
 
+  event = Event { at, what: signal.about(puzzle) }
   if @received.get((room, puzzle, id)) is some(first) {
     is_copy = first.what == event.what and (first.at - event.at).abs() <= max_network_delay
     if is_copy { return }
     fail Refusal.reused
   }
 
+  quota_key: (Name, Name, Text, Moment) = (room, puzzle, signal.name, at.round_down(1h))
+  count = @signal_counts.get(quota_key) else 0
+  if count >= max_signals_per_hour { fail Refusal.full }
+
+  @signal_counts.put(quota_key, count + 1)
   @received.insert((room, puzzle, id), event)
   @add_event(room, event)
 }

@@ -113,20 +113,14 @@ fn new_room(needs: [Needs; puzzle_count]) -> State {
 
 fn State.tell(edit self, id: Int, told: Told) {
   puzzle = puzzle_name(told.puzzle)
-  what: Happening = match told.kind {
-    :touch => :touch(puzzle)
-    :solved => :solved(puzzle)
-    :reset => :reset(puzzle)
-    :stop => :stop
-    :resume => :resume
-    :skip => :skip(puzzle)
-  }
-
-  event = Event { at: moment(told.minute), what }
-  if told.kind is :touch | :solved | :reset {
-    @add_prop_event("room", puzzle, "{id}", event)
-  } else {
-    @add_event("room", event)
+  at = moment(told.minute)
+  match told.kind {
+    :touch => @add_prop_event("room", puzzle, "{id}", :touch, at)
+    :solved => @add_prop_event("room", puzzle, "{id}", :solved, at)
+    :reset => @add_prop_event("room", puzzle, "{id}", :reset, at)
+    :stop => @add_event("room", Event { at, what: :stop })
+    :resume => @add_event("room", Event { at, what: :resume })
+    :skip => @add_event("room", Event { at, what: :skip(puzzle) })
   }
 }
 
@@ -166,4 +160,22 @@ test "any order of solutions gives the model's game" (
   }
 
   expect_agreement(needs, story)
+}
+
+// ## Quotas
+
+test "a stuck sensor uses up only its own quota, for that hour" {
+  var state = new_room([Needs { route: 0, alternative: none }; puzzle_count])
+  for id in 0..3_600 {
+    state.add_prop_event("room", "p0", "{id}", :touch, moment(3))
+  }
+
+  expect state.add_prop_event("room", "p0", "a", :touch, moment(59)) fails Refusal.full
+  state.add_prop_event("room", "p0", "7", :touch, moment(3))  // A copy is still acknowledged.
+  state.add_prop_event("room", "p0", "a", :touch, moment(60))
+  state.add_prop_event("room", "p1", "a", :touch, moment(3))
+  state.add_prop_event("room", "p0", "b", :reset, moment(4))
+
+  played = state.game("room", 1, moment(61))
+  expect played.end == 2m and played.touches.map(times => times.size) == [3_600, 1, 0, 0]
 }
