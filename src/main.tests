@@ -388,7 +388,12 @@ test "a report adds up the games of one version" {
       (50, "door reset"),
       (51, "portrait solved"),
     ])
-    tell_game(2, [(6, "diary solved"), (36, "SKIP cellar portrait"), (40, "vent solved")])
+    tell_game(2, [
+      (6, "diary solved"),
+      (36, "SKIP cellar portrait"),
+      (40, "vent solved"),
+      (58, "HINT cellar door Push"),
+    ])
     expect host("DESIGN cellar 1h\nhatch\n.") == "OK version 2"
     expect host("START cellar Later") == "OK game 4 playing 0:00"
 
@@ -405,9 +410,10 @@ test "a report adds up the games of one version" {
     expect section(reply, 2) == ["SHORTCUT GAMES WITHOUT", "safe 1 portrait"]
     expect section(reply, 3) == ["BOTTLENECK GAMES AVERAGE SHARE", "portrait 3 20:00 43%"]
     expect section(reply, 4) == [
-      "PUZZLE GIVEN HELPED NOWHERE WHY HINT",
-      "portrait 2 0 2 1 ignored, 1 tried Look up",
-      "portrait 1 1 0 - Behind the frame",
+      "PUZZLE GIVEN HELPED UNDECIDED NOWHERE WHY HINT",
+      "portrait 2 0 0 2 1 ignored, 1 tried Look up",
+      "portrait 1 1 0 0 - Behind the frame",
+      "door 1 0 1 0 - Push",
     ]
     expect section(host("REPORT cellar"), 0) == ["Version 2, 1 game, 1 playing"]
   })

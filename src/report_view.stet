@@ -94,13 +94,14 @@ fn hint_table(report: Report) -> List<Text> {
       report.plan.puzzles[puzzle].name,
       "{verdicts.size}",
       "{verdicts.count(verdict => verdict is :helped)}",
+      "{verdicts.count(verdict => verdict is :undecided)}",
       "{wasted(verdicts)}",
       if reasons.is_empty() { "-" } else { reasons.join(", ") },
       text,
     ])
   }
 
-  columns("PUZZLE GIVEN HELPED NOWHERE WHY HINT", "<>>><<", rows)
+  columns("PUZZLE GIVEN HELPED UNDECIDED NOWHERE WHY HINT", "<>>>><<", rows)
 }
 
 fn wasted(verdicts: [Verdict]) -> Size { verdicts.count(verdict => verdict.led_nowhere) }
