@@ -1,0 +1,150 @@
+#!/usr/bin/env python3
+"""Runs the built server on real sockets: the demo, the largest design, a flood and a kill.
+
+To try other sizes by hand, set GAMES, and TOUCHES for each puzzle of the flooded game.
+"""
+import os
+import pathlib
+import socket
+import subprocess
+import threading
+import time
+
+PORT = int(os.environ["PORT"])
+GAMES = int(os.environ.get("GAMES", 30))
+TOUCHES = int(os.environ.get("TOUCHES", 200))
+TOKEN, KEY = os.urandom(16).hex(), os.urandom(16).hex()
+ENV = dict(os.environ, CONSOLE_TOKENS=f"ann:{TOKEN}", TOKEN=TOKEN, PROP_KEY=KEY, BACKUP_SENT="none")
+PUZZLES = [f"p{n}" for n in range(100)]
+
+
+def start_server():
+    address = f"127.0.0.1:{PORT}"
+    command = [os.environ["PROGRAM"], "--listen", address, "--props", address]
+    server = subprocess.Popen(command, env=ENV, stdout=subprocess.PIPE, text=True)
+    assert server.stdout.readline().startswith("listening")
+    return server
+
+
+class Console:
+    def __init__(self):
+        self.stream = socket.create_connection(("127.0.0.1", PORT), timeout=120).makefile("rw")
+        self.ask(f"AUTH {TOKEN}")
+
+    def ask(self, request):
+        print(request, file=self.stream, flush=True)
+        reply = self.stream.readline().strip()
+        assert reply.startswith("OK"), reply
+        return reply
+
+    def tables(self, request):
+        """Returns the answer's sections, each as rows of words, without its header."""
+        began = time.monotonic()
+        text = "".join(self.stream.readline() for _ in range(int(self.ask(request).split()[1])))
+        print(f"{request}: {time.monotonic() - began:.2f} s")
+        return [[line.split() for line in part.splitlines()[1:]] for part in text.split("\n\n")]
+
+
+def send_events(room, events):
+    """Sends (puzzle, signal, id, time) events 200 at once, repeating any that aren't answered."""
+    with socket.socket(type=socket.SOCK_DGRAM) as props:
+        props.settimeout(0.5)
+        for first in range(0, len(events), 200):
+            waiting = {event[2]: event for event in events[first:first + 200]}
+            deadline = time.monotonic() + 60
+            while waiting:
+                assert time.monotonic() < deadline, "events went unanswered"
+                for puzzle, signal, event_id, at in waiting.values():
+                    line = f"{KEY} {room} {puzzle} {signal} {event_id} {age(at)}"
+                    props.sendto(line.encode(), ("127.0.0.1", PORT))
+                try:
+                    while waiting:
+                        reply = props.recv(512).decode().split()
+                        assert reply[0] == "OK", reply
+                        waiting.pop(reply[1], None)
+                except TimeoutError:
+                    pass
+
+
+def age(at):
+    return f"{round(1000 * (time.monotonic() - at))}ms"
+
+
+def largest_design(room):
+    """A chain of a hundred puzzles, each of which repeats its route to fill the longest line."""
+    lines = [f"DESIGN {room} 24h", "p0"]
+    for before, name in zip(PUZZLES, PUZZLES[1:]):
+        repeats = (4096 - len(f"{name} needs {before}")) // len(f" or {before}")
+        lines.append(f"{name} needs {before}" + f" or {before}" * repeats)
+    return "\n".join(lines + ["."])
+
+
+def check_demo():
+    demo = pathlib.Path(__file__).resolve().parent.parent / "demo" / "play.py"
+    report = subprocess.run([demo, str(PORT)], env=ENV, check=True, capture_output=True, text=True)
+    assert report.stdout.startswith("Version 1, 12 games, 11 escaped, 1 out-of-time\n")
+    assert "\nsafe          4  portrait\n" in report.stdout
+
+
+def flood_one_game(console):
+    console.ask(largest_design("flood"))
+    began = time.monotonic()
+    console.ask("AGO 20h START flood Busy")
+    events = [(p, "touch", f"{p}-{n}", began - 3600 - n) for n in range(TOUCHES) for p in PUZZLES]
+    send_events("flood", events)
+    print(f"{len(events)} events: {time.monotonic() - began:.2f} s")
+    send_events("flood", events[:1000])
+
+
+def play_many_games(console):
+    """Each team solves all but the last two puzzles, in order, and then staff reset the room."""
+    console.ask(largest_design("hall"))
+    for game in range(GAMES):
+        start = time.monotonic() - 800 * (GAMES - game)
+        console.ask(f"AGO {age(start)} START hall Team {game}")
+        events = [(p, "solved", f"{p}-{game}", start + 7 * n + 7) for n, p in enumerate(PUZZLES[:98])]
+        events.append(("p0", "reset", f"reset-{game}", start + 720))
+        events.append(("p98", "solved", f"staff-{game}", start + 750))
+        send_events("hall", events[::-1])
+
+
+def check_report_while_props_send(console):
+    waits, is_done = [], threading.Event()
+
+    def keep_sending():
+        while not is_done.wait(0.01):
+            began = time.monotonic()
+            send_events("cellar", [("door", "touch", f"live-{len(waits)}", began)])
+            waits.append(time.monotonic() - began)
+
+    sender = threading.Thread(target=keep_sending)
+    sender.start()
+    try:
+        puzzles = console.tables("REPORT hall")[1]
+        touched = console.tables("GAME flood")[1]
+        assert len(console.tables("GAMES hall")[0]) == min(GAMES, 50)
+    finally:
+        is_done.set()
+        sender.join()
+
+    print(f"a prop's longest wait: {max(waits, default=0):.3f} s")
+    games = str(GAMES)
+    expected = [[games, "0", "0", "0", "0"]] * 98 + [["0", "0", games, "0", "0"], ["0"] * 4 + [games]]
+    assert [row[2:7] for row in puzzles] == expected
+    assert [row[4] for row in touched] == [str(TOUCHES)] * 100
+
+
+server = start_server()
+try:
+    check_demo()
+    flood_one_game(Console())
+    play_many_games(Console())
+    server.kill()
+    server.wait()
+
+    server = start_server()
+    check_report_while_props_send(Console())
+    server.terminate()
+    assert server.wait(20) == 0
+finally:
+    server.kill()
