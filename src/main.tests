@@ -336,6 +336,18 @@ test "copies of a datagram that arrive together count once" {
   })
 }
 
+test "a copy isn't acknowledged while the first is still on its way to the disk" {
+  with_cellar(() => {
+    set_disk_fault(:slow(5s))
+    udp_connect_to("prop", 8091)
+    for age in ["0s", "1s"] {
+      expect write_bytes("prop", "{key} cellar diary touch a {age}", 1s).bytes().is_empty()
+    }
+
+    expect write_bytes("prop", "", 20s).bytes() == "OK a\n"
+  })
+}
+
 // This runs many times, with a crash, a power loss or a bad disk at each write and sync in turn.
 test "whatever fails, an acknowledged event is kept, and a repeated one counts once" {
   with_cellar(() => {
