@@ -46,13 +46,62 @@ pub fn of(outcomes: [Outcome]) -> Figures {
   figures
 }
 
+spec fn reached(outcomes: [Outcome]) -> Int {
+  outcomes.count(outcome => outcome.span() is not none)
+}
+
 fn median(outcomes: [Outcome]) -> Median? {
-  spent = outcomes.filter_map(outcome => outcome.span()?.length()).sorted()
+  claim (result is none) == (reached(outcomes) == 0)
+
+  // Of all the teams that had the puzzle open, finished or not, half solved it within `at_most`,
+  // and fewer than half spent less than `at_least` on it.
+  claim if result is some(range) and range.at_most is some(most) {
+    2 * outcomes.count(outcome => outcome is :solved(span) and span.length() <= most)
+      >= reached(outcomes)
+  }
+
+  claim if result is some(range) {
+    2 * outcomes.count(outcome => outcome.span() is some(span) and span.length() < range.at_least)
+      < reached(outcomes)
+  }
+
+  spent = outcomes.filter_map(outcome => outcome.span()?.length())
   if spent.is_empty() { return none }
 
-  solving_times = outcomes.filter_map(solving_time).sorted()
+  solving_times = outcomes.filter_map(solving_time)
   middle = (spent.size - 1) / 2
-  Median { at_least: spent[middle], at_most: solving_times.get(middle) }
+  at_least = at_rank(spent, middle)
+  proof counts_agree(outcomes, at_least)
+  if middle >= solving_times.size { return Median { at_least, at_most: none } }
+
+  at_most = at_rank(solving_times, middle)
+  proof counts_agree(outcomes, at_most)
+  Median { at_least, at_most }
+}
+
+// Counting the times comes to the same as counting the outcomes that they're taken from.
+proof fn counts_agree(outcomes: [Outcome], limit: Duration) {
+  claim outcomes.filter_map(solving_time).count(time => time <= limit)
+    == outcomes.count(outcome => outcome is :solved(span) and span.length() <= limit)
+  claim outcomes.filter_map(outcome => outcome.span()?.length()).count(time => time < limit)
+    == outcomes.count(outcome => outcome.span() is some(span) and span.length() < limit)
+
+  if outcomes.size > 0 { counts_agree(outcomes[..outcomes.size - 1], limit) }
+}
+
+// The shortest time has rank 0.
+fn at_rank(times: [Duration], rank: Size) -> Duration {
+  require rank < times.size
+  claim times.count(time => time < result) <= rank
+  claim times.count(time => time <= result) > rank
+
+  sorted = times.sorted()
+  found = sorted[rank]
+  proof count_join(sorted[..rank], sorted[rank..], time => time < found)
+  prove sorted[rank..].count(time => time < found) == 0
+  proof count_join(sorted[..rank + 1], sorted[rank + 1..], time => time <= found)
+  prove sorted[..rank + 1].count(time => time <= found) == rank + 1
+  found
 }
 
 fn solving_time(outcome: Outcome) -> Duration? {
