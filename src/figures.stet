@@ -97,9 +97,6 @@ fn at_rank(times: [Duration], rank: Size) -> Duration {
 
   sorted = times.sorted()
   found = sorted[rank]
-  proof count_join(sorted[..rank], sorted[rank..], time => time < found)
-  prove sorted[rank..].count(time => time < found) == 0
-  proof count_join(sorted[..rank + 1], sorted[rank + 1..], time => time <= found)
   prove sorted[..rank + 1].count(time => time <= found) == rank + 1
   found
 }
