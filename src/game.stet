@@ -42,6 +42,11 @@ type Action = touch | solve | skip | hint(Phrase)
 fn move_of(event: Event, plan: Design, clock: GameClock) -> Move? {
   claim if result is some(move) and move.action is :touch | :solve { clock.is_team_alone(event.at) }
 
+  // What a prop feels while staff may be in the room doesn't count as anything else either.
+  claim if event.what is :touch(_) | :solved(_) and not clock.is_team_alone(event.at) {
+    result is none
+  }
+
   (name, action) = match event.what {
     :touch(name) if clock.is_team_alone(event.at) => (name, Action.touch)
     :solved(name) if clock.is_team_alone(event.at) => (name, Action.solve)
