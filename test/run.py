@@ -3,6 +3,7 @@
 
 To try other sizes by hand, set GAMES, and TOUCHES for each puzzle of the flooded game.
 """
+import concurrent.futures
 import os
 import pathlib
 import socket
@@ -117,15 +118,14 @@ def check_report_while_props_send(console):
             send_events("cellar", [("door", "touch", f"live-{len(waits)}", began)])
             waits.append(time.monotonic() - began)
 
-    sender = threading.Thread(target=keep_sending)
-    sender.start()
+    sender = concurrent.futures.ThreadPoolExecutor().submit(keep_sending)
     try:
         puzzles = console.tables("REPORT hall")[1]
         touched = console.tables("GAME flood")[1]
         assert len(console.tables("GAMES hall")[0]) == min(GAMES, 50)
     finally:
         is_done.set()
-        sender.join()
+        sender.result()
 
     print(f"a prop's longest wait: {max(waits, default=0):.3f} s")
     games = str(GAMES)
