@@ -13,3 +13,19 @@
 4. Unfinished puzzles stay in the figures as unfinished.
 5. An event that was acknowledged is never lost, and counts once, at the time that it happened, however late or often it arrives.
 6. A game is always judged by the design that it was played under.
+
+## Other rules
+- Only a puzzle's first solution or skip counts. A reset doesn't take back what the team has solved.
+- A bypassed or skipped puzzle unlocks what follows it. Bypassing the exit is an escape, and skipping it ends the game as `let-out`.
+- There's no tolerance for a bypass. A solution at the same moment as its last clue isn't one, and any earlier one is. It's listed with the route that lacked the fewest clues.
+- Events with the same time take effect in the order that they were told, except that a touch or a solution at the very moment of a stop, a reset or the time limit is staff's.
+- The host may give a hint or skip a puzzle while the clock is stopped. Those and `RESUME` are refused once the game is over.
+- A backdated command goes to the game that had last started by then. A game can't start before the one before it.
+- Nothing can be deleted, so a game that was started by mistake stays in the figures.
+- A report groups hints by their puzzle and exact words, with runs of spaces made one.
+- An event takes its time from the first copy that's saved. A later datagram with its id is a copy if it has the same signal and a time within a minute of that.
+- A prop's event is accepted if any version of the room has had its puzzle. A game ignores the touches and solutions of puzzles that aren't in its own version, but any reset stops it.
+- A datagram gets no reply if it isn't six words with a valid id, if it's over 512 bytes, or if it can't be saved.
+- The server's time is set from the machine's clock at startup, never earlier than the latest saved event, and ignores changes to that clock while it runs.
+- Any console token may do everything. A wrong token, an unknown command or a line of over 4,096 bytes closes the connection, and so does a day of silence.
+- The quotas are 100 puzzles in a room, 24 hours for a time limit or a hint window, 30 days for an age, 500 bytes for a hint or a team's name, 10,000 versions of designs in all, and 3,600 of each signal from one puzzle in each hour of the clock.

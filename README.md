@@ -1,3 +1,125 @@
 # Where escape teams get stuck
 
-A server that collects the events of escape room props, times each puzzle from when it became solvable, and shows shortcuts, bottlenecks and useless hints.
+A server that collects the events of escape room props, times each puzzle from when it became solvable, and shows shortcuts, bottlenecks and useless hints. Props send datagrams over UDP. Hosts and designers type commands over TCP.
+
+## Run it
+
+    stet build
+    export TOKEN=$(openssl rand -hex 16) PROP_KEY=$(openssl rand -hex 16)
+    CONSOLE_TOKENS=ann:$TOKEN tmp/main --listen 127.0.0.1:7400 --props 127.0.0.1:7400 --data data &
+    sleep 2; demo/play.py 7400
+
+The demo tells the server about twelve games in [a cellar](demo/cellar.txt), and prints its report:
+
+    Version 1, 12 games, 11 escaped, 1 out-of-time
+
+    PUZZLE         MEDIAN  SOLVED  BYPASSED  UNFINISHED  SKIPPED  LOCKED  EARLY
+    diary            4:31      12         0           0        0       0      0
+    portrait        14:09      10         0           2        0       0      0
+    clock            5:20      12         0           0        0       0      2
+    safe            12:49       6         4           2        0       0      6
+    vent           15:10+       4         0           6        0       2      0
+    door      10:14-11:32      11         0           1        0       0      5
+
+    SHORTCUT  GAMES  WITHOUT
+    safe          4  portrait
+
+    BOTTLENECK  GAMES  AVERAGE  SHARE
+    portrait        9     3:47     8%
+    door            2     8:56     4%
+
+    PUZZLE    GIVEN  HELPED  UNDECIDED  NOWHERE  WHY        HINT
+    portrait      6       3          0        3  3 ignored  Look around
+    portrait      3       0          2        1  1 ignored  Lift the frame
+
+`CONSOLE_TOKENS` has `name:token` pairs, separated by commas. `PROP_KEY` is one random word that all props share. Nothing is encrypted, so keep both ports on a network that players can't join.
+
+## Describe a room
+
+Connect with any line-based client, and send `AUTH token` first. Then:
+
+    DESIGN cellar 60m 5m
+    diary
+    portrait
+    clock needs diary
+    safe needs clock and portrait
+    vent needs portrait
+    door needs safe or vent and clock  # The last puzzle is the exit.
+    .
+
+The first line has the time limit and the *hint window*, which is 5m if it's left out. A puzzle can only need earlier ones. `and` binds tighter than `or`, and there are no parentheses. Each changed design is a new version, and a game keeps the one that was latest when its `START` was sent.
+
+A name is 1 to 32 of `a-z`, `0-9`, `-` and `_`. A length of time is a whole number with `ms`, `s`, `m` or `h`.
+
+## Props
+
+A datagram is six words, and the reply is `OK id` once the event is on disk, or `ERR id reason`.
+
+    KEY ROOM PUZZLE touch|solved|reset ID AGE
+
+- `AGE` is how long ago it happened, such as `0s` or `1500ms`, so a prop needs no calendar clock.
+- `ID` is a name that this puzzle's props never use again. A random word chosen at boot, plus a counter, will do.
+- Until there's a reply, send it again every second or so, with the same id and its new age.
+- Any reply is final. The reasons are `key`, `syntax`, `room`, `puzzle`, `full` and `reused`, for an id that was already used for another event.
+
+## The console
+
+| Command | What it does |
+|-|-|
+| `START room team…` | Starts a game. The last one has to be stopped or over. |
+| `STOP room` | Stops the game's clock, because the team has left or staff are going in. |
+| `RESUME room` | Starts it again, after a `STOP` or a prop's reset. |
+| `HINT room puzzle words…` | Records a hint. |
+| `SKIP room puzzle` | Lets the team past a puzzle, as when its prop is broken. |
+| `AGO 90s …` | Before any of those, says that it happened that long ago. |
+| `GAMES room [number]` | Lists 50 games, from that one or the latest back. |
+| `GAME room [number]` | Shows a game's puzzles, what was open at every moment, and its hints. |
+| `REPORT room [version]` | Adds up all the games of a version, including one that's still going on. |
+| `SHOW room [version]` | Prints a design. |
+
+A host's command is answered like `OK game 3 playing 12:30`, a question with `OK n` and n lines, and a refusal with `ERR word: explanation`. After `ERR down` or no reply, look at `GAME` before you send a command again, or a hint may be recorded twice.
+
+## Read the figures
+
+**Staff.** Touches and solutions count only while a game's clock runs. It stops at `STOP` and at any prop's `reset`, and the game is over when the exit is finished or the time limit is reached. Every time in the figures is on that clock.
+
+**Outcomes.** In each game, a puzzle is one of these:
+- *solved*, and timed from when its prerequisites were first met
+- *bypassed*, if it was solved before that. It has no solving time, and the shortcut names the clues that were missing.
+- *unfinished*, if it was solvable and the team didn't solve it
+- *skipped* by the host
+- *locked*, if it never became solvable
+
+`EARLY` counts the touches from before a puzzle was solvable.
+
+**Medians** are the time by which half of the teams that had a puzzle open had solved it. A team that didn't finish, or was let past, counts as needing at least the time that it spent. So a median can be a range, like `10:14-11:32`, or have no upper end, like `15:10+`.
+
+**A bottleneck** is a stretch with just one puzzle open. `AVERAGE` is over the games that had it, and `SHARE` is of all the time played.
+
+**A hint** *helped* if the team solved its puzzle within the hint window, before another hint for it. It's *undecided* if the game ended first, or the window is still open. Otherwise it led nowhere, because it was *late* (the puzzle was finished), *followed* by another, *early* (the puzzle wasn't solvable), *ignored* (no touch in the window) or *tried* without success.
+
+## What's proved
+
+These are about the functions that work out a game from its events, and the figures from games.
+- A puzzle's clock starts at the very moment that its prerequisites are first met, and no time is negative.
+- A solution from before that moment is a bypass, and one from then on isn't. A puzzle that was solvable and never finished is unfinished.
+- A touch or a solution counts only if it came while the game's clock ran. Given a game's events in order, the clock never runs on past a later stop or reset, and only a start or a resume sets it going.
+- A solution that came while the clock ran, before the game's end, is never overlooked or replaced by a later one. None counts from after the end or the time limit.
+- Each game is in exactly one of a puzzle's five counts, and the solved, bypassed and unfinished counts are exact.
+- A median's bounds are right, with unfinished teams included.
+- Throughout a stretch, the puzzles that it lists are exactly the open ones.
+- A hint has helped only if the team solved its puzzle afterward, within the window.
+
+Checked on every write: a saved design, game or event is never changed or removed.
+
+The rest is only tested. That includes the clock's readings and that it runs whenever it should, when a game ends, which saved events and design belong to a game, that stretches leave no gaps, that a median's range is no wider than it has to be, the other verdicts on hints, the report's other totals, both protocols and the layout. Games are compared with a minute-by-minute model, and simulated crashes, disk faults and races check that an acknowledged event is kept and counts once.
+
+## Size
+
+Events are kept on disk for good. On a four-core test machine the server took 20,000 events a second. A report on 3,000 games of 100 puzzles took 3 s and under 200 MB, and no prop waited more than 20 ms meanwhile.
+
+## The source
+
+- `main` starts `props` (UDP) and `talk` (TCP, with `protocol`, `commands` and `queries`), which share `state`.
+- `design`, `game_clock`, `timing` and `game` work out a game, and `stretches`, `hints`, `figures` and `report` draw conclusions. None of them does any input or output.
+- `game_view` and `report_view` lay out the answers.
