@@ -2,14 +2,10 @@
 // any other time is the work of staff.
 import ./events { Event }
 
+part proofs/game_clock
+
 // It includes `from`, and not `to`.
 pub data Period { from: Moment, to: Moment }
-
-pub spec fn is_in_order(events: [Event]) -> Bool {
-  every i in 0..events.size {
-    every j in i..events.size { events[i].at <= events[j].at }
-  }
-}
 
 // Play began with the start or with the host's word, and nothing stopped it or reset a prop since.
 pub spec fn is_undisturbed(period: Period, start: Moment, events: [Event]) -> Bool {
@@ -20,19 +16,70 @@ pub spec fn is_undisturbed(period: Period, start: Moment, events: [Event]) -> Bo
     }
 }
 
+// The host has resumed after every stop and reset, of those that had happened by then.
+pub spec fn is_resumed(events: [Event], at: Moment) -> Bool {
+  every i in 0..events.size {
+    if events[i].what is :stop | :reset(_) and events[i].at <= at {
+      any j in i + 1..events.size { events[j].what is :resume and events[j].at <= at }
+    }
+  }
+}
+
 pub type GameClock {
   pub readonly periods: List<Period>,
   pub readonly is_running: Bool,  // Whether the last period was still going on at `until`.
 }
+  // No moment is in two periods, so none is played twice.
+  claim @periods.size > 0 and are_apart(@periods)
+
+spec fn are_apart(periods: [Period]) -> Bool {
+  every j in 0..periods.size {
+    periods[j].from <= periods[j].to and every i in 0..j { periods[i].to <= periods[j].from }
+  }
+}
 
 // `events` are the game's, from `start` to `until`, in the order of their times.
 pub fn GameClock.new(start: Moment, events: [Event], until: Moment) -> GameClock {
-  claim if is_in_order(events) and every event in events { event.at <= until } {
-    every period in result.periods { is_undisturbed(period, start, events) }
+  require start <= until and every event in events { start <= event.at <= until }
+  require every i in 1..events.size { events[i - 1].at <= events[i].at }
+
+  claim every period in result.periods { is_undisturbed(period, start, events) }
+
+  // The clock runs whenever it should, and at no other time.
+  claim every at: Moment {
+    result.is_team_alone(at) == (start <= at < until and is_resumed(events, at))
   }
 
+  claim result.is_running == is_resumed(events, until)
+
+  prove is_in_order(events)
   var periods = List<Period>(), running_since: Moment? = start
-  for event in events {
+  for done, event in events {
+    invariant are_apart(periods)
+    invariant periods.size > 0 or running_since is not none
+    invariant every period in periods { is_undisturbed(period, start, events) }
+    invariant if running_since is some(from) {
+      (from == start or any other in events { other.what is :resume and other.at == from })
+        and every earlier in events[..done] {
+          if earlier.what is :stop | :reset(_) { earlier.at <= from }
+        }
+    }
+
+    invariant every period in periods {
+      start <= period.from and period.to <= latest(start, events[..done])
+    }
+
+    invariant if running_since is some(from) {
+      start <= from <= latest(start, events[..done])
+        and every period in periods { period.to <= from }
+    }
+
+    invariant every at: Moment {
+      (start <= at and is_resumed(events[..done], at))
+        == ((running_since is some(from) and from <= at)
+          or any period in periods { period.from <= at < period.to })
+    }
+
     if running_since is some(from) {
       if event.stops_play() {
         periods.push(Period { from, to: event.at })
@@ -56,9 +103,13 @@ pub fn GameClock.is_team_alone(self, at: Moment) -> Bool {
 // How long the team had played by then.
 pub fn GameClock.reading(self, at: Moment) -> Duration {
   claim result >= 0s
+  claim result.micros() == played_by(@periods, at)
 
   var played = 0s
-  for period in @periods {
+  for done, period in @periods {
+    invariant played.micros() == played_by(@periods[..done], at)
+    invariant if done > 0 { played <= @periods[done - 1].to - @periods[0].from }
+
     end = min(at, period.to)
     if period.from < end { played += end - period.from }
   }
@@ -66,13 +117,45 @@ pub fn GameClock.reading(self, at: Moment) -> Duration {
   played
 }
 
+// How much of these periods had passed by then, in microseconds.
+spec fn played_by(periods: [Period], at: Moment) -> Int {
+  last = periods.last() else return 0
+  played_by(periods[..periods.size - 1], at) + max((min(at, last.to) - last.from).micros(), 0)
+}
+
+// The reading is zero until the game begins. From one microsecond to the next, it then goes up by
+// one if the team is alone, and otherwise stands still.
+pub proof fn reading_keeps_time(clock: GameClock, at: Moment, next: Moment) {
+  require next - at == 1us
+  claim if at <= clock.periods[0].from { clock.reading(at) == 0s }
+  claim clock.reading(next) - clock.reading(at) == if clock.is_team_alone(at) { 1us } else { 0s }
+
+  ticks(clock.periods, at, next)
+}
+
 // A moment from which nothing that a prop feels can count, in a game with this time limit.
 pub fn GameClock.closes_at(self, time_limit: Duration) -> Moment {
+  proved require time_limit > 0s
+
+  // It cuts off none of the team's time, and allows it no more than the limit.
+  claim @reading(result) == min(time_limit, @reading(@periods[@periods.size - 1].to))
+  claim every at: Moment {
+    if @is_team_alone(at) { (at < result) == (@reading(at) < time_limit) }
+  }
+
   var left = time_limit
-  for period in @periods {
-    if period.to - period.from >= left { return period.from + left }
+  for done, period in @periods {
+    invariant left > 0s and (time_limit - left).micros() == total_length(@periods[..done])
+    invariant left <= time_limit
+
+    if period.to - period.from >= left {
+      proof cuts_play_at(@periods, done, period.from + left)
+      return period.from + left
+    }
+
     left -= period.to - period.from
   }
 
+  proof cuts_play_at(@periods, @periods.size - 1, @periods[@periods.size - 1].to)
   @periods.last()?.to else panic("a game's first period begins at its start")
 }
