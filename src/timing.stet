@@ -122,8 +122,20 @@ pub fn judge(puzzle: Puzzle, own: Finish, finishes: [Finish], end: Duration) -> 
   }
 }
 
+spec fn lacking(route: Route, finishes: [Finish], time: Duration) -> List<Size> {
+  route.clues.filter(clue => {
+    not (finishes.get(clue) is some(:solved(at) | :skipped(at)) and at <= time)
+  })
+}
+
 // The clues that were still unfinished at `time`, on the route that lacked the fewest.
 pub fn missing_clues(puzzle: Puzzle, finishes: [Finish], time: Duration) -> List<Size> {
+  claim any route in puzzle.routes { result == lacking(route, finishes, time) }
+  claim every route in puzzle.routes { result.size <= lacking(route, finishes, time).size }
+
+  // A shortcut always names a clue.
+  claim if time >= 0s and not is_solvable(puzzle, finishes, time) { result.size > 0 }
+
   by_route = puzzle.routes.map(route => {
     route.clues.filter(clue => not (finishes[clue].time() is some(at) and at <= time))
   })

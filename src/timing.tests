@@ -28,3 +28,8 @@ test "a puzzle that the team didn't solve is unfinished, skipped or locked" {
   expect judge_door(:skipped(9m), [:not_yet, :not_yet, :solved(40m)]) == :skipped(none)
   expect judge_door(:not_yet, [:solved(40m), :not_yet, :not_yet]) == :locked
 }
+
+test "a shortcut names the route that lacked the fewest clues, or the first of those that tie" {
+  expect missing_clues(door, [:not_yet, :not_yet, :not_yet], 5m) == [2]
+  expect missing_clues(door, [:solved(6m), :skipped(5m), :solved(6m)], 5m) == [0]
+}
