@@ -17,6 +17,9 @@ pub data Design { time_limit: Length, hint_window: Length, puzzles: List<Puzzle>
   where 1 <= puzzles.size <= max_puzzles
 
 pub fn Design.position(self, name: Str) -> Size? {
+  claim if result is some(i) { i < @puzzles.size and @puzzles[i].name == name }
+  claim (result is none) == every puzzle in @puzzles { puzzle.name != name }
+
   @puzzles.find_where(puzzle => puzzle.name == name)
 }
 

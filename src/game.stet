@@ -5,6 +5,8 @@ import ./game_clock { GameClock }
 import ./timing { Finish, Outcome }
 import ./words { Phrase }
 
+part proofs/game
+
 pub table Status | is_over: Bool | label: Str {
   playing        | false         | "playing"
   stopped        | false         | "stopped"
@@ -16,15 +18,29 @@ pub table Status | is_over: Bool | label: Str {
 pub data Hint { puzzle: Size, time: Duration, text: Phrase }
 
 // Its times are readings of the clock.
-pub data Game {
-  status: Status,
-  end: Duration,      // How long the team played, or has played so far.
-  hints: List<Hint>,  // In order.
+pub type Game {
+  pub readonly status: Status,
+  pub readonly end: Duration,  // How long the team played, or has played so far.
+  pub readonly hints: List<Hint>,
 
   // These have an item for each puzzle of the design.
-  finishes: List<Finish>,
-  outcomes: List<Outcome>,
-  touches: List<List<Duration>>,  // Each puzzle's are in order.
+  pub readonly finishes: List<Finish>,
+  pub readonly outcomes: List<Outcome>,
+  pub readonly touches: List<List<Duration>>,
+}
+  claim @finishes.size == @outcomes.size == @touches.size
+
+  // The hints are in order, and so are each puzzle's touches.
+  claim every j in 0..@hints.size {
+    every i in 0..j { @hints[i].time <= @hints[j].time }
+  }
+
+  claim every times in @touches { are_in_order(times) }
+
+spec fn are_in_order(times: [Duration]) -> Bool {
+  every j in 0..times.size {
+    every i in 0..j { times[i] <= times[j] }
+  }
 }
 
 // The touches from before the puzzle was solvable, which show that it draws teams too soon.
@@ -79,6 +95,50 @@ spec fn team_solved(name: Str, time: Duration, clock: GameClock, events: [Event]
   }
 }
 
+// The host skipped the puzzle at that reading of the clock.
+spec fn host_skipped(name: Str, time: Duration, clock: GameClock, events: [Event]) -> Bool {
+  any event in events {
+    event.what is :skip(puzzle) and puzzle == name and clock.reading(event.at) == time
+  }
+}
+
+// The event is a touch of that puzzle at that reading, with the team alone in the room.
+spec fn is_touch(
+  event: Event,
+  puzzle: Int,
+  time: Duration,
+  plan: Design,
+  clock: GameClock,
+) -> Bool {
+  event.what is :touch(name)
+    and plan.position(name) is some(i)
+    and i == puzzle
+    and clock.is_team_alone(event.at)
+    and clock.reading(event.at) == time
+}
+
+spec fn is_hint(event: Event, hint: Hint, plan: Design, clock: GameClock) -> Bool {
+  event.what is :hint(name, text)
+    and plan.position(name) == hint.puzzle
+    and text == hint.text
+    and clock.reading(event.at) == hint.time
+}
+
+// The game is over as soon as the exit is finished or the time is up, and no sooner.
+spec fn ends_rightly(played: Game, plan: Design, clock: GameClock) -> Bool {
+  on_the_clock = clock.reading(clock.periods[clock.periods.size - 1].to)
+  match played.finishes.last() {
+    some(:solved(time)) => played.status is :escaped and played.end == time
+    some(:skipped(time)) => played.status is :let_out and played.end == time
+    else => if on_the_clock >= plan.time_limit {
+      played.status is :out_of_time and played.end == plan.time_limit
+    } else {
+      played.end == on_the_clock
+        and if clock.is_running { played.status is :playing } else { played.status is :stopped }
+    }
+  }
+}
+
 // `events` may be in any order.
 pub fn replay(plan: Design, clock: GameClock, events: [Event]) -> Game {
   claim result.outcomes.size == plan.puzzles.size and result.finishes.size == plan.puzzles.size
@@ -101,17 +161,43 @@ pub fn replay(plan: Design, clock: GameClock, events: [Event]) -> Game {
     }
   }
 
-  // None of the team's solutions is overlooked, or replaced by a later one.
+  // Every skip that counts is the host's, from before the game ended.
+  claim every i in 0..plan.puzzles.size {
+    if result.finishes[i] is :skipped(time) {
+      time <= result.end
+        and time < plan.time_limit
+        and host_skipped(plan.puzzles[i].name, time, clock, events)
+    }
+  }
+
+  // None of the team's solutions or the host's skips is overlooked, or replaced by a later one.
   claim every event in events {
-    if event.what is :solved(name)
+    if event.what is :solved(name) | :skip(name)
         and plan.position(name) is some(i)
-        and clock.is_team_alone(event.at) {
+        and (event.what is :skip(_) or clock.is_team_alone(event.at)) {
       time = clock.reading(event.at)
       if time <= result.end and time < plan.time_limit {
         result.finishes[i].time() is some(at) and at <= time
       }
     }
   }
+
+  // The touches are just the team's, and the hints just the host's, up to the end and once each.
+  claim every i in 0..plan.puzzles.size {
+    every time: Duration {
+      told = events.count(event => is_touch(event, i, time, plan, clock))
+      result.touches[i].count_of(time)
+        == if time <= result.end and time < plan.time_limit { told } else { 0 }
+    }
+  }
+
+  claim every hint: Hint {
+    told = events.count(event => is_hint(event, hint, plan, clock))
+    result.hints.count_of(hint)
+      == if hint.time <= result.end and hint.time < plan.time_limit { told } else { 0 }
+  }
+
+  claim ends_rightly(result, plan, clock)
 
   moves = events.filter_map(event => move_of(event, plan, clock))
   (status, end) = ending(plan, clock, first_finishes(moves, plan.puzzles.size, forever))
@@ -121,15 +207,44 @@ pub fn replay(plan: Design, clock: GameClock, events: [Event]) -> Game {
   })
 
   touches = touch_times(moves, plan.puzzles.size, end)
-  Game { status, end, hints: hints_given(moves, end), finishes, outcomes, touches }
+  hints = hints_given(moves, end)
+  prove every i in 0..plan.puzzles.size {
+    every time: Duration {
+      touches[i].count_of(time)
+        == if time <= end and time < plan.time_limit {
+          events.count(event => is_touch(event, i, time, plan, clock))
+        } else {
+          0
+        }
+    }
+  } by {
+    touches_are_told(events, plan, clock, end, i, time)
+  }
+
+  prove every hint: Hint {
+    hints.count_of(hint)
+      == if hint.time <= end and hint.time < plan.time_limit {
+        events.count(event => is_hint(event, hint, plan, clock))
+      } else {
+        0
+      }
+  } by {
+    hints_are_told(events, plan, clock, end, hint)
+  }
+
+  Game { status, end, hints, finishes, outcomes, touches }
 }
 
 // Each puzzle's earliest finish, up to and including `end`.
 fn first_finishes(moves: [Move], puzzle_count: Size, end: Duration) -> List<Finish> {
   var finishes = List.filled(puzzle_count, Finish.not_yet)
   for done, move in moves {
+    invariant every i in 0..puzzle_count {
+      finishes[i] == cut_off(first_finish(i, moves[..done]), end)
+    }
+
     invariant every earlier in moves[..done] {
-      if earlier.action is :solve and earlier.time <= end {
+      if earlier.action is :solve | :skip and earlier.time <= end {
         earlier.puzzle < finishes.size
           and finishes[earlier.puzzle].time() is some(at)
           and at <= earlier.time
@@ -145,8 +260,14 @@ fn first_finishes(moves: [Move], puzzle_count: Size, end: Duration) -> List<Fini
 }
 
 fn touch_times(moves: [Move], puzzle_count: Size, end: Duration) -> List<List<Duration>> {
+  claim result.size == puzzle_count and every times in result { are_in_order(times) }
+  claim every i in 0..puzzle_count { is_permutation(result[i], touches_of(i, moves, end)) }
+
   var touches = List.filled(puzzle_count, List<Duration>())
-  for move in moves {
+  for done, move in moves {
+    invariant touches.size == puzzle_count
+    invariant every i in 0..puzzle_count { touches[i] == touches_of(i, moves[..done], end) }
+
     if move.action is :touch and move.time <= end { touches[move.puzzle].push(move.time) }
   }
 
@@ -156,8 +277,15 @@ fn touch_times(moves: [Move], puzzle_count: Size, end: Duration) -> List<List<Du
 }
 
 fn hints_given(moves: [Move], end: Duration) -> List<Hint> {
+  claim is_permutation(result, hints_of(moves, end))
+  claim every j in 0..result.size {
+    every i in 0..j { result[i].time <= result[j].time }
+  }
+
   var hints = List<Hint>()
-  for move in moves {
+  for done, move in moves {
+    invariant hints == hints_of(moves[..done], end)
+
     if move.action is :hint(text) and move.time <= end {
       hints.push(Hint { puzzle: move.puzzle, time: move.time, text })
     }

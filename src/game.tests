@@ -53,3 +53,26 @@ test "a repair takes no game time, and takes back nothing that the team solved" 
 test "a prop that isn't in the design is ignored" {
   expect play([(1m, :solved("ghost")), (2m, :touch("ghost"))]) == play([])
 }
+
+test "a hint, a skip or a touch from after the escape isn't part of the game" {
+  escape: (Duration, Happening) = (20m, :solved("door"))
+  late = each<Happening>(:hint("diary", "Read it"), :skip("diary"), :touch("diary"))
+  expect play([escape, (20m + 1us, late)]) == play([escape])
+  expect play([escape, (20m, late)]) != play([escape])
+}
+
+test "events may be in any order" {
+  start = Moment.epoch()
+  script: List<(Duration, Happening)> = [
+    (9m, :touch("diary")),
+    (8m, :solved("diary")),
+    (7m, :hint("diary", "Page nine")),
+    (5m, :solved("diary")),
+    (3m, :touch("diary")),
+    (2m, :hint("diary", "Read it")),
+  ]
+  events = script.map(((after, what)) => Event { at: start + after, what })
+  played = replay(cellar.plan(), GameClock(start, [], start + 3h), events)
+  expect played.touches[diary] == [3m, 9m] and played.finishes[diary] == :solved(5m)
+  expect played.hints.map(hint => hint.time) == [2m, 7m]
+}

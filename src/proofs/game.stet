@@ -1,0 +1,75 @@
+// Lemmas about a game's moves.
+part of game
+
+spec fn first_finish(puzzle: Int, moves: [Move]) -> Finish {
+  last = moves.last() else return :not_yet
+  earlier = first_finish(puzzle, moves[..moves.size - 1])
+  is_first = last.puzzle == puzzle and not (earlier.time() is some(at) and at <= last.time)
+  if is_first and last.action is :solve | :skip { last.finish() } else { earlier }
+}
+
+spec fn cut_off(finish: Finish, end: Duration) -> Finish {
+  if finish.time() is some(at) and at > end { :not_yet } else { finish }
+}
+
+spec fn touches_of(puzzle: Int, moves: [Move], end: Duration) -> List<Duration> {
+  last = moves.last() else return []
+  earlier = touches_of(puzzle, moves[..moves.size - 1], end)
+  if last.action is :touch and last.puzzle == puzzle and last.time <= end {
+    earlier + [last.time]
+  } else {
+    earlier
+  }
+}
+
+spec fn hints_of(moves: [Move], end: Duration) -> List<Hint> {
+  last = moves.last() else return []
+  earlier = hints_of(moves[..moves.size - 1], end)
+  if last.action is :hint(text) and last.time <= end {
+    earlier + [Hint { puzzle: last.puzzle, time: last.time, text }]
+  } else {
+    earlier
+  }
+}
+
+proof fn touches_are_told(
+  events: [Event],
+  plan: Design,
+  clock: GameClock,
+  end: Duration,
+  puzzle: Int,
+  time: Duration,
+) {
+  require every event in events { move_of(event, plan, clock) returns _ }
+  claim touches_of(puzzle, events.filter_map(event => move_of(event, plan, clock)), end)
+      .count_of(time)
+    == if time <= end and time < plan.time_limit {
+      events.count(event => is_touch(event, puzzle, time, plan, clock))
+    } else {
+      0
+    }
+
+  if events.size > 0 {
+    touches_are_told(events[..events.size - 1], plan, clock, end, puzzle, time)
+  }
+}
+
+proof fn hints_are_told(
+  events: [Event],
+  plan: Design,
+  clock: GameClock,
+  end: Duration,
+  hint: Hint,
+) {
+  require every event in events { move_of(event, plan, clock) returns _ }
+  claim hints_of(events.filter_map(event => move_of(event, plan, clock)), end).count_of(hint)
+    == if hint.time <= end and hint.time < plan.time_limit {
+      events.count(event => is_hint(event, hint, plan, clock))
+    } else {
+      0
+    }
+
+  if events.size > 0 {
+    hints_are_told(events[..events.size - 1], plan, clock, end, hint)
+  }
+}
