@@ -29,6 +29,8 @@ pub type Game {
   pub readonly touches: List<List<Duration>>,
 }
   claim @finishes.size == @outcomes.size == @touches.size
+  claim 0s <= @end <= design.max_length
+  claim every hint in @hints { hint.puzzle < @outcomes.size and hint.time <= @end }
 
   // The hints are in order, and so are each puzzle's touches.
   claim every j in 0..@hints.size {
@@ -200,6 +202,10 @@ pub fn replay(plan: Design, clock: GameClock, events: [Event]) -> Game {
   claim ends_rightly(result, plan, clock)
 
   moves = events.filter_map(event => move_of(event, plan, clock))
+  prove every move in moves {
+    move.puzzle < plan.puzzles.size and 0s <= move.time < plan.time_limit
+  }
+
   (status, end) = ending(plan, clock, first_finishes(moves, plan.puzzles.size, forever))
   finishes = first_finishes(moves, plan.puzzles.size, end)
   outcomes = List.filled_by(plan.puzzles.size, i => {
@@ -237,18 +243,13 @@ pub fn replay(plan: Design, clock: GameClock, events: [Event]) -> Game {
 
 // Each puzzle's earliest finish, up to and including `end`.
 fn first_finishes(moves: [Move], puzzle_count: Size, end: Duration) -> List<Finish> {
+  claim result.size == puzzle_count
+  claim every i, finish in result { finish == cut_off(first_finish(i, moves), end) }
+
   var finishes = List.filled(puzzle_count, Finish.not_yet)
   for done, move in moves {
     invariant every i in 0..puzzle_count {
       finishes[i] == cut_off(first_finish(i, moves[..done]), end)
-    }
-
-    invariant every earlier in moves[..done] {
-      if earlier.action is :solve | :skip and earlier.time <= end {
-        earlier.puzzle < finishes.size
-          and finishes[earlier.puzzle].time() is some(at)
-          and at <= earlier.time
-      }
     }
 
     if move.finish() is :not_yet or move.time > end { continue }
@@ -277,6 +278,10 @@ fn touch_times(moves: [Move], puzzle_count: Size, end: Duration) -> List<List<Du
 }
 
 fn hints_given(moves: [Move], end: Duration) -> List<Hint> {
+  claim every hint in result {
+    hint.time <= end and any move in moves { move.puzzle == hint.puzzle }
+  }
+
   claim is_permutation(result, hints_of(moves, end))
   claim every j in 0..result.size {
     every i in 0..j { result[i].time <= result[j].time }

@@ -1,6 +1,7 @@
 // What came of each hint.
 import ./design { Design }
 import ./game { Game, Hint }
+import ./timing { Finish }
 
 pub table Verdict | label: Str  | led_nowhere: Bool {
   helped          | "helped"    | false  // The team solved the puzzle within the hint window.
@@ -12,10 +13,67 @@ pub table Verdict | label: Str  | led_nowhere: Bool {
   tried           | "tried"     | true   // The team touched it, and didn't solve it.
 }
 
+// What came of the game's hint at position `i`, as README.md words it.
+pub spec fn deserved(played: Game, i: Int, window: Duration) -> Verdict? {
+  hint = try played.hints.get(i)
+  finish = try played.finishes.get(hint.puzzle)
+  deadline = hint.time + window
+  if is_finished_by(finish, hint.time) { return :too_late }
+
+  is_followed = any j in i + 1..played.hints.size {
+    later = played.hints[j]
+    later.puzzle == hint.puzzle
+      and later.time <= deadline
+      and not is_finished_by(finish, later.time)
+  }
+
+  if is_followed { return :needed_another }
+  if finish is :solved(at) and at <= deadline { return :helped }
+  if finish is :not_yet and played.end < deadline { return :undecided }
+  if not (played.outcomes[hint.puzzle].span() is some(span) and span.from <= hint.time) {
+    return :too_early
+  }
+
+  is_tried = any touch in played.touches[hint.puzzle] {
+    hint.time <= touch <= deadline and not (finish is :skipped(at) and at < touch)
+  }
+
+  if is_tried { :tried } else { :ignored }
+}
+
+spec fn is_finished_by(finish: Finish, time: Duration) -> Bool {
+  finish is :solved(at) | :skipped(at) and at <= time
+}
+
 // Returns a verdict for each of the game's hints.
 pub fn verdicts(plan: Design, played: Game) -> List<Verdict> {
+  claim result.size == played.hints.size
+  claim every i, given in result { given == deserved(played, i, plan.hint_window) }
+
+  // A hint gets credit only for a solution by the team that came after it, within the room's
+  // window.
+  claim every i, hint in played.hints {
+    if result[i] is :helped {
+      played.finishes[hint.puzzle] is :solved(at) and hint.time < at <= hint.time + plan.hint_window
+    }
+  }
+
+  // No two hints get the credit for one solution.
+  claim every j, later in played.hints {
+    every i in 0..j {
+      if result[i] is :helped and result[j] is :helped { played.hints[i].puzzle != later.puzzle }
+    }
+  }
+
   var next_hint_at = List<Duration?>.filled(plan.puzzles.size, none), found = List<Verdict>()
-  for _, hint in reverse played.hints {
+  for left, hint in reverse played.hints {
+    invariant next_hint_at.size == plan.puzzles.size and found.size == played.hints.size - left
+    invariant every k, given in found {
+      given == deserved(played, played.hints.size - 1 - k, plan.hint_window)
+    }
+
+    invariant every puzzle, next in next_hint_at { is_next(next, puzzle, played.hints, left) }
+
     found.push(verdict(hint, next_hint_at[hint.puzzle], plan.hint_window, played))
     next_hint_at[hint.puzzle] = hint.time
   }
@@ -23,11 +81,28 @@ pub fn verdicts(plan: Design, played: Game) -> List<Verdict> {
   found.reversed()
 }
 
+// `next` is the time of the puzzle's first hint from that position on.
+spec fn is_next(next: Duration?, puzzle: Int, hints: [Hint], from: Int) -> Bool {
+  0 <= from
+    and (if next is some(time) {
+      any j in from..hints.size { hints[j].puzzle == puzzle and hints[j].time == time }
+    })
+    and every j in from..hints.size {
+      if hints[j].puzzle == puzzle { next is some(time) and time <= hints[j].time }
+    }
+}
+
 // `next_hint_at` is the time of the next hint for the same puzzle.
 fn verdict(hint: Hint, next_hint_at: Duration?, window: Duration, played: Game) -> Verdict {
   // A hint gets credit only for a solution by the team that came after it, within the window.
   claim if result is :helped {
     played.finishes[hint.puzzle] is :solved(at) and hint.time < at <= hint.time + window
+  }
+
+  claim every i, given in played.hints {
+    if given == hint and is_next(next_hint_at, hint.puzzle, played.hints, i + 1) {
+      result == deserved(played, i, window)
+    }
   }
 
   deadline = hint.time + window

@@ -33,3 +33,21 @@ test "a hint gets no credit for what staff or the host did" {
 test "a hint can be given while the clock is stopped, and its window waits" {
   expect judged([(9m, :stop), nudge, (30m, :resume), (34m, :solved("diary"))]) == [:helped]
 }
+
+test "a touch is a try only from the hint to the end of its window" {
+  expect judged([nudge, (each(10m, 15m), :touch("diary"))]) == [:tried]
+  expect judged([nudge, (15m + 1us, :touch("diary"))]) == [:ignored]
+  expect judged([nudge, (11m, :skip("diary")), (12m, :touch("diary"))]) == [:ignored]
+}
+
+test "the window is the room's own" {
+  played = play([nudge, (13m, :touch("diary")), (17m, :solved("diary"))])
+  (window, expected) = each<(Duration, Verdict)>((2m, :ignored), (3m, :tried), (7m, :helped))
+  expect verdicts(Design { ..plan(), hint_window: window }, played) == [expected]
+}
+
+test "another hint is only blamed on one for the same puzzle, within its window" {
+  expect judged([nudge, (15m, :hint("diary", "Page nine"))]) == [:needed_another, :ignored]
+  expect judged([nudge, (15m + 1us, :hint("diary", "Page nine"))]) == [:ignored, :ignored]
+  expect judged([nudge, (11m, :hint("portrait", "Look up"))]) == [:ignored, :ignored]
+}

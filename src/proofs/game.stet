@@ -2,6 +2,14 @@
 part of game
 
 spec fn first_finish(puzzle: Int, moves: [Move]) -> Finish {
+  claim result is :not_yet
+    or any move in moves { move.puzzle == puzzle and move.finish() == result }
+  claim every move in moves {
+    if move.puzzle == puzzle and move.action is :solve | :skip {
+      result.time() is some(at) and at <= move.time
+    }
+  }
+
   last = moves.last() else return :not_yet
   earlier = first_finish(puzzle, moves[..moves.size - 1])
   is_first = last.puzzle == puzzle and not (earlier.time() is some(at) and at <= last.time)
