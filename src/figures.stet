@@ -23,6 +23,9 @@ pub fn of(outcomes: [Outcome]) -> Figures {
   claim result.solved == outcomes.count(outcome => outcome is :solved(_))
   claim result.bypassed == outcomes.count(outcome => outcome is :bypassed(_))
   claim result.unfinished == outcomes.count(outcome => outcome is :unfinished(_))
+  claim result.skipped == outcomes.count(outcome => outcome is :skipped(_))
+  claim result.locked == outcomes.count(outcome => outcome is :locked)
+  claim result.median == median(outcomes)
 
   var figures = Figures {
     solved: 0,
@@ -65,6 +68,20 @@ fn median(outcomes: [Outcome]) -> Median? {
       < reached(outcomes)
   }
 
+  // The range is no wider than it has to be.
+  claim if result is some(range) {
+    2 * outcomes.count(outcome => outcome.span() is some(span) and span.length() <= range.at_least)
+      >= reached(outcomes)
+  }
+
+  claim if result is some(range) {
+    match range.at_most {
+      some(most) => 2 * outcomes.count(outcome => outcome is :solved(span) and span.length() < most)
+        < reached(outcomes)
+      none => 2 * outcomes.count(outcome => outcome is :solved(_)) < reached(outcomes)
+    }
+  }
+
   spent = outcomes.filter_map(outcome => outcome.span()?.length())
   if spent.is_empty() { return none }
 
@@ -85,6 +102,11 @@ proof fn counts_agree(outcomes: [Outcome], limit: Duration) {
     == outcomes.count(outcome => outcome is :solved(span) and span.length() <= limit)
   claim outcomes.filter_map(outcome => outcome.span()?.length()).count(time => time < limit)
     == outcomes.count(outcome => outcome.span() is some(span) and span.length() < limit)
+  claim outcomes.filter_map(solving_time).count(time => time < limit)
+    == outcomes.count(outcome => outcome is :solved(span) and span.length() < limit)
+  claim outcomes.filter_map(outcome => outcome.span()?.length()).count(time => time <= limit)
+    == outcomes.count(outcome => outcome.span() is some(span) and span.length() <= limit)
+  claim outcomes.filter_map(solving_time).size == outcomes.count(outcome => outcome is :solved(_))
 
   if outcomes.size > 0 { counts_agree(outcomes[..outcomes.size - 1], limit) }
 }

@@ -25,6 +25,10 @@ pub type Outcome =
 
 // When the team could have been working on the puzzle.
 pub fn Outcome.span(self) -> Span? {
+  // A bypass has no time, and an unfinished puzzle keeps the time that was spent on it.
+  claim if self is :bypassed(_) | :locked | :skipped(none) { result is none }
+  claim if self is :solved(span) | :unfinished(span) | :skipped(some(span)) { result == span }
+
   match self {
     :solved(span) | :unfinished(span) => span
     :skipped(span) => span
