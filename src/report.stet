@@ -2,9 +2,11 @@
 import ./design { Design }
 import ./game { Game, Status }
 import ./hints { Verdict }
-import ./stretches
+import ./stretches { Stretch }
 import ./timing { Outcome }
 import ./words { Phrase }
+
+part proofs/report
 
 // How often, and for how long in all, a puzzle was the only thing to do.
 pub data Bottleneck { games: Int = 0, time: Duration = 0s }
@@ -25,32 +27,184 @@ pub data Report {
 }
 
 pub fn Report.new(plan: Design) -> Report {
+  claim result.plan == plan and result.statuses.is_empty() and result.time_played == 0s
+  claim result.puzzles.size == plan.puzzles.size
+  claim every record in result.puzzles { record == PuzzleRecord {} }
+  claim result.shortcuts.is_empty() and result.hints.is_empty()
+
   Report { plan, puzzles: List.filled(plan.puzzles.size, PuzzleRecord {}) }
 }
 
 pub fn Report.add(edit self, played: Game) {
-  @statuses.push(played.status)
-  @time_played += played.end
+  claim @plan == old @plan and @puzzles.size == old @puzzles.size
+  claim @statuses == old @statuses + [played.status]
+  claim @time_played == old @time_played + played.end
 
-  for puzzle, outcome in played.outcomes {
-    @puzzles[puzzle].outcomes.push(outcome)
-    @puzzles[puzzle].early_touches += played.early_touches(puzzle)
-    if outcome is :bypassed(at) {
-      missing = timing.missing_clues(@plan.puzzles[puzzle], played.finishes, at)
-      @shortcuts.increment((puzzle, missing.sorted()))
-    }
+  // However the game ended, each of its puzzles is in the figures once, with the outcome it had.
+  claim every puzzle, outcome in played.outcomes {
+    @puzzles[puzzle].outcomes == (old @puzzles)[puzzle].outcomes + [outcome]
   }
 
+  claim every puzzle, record in @puzzles {
+    is_added(record.bottleneck, (old @puzzles)[puzzle].bottleneck, puzzle, played.outcomes)
+  }
+
+  // Each bypass is one more shortcut, under the clues that it lacked, and nothing else is.
+  claim every key: (Size, List<Size>) {
+    (@shortcuts.get(key) else 0)
+      == ((old @shortcuts).get(key) else 0) + Int(took_shortcut(key, @plan, played))
+  }
+
+  // Each hint adds its verdict to those of the same words for the same puzzle.
+  claim every key: (Size, Phrase) {
+    (@hints.get(key) else [])
+      == ((old @hints).get(key) else [])
+        + verdicts_on(key, played, @plan.hint_window, played.hints.size)
+  }
+
+  @statuses.push(played.status)
+  @time_played += played.end
+  add_outcomes(edit @puzzles, played)
+  add_bottlenecks(edit @puzzles, played.outcomes)
+  add_shortcuts(edit @shortcuts, @plan, played)
+  add_hints(edit @hints, @plan, played)
+}
+
+fn add_outcomes(edit records: List<PuzzleRecord>, played: Game) {
+  for puzzle, outcome in played.outcomes {
+    invariant records.size == old records.size and puzzle <= records.size
+    invariant every i, record in records {
+      record.bottleneck == (old records)[i].bottleneck
+        and record.outcomes
+          == (old records)[i].outcomes + if i < puzzle { [played.outcomes[i]] } else { [] }
+    }
+
+    records[puzzle].outcomes.push(outcome)
+    records[puzzle].early_touches += played.early_touches(puzzle)
+  }
+}
+
+fn add_bottlenecks(edit records: List<PuzzleRecord>, outcomes: [Outcome]) {
+  claim records.size == old records.size
+  claim every puzzle, record in records {
+    record.outcomes == (old records)[puzzle].outcomes
+      and is_added(record.bottleneck, (old records)[puzzle].bottleneck, puzzle, outcomes)
+  }
+
+  found = stretches.of(outcomes)
   var held_up_by = Set<Size>()
-  for stretch in stretches.of(played.outcomes) {
+  for done, stretch in found {
+    invariant records.size == old records.size
+    invariant every puzzle: Size {
+      held_up_by.has(puzzle) == any earlier in found[..done] { earlier.open == [puzzle] }
+    }
+
+    invariant every puzzle, record in records {
+      was = (old records)[puzzle]
+      record.outcomes == was.outcomes
+        and record.bottleneck.games == was.bottleneck.games + Int(held_up_by.has(puzzle))
+        and record.bottleneck.time == plus_time_alone(was.bottleneck.time, puzzle, found[..done])
+    }
+
     puzzle = stretch.bottleneck() else continue
-    edit bottleneck = @puzzles[puzzle].bottleneck
+    edit bottleneck = records[puzzle].bottleneck
     bottleneck.time += stretch.to - stretch.from
     if held_up_by.add(puzzle) { bottleneck.games += 1 }
   }
 
-  verdicts = hints.verdicts(@plan, played)
+  prove every stretch in found {
+    every puzzle: Size {
+      every time: Duration {
+        if stretch.from <= time < stretch.to {
+          (stretch.open == [puzzle]) == is_only_one_open(puzzle, outcomes, time)
+        }
+      }
+    }
+  } by {
+    lists_only(stretch, outcomes, puzzle, time)
+  }
+
+  prove every stretch in found {
+    every puzzle: Size {
+      if stretch.open == [puzzle] { is_only_one_open(puzzle, outcomes, stretch.from) }
+    }
+  }
+}
+
+fn add_shortcuts(edit shortcuts: Map<(Size, List<Size>), Int>, plan: Design, played: Game) {
+  for puzzle, outcome in played.outcomes {
+    invariant every key: (Size, List<Size>) {
+      (shortcuts.get(key) else 0)
+        == ((old shortcuts).get(key) else 0)
+          + Int(key.0 < puzzle and took_shortcut(key, plan, played))
+    }
+
+    if outcome is :bypassed(at) {
+      missing = timing.missing_clues(plan.puzzles[puzzle], played.finishes, at).sorted()
+      prove every key: (Size, List<Size>) {
+        if key.0 == puzzle { took_shortcut(key, plan, played) == (key.1 == missing) }
+      }
+
+      shortcuts.get_or_insert((puzzle, missing), 0) += 1
+    }
+  }
+}
+
+fn add_hints(edit by_words: Map<(Size, Phrase), List<Verdict>>, plan: Design, played: Game) {
+  verdicts = hints.verdicts(plan, played)
   for i, hint in played.hints {
-    @hints.get_or_insert((hint.puzzle, hint.text), []).push(verdicts[i])
+    invariant every key: (Size, Phrase) {
+      (by_words.get(key) else [])
+        == ((old by_words).get(key) else []) + verdicts_on(key, played, plan.hint_window, i)
+    }
+
+    by_words.get_or_insert((hint.puzzle, hint.text), []).push(verdicts[i])
+  }
+}
+
+// ## What the claims mean
+
+// A game counts once for a bottleneck, if that puzzle was ever the only thing to do, and adds the
+// time of all such stretches.
+spec fn is_added(now: Bottleneck, was: Bottleneck, puzzle: Int, outcomes: [Outcome]) -> Bool {
+  was_alone = any time: Duration { is_only_one_open(puzzle, outcomes, time) }
+  now.games == was.games + Int(was_alone)
+    and now.time == plus_time_alone(was.time, puzzle, stretches.of(outcomes))
+}
+
+spec fn plus_time_alone(time: Duration, puzzle: Int, all: [Stretch]) -> Duration {
+  last = all.last() else return time
+  earlier = plus_time_alone(time, puzzle, all[..all.size - 1])
+  if last.open is [only] and only == puzzle { earlier + (last.to - last.from) } else { earlier }
+}
+
+spec fn is_only_one_open(puzzle: Int, outcomes: [Outcome], time: Duration) -> Bool {
+  0 <= puzzle < outcomes.size
+    and stretches.is_open(outcomes[puzzle], time)
+    and every other, outcome in outcomes { other == puzzle or not stretches.is_open(outcome, time) }
+}
+
+spec fn took_shortcut(key: (Size, List<Size>), plan: Design, played: Game) -> Bool {
+  played.outcomes.get(key.0) is some(:bypassed(at))
+    and plan.puzzles.get(key.0) is some(puzzle)
+    and key.1 == timing.missing_clues(puzzle, played.finishes, at).sorted()
+}
+
+// The verdicts on such hints, among the game's first `count`.
+spec fn verdicts_on(
+  key: (Size, Phrase),
+  played: Game,
+  window: Duration,
+  count: Int,
+) -> List<Verdict> {
+  decreases count
+
+  hint = played.hints.get(count - 1) else return []
+  earlier = verdicts_on(key, played, window, count - 1)
+  if key == (hint.puzzle, hint.text)
+      and hints.deserved(played, count - 1, window) is some(verdict) {
+    earlier + [verdict]
+  } else {
+    earlier
   }
 }

@@ -16,7 +16,7 @@ pub spec fn is_open(outcome: Outcome, time: Duration) -> Bool {
   outcome.span() is some(span) and span.from <= time < span.to
 }
 
-spec fn lists_puzzles(open: [Size], puzzle_count: Int) -> Bool {
+pub spec fn lists_puzzles(open: [Size], puzzle_count: Int) -> Bool {
   every j, puzzle in open {
     puzzle < puzzle_count and every i in 0..j { open[i] < puzzle }
   }

@@ -1,0 +1,36 @@
+import ./cellar { diary, plan, play }
+import ./events { Event, Happening }
+import ./game_clock { GameClock }
+import ./timing { Span }
+
+fn report_on(script: [(Duration, Happening)]) -> Report {
+  var found = Report(plan())
+  found.add(play(script))
+  found
+}
+
+test "an unfinished puzzle is in the figures, however its game ended" {
+  (last, status, end) = each<(Happening, Status, Duration)>(
+    (:solved("door"), :escaped, 20m),
+    (:skip("door"), :let_out, 20m),
+    (:stop, :stopped, 20m),
+    (:touch("door"), :out_of_time, 1h),
+  )
+  found = report_on([(20m, last)])
+  expect found.statuses == [status] and found.time_played == end
+  expect found.puzzles[diary].outcomes == [:unfinished(Span { from: 0s, to: end })]
+}
+
+// The bypass of b opens c for a while, in the middle of the wait for a.
+test "a game counts once for a puzzle that held it up twice" {
+  room = design.parse(1h, 5m, ["a", "b needs a", "c needs b", "door needs a and c"])
+  start = Moment.epoch()
+  events = [
+    Event { at: start + 4m, what: :solved("b") },
+    Event { at: start + 6m, what: :solved("c") },
+  ]
+  var found = Report(room)
+  found.add(game.replay(room, GameClock(start, events, start + 9m), events))
+  expect found.puzzles[0].bottleneck == Bottleneck { games: 1, time: 7m }
+  expect found.shortcuts.entry_list().map(entry => entry.key) == [(1, [0])]
+}
