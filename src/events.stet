@@ -13,6 +13,9 @@ pub type Happening =
   | skip(puzzle: Name)
   | hint(puzzle: Name, text: Phrase)
 
+// The console can't speak for a prop, whose events have ids so that each counts once.
+pub type HostAction = Happening where it is :stop | :resume | :skip(_) | :hint(_, _)
+
 // What a prop can say. Its datagram has the case's name.
 pub type PropSignal = touch | solved | reset
 

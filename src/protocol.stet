@@ -1,6 +1,6 @@
 // Parses a line from the console. README.md lists the commands.
 import ./design { Length }
-import ./events { Happening }
+import ./events { HostAction }
 import ./refusal { Refusal }
 import ./words { Name, Phrase }
 
@@ -11,7 +11,7 @@ pub type Request =
   | command(room: Name, command: Command, age: Duration)
   | query(room: Name, query: Query)
 
-pub type Command = start(team: Phrase) | mark(Happening)
+pub type Command = start(team: Phrase) | mark(HostAction)
 
 // A number that's left out means the latest.
 pub type Query =

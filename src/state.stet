@@ -55,12 +55,32 @@ pub const database = saved_state.Database<State>.new()
 pub State is saved_state.Stored {
   fn rules(before: State, after: State, edit tx: saved_state.Tx) {
     designs_are_fixed = after.designs.all_old_rows(before.designs, _ => false)
-    tx.guard_rule("a version of a design is never changed or removed", designs_are_fixed)
+    kept_designs =
+      tx.keeps_rule("a version of a design is never changed or removed", designs_are_fixed)
+    proved require kept_designs
 
     history_is_fixed = after.bookings.all_old_rows(before.bookings, _ => false)
       and after.activity.all_old_rows(before.activity, _ => false)
       and after.marks.all_old_rows(before.marks, _ => false)
-    tx.guard_rule("a game or an event is never changed or removed", history_is_fixed)
+    kept_history = tx.keeps_rule("a game or an event is never changed or removed", history_is_fixed)
+    proved require kept_history
+
+    ids_are_fixed = after.received.all_old_rows(before.received, _ => false)
+    kept_ids = tx.keeps_rule("an event's id is never forgotten or given to another", ids_are_fixed)
+    proved require kept_ids
+
+    one_for_each_id = after.received.total_change(before.received, _ => 1)
+      == after.activity.total_change(before.activity, _ => 1)
+        + after.marks.total_change(before.marks, what => Int(what is :reset(_)))
+    kept_count = tx.keeps_rule("props' events are saved once for each new id", one_for_each_id)
+    proved require kept_count
+
+    has_latest_design = after.bookings.all_changes(before.bookings, (key, _, booking) => {
+      booking?.version == after.designs.count_under(key.0)
+    })
+
+    kept_version = tx.keeps_rule("a game begins with its room's latest design", has_latest_design)
+    proved require kept_version
   }
 }
 

@@ -165,7 +165,7 @@ test "any order of solutions gives the model's game" (
 // ## Quotas
 
 test "a stuck sensor uses up only its own quota, for that hour" {
-  var state = new_room([Needs { route: 0, alternative: none }; puzzle_count])
+  var state = new_room(no_needs)
   for id in 0..3_600 {
     state.add_prop_event("room", "p0", "{id}", :touch, moment(3))
   }
@@ -178,4 +178,68 @@ test "a stuck sensor uses up only its own quota, for that hour" {
 
   played = state.game("room", 1, moment(61))
   expect played.end == 2m and played.touches.map(times => times.size) == [3_600, 1, 0, 0]
+}
+
+// ## The rules on every write
+
+const no_needs = [Needs { route: 0, alternative: none }; puzzle_count]
+const reset_p0 = Event { at: Moment.epoch(), what: :reset("p0") }
+
+// The rule that an edit breaks, in a room with one game and one touch.
+fn broken_rule(make_edit: fn(edit State) fails Refusal) -> Text? {
+  var before = new_room(no_needs)
+  before.add_prop_event("room", "p0", "a", :touch, moment(3))
+
+  var after = copy before, tx = saved_state.fake_tx("", Moment.epoch())
+  make_edit(edit after)
+  saved_state.run_rules(before, after, edit tx)
+  tx.broken_rule.map(rule => Text(rule.text()))
+}
+
+fn State.shorten_limit(edit self) {
+  _ = @add_design("room", Design { ..@design("room", 1), time_limit: 1m })
+}
+
+test "the rules allow a new design, game or event" {
+  expect broken_rule(state => {
+    state.shorten_limit()
+    _ = state.start_game("room", "Next", moment(30))
+    state.add_prop_event("room", "p0", "b", each(PropSignal.all), moment(31))
+    state.add_event("room", Event { at: moment(32), what: :stop })
+  }) is none
+}
+
+test "a design can't be changed or removed" {
+  rule = "a version of a design is never changed or removed"
+  expect broken_rule(state => state.designs.remove(("room", 1))) == rule
+  expect broken_rule(state => _ = state.designs.update(("room", 1), plan => plan.hint_window = 9m))
+    == rule
+}
+
+test "a game or an event can't be changed or removed" {
+  rule = "a game or an event is never changed or removed"
+  expect broken_rule(state => state.bookings.remove(("room", 1))) == rule
+  expect broken_rule(state => state.marks.remove(("room", moment(first_minute), 1))) == rule
+  expect broken_rule(state => state.activity.put(("room", moment(3), 2), :solved("p0"))) == rule
+}
+
+test "an event's id can't be forgotten or given to another" {
+  rule = "an event's id is never forgotten or given to another"
+  expect broken_rule(state => state.received.remove(("room", "p0", "a"))) == rule
+  expect broken_rule(state => state.received.put(("room", "p0", "a"), reset_p0)) == rule
+}
+
+test "a prop's event can't be saved without its id, nor an id without its event" {
+  rule = "props' events are saved once for each new id"
+  what = each(PropSignal.all).about("p0")
+  expect broken_rule(state => state.add_event("room", Event { at: moment(3), what })) == rule
+  expect broken_rule(state => state.received.put(("room", "p0", "b"), reset_p0)) == rule
+}
+
+test "a game can't begin with an older design, or one that doesn't exist yet" {
+  booking = Booking { team: "Next", version: each(1, 3), start: moment(30), serial: 9 }
+  expect broken_rule(state => {
+    state.shorten_limit()
+    state.bookings.put(("room", 2), booking)
+  }) == "a game begins with its room's latest design"
 }
