@@ -4,9 +4,10 @@ import error
 import net
 import sha256
 import tasks
+import server/saved_state
 import ./events { PropSignal }
 import ./refusal { Refusal }
-import ./state
+import ./state { State }
 import ./timebase { Timebase }
 import ./words { Name }
 
@@ -40,9 +41,13 @@ fn next_datagram(socket: net.Socket, timebase: Timebase) -> tasks.Next<Datagram>
 // Any reply is final, so there's none if the store fails. A reply never has six words, so two
 // servers can't be set to answer each other.
 fn respond(bytes: [u8], arrived: Moment, key_hash: KeyHash) -> Text? {
+  // A prop is only told OK once its event is saved, and nothing is looked up without the key.
+  claim if result is some(reply) and reply.starts_with("OK") { save returned _ }
+  claim before save(_, _, _, _, _, _) { is_key(hash: key_hash) returned true }
+
   [key, room, puzzle, kind, id_word, age] = (try bytes.utf8()).words().list()[..] else return none
   id = try Name.of(id_word)
-  if not sha256.constant_time_eq(sha256.sha256(key), key_hash) { return "ERR {id} key\n" }
+  if not is_key(key, key_hash) { return "ERR {id} key\n" }
 
   save(room, puzzle, kind, id, age, arrived) catch e {
     match e {
@@ -57,7 +62,26 @@ fn respond(bytes: [u8], arrived: Moment, key_hash: KeyHash) -> Text? {
   "OK {id}\n"
 }
 
+fn is_key(word: Str, hash: KeyHash) -> Bool {
+  claim result == (sha256.sha256(word) == hash)
+
+  sha256.constant_time_eq(sha256.sha256(word), hash)
+}
+
 fn save(room_word: Str, puzzle_word: Str, kind: Str, id: Name, age: Str, arrived: Moment) {
+  claim if succeeds {
+    State.add_prop_event returned _ and saved_state.Database.change returned _
+  }
+
+  claim before State.add_prop_event(_, room, puzzle, saved_id, signal, at) {
+    room == room_word
+      and puzzle == puzzle_word
+      and saved_id == id
+      and signal.name == kind
+      and words.parse_age(age) is some(ago)
+      and at == arrived - ago
+  }
+
   room = Name.of(room_word) else fail Refusal.syntax
   puzzle = Name.of(puzzle_word) else fail Refusal.syntax
   signal = PropSignal.from_name(kind) else fail Refusal.syntax

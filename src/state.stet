@@ -120,6 +120,8 @@ pub fn State.add_design(edit self, room: Name, plan: Design) -> Int {
 // ## Events
 
 pub fn State.add_event(edit self, room: Name, event: Event) {
+  claim @has_added(old self, room, event)
+
   @last_serial += 1
   @latest_time = max(@latest_time, event.at)
   key = (room, event.at, @last_serial)
@@ -128,6 +130,24 @@ pub fn State.add_event(edit self, room: Name, event: Event) {
   } else {
     @marks.insert(key, event.what)
   }
+}
+
+// This State has one more event than `was`, under its room and the time that it happened.
+spec fn State.has_added(self, was: State, room: Name, event: Event) -> Bool {
+  key: EventKey = (room, event.at, @last_serial)
+  @last_serial > was.last_serial
+    and @latest_time >= max(was.latest_time, event.at)
+    and if event.what is :touch(_) | :solved(_) {
+      @activity.row(key) == event.what
+        and was.activity.row(key) is none
+        and @activity.differs_only_at(was.activity, key)
+        and identical(@marks, was.marks)
+    } else {
+      @marks.row(key) == event.what
+        and was.marks.row(key) is none
+        and @marks.differs_only_at(was.marks, key)
+        and identical(@activity, was.activity)
+    }
 }
 
 // A copy of an event that's already saved changes nothing.
@@ -139,6 +159,23 @@ pub fn State.add_prop_event(
   signal: PropSignal,
   at: Moment,
 ) {
+  // An event with a new id is saved with that id, at its own time, unless its quota is used up.
+  claim if (old @received).row((room, puzzle, id)) is none {
+    event = Event { at, what: signal.about(puzzle) }
+    sent = (old @signal_counts).row((room, puzzle, Text(signal.name), at.round_down(1h))) else 0
+    succeeds == ((old self).has_prop(room, puzzle) and sent < 3_600)
+      and if succeeds {
+        @received.row((room, puzzle, id)) == event and @has_added(old self, room, event)
+      }
+  }
+
+  // However often an id comes again, nothing changes. It's acknowledged if it tells of the same
+  // event.
+  claim if (old @received).row((room, puzzle, id)) is some(first) {
+    is_same = first.what == signal.about(puzzle) and -1m <= at - first.at <= 1m
+    identical(self, old self) and succeeds == (@has_prop(room, puzzle) and is_same)
+  }
+
   @check_room(room)
   if not @props.has((room, puzzle)) { fail Refusal.puzzle }
 
@@ -156,6 +193,10 @@ pub fn State.add_prop_event(
   @signal_counts.put(quota_key, count + 1)
   @received.insert((room, puzzle, id), event)
   @add_event(room, event)
+}
+
+spec fn State.has_prop(self, room: Name, puzzle: Name) -> Bool {
+  @designs.row((room, 1)) is not none and @props.row((room, puzzle)) is not none
 }
 
 // ## Games
