@@ -43,6 +43,11 @@ fn list_games(saved: State, room: Name, last: Int?, now: Moment) -> List<Text> {
 }
 
 fn describe_game(saved: State, room: Name, wanted: Int?, now: Moment) -> List<Text> {
+  // The page judges hints and shortcuts, so it has to get the game's own design too.
+  claim before game_view.page(shown, _, plan, _) {
+    saved.version_of(room, shown) is some(version) and saved.plan_of(room, version) == plan
+  }
+
   number = wanted else saved.game_count(room)
   booking = saved.booking(room, number)
   game_view.page(
@@ -54,10 +59,39 @@ fn describe_game(saved: State, room: Name, wanted: Int?, now: Moment) -> List<Te
 }
 
 fn describe_version(saved: State, room: Name, version: Int, now: Moment) -> List<Text> {
+  report_view.page(version, add_up(saved, room, version, now))
+}
+
+fn add_up(saved: State, room: Name, version: Int, now: Moment) -> Report {
+  claim if succeeds { saved.plan_of(room, version) == result.plan }
+
+  // Only that version's games are added, and as many as there are.
+  claim before Report.add(_, played) {
+    any State.game(_, its_room, number, _) returned found {
+      found == played and its_room == room and saved.version_of(room, number) == version
+    }
+  }
+
+  claim if succeeds {
+    any State.game_count(_, its_room) returned count {
+      its_room == room and result.statuses.size == games_of_version(saved, room, version, count)
+    }
+  }
+
   var found = Report(saved.design(room, version))
-  for number in 1..=saved.game_count(room) {
+  for number in 1..saved.game_count(room) + 1 {
+    invariant found.statuses.size == games_of_version(saved, room, version, number - 1)
+
     if saved.booking(room, number).version == version { found.add(saved.game(room, number, now)) }
   }
 
-  report_view.page(version, found)
+  found
+}
+
+// How many of the room's first `count` games were played under that version.
+spec fn games_of_version(saved: State, room: Name, version: Int, count: Int) -> Int {
+  decreases count
+
+  if not (1 <= count <= Int.max_value()) { return 0 }
+  games_of_version(saved, room, version, count - 1) + Int(saved.version_of(room, count) == version)
 }

@@ -104,8 +104,14 @@ pub fn State.design(self, room: Name, version: Int) -> Design {
   @designs.get((room, version)) else fail Refusal.version
 }
 
+pub spec fn State.plan_of(self, room: Name, version: Int) -> Design? {
+  @designs.row((room, version))
+}
+
 // Returns the design's version. Sending the latest design again doesn't make a new one.
 pub fn State.add_design(edit self, room: Name, plan: Design) -> Int {
+  claim if succeeds { @plan_of(room, result) == plan }
+
   latest = @designs.count_under(room)
   if @designs.get((room, latest)) == plan { return latest }
   if @designs.size() >= max_designs { fail Refusal.full }
@@ -235,8 +241,28 @@ pub fn State.start_game(edit self, room: Name, team: Phrase, start: Moment) -> I
   last + 1
 }
 
+pub spec fn State.version_of(self, room: Name, number: Int) -> Int? {
+  @bookings.row((room, number))?.version
+}
+
 // The game as it stood at `until`.
 pub fn State.game(self, room: Name, number: Int, until: Moment) -> Game {
+  // It's judged by the version of the design that it was booked with, on a clock from its own
+  // start.
+  claim if succeeds {
+    any game.replay(plan, _, _) returned played {
+      played == result
+        and @version_of(room, number) is some(version)
+        and @plan_of(room, version) == plan
+    }
+  }
+
+  claim before game.replay(_, clock, _) {
+    any GameClock.new(start, _, end) returned made {
+      made == clock and @bookings.row((room, number))?.start == start and end == until
+    }
+  }
+
   booking = @booking(room, number)
   plan = @design(room, booking.version)
 
