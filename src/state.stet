@@ -48,6 +48,9 @@ pub type State {
   pub readonly latest_time: Moment = Moment.epoch(),  // No event is later than this.
 }
 
+// An empty one, for the tests of other modules.
+pub fn State.new() -> State { State {} }
+
 pub State is store.Tables
 
 pub const database = saved_state.Database<State>.new()

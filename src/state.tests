@@ -33,6 +33,7 @@ type Model {
   played: Int = 0,
   outcomes: List<Outcome> = List.filled(puzzle_count, Outcome.locked),
   touches: List<Int> = List.filled(puzzle_count, 0),
+  early_touches: List<Int> = List.filled(puzzle_count, 0),
   open_by_minute: List<List<Size>> = [],
 }
 
@@ -82,6 +83,10 @@ fn run_model(needs: [Needs; puzzle_count], story: [Told]) -> Model {
         judged.add(puzzle)
       } else if has_clues {
         open.push(puzzle)
+      } else if is_running {
+        model.early_touches[puzzle] += news.count(
+          told => told.kind is :touch and told.puzzle == puzzle
+        )
       }
     }
 
@@ -136,6 +141,7 @@ fn expect_agreement(needs: [Needs; puzzle_count], story: [Told]) {
   expect played.end == 1m * model.played
   expect played.outcomes == model.outcomes
   expect played.touches.map(times => Int(times.size)) == model.touches
+  expect List.filled_by(puzzle_count, i => Int(played.early_touches(i))) == model.early_touches
 
   open_by_minute = stretches.of(played.outcomes)
     .flat_map(stretch => List.filled((stretch.to - stretch.from) / 1m, stretch.open))

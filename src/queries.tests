@@ -1,0 +1,214 @@
+// Compares the store with plain lists, over several rooms, versions and games. The model is written
+// from README.md and NOTES.md. It shares `replay` and the clock with the code, since those are
+// proved, and checks which requests are accepted and which events each game is given.
+import ./commands
+import ./design { Design }
+import ./events { Event, Happening, PropSignal }
+import ./game { Game }
+import ./game_clock { GameClock }
+import ./protocol { Command }
+import ./refusal { Refusal }
+
+// One name begins with the other, and they sort next to each other.
+const rooms: [Name] = ["hall", "hall-2"]
+const puzzles: [Name] = ["key", "safe", "door"]
+
+type Room = Int where 0 <= it < 2
+type Puzzle = Int where 0 <= it < 3
+type Tick = Int where 0 <= it <= 16
+type Id = Int where 0 <= it < 4
+
+type Step =
+  | design(Room, has_safe: Bool)
+  | start(Room, Tick)
+  | stop(Room, Tick)
+  | resume(Room, Tick)
+  | skip(Room, Tick, Puzzle)
+  | hint(Room, Tick, Puzzle)
+  | prop(Room, Tick, Puzzle, PropSignal, Id)
+
+// Two ticks are just the most that copies can differ by.
+fn moment(tick: Int) -> Moment { Moment.epoch() + 1us + 30s * tick }
+
+const now = moment(16)
+
+fn plan_with(has_safe: Bool) -> Design {
+  if has_safe {
+    design.parse(3m, 1m, ["key", "safe needs key", "door needs safe"])
+  } else {
+    design.parse(2m, 30s, ["key", "door needs key"])
+  }
+}
+
+// ## The model
+
+type Entry = began(version: Int) | told(Happening)
+
+type ModelRoom {
+  plans: List<Design>,
+  log: List<(Moment, Entry)> = [],  // By time, and then in the order that they were told.
+  seen: Map<(Name, Id), Event> = Map(),
+}
+
+fn ModelRoom.record(edit self, at: Moment, entry: Entry) {
+  @log.push((at, entry))
+  @log.sort_by(item => item.0)
+}
+
+// Each game's position in the log, and its version.
+fn ModelRoom.games(self) -> List<(Size, Int)> {
+  var games = List<(Size, Int)>()
+  for position, (_, entry) in @log {
+    if entry is :began(version) { games.push((position, version)) }
+  }
+
+  games
+}
+
+fn ModelRoom.started_by(self, at: Moment) -> Int {
+  @games().count(((position, _)) => @log[position].0 <= at)
+}
+
+fn ModelRoom.plan(self, number: Int) -> Design { @plans[@games()[number - 1].1 - 1] }
+
+fn ModelRoom.game(self, number: Int, until: Moment) -> Game {
+  first = @games()[number - 1].0
+  var own = List<Event>()
+  for (at, entry) in @log[first + 1..] {
+    if at > until { break }
+    :told(what) = entry else {
+      own.push(Event { at, what: :stop })
+      break
+    }
+
+    if what is not (:touch(_) | :solved(_)) { own.push(Event { at, what }) }
+  }
+
+  // The clock alone decides which of these count, so a game gets all of the room's.
+  felt = @log.filter_map(((at, entry)) => {
+    if entry is :told(what) and what is :touch(_) | :solved(_) {
+      some(Event { at, what })
+    } else {
+      none
+    }
+  })
+
+  game.replay(@plan(number), GameClock(@log[first].0, own, until), own + felt)
+}
+
+fn ModelRoom.command(edit self, command: Command, at: Moment) -> Refusal? {
+  number = @started_by(at)
+  :mark(what) = command else {
+    if number < @games().size { return :overlap }
+    if number > 0 and @game(number, at).status is :playing { return :overlap }
+    @record(at, :began(@plans.size))
+    return none
+  }
+
+  if number == 0 { return :game }
+  if what is :skip(name) | :hint(name, _) and not @plan(number).puzzles.any(it => it.name == name) {
+    return :puzzle
+  }
+
+  has_ended = @game(number, at).status is :escaped | :let_out | :out_of_time
+  if has_ended and what is not :stop { return :over }
+  @record(at, :told(what))
+  none
+}
+
+fn ModelRoom.prop(edit self, name: Name, id: Id, signal: PropSignal, at: Moment) -> Refusal? {
+  if not @plans.any(plan => plan.puzzles.any(it => it.name == name)) { return :puzzle }
+  what: Happening = match signal {
+    :touch => :touch(name)
+    :solved => :solved(name)
+    :reset => :reset(name)
+  }
+
+  if @seen.get((name, id)) is some(first) {
+    return if first.what == what and -1m <= at - first.at <= 1m { none } else { :reused }
+  }
+
+  @seen[(name, id)] = Event { at, what }
+  @record(at, :told(what))
+  none
+}
+
+// ## Both together
+
+type World { saved: State = State(), models: List<ModelRoom> = [] }
+
+fn refusal_of(request: fn() fails Refusal) -> Refusal? {
+  request() catch reason { return reason }
+  none
+}
+
+fn World.command(edit self, room: Room, tick: Tick, command: Command) {
+  at = moment(tick)
+  refusal = refusal_of(() => _ = commands.run(edit @saved, rooms[room], command, at, now))
+  expect refusal == @models[room].command(command, at)
+}
+
+fn World.take_step(edit self, step: Step) {
+  match step {
+    :design(room, has_safe) => {
+      plan = plan_with(has_safe)
+      if @models[room].plans.last() != plan { @models[room].plans.push(plan) }
+      expect @saved.add_design(rooms[room], plan) == @models[room].plans.size
+    }
+    :start(room, tick) => @command(room, tick, :start("Team"))
+    :stop(room, tick) => @command(room, tick, :mark(:stop))
+    :resume(room, tick) => @command(room, tick, :mark(:resume))
+    :skip(room, tick, puzzle) => @command(room, tick, :mark(:skip(puzzles[puzzle])))
+    :hint(room, tick, puzzle) => @command(room, tick, :mark(:hint(puzzles[puzzle], "Look")))
+    :prop(room, tick, puzzle, signal, id) => {
+      (name, at) = (puzzles[puzzle], moment(tick))
+      refusal = refusal_of(() => @saved.add_prop_event(rooms[room], name, "{id}", signal, at))
+      expect refusal == @models[room].prop(name, id, signal, at)
+    }
+  }
+}
+
+fn World.expect_same_games(self, room: Room) {
+  model = @models[room]
+  expect @saved.game_count(rooms[room]) == model.games().size
+
+  var reports = model.plans.map(plan => Report(plan))
+  for index, (_, version) in model.games() {
+    played = model.game(index + 1, now)
+    expect @saved.game(rooms[room], index + 1, now) == played
+    reports[version - 1].add(played)
+  }
+
+  for index, expected in reports {
+    expect add_up(@saved, rooms[room], index + 1, now) == expected
+  }
+}
+
+fn expect_agreement(steps: [Step]) {
+  var world = World {}
+  for room in 0..2 {
+    world.models.push(ModelRoom { plans: [] })
+    world.take_step(:design(room, has_safe: room == 0))
+  }
+
+  for step in steps { world.take_step(step) }
+  for room in 0..2 { world.expect_same_games(room) }
+}
+
+test "any requests, in any order, give each game its own design and events" (steps: List<Step>) {
+  expect_agreement(steps)
+}
+
+// Random starts are mostly refused, so this one begins with games that are back to back.
+test "late requests reach the right one of several games" (steps: List<Step>) {
+  games: List<Step> = [
+    :start(0, 1),
+    :start(1, 1),
+    :design(0, has_safe: false),
+    :stop(0, 4),
+    :start(0, 4),
+    :start(0, 8),
+    :start(1, 13),
+  ]
+  expect_agreement(games + steps)
+}
