@@ -67,6 +67,13 @@ test "nothing runs without a token" {
   })
 }
 
+test "a prop's key isn't a console's token" {
+  with_cellar(() => {
+    reply = write_bytes("stranger", "AUTH {key}\nSHOW cellar\n", 1s)
+    expect reply.bytes() == "ERR token\n" and reply.is_closed()
+  })
+}
+
 test "a line that isn't a command closes the connection" {
   with_cellar(() => {
     reply = write_bytes("host", "HELLO\nSHOW cellar\n", 1s)
@@ -230,6 +237,26 @@ test "a bad datagram is refused, or ignored if it isn't an event" {
 
     expect datagram("prop", "ERR a key") == "" and prop("door solved ? 0s") == ""
     expect host("STOP cellar").starts_with("OK game 1 stopped")
+  })
+}
+
+test "without the key, a reply tells nothing of the key, the rooms or the events" {
+  with_cellar(() => {
+    expect host("AGO 5m START cellar A") == "OK game 1 playing 5:00"
+    expect prop("diary touch a 0s") == "OK a"
+    guess = each(key[..15], "{key}0", key.upper_ascii())
+    for event in [
+      "cellar diary touch a 0s",
+      "cellar diary solved a 0s",
+      "cellar portrait reset a 0s",
+      "cellar ghost touch a 0s",
+      "attic diary touch a 0s",
+      "cellar diary opened a 0s",
+    ] {
+      expect datagram("stranger", "{guess} {event}") == "ERR a key"
+    }
+
+    expect section(host("GAMES cellar"), 0)[1].contains(" playing ")
   })
 }
 

@@ -44,6 +44,7 @@ fn respond(bytes: [u8], arrived: Moment, key_hash: KeyHash) -> Text? {
   // A prop is only told OK once its event is saved, and nothing is looked up without the key.
   claim if result is some(reply) and reply.starts_with("OK") { save returned _ }
   claim before save(_, _, _, _, _, _) { is_key(hash: key_hash) returned true }
+  claim never uses saved_state.Store except [save]
 
   [key, room, puzzle, kind, id_word, age] = (try bytes.utf8()).words().list()[..] else return none
   id = try Name.of(id_word)

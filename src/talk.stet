@@ -4,6 +4,7 @@ import net
 import server/auth_throttle
 import server/config
 import server/listener
+import server/saved_state
 import ./commands
 import ./design { InvalidDesign, Length }
 import ./protocol
@@ -27,6 +28,10 @@ pub fn handle_connection(
   tokens: config.Tokens,
   timebase: Timebase,
 ) {
+  // Nothing that's saved is read or changed until the console has signed in.
+  claim before respond(_, _, _) { sign_in returned true }
+  claim never uses saved_state.Store except [respond]
+
   if not sign_in(edit connection, tokens) { return connection.send("ERR token\n") }
   connection.idle_timeout = signed_in_idle_timeout
   connection.send("OK\n")
@@ -64,6 +69,8 @@ pub fn send_goodbye(socket: net.Conn, reason: listener.EndReason) {
 }
 
 fn sign_in(edit connection: listener.Connection, tokens: config.Tokens) -> Bool {
+  claim if succeeds and result { auth_throttle.verify_token_text returned :valid(_) }
+
   connection.mark_idle()
   line = connection.read_line(max_line_size)
   token = line.strip_prefix("AUTH ")?.utf8() else return false
