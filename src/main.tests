@@ -76,8 +76,26 @@ test "a prop's key isn't a console's token" {
 
 test "a line that isn't a command closes the connection" {
   with_cellar(() => {
-    reply = write_bytes("host", "HELLO\nSHOW cellar\n", 1s)
+    line = each<List<u8>>(copy "HELLO".bytes, [0xff])
+    reply = write_bytes("host", concat([line, "\nSHOW cellar\n"]), 1s)
     expect reply.bytes() == "ERR unknown: that isn't a command\n" and reply.is_closed()
+  })
+}
+
+test "a line can have 4,096 bytes, and a longer one closes the connection" {
+  with_cellar(() => {
+    expect host("\n \n{"SHOW cellar".pad_end(4_096)}") == "OK 7\n{cellar}"
+    reply = write_bytes("host", "{"SHOW cellar".pad_end(4_097)}\n", 1s)
+    expect reply.bytes() == "ERR syntax: the line is too long\n" and reply.is_closed()
+  })
+}
+
+test "a console may be silent for a day, and no longer" {
+  with_cellar(() => {
+    wait(23h + 59m, jumps: 10)
+    expect host("SHOW cellar") == "OK 7\n{cellar}"
+    wait(24h + 1m, jumps: 10)
+    expect write_bytes("host", "", 1s).is_closed()
   })
 }
 
@@ -167,9 +185,15 @@ test "a command that makes no sense is refused" {
       "AGO 721h STOP cellar",
       "AGO 5m",
       "STOP",
+      "STOP Cellar",
+      "REPORT",
+      "GAME cellar 0",
+      "HINT cellar diary {"x".repeat(501)}",
     ] {
       expect host(line).starts_with("ERR syntax")
     }
+
+    expect host("HINT cellar diary {"x".repeat(500)}").starts_with("OK")
   })
 }
 
@@ -237,6 +261,17 @@ test "a bad datagram is refused, or ignored if it isn't an event" {
 
     expect datagram("prop", "ERR a key") == "" and prop("door solved ? 0s") == ""
     expect host("STOP cellar").starts_with("OK game 1 stopped")
+  })
+}
+
+test "a datagram can have 512 bytes, and a longer one is ignored" {
+  with_cellar(() => {
+    expect host("AGO 5m START cellar A") == "OK game 1 playing 5:00"
+
+    // `send` adds a newline.
+    expect datagram("prop", "{key} cellar diary touch a 0s".pad_end(511)) == "OK a"
+    expect datagram("prop", "{key} cellar diary touch b 0s".pad_end(512)) == ""
+    expect diary_touches("host") == "1"
   })
 }
 
@@ -392,6 +427,19 @@ test "whatever fails, an acknowledged event is kept, and a repeated one counts o
   })
 }
 
+test "whatever fails, a stop that was acknowledged still keeps staff out of the game" {
+  with_cellar(() => {
+    expect host("AGO 5m START cellar A") == "OK game 1 playing 5:00"
+    reply = simulate(() => host("STOP cellar"))
+    expect reply == "" or reply == "OK game 1 stopped 5:00" or reply.starts_with("ERR down")
+
+    wait(20s)
+    sign_in("reader")
+    expect prop("diary touch a 0s") == "OK a"
+    if reply.starts_with("OK") { expect diary_touches("reader") == "0" }
+  })
+}
+
 // ## Reports
 
 // Tells of a game that started `hours` ago. Each event is a minute of that game, and either a
@@ -455,6 +503,44 @@ test "a report adds up the games of one version" {
       "door 1 0 1 0 - Push",
     ]
     expect section(host("REPORT cellar"), 0) == ["Version 2, 1 game, 1 playing"]
+  })
+}
+
+test "a report has the worst first, and a range for a median that isn't known" {
+  with_cellar(() => {
+    tell_game(6, [
+      (1, "HINT cellar diary Read it"),
+      (2, "vent solved"),
+      (3, "diary solved"),
+      (8, "portrait solved"),
+      (9, "door solved"),
+    ])
+    tell_game(4, [
+      (1, "HINT cellar door Push hard"),
+      (2, "safe solved"),
+      (4, "SKIP cellar diary"),
+      (20, "door solved"),
+    ])
+    tell_game(2, [
+      (1, "HINT cellar door Push   hard"),
+      (2, "safe solved"),
+      (10, "diary solved"),
+      (12, "door solved"),
+    ])
+
+    reply = host("REPORT cellar")
+    expect section(reply, 1)[1] == "diary 4:00-10:00 2 0 0 1 0 0"
+    expect section(reply, 2)[1..] == ["safe 2 diary and portrait", "vent 1 portrait"]
+    expect section(reply, 4)[1..] == ["door 2 0 0 2 2 early Push hard", "diary 1 1 0 0 - Read it"]
+    expect section(host("GAME cellar 2"), 1)[1] == "diary 0:00 4:00 4:00 0 0 skipped"
+  })
+}
+
+test "the bottleneck that cost the most time comes first" {
+  with_cellar(() => {
+    expect host("DESIGN cellar 10m\nkey\ndoor needs key\n.") == "OK version 2"
+    tell_game(2, [(3, "key solved")])
+    expect section(host("REPORT cellar"), 3)[1..] == ["door 1 7:00 70%", "key 1 3:00 30%"]
   })
 }
 

@@ -186,6 +186,29 @@ test "a stuck sensor uses up only its own quota, for that hour" {
   expect played.end == 2m and played.touches.map(times => times.size) == [3_600, 1, 0, 0]
 }
 
+test "there can be 10,000 versions of designs, and no more" {
+  var state = State {}
+  plan = design.parse(1h, 5m, ["door"])
+  for n in 0..10_000 { expect state.add_design("room-{n}", plan) == 1 }
+
+  expect state.add_design("attic", plan) fails Refusal.full
+  expect state.add_design("room-0", plan) == 1  // It isn't a new version.
+}
+
+// ## Ties
+
+test "a skip comes before a solution at the same moment, whichever was told first" {
+  story = [
+    Told { minute: 5, kind: :solved, puzzle: 0, is_repeated: false },
+    Told { minute: 5, kind: :skip, puzzle: 0, is_repeated: false },
+  ]
+  var state = new_room(no_needs)
+  first = each(0, 1)
+  for id in [first, 1 - first] { state.tell(id, story[id]) }
+
+  expect state.game("room", 1, moment(9)).finishes[0] == :skipped(3m)
+}
+
 // ## The rules on every write
 
 const no_needs = [Needs { route: 0, alternative: none }; puzzle_count]
