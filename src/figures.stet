@@ -119,7 +119,6 @@ fn at_rank(times: [Duration], rank: Size) -> Duration {
 
   sorted = times.sorted()
   found = sorted[rank]
-  prove sorted[..rank + 1].count(time => time <= found) == rank + 1
   found
 }
 

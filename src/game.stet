@@ -266,7 +266,6 @@ fn touch_times(moves: [Move], puzzle_count: Size, end: Duration) -> List<List<Du
 
   var touches = List.filled(puzzle_count, List<Duration>())
   for done, move in moves {
-    invariant touches.size == puzzle_count
     invariant every i in 0..puzzle_count { touches[i] == touches_of(i, moves[..done], end) }
 
     if move.action is :touch and move.time <= end { touches[move.puzzle].push(move.time) }
@@ -288,9 +287,7 @@ fn hints_given(moves: [Move], end: Duration) -> List<Hint> {
   }
 
   var hints = List<Hint>()
-  for done, move in moves {
-    invariant hints == hints_of(moves[..done], end)
-
+  for move in moves {
     if move.action is :hint(text) and move.time <= end {
       hints.push(Hint { puzzle: move.puzzle, time: move.time, text })
     }

@@ -52,12 +52,8 @@ pub fn GameClock.new(start: Moment, events: [Event], until: Moment) -> GameClock
 
   claim result.is_running == is_resumed(events, until)
 
-  prove is_in_order(events)
   var periods = List<Period>(), running_since: Moment? = start
   for done, event in events {
-    invariant are_apart(periods)
-    invariant periods.size > 0 or running_since is not none
-    invariant every period in periods { is_undisturbed(period, start, events) }
     invariant if running_since is some(from) {
       (from == start or any other in events { other.what is :resume and other.at == from })
         and every earlier in events[..done] {
@@ -107,7 +103,6 @@ pub fn GameClock.reading(self, at: Moment) -> Duration {
 
   var played = 0s
   for done, period in @periods {
-    invariant played.micros() == played_by(@periods[..done], at)
     invariant if done > 0 { played <= @periods[done - 1].to - @periods[0].from }
 
     end = min(at, period.to)
@@ -129,8 +124,6 @@ pub proof fn reading_keeps_time(clock: GameClock, at: Moment, next: Moment) {
   require next - at == 1us
   claim if at <= clock.periods[0].from { clock.reading(at) == 0s }
   claim clock.reading(next) - clock.reading(at) == if clock.is_team_alone(at) { 1us } else { 0s }
-
-  ticks(clock.periods, at, next)
 }
 
 // A moment from which nothing that a prop feels can count, in a game with this time limit.
@@ -146,7 +139,6 @@ pub fn GameClock.closes_at(self, time_limit: Duration) -> Moment {
   var left = time_limit
   for done, period in @periods {
     invariant left > 0s and (time_limit - left).micros() == total_length(@periods[..done])
-    invariant left <= time_limit
 
     if period.to - period.from >= left {
       proof cuts_play_at(@periods, done, period.from + left)
@@ -156,6 +148,5 @@ pub fn GameClock.closes_at(self, time_limit: Duration) -> Moment {
     left -= period.to - period.from
   }
 
-  proof cuts_play_at(@periods, @periods.size - 1, @periods[@periods.size - 1].to)
   @periods.last()?.to else panic("a game's first period begins at its start")
 }

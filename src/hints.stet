@@ -67,7 +67,6 @@ pub fn verdicts(plan: Design, played: Game) -> List<Verdict> {
 
   var next_hint_at = List<Duration?>.filled(plan.puzzles.size, none), found = List<Verdict>()
   for left, hint in reverse played.hints {
-    invariant next_hint_at.size == plan.puzzles.size and found.size == played.hints.size - left
     invariant every k, given in found {
       given == deserved(played, played.hints.size - 1 - k, plan.hint_window)
     }

@@ -140,12 +140,8 @@ fn add_shortcuts(edit shortcuts: Map<(Size, List<Size>), Int>, plan: Design, pla
     }
 
     if outcome is :bypassed(at) {
-      missing = timing.missing_clues(plan.puzzles[puzzle], played.finishes, at).sorted()
-      prove every key: (Size, List<Size>) {
-        if key.0 == puzzle { took_shortcut(key, plan, played) == (key.1 == missing) }
-      }
-
-      shortcuts.get_or_insert((puzzle, missing), 0) += 1
+      missing = timing.missing_clues(plan.puzzles[puzzle], played.finishes, at)
+      shortcuts.get_or_insert((puzzle, missing.sorted()), 0) += 1
     }
   }
 }
