@@ -51,3 +51,15 @@ test "another hint is only blamed on one for the same puzzle, within its window"
   expect judged([nudge, (15m + 1us, :hint("diary", "Page nine"))]) == [:ignored, :ignored]
   expect judged([nudge, (11m, :hint("portrait", "Look up"))]) == [:ignored, :ignored]
 }
+
+test "hints that are given while the clock is stopped stay in the order that they were given" {
+  played = play([
+    (9m, :stop),
+    nudge,
+    (11m, :hint("diary", "Page nine")),
+    (30m, :resume),
+    (31m, :solved("diary")),
+  ])
+  expect played.hints.map(hint => Text(hint.text)) == ["Read it", "Page nine"]
+  expect verdicts(plan(), played) == [:needed_another, :helped]
+}

@@ -19,6 +19,8 @@ data Datagram { sender: net.Peer, bytes: List<u8>, arrived: Moment }
 
 // Gives each datagram a task of its own, until it's canceled or the socket fails.
 pub fn serve(socket: net.Socket, key_hash: KeyHash, timebase: Timebase) {
+  claim never uses saved_state.Store except [respond]
+
   tasks.workers<Datagram>(
     limits: tasks.request_limits,
     () => next_datagram(socket, timebase),
