@@ -100,19 +100,35 @@ A host's command is answered like `OK game 3 playing 12:30`, a question with `OK
 
 ## What's proved
 
-These are about the functions that work out a game from its events, and the figures from games.
+**A game,** given its design and its events:
+- The clock runs from the start, except between a stop or a reset and the host's next resume. Its reading is just the time that it has run.
+- The game ends when the exit is finished or the time limit is reached, and no sooner.
+- Its touches and solutions are the ones that came while the clock ran, and its hints and skips are the host's. None counts from after the end. Up to then, every touch of one of its puzzles counts once, and so does every hint for one, and each one's earliest solution or skip.
 - A puzzle's clock starts at the very moment that its prerequisites are first met, and no time is negative.
-- A solution from before that moment is a bypass, and one from then on isn't. A puzzle that was solvable and never finished is unfinished.
-- A touch or a solution counts only if it came while the game's clock ran. Given a game's events in order, the clock never runs on past a later stop or reset, and only a start or a resume sets it going.
-- A solution that came while the clock ran, before the game's end, is never overlooked or replaced by a later one. None counts from after the end or the time limit.
-- Each game is in exactly one of a puzzle's five counts, and the solved, bypassed and unfinished counts are exact.
-- A median's bounds are right, with unfinished teams included.
-- Throughout a stretch, the puzzles that it lists are exactly the open ones.
-- A hint has helped only if the team solved its puzzle afterward, within the window.
+- A solution from before that moment is a bypass, and one from then on isn't. A bypass names the clues of the route that lacked the fewest. A puzzle that was solvable and never finished is unfinished.
+- Stretches are in order, have no gaps, and cover every moment at which a puzzle was open. Each lists exactly the open ones.
+- Each hint gets the verdict that's described above, by its design's window, and no two get the credit for one solution.
 
-Checked on every write: a saved design, game or event is never changed or removed.
+**A report:**
+- However a game ended, it adds each of its outcomes, shortcuts and hints once. For each puzzle that was ever its only thing to do, it adds one game and the time of those stretches.
+- A puzzle's five counts are exact. A median's bounds are right, with unfinished teams included, and no wider than they have to be.
+- It adds only games of the version that was asked for, and as many as there are up to the room's latest game.
 
-The rest is only tested. That includes the clock's readings and that it runs whenever it should, when a game ends, which saved events and design belong to a game, that stretches leave no gaps, that a median's range is no wider than it has to be, the other verdicts on hints, the report's other totals, both protocols and the layout. Games are compared with a minute-by-minute model, and simulated crashes, disk faults and races check that an acknowledged event is kept and counts once.
+**Saved data,** if the store does what its authors say:
+- No request changes or removes a design, a game, an event or an event's id, and each write saves as many props' events as new ids.
+- A game is booked with its room's latest design. It's worked out, shown and reported by that version from then on.
+- A prop's event with a new id is saved at its arrival less its age, unless its room or puzzle is unknown or its quota is used up. An id that comes again changes nothing. The reply is `OK` only after the store has taken the change.
+- A datagram only reaches saved data with the key, and a console only after its token was accepted.
+
+The first of those, and that a game is booked with the latest design, are also checked on every write. That a game's stops, resets and resumes are in order, and none is from before its start, is checked each time that it's read.
+
+**Only tested:**
+- Which saved events are fetched for a game, which game a backdated command goes to, and when a command is refused. These are compared with plain lists, over several rooms, versions and games, and whole games with a minute-by-minute model.
+- That what was acknowledged survives. Simulated crashes, disk faults and races check that for an event and a host's stop.
+- The counts of early touches, and the order of hints, or of a solution and a skip, that have the same time.
+- The server's time, the quotas' counts, and reading designs, commands, ages and datagrams.
+- That a refusal tells nothing of the key or a token.
+- The printed pages: that each figure is in its column, their rounding and order, `AVERAGE` and `SHARE`, and the counts of statuses and verdicts.
 
 ## Size
 
@@ -122,4 +138,5 @@ Events are kept on disk for good. On a four-core test machine the server took 20
 
 - `main` starts `props` (UDP) and `talk` (TCP, with `protocol`, `commands` and `queries`), which share `state`.
 - `design`, `game_clock`, `timing` and `game` work out a game, and `stretches`, `hints`, `figures` and `report` draw conclusions. None of them does any input or output.
+- `src/proofs` has the lemmas of the modules with the same names.
 - `game_view` and `report_view` lay out the answers.
