@@ -4,6 +4,7 @@ import server/scenarios {
   checkpoint, move_clock, power_loss, send_sigterm, set_disk_fault, start, udp_connect_to, wait,
   write_bytes,
 }
+import ./words
 
 with scenarios
 
@@ -429,9 +430,15 @@ test "whatever fails, an acknowledged event is kept, and a repeated one counts o
 
 test "whatever fails, a stop that was acknowledged still keeps staff out of the game" {
   with_cellar(() => {
+    began = Clock.monotonic()
     expect host("AGO 5m START cellar A") == "OK game 1 playing 5:00"
     reply = simulate(() => host("STOP cellar"))
-    expect reply == "" or reply == "OK game 1 stopped 5:00" or reply.starts_with("ERR down")
+
+    // A server that's paused reads the stop late, so the clock may have run on until the reply.
+    most = (Clock.monotonic() - began + 500ms).seconds()
+    stopped =
+      List.filled_by(most + 1, late => "OK game 1 stopped {words.clock_text(5m + 1s * late)}")
+    expect reply == "" or stopped.has(reply) or reply.starts_with("ERR down")
 
     wait(20s)
     sign_in("reader")
