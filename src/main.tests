@@ -551,6 +551,50 @@ test "the bottleneck that cost the most time comes first" {
   })
 }
 
+test "what the host does during a stop keeps its order, though the clock stands still" {
+  with_cellar(() => {
+    tell_game(2, [
+      (10, "STOP cellar"),
+      (11, "HINT cellar diary Try it again"),
+      (12, "HINT cellar safe Turn it left"),
+      (13, "SKIP cellar diary"),
+      (14, "SKIP cellar vent"),
+      (15, "SKIP cellar portrait"),
+      (16, "HINT cellar portrait Never mind that"),
+      (20, "RESUME cellar"),
+    ])
+
+    expect section(host("GAME cellar"), 3)[1..] == [
+      "10:00 diary ignored Try it again",
+      "10:00 safe early Turn it left",
+      "10:00 portrait late Never mind that",
+    ]
+  })
+}
+
+test "a puzzle that's skipped before its clue, in one stop, isn't in the median" {
+  with_cellar(() => {
+    tell_game(4, [(2, "portrait solved"), (7, "vent solved")])
+    tell_game(2, [(10, "STOP cellar"), (11, "SKIP cellar vent"), (12, "SKIP cellar portrait")])
+    expect section(host("REPORT cellar"), 1)[4] == "vent 5:00 1 0 0 1 0 0"
+  })
+}
+
+test "nothing counts from after the team was let out, even in the same stop" {
+  with_cellar(() => {
+    tell_game(2, [
+      (10, "STOP cellar"),
+      (12, "HINT cellar diary Read it"),
+      (13, "SKIP cellar diary"),
+      (11, "SKIP cellar door"),
+    ])
+
+    reply = host("GAME cellar")
+    expect section(reply, 1)[1] == "diary 0:00 - 10:00 0 0 unfinished"
+    expect section(reply, 3) == ["AT PUZZLE VERDICT HINT"]
+  })
+}
+
 test "a room with no games has an empty report" {
   with_cellar(() => {
     expect section(host("REPORT cellar"), 1)[1] == "diary - 0 0 0 0 0 0"
