@@ -1,6 +1,7 @@
 // Compares games that are worked out from saved events with a plain model, which is written from
 // README.md and lives through a game one minute at a time.
 import ./design { Puzzle, Route }
+import ./hints
 import ./stretches
 import ./timing { Outcome, Span }
 
@@ -16,7 +17,7 @@ type Position = Int where 0 <= it < puzzle_count
 type Bits = Int where 0 <= it < 8
 type Needs { route: Bits, alternative: Bits? }
 
-type Kind = touch | solved | reset | stop | resume | skip
+type Kind = touch | solved | reset | stop | resume | skip | hint
 type Told { minute: Minute, kind: Kind, puzzle: Position, is_repeated: Bool }
 
 fn routes_of(needs: [Needs; puzzle_count], puzzle: Size) -> List<List<Size>> {
@@ -29,12 +30,16 @@ fn routes_of(needs: [Needs; puzzle_count], puzzle: Size) -> List<List<Size>> {
 
 // ## The model
 
+// How a puzzle stood when the host gave a hint for it.
+type Standing = locked | open | finished
+
 type Model {
   played: Int = 0,
   outcomes: List<Outcome> = List.filled(puzzle_count, Outcome.locked),
   touches: List<Int> = List.filled(puzzle_count, 0),
   early_touches: List<Int> = List.filled(puzzle_count, 0),
   open_by_minute: List<List<Size>> = [],
+  hinted: List<Standing> = [],
 }
 
 fn run_model(needs: [Needs; puzzle_count], story: [Told]) -> Model {
@@ -60,8 +65,6 @@ fn run_model(needs: [Needs; puzzle_count], story: [Told]) -> Model {
         finished_by[told.puzzle] = :solved
       }
     }
-
-    if not is_running and minute < last_minute { continue }
 
     var open = List<Size>()
     for puzzle in 0..puzzle_count {
@@ -90,8 +93,22 @@ fn run_model(needs: [Needs; puzzle_count], story: [Told]) -> Model {
       }
     }
 
+    for told in news.filter(each => each.kind is :hint) {
+      standing: Standing = if judged.has(told.puzzle) {
+        :finished
+      } else if open.has(told.puzzle) {
+        :open
+      } else {
+        :locked
+      }
+
+      model.hinted.push(standing)
+    }
+
     has_left = finished_by[puzzle_count - 1] is not none
     if has_left or model.played == time_limit or minute == last_minute { break }
+    if not is_running { continue }
+
     model.open_by_minute.push(open)
     model.played += 1
   }
@@ -126,6 +143,7 @@ fn State.tell(edit self, id: Int, told: Told) {
     :stop => @add_event("room", Event { at, what: :stop })
     :resume => @add_event("room", Event { at, what: :resume })
     :skip => @add_event("room", Event { at, what: :skip(puzzle) })
+    :hint => @add_event("room", Event { at, what: :hint(puzzle, "Look") })
   }
 }
 
@@ -146,6 +164,17 @@ fn expect_agreement(needs: [Needs; puzzle_count], story: [Told]) {
   open_by_minute = stretches.of(played.outcomes)
     .flat_map(stretch => List.filled((stretch.to - stretch.from) / 1m, stretch.open))
   expect open_by_minute == model.open_by_minute
+
+  verdicts = hints.verdicts(state.design("room", 1), played)
+  expect verdicts.size == model.hinted.size
+  for i, standing in model.hinted {
+    match verdicts[i] {
+      :too_late => expect standing is :finished
+      :too_early => expect standing is :locked
+      :ignored | :tried => expect standing is :open
+      :helped | :undecided | :needed_another => expect standing is not :finished
+    }
+  }
 }
 
 test "any events, in any order and with repeats, give the model's game" (
@@ -163,6 +192,25 @@ test "any order of solutions gives the model's game" (
   var story = List<Told>()
   for puzzle, solved_in in minutes {
     story.push(Told { minute: solved_in else continue, kind: :solved, puzzle, is_repeated: true })
+  }
+
+  expect_agreement(needs, story)
+}
+
+type Help { minute: Minute, is_skip: Bool, puzzle: Position }
+
+// Random events seldom crowd into one stop, so this one has a long stop that's full of them.
+test "any hints and skips during a stop give the model's game" (
+  needs: [Needs; puzzle_count],
+  help: List<Help>,
+) {
+  var story: List<Told> = [
+    Told { minute: first_minute + 1, kind: :stop, puzzle: 0, is_repeated: false },
+    Told { minute: last_minute - 3, kind: :resume, puzzle: 0, is_repeated: false },
+  ]
+  for each in help {
+    kind: Kind = if each.is_skip { :skip } else { :hint }
+    story.push(Told { minute: each.minute, kind, puzzle: each.puzzle, is_repeated: false })
   }
 
   expect_agreement(needs, story)
