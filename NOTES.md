@@ -18,9 +18,9 @@
 - Only a puzzle's first solution or skip counts. A reset doesn't take back what the team has solved.
 - A bypassed or skipped puzzle unlocks what follows it. Bypassing the exit is an escape, and skipping it ends the game as `let-out`.
 - There's no tolerance for a bypass. A solution at the same moment as its last clue isn't one, and any earlier one is. It's listed with the route that lacked the fewest clues.
-- Of events with the same time, the host's commands and props' resets take effect first, in the order that they were told, and then touches and solutions, however late any of them arrived. So a skip comes before a solution, and a touch or a solution at the very moment of the time limit is staff's, as is one at a stop or a reset unless the host resumed at that same moment.
+- Of events with the same time, the host's commands and props' resets take effect first, in the order that they were told, and then touches and solutions, however late any of them arrived. So a skip comes before a solution, and a touch or a solution at the very moment of the time limit is staff's, as is one at a stop or a reset unless the host resumed at that same moment. But a puzzle counts as finished from the very moment of its solution or skip, for a hint or another puzzle at that moment too.
 - A touch stops being early once its puzzle is bypassed or skipped.
-- The host may give a hint or skip a puzzle while the clock is stopped. Those and `RESUME` are refused once the game is over.
+- The host may give a hint or skip a puzzle while the clock is stopped. Those keep their order, though they all show one time, and a hint whose puzzle is skipped before the team could try it is *ignored*. They and `RESUME` are refused once the game is over.
 - A backdated command goes to the game that had last started by then. A game can't start before the one before it.
 - Nothing can be deleted, so a game that was started by mistake stays in the figures.
 - A report groups hints by their puzzle and exact words, with runs of spaces made one.

@@ -101,7 +101,7 @@ A host's command is answered like `OK game 3 playing 12:30`, a question with `OK
 ## What's proved
 
 **A game,** given its design and its events:
-- The clock runs from the start, except between a stop or a reset and the host's next resume. Its reading is just the time that it has run.
+- The clock runs from the start, except between a stop or a reset and the host's next resume. Its reading is just the time that it has run, and what happens while it stands still keeps its order.
 - The game ends when the exit is finished or the time limit is reached, and no sooner.
 - Its touches and solutions are the ones that came while the clock ran, and its hints and skips are the host's. None counts from after the end. Up to then, every touch of one of its puzzles counts once, and so does every hint for one, and each one's earliest solution or skip.
 - A puzzle's clock starts at the very moment that its prerequisites are first met, and no time is negative.

@@ -2,7 +2,7 @@
 import ./design { Design }
 import ./events { Event, Happening }
 import ./game { Game }
-import ./game_clock { GameClock }
+import ./game_clock { GameClock, Instant }
 
 pub const diary = 0
 pub const portrait = 1
@@ -20,6 +20,9 @@ pub fn plan() -> Design {
   ]
   design.parse(1h, 5m, lines) catch _ { panic("the cellar's design is valid") }
 }
+
+// An instant before a game's first stop.
+pub fn at(time: Duration) -> Instant { Instant { time, elapsed: time } }
 
 // Plays a game with these events, each at a time after the start, and looks at it at `until`.
 pub fn play(script: [(Duration, Happening)], until: Duration = 3h) -> Game {

@@ -1,3 +1,4 @@
+import ./cellar { at }
 import ./timing { Span }
 
 fn solved(time: Duration) -> Outcome { :solved(Span { from: 1m, to: 1m + time }) }
@@ -5,7 +6,7 @@ fn unfinished(time: Duration) -> Outcome { :unfinished(Span { from: 1m, to: 1m +
 
 expect median([solved(9m), solved(1m), solved(4m)]) == Median { at_least: 4m, at_most: 4m }
 expect median([solved(9m), solved(4m)]) == Median { at_least: 4m, at_most: 4m }
-expect median([:locked, :bypassed(1m), :skipped(none)]) is none
+expect median([:locked, :bypassed(at(1m)), :skipped(none)]) is none
 
 test "teams that didn't finish don't make a puzzle look easy" {
   expect median([solved(1m), unfinished(20m), :skipped(Span { from: 0s, to: 30m })])

@@ -1,7 +1,7 @@
 // Works out one team's game from a room's events.
 import ./design { Design }
 import ./events { Event }
-import ./game_clock { GameClock }
+import ./game_clock { GameClock, Instant }
 import ./timing { Finish, Outcome }
 import ./words { Phrase }
 
@@ -15,9 +15,9 @@ pub table Status | is_over: Bool | label: Str {
   out_of_time    | true          | "out-of-time"
 }
 
-pub data Hint { puzzle: Size, time: Duration, text: Phrase }
+pub data Hint { puzzle: Size, at: Instant, text: Phrase }
 
-// Its times are readings of the clock.
+// Its Durations are readings of the clock.
 pub type Game {
   pub readonly status: Status,
   pub readonly end: Duration,  // How long the team played, or has played so far.
@@ -30,11 +30,11 @@ pub type Game {
 }
   claim @finishes.size == @outcomes.size == @touches.size
   claim 0s <= @end <= design.max_length
-  claim every hint in @hints { hint.puzzle < @outcomes.size and hint.time <= @end }
+  claim every hint in @hints { hint.puzzle < @outcomes.size and hint.at.time <= @end }
 
   // The hints are in order, and so are each puzzle's touches.
   claim every j in 0..@hints.size {
-    every i in 0..j { @hints[i].time <= @hints[j].time }
+    every i in 0..j { @hints[i].at <= @hints[j].at }
   }
 
   claim every times in @touches { are_in_order(times) }
@@ -47,12 +47,12 @@ spec fn are_in_order(times: [Duration]) -> Bool {
 
 // The touches from before the puzzle was solvable, which show that it draws teams too soon.
 pub fn Game.early_touches(self, puzzle: Size) -> Size {
-  locked_until = @outcomes[puzzle].span()?.from else @finishes[puzzle].time() else forever
+  locked_until = @outcomes[puzzle].span()?.from else @finishes[puzzle].instant()?.time else forever
   @touches[puzzle].count(time => time < locked_until)
 }
 
 // An event that's part of the game.
-data Move { puzzle: Size, time: Duration, action: Action }
+data Move { puzzle: Size, at: Instant, action: Action }
 type Action = touch | solve | skip | hint(Phrase)
 
 // Returns none for an event that's staff's, or isn't about one of this design's puzzles. The host
@@ -73,34 +73,33 @@ fn move_of(event: Event, plan: Design, clock: GameClock) -> Move? {
     :touch(_) | :solved(_) | :reset(_) | :stop | :resume => return none
   }
 
-  time = clock.reading(event.at)
-  if time >= plan.time_limit { return none }
-  Move { puzzle: try plan.position(name), time, action }
+  at = clock.instant(event.at)
+  if at.time >= plan.time_limit { return none }
+  Move { puzzle: try plan.position(name), at, action }
 }
 
 fn Move.finish(self) -> Finish {
   match @action {
-    :solve => :solved(@time)
-    :skip => :skipped(@time)
+    :solve => :solved(@at)
+    :skip => :skipped(@at)
     :touch | :hint(_) => :not_yet
   }
 }
 
-// A prop said that the puzzle was solved at that reading of the clock, with the team alone in the
-// room.
-spec fn team_solved(name: Str, time: Duration, clock: GameClock, events: [Event]) -> Bool {
+// A prop said that the puzzle was solved at that instant, with the team alone in the room.
+spec fn team_solved(name: Str, at: Instant, clock: GameClock, events: [Event]) -> Bool {
   any event in events {
     event.what is :solved(puzzle)
       and puzzle == name
       and clock.is_team_alone(event.at)
-      and clock.reading(event.at) == time
+      and clock.instant(event.at) == at
   }
 }
 
-// The host skipped the puzzle at that reading of the clock.
-spec fn host_skipped(name: Str, time: Duration, clock: GameClock, events: [Event]) -> Bool {
+// The host skipped the puzzle at that instant.
+spec fn host_skipped(name: Str, at: Instant, clock: GameClock, events: [Event]) -> Bool {
   any event in events {
-    event.what is :skip(puzzle) and puzzle == name and clock.reading(event.at) == time
+    event.what is :skip(puzzle) and puzzle == name and clock.instant(event.at) == at
   }
 }
 
@@ -123,15 +122,22 @@ spec fn is_hint(event: Event, hint: Hint, plan: Design, clock: GameClock) -> Boo
   event.what is :hint(name, text)
     and plan.position(name) == hint.puzzle
     and text == hint.text
-    and clock.reading(event.at) == hint.time
+    and clock.instant(event.at) == hint.at
+}
+
+// The game hadn't ended before then, not even earlier in the same stop.
+spec fn is_in_game(at: Instant, played: Game, plan: Design) -> Bool {
+  at.time <= played.end
+    and at.time < plan.time_limit
+    and not (played.finishes.last() is some(:solved(left) | :skipped(left)) and left < at)
 }
 
 // The game is over as soon as the exit is finished or the time is up, and no sooner.
 spec fn ends_rightly(played: Game, plan: Design, clock: GameClock) -> Bool {
   on_the_clock = clock.reading(clock.periods[clock.periods.size - 1].to)
   match played.finishes.last() {
-    some(:solved(time)) => played.status is :escaped and played.end == time
-    some(:skipped(time)) => played.status is :let_out and played.end == time
+    some(:solved(at)) => played.status is :escaped and played.end == at.time
+    some(:skipped(at)) => played.status is :let_out and played.end == at.time
     else => if on_the_clock >= plan.time_limit {
       played.status is :out_of_time and played.end == plan.time_limit
     } else {
@@ -156,19 +162,15 @@ pub fn replay(plan: Design, clock: GameClock, events: [Event]) -> Game {
 
   // Every solution that counts is the team's own, from before the game ended.
   claim every i in 0..plan.puzzles.size {
-    if result.finishes[i] is :solved(time) {
-      time <= result.end
-        and time < plan.time_limit
-        and team_solved(plan.puzzles[i].name, time, clock, events)
+    if result.finishes[i] is :solved(at) {
+      is_in_game(at, result, plan) and team_solved(plan.puzzles[i].name, at, clock, events)
     }
   }
 
   // Every skip that counts is the host's, from before the game ended.
   claim every i in 0..plan.puzzles.size {
-    if result.finishes[i] is :skipped(time) {
-      time <= result.end
-        and time < plan.time_limit
-        and host_skipped(plan.puzzles[i].name, time, clock, events)
+    if result.finishes[i] is :skipped(at) {
+      is_in_game(at, result, plan) and host_skipped(plan.puzzles[i].name, at, clock, events)
     }
   }
 
@@ -177,9 +179,9 @@ pub fn replay(plan: Design, clock: GameClock, events: [Event]) -> Game {
     if event.what is :solved(name) | :skip(name)
         and plan.position(name) is some(i)
         and (event.what is :skip(_) or clock.is_team_alone(event.at)) {
-      time = clock.reading(event.at)
-      if time <= result.end and time < plan.time_limit {
-        result.finishes[i].time() is some(at) and at <= time
+      at = clock.instant(event.at)
+      if is_in_game(at, result, plan) {
+        result.finishes[i].instant() is some(first) and first <= at
       }
     }
   }
@@ -187,41 +189,40 @@ pub fn replay(plan: Design, clock: GameClock, events: [Event]) -> Game {
   // The touches are just the team's, and the hints just the host's, up to the end and once each.
   claim every i in 0..plan.puzzles.size {
     every time: Duration {
-      told = events.count(event => is_touch(event, i, time, plan, clock))
-      result.touches[i].count_of(time)
-        == if time <= result.end and time < plan.time_limit { told } else { 0 }
+      result.touches[i].count_of(time) == events.count(event => {
+        is_touch(event, i, time, plan, clock) and is_in_game(clock.instant(event.at), result, plan)
+      })
     }
   }
 
   claim every hint: Hint {
     told = events.count(event => is_hint(event, hint, plan, clock))
-    result.hints.count_of(hint)
-      == if hint.time <= result.end and hint.time < plan.time_limit { told } else { 0 }
+    result.hints.count_of(hint) == if is_in_game(hint.at, result, plan) { told } else { 0 }
   }
 
   claim ends_rightly(result, plan, clock)
 
   moves = events.filter_map(event => move_of(event, plan, clock))
   prove every move in moves {
-    move.puzzle < plan.puzzles.size and 0s <= move.time < plan.time_limit
+    move.puzzle < plan.puzzles.size and 0s <= move.at.time < plan.time_limit
   }
 
-  (status, end) = ending(plan, clock, first_finishes(moves, plan.puzzles.size, forever))
+  uncut = first_finishes(moves, plan.puzzles.size, Instant.last_at(forever))
+  (status, end) = ending(plan, clock, uncut)
   finishes = first_finishes(moves, plan.puzzles.size, end)
   outcomes = List.filled_by(plan.puzzles.size, i => {
-    timing.judge(plan.puzzles[i], finishes[i], finishes, end)
+    timing.judge(plan.puzzles[i], finishes[i], finishes, end.time)
   })
 
   touches = touch_times(moves, plan.puzzles.size, end)
   hints = hints_given(moves, end)
   prove every i in 0..plan.puzzles.size {
     every time: Duration {
-      touches[i].count_of(time)
-        == if time <= end and time < plan.time_limit {
-          events.count(event => is_touch(event, i, time, plan, clock))
-        } else {
-          0
-        }
+      touches[i].count_of(time) == events.count(event => {
+        is_touch(event, i, time, plan, clock)
+          and time < plan.time_limit
+          and clock.instant(event.at) <= end
+      })
     }
   } by {
     touches_are_told(events, plan, clock, end, i, time)
@@ -229,7 +230,7 @@ pub fn replay(plan: Design, clock: GameClock, events: [Event]) -> Game {
 
   prove every hint: Hint {
     hints.count_of(hint)
-      == if hint.time <= end and hint.time < plan.time_limit {
+      == if hint.at <= end and hint.at.time < plan.time_limit {
         events.count(event => is_hint(event, hint, plan, clock))
       } else {
         0
@@ -238,11 +239,11 @@ pub fn replay(plan: Design, clock: GameClock, events: [Event]) -> Game {
     hints_are_told(events, plan, clock, end, hint)
   }
 
-  Game { status, end, hints, finishes, outcomes, touches }
+  Game { status, end: end.time, hints, finishes, outcomes, touches }
 }
 
 // Each puzzle's earliest finish, up to and including `end`.
-fn first_finishes(moves: [Move], puzzle_count: Size, end: Duration) -> List<Finish> {
+fn first_finishes(moves: [Move], puzzle_count: Size, end: Instant) -> List<Finish> {
   claim result.size == puzzle_count
   claim every i, finish in result { finish == cut_off(first_finish(i, moves), end) }
 
@@ -252,15 +253,15 @@ fn first_finishes(moves: [Move], puzzle_count: Size, end: Duration) -> List<Fini
       finishes[i] == cut_off(first_finish(i, moves[..done]), end)
     }
 
-    if move.finish() is :not_yet or move.time > end { continue }
-    if finishes[move.puzzle].time() is some(first) and first <= move.time { continue }
+    if move.finish() is :not_yet or move.at > end { continue }
+    if finishes[move.puzzle].instant() is some(first) and first <= move.at { continue }
     finishes[move.puzzle] = move.finish()
   }
 
   finishes
 }
 
-fn touch_times(moves: [Move], puzzle_count: Size, end: Duration) -> List<List<Duration>> {
+fn touch_times(moves: [Move], puzzle_count: Size, end: Instant) -> List<List<Duration>> {
   claim result.size == puzzle_count and every times in result { are_in_order(times) }
   claim every i in 0..puzzle_count { is_permutation(result[i], touches_of(i, moves, end)) }
 
@@ -268,7 +269,7 @@ fn touch_times(moves: [Move], puzzle_count: Size, end: Duration) -> List<List<Du
   for done, move in moves {
     invariant every i in 0..puzzle_count { touches[i] == touches_of(i, moves[..done], end) }
 
-    if move.action is :touch and move.time <= end { touches[move.puzzle].push(move.time) }
+    if move.action is :touch and move.at <= end { touches[move.puzzle].push(move.at.time) }
   }
 
   for edit times in touches { times.sort() }
@@ -276,34 +277,35 @@ fn touch_times(moves: [Move], puzzle_count: Size, end: Duration) -> List<List<Du
   touches
 }
 
-fn hints_given(moves: [Move], end: Duration) -> List<Hint> {
+fn hints_given(moves: [Move], end: Instant) -> List<Hint> {
   claim every hint in result {
-    hint.time <= end and any move in moves { move.puzzle == hint.puzzle }
+    hint.at <= end and any move in moves { move.puzzle == hint.puzzle }
   }
 
   claim is_permutation(result, hints_of(moves, end))
   claim every j in 0..result.size {
-    every i in 0..j { result[i].time <= result[j].time }
+    every i in 0..j { result[i].at <= result[j].at }
   }
 
   var hints = List<Hint>()
   for move in moves {
-    if move.action is :hint(text) and move.time <= end {
-      hints.push(Hint { puzzle: move.puzzle, time: move.time, text })
+    if move.action is :hint(text) and move.at <= end {
+      hints.push(Hint { puzzle: move.puzzle, at: move.at, text })
     }
   }
 
-  hints.sorted_by(hint => hint.time)
+  hints.sorted_by(hint => hint.at)
 }
 
-fn ending(plan: Design, clock: GameClock, finishes: [Finish]) -> (Status, Duration) {
+fn ending(plan: Design, clock: GameClock, finishes: [Finish]) -> (Status, Instant) {
   match finishes[plan.puzzles.size - 1] {
-    :solved(time) => return (:escaped, time)
-    :skipped(time) => return (:let_out, time)
+    :solved(at) => return (:escaped, at)
+    :skipped(at) => return (:let_out, at)
     :not_yet => {}
   }
 
   played = clock.reading(clock.closes_at(plan.time_limit))
-  if played >= plan.time_limit { return (:out_of_time, played) }
-  (if clock.is_running { :playing } else { :stopped }, played)
+  end = Instant.last_at(played)
+  if played >= plan.time_limit { return (:out_of_time, end) }
+  (if clock.is_running { :playing } else { :stopped }, end)
 }

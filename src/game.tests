@@ -1,5 +1,5 @@
 import ./events { Happening }
-import ./cellar { diary, door, play, portrait, safe, vent }
+import ./cellar { at, diary, door, play, portrait, safe, vent }
 import ./timing { Span }
 
 test "a team escapes by one route, and the other stays unfinished" {
@@ -16,7 +16,7 @@ test "a team escapes by one route, and the other stays unfinished" {
 
 test "a bypassed puzzle still unlocks what follows it, and only its first solution counts" {
   played = play([(3m, :solved("vent")), (4m, :solved("portrait")), (5m, :solved("vent"))], 9m)
-  expect played.outcomes[vent] == :bypassed(3m)
+  expect played.outcomes[vent] == :bypassed(at(3m))
   expect played.outcomes[door] == :unfinished(Span { from: 3m, to: 9m })
   expect played.status == :playing
 }
@@ -44,7 +44,7 @@ test "a repair takes no game time, and takes back nothing that the team solved" 
     (20m, :touch("diary")),
     (69m, :solved("door")),
   ])
-  expect played.finishes[portrait] == :solved(5m) and played.finishes[diary] == :not_yet
+  expect played.finishes[portrait] == :solved(at(5m)) and played.finishes[diary] == :not_yet
   expect played.outcomes[vent] == :skipped(Span { from: 5m, to: 8m })
   expect played.outcomes[door] == :solved(Span { from: 8m, to: 59m })
   expect played.touches[diary] == [10m] and played.outcomes[safe] == :locked
@@ -73,6 +73,6 @@ test "events may be in any order" {
   ]
   events = script.map(((after, what)) => Event { at: start + after, what })
   played = replay(cellar.plan(), GameClock(start, [], start + 3h), events)
-  expect played.touches[diary] == [3m, 9m] and played.finishes[diary] == :solved(5m)
-  expect played.hints.map(hint => hint.time) == [2m, 7m]
+  expect played.touches[diary] == [3m, 9m] and played.finishes[diary] == :solved(at(5m))
+  expect played.hints.map(hint => hint.at.time) == [2m, 7m]
 }

@@ -7,6 +7,24 @@ part proofs/game_clock
 // It includes `from`, and not `to`.
 pub data Period { from: Moment, to: Moment }
 
+// A point in a game. `time` is the clock's reading, and `elapsed` is how long ago the game began,
+// with its stops included. Everything in one stop has the same reading, so only an Instant tells
+// which of two things came first.
+pub data Instant { time: Duration, elapsed: Duration }
+
+Instant is Ordered
+
+pub const kickoff = Instant { time: 0s, elapsed: 0s }
+
+const longest = Duration.from_seconds(Int.max_value())  // `forever` is only 31 years.
+
+// The last instant with this reading.
+pub fn Instant.last_at(time: Duration) -> Instant {
+  claim result.time == time and every at: Instant { (at <= result) == (at.time <= time) }
+
+  Instant { time, elapsed: longest }
+}
+
 // Play began with the start or with the host's word, and nothing stopped it or reset a prop since.
 pub spec fn is_undisturbed(period: Period, start: Moment, events: [Event]) -> Bool {
   (period.from == start
@@ -110,6 +128,19 @@ pub fn GameClock.reading(self, at: Moment) -> Duration {
   }
 
   played
+}
+
+pub fn GameClock.instant(self, at: Moment) -> Instant {
+  claim result.time == @reading(at)
+  claim if at == @periods[0].from { result == kickoff }
+
+  Instant { time: @reading(at), elapsed: at - @periods[0].from }
+}
+
+// What happened earlier has an earlier instant, even if the clock stood still in between.
+pub proof fn instants_keep_order(clock: GameClock, earlier: Moment, later: Moment) {
+  require earlier < later
+  claim clock.instant(earlier) < clock.instant(later)
 }
 
 // How much of these periods had passed by then, in microseconds.

@@ -39,7 +39,7 @@ fn puzzle_table(plan: Design, played: Game) -> List<Text> {
     row: Row = [
       plan.puzzles[i].name,
       time_or_dash(span?.from),
-      time_or_dash(played.finishes[i].time()),
+      time_or_dash(played.finishes[i].instant()?.time),
       time_or_dash(span?.length()),
       "{played.touches[i].size}",
       "{played.early_touches(i)}",
@@ -84,7 +84,12 @@ fn hint_table(plan: Design, played: Game) -> List<Text> {
   verdicts = hints.verdicts(plan, played)
   var rows = List<Row>()
   for i, hint in played.hints {
-    rows.push([clock_text(hint.time), plan.puzzles[hint.puzzle].name, verdicts[i].label, hint.text])
+    rows.push([
+      clock_text(hint.at.time),
+      plan.puzzles[hint.puzzle].name,
+      verdicts[i].label,
+      hint.text,
+    ])
   }
 
   columns("AT PUZZLE VERDICT HINT", "><<<", rows)

@@ -1,6 +1,7 @@
 // What came of each hint.
 import ./design { Design }
 import ./game { Game, Hint }
+import ./game_clock { Instant }
 import ./timing { Finish }
 
 pub table Verdict | label: Str  | led_nowhere: Bool {
@@ -14,47 +15,49 @@ pub table Verdict | label: Str  | led_nowhere: Bool {
 }
 
 // What came of the game's hint at position `i`, as README.md words it.
-pub spec fn deserved(played: Game, i: Int, window: Duration) -> Verdict? {
+pub spec fn deserved(played: Game, i: Int, plan: Design) -> Verdict? {
   hint = try played.hints.get(i)
   finish = try played.finishes.get(hint.puzzle)
-  deadline = hint.time + window
-  if is_finished_by(finish, hint.time) { return :too_late }
+  deadline = hint.at.time + plan.hint_window
+  if is_finished_by(finish, hint.at) { return :too_late }
 
   is_followed = any j in i + 1..played.hints.size {
     later = played.hints[j]
     later.puzzle == hint.puzzle
-      and later.time <= deadline
-      and not is_finished_by(finish, later.time)
+      and later.at.time <= deadline
+      and not is_finished_by(finish, later.at)
   }
 
   if is_followed { return :needed_another }
-  if finish is :solved(at) and at <= deadline { return :helped }
+  if finish is :solved(at) and at.time <= deadline { return :helped }
   if finish is :not_yet and played.end < deadline { return :undecided }
-  if not (played.outcomes[hint.puzzle].span() is some(span) and span.from <= hint.time) {
-    return :too_early
-  }
+
+  puzzle = try plan.puzzles.get(hint.puzzle)
+  if not timing.is_solvable(puzzle, played.finishes, hint.at) { return :too_early }
 
   is_tried = any touch in played.touches[hint.puzzle] {
-    hint.time <= touch <= deadline and not (finish is :skipped(at) and at < touch)
+    hint.at.time <= touch <= deadline and not (finish is :skipped(at) and at.time < touch)
   }
 
   if is_tried { :tried } else { :ignored }
 }
 
-spec fn is_finished_by(finish: Finish, time: Duration) -> Bool {
-  finish is :solved(at) | :skipped(at) and at <= time
+spec fn is_finished_by(finish: Finish, when: Instant) -> Bool {
+  finish is :solved(at) | :skipped(at) and at <= when
 }
 
 // Returns a verdict for each of the game's hints.
 pub fn verdicts(plan: Design, played: Game) -> List<Verdict> {
   claim result.size == played.hints.size
-  claim every i, given in result { given == deserved(played, i, plan.hint_window) }
+  claim every i, given in result { given == deserved(played, i, plan) }
 
   // A hint gets credit only for a solution by the team that came after it, within the room's
   // window.
   claim every i, hint in played.hints {
     if result[i] is :helped {
-      played.finishes[hint.puzzle] is :solved(at) and hint.time < at <= hint.time + plan.hint_window
+      played.finishes[hint.puzzle] is :solved(at)
+        and hint.at < at
+        and at.time <= hint.at.time + plan.hint_window
     }
   }
 
@@ -65,60 +68,64 @@ pub fn verdicts(plan: Design, played: Game) -> List<Verdict> {
     }
   }
 
-  var next_hint_at = List<Duration?>.filled(plan.puzzles.size, none), found = List<Verdict>()
+  var next_hint_at = List<Instant?>.filled(plan.puzzles.size, none), found = List<Verdict>()
   for left, hint in reverse played.hints {
-    invariant every k, given in found {
-      given == deserved(played, played.hints.size - 1 - k, plan.hint_window)
-    }
+    invariant every k, given in found { given == deserved(played, played.hints.size - 1 - k, plan) }
 
     invariant every puzzle, next in next_hint_at { is_next(next, puzzle, played.hints, left) }
 
-    found.push(verdict(hint, next_hint_at[hint.puzzle], plan.hint_window, played))
-    next_hint_at[hint.puzzle] = hint.time
+    found.push(verdict(hint, next_hint_at[hint.puzzle], plan, played))
+    next_hint_at[hint.puzzle] = hint.at
   }
 
   found.reversed()
 }
 
-// `next` is the time of the puzzle's first hint from that position on.
-spec fn is_next(next: Duration?, puzzle: Int, hints: [Hint], from: Int) -> Bool {
+// `next` is when the puzzle's first hint from that position on was given.
+spec fn is_next(next: Instant?, puzzle: Int, hints: [Hint], from: Int) -> Bool {
   0 <= from
-    and (if next is some(time) {
-      any j in from..hints.size { hints[j].puzzle == puzzle and hints[j].time == time }
+    and (if next is some(at) {
+      any j in from..hints.size { hints[j].puzzle == puzzle and hints[j].at == at }
     })
     and every j in from..hints.size {
-      if hints[j].puzzle == puzzle { next is some(time) and time <= hints[j].time }
+      if hints[j].puzzle == puzzle { next is some(at) and at <= hints[j].at }
     }
 }
 
-// `next_hint_at` is the time of the next hint for the same puzzle.
-fn verdict(hint: Hint, next_hint_at: Duration?, window: Duration, played: Game) -> Verdict {
+// `next_hint_at` is when the next hint for the same puzzle was given.
+fn verdict(hint: Hint, next_hint_at: Instant?, plan: Design, played: Game) -> Verdict {
   // A hint gets credit only for a solution by the team that came after it, within the window.
   claim if result is :helped {
-    played.finishes[hint.puzzle] is :solved(at) and hint.time < at <= hint.time + window
+    played.finishes[hint.puzzle] is :solved(at)
+      and hint.at < at
+      and at.time <= hint.at.time + plan.hint_window
   }
 
   claim every i, given in played.hints {
     if given == hint and is_next(next_hint_at, hint.puzzle, played.hints, i + 1) {
-      result == deserved(played, i, window)
+      result == deserved(played, i, plan)
     }
   }
 
-  deadline = hint.time + window
+  deadline = hint.at.time + plan.hint_window
   finish = played.finishes[hint.puzzle]
-  finished_at = finish.time() else forever
-  if finished_at <= hint.time { return :too_late }
-  if next_hint_at is some(next) and next < finished_at and next <= deadline {
+  finished_at = finish.instant() else Instant.last_at(forever)
+  if finished_at <= hint.at { return :too_late }
+  if next_hint_at is some(next) and next < finished_at and next.time <= deadline {
     return :needed_another
   }
 
-  if finish is :solved(at) and at <= deadline { return :helped }
+  if finish is :solved(at) and at.time <= deadline { return :helped }
   if finish is :not_yet and played.end < deadline { return :undecided }
-  if not (played.outcomes[hint.puzzle].span() is some(span) and span.from <= hint.time) {
-    return :too_early
-  }
+
+  unlocked = timing.solvable_from(plan.puzzles[hint.puzzle], played.finishes)
+  if not (unlocked is some(from) and from <= hint.at) { return :too_early }
 
   touches = played.touches[hint.puzzle]
-  next_touch = touches.get(touches.partition_point(time => time < hint.time))
-  if next_touch is some(time) and time <= min(deadline, finished_at) { :tried } else { :ignored }
+  next_touch = touches.get(touches.partition_point(time => time < hint.at.time))
+  if next_touch is some(time) and time <= min(deadline, finished_at.time) {
+    :tried
+  } else {
+    :ignored
+  }
 }

@@ -58,8 +58,7 @@ pub fn Report.add(edit self, played: Game) {
   // Each hint adds its verdict to those of the same words for the same puzzle.
   claim every key: (Size, Phrase) {
     (@hints.get(key) else [])
-      == ((old @hints).get(key) else [])
-        + verdicts_on(key, played, @plan.hint_window, played.hints.size)
+      == ((old @hints).get(key) else []) + verdicts_on(key, played, @plan, played.hints.size)
   }
 
   @statuses.push(played.status)
@@ -151,7 +150,7 @@ fn add_hints(edit by_words: Map<(Size, Phrase), List<Verdict>>, plan: Design, pl
   for i, hint in played.hints {
     invariant every key: (Size, Phrase) {
       (by_words.get(key) else [])
-        == ((old by_words).get(key) else []) + verdicts_on(key, played, plan.hint_window, i)
+        == ((old by_words).get(key) else []) + verdicts_on(key, played, plan, i)
     }
 
     by_words.get_or_insert((hint.puzzle, hint.text), []).push(verdicts[i])
@@ -187,18 +186,12 @@ spec fn took_shortcut(key: (Size, List<Size>), plan: Design, played: Game) -> Bo
 }
 
 // The verdicts on such hints, among the game's first `count`.
-spec fn verdicts_on(
-  key: (Size, Phrase),
-  played: Game,
-  window: Duration,
-  count: Int,
-) -> List<Verdict> {
+spec fn verdicts_on(key: (Size, Phrase), played: Game, plan: Design, count: Int) -> List<Verdict> {
   decreases count
 
   hint = played.hints.get(count - 1) else return []
-  earlier = verdicts_on(key, played, window, count - 1)
-  if key == (hint.puzzle, hint.text)
-      and hints.deserved(played, count - 1, window) is some(verdict) {
+  earlier = verdicts_on(key, played, plan, count - 1)
+  if key == (hint.puzzle, hint.text) and hints.deserved(played, count - 1, plan) is some(verdict) {
     earlier + [verdict]
   } else {
     earlier

@@ -1,6 +1,8 @@
 // Compares games that are worked out from saved events with a plain model, which is written from
 // README.md and lives through a game one minute at a time.
+import ./cellar
 import ./design { Puzzle, Route }
+import ./game_clock { Instant }
 import ./hints
 import ./stretches
 import ./timing { Outcome, Span }
@@ -66,6 +68,7 @@ fn run_model(needs: [Needs; puzzle_count], story: [Told]) -> Model {
       }
     }
 
+    now = Instant { time: 1m * model.played, elapsed: 1m * (minute - first_minute) }
     var open = List<Size>()
     for puzzle in 0..puzzle_count {
       if judged.has(puzzle) { continue }
@@ -77,7 +80,7 @@ fn run_model(needs: [Needs; puzzle_count], story: [Told]) -> Model {
       model.outcomes[puzzle] = match (finished_by[puzzle], so_far) {
         (some(:skip), _) => :skipped(so_far)
         (some(_), some(span)) => :solved(span)
-        (some(_), none) => :bypassed(1m * model.played)
+        (some(_), none) => :bypassed(now)
         (none, some(span)) => :unfinished(span)
         (none, none) => :locked
       }
@@ -254,7 +257,7 @@ test "a skip comes before a solution at the same moment, whichever was told firs
   first = each(0, 1)
   for id in [first, 1 - first] { state.tell(id, story[id]) }
 
-  expect state.game("room", 1, moment(9)).finishes[0] == :skipped(3m)
+  expect state.game("room", 1, moment(9)).finishes[0] == :skipped(cellar.at(3m))
 }
 
 // ## The rules on every write

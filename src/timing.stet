@@ -1,10 +1,11 @@
-// When each puzzle became solvable, and what came of it. Times here are readings of the game clock.
+// When each puzzle became solvable, and what came of it. Lengths of time are on the game clock.
 import ./design { Puzzle, Route }
+import ./game_clock { Instant, kickoff }
 
 // How a puzzle was first finished. The host skips one to let the team past it.
-pub type Finish = not_yet | solved(at: Duration) | skipped(at: Duration)
+pub type Finish = not_yet | solved(at: Instant) | skipped(at: Instant)
 
-pub fn Finish.time(self) -> Duration? {
+pub fn Finish.instant(self) -> Instant? {
   match self {
     :solved(at) | :skipped(at) => at
     :not_yet => none
@@ -18,10 +19,10 @@ pub fn Span.length(self) -> Duration { @to - @from }
 
 pub type Outcome =
   | solved(Span)
-  | bypassed(at: Duration)  // Solved before it was solvable.
-  | unfinished(Span)        // Solvable until the game ended.
-  | skipped(Span?)          // It has no span if the host skipped it while it was locked.
-  | locked                  // Never solvable.
+  | bypassed(at: Instant)  // Solved before it was solvable.
+  | unfinished(Span)       // Solvable until the game ended.
+  | skipped(Span?)         // It has no span if the host skipped it while it was locked.
+  | locked                 // Never solvable.
 
 // When the team could have been working on the puzzle.
 pub fn Outcome.span(self) -> Span? {
@@ -36,39 +37,43 @@ pub fn Outcome.span(self) -> Span? {
   }
 }
 
-spec fn has_every_clue(route: Route, finishes: [Finish], time: Duration) -> Bool {
+spec fn has_every_clue(route: Route, finishes: [Finish], when: Instant) -> Bool {
   every clue in route.clues {
-    clue < finishes.size and (finishes[clue] is :solved(at) | :skipped(at)) and at <= time
+    clue < finishes.size and (finishes[clue] is :solved(at) | :skipped(at)) and at <= when
   }
 }
 
 // The game has begun, and the puzzle's prerequisites are met.
-pub spec fn is_solvable(puzzle: Puzzle, finishes: [Finish], time: Duration) -> Bool {
-  time >= 0s and any route in puzzle.routes { has_every_clue(route, finishes, time) }
+pub spec fn is_solvable(puzzle: Puzzle, finishes: [Finish], when: Instant) -> Bool {
+  when >= kickoff and any route in puzzle.routes { has_every_clue(route, finishes, when) }
 }
 
 // The span begins at the very moment that the puzzle became solvable.
 pub spec fn starts_on_time(span: Span, puzzle: Puzzle, finishes: [Finish]) -> Bool {
-  every time: Duration { is_solvable(puzzle, finishes, time) == (time >= span.from) }
+  any from: Instant {
+    from.time == span.from
+      and every when: Instant { is_solvable(puzzle, finishes, when) == (when >= from) }
+  }
 }
 
-fn completed_at(route: Route, finishes: [Finish]) -> Duration? {
-  claim every time: Duration {
-    (time >= 0s and has_every_clue(route, finishes, time)) == (result is some(at) and at <= time)
+fn completed_at(route: Route, finishes: [Finish]) -> Instant? {
+  claim every when: Instant {
+    (when >= kickoff and has_every_clue(route, finishes, when))
+      == (result is some(at) and at <= when)
   }
 
-  var latest = 0s
-  for clue in route.clues { latest = max(latest, try finishes[clue].time()) }
+  var latest = kickoff
+  for clue in route.clues { latest = max(latest, try finishes[clue].instant()) }
 
   latest
 }
 
-fn solvable_from(puzzle: Puzzle, finishes: [Finish]) -> Duration? {
-  claim every time: Duration {
-    is_solvable(puzzle, finishes, time) == (result is some(at) and at <= time)
+pub fn solvable_from(puzzle: Puzzle, finishes: [Finish]) -> Instant? {
+  claim every when: Instant {
+    is_solvable(puzzle, finishes, when) == (result is some(at) and at <= when)
   }
 
-  var earliest: Duration? = none
+  var earliest: Instant? = none
   for route in puzzle.routes {
     at = completed_at(route, finishes) else continue
     earliest = min(at, earliest else at)
@@ -87,16 +92,18 @@ pub spec fn is_right(
 ) -> Bool {
   match own {
     :solved(at) => if is_solvable(puzzle, finishes, at) {
-      outcome is :solved(span) and starts_on_time(span, puzzle, finishes) and span.to == at
+      outcome is :solved(span) and starts_on_time(span, puzzle, finishes) and span.to == at.time
     } else {
       outcome == :bypassed(at)
     }
     :skipped(at) => if is_solvable(puzzle, finishes, at) {
-      outcome is :skipped(some(span)) and starts_on_time(span, puzzle, finishes) and span.to == at
+      outcome is :skipped(some(span))
+        and starts_on_time(span, puzzle, finishes)
+        and span.to == at.time
     } else {
       outcome is :skipped(none)
     }
-    :not_yet => if is_solvable(puzzle, finishes, end) {
+    :not_yet => if is_solvable(puzzle, finishes, Instant.last_at(end)) {
       outcome is :unfinished(span) and starts_on_time(span, puzzle, finishes) and span.to == end
     } else {
       outcome is :locked
@@ -109,12 +116,12 @@ pub fn judge(puzzle: Puzzle, own: Finish, finishes: [Finish], end: Duration) -> 
 
   // No team is timed on a puzzle that it couldn't have solved, and no time is negative.
   claim if result.span() is some(span) {
-    is_solvable(puzzle, finishes, span.from) and 0s <= span.from <= span.to
+    is_solvable(puzzle, finishes, Instant.last_at(span.from)) and 0s <= span.from <= span.to
   }
 
-  to = own.time() else end
+  to = own.instant() else Instant.last_at(end)
   span: Span? = if solvable_from(puzzle, finishes) is some(from) and from <= to {
-    Span { from, to }
+    Span { from: from.time, to: to.time }
   } else {
     none
   }
@@ -126,22 +133,22 @@ pub fn judge(puzzle: Puzzle, own: Finish, finishes: [Finish], end: Duration) -> 
   }
 }
 
-spec fn lacking(route: Route, finishes: [Finish], time: Duration) -> List<Size> {
+spec fn lacking(route: Route, finishes: [Finish], when: Instant) -> List<Size> {
   route.clues.filter(clue => {
-    not (finishes.get(clue) is some(:solved(at) | :skipped(at)) and at <= time)
+    not (finishes.get(clue) is some(:solved(at) | :skipped(at)) and at <= when)
   })
 }
 
-// The clues that were still unfinished at `time`, on the route that lacked the fewest.
-pub fn missing_clues(puzzle: Puzzle, finishes: [Finish], time: Duration) -> List<Size> {
-  claim any route in puzzle.routes { result == lacking(route, finishes, time) }
-  claim every route in puzzle.routes { result.size <= lacking(route, finishes, time).size }
+// The clues that were still unfinished by then, on the route that lacked the fewest.
+pub fn missing_clues(puzzle: Puzzle, finishes: [Finish], when: Instant) -> List<Size> {
+  claim any route in puzzle.routes { result == lacking(route, finishes, when) }
+  claim every route in puzzle.routes { result.size <= lacking(route, finishes, when).size }
 
   // A shortcut always names a clue.
-  claim if time >= 0s and not is_solvable(puzzle, finishes, time) { result.size > 0 }
+  claim if when >= kickoff and not is_solvable(puzzle, finishes, when) { result.size > 0 }
 
   by_route = puzzle.routes.map(route => {
-    route.clues.filter(clue => not (finishes[clue].time() is some(at) and at <= time))
+    route.clues.filter(clue => not (finishes[clue].instant() is some(at) and at <= when))
   })
 
   by_route.min_by(missing => missing.size) else panic("a puzzle has at least one route")

@@ -6,35 +6,35 @@ spec fn first_finish(puzzle: Int, moves: [Move]) -> Finish {
     or any move in moves { move.puzzle == puzzle and move.finish() == result }
   claim every move in moves {
     if move.puzzle == puzzle and move.action is :solve | :skip {
-      result.time() is some(at) and at <= move.time
+      result.instant() is some(at) and at <= move.at
     }
   }
 
   last = moves.last() else return :not_yet
   earlier = first_finish(puzzle, moves[..moves.size - 1])
-  is_first = last.puzzle == puzzle and not (earlier.time() is some(at) and at <= last.time)
+  is_first = last.puzzle == puzzle and not (earlier.instant() is some(at) and at <= last.at)
   if is_first and last.action is :solve | :skip { last.finish() } else { earlier }
 }
 
-spec fn cut_off(finish: Finish, end: Duration) -> Finish {
-  if finish.time() is some(at) and at > end { :not_yet } else { finish }
+spec fn cut_off(finish: Finish, end: Instant) -> Finish {
+  if finish.instant() is some(at) and at > end { :not_yet } else { finish }
 }
 
-spec fn touches_of(puzzle: Int, moves: [Move], end: Duration) -> List<Duration> {
+spec fn touches_of(puzzle: Int, moves: [Move], end: Instant) -> List<Duration> {
   last = moves.last() else return []
   earlier = touches_of(puzzle, moves[..moves.size - 1], end)
-  if last.action is :touch and last.puzzle == puzzle and last.time <= end {
-    earlier + [last.time]
+  if last.action is :touch and last.puzzle == puzzle and last.at <= end {
+    earlier + [last.at.time]
   } else {
     earlier
   }
 }
 
-spec fn hints_of(moves: [Move], end: Duration) -> List<Hint> {
+spec fn hints_of(moves: [Move], end: Instant) -> List<Hint> {
   last = moves.last() else return []
   earlier = hints_of(moves[..moves.size - 1], end)
-  if last.action is :hint(text) and last.time <= end {
-    earlier + [Hint { puzzle: last.puzzle, time: last.time, text }]
+  if last.action is :hint(text) and last.at <= end {
+    earlier + [Hint { puzzle: last.puzzle, at: last.at, text }]
   } else {
     earlier
   }
@@ -44,34 +44,28 @@ proof fn touches_are_told(
   events: [Event],
   plan: Design,
   clock: GameClock,
-  end: Duration,
+  end: Instant,
   puzzle: Int,
   time: Duration,
 ) {
   require every event in events { move_of(event, plan, clock) returns _ }
   claim touches_of(puzzle, events.filter_map(event => move_of(event, plan, clock)), end)
       .count_of(time)
-    == if time <= end and time < plan.time_limit {
-      events.count(event => is_touch(event, puzzle, time, plan, clock))
-    } else {
-      0
-    }
+    == events.count(event => {
+      is_touch(event, puzzle, time, plan, clock)
+        and time < plan.time_limit
+        and clock.instant(event.at) <= end
+    })
 
   if events.size > 0 {
     touches_are_told(events[..events.size - 1], plan, clock, end, puzzle, time)
   }
 }
 
-proof fn hints_are_told(
-  events: [Event],
-  plan: Design,
-  clock: GameClock,
-  end: Duration,
-  hint: Hint,
-) {
+proof fn hints_are_told(events: [Event], plan: Design, clock: GameClock, end: Instant, hint: Hint) {
   require every event in events { move_of(event, plan, clock) returns _ }
   claim hints_of(events.filter_map(event => move_of(event, plan, clock)), end).count_of(hint)
-    == if hint.time <= end and hint.time < plan.time_limit {
+    == if hint.at <= end and hint.at.time < plan.time_limit {
       events.count(event => is_hint(event, hint, plan, clock))
     } else {
       0
