@@ -1,8 +1,13 @@
 # Notes
 
 ## Open questions about the spec
-- **What does a reset during a game mean?** Here it means that staff are in the room, so it stops the game until the host resumes it. A prop that restarts itself after a wrong try must send `touch`, and not `reset`.
-- **How can staff be told from players before the first reset?** They can't, if a team leaves early and the host doesn't stop the game. The host can put that right afterward with a backdated `STOP`.
+- **Should a game survive a restart after the machine's clock was corrected?** Here it doesn't, which falls short of rule 5. The server ignores a correction until its next start, and then takes it for downtime. If the clock went 2 hours forward, a game that's 5 minutes old is out of time, and its escape is acknowledged but doesn't count. If it went back, the game loses the time since the last saved event. Saving the difference would cure that, but it would keep a wrong date for good, and misplace events on a machine that boots with a wrong clock each time.
+- **Which design does a backdated `START` get?** Here the latest, so that games can be entered after their room is described or a slip in it is mended. But if the room was rebuilt after the game, that falls short of rule 6, and can show false shortcuts. It could get the design that was latest when it started, if designs were saved with their times.
+- **Should a bypass have a tolerance?** Here it has none, and an event is late by however long its first copy waited in the network or for a busy server. So two puzzles that are solved together, or close together with ages in whole seconds, can show a false shortcut. A tolerance would hide real ones that are as close.
+- **May a backdated `START` cut an earlier game short?** Here it may, if it falls in one of that game's stops. The new game takes all that came after, even the escape, and that can't be undone. It suits a host who sent `RESUME` for a new team, but not one who mistyped an age. It could be refused if the game was resumed later.
+- **Should the figures say when a sensor used up its quota?** Here only the prop is told. Its touches are then missing for the rest of that hour, so a hint that was tried can show as ignored.
+- **What does a reset during a game mean?** Here it means that staff are in the room, so it stops the game until the host resumes it. A prop that restarts itself after a wrong try must send `touch`, and not `reset`. Otherwise what the team solves before the host resumes doesn't count, and the next puzzle shows as a shortcut.
+- **How can staff be told from players before the first reset?** They can't, if a team leaves early and the host doesn't stop the game, so staff who open the exit then make it an escape. The host can put that right afterward with a backdated `STOP`.
 - **Is a puzzle that's no longer needed still something to do?** Here it is, since the team can't know that. So an unused alternative stays open and ends as unfinished, and a stretch with it and one other puzzle isn't a bottleneck.
 - **When has a hint led nowhere?** Here, when the team doesn't solve its puzzle within the room's hint window, or needs another hint for it first.
 

@@ -32,7 +32,9 @@ The demo tells the server about twelve games in [a cellar](demo/cellar.txt), and
     portrait      6       3          0        3  3 ignored  Look around
     portrait      3       0          2        1  1 ignored  Lift the frame
 
-`CONSOLE_TOKENS` has `name:token` pairs, separated by commas. `PROP_KEY` is one random word that all props share. Nothing is encrypted, so keep both ports on a network that players can't join.
+`CONSOLE_TOKENS` has `name:token` pairs, separated by commas. `PROP_KEY` is one random word that all props share. Make it long, since guesses aren't slowed, and put no space in it, or no datagram gets a reply. Nothing is encrypted, so keep both ports on a network that players can't join.
+
+Start the server only once the machine's clock is right. A later correction takes effect at the next restart, and spoils the times of any game that's then going on.
 
 ## Describe a room
 
@@ -47,7 +49,7 @@ Connect with any line-based client, and send `AUTH token` first. Then:
     door needs safe or vent and clock  # The last puzzle is the exit.
     .
 
-The first line has the time limit and the *hint window*, which is 5m if it's left out. A puzzle can only need earlier ones. `and` binds tighter than `or`, and there are no parentheses. Each changed design is a new version, and a game keeps the one that was latest when its `START` was sent.
+The first line has the time limit and the *hint window*, which is 5m if it's left out. A puzzle can only need earlier ones. `and` binds tighter than `or`, and there are no parentheses. Each changed design is a new version, and a game keeps the one that was latest when its `START` was sent, even a backdated one. So enter past games before you change their design.
 
 A name is 1 to 32 of `a-z`, `0-9`, `-` and `_`. A length of time is a whole number with `ms`, `s`, `m` or `h`.
 
@@ -57,7 +59,7 @@ A datagram is six words, and the reply is `OK id` once the event is on disk, or 
 
     KEY ROOM PUZZLE touch|solved|reset ID AGE
 
-- `AGE` is how long ago it happened, such as `0s` or `1500ms`, so a prop needs no calendar clock.
+- `AGE` is how long ago it happened, such as `0s` or `1500ms`, so a prop needs no calendar clock. It's counted back from when the server reads the datagram, so any delay on the way makes the event that much later.
 - `ID` is a name that this puzzle's props never use again. A random word chosen at boot, plus a counter, will do.
 - Until there's a reply, send it again every second or so, with the same id and its new age.
 - Any reply is final. The reasons are `key`, `syntax`, `room`, `puzzle`, `full` and `reused`, for an id that was already used for another event.
@@ -116,8 +118,8 @@ A host's command is answered like `OK game 3 playing 12:30`, a question with `OK
 
 **Saved data,** if the store does what its authors say:
 - No request changes or removes a design, a game, an event or an event's id, and each write saves as many props' events as new ids.
-- A game is booked with its room's latest design. It's worked out, shown and reported by that version from then on.
-- A prop's event with a new id is saved at its arrival less its age, unless its room or puzzle is unknown or its quota is used up. An id that comes again changes nothing. The reply is `OK` only after the store has taken the change.
+- A game is booked with the design that's latest when its `START` is sent. It's worked out, shown and reported by that version from then on.
+- A prop's event with a new id is saved at the time that the server read it, less its age, unless its room or puzzle is unknown or its quota is used up. An id that comes again changes nothing. The reply is `OK` only after the store has taken the change.
 - A datagram only reaches saved data with the key, and a console only after its token was accepted.
 
 The first of those, and that a game is booked with the latest design, are also checked on every write. That a game's stops, resets and resumes are in order, and none is from before its start, is checked each time that it's read.
@@ -133,6 +135,8 @@ The first of those, and that a game is booked with the latest design, are also c
 ## Size
 
 Events are kept on disk for good. On a four-core test machine the server took 20,000 events a second. A report on 3,000 games of 100 puzzles took 3 s and under 200 MB, and no prop waited more than 20 ms meanwhile.
+
+A host's command holds up every room's props while it goes through its game's events. That took 0.2 s for a game with 350,000 touches, and 7.5 s and 1.2 GB for one with 8.4 million, which is about the most that the quota allows.
 
 ## The source
 

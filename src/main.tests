@@ -198,7 +198,7 @@ test "a command that makes no sense is refused" {
   })
 }
 
-test "a change to the machine's clock doesn't disturb a game, even across a restart" {
+test "setting the machine's clock back doesn't disturb a game, even if it's stopped over a restart" {
   with_cellar(() => {
     expect host("START cellar A") == "OK game 1 playing 0:00"
     move_clock(-1h)
