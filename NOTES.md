@@ -1,28 +1,25 @@
 # Notes
 
 ## Open questions about the spec
-- **Should a game survive a restart after the machine's clock was corrected?** Here it doesn't, which falls short of rule 5. The server ignores a correction until its next start, and then takes it for downtime. If the clock went 2 hours forward, a game that's 5 minutes old is out of time, and its escape is acknowledged but doesn't count. If it went back, the game loses the time since the last saved event. Saving the difference would cure that, but it would keep a wrong date for good, and misplace events on a machine that boots with a wrong clock each time.
 - **Which design does a backdated `START` get?** Here the latest, so that games can be entered after their room is described or a slip in it is mended. But if the room was rebuilt after the game, that falls short of rule 6, and can show false shortcuts. It could get the design that was latest when it started, if designs were saved with their times.
-- **Should a bypass have a tolerance?** Here it has none, and an event is late by however long its first copy waited in the network or for a busy server. So two puzzles that are solved together, or close together with ages in whole seconds, can show a false shortcut. A tolerance would hide real ones that are as close.
 - **May a backdated `START` cut an earlier game short?** Here it may, if it falls in one of that game's stops. The new game takes all that came after, even the escape, and that can't be undone. It suits a host who sent `RESUME` for a new team, but not one who mistyped an age. It could be refused if the game was resumed later.
-- **Should the figures say when a sensor used up its quota?** Here only the prop is told. Its touches are then missing for the rest of that hour, so a hint that was tried can show as ignored.
-- **What does a reset during a game mean?** Here it means that staff are in the room, so it stops the game until the host resumes it. A prop that restarts itself after a wrong try must send `touch`, and not `reset`. Otherwise what the team solves before the host resumes doesn't count, and the next puzzle shows as a shortcut.
-- **How can staff be told from players before the first reset?** They can't, if a team leaves early and the host doesn't stop the game, so staff who open the exit then make it an escape. The host can put that right afterward with a backdated `STOP`.
-- **Is a puzzle that's no longer needed still something to do?** Here it is, since the team can't know that. So an unused alternative stays open and ends as unfinished, and a stretch with it and one other puzzle isn't a bottleneck.
-- **When has a hint led nowhere?** Here, when the team doesn't solve its puzzle within the room's hint window, or needs another hint for it first.
 
 ## Rules that must always hold
 1. A puzzle's clock never starts before its prerequisites are met.
 2. A puzzle that's solved early is reported as a bypass, and never as a solving time.
 3. Staff resetting the room never count as players.
 4. Unfinished puzzles stay in the figures as unfinished.
-5. An event that was acknowledged is never lost, and counts once, at the time that it happened, however late or often it arrives.
+5. An event that was acknowledged is never lost, and counts once, at the time that it happened, however late or often it arrives. The limit is that a correction of the machine's clock can't be told from downtime. It takes effect at the next restart, and spoils the times of any game that's then going on.
 6. A game is always judged by the design that it was played under.
 
 ## Other rules
+- A reset means that staff are in the room, so it stops the game until the host's `RESUME`. A prop that restarts itself after a wrong try must send `touch`, and not `reset`.
+- If a team leaves early and the host forgets `STOP`, staff can't be told from players before the first reset. The host mends that with a backdated `STOP`.
+- A puzzle that's no longer needed is still open. So an unused alternative ends as unfinished, and a stretch with it and one other puzzle isn't a bottleneck.
+- A hint is judged by its window. It led nowhere if the team didn't solve its puzzle in that time, or needed another hint for it first.
 - Only a puzzle's first solution or skip counts. A reset doesn't take back what the team has solved.
 - A bypassed or skipped puzzle unlocks what follows it. Bypassing the exit is an escape, and skipping it ends the game as `let-out`.
-- There's no tolerance for a bypass. A solution at the same moment as its last clue isn't one, and any earlier one is. It's listed with the route that lacked the fewest clues.
+- There's no tolerance for a bypass. A solution at the same moment as its last clue isn't one, and any earlier one is, even if a delay on the way is all that made the clue later. It's listed with the route that lacked the fewest clues.
 - Of events with the same time, the host's commands and props' resets take effect first, in the order that they were told, and then touches and solutions, however late any of them arrived. So a skip comes before a solution, and a touch or a solution at the very moment of the time limit is staff's, as is one at a stop or a reset unless the host resumed at that same moment. But a puzzle counts as finished from the very moment of its solution or skip, for a hint or another puzzle at that moment too.
 - A touch stops being early once its puzzle is bypassed or skipped.
 - The host may give a hint or skip a puzzle while the clock is stopped. Those keep their order, though they all show one time, and a hint whose puzzle is skipped before the team could try it is *ignored*. They and `RESUME` are refused once the game is over.
@@ -35,3 +32,4 @@
 - The server's time is set from the machine's clock at startup, never earlier than the latest saved event, and ignores changes to that clock while it runs.
 - Any console token may do everything. A wrong token, an unknown command or a line of over 4,096 bytes closes the connection, and so does a day of silence.
 - The quotas are 100 puzzles in a room, 24 hours for a time limit or a hint window, 30 days for an age, 500 bytes for a hint or a team's name, 10,000 versions of designs in all, and 3,600 of each signal from one puzzle in each hour of the clock.
+- Only the prop is told that it has used up a quota. The figures don't say so.

@@ -100,6 +100,8 @@ A host's command is answered like `OK game 3 playing 12:30`, a question with `OK
 
 **A hint** *helped* if the team solved its puzzle within the hint window, before another hint for it. It's *undecided* if the game ended first, or the window is still open. Otherwise it led nowhere, because it was *late* (the puzzle was finished), *followed* by another, *early* (the puzzle wasn't solvable), *ignored* (no touch in the window) or *tried* without success.
 
+Only the prop is told when a puzzle has used up its quota of 3,600 touches in an hour. The rest of that hour's touches are missing, so a hint that was tried may then show as ignored.
+
 ## What's proved
 
 **A game,** given its design and its events:
