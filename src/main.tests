@@ -1,8 +1,8 @@
 // These tests run the real main on a simulated network, disk and clock.
 import tasks
 import server/scenarios {
-  checkpoint, move_clock, power_loss, send_sigterm, set_disk_fault, start, udp_connect_to, wait,
-  write_bytes,
+  checkpoint, close, move_clock, power_loss, send_sigterm, set_disk_fault, start, udp_connect_to,
+  wait, write_bytes,
 }
 import ./words
 
@@ -56,6 +56,14 @@ fn with_cellar(scenario: fn()) {
     expect host(cellar) == "OK version 1"
     scenario()
   })
+}
+
+// Cuts the power, starts the server and signs the host in again.
+fn restart() {
+  close("host")
+  power_loss()
+  start([])
+  sign_in("host")
 }
 
 // ## The console
@@ -444,6 +452,69 @@ test "whatever fails, a stop that was acknowledged still keeps staff out of the 
     sign_in("reader")
     expect prop("diary touch a 0s") == "OK a"
     if reply.starts_with("OK") { expect diary_touches("reader") == "0" }
+  })
+}
+
+// ## Backdated starts
+
+const shed_1 = "DESIGN shed 60m\nkey\nbox\ndoor needs key\n."
+const shed_2 = "DESIGN shed 60m\nkey\nbox\ndoor needs key and box\n."
+
+// The age of something that was `age` old at `then`, since each call takes time.
+fn aged(age: Duration, then: MonotonicTime) -> Text {
+  "{(age + (Clock.monotonic() - then)).ms()}ms"
+}
+
+// The version of each of the room's games, oldest first.
+fn versions(room: Str) -> List<Text> {
+  section(host("GAMES {room}"), 0)[1..].map(row => Text(row.words().list()[2])).reversed()
+}
+
+// Sends both versions of the shed, and then an earlier game, in which Ann left the box alone.
+fn tell_shed_game(room_word: Str) {
+  expect host(shed_1) == "OK version 1" and host(shed_2) == "OK version 2"
+  then = Clock.monotonic()
+  expect host("AGO 2h START {room_word} Ann") == "OK game 1 out-of-time 60:00"
+  expect datagram("prop", "{key} shed key solved a {aged(115m, then)}") == "OK a"
+  expect datagram("prop", "{key} shed door solved a {aged(110m, then)}") == "OK a"
+}
+
+test "a game from before its room was changed is judged by the old design" {
+  with_cellar(() => {
+    tell_shed_game("shed")
+    expect section(host("GAME shed"), 1)[3] == "door 5:00 10:00 5:00 0 0 solved"
+    expect section(host("GAME shed"), 0)[1].ends_with("Z 1 escaped 10:00 Ann")
+    expect section(host("REPORT shed 1"), 0) == ["Version 1, 1 game, 1 escaped"]
+    expect section(host("REPORT shed 1"), 2) == ["SHORTCUT GAMES WITHOUT"]
+    expect section(host("REPORT shed 2"), 0) == ["Version 2, 0 games"]
+  })
+}
+
+test "a version keeps its time when it's sent again, and over a restart" {
+  with_cellar(() => {
+    for version in 1..=3 {
+      expect host("DESIGN hut 20m\ndoor-{version}\n.") == "OK version {version}"
+      wait(if version < 3 { 1h } else { 45m }, jumps: 5)
+    }
+
+    expect host("DESIGN hut 20m\ndoor-3\n.") == "OK version 3"
+    restart()
+    wait(15m, jumps: 5)
+    for ago in ["AGO 4h", "AGO 150m", "AGO 90m", "AGO 30m", ""] {
+      expect host("{ago} START hut Team").starts_with("OK")
+    }
+
+    expect versions("hut") == ["1", "1", "2", "3", "3"]
+  })
+}
+
+test "a design that's typed slowly isn't in use until its last line" {
+  with_cellar(() => {
+    expect host("DESIGN cellar 1h\nhatch") == ""
+    wait(1m)
+    expect host(".") == "OK version 2"
+    expect host("AGO 30s START cellar Ann") == "OK game 1 playing 0:30"
+    expect versions("cellar") == ["1"]
   })
 }
 
