@@ -13,13 +13,15 @@ import ./refusal { Refusal }
 const rooms: [Name] = ["hall", "hall-2"]
 const puzzles: [Name] = ["key", "safe", "door"]
 
+const last_tick = 16
+
 type Room = Int where 0 <= it < 2
 type Puzzle = Int where 0 <= it < 3
-type Tick = Int where 0 <= it <= 16
+type Tick = Int where 0 <= it <= last_tick
 type Id = Int where 0 <= it < 4
 
 type Step =
-  | design(Room, has_safe: Bool)
+  | design(Room, Tick, has_safe: Bool)
   | start(Room, Tick)
   | stop(Room, Tick)
   | resume(Room, Tick)
@@ -30,7 +32,7 @@ type Step =
 // Two ticks are just the most that copies can differ by.
 fn moment(tick: Int) -> Moment { Moment.epoch() + 1us + 30s * tick }
 
-const now = moment(16)
+const now = moment(last_tick)
 
 fn plan_with(has_safe: Bool) -> Design {
   if has_safe {
@@ -45,9 +47,16 @@ fn plan_with(has_safe: Bool) -> Design {
 type Entry = began(version: Int) | told(Happening)
 
 type ModelRoom {
-  plans: List<Design>,
-  log: List<(Moment, Entry)> = [],  // By time, and then in the order that they were told.
+  plans: List<Design> = [],
+  in_use: Map<Moment, Int> = Map(),  // The version that was the latest at each tick, if any was.
+  log: List<(Moment, Entry)> = [],   // By time, and then in the order that they were told.
   seen: Map<(Name, Id), Event> = Map(),
+}
+
+fn ModelRoom.describe(edit self, plan: Design, saved: Tick) {
+  if @plans.last() == plan { return }
+  @plans.push(plan)
+  for tick in saved..=last_tick { @in_use[moment(tick)] = @plans.size }
 }
 
 fn ModelRoom.record(edit self, at: Moment, entry: Entry) {
@@ -101,7 +110,7 @@ fn ModelRoom.command(edit self, command: Command, at: Moment) -> Refusal? {
   :mark(what) = command else {
     if number < @games().size { return :overlap }
     if number > 0 and @game(number, at).status is :playing { return :overlap }
-    @record(at, :began(@plans.size))
+    @record(at, :began(@in_use.get(at) else 1))
     return none
   }
 
@@ -150,9 +159,9 @@ fn World.command(edit self, room: Room, tick: Tick, command: Command) {
 
 fn World.take_step(edit self, step: Step) {
   match step {
-    :design(room, has_safe) => {
+    :design(room, tick, has_safe) => {
       plan = plan_with(has_safe)
-      if @models[room].plans.last() != plan { @models[room].plans.push(plan) }
+      @models[room].describe(plan, tick)
       expect @saved.add_design(rooms[room], plan) == @models[room].plans.size
     }
     :start(room, tick) => @command(room, tick, :start("Team"))
@@ -174,6 +183,7 @@ fn World.expect_same_games(self, room: Room) {
 
   var reports = model.plans.map(plan => Report(plan))
   for index, (_, version) in model.games() {
+    expect @saved.booking(rooms[room], index + 1).version == version
     played = model.game(index + 1, now)
     expect @saved.game(rooms[room], index + 1, now) == played
     reports[version - 1].add(played)
@@ -187,8 +197,8 @@ fn World.expect_same_games(self, room: Room) {
 fn expect_agreement(steps: [Step]) {
   var world = World {}
   for room in 0..2 {
-    world.models.push(ModelRoom { plans: [] })
-    world.take_step(:design(room, has_safe: room == 0))
+    world.models.push(ModelRoom {})
+    world.take_step(:design(room, 2, has_safe: room == 0))
   }
 
   for step in steps { world.take_step(step) }
@@ -204,7 +214,7 @@ test "late requests reach the right one of several games" (steps: List<Step>) {
   games: List<Step> = [
     :start(0, 1),
     :start(1, 1),
-    :design(0, has_safe: false),
+    :design(0, 4, has_safe: false),
     :stop(0, 4),
     :start(0, 4),
     :start(0, 8),
