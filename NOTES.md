@@ -1,7 +1,6 @@
 # Notes
 
 ## Open questions about the spec
-- **Which design does a backdated `START` get?** Here the latest, so that games can be entered after their room is described or a slip in it is mended. But if the room was rebuilt after the game, that falls short of rule 6, and can show false shortcuts. It could get the design that was latest when it started, if designs were saved with their times.
 - **May a backdated `START` cut an earlier game short?** Here it may, if it falls in one of that game's stops. The new game takes all that came after, even the escape, and that can't be undone. It suits a host who sent `RESUME` for a new team, but not one who mistyped an age. It could be refused if the game was resumed later.
 
 ## Rules that must always hold
@@ -10,7 +9,7 @@
 3. Staff resetting the room never count as players.
 4. Unfinished puzzles stay in the figures as unfinished.
 5. An event that was acknowledged is never lost, and counts once, at the time that it happened, however late or often it arrives. The limit is that a correction of the machine's clock can't be told from downtime. It takes effect at the next restart, and spoils the times of any game that's then going on.
-6. A game is always judged by the design that it was played under.
+6. A game is judged by the design that was in use when it started, and its version never changes.
 
 ## Other rules
 - A reset means that staff are in the room, so it stops the game until the host's `RESUME`. A prop that restarts itself after a wrong try must send `touch`, and not `reset`.
@@ -23,13 +22,14 @@
 - Of events with the same time, the host's commands and props' resets take effect first, in the order that they were told, and then touches and solutions, however late any of them arrived. So a skip comes before a solution, and a touch or a solution at the very moment of the time limit is staff's, as is one at a stop or a reset unless the host resumed at that same moment. But a puzzle counts as finished from the very moment of its solution or skip, for a hint or another puzzle at that moment too.
 - A touch stops being early once its puzzle is bypassed or skipped.
 - The host may give a hint or skip a puzzle while the clock is stopped. Those keep their order, though they all show one time, and a hint whose puzzle is skipped before the team could try it is *ignored*. They and `RESUME` are refused once the game is over.
+- A version is in use from the very moment that its last line is read, and sending it again while it's the latest doesn't change that. Versions from before the server kept their times count as having been there all along.
 - A backdated command goes to the game that had last started by then. A game can't start before the one before it.
 - Nothing can be deleted, so a game that was started by mistake stays in the figures.
 - A report groups hints by their puzzle and exact words, with runs of spaces made one.
 - An event takes its time from the first copy that's saved. A later datagram with its id is a copy if it has the same signal and a time within a minute of that.
 - A prop's event is accepted if any version of the room has had its puzzle. A game ignores the touches and solutions of puzzles that aren't in its own version, but any reset stops it.
 - A datagram gets no reply if it isn't six words with a valid id, if it's over 512 bytes, or if it can't be saved.
-- The server's time is set from the machine's clock at startup, never earlier than the latest saved event, and ignores changes to that clock while it runs.
+- The server's time is set from the machine's clock at startup, never earlier than the latest saved event or design, and ignores changes to that clock while it runs.
 - Any console token may do everything. A wrong token, an unknown command or a line of over 4,096 bytes closes the connection, and so does a day of silence.
 - The quotas are 100 puzzles in a room, 24 hours for a time limit or a hint window, 30 days for an age, 500 bytes for a hint or a team's name, 10,000 versions of designs in all, and 3,600 of each signal from one puzzle in each hour of the clock.
 - Only the prop is told that it has used up a quota. The figures don't say so.

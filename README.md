@@ -49,7 +49,9 @@ Connect with any line-based client, and send `AUTH token` first. Then:
     door needs safe or vent and clock  # The last puzzle is the exit.
     .
 
-The first line has the time limit and the *hint window*, which is 5m if it's left out. A puzzle can only need earlier ones. `and` binds tighter than `or`, and there are no parentheses. Each changed design is a new version, and a game keeps the one that was latest when its `START` was sent, even a backdated one. So enter past games before you change their design.
+The first line has the time limit and the *hint window*, which is 5m if it's left out. A puzzle can only need earlier ones. `and` binds tighter than `or`, and there are no parentheses.
+
+Each changed design is a new version, and a game keeps the one that it starts with. A plain `START` gets the latest. A backdated one gets the version that was latest at that moment, or version 1 if the room had none yet.
 
 A name is 1 to 32 of `a-z`, `0-9`, `-` and `_`. A length of time is a whole number with `ms`, `s`, `m` or `h`.
 
@@ -120,11 +122,11 @@ Only the prop is told when a puzzle has used up its quota of 3,600 touches in an
 
 **Saved data,** if the store does what its authors say:
 - No request changes or removes a design, a game, an event or an event's id, and each write saves as many props' events as new ids.
-- A game is booked with the design that's latest when its `START` is sent. It's worked out, shown and reported by that version from then on.
+- A new version is saved with its time, which never changes. A game is booked with the latest version, or if it's backdated, with the one that was latest at its start, or else the first. It's worked out, shown and reported by that version from then on.
 - A prop's event with a new id is saved at the time that the server read it, less its age, unless its room or puzzle is unknown or its quota is used up. An id that comes again changes nothing. The reply is `OK` only after the store has taken the change.
 - A datagram only reaches saved data with the key, and a console only after its token was accepted.
 
-The first of those, and that a game is booked with the latest design, are also checked on every write. That a game's stops, resets and resumes are in order, and none is from before its start, is checked each time that it's read.
+The first of those, and that a game is booked with a version that its room has, are also checked on every write. That a game's stops, resets and resumes are in order, and none is from before its start, is checked each time that it's read.
 
 **Only tested:**
 - Which saved events are fetched for a game, which game a backdated command goes to, and when a command is refused. These are compared with plain lists, over several rooms, versions and games, and whole games with a minute-by-minute model.

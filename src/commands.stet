@@ -8,7 +8,7 @@ import ./words { clock_text, Name }
 // Carries out a command as of `at`. The reply says how its game stands `now`.
 pub fn run(edit state: State, room: Name, command: Command, at: Moment, now: Moment) -> Text {
   number = match command {
-    :start(team) => state.start_game(room, team, at)
+    :start(team, choice) => state.start_game(room, team, choice, at)
     :mark(what) => mark(edit state, room, Event { at, what })
   }
 

@@ -518,6 +518,17 @@ test "a design that's typed slowly isn't in use until its last line" {
   })
 }
 
+test "a game from after a design gets it, even if the machine's clock was set back in between" {
+  with_cellar(() => {
+    expect host("DESIGN cellar 1h\nhatch\n.") == "OK version 2"
+    move_clock(-1h)
+    restart()
+    wait(20s)
+    expect host("{each("", "AGO 10s")} START cellar Ann").starts_with("OK")
+    expect versions("cellar") == ["2"]
+  })
+}
+
 // ## Reports
 
 // Tells of a game that started `hours` ago. Each event is a minute of that game, and either a
@@ -617,6 +628,7 @@ test "a report has the worst first, and a range for a median that isn't known" {
 test "the bottleneck that cost the most time comes first" {
   with_cellar(() => {
     expect host("DESIGN cellar 10m\nkey\ndoor needs key\n.") == "OK version 2"
+    wait(3h, jumps: 5)
     tell_game(2, [(3, "key solved")])
     expect section(host("REPORT cellar"), 3)[1..] == ["door 1 7:00 70%", "key 1 3:00 30%"]
   })

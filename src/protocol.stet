@@ -2,6 +2,7 @@
 import ./design { Length }
 import ./events { HostAction }
 import ./refusal { Refusal }
+import ./state { VersionChoice }
 import ./words { Name, Phrase }
 
 const default_hint_window = 5m
@@ -11,7 +12,7 @@ pub type Request =
   | command(room: Name, command: Command, age: Duration)
   | query(room: Name, query: Query)
 
-pub type Command = start(team: Phrase) | mark(HostAction)
+pub type Command = start(team: Phrase, choice: VersionChoice) | mark(HostAction)
 
 // A number that's left out means the latest.
 pub type Query =
@@ -30,14 +31,15 @@ pub fn parse(line: [u8]) -> Request fails Refusal {
     ["GAME", room, ..] => :query(name(room), :game(optional_number(parts[2..])))
     ["REPORT", room, ..] => :query(name(room), :report(optional_number(parts[2..])))
     ["DESIGN" | "SHOW" | "GAMES" | "GAME" | "REPORT", ..] => fail :syntax
-    ["AGO", age, ..] => parse_command(parts[2..], words.parse_age(age) else fail :syntax)
-    else => parse_command(parts, 0s)
+    ["AGO", age, ..] => parse_command(parts[2..], some(words.parse_age(age) else fail :syntax))
+    else => parse_command(parts, none)
   }
 }
 
-fn parse_command(parts: [Str], age: Duration) -> Request fails Refusal {
+fn parse_command(parts: [Str], age: Duration?) -> Request fails Refusal {
   command: Command = match parts {
-    ["START", _, ..] => :start(phrase(parts[2..]))
+    ["START", _, ..] =>
+      :start(phrase(parts[2..]), if age is none { :latest } else { :latest_at_start })
     ["STOP", _] => :mark(:stop)
     ["RESUME", _] => :mark(:resume)
     ["SKIP", _, puzzle] => :mark(:skip(name(puzzle)))
@@ -46,7 +48,7 @@ fn parse_command(parts: [Str], age: Duration) -> Request fails Refusal {
     else => fail :unknown
   }
 
-  :command(name(parts[1]), command, age)
+  :command(name(parts[1]), command, age else 0s)
 }
 
 fn phrase(parts: [Str]) -> Phrase fails Refusal { Phrase.of(parts.join(" ")) else fail :syntax }

@@ -8,6 +8,7 @@ import ./game { Game }
 import ./game_clock { GameClock }
 import ./protocol { Command }
 import ./refusal { Refusal }
+import ./state { VersionChoice }
 
 // One name begins with the other, and they sort next to each other.
 const rooms: [Name] = ["hall", "hall-2"]
@@ -22,7 +23,7 @@ type Id = Int where 0 <= it < 4
 
 type Step =
   | design(Room, Tick, has_safe: Bool)
-  | start(Room, Tick)
+  | start(Room, Tick, VersionChoice)
   | stop(Room, Tick)
   | resume(Room, Tick)
   | skip(Room, Tick, Puzzle)
@@ -106,14 +107,27 @@ fn ModelRoom.game(self, number: Int, until: Moment) -> Game {
 }
 
 fn ModelRoom.command(edit self, command: Command, at: Moment) -> Refusal? {
-  number = @started_by(at)
-  :mark(what) = command else {
-    if number < @games().size { return :overlap }
-    if number > 0 and @game(number, at).status is :playing { return :overlap }
-    @record(at, :began(@in_use.get(at) else 1))
-    return none
+  match command {
+    :start(_, choice) => @start(choice, at)
+    :mark(what) => @mark(what, at)
+  }
+}
+
+fn ModelRoom.start(edit self, choice: VersionChoice, at: Moment) -> Refusal? {
+  version: Int = match choice {
+    :latest => @plans.size
+    :latest_at_start => @in_use.get(at) else 1
   }
 
+  number = @started_by(at)
+  if number < @games().size { return :overlap }
+  if number > 0 and @game(number, at).status is :playing { return :overlap }
+  @record(at, :began(version))
+  none
+}
+
+fn ModelRoom.mark(edit self, what: Happening, at: Moment) -> Refusal? {
+  number = @started_by(at)
   if number == 0 { return :game }
   if what is :skip(name) | :hint(name, _) and not @plan(number).puzzles.any(it => it.name == name) {
     return :puzzle
@@ -162,9 +176,9 @@ fn World.take_step(edit self, step: Step) {
     :design(room, tick, has_safe) => {
       plan = plan_with(has_safe)
       @models[room].describe(plan, tick)
-      expect @saved.add_design(rooms[room], plan) == @models[room].plans.size
+      expect @saved.add_design(rooms[room], plan, moment(tick)) == @models[room].plans.size
     }
-    :start(room, tick) => @command(room, tick, :start("Team"))
+    :start(room, tick, choice) => @command(room, tick, :start("Team", choice))
     :stop(room, tick) => @command(room, tick, :mark(:stop))
     :resume(room, tick) => @command(room, tick, :mark(:resume))
     :skip(room, tick, puzzle) => @command(room, tick, :mark(:skip(puzzles[puzzle])))
@@ -212,13 +226,13 @@ test "any requests, in any order, give each game its own design and events" (ste
 // Random starts are mostly refused, so this one begins with games that are back to back.
 test "late requests reach the right one of several games" (steps: List<Step>) {
   games: List<Step> = [
-    :start(0, 1),
-    :start(1, 1),
+    :start(0, 1, :latest_at_start),
+    :start(1, 1, :latest_at_start),
     :design(0, 4, has_safe: false),
     :stop(0, 4),
-    :start(0, 4),
-    :start(0, 8),
-    :start(1, 13),
+    :start(0, 4, :latest_at_start),
+    :start(0, 8, :latest_at_start),
+    :start(1, 13, :latest_at_start),
   ]
   expect_agreement(games + steps)
 }

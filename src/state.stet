@@ -23,9 +23,16 @@ type EventKey = (Name, Moment, Int)
 // What the host said at the start of a game. `serial` is that of the stop which began it.
 pub data Booking { team: Phrase, version: Int, start: Moment, serial: Int }
 
+// Which version of its room's design a new game gets.
+pub type VersionChoice = latest | latest_at_start
+
 pub type State {
   // By room and version. Versions count from 1.
   designs: store.Table<(Name, Int), Design> = store.Table(max_rows: max_designs),
+
+  // When each version was saved. One that's older than this table has no row, and counts as having
+  // been there all along.
+  design_times: store.Table<(Name, Int), Moment> = store.Table(),
 
   // By room and puzzle, the first version that had it. Props may still send for an older version.
   props: store.Table<(Name, Name), Int> = store.Table(),
@@ -45,7 +52,7 @@ pub type State {
   marks: store.Table<EventKey, Happening, store.OnDisk> = store.Table(),
 
   last_serial: Int = 0,
-  pub readonly latest_time: Moment = Moment.epoch(),  // No event is later than this.
+  pub readonly latest_time: Moment = Moment.epoch(),  // No event or design is later than this.
 }
 
 // An empty one, for the tests of other modules.
@@ -58,6 +65,7 @@ pub const database = saved_state.Database<State>.new()
 pub State is saved_state.Stored {
   fn rules(before: State, after: State, edit tx: saved_state.Tx) {
     designs_are_fixed = after.designs.all_old_rows(before.designs, _ => false)
+      and after.design_times.all_old_rows(before.design_times, _ => false)
     kept_designs =
       tx.keeps_rule("a version of a design is never changed or removed", designs_are_fixed)
     proved require kept_designs
@@ -78,11 +86,11 @@ pub State is saved_state.Stored {
     kept_count = tx.keeps_rule("props' events are saved once for each new id", one_for_each_id)
     proved require kept_count
 
-    has_latest_design = after.bookings.all_changes(before.bookings, (key, _, booking) => {
-      booking?.version == after.designs.count_under(key.0)
+    has_design = after.bookings.all_changes(before.bookings, (key, _, row) => {
+      row is some(booking) and 1 <= booking.version <= after.designs.count_under(key.0)
     })
 
-    kept_version = tx.keeps_rule("a game begins with its room's latest design", has_latest_design)
+    kept_version = tx.keeps_rule("a game begins with one of its room's designs", has_design)
     proved require kept_version
   }
 }
@@ -111,14 +119,46 @@ pub spec fn State.plan_of(self, room: Name, version: Int) -> Design? {
   @designs.row((room, version))
 }
 
-// Returns the design's version. Sending the latest design again doesn't make a new one.
-pub fn State.add_design(edit self, room: Name, plan: Design) -> Int {
+// The version that was the latest at that moment, or the first if there was none yet.
+fn State.version_at(self, room: Name, at: Moment) -> Int {
+  claim if succeeds { @was_in_use(room, result, at) }
+
+  var version = @latest_version(room)
+  while version > 1 and @design_times.get((room, version)) is some(saved) and saved > at {
+    version -= 1
+  }
+
+  version
+}
+
+spec fn State.was_in_use(self, room: Name, version: Int, at: Moment) -> Bool {
+  count = @designs.count_in(:under(room))
+  1 <= version <= count
+    and (version == 1 or not @was_saved_after(room, version, at))
+    and every newer in version + 1..=count { @was_saved_after(room, newer, at) }
+}
+
+spec fn State.was_saved_after(self, room: Name, version: Int, at: Moment) -> Bool {
+  @design_times.row((room, version)) is some(saved) and saved > at
+}
+
+// Returns the design's version. Sending the latest design again changes nothing.
+pub fn State.add_design(edit self, room: Name, plan: Design, now: Moment) -> Int {
   claim if succeeds { @plan_of(room, result) == plan }
+  claim if succeeds {
+    if (old self).plan_of(room, result) is none {
+      @design_times.row((room, result)) == now and @latest_time >= now
+    } else {
+      identical(self, old self)
+    }
+  }
 
   latest = @designs.count_under(room)
   if @designs.get((room, latest)) == plan { return latest }
   if @designs.size() >= max_designs { fail Refusal.full }
   @designs.insert((room, latest + 1), plan)
+  @design_times.insert((room, latest + 1), now)
+  @latest_time = max(@latest_time, now)
   for puzzle in plan.puzzles {
     if not @props.has((room, puzzle.name)) { @props.insert((room, puzzle.name), latest + 1) }
   }
@@ -230,8 +270,26 @@ pub fn State.game_at(self, room: Name, at: Moment) -> Int {
 
 // Returns the game's number. It begins with a stop, so that the last game can't run into it, even
 // if that one is resumed by a backdated command.
-pub fn State.start_game(edit self, room: Name, team: Phrase, start: Moment) -> Int {
-  version = @latest_version(room)
+pub fn State.start_game(
+  edit self,
+  room: Name,
+  team: Phrase,
+  choice: VersionChoice,
+  start: Moment,
+) -> Int {
+  claim if succeeds { @bookings.row((room, result))?.start == start }
+  claim if succeeds and @version_of(room, result) is some(booked) {
+    match choice {
+      :latest => booked == @designs.count_in(:under(room))
+      :latest_at_start => @was_in_use(room, booked, start)
+    }
+  }
+
+  version = match choice {
+    :latest => @latest_version(room)
+    :latest_at_start => @version_at(room, start)
+  }
+
   last = @game_count(room)
   if last > 0 {
     if start < @booking(room, last).start or @game(room, last, start).status is :playing {

@@ -131,8 +131,12 @@ fn new_room(needs: [Needs; puzzle_count]) -> State {
   })
 
   var state = State {}
-  _ = state.add_design("room", Design { time_limit: 1m * time_limit, hint_window: 1m, puzzles })
-  _ = state.start_game("room", "Team", moment(first_minute))
+  _ = state.add_design(
+    "room",
+    Design { time_limit: 1m * time_limit, hint_window: 1m, puzzles },
+    moment(0),
+  )
+  _ = state.start_game("room", "Team", :latest, moment(first_minute))
   state
 }
 
@@ -240,10 +244,10 @@ test "a stuck sensor uses up only its own quota, for that hour" {
 test "there can be 10,000 versions of designs, and no more" {
   var state = State {}
   plan = design.parse(1h, 5m, ["door"])
-  for n in 0..10_000 { expect state.add_design("room-{n}", plan) == 1 }
+  for n in 0..10_000 { expect state.add_design("room-{n}", plan, moment(0)) == 1 }
 
-  expect state.add_design("attic", plan) fails Refusal.full
-  expect state.add_design("room-0", plan) == 1  // It isn't a new version.
+  expect state.add_design("attic", plan, moment(0)) fails Refusal.full
+  expect state.add_design("room-0", plan, moment(0)) == 1  // It isn't a new version.
 }
 
 // ## Ties
@@ -258,6 +262,22 @@ test "a skip comes before a solution at the same moment, whichever was told firs
   for id in [first, 1 - first] { state.tell(id, story[id]) }
 
   expect state.game("room", 1, moment(9)).finishes[0] == :skipped(cellar.at(3m))
+}
+
+// ## Older data
+
+test "versions that were saved without a time have been there all along" {
+  var state = State {}
+  for version in 1..=2 {
+    state.designs.insert(("room", version), design.parse(1m, 1m, ["door-{version}"]))
+  }
+
+  expect state.add_design("room", state.design("room", 2), moment(10)) == 2
+  expect state.add_design("room", state.design("room", 1), moment(20)) == 3
+  for (minute, version) in [(0, 2), (15, 2), (20, 3)] {
+    number = state.start_game("room", "Team", :latest_at_start, moment(minute))
+    expect state.booking("room", number).version == version
+  }
 }
 
 // ## The rules on every write
@@ -277,13 +297,13 @@ fn broken_rule(make_edit: fn(edit State) fails Refusal) -> Text? {
 }
 
 fn State.shorten_limit(edit self) {
-  _ = @add_design("room", Design { ..@design("room", 1), time_limit: 1m })
+  _ = @add_design("room", Design { ..@design("room", 1), time_limit: 1m }, moment(25))
 }
 
 test "the rules allow a new design, game or event" {
   expect broken_rule(state => {
     state.shorten_limit()
-    _ = state.start_game("room", "Next", moment(30))
+    _ = state.start_game("room", "Next", :latest, moment(30))
     state.add_prop_event("room", "p0", "b", each(PropSignal.all), moment(31))
     state.add_event("room", Event { at: moment(32), what: :stop })
   }) is none
@@ -292,6 +312,7 @@ test "the rules allow a new design, game or event" {
 test "a design can't be changed or removed" {
   rule = "a version of a design is never changed or removed"
   expect broken_rule(state => state.designs.remove(("room", 1))) == rule
+  expect broken_rule(state => state.design_times.put(("room", 1), moment(1))) == rule
   expect broken_rule(state => _ = state.designs.update(("room", 1), plan => plan.hint_window = 9m))
     == rule
 }
@@ -316,10 +337,10 @@ test "a prop's event can't be saved without its id, nor an id without its event"
   expect broken_rule(state => state.received.put(("room", "p0", "b"), reset_p0)) == rule
 }
 
-test "a game can't begin with an older design, or one that doesn't exist yet" {
-  booking = Booking { team: "Next", version: each(1, 3), start: moment(30), serial: 9 }
+test "a game can't begin with a design that doesn't exist" {
+  booking = Booking { team: "Next", version: each(0, 3), start: moment(30), serial: 9 }
   expect broken_rule(state => {
     state.shorten_limit()
     state.bookings.put(("room", 2), booking)
-  }) == "a game begins with its room's latest design"
+  }) == "a game begins with one of its room's designs"
 }

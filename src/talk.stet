@@ -41,7 +41,7 @@ pub fn handle_connection(
     line = connection.read_line(max_line_size)
     if line.trim().is_empty() { continue }
 
-    reply = respond(edit connection, line, timebase.now()) catch e {
+    reply = respond(edit connection, line, timebase) catch e {
       match e {
         // The lines after it may be the puzzles of a design, and mustn't run as commands.
         Refusal(:unknown) => return connection.send("{refusal_line(:unknown)}\n")
@@ -79,17 +79,19 @@ fn sign_in(edit connection: listener.Connection, tokens: config.Tokens) -> Bool 
 
 fn refusal_line(reason: Refusal) -> Text { "ERR {reason.name}: {reason.message}" }
 
-fn respond(edit connection: listener.Connection, line: [u8], now: Moment) -> Text {
+fn respond(edit connection: listener.Connection, line: [u8], timebase: Timebase) -> Text {
   match protocol.parse(line) {
     :design(room, time_limit, hint_window) => {
       plan = design.parse(time_limit, hint_window, read_puzzle_lines(edit connection))
-      "OK version {state.change(draft => draft.add_design(room, plan))}"
+      now = timebase.now()  // The lines may have taken a long time to come.
+      "OK version {state.change(draft => draft.add_design(room, plan, now))}"
     }
     :command(room, command, age) => {
+      now = timebase.now()
       state.change(draft => commands.run(edit draft, room, command, now - age, now))
     }
     :query(room, query) => {
-      lines = queries.answer(room, query, now)
+      lines = queries.answer(room, query, timebase.now())
       (["OK {lines.size}"] + lines).join("\n")
     }
   }
