@@ -9,7 +9,7 @@
 3. Staff resetting the room never count as players.
 4. Unfinished puzzles stay in the figures as unfinished.
 5. An event that was acknowledged is never lost, and counts once, at the time that it happened, however late or often it arrives. The limit is that a correction of the machine's clock can't be told from downtime. It takes effect at the next restart, and spoils the times of any game that's then going on.
-6. A game is judged by the design that was in use when it started, and its version never changes.
+6. A game is judged by the design that was in use when it started, unless the host named another, and its version never changes.
 
 ## Other rules
 - A reset means that staff are in the room, so it stops the game until the host's `RESUME`. A prop that restarts itself after a wrong try must send `touch`, and not `reset`.

@@ -51,7 +51,7 @@ Connect with any line-based client, and send `AUTH token` first. Then:
 
 The first line has the time limit and the *hint window*, which is 5m if it's left out. A puzzle can only need earlier ones. `and` binds tighter than `or`, and there are no parentheses.
 
-Each changed design is a new version, and a game keeps the one that it starts with. A plain `START` gets the latest. A backdated one gets the version that was latest at that moment, or version 1 if the room had none yet.
+Each changed design is a new version, and a game keeps the one that it starts with. A plain `START` gets the latest. A backdated one gets the version that was latest at that moment, or version 1 if the room had none yet. To enter past games under a description that you've since mended, name its version, as in `AGO 2h START cellar@2 Ann`.
 
 A name is 1 to 32 of `a-z`, `0-9`, `-` and `_`. A length of time is a whole number with `ms`, `s`, `m` or `h`.
 
@@ -71,6 +71,7 @@ A datagram is six words, and the reply is `OK id` once the event is on disk, or 
 | Command | What it does |
 |-|-|
 | `START room team…` | Starts a game. The last one has to be stopped or over. |
+| `START room@2 team…` | Starts one under that version of the design. |
 | `STOP room` | Stops the game's clock, because the team has left or staff are going in. |
 | `RESUME room` | Starts it again, after a `STOP` or a prop's reset. |
 | `HINT room puzzle words…` | Records a hint. |
@@ -122,7 +123,7 @@ Only the prop is told when a puzzle has used up its quota of 3,600 touches in an
 
 **Saved data,** if the store does what its authors say:
 - No request changes or removes a design, a game, an event or an event's id, and each write saves as many props' events as new ids.
-- A new version is saved with its time, which never changes. A game is booked with the latest version, or if it's backdated, with the one that was latest at its start, or else the first. It's worked out, shown and reported by that version from then on.
+- A new version is saved with its time, which never changes. A game is booked with the version that the host named. Otherwise it gets the latest, or if it's backdated, the one that was latest at its start, or the first if there was none. It's worked out, shown and reported by that version from then on.
 - A prop's event with a new id is saved at the time that the server read it, less its age, unless its room or puzzle is unknown or its quota is used up. An id that comes again changes nothing. The reply is `OK` only after the store has taken the change.
 - A datagram only reaches saved data with the key, and a console only after its token was accepted.
 

@@ -55,12 +55,12 @@ def made_up_game():
 
 
 ask(f"AUTH {os.environ['TOKEN']}")
-ask((pathlib.Path(__file__).parent / "cellar.txt").read_text().strip())
+version = ask((pathlib.Path(__file__).parent / "cellar.txt").read_text().strip()).split()[-1]
 for team in range(1, 13):
     def age(minute):
         return round(60 * ((13 - team) * 90 - minute))
 
-    ask(f"AGO {age(0)}s START cellar Team {team}")
+    ask(f"AGO {age(0)}s START cellar@{version} Team {team}")
     solved, hints = made_up_game()
     for puzzle, minute in solved.items():
         if minute < min(solved["door"] + 1, 60):

@@ -529,6 +529,33 @@ test "a game from after a design gets it, even if the machine's clock was set ba
   })
 }
 
+test "the host can name a game's version" {
+  with_cellar(() => {
+    tell_shed_game("shed@2")
+    expect section(host("GAME shed"), 1)[3] == "door - 10:00 - 0 0 bypassed, without box"
+    expect host("START shed@3 Bob").starts_with("ERR version")
+    expect host("START attic@1 Bob").starts_with("ERR room")
+    for target in ["shed@0", "shed@", "shed@x", "shed@-1", "shed@1@1", "@1"] {
+      expect host("START {target} Bob").starts_with("ERR syntax")
+    }
+
+    expect host("START shed@{each("1", "01", "+1")} Bob") == "OK game 2 playing 0:00"
+    expect versions("shed") == ["2", "1"]
+  })
+}
+
+test "no other command's room can have a version" {
+  with_cellar(() => {
+    for word in ["STOP", "RESUME", "SHOW", "GAMES", "GAME", "REPORT"] {
+      expect host("{word} cellar@1").starts_with("ERR syntax")
+    }
+
+    for line in ["SKIP cellar@1 door", "HINT cellar@1 door Push", "DESIGN cellar@1 1h"] {
+      expect host(line).starts_with("ERR syntax")
+    }
+  })
+}
+
 // ## Reports
 
 // Tells of a game that started `hours` ago. Each event is a minute of that game, and either a

@@ -38,8 +38,7 @@ pub fn parse(line: [u8]) -> Request fails Refusal {
 
 fn parse_command(parts: [Str], age: Duration?) -> Request fails Refusal {
   command: Command = match parts {
-    ["START", _, ..] =>
-      :start(phrase(parts[2..]), if age is none { :latest } else { :latest_at_start })
+    ["START", target, ..] => return parse_start(target, phrase(parts[2..]), age)
     ["STOP", _] => :mark(:stop)
     ["RESUME", _] => :mark(:resume)
     ["SKIP", _, puzzle] => :mark(:skip(name(puzzle)))
@@ -51,6 +50,18 @@ fn parse_command(parts: [Str], age: Duration?) -> Request fails Refusal {
   :command(name(parts[1]), command, age else 0s)
 }
 
+// `target` is a room, as in "shed", or one of its versions, as in "shed@2".
+fn parse_start(target: Str, team: Phrase, age: Duration?) -> Request fails Refusal {
+  (room, version) = target.cut('@')
+  choice: VersionChoice = match version {
+    some(word) => :named(number(word))
+    none if age is none => :latest
+    none => :latest_at_start
+  }
+
+  :command(name(room), :start(team, choice), age else 0s)
+}
+
 fn phrase(parts: [Str]) -> Phrase fails Refusal { Phrase.of(parts.join(" ")) else fail :syntax }
 
 fn name(word: Str) -> Name fails Refusal { Name.of(word) else fail :syntax }
@@ -59,8 +70,13 @@ fn length(word: Str) -> Length fails Refusal {
   Length.of(words.parse_duration(word, design.max_length) else fail :syntax) else fail :syntax
 }
 
+fn number(word: Str) -> Int fails Refusal {
+  if word.to_int() is some(value) and value >= 1 { return value }
+  fail :syntax
+}
+
 fn optional_number(rest: [Str]) -> Int? fails Refusal {
   if rest.is_empty() { return none }
-  if rest is [word] and word.to_int() is some(number) and number >= 1 { return number }
-  fail :syntax
+  [word] = rest else fail :syntax
+  number(word)
 }

@@ -117,8 +117,10 @@ fn ModelRoom.start(edit self, choice: VersionChoice, at: Moment) -> Refusal? {
   version: Int = match choice {
     :latest => @plans.size
     :latest_at_start => @in_use.get(at) else 1
+    :named(wanted) => wanted
   }
 
+  if version < 1 or version > @plans.size { return :version }
   number = @started_by(at)
   if number < @games().size { return :overlap }
   if number > 0 and @game(number, at).status is :playing { return :overlap }

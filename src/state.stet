@@ -24,7 +24,7 @@ type EventKey = (Name, Moment, Int)
 pub data Booking { team: Phrase, version: Int, start: Moment, serial: Int }
 
 // Which version of its room's design a new game gets.
-pub type VersionChoice = latest | latest_at_start
+pub type VersionChoice = latest | latest_at_start | named(version: Int)
 
 pub type State {
   // By room and version. Versions count from 1.
@@ -282,12 +282,16 @@ pub fn State.start_game(
     match choice {
       :latest => booked == @designs.count_in(:under(room))
       :latest_at_start => @was_in_use(room, booked, start)
+      :named(wanted) => booked == wanted
     }
   }
 
+  latest = @latest_version(room)
   version = match choice {
-    :latest => @latest_version(room)
+    :latest => latest
     :latest_at_start => @version_at(room, start)
+    :named(wanted) if 1 <= wanted <= latest => wanted
+    :named(_) => fail Refusal.version
   }
 
   last = @game_count(room)
