@@ -42,7 +42,7 @@ fn datagram(socket: Str, text: Str) -> Text {
 fn prop(event: Str, socket: Str = "prop") -> Text { datagram(socket, "{key} cellar {event}") }
 
 // Starts the server, signs the host in and describes the cellar.
-fn with_cellar(scenario: fn()) {
+fn with_cellar(plan: Str = cellar, scenario: fn()) {
   settings = [
     "--listen",
     "127.0.0.1:8090",
@@ -53,7 +53,7 @@ fn with_cellar(scenario: fn()) {
   ]
   scenarios.run(main, settings: settings.map(each => each[..]), () => {
     sign_in("host")
-    expect host(cellar) == "OK version 1"
+    expect host(plan) == "OK version 1"
     scenario()
   })
 }
@@ -553,6 +553,83 @@ test "no other command's room can have a version" {
     for line in ["SKIP cellar@1 door", "HINT cellar@1 door Push", "DESIGN cellar@1 1h"] {
       expect host(line).starts_with("ERR syntax")
     }
+  })
+}
+
+const readme_cellar = """
+  DESIGN cellar 60m 5m
+  diary
+  portrait
+  clock needs diary
+  safe needs clock and portrait
+  vent needs portrait
+  door needs safe or vent and clock
+  .
+  """
+
+test "a game can't start in a stop that the last team came back from" {
+  with_cellar(plan: readme_cellar, () => {
+    then = Clock.monotonic()
+    expect host("AGO 120m START cellar Ann").starts_with("OK")
+    if each("by the host", "by a reset") == "by the host" {
+      expect host("AGO {aged(115m, then)} STOP cellar").starts_with("OK")
+    } else {
+      expect prop("clock reset a {aged(115m, then)}") == "OK a"
+    }
+
+    expect host("AGO {aged(113m, then)} RESUME cellar").starts_with("OK")
+    for (puzzle, age) in [
+      ("diary", 118m),
+      ("portrait", 110m),
+      ("clock", 105m),
+      ("safe", 100m),
+      ("door", 95m),
+    ] {
+      expect prop("{puzzle} solved b {aged(age, then)}") == "OK b"
+    }
+
+    expect host("AGO 114m START cellar Bob").cut(':').0 == "ERR overlap"
+    games = section(host("GAMES cellar"), 0)[1..]
+    expect games.size == 1 and games[0].ends_with(" escaped 23:00 Ann")
+    expect host("AGO 14m START cellar Bob") == "OK game 2 playing 14:00"
+  })
+}
+
+// Ann starts 50 minutes ago, and is stopped from 30 to 10 minutes ago. The commands are sent
+// together, so their ages all count from the time that this returns.
+fn tell_resumed_game() -> MonotonicTime {
+  then = Clock.monotonic()
+  expect host("AGO 50m START cellar Ann\nAGO 30m STOP cellar\nAGO 10m RESUME cellar")
+    .ends_with("OK game 1 playing 30:00")
+  then
+}
+
+test "a host who resumed for a new team stops the game again, and starts from there" {
+  with_cellar(plan: readme_cellar, () => {
+    then = tell_resumed_game()
+    expect host("AGO 11m START cellar Bob").cut(':').0 == "ERR overlap"
+    expect host("AGO {aged(599s, then)} STOP cellar") == "OK game 1 stopped 20:01"
+    expect host("AGO 598s START cellar Bob") == "OK game 2 playing 9:58"
+  })
+}
+
+test "a resume doesn't stand in a new game's way if the last team had escaped" {
+  with_cellar(plan: readme_cellar, () => {
+    then = tell_resumed_game()
+    expect prop("door solved a {aged(35m, then)}") == "OK a"
+    expect host("AGO 20m START cellar Bob") == "OK game 2 playing 20:00"
+    expect section(host("GAME cellar 1"), 0)[1].ends_with(" escaped 15:00 Ann")
+  })
+}
+
+test "a hint from after a backdated start goes to the new game" {
+  with_cellar(plan: readme_cellar, () => {
+    expect host("AGO 50m START cellar Ann").starts_with("OK")
+    expect host("AGO 30m STOP cellar").starts_with("OK")
+    expect host("AGO 5m HINT cellar diary Read it").starts_with("OK")
+    expect host("AGO 10m START cellar Bob") == "OK game 2 playing 10:00"
+    expect section(host("GAME cellar 2"), 3)[1..] == ["5:00 diary ignored Read it"]
+    expect section(host("GAME cellar 1"), 3) == ["AT PUZZLE VERDICT HINT"]
   })
 }
 
