@@ -123,7 +123,12 @@ fn ModelRoom.start(edit self, choice: VersionChoice, at: Moment) -> Refusal? {
   if version < 1 or version > @plans.size { return :version }
   number = @started_by(at)
   if number < @games().size { return :overlap }
-  if number > 0 and @game(number, at).status is :playing { return :overlap }
+  if number > 0 {
+    status = @game(number, at).status
+    is_resumed_later = @log.any(((time, entry)) => time > at and entry is :told(:resume))
+    if status is :playing or (status is :stopped and is_resumed_later) { return :overlap }
+  }
+
   @record(at, :began(version))
   none
 }
@@ -173,6 +178,18 @@ fn World.command(edit self, room: Room, tick: Tick, command: Command) {
   expect refusal == @models[room].command(command, at)
 }
 
+// Whatever the model allows, a start never takes playing time or an escape from an earlier game.
+fn World.start(edit self, room: Room, tick: Tick, choice: VersionChoice) {
+  name = rooms[room]
+  earlier = List.filled_by(@saved.game_count(name), index => @saved.game(name, index + 1, now))
+  @command(room, tick, :start("Team", choice))
+  for index, was in earlier {
+    played = @saved.game(name, index + 1, now)
+    expect played.end == was.end
+    expect (played.status is :escaped) == (was.status is :escaped)
+  }
+}
+
 fn World.take_step(edit self, step: Step) {
   match step {
     :design(room, tick, has_safe) => {
@@ -180,7 +197,7 @@ fn World.take_step(edit self, step: Step) {
       @models[room].describe(plan, tick)
       expect @saved.add_design(rooms[room], plan, moment(tick)) == @models[room].plans.size
     }
-    :start(room, tick, choice) => @command(room, tick, :start("Team", choice))
+    :start(room, tick, choice) => @start(room, tick, choice)
     :stop(room, tick) => @command(room, tick, :mark(:stop))
     :resume(room, tick) => @command(room, tick, :mark(:resume))
     :skip(room, tick, puzzle) => @command(room, tick, :mark(:skip(puzzles[puzzle])))
@@ -237,4 +254,25 @@ test "late requests reach the right one of several games" (steps: List<Step>) {
     :start(1, 13, :latest_at_start),
   ]
   expect_agreement(games + steps)
+}
+
+// Random starts seldom fall in a stop, so this one tries every tick of a game that may have some.
+test "a start at any moment leaves the last game its time and its escape" (
+  stops: [(Tick, Tick?); 3],
+  reset: Tick?,
+  escape: Tick?,
+  let_out: Tick?,
+) {
+  var steps: List<Step> = [:start(0, 0, :latest), :start(1, 14, :latest), :resume(1, 15)]
+  for (stopped, resumed) in stops {
+    steps.push(:stop(0, stopped))
+    if resumed is some(tick) { steps.push(:resume(0, tick)) }
+  }
+
+  if reset is some(tick) { steps.push(:prop(0, tick, 0, :reset, 0)) }
+  if escape is some(tick) { steps.push(:prop(0, tick, 2, :solved, 0)) }
+  if let_out is some(tick) { steps.push(:skip(0, tick, 2)) }
+  for tick in 0..=last_tick {
+    expect_agreement(steps + [:start(0, tick, :latest_at_start)])
+  }
 }
