@@ -1,7 +1,7 @@
 # Notes
 
 ## Open questions about the spec
-- **May a backdated `START` cut an earlier game short?** Here it may, if it falls in one of that game's stops. The new game takes all that came after, even the escape, and that can't be undone. It suits a host who sent `RESUME` for a new team, but not one who mistyped an age. It could be refused if the game was resumed later.
+None.
 
 ## Rules that must always hold
 1. A puzzle's clock never starts before its prerequisites are met.
@@ -10,6 +10,7 @@
 4. Unfinished puzzles stay in the figures as unfinished.
 5. An event that was acknowledged is never lost, and counts once, at the time that it happened, however late or often it arrives. The limit is that a correction of the machine's clock can't be told from downtime. It takes effect at the next restart, and spoils the times of any game that's then going on.
 6. A game is judged by the design that was in use when it started, unless the host named another, and its version never changes.
+7. Starting a game never takes playing time or an escape from an earlier one.
 
 ## Other rules
 - A reset means that staff are in the room, so it stops the game until the host's `RESUME`. A prop that restarts itself after a wrong try must send `touch`, and not `reset`.
@@ -24,6 +25,7 @@
 - The host may give a hint or skip a puzzle while the clock is stopped. Those keep their order, though they all show one time, and a hint whose puzzle is skipped before the team could try it is *ignored*. They and `RESUME` are refused once the game is over.
 - A version is in use from the very moment that its last line is read, and sending it again while it's the latest doesn't change that. Versions from before the server kept their times count as having been there all along.
 - A backdated command goes to the game that had last started by then. A game can't start before the one before it.
+- A backdated `START` takes the hints and skips from after its moment, even a skip of the exit. A later `RESUME` only stands in its way if the last game wasn't over at that moment.
 - Nothing can be deleted, so a game that was started by mistake stays in the figures.
 - A report groups hints by their puzzle and exact words, with runs of spaces made one.
 - An event takes its time from the first copy that's saved. A later datagram with its id is a copy if it has the same signal and a time within a minute of that.

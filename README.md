@@ -70,7 +70,7 @@ A datagram is six words, and the reply is `OK id` once the event is on disk, or 
 
 | Command | What it does |
 |-|-|
-| `START room team…` | Starts a game. The last one has to be stopped or over. |
+| `START room team…` | Starts a game. The last one has to be over, or stopped and not resumed since. |
 | `START room@2 team…` | Starts one under that version of the design. |
 | `STOP room` | Stops the game's clock, because the team has left or staff are going in. |
 | `RESUME room` | Starts it again, after a `STOP` or a prop's reset. |
@@ -83,6 +83,11 @@ A datagram is six words, and the reply is `OK id` once the event is on disk, or 
 | `SHOW room [version]` | Prints a design. |
 
 A host's command is answered like `OK game 3 playing 12:30`, a question with `OK n` and n lines, and a refusal with `ERR word: explanation`. After `ERR down` or no reply, look at `GAME` before you send a command again, or a hint may be recorded twice.
+
+A backdated `START` gets `ERR overlap` if it falls in a stop of the last game, by the host or a reset, and that game was resumed at any later time. So if you sent `RESUME` for a new team, backdate a `STOP` to just after it, and start from there. For a `RESUME` 10 minutes ago, send these together:
+
+    AGO 599s STOP cellar
+    AGO 598s START cellar Bob
 
 ## Read the figures
 
@@ -124,6 +129,7 @@ Only the prop is told when a puzzle has used up its quota of 3,600 touches in an
 **Saved data,** if the store does what its authors say:
 - No request changes or removes a design, a game, an event or an event's id, and each write saves as many props' events as new ids.
 - A new version is saved with its time, which never changes. A game is booked with the version that the host named. Otherwise it gets the latest, or if it's backdated, the one that was latest at its start, or the first if there was none. It's worked out, shown and reported by that version from then on.
+- A game only starts if, at that moment, the one before it was over, or was stopped and no later resume was found.
 - A prop's event with a new id is saved at the time that the server read it, less its age, unless its room or puzzle is unknown or its quota is used up. An id that comes again changes nothing. The reply is `OK` only after the store has taken the change.
 - A datagram only reaches saved data with the key, and a console only after its token was accepted.
 
@@ -131,6 +137,7 @@ The first of those, and that a game is booked with a version that its room has, 
 
 **Only tested:**
 - Which saved events are fetched for a game, which game a backdated command goes to, and when a command is refused. These are compared with plain lists, over several rooms, versions and games, and whole games with a minute-by-minute model.
+- Finding a later resume, and so that a start never takes playing time or an escape from an earlier game.
 - That what was acknowledged survives. Simulated crashes, disk faults and races check that for an event and a host's stop.
 - The counts of early touches, and the order of hints, or of a solution and a skip, that have the same time.
 - The server's time, the quotas' counts, and reading designs, commands, ages and datagrams.

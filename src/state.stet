@@ -268,6 +268,20 @@ pub fn State.game_at(self, room: Name, at: Moment) -> Int {
   fail Refusal.game
 }
 
+// Whether the team of the room's last game had done all of its playing by then.
+fn State.has_left_by(self, room: Name, last: Int, at: Moment) -> Bool {
+  if at < @booking(room, last).start { return false }
+  match @game(room, last, at).status {
+    :playing => false
+    :stopped => not @is_resumed_after(room, at)
+    :escaped | :let_out | :out_of_time => true
+  }
+}
+
+fn State.is_resumed_after(self, room: Name, at: Moment) -> Bool {
+  @marks.all().under(room).after((room, at)).any(row => row.value() is :resume)
+}
+
 // Returns the game's number. It begins with a stop, so that the last game can't run into it, even
 // if that one is resumed by a backdated command.
 pub fn State.start_game(
@@ -286,6 +300,19 @@ pub fn State.start_game(
     }
   }
 
+  // At that moment the game before it was over, or else stopped with no resume to come.
+  claim if succeeds and result > 1 {
+    any State.game(_, its_room, number, until) returned played {
+      its_room == room
+        and number == result - 1
+        and until == start
+        and played.status is not :playing
+        and if not played.status.is_over {
+          State.is_resumed_after(room: room, at: start) returned false
+        }
+    }
+  }
+
   latest = @latest_version(room)
   version = match choice {
     :latest => latest
@@ -295,11 +322,7 @@ pub fn State.start_game(
   }
 
   last = @game_count(room)
-  if last > 0 {
-    if start < @booking(room, last).start or @game(room, last, start).status is :playing {
-      fail Refusal.overlap
-    }
-  }
+  if last > 0 and not @has_left_by(room, last, start) { fail Refusal.overlap }
 
   @add_event(room, Event { at: start, what: :stop })
   @bookings.insert((room, last + 1), Booking { team, version, start, serial: @last_serial })
