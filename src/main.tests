@@ -317,6 +317,21 @@ test "an event that can't be saved gets no reply, so the prop sends it again" {
   })
 }
 
+// ## The props' key
+
+test "the server doesn't start with a key of several words, and doesn't show it" {
+  with_cellar(() => {
+    send_sigterm()
+    since = checkpoint()
+    start(["PROP_KEY=open sesame please"])
+    expect since.exit_codes() == [2] and since.output() == ""
+    expect since.was_logged("PROP_KEY") and not since.was_logged("sesame")
+
+    start(["PROP_KEY=open-sesame-please"])
+    expect datagram("prop", "open-sesame-please cellar diary touch a 0s") == "OK a"
+  })
+}
+
 // ## Reading games
 
 // The lines of a reply's section, with one space between columns.
