@@ -332,6 +332,27 @@ test "the server doesn't start with a key of several words, and doesn't show it"
   })
 }
 
+// The server either refuses the key, or answers the shortest datagram that has it.
+fn expect_usable_or_refused(prop_key: Str) {
+  with_cellar(plan: "DESIGN r 1h\np\n.", () => {
+    send_sigterm()
+    since = checkpoint()
+    start(["PROP_KEY={prop_key}"])
+    if since.exit_codes() == [2] { return }
+
+    udp_connect_to("prop", 8091)
+    expect write_bytes("prop", "{prop_key} r p touch a 0s", 1s).bytes() == "OK a\n"
+  })
+}
+
+test "whatever character is in its key, a server that starts can be reached by a prop" {
+  expect_usable_or_refused("open{Char(u8(each(1..128)))}sesame")
+}
+
+test "however long its key is, a server that starts can be reached by a prop" {
+  expect_usable_or_refused(each("k", "é").repeat(each(1, 248, 249, 497, 498, 4_096)))
+}
+
 // ## Reading games
 
 // The lines of a reply's section, with one space between columns.
