@@ -32,7 +32,7 @@ The demo tells the server about twelve games in [a cellar](demo/cellar.txt), and
     portrait      6       3          0        3  3 ignored  Look around
     portrait      3       0          2        1  1 ignored  Lift the frame
 
-`CONSOLE_TOKENS` has `name:token` pairs, separated by commas. `PROP_KEY` is one random word that all props share. Make it long, since guesses aren't slowed, and put no space in it, or no datagram gets a reply. Nothing is encrypted, so keep both ports on a network that players can't join.
+`CONSOLE_TOKENS` has `name:token` pairs, separated by commas. `PROP_KEY` is one random word that all props share. Make it long, since guesses aren't slowed. The server exits with code 2 if the key is more than one word, or is over 497 bytes, which leaves no room for an event in a datagram's 512. Nothing is encrypted, so keep both ports on a network that players can't join.
 
 Start the server only once the machine's clock is right. A later correction takes effect at the next restart, and spoils the times of any game that's then going on.
 
@@ -141,6 +141,7 @@ The first of those, and that a game is booked with a version that its room has, 
 - That what was acknowledged survives. Simulated crashes, disk faults and races check that for an event and a host's stop.
 - The counts of early touches, and the order of hints, or of a solution and a skip, that have the same time.
 - The server's time, the quotas' counts, and reading designs, commands, ages and datagrams.
+- That the server only starts with a key that a datagram can carry.
 - That a refusal tells nothing of the key or a token.
 - The printed pages: that each figure is in its column, their rounding and order, `AVERAGE` and `SHARE`, and the counts of statuses and verdicts.
 

@@ -5,6 +5,7 @@
 import cli
 import net
 import serving
+import settings
 import system
 import tasks
 import server/config
@@ -20,6 +21,15 @@ data Options is cli.Cli {
   listen: net.Address,  // where consoles connect, over TCP
   props: net.Address,   // where props send their events, over UDP
   data: cli.File?,      // the folder for saved data (data by default)
+}
+
+fn read_prop_key() -> props.KeyHash {
+  hash = config.secret_hash("PROP_KEY")
+  if settings.secret("PROP_KEY") is some(key) and not props.can_carry_key(key.expose()) {
+    fail config.invalid("PROP_KEY", "it has to be one word, and short enough for a datagram")
+  }
+
+  hash
 }
 
 fn serve_consoles(address: net.Address, tokens: config.Tokens, timebase: Timebase) {
@@ -40,7 +50,7 @@ fn main() {
   system.private_file_modes()
   options = cli.read<Options>("stuck")
   tokens = config.tokens_from_env("CONSOLE_TOKENS")
-  key_hash = config.secret_hash("PROP_KEY")
+  key_hash = read_prop_key()
   folder: Path = options.data?.path() else "data"
   with saved_state.Store = saved_state_disk.open_in(database, folder) {
     timebase = Timebase(database.state().latest_time)

@@ -15,6 +15,15 @@ const max_datagram_size = 512
 
 pub type KeyHash = [u8; 32]
 
+// Whether any datagram with this key could be answered.
+pub fn can_carry_key(key: Str) -> Bool {
+  shortest = "{key} r p touch a 0s"
+  shortest.size <= max_datagram_size and shortest.words().first() == key
+}
+
+expect can_carry_key(each("k", "k".repeat(497), "sésame"))
+expect not can_carry_key(each("", "k".repeat(498), "open sesame", "open\tsesame", " open"))
+
 data Datagram { sender: net.Peer, bytes: List<u8>, arrived: Moment }
 
 // Gives each datagram a task of its own, until it's canceled or the socket fails.
