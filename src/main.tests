@@ -669,6 +669,20 @@ test "a hint from after a backdated start goes to the new game" {
   })
 }
 
+test "if one host resumes as another backdates a start, a resumed game keeps its time" {
+  with_cellar(() => {
+    expect host("AGO 50m START cellar Ann\nAGO 30m STOP cellar").ends_with("stopped 20:00")
+    for i in 0..2 { sign_in("host-{i}") }
+    lines = ["AGO 10m RESUME cellar", "AGO 20m START cellar Bob"]
+    replies = simulate(only: [], () => tasks.map_index(2, i => send("host-{i}", lines[i])))
+    if replies[1].starts_with("ERR overlap") {
+      expect replies[0] == "OK game 1 playing 30:00"
+    } else {
+      expect replies == ["OK game 2 playing 20:00", "OK game 2 playing 20:00"]
+    }
+  })
+}
+
 // ## Reports
 
 // Tells of a game that started `hours` ago. Each event is a minute of that game, and either a

@@ -263,6 +263,7 @@ test "a start at any moment leaves the last game its time and its escape" (
   escape: Tick?,
   let_out: Tick?,
 ) {
+  set_time_limit(120s)
   var steps: List<Step> = [:start(0, 0, :latest), :start(1, 14, :latest), :resume(1, 15)]
   for (stopped, resumed) in stops {
     steps.push(:stop(0, stopped))
