@@ -89,6 +89,8 @@ A backdated `START` gets `ERR overlap` if it falls in a stop of the last game, b
     AGO 599s STOP cellar
     AGO 598s START cellar Bob
 
+If you've stopped and resumed again since, the new game can only start after the last `RESUME`.
+
 ## Read the figures
 
 **Staff.** Touches and solutions count only while a game's clock runs. It stops at `STOP` and at any prop's `reset`, and the game is over when the exit is finished or the time limit is reached. Every time in the figures is on that clock.
@@ -137,6 +139,7 @@ The first of those, and that a game is booked with a version that its room has, 
 
 **Only tested:**
 - Which saved events are fetched for a game, which game a backdated command goes to, and when a command is refused. These are compared with plain lists, over several rooms, versions and games, and whole games with a minute-by-minute model.
+- That a version's time is when its last line was read, and that a `START`'s `AGO` and `@` reach the booking as they were typed.
 - Finding a later resume, and so that a start never takes playing time or an escape from an earlier game.
 - That what was acknowledged survives. Simulated crashes, disk faults and races check that for an event and a host's stop.
 - The counts of early touches, and the order of hints, or of a solution and a skip, that have the same time.
