@@ -6,14 +6,18 @@ None.
 ## Rules that must always hold
 1. A puzzle's clock never starts before its prerequisites are met.
 2. A puzzle that's solved early is reported as a bypass, and never as a solving time.
-3. Staff resetting the room never count as players.
-4. Unfinished puzzles stay in the figures as unfinished.
-5. An event that was acknowledged is never lost, and counts once, at the time that it happened, however late or often it arrives. The limit is that a correction of the machine's clock can't be told from downtime. It takes effect at the next restart, and spoils the times of any game that's then going on.
+3. Staff resetting the room never count as players, unless the host strikes the reset or the stop.
+4. Unfinished puzzles stay in the figures as unfinished, unless the host voids their game or strikes its `START`.
+5. An event that was acknowledged is never lost. Unless it's struck, it counts once, at the time that it happened, however late or often it arrives. The limit is that a correction of the machine's clock can't be told from downtime. It takes effect at the next restart, and spoils the times of any game that's then going on.
 6. A game is judged by the design that was in use when it started, unless the host named another, and its version never changes.
-7. Starting a game never takes playing time or an escape from an earlier one.
+7. A new `START` never takes playing time or an escape from another game. Restoring a struck one may.
+8. No event counts in two games.
+9. A struck entry has no effect on any game's figures. It's never erased, and restoring it undoes the strike exactly.
+10. A correction that was answered `OK` survives a crash.
+11. An entry's number is unique on the server, and never changes.
 
 ## Other rules
-- A reset means that staff are in the room, so it stops the game until the host's `RESUME`. A prop that restarts itself after a wrong try must send `touch`, and not `reset`.
+- A reset means that staff are in the room, so it stops the game until the host resumes it or strikes the reset. A prop that restarts itself after a wrong try must send `touch`, and not `reset`.
 - If a team leaves early and the host forgets `STOP`, staff can't be told from players before the first reset. The host mends that with a backdated `STOP`.
 - A puzzle that's no longer needed is still open. So an unused alternative ends as unfinished, and a stretch with it and one other puzzle isn't a bottleneck.
 - A hint is judged by its window. It led nowhere if the team didn't solve its puzzle in that time, or needed another hint for it first.
@@ -24,9 +28,14 @@ None.
 - A touch stops being early once its puzzle is bypassed or skipped.
 - The host may give a hint or skip a puzzle while the clock is stopped. Those keep their order, though they all show one time, and a hint whose puzzle is skipped before the team could try it is *ignored*. They and `RESUME` are refused once the game is over.
 - A version is in use from the very moment that its last line is read, and sending it again while it's the latest doesn't change that. Versions from before the server kept their times count as having been there all along.
-- A backdated command goes to the game that had last started by then. A game can't start before the one before it.
-- A backdated `START` takes the hints and skips from after its moment, even a skip of the exit. A later `RESUME` only stands in its way if the last game wasn't over at that moment.
-- Nothing can be deleted, so a game that was started by mistake stays in the figures.
+- A backdated command goes to the game that had last started by then. A game may start before others, and then ends as `stopped` when the next begins, if it isn't over by then.
+- A backdated `START` takes the hints and skips from after its moment, up to the next game, even a skip of the exit. A later `RESUME` only stands in its way if it's unstruck, and belongs to the game before, and that game wasn't over at that moment.
+- A touch isn't an entry, so it can't be struck. Entries' numbers have gaps, and follow the order in which they were told.
+- An entry from before a room's first game is in no log, though it can be struck or restored by its number.
+- In a log, an entry at the very moment that the exit is finished isn't `over`, since it still counts. One at the very moment of the time limit is.
+- A hint or a skip that falls to a game whose version lacks its puzzle is in that game's log, and has no effect.
+- A void game whose `START` is struck reads `struck`, is left out once, and is still void when it's restored.
+- A struck event still uses up its id and its share of the quota.
 - A report groups hints by their puzzle and exact words, with runs of spaces made one.
 - An event takes its time from the first copy that's saved. A later datagram with its id is a copy if it has the same signal and a time within a minute of that.
 - A prop's event is accepted if any version of the room has had its puzzle. A game ignores the touches and solutions of puzzles that aren't in its own version, but any reset stops it.
