@@ -19,7 +19,7 @@ pub fn run(edit state: State, room: Name, command: Command, at: Moment, now: Mom
 // Returns the number of the game that the event is part of.
 fn mark(edit state: State, room: Name, event: Event) -> Int {
   state.check_room(room)
-  number = state.game_at(room, event.at)
+  number = state.game_at(room, event.at) else fail Refusal.game
   plan = state.design(room, state.booking(room, number).version)
   if event.what is :skip(puzzle) | :hint(puzzle, _) and plan.position(puzzle) is none {
     fail Refusal.puzzle

@@ -159,11 +159,13 @@ test "the host starts, stops and resumes a game, and may do so afterward" {
 
 test "games never overlap" {
   with_cellar(() => {
+    then = Clock.monotonic()
     expect host("AGO 3h START cellar First") == "OK game 1 out-of-time 60:00"
-    expect host("AGO {each("4h", "150m")} START cellar Second").starts_with("ERR overlap")
+    expect host("AGO 150m START cellar Second").starts_with("ERR overlap")
     expect host("AGO 170m STOP cellar") == "OK game 1 stopped 10:00"
     expect host("AGO 150m START cellar Second") == "OK game 2 out-of-time 60:00"
     expect host("AGO 155m RESUME cellar") == "OK game 1 stopped 15:00"
+    expect host("AGO {aged(210m, then)} START cellar Earliest") == "OK game 3 stopped 30:00"
   })
 }
 
@@ -680,6 +682,50 @@ test "if one host resumes as another backdates a start, a resumed game keeps its
     } else {
       expect replies == ["OK game 2 playing 20:00", "OK game 2 playing 20:00"]
     }
+  })
+}
+
+// ## Putting mistakes right
+
+// A story in README.md's cellar. Each call takes time, so its ages all count from `began`.
+type Story { began: MonotonicTime }
+
+fn with_story(scenario: fn(Story)) {
+  with_cellar(plan: readme_cellar, () => scenario(Story { began: Clock.monotonic() }))
+}
+
+fn Story.ago(self, age: Duration, command: Str) -> Text {
+  host("AGO {aged(age, @began)} {command}")
+}
+
+// The number, status, time played and team of each game that a reply lists.
+fn listed_games(reply: Str) -> List<Text> {
+  section(reply, 0)[1..].map(row => {
+    cells = row.words().list()
+    "{cells[0]} {cells[3..].join(" ")}"
+  })
+}
+
+fn Story.tell_ann_and_cy(self) {
+  for (age, command) in [
+    (200m, "START cellar Ann"),
+    (190m, "STOP cellar"),
+    (100m, "START cellar Cy"),
+    (90m, "STOP cellar"),
+    (80m, "RESUME cellar"),
+  ] {
+    expect @ago(age, command).starts_with("OK")
+  }
+}
+
+test "a game can start between others, and ends when the next begins" {
+  with_story(story => {
+    story.tell_ann_and_cy()
+    expect story.ago(195m, "START cellar Bob").starts_with("ERR overlap")
+    expect story.ago(120m, "START cellar Bob") == "OK game 3 stopped 20:00"
+    expect listed_games(host("GAMES cellar"))
+      == ["3 stopped 20:00 Bob", "2 out-of-time 60:00 Cy", "1 stopped 10:00 Ann"]
+    expect listed_games(host("GAME cellar")) == ["2 out-of-time 60:00 Cy"]
   })
 }
 

@@ -3,6 +3,7 @@ import server/store
 import ./game_view
 import ./layout { Row }
 import ./protocol { Query }
+import ./refusal { Refusal }
 import ./report { Report }
 import ./report_view
 import ./state { database, State }
@@ -42,13 +43,18 @@ fn list_games(saved: State, room: Name, last: Int?, now: Moment) -> List<Text> {
   game_view.list(rows)
 }
 
+// Without a number, it's the game with the latest start.
+fn chosen_game(saved: State, room: Name, wanted: Int?, now: Moment) -> Int {
+  wanted else saved.game_at(room, now) else fail Refusal.game
+}
+
 fn describe_game(saved: State, room: Name, wanted: Int?, now: Moment) -> List<Text> {
   // The page judges hints and shortcuts, so it has to get the game's own design too.
   claim before game_view.page(shown, _, plan, _) {
     saved.version_of(room, shown) is some(version) and saved.plan_of(room, version) == plan
   }
 
-  number = wanted else saved.game_count(room)
+  number = chosen_game(saved, room, wanted, now)
   booking = saved.booking(room, number)
   game_view.page(
     number,

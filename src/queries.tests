@@ -7,7 +7,6 @@ import ./events { Event, Happening, PropSignal }
 import ./game { Game }
 import ./game_clock { GameClock }
 import ./protocol { Command }
-import ./refusal { Refusal }
 import ./state { VersionChoice }
 
 // One name begins with the other, and they sort next to each other.
@@ -45,13 +44,14 @@ fn plan_with(has_safe: Bool) -> Design {
 
 // ## The model
 
-type Entry = began(version: Int) | told(Happening)
+type Entry = began(number: Int) | told(Happening)
 
 type ModelRoom {
   plans: List<Design> = [],
   in_use: Map<Moment, Int> = Map(),  // The version that was the latest at each tick, if any was.
   log: List<(Moment, Entry)> = [],   // By time, and then in the order that they were told.
   seen: Map<(Name, Id), Event> = Map(),
+  versions: List<Int> = [],  // Each game's, in the order of their numbers.
 }
 
 fn ModelRoom.describe(edit self, plan: Design, saved: Tick) {
@@ -65,24 +65,34 @@ fn ModelRoom.record(edit self, at: Moment, entry: Entry) {
   @log.sort_by(item => item.0)
 }
 
-// Each game's position in the log, and its version.
-fn ModelRoom.games(self) -> List<(Size, Int)> {
-  var games = List<(Size, Int)>()
-  for position, (_, entry) in @log {
-    if entry is :began(version) { games.push((position, version)) }
+// The position of the game's START in the log.
+fn ModelRoom.first(self, number: Int) -> Size {
+  @log.find_where(((_, entry)) => entry == :began(number)) else panic("every game has a START")
+}
+
+// The number of the last game that had started by then, or 0.
+fn ModelRoom.started_by(self, at: Moment) -> Int {
+  var last = 0
+  for (time, entry) in @log {
+    if time <= at and entry is :began(number) { last = number }
   }
 
-  games
+  last
 }
 
-fn ModelRoom.started_by(self, at: Moment) -> Int {
-  @games().count(((position, _)) => @log[position].0 <= at)
+fn ModelRoom.is_resumed_after(self, number: Int, at: Moment) -> Bool {
+  for (time, entry) in @log[@first(number) + 1..] {
+    if entry is :began(_) { break }
+    if time > at and entry is :told(:resume) { return true }
+  }
+
+  false
 }
 
-fn ModelRoom.plan(self, number: Int) -> Design { @plans[@games()[number - 1].1 - 1] }
+fn ModelRoom.plan(self, number: Int) -> Design { @plans[@versions[number - 1] - 1] }
 
 fn ModelRoom.game(self, number: Int, until: Moment) -> Game {
-  first = @games()[number - 1].0
+  first = @first(number)
   var own = List<Event>()
   for (at, entry) in @log[first + 1..] {
     if at > until { break }
@@ -122,14 +132,14 @@ fn ModelRoom.start(edit self, choice: VersionChoice, at: Moment) -> Refusal? {
 
   if version < 1 or version > @plans.size { return :version }
   number = @started_by(at)
-  if number < @games().size { return :overlap }
   if number > 0 {
     status = @game(number, at).status
-    is_resumed_later = @log.any(((time, entry)) => time > at and entry is :told(:resume))
+    is_resumed_later = @is_resumed_after(number, at)
     if status is :playing or (status is :stopped and is_resumed_later) { return :overlap }
   }
 
-  @record(at, :began(version))
+  @versions.push(version)
+  @record(at, :began(@versions.size))
   none
 }
 
@@ -178,7 +188,7 @@ fn World.command(edit self, room: Room, tick: Tick, command: Command) {
   expect refusal == @models[room].command(command, at)
 }
 
-// Whatever the model allows, a start never takes playing time or an escape from an earlier game.
+// Whatever the model allows, a start never takes playing time or an escape from another game.
 fn World.start(edit self, room: Room, tick: Tick, choice: VersionChoice) {
   name = rooms[room]
   earlier = List.filled_by(@saved.game_count(name), index => @saved.game(name, index + 1, now))
@@ -212,10 +222,10 @@ fn World.take_step(edit self, step: Step) {
 
 fn World.expect_same_games(self, room: Room) {
   model = @models[room]
-  expect @saved.game_count(rooms[room]) == model.games().size
+  expect @saved.game_count(rooms[room]) == model.versions.size
 
   var reports = model.plans.map(plan => Report(plan))
-  for index, (_, version) in model.games() {
+  for index, version in model.versions {
     expect @saved.booking(rooms[room], index + 1).version == version
     played = model.game(index + 1, now)
     expect @saved.game(rooms[room], index + 1, now) == played
@@ -256,12 +266,27 @@ test "late requests reach the right one of several games" (steps: List<Step>) {
   expect_agreement(games + steps)
 }
 
+test "late requests reach the right game, though the games were told out of order" (
+  steps: List<Step>,
+) {
+  games: List<Step> = [
+    :start(0, 12, :latest_at_start),
+    :start(0, 1, :latest_at_start),
+    :stop(0, 3),
+    :start(0, 8, :latest_at_start),
+    :start(1, 9, :latest_at_start),
+    :start(1, 7, :latest_at_start),
+  ]
+  expect_agreement(games + steps)
+}
+
 // Random starts seldom fall in a stop, so this one tries every tick of a game that may have some.
 test "a start at any moment leaves the last game its time and its escape" (
   stops: [(Tick, Tick?); 3],
   reset: Tick?,
   escape: Tick?,
   let_out: Tick?,
+  next_game: Tick?,
 ) {
   set_time_limit(120s)
   var steps: List<Step> = [:start(0, 0, :latest), :start(1, 14, :latest), :resume(1, 15)]
@@ -273,6 +298,7 @@ test "a start at any moment leaves the last game its time and its escape" (
   if reset is some(tick) { steps.push(:prop(0, tick, 0, :reset, 0)) }
   if escape is some(tick) { steps.push(:prop(0, tick, 2, :solved, 0)) }
   if let_out is some(tick) { steps.push(:skip(0, tick, 2)) }
+  if next_game is some(tick) { steps.insert(0, :start(0, tick, :latest)) }
   for tick in 0..=last_tick {
     expect_agreement(steps + [:start(0, tick, :latest_at_start)])
   }

@@ -23,6 +23,15 @@ type EventKey = (Name, Moment, Int)
 // What the host said at the start of a game. `serial` is that of the stop which began it.
 pub data Booking { team: Phrase, version: Int, start: Moment, serial: Int }
 
+// Where the game's START is among its room's events.
+fn Booking.key(self, room: Name) -> EventKey { (room, @start, @serial) }
+
+data BookingIndexes { start: store.Index<EventKey> }
+
+BookingIndexes is store.Indexes<(Name, Int), Booking> {
+  fn add_keys(edit self, id: (Name, Int), booking: Booking) { @start.add(booking.key(id.0)) }
+}
+
 // Which version of its room's design a new game gets.
 pub type VersionChoice = latest | latest_at_start | named(version: Int)
 
@@ -43,8 +52,8 @@ pub type State {
   // By room, puzzle, signal and hour.
   signal_counts: store.Table<(Name, Name, Text, Moment), Int, store.OnDisk> = store.Table(),
 
-  // By room and number. Numbers count from 1, in the order that the games started.
-  bookings: store.Table<(Name, Int), Booking, store.OnDisk> = store.Table(),
+  // By room and number. Numbers count from 1, in the order that the games were told.
+  bookings: store.Table<(Name, Int), Booking, store.OnDisk, BookingIndexes> = store.Table(),
 
   // Touches and solutions are kept apart from the other events, so that a game can be read without
   // all that the props felt before the next one.
@@ -260,17 +269,23 @@ pub fn State.booking(self, room: Name, number: Int) -> Booking {
 }
 
 // The number of the last game that had started by then.
-pub fn State.game_at(self, room: Name, at: Moment) -> Int {
-  for row in @bookings.all().under(room).reversed() {
-    if row.value().start <= at { return row.key().1 }
+pub fn State.game_at(self, room: Name, at: Moment) -> Int? {
+  for row in @bookings.all_by(it => it.start).under(room).through((room, at)).reversed() {
+    return row.key().1
   }
 
-  fail Refusal.game
+  none
 }
 
-// Whether the team of the room's last game had done all of its playing by then.
+// The first START after that point, which ends the game before it.
+fn State.next_start(self, key: EventKey) -> EventKey? {
+  for row in @bookings.all_by(it => it.start).under(key.0).after(key) { return row.walk_key() }
+
+  none
+}
+
+// Whether the team of the last game that had started by then had done all of its playing.
 fn State.has_left_by(self, room: Name, last: Int, at: Moment) -> Bool {
-  if at < @booking(room, last).start { return false }
   match @game(room, last, at).status {
     :playing => false
     :stopped => not @is_resumed_after(room, at)
@@ -278,8 +293,10 @@ fn State.has_left_by(self, room: Name, last: Int, at: Moment) -> Bool {
   }
 }
 
+// Whether there's a resume between then and the next game.
 fn State.is_resumed_after(self, room: Name, at: Moment) -> Bool {
-  @marks.all().under(room).after((room, at)).any(row => row.value() is :resume)
+  key: EventKey = (room, at, @last_serial)
+  @marks.all().under(room).after(key).before(@next_start(key)).any(row => row.value() is :resume)
 }
 
 // Returns the game's number. It begins with a stop, so that the last game can't run into it, even
@@ -300,17 +317,18 @@ pub fn State.start_game(
     }
   }
 
-  // At that moment the game before it was over, or else stopped with no resume to come.
-  claim if succeeds and result > 1 {
-    any State.game(_, its_room, number, until) returned played {
-      its_room == room
-        and number == result - 1
-        and until == start
-        and played.status is not :playing
-        and if not played.status.is_over {
-          State.is_resumed_after(room: room, at: start) returned false
-        }
-    }
+  // At that moment any game before it was over, or else stopped with no resume to come.
+  claim if succeeds {
+    State.game_at(room: room, at: start) returned none
+      or any State.game(_, its_room, number, until) returned played {
+        its_room == room
+          and State.game_at(room: room, at: start) returned some(number)
+          and until == start
+          and played.status is not :playing
+          and if not played.status.is_over {
+            State.is_resumed_after(room: room, at: start) returned false
+          }
+      }
   }
 
   latest = @latest_version(room)
@@ -321,12 +339,14 @@ pub fn State.start_game(
     :named(_) => fail Refusal.version
   }
 
-  last = @game_count(room)
-  if last > 0 and not @has_left_by(room, last, start) { fail Refusal.overlap }
+  if @game_at(room, start) is some(last) and not @has_left_by(room, last, start) {
+    fail Refusal.overlap
+  }
 
+  number = @game_count(room) + 1
   @add_event(room, Event { at: start, what: :stop })
-  @bookings.insert((room, last + 1), Booking { team, version, start, serial: @last_serial })
-  last + 1
+  @bookings.insert((room, number), Booking { team, version, start, serial: @last_serial })
+  number
 }
 
 pub spec fn State.version_of(self, room: Name, number: Int) -> Int? {
@@ -355,12 +375,10 @@ pub fn State.game(self, room: Name, number: Int, until: Moment) -> Game {
   plan = @design(room, booking.version)
 
   var last_key: EventKey = (room, until, @last_serial)
-  if @bookings.get((room, number + 1)) is some(next) and next.start <= until {
-    last_key = (room, next.start, next.serial)
-  }
+  if @next_start(booking.key(room)) is some(next) and next.1 <= until { last_key = next }
 
   marks = @marks.all()
-    .after((room, booking.start, booking.serial))
+    .after(booking.key(room))
     .through(last_key)
     .map(row => Event { at: row.key().1, what: row.value() })
   clock = GameClock(booking.start, marks, until)
