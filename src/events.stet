@@ -31,3 +31,7 @@ pub data Event { at: Moment, what: Happening }
 
 // Whether staff may be in the room from now on.
 pub fn Event.stops_play(self) -> Bool { @what is :stop | :reset(_) }
+
+// A line of a game's log, which is a start or any event but a touch.
+pub data Entry { number: Int, at: Moment, deed: Deed }
+pub type Deed = start(team: Phrase) | event(Happening)

@@ -51,6 +51,15 @@ pub fn Game.early_touches(self, puzzle: Size) -> Size {
   @touches[puzzle].count(time => time < locked_until)
 }
 
+// What happens at the very instant that the exit is finished is still part of the game.
+pub fn Game.had_ended(self, at: Instant, plan: Design) -> Bool {
+  claim result == not is_in_game(at, self, plan)
+
+  at.time > @end
+    or at.time >= plan.time_limit
+    or (@finishes.last()?.instant() is some(left) and left < at)
+}
+
 // An event that's part of the game.
 data Move { puzzle: Size, at: Instant, action: Action }
 type Action = touch | solve | skip | hint(Phrase)

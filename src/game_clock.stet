@@ -114,6 +114,11 @@ pub fn GameClock.is_team_alone(self, at: Moment) -> Bool {
   @periods.any(period => period.from <= at < period.to)
 }
 
+// A clock that's still running hasn't stopped just because its last period goes no further.
+pub fn GameClock.stood_still(self, at: Moment) -> Bool {
+  not @is_team_alone(at) and not (@is_running and at >= @periods[@periods.size - 1].to)
+}
+
 // How long the team had played by then.
 pub fn GameClock.reading(self, at: Moment) -> Duration {
   claim result >= 0s

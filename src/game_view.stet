@@ -6,13 +6,12 @@ import ./layout { columns, Row }
 import ./state { Booking }
 import ./stretches
 import ./timing { Outcome }
-import ./words { clock_text }
+import ./words { clock_text, moment_text }
 
 pub fn summary_row(number: Int, booking: Booking, played: Game) -> Row {
-  started = "{booking.start.round_down(1s)}".replace(".000", "")
   [
     "{number}",
-    started,
+    moment_text(booking.start),
     "{booking.version}",
     played.status.label,
     clock_text(played.end),

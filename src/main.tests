@@ -698,6 +698,16 @@ fn Story.ago(self, age: Duration, command: Str) -> Text {
   host("AGO {aged(age, @began)} {command}")
 }
 
+// Sends an event such as "diary solved a", which ends with its id.
+fn Story.prop(self, age: Duration, event: Str) {
+  expect prop("{event} {aged(age, @began)}") == "OK {event.cut_last(' ').1 else ""}"
+}
+
+// The CLOCK, NOTE and WHAT of each row that a LOG lists.
+fn log_rows(question: Str = "LOG cellar") -> List<Text> {
+  section(host(question), 0)[1..].map(row => row.words().list()[2..].join(" "))
+}
+
 // The number, status, time played and team of each game that a reply lists.
 fn listed_games(reply: Str) -> List<Text> {
   section(reply, 0)[1..].map(row => {
@@ -726,6 +736,60 @@ test "a game can start between others, and ends when the next begins" {
     expect listed_games(host("GAMES cellar"))
       == ["3 stopped 20:00 Bob", "2 out-of-time 60:00 Cy", "1 stopped 10:00 Ann"]
     expect listed_games(host("GAME cellar")) == ["2 out-of-time 60:00 Cy"]
+  })
+}
+
+test "a log has each entry's number, time and reading, and says why one doesn't count" {
+  with_story(story => {
+    expect story.ago(3h, "START cellar@1 The Smiths").starts_with("OK")
+    for (age, command) in [
+      (170m, "STOP cellar"),
+      (168m, "HINT cellar diary Read   it"),
+      (167m, "SKIP cellar vent"),
+      (165m, "RESUME cellar"),
+      (100m, "STOP cellar"),
+      (30m, "START cellar Bob"),
+    ] {
+      expect story.ago(age, command).starts_with("OK")
+    }
+
+    story.prop(181m, "door solved early")
+    story.prop(175m, "diary touch a")
+    story.prop(169m, "diary solved b")
+    story.prop(160m, "diary solved c")
+    story.prop(99m, "safe solved a")
+    story.prop(98m, "safe reset b")
+    story.prop(29m, "clock solved a")
+    expect log_rows("LOG cellar 1") == [
+      "0:00 - START The Smiths",
+      "10:00 - STOP",
+      "10:00 staff solved diary",
+      "10:00 - HINT diary Read it",
+      "10:00 - SKIP vent",
+      "10:00 - RESUME",
+      "15:00 - solved diary",
+      "60:00 over STOP",
+      "60:00 over solved safe",
+      "60:00 over reset safe",
+    ]
+
+    started = Text(section(host("GAME cellar"), 0)[1].words().list()[1])
+    page = section(host("LOG cellar"), 0)
+    expect page[..2] == ["ENTRY TIME CLOCK NOTE WHAT", "7 {started} 0:00 - START Bob"]
+    expect page.size == 3 and page[2].starts_with("14 ")
+    expect page[2].ends_with("Z 1:00 - solved clock")
+  })
+}
+
+test "a log that can't be shown is refused" {
+  with_story(story => {
+    expect host("LOG cellar").starts_with("ERR game")
+    expect story.ago(5m, "START cellar Ann").starts_with("OK")
+    expect host("LOG attic").starts_with("ERR room")
+    expect host("LOG cellar 2").starts_with("ERR game")
+    for line in ["LOG", "LOG cellar 0", "LOG cellar 1 1", "LOG cellar@1", "AGO 1m LOG cellar"] {
+      expect host(line).starts_with("ERR syntax")
+    }
   })
 }
 

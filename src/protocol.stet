@@ -19,6 +19,7 @@ pub type Query =
   | show(version: Int?)
   | games(last: Int?)
   | game(number: Int?)
+  | log(number: Int?)
   | report(version: Int?)
 
 pub fn parse(line: [u8]) -> Request fails Refusal {
@@ -29,8 +30,10 @@ pub fn parse(line: [u8]) -> Request fails Refusal {
     ["SHOW", room, ..] => :query(name(room), :show(optional_number(parts[2..])))
     ["GAMES", room, ..] => :query(name(room), :games(optional_number(parts[2..])))
     ["GAME", room, ..] => :query(name(room), :game(optional_number(parts[2..])))
+    ["LOG", room, ..] => :query(name(room), :log(optional_number(parts[2..])))
     ["REPORT", room, ..] => :query(name(room), :report(optional_number(parts[2..])))
-    ["DESIGN" | "SHOW" | "GAMES" | "GAME" | "REPORT", ..] => fail :syntax
+    ["DESIGN" | "SHOW" | "GAMES" | "GAME" | "LOG" | "REPORT", ..] => fail :syntax
+    ["AGO", _, "LOG", ..] => fail :syntax
     ["AGO", age, ..] => parse_command(parts[2..], some(words.parse_age(age) else fail :syntax))
     else => parse_command(parts, none)
   }

@@ -1,5 +1,6 @@
 // Answers the console's questions, each from one snapshot of the saved state.
 import server/store
+import ./game_log
 import ./game_view
 import ./layout { Row }
 import ./protocol { Query }
@@ -23,6 +24,7 @@ pub fn answer(room: Name, query: Query, now: Moment) -> List<Text> {
     }
     :games(last) => store.read_state(snapshot, saved => list_games(saved, room, last, now))
     :game(number) => store.read_state(snapshot, saved => describe_game(saved, room, number, now))
+    :log(number) => store.read_state(snapshot, saved => list_entries(saved, room, number, now))
     :report(version) => store.read_state(
       snapshot,
       saved => describe_version(saved, room, version else latest_version, now),
@@ -60,6 +62,17 @@ fn describe_game(saved: State, room: Name, wanted: Int?, now: Moment) -> List<Te
     number,
     booking,
     saved.design(room, booking.version),
+    saved.game(room, number, now),
+  )
+}
+
+fn list_entries(saved: State, room: Name, wanted: Int?, now: Moment) -> List<Text> {
+  number = chosen_game(saved, room, wanted, now)
+  booking = saved.booking(room, number)
+  game_log.page(
+    saved.entries(room, booking),
+    saved.design(room, booking.version),
+    saved.clock(room, booking, now),
     saved.game(room, number, now),
   )
 }

@@ -3,7 +3,7 @@
 // proved, and checks which requests are accepted and which events each game is given.
 import ./commands
 import ./design { Design }
-import ./events { Event, Happening, PropSignal }
+import ./events { Deed, Entry, Event, Happening, PropSignal }
 import ./game { Game }
 import ./game_clock { GameClock }
 import ./protocol { Command }
@@ -44,14 +44,16 @@ fn plan_with(has_safe: Bool) -> Design {
 
 // ## The model
 
-type Entry = began(number: Int) | told(Happening)
+type Told = began(game: Int) | event(Happening)
+type Line { number: Int, at: Moment, told: Told }
 
 type ModelRoom {
   plans: List<Design> = [],
   in_use: Map<Moment, Int> = Map(),  // The version that was the latest at each tick, if any was.
-  log: List<(Moment, Entry)> = [],   // By time, and then in the order that they were told.
+  log: List<Line> = [],              // By time, and then in the order that they were told.
   seen: Map<(Name, Id), Event> = Map(),
   versions: List<Int> = [],  // Each game's, in the order of their numbers.
+  next_number: Int = 0,
 }
 
 fn ModelRoom.describe(edit self, plan: Design, saved: Tick) {
@@ -60,30 +62,30 @@ fn ModelRoom.describe(edit self, plan: Design, saved: Tick) {
   for tick in saved..=last_tick { @in_use[moment(tick)] = @plans.size }
 }
 
-fn ModelRoom.record(edit self, at: Moment, entry: Entry) {
-  @log.push((at, entry))
-  @log.sort_by(item => item.0)
+fn ModelRoom.record(edit self, at: Moment, told: Told) {
+  @log.push(Line { number: @next_number, at, told })
+  @log.sort_by(line => line.at)
 }
 
 // The position of the game's START in the log.
 fn ModelRoom.first(self, number: Int) -> Size {
-  @log.find_where(((_, entry)) => entry == :began(number)) else panic("every game has a START")
+  @log.find_where(line => line.told == :began(number)) else panic("every game has a START")
 }
 
 // The number of the last game that had started by then, or 0.
 fn ModelRoom.started_by(self, at: Moment) -> Int {
   var last = 0
-  for (time, entry) in @log {
-    if time <= at and entry is :began(number) { last = number }
+  for line in @log {
+    if line.at <= at and line.told is :began(number) { last = number }
   }
 
   last
 }
 
 fn ModelRoom.is_resumed_after(self, number: Int, at: Moment) -> Bool {
-  for (time, entry) in @log[@first(number) + 1..] {
-    if entry is :began(_) { break }
-    if time > at and entry is :told(:resume) { return true }
+  for line in @log[@first(number) + 1..] {
+    if line.told is :began(_) { break }
+    if line.at > at and line.told is :event(:resume) { return true }
   }
 
   false
@@ -94,9 +96,9 @@ fn ModelRoom.plan(self, number: Int) -> Design { @plans[@versions[number - 1] - 
 fn ModelRoom.game(self, number: Int, until: Moment) -> Game {
   first = @first(number)
   var own = List<Event>()
-  for (at, entry) in @log[first + 1..] {
+  for Line { at, told, .. } in @log[first + 1..] {
     if at > until { break }
-    :told(what) = entry else {
+    :event(what) = told else {
       own.push(Event { at, what: :stop })
       break
     }
@@ -105,15 +107,32 @@ fn ModelRoom.game(self, number: Int, until: Moment) -> Game {
   }
 
   // The clock alone decides which of these count, so a game gets all of the room's.
-  felt = @log.filter_map(((at, entry)) => {
-    if entry is :told(what) and what is :touch(_) | :solved(_) {
-      some(Event { at, what })
+  felt = @log.filter_map(line => {
+    if line.told is :event(what) and what is :touch(_) | :solved(_) {
+      some(Event { at: line.at, what })
     } else {
       none
     }
   })
 
-  game.replay(@plan(number), GameClock(@log[first].0, own, until), own + felt)
+  game.replay(@plan(number), GameClock(@log[first].at, own, until), own + felt)
+}
+
+// The entries of each game, under its number, and under 0 those from before the first.
+fn ModelRoom.logs(self) -> List<List<Entry>> {
+  var logs = List.filled(@versions.size + 1, List<Entry>()), current = 0
+  for line in @log.sorted_by(line => (line.at, line.told is :event(:solved(_)))) {
+    if line.told is :began(number) { current = number }
+    deed: Deed = match line.told {
+      :began(_) => :start("Team")
+      :event(:touch(_)) => continue
+      :event(what) => :event(what)
+    }
+
+    logs[current].push(Entry { number: line.number, at: line.at, deed })
+  }
+
+  logs
 }
 
 fn ModelRoom.command(edit self, command: Command, at: Moment) -> Refusal? {
@@ -152,7 +171,7 @@ fn ModelRoom.mark(edit self, what: Happening, at: Moment) -> Refusal? {
 
   has_ended = @game(number, at).status is :escaped | :let_out | :out_of_time
   if has_ended and what is not :stop { return :over }
-  @record(at, :told(what))
+  @record(at, :event(what))
   none
 }
 
@@ -169,7 +188,7 @@ fn ModelRoom.prop(edit self, name: Name, id: Id, signal: PropSignal, at: Moment)
   }
 
   @seen[(name, id)] = Event { at, what }
-  @record(at, :told(what))
+  @record(at, :event(what))
   none
 }
 
@@ -201,6 +220,10 @@ fn World.start(edit self, room: Room, tick: Tick, choice: VersionChoice) {
 }
 
 fn World.take_step(edit self, step: Step) {
+  // One count goes through all of the rooms' events.
+  told = @models.sum(model => model.log.size)
+  for edit model in @models { model.next_number = told + 1 }
+
   match step {
     :design(room, tick, has_safe) => {
       plan = plan_with(has_safe)
@@ -220,13 +243,38 @@ fn World.take_step(edit self, step: Step) {
   }
 }
 
+// A solution or a hint is in the figures unless the log says why it isn't.
+fn World.expect_true_notes(self, room: Room, number: Int) {
+  booking = @saved.booking(rooms[room], number)
+  (plan, played) = (@models[room].plan(number), @models[room].game(number, now))
+  clock = @saved.clock(rooms[room], booking, now)
+  var solved = Set<Size>(), hints = 0
+  for entry in @saved.entries(rooms[room], booking) {
+    if game_log.note(entry, plan, clock, played) is not none { continue }
+    if entry.deed is :event(:hint(name, _)) and plan.position(name) is not none { hints += 1 }
+
+    // The clock hasn't yet run through the present moment.
+    if entry.deed is :event(:solved(name)) and entry.at < now and plan.position(name) is some(i) {
+      expect played.finishes[i].instant() is some(first) and first <= clock.instant(entry.at)
+      solved.add(i)
+    }
+  }
+
+  expect played.hints.size == hints
+  for i, finish in played.finishes { expect finish is not :solved(_) or solved.has(i) }
+}
+
 fn World.expect_same_games(self, room: Room) {
   model = @models[room]
   expect @saved.game_count(rooms[room]) == model.versions.size
 
+  logs = model.logs()
   var reports = model.plans.map(plan => Report(plan))
   for index, version in model.versions {
-    expect @saved.booking(rooms[room], index + 1).version == version
+    booking = @saved.booking(rooms[room], index + 1)
+    expect booking.version == version
+    expect @saved.entries(rooms[room], booking) == logs[index + 1]
+    @expect_true_notes(room, index + 1)
     played = model.game(index + 1, now)
     expect @saved.game(rooms[room], index + 1, now) == played
     reports[version - 1].add(played)

@@ -3,7 +3,7 @@ import server/rules
 import server/saved_state
 import server/store
 import ./design { Design }
-import ./events { Event, Happening, PropSignal }
+import ./events { Deed, Entry, Event, Happening, PropSignal }
 import ./game { Game }
 import ./game_clock { GameClock }
 import ./refusal { Refusal }
@@ -18,6 +18,7 @@ const max_signals_per_hour = 3_600
 const max_network_delay = 1m
 
 // A room's events sort by time, and then by a serial number, in the order that they were told.
+// An entry's number is its serial number.
 type EventKey = (Name, Moment, Int)
 
 // What the host said at the start of a game. `serial` is that of the stop which began it.
@@ -29,7 +30,7 @@ fn Booking.key(self, room: Name) -> EventKey { (room, @start, @serial) }
 data BookingIndexes { start: store.Index<EventKey> }
 
 BookingIndexes is store.Indexes<(Name, Int), Booking> {
-  fn add_keys(edit self, id: (Name, Int), booking: Booking) { @start.add(booking.key(id.0)) }
+  fn add_keys(edit self, id: (Name, Int), booking: Booking) { @start.add_unique(booking.key(id.0)) }
 }
 
 // Which version of its room's design a new game gets.
@@ -374,17 +375,56 @@ pub fn State.game(self, room: Name, number: Int, until: Moment) -> Game {
   booking = @booking(room, number)
   plan = @design(room, booking.version)
 
-  var last_key: EventKey = (room, until, @last_serial)
-  if @next_start(booking.key(room)) is some(next) and next.1 <= until { last_key = next }
-
-  marks = @marks.all()
-    .after(booking.key(room))
-    .through(last_key)
-    .map(row => Event { at: row.key().1, what: row.value() })
+  marks = @marks_of(room, booking, until)
   clock = GameClock(booking.start, marks, until)
   activity = @activity.all()
     .from((room, booking.start))
     .before((room, clock.closes_at(plan.time_limit)))
     .map(row => Event { at: row.key().1, what: row.value() })
   game.replay(plan, clock, marks + activity)
+}
+
+// The host's commands and the resets, up to the stop that begins the next game.
+fn State.marks_of(self, room: Name, booking: Booking, until: Moment) -> List<Event> {
+  var last_key: EventKey = (room, until, @last_serial)
+  if @next_start(booking.key(room)) is some(next) and next.1 <= until { last_key = next }
+
+  @marks.all()
+    .after(booking.key(room))
+    .through(last_key)
+    .map(row => Event { at: row.key().1, what: row.value() })
+}
+
+pub fn State.clock(self, room: Name, booking: Booking, until: Moment) -> GameClock {
+  GameClock(booking.start, @marks_of(room, booking, until), until)
+}
+
+// ## Entries
+
+// From the game's START until the next game begins, in the order that they take effect.
+pub fn State.entries(self, room: Name, booking: Booking) -> List<Entry> {
+  next = @next_start(booking.key(room))
+  var entries = @marks.all()
+    .under(room)
+    .from(booking.key(room))
+    .before(next)
+    .map(row => @entry(row.key(), row.value()))
+
+  for row in @activity.all().under(room).from((room, booking.start)) {
+    if next is some((_, begins, _)) and row.key().1 >= begins { break }
+    if row.value() is :solved(_) { entries.push(@entry(row.key(), row.value())) }
+  }
+
+  // The sort is stable, so a solution comes after any other entry of its moment.
+  entries.sort_by(entry => entry.at)
+  entries
+}
+
+fn State.entry(self, key: EventKey, what: Happening) -> Entry {
+  var deed = Deed.event(what)
+  if what is :stop and @bookings.find(it => it.start, key) is some((_, booking)) {
+    deed = :start(booking.team)
+  }
+
+  Entry { number: key.2, at: key.1, deed }
 }

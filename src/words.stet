@@ -42,6 +42,9 @@ pub fn clock_text(time: Duration) -> Text {
   "{seconds / 60}:{(seconds % 60).zero_pad(2)}"
 }
 
+// Writes a date and a time in UTC, without the fraction of a second.
+pub fn moment_text(at: Moment) -> Text { "{at.round_down(1s)}".replace(".000", "") }
+
 // Writes a length in the largest unit that's exact, for `parse_duration` to read.
 pub fn duration_text(length: Duration) -> Text {
   unit = Unit.all.last_where(each => length.ms() % each.length.ms() == 0)
