@@ -1,6 +1,6 @@
 // The host's commands. Each edits a draft of the State, which is discarded if it's refused.
 import ./events { Event }
-import ./protocol { Command }
+import ./protocol { Command, Correction }
 import ./refusal { Refusal }
 import ./state { State }
 import ./words { clock_text, Name }
@@ -12,6 +12,21 @@ pub fn run(edit state: State, room: Name, command: Command, at: Moment, now: Mom
     :mark(what) => mark(edit state, room, Event { at, what })
   }
 
+  reply(state, room, number, now)
+}
+
+// The reply is about the game that the correction is in afterward, if there's one.
+pub fn correct(edit state: State, room: Name, correction: Correction, now: Moment) -> Text {
+  state.check_room(room)
+  affected = match correction {
+    :strike(entry) => state.set_struck(room, entry, true)
+    :restore(entry) => state.set_struck(room, entry, false)
+  }
+
+  if affected is some(number) { reply(state, room, number, now) } else { "OK" }
+}
+
+fn reply(state: State, room: Name, number: Int, now: Moment) -> Text {
   played = state.game(room, number, now)
   "OK game {number} {played.status.label} {clock_text(played.end)}"
 }

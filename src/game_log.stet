@@ -7,9 +7,10 @@ import ./layout { columns, Row }
 import ./words { clock_text, moment_text }
 
 // Why an entry doesn't count.
-pub type Note = over | staff
+pub type Note = struck | over | staff
 
 pub fn note(entry: Entry, plan: Design, clock: GameClock, played: Game) -> Note? {
+  if entry.is_struck { return :struck }
   if played.had_ended(clock.instant(entry.at), plan) { return :over }
   if entry.deed is :event(:solved(_)) and clock.stood_still(entry.at) { return :staff }
   none

@@ -703,6 +703,19 @@ fn Story.prop(self, age: Duration, event: Str) {
   expect prop("{event} {aged(age, @began)}") == "OK {event.cut_last(' ').1 else ""}"
 }
 
+// The reply about a game that's playing, and had played that long when the story began. It's for
+// the call that comes after it.
+fn Story.playing(self, number: Int, played: Duration) -> Text {
+  "OK game {number} playing {words.clock_text(played + (Clock.monotonic() - @began))}"
+}
+
+// The number of the first entry that a LOG lists with that WHAT.
+fn entry_number(what: Str, question: Str = "LOG cellar") -> Text {
+  row = section(host(question), 0).first_where(each => each.ends_with(" {what}"))
+    else panic("the log has no {what}")
+  row.cut(' ').0
+}
+
 // The CLOCK, NOTE and WHAT of each row that a LOG lists.
 fn log_rows(question: Str = "LOG cellar") -> List<Text> {
   section(host(question), 0)[1..].map(row => row.words().list()[2..].join(" "))
@@ -790,6 +803,86 @@ test "a log that can't be shown is refused" {
     for line in ["LOG", "LOG cellar 0", "LOG cellar 1 1", "LOG cellar@1", "AGO 1m LOG cellar"] {
       expect host(line).starts_with("ERR syntax")
     }
+  })
+}
+
+test "striking a stray reset gives back the rest of the game, and restoring it undoes that" {
+  with_story(story => {
+    expect story.ago(50m, "START cellar Ann").starts_with("OK")
+    story.prop(45m, "diary solved a")
+    story.prop(44m, "clock reset a")
+    story.prop(40m, "portrait solved a")
+    story.prop(39m, "safe touch a")
+    first_log = host("LOG cellar")
+    expect log_rows() == [
+      "0:00 - START Ann",
+      "5:00 - solved diary",
+      "6:00 - reset clock",
+      "6:00 staff solved portrait",
+    ]
+
+    reset = entry_number("reset clock")
+    for _ in 0..2 {
+      expect story.playing(1, 50m) == host("STRIKE cellar {reset}")
+    }
+
+    for round in 0..3 {
+      if round == 1 { story.prop(44m, "clock reset a") }
+      if round == 2 { restart() }
+      expect log_rows()[2..] == ["6:00 struck reset clock", "10:00 - solved portrait"]
+      puzzles = section(host("GAME cellar"), 1)
+      expect puzzles[2] == "portrait 0:00 10:00 10:00 0 0 solved"
+      expect puzzles[4] == "safe - - - 1 1 locked"
+    }
+
+    for _ in 0..2 {
+      expect host("RESTORE cellar {reset}") == "OK game 1 stopped 6:00"
+    }
+
+    expect host("LOG cellar") == first_log
+  })
+}
+
+test "a misfired exit and a hint that was sent twice can be struck" {
+  with_story(story => {
+    expect story.ago(50m, "START cellar Ann").starts_with("OK")
+    story.prop(48m, "door solved a")
+    story.prop(45m, "diary solved a")
+    expect log_rows()[1..] == ["2:00 - solved door", "2:00 over solved diary"]
+    expect story.ago(47m, "HINT cellar diary Read it").starts_with("ERR over")
+
+    door = entry_number("solved door")
+    expect story.playing(1, 50m) == host("STRIKE cellar {door}")
+    expect section(host("REPORT cellar"), 2) == ["SHORTCUT GAMES WITHOUT"]
+
+    for _ in 0..2 {
+      expect story.ago(47m, "HINT cellar diary Read it").starts_with("OK")
+    }
+
+    expect section(host("REPORT cellar"), 4)[1..] == ["diary 2 1 0 1 1 followed Read it"]
+    expect host("STRIKE cellar {entry_number("HINT diary Read it")}").starts_with("OK")
+    expect section(host("REPORT cellar"), 4)[1..] == ["diary 1 1 0 0 - Read it"]
+  })
+}
+
+test "only an entry of that room can be struck or restored" {
+  with_story(story => {
+    expect host(shed_1) == "OK version 1"
+    expect story.ago(5m, "START cellar Ann").starts_with("OK")
+    expect story.ago(5m, "START shed Bob").starts_with("OK")
+    story.prop(4m, "diary touch a")  // This has the number 3.
+
+    word = each("STRIKE", "RESTORE")
+    for entry in [entry_number("START Bob", "LOG shed"), "3", "4"] {
+      expect host("{word} cellar {entry}").starts_with("ERR entry")
+    }
+
+    expect host("{word} attic 1").starts_with("ERR room")
+    for rest in ["", "cellar", "cellar 0", "cellar x", "cellar 1 1", "cellar@1 1"] {
+      expect host("{word} {rest}").starts_with("ERR syntax")
+    }
+
+    expect host("AGO 1m {word} cellar 1").starts_with("ERR syntax")
   })
 }
 

@@ -10,9 +10,12 @@ const default_hint_window = 5m
 pub type Request =
   | design(room: Name, time_limit: Length, hint_window: Length)
   | command(room: Name, command: Command, age: Duration)
+  | correction(room: Name, correction: Correction)
   | query(room: Name, query: Query)
 
 pub type Command = start(team: Phrase, choice: VersionChoice) | mark(HostAction)
+
+pub type Correction = strike(entry: Int) | restore(entry: Int)
 
 // A number that's left out means the latest.
 pub type Query =
@@ -33,7 +36,10 @@ pub fn parse(line: [u8]) -> Request fails Refusal {
     ["LOG", room, ..] => :query(name(room), :log(optional_number(parts[2..])))
     ["REPORT", room, ..] => :query(name(room), :report(optional_number(parts[2..])))
     ["DESIGN" | "SHOW" | "GAMES" | "GAME" | "LOG" | "REPORT", ..] => fail :syntax
-    ["AGO", _, "LOG", ..] => fail :syntax
+    ["STRIKE", room, entry] => :correction(name(room), :strike(number(entry)))
+    ["RESTORE", room, entry] => :correction(name(room), :restore(number(entry)))
+    ["STRIKE" | "RESTORE", ..] => fail :syntax
+    ["AGO", _, "LOG" | "STRIKE" | "RESTORE", ..] => fail :syntax
     ["AGO", age, ..] => parse_command(parts[2..], some(words.parse_age(age) else fail :syntax))
     else => parse_command(parts, none)
   }

@@ -6,7 +6,7 @@ import ./design { Design }
 import ./events { Deed, Entry, Event, Happening, PropSignal }
 import ./game { Game }
 import ./game_clock { GameClock }
-import ./protocol { Command }
+import ./protocol { Command, Correction }
 import ./state { VersionChoice }
 
 // One name begins with the other, and they sort next to each other.
@@ -19,6 +19,7 @@ type Room = Int where 0 <= it < 2
 type Puzzle = Int where 0 <= it < 3
 type Tick = Int where 0 <= it <= last_tick
 type Id = Int where 0 <= it < 4
+type Pick = Int where 0 <= it < 16  // Chooses among all of the numbers so far, and an unused one.
 
 type Step =
   | design(Room, Tick, has_safe: Bool)
@@ -28,6 +29,8 @@ type Step =
   | skip(Room, Tick, Puzzle)
   | hint(Room, Tick, Puzzle)
   | prop(Room, Tick, Puzzle, PropSignal, Id)
+  | strike(Room, Pick)
+  | restore(Room, Pick)
 
 // Two ticks are just the most that copies can differ by.
 fn moment(tick: Int) -> Moment { Moment.epoch() + 1us + 30s * tick }
@@ -45,7 +48,7 @@ fn plan_with(has_safe: Bool) -> Design {
 // ## The model
 
 type Told = began(game: Int) | event(Happening)
-type Line { number: Int, at: Moment, told: Told }
+type Line { number: Int, at: Moment, told: Told, is_struck: Bool = false }
 
 type ModelRoom {
   plans: List<Design> = [],
@@ -67,15 +70,18 @@ fn ModelRoom.record(edit self, at: Moment, told: Told) {
   @log.sort_by(line => line.at)
 }
 
-// The position of the game's START in the log.
+// The log as it would be if what's struck had never been told.
+fn ModelRoom.kept(self) -> List<Line> { @log.filter(line => not line.is_struck) }
+
+// The position of the game's START in that.
 fn ModelRoom.first(self, number: Int) -> Size {
-  @log.find_where(line => line.told == :began(number)) else panic("every game has a START")
+  @kept().find_where(line => line.told == :began(number)) else panic("every game has a START")
 }
 
 // The number of the last game that had started by then, or 0.
 fn ModelRoom.started_by(self, at: Moment) -> Int {
   var last = 0
-  for line in @log {
+  for line in @kept() {
     if line.at <= at and line.told is :began(number) { last = number }
   }
 
@@ -83,7 +89,7 @@ fn ModelRoom.started_by(self, at: Moment) -> Int {
 }
 
 fn ModelRoom.is_resumed_after(self, number: Int, at: Moment) -> Bool {
-  for line in @log[@first(number) + 1..] {
+  for line in @kept()[@first(number) + 1..] {
     if line.told is :began(_) { break }
     if line.at > at and line.told is :event(:resume) { return true }
   }
@@ -94,9 +100,9 @@ fn ModelRoom.is_resumed_after(self, number: Int, at: Moment) -> Bool {
 fn ModelRoom.plan(self, number: Int) -> Design { @plans[@versions[number - 1] - 1] }
 
 fn ModelRoom.game(self, number: Int, until: Moment) -> Game {
-  first = @first(number)
+  (kept, first) = (@kept(), @first(number))
   var own = List<Event>()
-  for Line { at, told, .. } in @log[first + 1..] {
+  for Line { at, told, .. } in kept[first + 1..] {
     if at > until { break }
     :event(what) = told else {
       own.push(Event { at, what: :stop })
@@ -107,7 +113,7 @@ fn ModelRoom.game(self, number: Int, until: Moment) -> Game {
   }
 
   // The clock alone decides which of these count, so a game gets all of the room's.
-  felt = @log.filter_map(line => {
+  felt = kept.filter_map(line => {
     if line.told is :event(what) and what is :touch(_) | :solved(_) {
       some(Event { at: line.at, what })
     } else {
@@ -115,7 +121,7 @@ fn ModelRoom.game(self, number: Int, until: Moment) -> Game {
     }
   })
 
-  game.replay(@plan(number), GameClock(@log[first].at, own, until), own + felt)
+  game.replay(@plan(number), GameClock(kept[first].at, own, until), own + felt)
 }
 
 // The entries of each game, under its number, and under 0 those from before the first.
@@ -129,7 +135,7 @@ fn ModelRoom.logs(self) -> List<List<Entry>> {
       :event(what) => :event(what)
     }
 
-    logs[current].push(Entry { number: line.number, at: line.at, deed })
+    logs[current].push(Entry { number: line.number, at: line.at, deed, is_struck: line.is_struck })
   }
 
   logs
@@ -192,6 +198,22 @@ fn ModelRoom.prop(edit self, name: Name, id: Id, signal: PropSignal, at: Moment)
   none
 }
 
+// Returns the reply.
+fn ModelRoom.set_struck(edit self, number: Int, is_struck: Bool) -> Text {
+  edit line = @log.first_where(each => each.number == number) else return "ERR entry"
+  if line.told is :event(:touch(_)) | :began(_) { return "ERR entry" }
+  line.is_struck = is_struck
+
+  found = @logs().find_where(log => log.any(entry => entry.number == number))
+    else panic("every entry is in a log, or before the first")
+  if found == 0 { "OK" } else { @reply(found) }
+}
+
+fn ModelRoom.reply(self, number: Int) -> Text {
+  played = @game(number, now)
+  "OK game {number} {played.status.label} {words.clock_text(played.end)}"
+}
+
 // ## Both together
 
 type World { saved: State = State(), models: List<ModelRoom> = [] }
@@ -205,6 +227,17 @@ fn World.command(edit self, room: Room, tick: Tick, command: Command) {
   at = moment(tick)
   refusal = refusal_of(() => _ = commands.run(edit @saved, rooms[room], command, at, now))
   expect refusal == @models[room].command(command, at)
+}
+
+fn World.correct(edit self, room: Room, correction: Correction) {
+  reply = commands.correct(edit @saved, rooms[room], correction, now) catch reason {
+    "ERR {reason.name}"
+  }
+
+  expect reply == match correction {
+    :strike(entry) => @models[room].set_struck(entry, true)
+    :restore(entry) => @models[room].set_struck(entry, false)
+  }
 }
 
 // Whatever the model allows, a start never takes playing time or an escape from another game.
@@ -240,6 +273,8 @@ fn World.take_step(edit self, step: Step) {
       refusal = refusal_of(() => @saved.add_prop_event(rooms[room], name, "{id}", signal, at))
       expect refusal == @models[room].prop(name, id, signal, at)
     }
+    :strike(room, pick) => @correct(room, :strike(1 + pick % (told + 1)))
+    :restore(room, pick) => @correct(room, :restore(1 + pick % (told + 1)))
   }
 }
 

@@ -21,6 +21,14 @@ const max_network_delay = 1m
 // An entry's number is its serial number.
 type EventKey = (Name, Moment, Int)
 
+data EventIndexes { entry: store.Index<Int> }
+
+EventIndexes is store.Indexes<EventKey, Happening> {
+  fn add_keys(edit self, key: EventKey, what: Happening) {
+    if what is not :touch(_) { @entry.add_unique(key.2) }
+  }
+}
+
 // What the host said at the start of a game. `serial` is that of the stop which began it.
 pub data Booking { team: Phrase, version: Int, start: Moment, serial: Int }
 
@@ -58,8 +66,11 @@ pub type State {
 
   // Touches and solutions are kept apart from the other events, so that a game can be read without
   // all that the props felt before the next one.
-  activity: store.Table<EventKey, Happening, store.OnDisk> = store.Table(),
-  marks: store.Table<EventKey, Happening, store.OnDisk> = store.Table(),
+  activity: store.Table<EventKey, Happening, store.OnDisk, EventIndexes> = store.Table(),
+  marks: store.Table<EventKey, Happening, store.OnDisk, EventIndexes> = store.Table(),
+
+  // The entries that are struck. Their own rows stay as they were.
+  strikes: store.Table<EventKey, (), store.OnDisk> = store.Table(),
 
   last_serial: Int = 0,
   pub readonly latest_time: Moment = Moment.epoch(),  // No event or design is later than this.
@@ -271,7 +282,12 @@ pub fn State.booking(self, room: Name, number: Int) -> Booking {
 
 // The number of the last game that had started by then.
 pub fn State.game_at(self, room: Name, at: Moment) -> Int? {
-  for row in @bookings.all_by(it => it.start).under(room).through((room, at)).reversed() {
+  @game_through((room, at, @last_serial))
+}
+
+// The same for a point among the events of one moment.
+fn State.game_through(self, key: EventKey) -> Int? {
+  for row in @bookings.all_by(it => it.start).under(key.0).through(key).reversed() {
     return row.key().1
   }
 
@@ -294,10 +310,14 @@ fn State.has_left_by(self, room: Name, last: Int, at: Moment) -> Bool {
   }
 }
 
-// Whether there's a resume between then and the next game.
+// Whether there's an unstruck resume between then and the next game.
 fn State.is_resumed_after(self, room: Name, at: Moment) -> Bool {
   key: EventKey = (room, at, @last_serial)
-  @marks.all().under(room).after(key).before(@next_start(key)).any(row => row.value() is :resume)
+  @marks.all()
+    .under(room)
+    .after(key)
+    .before(@next_start(key))
+    .any(row => { row.value() is :resume and not @strikes.has(row.key()) })
 }
 
 // Returns the game's number. It begins with a stop, so that the last game can't run into it, even
@@ -380,7 +400,7 @@ pub fn State.game(self, room: Name, number: Int, until: Moment) -> Game {
   activity = @activity.all()
     .from((room, booking.start))
     .before((room, clock.closes_at(plan.time_limit)))
-    .map(row => Event { at: row.key().1, what: row.value() })
+    .filter_map(row => @unless_struck(row.key(), row.value()))
   game.replay(plan, clock, marks + activity)
 }
 
@@ -392,7 +412,13 @@ fn State.marks_of(self, room: Name, booking: Booking, until: Moment) -> List<Eve
   @marks.all()
     .after(booking.key(room))
     .through(last_key)
-    .map(row => Event { at: row.key().1, what: row.value() })
+    .filter_map(row => @unless_struck(row.key(), row.value()))
+}
+
+// A touch can't be struck, so it isn't looked up.
+fn State.unless_struck(self, key: EventKey, what: Happening) -> Event? {
+  if what is not :touch(_) and @strikes.has(key) { return none }
+  Event { at: key.1, what }
 }
 
 pub fn State.clock(self, room: Name, booking: Booking, until: Moment) -> GameClock {
@@ -426,5 +452,18 @@ fn State.entry(self, key: EventKey, what: Happening) -> Entry {
     deed = :start(booking.team)
   }
 
-  Entry { number: key.2, at: key.1, deed }
+  Entry { number: key.2, at: key.1, deed, is_struck: @strikes.has(key) }
+}
+
+// Strikes or restores an entry. Returns the number of the game that it's in afterward.
+pub fn State.set_struck(edit self, room: Name, entry: Int, is_struck: Bool) -> Int? {
+  (key, what) = @marks.find(it => it.entry, entry)
+    else @activity.find(it => it.entry, entry)
+    else fail Refusal.entry
+  if key.0 != room or @entry(key, what).deed is :start(_) { fail Refusal.entry }
+
+  if is_struck { @strikes.put(key, ()) } else { @strikes.remove(key) }
+
+  // A solution comes after a start at the same moment, whichever was told first.
+  if what is :solved(_) { @game_at(room, key.1) } else { @game_through(key) }
 }

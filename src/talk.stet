@@ -90,6 +90,10 @@ fn respond(edit connection: listener.Connection, line: [u8], timebase: Timebase)
       now = timebase.now()
       state.change(draft => commands.run(edit draft, room, command, now - age, now))
     }
+    // The time is read in the change, so that it's never before a game that another host has just
+    // started.
+    :correction(room, correction) =>
+      state.change(draft => commands.correct(edit draft, room, correction, timebase.now()))
     :query(room, query) => {
       lines = queries.answer(room, query, timebase.now())
       (["OK {lines.size}"] + lines).join("\n")
