@@ -22,6 +22,11 @@ pub fn page(entries: [Entry], plan: Design, clock: GameClock, played: Game) -> L
   }))
 }
 
+// For a game whose START is struck, and so has no clock.
+pub fn struck_page(entries: [Entry]) -> List<Text> {
+  list(entries.map(entry => row(entry, 0s, :struck)))
+}
+
 fn list(rows: [Row]) -> List<Text> { columns("ENTRY TIME CLOCK NOTE WHAT", "><><<", rows) }
 
 fn row(entry: Entry, reading: Duration, why: Note?) -> Row {

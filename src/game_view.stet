@@ -9,12 +9,18 @@ import ./timing { Outcome }
 import ./words { clock_text, moment_text }
 
 pub fn summary_row(number: Int, booking: Booking, played: Game) -> Row {
+  game_row(number, booking, played.status.label, played.end)
+}
+
+pub fn struck_row(number: Int, booking: Booking) -> Row { game_row(number, booking, "struck", 0s) }
+
+fn game_row(number: Int, booking: Booking, status: Str, played: Duration) -> Row {
   [
     "{number}",
     moment_text(booking.start),
     "{booking.version}",
-    played.status.label,
-    clock_text(played.end),
+    status,
+    clock_text(played),
     booking.team,
   ]
 }

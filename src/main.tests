@@ -886,6 +886,82 @@ test "only an entry of that room can be struck or restored" {
   })
 }
 
+test "a false start never took place once it's struck" {
+  with_story(story => {
+    for (age, command) in [
+      (50m, "START cellar Ann"),
+      (40m, "STOP cellar"),
+      (38m, "START cellar Oops"),
+      (30m, "HINT cellar diary Read it"),
+    ] {
+      expect story.ago(age, command).starts_with("OK")
+    }
+
+    story.prop(28m, "diary solved a")
+    oops = entry_number("START Oops")
+    expect host("STRIKE cellar {oops}") == "OK game 1 stopped 10:00"
+    expect story.playing(1, 47m) == story.ago(37m, "RESUME cellar")
+
+    page = host("GAME cellar")
+    expect listed_games(page)[0].starts_with("1 playing ")
+    expect section(page, 1)[1] == "diary 0:00 19:00 19:00 0 0 solved"
+    expect section(page, 3)[1..] == ["17:00 diary helped Read it"]
+    expect listed_games(host("GAMES cellar"))[0] == "2 struck 0:00 Oops"
+    expect listed_games(host("GAME cellar 2")) == ["2 struck 0:00 Oops"]
+    expect host("GAME cellar 2").starts_with("OK 2\n")
+    expect log_rows("LOG cellar 2") == ["0:00 struck START Oops"]
+    expect section(host("REPORT cellar"), 0) == ["Version 1, 1 game, 1 playing, and 1 left out"]
+
+    expect story.playing(2, 38m) == host("RESTORE cellar {oops}")
+    expect listed_games(host("GAME cellar 1")) == ["1 stopped 10:00 Ann"]
+    expect section(host("GAME cellar 1"), 3) == ["AT PUZZLE VERDICT HINT"]
+  })
+}
+
+test "a late start is struck and sent again, though another game has begun since" {
+  with_story(story => {
+    expect story.ago(175m, "START cellar Ann").starts_with("OK")
+    expect story.ago(30m, "START cellar Bob").starts_with("OK")
+    story.prop(177m, "diary solved a")
+    story.prop(150m, "door solved a")
+    expect host("STRIKE cellar {entry_number("START Ann", "LOG cellar 1")}") == "OK"
+    expect story.ago(180m, "START cellar Ann") == "OK game 3 escaped 30:00"
+    expect log_rows("LOG cellar 3")
+      == ["0:00 - START Ann", "3:00 - solved diary", "5:00 struck START Ann", "30:00 - solved door"]
+    expect listed_games(host("GAMES cellar")).map(row => Text(row.cut(' ').0)) == ["3", "2", "1"]
+    expect listed_games(host("GAME cellar"))[0].starts_with("2 playing ")
+    expect log_rows() == ["0:00 - START Bob"]
+    expect story.playing(2, 30m) == host("HINT cellar diary Read it")
+  })
+}
+
+test "a resume that falls to the game before is struck while a start is mended" {
+  with_story(story => {
+    story.tell_ann_and_cy()
+    (late_start, resume) = (entry_number("START Cy"), entry_number("RESUME"))
+    expect host("STRIKE cellar {late_start}") == "OK game 1 out-of-time 60:00"
+    expect story.ago(105m, "START cellar Cy").starts_with("ERR overlap")
+    expect host("STRIKE cellar {resume}") == "OK game 1 stopped 10:00"
+    expect story.ago(105m, "START cellar Cy") == "OK game 3 stopped 15:00"
+    expect host("RESTORE cellar {resume}") == "OK game 3 out-of-time 60:00"
+    expect host("RESTORE cellar {late_start}") == "OK game 2 out-of-time 60:00"
+    expect listed_games(host("GAME cellar 3")) == ["3 stopped 5:00 Cy"]
+  })
+}
+
+test "a room whose only start is struck has no game" {
+  with_story(story => {
+    expect story.ago(5m, "START cellar Ann").starts_with("OK")
+    expect host("STRIKE cellar {entry_number("START Ann")}") == "OK"
+    for line in ["GAME cellar", "LOG cellar", "STOP cellar"] {
+      expect host(line).starts_with("ERR game")
+    }
+
+    expect log_rows("LOG cellar 1") == ["0:00 struck START Ann"]
+    expect section(host("REPORT cellar"), 0) == ["Version 1, 0 games, and 1 left out"]
+  })
+}
+
 // ## Reports
 
 // Tells of a game that started `hours` ago. Each event is a minute of that game, and either a

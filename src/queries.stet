@@ -37,9 +37,12 @@ fn list_games(saved: State, room: Name, last: Int?, now: Moment) -> List<Text> {
   var rows = List<Row>()
   for back in 0..min(newest, games_per_page) {
     number = newest - back
-    rows.push(
-      game_view.summary_row(number, saved.booking(room, number), saved.game(room, number, now))
-    )
+    booking = saved.booking(room, number)
+    if saved.is_struck(room, booking) {
+      rows.push(game_view.struck_row(number, booking))
+    } else {
+      rows.push(game_view.summary_row(number, booking, saved.game(room, number, now)))
+    }
   }
 
   game_view.list(rows)
@@ -58,6 +61,10 @@ fn describe_game(saved: State, room: Name, wanted: Int?, now: Moment) -> List<Te
 
   number = chosen_game(saved, room, wanted, now)
   booking = saved.booking(room, number)
+  if saved.is_struck(room, booking) {
+    return game_view.list([game_view.struck_row(number, booking)])
+  }
+
   game_view.page(
     number,
     booking,
@@ -69,8 +76,10 @@ fn describe_game(saved: State, room: Name, wanted: Int?, now: Moment) -> List<Te
 fn list_entries(saved: State, room: Name, wanted: Int?, now: Moment) -> List<Text> {
   number = chosen_game(saved, room, wanted, now)
   booking = saved.booking(room, number)
+  entries = saved.entries(room, booking)
+  if saved.is_struck(room, booking) { return game_log.struck_page(entries) }
   game_log.page(
-    saved.entries(room, booking),
+    entries,
     saved.design(room, booking.version),
     saved.clock(room, booking, now),
     saved.game(room, number, now),
@@ -84,7 +93,7 @@ fn describe_version(saved: State, room: Name, version: Int, now: Moment) -> List
 fn add_up(saved: State, room: Name, version: Int, now: Moment) -> Report {
   claim if succeeds { saved.plan_of(room, version) == result.plan }
 
-  // Only that version's games are added, and as many as there are.
+  // Only that version's games are added, and the rest of them are counted as left out.
   claim before Report.add(_, played) {
     any State.game(_, its_room, number, _) returned found {
       found == played and its_room == room and saved.version_of(room, number) == version
@@ -93,15 +102,23 @@ fn add_up(saved: State, room: Name, version: Int, now: Moment) -> Report {
 
   claim if succeeds {
     any State.game_count(_, its_room) returned count {
-      its_room == room and result.statuses.size == games_of_version(saved, room, version, count)
+      its_room == room
+        and result.statuses.size + result.left_out == games_of_version(saved, room, version, count)
     }
   }
 
   var found = Report(saved.design(room, version))
   for number in 1..saved.game_count(room) + 1 {
-    invariant found.statuses.size == games_of_version(saved, room, version, number - 1)
+    invariant found.statuses.size + found.left_out
+      == games_of_version(saved, room, version, number - 1)
 
-    if saved.booking(room, number).version == version { found.add(saved.game(room, number, now)) }
+    booking = saved.booking(room, number)
+    if booking.version != version { continue }
+    if saved.is_struck(room, booking) {
+      found.left_out += 1
+    } else {
+      found.add(saved.game(room, number, now))
+    }
   }
 
   found

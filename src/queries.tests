@@ -73,7 +73,11 @@ fn ModelRoom.record(edit self, at: Moment, told: Told) {
 // The log as it would be if what's struck had never been told.
 fn ModelRoom.kept(self) -> List<Line> { @log.filter(line => not line.is_struck) }
 
-// The position of the game's START in that.
+fn ModelRoom.took_place(self, number: Int) -> Bool {
+  @kept().any(line => line.told == :began(number))
+}
+
+// The position of the game's START among the lines that are kept.
 fn ModelRoom.first(self, number: Int) -> Size {
   @kept().find_where(line => line.told == :began(number)) else panic("every game has a START")
 }
@@ -128,7 +132,7 @@ fn ModelRoom.game(self, number: Int, until: Moment) -> Game {
 fn ModelRoom.logs(self) -> List<List<Entry>> {
   var logs = List.filled(@versions.size + 1, List<Entry>()), current = 0
   for line in @log.sorted_by(line => (line.at, line.told is :event(:solved(_)))) {
-    if line.told is :began(number) { current = number }
+    if line.told is :began(number) and not line.is_struck { current = number }
     deed: Deed = match line.told {
       :began(_) => :start("Team")
       :event(:touch(_)) => continue
@@ -201,7 +205,7 @@ fn ModelRoom.prop(edit self, name: Name, id: Id, signal: PropSignal, at: Moment)
 // Returns the reply.
 fn ModelRoom.set_struck(edit self, number: Int, is_struck: Bool) -> Text {
   edit line = @log.first_where(each => each.number == number) else return "ERR entry"
-  if line.told is :event(:touch(_)) | :began(_) { return "ERR entry" }
+  if line.told is :event(:touch(_)) { return "ERR entry" }
   line.is_struck = is_struck
 
   found = @logs().find_where(log => log.any(entry => entry.number == number))
@@ -229,6 +233,16 @@ fn World.command(edit self, room: Room, tick: Tick, command: Command) {
   expect refusal == @models[room].command(command, at)
 }
 
+// The room's games that took place, by number, as the code has them.
+fn World.games(self, room: Room) -> Map<Int, Game> {
+  var games = Map<Int, Game>()
+  for number in 1..=@saved.game_count(rooms[room]) {
+    games[number] = @saved.game(rooms[room], number, now) catch :game { continue }
+  }
+
+  games
+}
+
 fn World.correct(edit self, room: Room, correction: Correction) {
   reply = commands.correct(edit @saved, rooms[room], correction, now) catch reason {
     "ERR {reason.name}"
@@ -242,11 +256,10 @@ fn World.correct(edit self, room: Room, correction: Correction) {
 
 // Whatever the model allows, a start never takes playing time or an escape from another game.
 fn World.start(edit self, room: Room, tick: Tick, choice: VersionChoice) {
-  name = rooms[room]
-  earlier = List.filled_by(@saved.game_count(name), index => @saved.game(name, index + 1, now))
+  others = @games(room)
   @command(room, tick, :start("Team", choice))
-  for index, was in earlier {
-    played = @saved.game(name, index + 1, now)
+  for number, was in others {
+    played = @saved.game(rooms[room], number, now)
     expect played.end == was.end
     expect (played.status is :escaped) == (was.status is :escaped)
   }
@@ -308,6 +321,12 @@ fn World.expect_same_games(self, room: Room) {
   for index, version in model.versions {
     booking = @saved.booking(rooms[room], index + 1)
     expect booking.version == version
+    if not model.took_place(index + 1) {
+      expect @saved.game(rooms[room], index + 1, now) fails Refusal.game
+      reports[version - 1].left_out += 1
+      continue
+    }
+
     expect @saved.entries(rooms[room], booking) == logs[index + 1]
     @expect_true_notes(room, index + 1)
     played = model.game(index + 1, now)
@@ -320,7 +339,7 @@ fn World.expect_same_games(self, room: Room) {
   }
 }
 
-fn expect_agreement(steps: [Step]) {
+fn world_after(steps: [Step]) -> World {
   var world = World {}
   for room in 0..2 {
     world.models.push(ModelRoom {})
@@ -328,6 +347,12 @@ fn expect_agreement(steps: [Step]) {
   }
 
   for step in steps { world.take_step(step) }
+
+  world
+}
+
+fn expect_agreement(steps: [Step]) {
+  world = world_after(steps)
   for room in 0..2 { world.expect_same_games(room) }
 }
 
@@ -384,5 +409,56 @@ test "a start at any moment leaves the last game its time and its escape" (
   if next_game is some(tick) { steps.insert(0, :start(0, tick, :latest)) }
   for tick in 0..=last_tick {
     expect_agreement(steps + [:start(0, tick, :latest_at_start)])
+  }
+}
+
+// ## What must never happen, whatever the model says
+
+// Games that are back to back, with the numbers 1, 2 and 4 for their STARTs.
+const crowded: List<Step> = [
+  :start(0, 8, :latest),
+  :start(0, 1, :latest),
+  :stop(0, 4),
+  :start(0, 4, :latest),
+]
+
+test "no event counts in two games, whatever was struck or restored" (
+  steps: List<Step>,
+  signal: PropSignal,
+  puzzle: Puzzle,
+) {
+  set_time_limit(120s)
+  world = world_after(crowded + steps)
+  before = world.games(0)
+  for tick in 0..=last_tick {
+    var after = copy world
+    after.saved.add_prop_event(rooms[0], puzzles[puzzle], "new", signal, moment(tick))
+    expect after.games(0).count((number, played) => before.get(number) != played) <= 1
+  }
+}
+
+test "striking a new event leaves the games as they were before it was told" (
+  steps: List<Step>,
+  last: Step,
+) {
+  var world = world_after(crowded + steps)
+  before = [world.games(0), world.games(1)]
+  told = world.models.map(model => model.log.size)
+  world.take_step(last)
+  for room in 0..2 {
+    if world.models[room].log.size == told[room] or last is :prop(_, _, _, :touch, _) { continue }
+    world.correct(room, :strike(told.sum() + 1))
+    expect world.games(room) == before[room]
+  }
+}
+
+test "restoring any entry undoes its strike exactly" (steps: List<Step>) {
+  set_time_limit(120s)
+  var world = world_after(crowded + steps)
+  before = world.games(0)
+  for line in world.models[0].kept() {
+    world.correct(0, :strike(line.number))
+    world.correct(0, :restore(line.number))
+    expect world.games(0) == before
   }
 }

@@ -23,6 +23,7 @@ fn summary(version: Int, report: Report) -> List<Text> {
     if count > 0 { parts.push("{count} {status.label}") }
   }
 
+  if report.left_out > 0 { parts.push("and {report.left_out} left out") }
   [parts.join(", ")]
 }
 

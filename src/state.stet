@@ -280,6 +280,11 @@ pub fn State.booking(self, room: Name, number: Int) -> Booking {
   @bookings.get((room, number)) else fail Refusal.game
 }
 
+// Whether the game's START is struck, so that it never took place.
+pub fn State.is_struck(self, room: Name, booking: Booking) -> Bool {
+  @strikes.has(booking.key(room))
+}
+
 // The number of the last game that had started by then.
 pub fn State.game_at(self, room: Name, at: Moment) -> Int? {
   @game_through((room, at, @last_serial))
@@ -288,15 +293,17 @@ pub fn State.game_at(self, room: Name, at: Moment) -> Int? {
 // The same for a point among the events of one moment.
 fn State.game_through(self, key: EventKey) -> Int? {
   for row in @bookings.all_by(it => it.start).under(key.0).through(key).reversed() {
-    return row.key().1
+    if not @strikes.has(row.walk_key()) { return row.key().1 }
   }
 
   none
 }
 
-// The first START after that point, which ends the game before it.
+// The first unstruck START after that point, which ends the game before it.
 fn State.next_start(self, key: EventKey) -> EventKey? {
-  for row in @bookings.all_by(it => it.start).under(key.0).after(key) { return row.walk_key() }
+  for row in @bookings.all_by(it => it.start).under(key.0).after(key) {
+    if not @strikes.has(row.walk_key()) { return row.walk_key() }
+  }
 
   none
 }
@@ -393,6 +400,7 @@ pub fn State.game(self, room: Name, number: Int, until: Moment) -> Game {
   }
 
   booking = @booking(room, number)
+  if @is_struck(room, booking) { fail Refusal.game }
   plan = @design(room, booking.version)
 
   marks = @marks_of(room, booking, until)
@@ -428,7 +436,10 @@ pub fn State.clock(self, room: Name, booking: Booking, until: Moment) -> GameClo
 // ## Entries
 
 // From the game's START until the next game begins, in the order that they take effect.
+// A struck game has only its START.
 pub fn State.entries(self, room: Name, booking: Booking) -> List<Entry> {
+  if @is_struck(room, booking) { return [@entry(booking.key(room), :stop)] }
+
   next = @next_start(booking.key(room))
   var entries = @marks.all()
     .under(room)
@@ -460,7 +471,7 @@ pub fn State.set_struck(edit self, room: Name, entry: Int, is_struck: Bool) -> I
   (key, what) = @marks.find(it => it.entry, entry)
     else @activity.find(it => it.entry, entry)
     else fail Refusal.entry
-  if key.0 != room or @entry(key, what).deed is :start(_) { fail Refusal.entry }
+  if key.0 != room { fail Refusal.entry }
 
   if is_struck { @strikes.put(key, ()) } else { @strikes.remove(key) }
 
