@@ -15,12 +15,16 @@ pub fn run(edit state: State, room: Name, command: Command, at: Moment, now: Mom
   reply(state, room, number, now)
 }
 
-// The reply is about the game that the correction is in afterward, if there's one.
+// The reply is about that game, or the one that the entry is in afterward, if there's one.
 pub fn correct(edit state: State, room: Name, correction: Correction, now: Moment) -> Text {
   state.check_room(room)
-  affected = match correction {
+  affected: Int? = match correction {
     :strike(entry) => state.set_struck(room, entry, true)
     :restore(entry) => state.set_struck(room, entry, false)
+    :void(number) | :unvoid(number) => {
+      state.set_void(room, number, correction is :void(_))
+      number
+    }
   }
 
   if affected is some(number) { reply(state, room, number, now) } else { "OK" }
@@ -28,7 +32,8 @@ pub fn correct(edit state: State, room: Name, correction: Correction, now: Momen
 
 fn reply(state: State, room: Name, number: Int, now: Moment) -> Text {
   played = state.game(room, number, now)
-  "OK game {number} {played.status.label} {clock_text(played.end)}"
+  status = played.status.shown(state.is_void(room, number))
+  "OK game {number} {status} {clock_text(played.end)}"
 }
 
 // Returns the number of the game that the event is part of.

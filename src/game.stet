@@ -15,6 +15,11 @@ pub table Status | is_over: Bool | label: Str {
   out_of_time    | true          | "out-of-time"
 }
 
+// A void game only reads differently. It's still playing, stopped or over like any other.
+pub fn Status.shown(self, is_void: Bool) -> Str {
+  if is_void { "void" } else { @label }
+}
+
 pub data Hint { puzzle: Size, at: Instant, text: Phrase }
 
 // Its Durations are readings of the clock.

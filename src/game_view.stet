@@ -8,8 +8,8 @@ import ./stretches
 import ./timing { Outcome }
 import ./words { clock_text, moment_text }
 
-pub fn summary_row(number: Int, booking: Booking, played: Game) -> Row {
-  game_row(number, booking, played.status.label, played.end)
+pub fn summary_row(number: Int, booking: Booking, played: Game, is_void: Bool) -> Row {
+  game_row(number, booking, played.status.shown(is_void), played.end)
 }
 
 pub fn struck_row(number: Int, booking: Booking) -> Row { game_row(number, booking, "struck", 0s) }
@@ -29,9 +29,15 @@ pub fn list(rows: [Row]) -> List<Text> {
   columns("GAME STARTED VERSION STATUS PLAYED TEAM", "><><><", rows)
 }
 
-pub fn page(number: Int, booking: Booking, plan: Design, played: Game) -> List<Text> {
+pub fn page(
+  number: Int,
+  booking: Booking,
+  plan: Design,
+  played: Game,
+  is_void: Bool,
+) -> List<Text> {
   layout.page([
-    list([summary_row(number, booking, played)]),
+    list([summary_row(number, booking, played, is_void)]),
     puzzle_table(plan, played),
     stretch_table(plan, played),
     hint_table(plan, played),

@@ -953,12 +953,63 @@ test "a room whose only start is struck has no game" {
   with_story(story => {
     expect story.ago(5m, "START cellar Ann").starts_with("OK")
     expect host("STRIKE cellar {entry_number("START Ann")}") == "OK"
-    for line in ["GAME cellar", "LOG cellar", "STOP cellar"] {
+    for line in ["GAME cellar", "LOG cellar", "STOP cellar", "VOID cellar 1", "UNVOID cellar 1"] {
       expect host(line).starts_with("ERR game")
     }
 
     expect log_rows("LOG cellar 1") == ["0:00 struck START Ann"]
     expect section(host("REPORT cellar"), 0) == ["Version 1, 0 games, and 1 left out"]
+  })
+}
+
+test "a void game is left out of the report, and is otherwise like any other" {
+  with_story(story => {
+    story.tell_ann_and_cy()
+    (report, log) = (host("REPORT cellar"), host("LOG cellar"))
+    for _ in 0..2 { expect host("VOID cellar 2") == "OK game 2 void 60:00" }
+    expect listed_games(host("GAMES cellar")) == ["2 void 60:00 Cy", "1 stopped 10:00 Ann"]
+    expect listed_games(host("GAME cellar")) == ["2 void 60:00 Cy"]
+    expect section(host("GAME cellar"), 1)[1] == "diary 0:00 - 60:00 0 0 unfinished"
+    expect host("LOG cellar") == log
+    expect section(host("REPORT cellar"), 0) == ["Version 1, 1 game, 1 stopped, and 1 left out"]
+    expect story.ago(85m, "START cellar Bob").starts_with("ERR overlap")
+    expect host("RESUME cellar").starts_with("ERR over:")
+    expect host("STOP cellar") == "OK game 2 void 60:00"
+
+    for _ in 0..2 {
+      expect host("UNVOID cellar 2") == "OK game 2 out-of-time 60:00"
+    }
+
+    expect host("REPORT cellar") == report
+  })
+}
+
+test "a void game that's struck is left out once, and is still void when it's restored" {
+  with_story(story => {
+    expect story.ago(2h, "START cellar Staff").starts_with("OK")
+    entry = entry_number("START Staff")
+    expect host("DESIGN cellar 1h\nhatch\n.") == "OK version 2"
+    expect host("VOID cellar 1") == "OK game 1 void 60:00"
+    expect host("STRIKE cellar {entry}") == "OK"
+    expect listed_games(host("GAMES cellar")) == ["1 struck 0:00 Staff"]
+    expect versions("cellar") == ["1"]
+    expect section(host("REPORT cellar 1"), 0) == ["Version 1, 0 games, and 1 left out"]
+    expect section(host("REPORT cellar 2"), 0) == ["Version 2, 0 games"]
+    expect host("RESTORE cellar {entry}") == "OK game 1 void 60:00"
+  })
+}
+
+test "only a game of that room can be voided or put back" {
+  with_story(story => {
+    expect story.ago(5m, "START cellar Ann").starts_with("OK")
+    word = each("VOID", "UNVOID")
+    expect host("{word} cellar 2").starts_with("ERR game")
+    expect host("{word} attic 1").starts_with("ERR room")
+    for rest in ["", "cellar", "cellar 0", "cellar x", "cellar 1 1", "cellar@1 1"] {
+      expect host("{word} {rest}").starts_with("ERR syntax")
+    }
+
+    expect host("AGO 1m {word} cellar 1").starts_with("ERR syntax")
   })
 }
 

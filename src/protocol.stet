@@ -15,7 +15,7 @@ pub type Request =
 
 pub type Command = start(team: Phrase, choice: VersionChoice) | mark(HostAction)
 
-pub type Correction = strike(entry: Int) | restore(entry: Int)
+pub type Correction = strike(entry: Int) | restore(entry: Int) | void(game: Int) | unvoid(game: Int)
 
 // A number that's left out means the latest.
 pub type Query =
@@ -38,8 +38,10 @@ pub fn parse(line: [u8]) -> Request fails Refusal {
     ["DESIGN" | "SHOW" | "GAMES" | "GAME" | "LOG" | "REPORT", ..] => fail :syntax
     ["STRIKE", room, entry] => :correction(name(room), :strike(number(entry)))
     ["RESTORE", room, entry] => :correction(name(room), :restore(number(entry)))
-    ["STRIKE" | "RESTORE", ..] => fail :syntax
-    ["AGO", _, "LOG" | "STRIKE" | "RESTORE", ..] => fail :syntax
+    ["VOID", room, game] => :correction(name(room), :void(number(game)))
+    ["UNVOID", room, game] => :correction(name(room), :unvoid(number(game)))
+    ["STRIKE" | "RESTORE" | "VOID" | "UNVOID", ..] => fail :syntax
+    ["AGO", _, "LOG" | "STRIKE" | "RESTORE" | "VOID" | "UNVOID", ..] => fail :syntax
     ["AGO", age, ..] => parse_command(parts[2..], some(words.parse_age(age) else fail :syntax))
     else => parse_command(parts, none)
   }

@@ -41,7 +41,8 @@ fn list_games(saved: State, room: Name, last: Int?, now: Moment) -> List<Text> {
     if saved.is_struck(room, booking) {
       rows.push(game_view.struck_row(number, booking))
     } else {
-      rows.push(game_view.summary_row(number, booking, saved.game(room, number, now)))
+      played = saved.game(room, number, now)
+      rows.push(game_view.summary_row(number, booking, played, saved.is_void(room, number)))
     }
   }
 
@@ -55,7 +56,7 @@ fn chosen_game(saved: State, room: Name, wanted: Int?, now: Moment) -> Int {
 
 fn describe_game(saved: State, room: Name, wanted: Int?, now: Moment) -> List<Text> {
   // The page judges hints and shortcuts, so it has to get the game's own design too.
-  claim before game_view.page(shown, _, plan, _) {
+  claim before game_view.page(shown, _, plan, _, _) {
     saved.version_of(room, shown) is some(version) and saved.plan_of(room, version) == plan
   }
 
@@ -70,6 +71,7 @@ fn describe_game(saved: State, room: Name, wanted: Int?, now: Moment) -> List<Te
     booking,
     saved.design(room, booking.version),
     saved.game(room, number, now),
+    saved.is_void(room, number),
   )
 }
 
@@ -114,7 +116,7 @@ fn add_up(saved: State, room: Name, version: Int, now: Moment) -> Report {
 
     booking = saved.booking(room, number)
     if booking.version != version { continue }
-    if saved.is_struck(room, booking) {
+    if saved.is_struck(room, booking) or saved.is_void(room, number) {
       found.left_out += 1
     } else {
       found.add(saved.game(room, number, now))

@@ -31,6 +31,8 @@ type Step =
   | prop(Room, Tick, Puzzle, PropSignal, Id)
   | strike(Room, Pick)
   | restore(Room, Pick)
+  | void(Room, Pick)
+  | unvoid(Room, Pick)
 
 // Two ticks are just the most that copies can differ by.
 fn moment(tick: Int) -> Moment { Moment.epoch() + 1us + 30s * tick }
@@ -56,6 +58,7 @@ type ModelRoom {
   log: List<Line> = [],              // By time, and then in the order that they were told.
   seen: Map<(Name, Id), Event> = Map(),
   versions: List<Int> = [],  // Each game's, in the order of their numbers.
+  voided: Set<Int> = Set(),
   next_number: Int = 0,
 }
 
@@ -213,9 +216,16 @@ fn ModelRoom.set_struck(edit self, number: Int, is_struck: Bool) -> Text {
   if found == 0 { "OK" } else { @reply(found) }
 }
 
+fn ModelRoom.set_void(edit self, number: Int, is_void: Bool) -> Text {
+  if not @took_place(number) { return "ERR game" }
+  if is_void { @voided.add(number) } else { @voided.swap_remove(number) }
+  @reply(number)
+}
+
 fn ModelRoom.reply(self, number: Int) -> Text {
   played = @game(number, now)
-  "OK game {number} {played.status.label} {words.clock_text(played.end)}"
+  status = if @voided.has(number) { "void" } else { played.status.label }
+  "OK game {number} {status} {words.clock_text(played.end)}"
 }
 
 // ## Both together
@@ -251,6 +261,8 @@ fn World.correct(edit self, room: Room, correction: Correction) {
   expect reply == match correction {
     :strike(entry) => @models[room].set_struck(entry, true)
     :restore(entry) => @models[room].set_struck(entry, false)
+    :void(number) => @models[room].set_void(number, true)
+    :unvoid(number) => @models[room].set_void(number, false)
   }
 }
 
@@ -288,6 +300,8 @@ fn World.take_step(edit self, step: Step) {
     }
     :strike(room, pick) => @correct(room, :strike(1 + pick % (told + 1)))
     :restore(room, pick) => @correct(room, :restore(1 + pick % (told + 1)))
+    :void(room, pick) => @correct(room, :void(1 + pick % (@models[room].versions.size + 1)))
+    :unvoid(room, pick) => @correct(room, :unvoid(1 + pick % (@models[room].versions.size + 1)))
   }
 }
 
@@ -331,7 +345,11 @@ fn World.expect_same_games(self, room: Room) {
     @expect_true_notes(room, index + 1)
     played = model.game(index + 1, now)
     expect @saved.game(rooms[room], index + 1, now) == played
-    reports[version - 1].add(played)
+    if model.voided.has(index + 1) {
+      reports[version - 1].left_out += 1
+    } else {
+      reports[version - 1].add(played)
+    }
   }
 
   for index, expected in reports {

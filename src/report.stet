@@ -20,7 +20,7 @@ pub data PuzzleRecord {
 pub data Report {
   plan: Design,
   statuses: List<Status> = [],  // One for each game.
-  left_out: Int = 0,            // The version's other games, which are struck.
+  left_out: Int = 0,            // The version's other games, which are void or struck.
   time_played: Duration = 0s,
   puzzles: List<PuzzleRecord>,
   shortcuts: Map<(Size, List<Size>), Int> = Map(),    // By the puzzle and the clues that it lacked.

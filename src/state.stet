@@ -64,6 +64,9 @@ pub type State {
   // By room and number. Numbers count from 1, in the order that the games were told.
   bookings: store.Table<(Name, Int), Booking, store.OnDisk, BookingIndexes> = store.Table(),
 
+  // The games that took place, and that reports leave out.
+  voids: store.Table<(Name, Int), (), store.OnDisk> = store.Table(),
+
   // Touches and solutions are kept apart from the other events, so that a game can be read without
   // all that the props felt before the next one.
   activity: store.Table<EventKey, Happening, store.OnDisk, EventIndexes> = store.Table(),
@@ -283,6 +286,13 @@ pub fn State.booking(self, room: Name, number: Int) -> Booking {
 // Whether the game's START is struck, so that it never took place.
 pub fn State.is_struck(self, room: Name, booking: Booking) -> Bool {
   @strikes.has(booking.key(room))
+}
+
+pub fn State.is_void(self, room: Name, number: Int) -> Bool { @voids.has((room, number)) }
+
+pub fn State.set_void(edit self, room: Name, number: Int, is_void: Bool) {
+  if @is_struck(room, @booking(room, number)) { fail Refusal.game }
+  if is_void { @voids.put((room, number), ()) } else { @voids.remove((room, number)) }
 }
 
 // The number of the last game that had started by then.
