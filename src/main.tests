@@ -1013,6 +1013,85 @@ test "only a game of that room can be voided or put back" {
   })
 }
 
+// Ann's game stands one way before the last correction, and another way after it.
+fn expect_correction_kept(corrections: [Str], before: Str, after: Str) {
+  with_story(story => {
+    for (age, command) in [(3h, "START cellar Ann"), (170m, "STOP cellar")] {
+      expect story.ago(age, command).starts_with("OK")
+    }
+
+    last = corrections[corrections.size - 1]
+    for line in corrections[..corrections.size - 1] { expect host(line).starts_with("OK") }
+    reply = simulate(() => host(last))
+    expect reply == "OK game 1 {after}" or reply == "" or reply.starts_with("ERR down")
+
+    wait(20s)
+    restart()
+    games = listed_games(host("GAMES cellar"))
+    expect games == ["1 {after} Ann"]
+      or (games == ["1 {before} Ann"] and not reply.starts_with("OK"))
+  })
+}
+
+test "whatever fails, a strike that was acknowledged is kept" {
+  expect_correction_kept(["STRIKE cellar 2"], "stopped 10:00", "out-of-time 60:00")
+}
+
+test "whatever fails, a restored start that was acknowledged is kept" {
+  expect_correction_kept(["STRIKE cellar 1", "RESTORE cellar 1"], "struck 0:00", "stopped 10:00")
+}
+
+test "whatever fails, a void that was acknowledged is kept" {
+  expect_correction_kept(["VOID cellar 1"], "stopped 10:00", "void 10:00")
+}
+
+test "whatever fails, an unvoid that was acknowledged is kept" {
+  expect_correction_kept(["VOID cellar 1", "UNVOID cellar 1"], "void 10:00", "stopped 10:00")
+}
+
+test "a repeated correction isn't acknowledged while the first is on its way to the disk" {
+  with_story(story => {
+    expect story.ago(2h, "START cellar Ann").starts_with("OK")
+    expect host("VOID cellar 1").starts_with("OK")
+    sign_in("other")
+    set_disk_fault(:slow(5s))
+    line = each("STRIKE cellar 1\n", "UNVOID cellar 1\n")
+    for name in ["host", "other"] { expect write_bytes(name, line, 1s).bytes().is_empty() }
+    for name in ["host", "other"] { expect write_bytes(name, "", 20s).bytes().starts_with("OK") }
+  })
+}
+
+test "if one host restores a resume as another starts a game, the resume is in just one game" {
+  with_cellar(() => {
+    expect host(
+      "AGO 3h START cellar Ann\nAGO 170m STOP cellar\nAGO 80m RESUME cellar\nSTRIKE cellar 3"
+    ).ends_with("OK game 1 stopped 10:00")
+    for i in 0..2 { sign_in("host-{i}") }
+    lines = ["RESTORE cellar 3", "AGO 100m START cellar Bob"]
+    replies = simulate(only: [], () => tasks.map_index(2, i => send("host-{i}", lines[i])))
+    if replies[1].starts_with("ERR overlap") {
+      expect replies[0] == "OK game 1 out-of-time 60:00"
+      expect listed_games(host("GAMES cellar")) == ["1 out-of-time 60:00 Ann"]
+    } else {
+      expect replies == ["OK game 2 out-of-time 60:00", "OK game 2 out-of-time 60:00"]
+      expect listed_games(host("GAMES cellar"))
+        == ["2 out-of-time 60:00 Bob", "1 stopped 10:00 Ann"]
+    }
+  })
+}
+
+test "a void that races its game's start comes either before it or after it" {
+  with_cellar(() => {
+    for i in 0..2 { sign_in("host-{i}") }
+    lines = ["VOID cellar 1", "START cellar Staff"]
+    replies = simulate(only: [], () => tasks.map_index(2, i => send("host-{i}", lines[i])))
+    expect replies[1] == "OK game 1 playing 0:00"
+    status = if replies[0].starts_with("ERR game") { "playing" } else { "void" }
+    expect status == "playing" or replies[0] == "OK game 1 void 0:00"
+    expect listed_games(host("GAMES cellar"))[0].starts_with("1 {status} ")
+  })
+}
+
 // ## Reports
 
 // Tells of a game that started `hours` ago. Each event is a minute of that game, and either a

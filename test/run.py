@@ -1,7 +1,8 @@
 #!/usr/bin/env python3
-"""Runs the built server on real sockets: the demo, the largest design, a flood and a kill.
+"""Runs the built server on real sockets: the demo, the largest design, a flood, corrections and a kill.
 
-To try other sizes by hand, set GAMES, and TOUCHES for each puzzle of the flooded game.
+To try other sizes by hand, set GAMES, TOUCHES for each puzzle of the flooded game, and MISFIRES
+for each puzzle of the game that's corrected.
 """
 import concurrent.futures
 import os
@@ -14,6 +15,7 @@ import time
 PORT = int(os.environ["PORT"])
 GAMES = int(os.environ.get("GAMES", 30))
 TOUCHES = int(os.environ.get("TOUCHES", 200))
+MISFIRES = int(os.environ.get("MISFIRES", 100))
 TOKEN, KEY = os.urandom(16).hex(), os.urandom(16).hex()
 ENV = dict(os.environ, CONSOLE_TOKENS=f"ann:{TOKEN}", TOKEN=TOKEN, PROP_KEY=KEY, BACKUP_SENT="none")
 PUZZLES = [f"p{n}" for n in range(100)]
@@ -109,6 +111,30 @@ def play_many_games(console):
         send_events("hall", events[::-1])
 
 
+def correct_a_long_log(console):
+    """A stray reset stops a game, and then every prop but the exit keeps saying that it's solved."""
+    console.ask(largest_design("attic"))
+    start = time.monotonic() - 25 * 3600
+    console.ask(f"AGO {age(start)} START attic Unlucky")
+    events = [(p, "solved", f"{p}-{n}", start + 120 + n) for n in range(MISFIRES) for p in PUZZLES[:99]]
+    send_events("attic", [("p0", "reset", "stray", start + 60)] + events)
+
+    [log] = console.tables("LOG attic")
+    assert [row[3] for row in log] == ["-", "-"] + ["staff"] * len(events)
+    began = time.monotonic()
+    assert console.ask(f"STRIKE attic {log[1][0]}") == "OK game 1 out-of-time 1440:00"
+    print(f"STRIKE attic: {time.monotonic() - began:.2f} s")
+    assert console.ask("VOID attic 1") == "OK game 1 void 1440:00"
+
+
+def check_corrections(console):
+    [log] = console.tables("LOG attic")
+    assert [row[3] for row in log] == ["-", "struck"] + ["-"] * (99 * MISFIRES)
+    assert console.ask(f"RESTORE attic {log[1][0]}") == "OK game 1 void 1:00"
+    assert console.ask("UNVOID attic 1") == "OK game 1 stopped 1:00"
+    assert [row[4:] for row in console.tables("LOG flood")[0]] == [["START", "Busy"]]
+
+
 def check_report_while_props_send(console):
     waits, is_done = [], threading.Event()
 
@@ -139,11 +165,13 @@ try:
     check_demo()
     flood_one_game(Console())
     play_many_games(Console())
+    correct_a_long_log(Console())
     server.kill()
     server.wait()
 
     server = start_server()
     check_report_while_props_send(Console())
+    check_corrections(Console())
     server.terminate()
     assert server.wait(20) == 0
 finally:
