@@ -415,10 +415,7 @@ pub fn State.game(self, room: Name, number: Int, until: Moment) -> Game {
 
   marks = @marks_of(room, booking, until)
   clock = GameClock(booking.start, marks, until)
-  activity = @activity.all()
-    .from((room, booking.start))
-    .before((room, clock.closes_at(plan.time_limit)))
-    .filter_map(row => @unless_struck(row.key(), row.value()))
+  activity = @activity_between(room, booking.start, clock.closes_at(plan.time_limit))
   game.replay(plan, clock, marks + activity)
 }
 
@@ -427,16 +424,24 @@ fn State.marks_of(self, room: Name, booking: Booking, until: Moment) -> List<Eve
   var last_key: EventKey = (room, until, @last_serial)
   if @next_start(booking.key(room)) is some(next) and next.1 <= until { last_key = next }
 
+  struck = @strikes.all().after(booking.key(room)).through(last_key).to_map()
   @marks.all()
     .after(booking.key(room))
     .through(last_key)
-    .filter_map(row => @unless_struck(row.key(), row.value()))
+    .filter_map(row => unless_struck(row.key(), row.value(), struck))
 }
 
-// A touch can't be struck, so it isn't looked up.
-fn State.unless_struck(self, key: EventKey, what: Happening) -> Event? {
-  if what is not :touch(_) and @strikes.has(key) { return none }
-  Event { at: key.1, what }
+fn State.activity_between(self, room: Name, from: Moment, to: Moment) -> List<Event> {
+  struck = @strikes.all().from((room, from)).before((room, to)).to_map()
+  @activity.all()
+    .from((room, from))
+    .before((room, to))
+    .filter_map(row => unless_struck(row.key(), row.value(), struck))
+}
+
+// The strikes are read beforehand, since asking the disk about each event is five times as slow.
+fn unless_struck(key: EventKey, what: Happening, struck: Map<EventKey, ()>) -> Event? {
+  if struck.has(key) { none } else { Event { at: key.1, what } }
 }
 
 pub fn State.clock(self, room: Name, booking: Booking, until: Moment) -> GameClock {
