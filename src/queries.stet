@@ -95,24 +95,29 @@ fn describe_version(saved: State, room: Name, version: Int, now: Moment) -> List
 fn add_up(saved: State, room: Name, version: Int, now: Moment) -> Report {
   claim if succeeds { saved.plan_of(room, version) == result.plan }
 
-  // Only that version's games are added, and the rest of them are counted as left out.
+  // Only that version's games are added, and none that's void or struck.
   claim before Report.add(_, played) {
     any State.game(_, its_room, number, _) returned found {
-      found == played and its_room == room and saved.version_of(room, number) == version
+      found == played
+        and its_room == room
+        and saved.version_of(room, number) == version
+        and not saved.is_left_out(room, number)
     }
   }
 
+  // As many are added, and as many are left out, as there are of each.
   claim if succeeds {
     any State.game_count(_, its_room) returned count {
       its_room == room
-        and result.statuses.size + result.left_out == games_of_version(saved, room, version, count)
+        and result.statuses.size == games_of_version(saved, room, version, count, left_out: false)
+        and result.left_out == games_of_version(saved, room, version, count, left_out: true)
     }
   }
 
   var found = Report(saved.design(room, version))
   for number in 1..saved.game_count(room) + 1 {
-    invariant found.statuses.size + found.left_out
-      == games_of_version(saved, room, version, number - 1)
+    invariant found.statuses.size == games_of_version(saved, room, version, number - 1, false)
+    invariant found.left_out == games_of_version(saved, room, version, number - 1, true)
 
     booking = saved.booking(room, number)
     if booking.version != version { continue }
@@ -126,10 +131,17 @@ fn add_up(saved: State, room: Name, version: Int, now: Moment) -> Report {
   found
 }
 
-// How many of the room's first `count` games were played under that version.
-spec fn games_of_version(saved: State, room: Name, version: Int, count: Int) -> Int {
+// How many of the room's first `count` games have that version, and are or aren't left out.
+spec fn games_of_version(
+  saved: State,
+  room: Name,
+  version: Int,
+  count: Int,
+  left_out: Bool,
+) -> Int {
   decreases count
 
   if not (1 <= count <= Int.max_value()) { return 0 }
-  games_of_version(saved, room, version, count - 1) + Int(saved.version_of(room, count) == version)
+  is_one = saved.version_of(room, count) == version and saved.is_left_out(room, count) == left_out
+  games_of_version(saved, room, version, count - 1, left_out) + Int(is_one)
 }

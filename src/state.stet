@@ -290,7 +290,17 @@ pub fn State.is_struck(self, room: Name, booking: Booking) -> Bool {
 
 pub fn State.is_void(self, room: Name, number: Int) -> Bool { @voids.has((room, number)) }
 
+pub spec fn State.is_left_out(self, room: Name, number: Int) -> Bool {
+  @voids.row((room, number)) is not none or @has_struck_start(room, number)
+}
+
 pub fn State.set_void(edit self, room: Name, number: Int, is_void: Bool) {
+  // Any game that took place can be voided or put back, and nothing else changes.
+  claim succeeds == (@version_of(room, number) is not none and not @has_struck_start(room, number))
+  claim if succeeds { @is_left_out(room, number) == is_void }
+  claim identical(self, State { ..old self, voids: @voids })
+  claim @voids.differs_only_at(old @voids, (room, number))
+
   if @is_struck(room, @booking(room, number)) { fail Refusal.game }
   if is_void { @voids.put((room, number), ()) } else { @voids.remove((room, number)) }
 }
@@ -409,6 +419,16 @@ pub fn State.game(self, room: Name, number: Int, until: Moment) -> Game {
     }
   }
 
+  // A game whose START is struck is never worked out, and nothing that's struck reaches any other.
+  claim if succeeds { not @has_struck_start(room, number) }
+  claim before GameClock.new(_, told, _) {
+    every event in told { @stands(event) }
+  }
+
+  claim before game.replay(_, _, told) {
+    every event in told { @stands(event) }
+  }
+
   booking = @booking(room, number)
   if @is_struck(room, booking) { fail Refusal.game }
   plan = @design(room, booking.version)
@@ -419,8 +439,24 @@ pub fn State.game(self, room: Name, number: Int, until: Moment) -> Game {
   game.replay(plan, clock, marks + activity)
 }
 
+pub spec fn State.has_struck_start(self, room: Name, number: Int) -> Bool {
+  @bookings.row((room, number)) is some(booking)
+    and @strikes.row((room, booking.start, booking.serial)) is not none
+}
+
+// The event is saved, in a row that isn't struck.
+spec fn State.stands(self, event: Event) -> Bool {
+  any key: EventKey {
+    key.1 == event.at
+      and (@marks.row(key) == event.what or @activity.row(key) == event.what)
+      and @strikes.row(key) is none
+  }
+}
+
 // The host's commands and the resets, up to the stop that begins the next game.
 fn State.marks_of(self, room: Name, booking: Booking, until: Moment) -> List<Event> {
+  claim every event in result { @stands(event) }
+
   var last_key: EventKey = (room, until, @last_serial)
   if @next_start(booking.key(room)) is some(next) and next.1 <= until { last_key = next }
 
@@ -432,6 +468,8 @@ fn State.marks_of(self, room: Name, booking: Booking, until: Moment) -> List<Eve
 }
 
 fn State.activity_between(self, room: Name, from: Moment, to: Moment) -> List<Event> {
+  claim every event in result { @stands(event) }
+
   struck = @strikes.all().from((room, from)).before((room, to)).to_map()
   @activity.all()
     .from((room, from))
@@ -483,6 +521,16 @@ fn State.entry(self, key: EventKey, what: Happening) -> Entry {
 
 // Strikes or restores an entry. Returns the number of the game that it's in afterward.
 pub fn State.set_struck(edit self, room: Name, entry: Int, is_struck: Bool) -> Int? {
+  // All that changes is whether one of that room's entries is struck.
+  claim identical(self, State { ..old self, strikes: @strikes })
+  claim if succeeds {
+    any key: EventKey {
+      key.0 == room
+        and (@strikes.row(key) is not none) == is_struck
+        and @strikes.differs_only_at(old @strikes, key)
+    }
+  }
+
   (key, what) = @marks.find(it => it.entry, entry)
     else @activity.find(it => it.entry, entry)
     else fail Refusal.entry
