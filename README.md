@@ -70,26 +70,57 @@ A datagram is six words, and the reply is `OK id` once the event is on disk, or 
 
 | Command | What it does |
 |-|-|
-| `START room team…` | Starts a game. The last one has to be over, or stopped and not resumed since. |
+| `START room team…` | Starts a game. The one before it has to be over, or stopped and not resumed since. |
 | `START room@2 team…` | Starts one under that version of the design. |
 | `STOP room` | Stops the game's clock, because the team has left or staff are going in. |
 | `RESUME room` | Starts it again, after a `STOP` or a prop's reset. |
 | `HINT room puzzle words…` | Records a hint. |
 | `SKIP room puzzle` | Lets the team past a puzzle, as when its prop is broken. |
 | `AGO 90s …` | Before any of those, says that it happened that long ago. |
-| `GAMES room [number]` | Lists 50 games, from that one or the latest back. |
+| `STRIKE room entry` | Makes games and figures what they'd be without that entry. |
+| `RESTORE room entry` | Puts it back. |
+| `VOID room game` | Leaves a game out of `REPORT`. |
+| `UNVOID room game` | Puts it back. |
+| `GAMES room [number]` | Lists 50 games, from that number or the highest back. |
 | `GAME room [number]` | Shows a game's puzzles, what was open at every moment, and its hints. |
-| `REPORT room [version]` | Adds up all the games of a version, including one that's still going on. |
+| `LOG room [number]` | Lists a game's entries, from its `START` until the next game begins. |
+| `REPORT room [version]` | Adds up the games of a version, including one that's still going on. Its first line says how many are left out as void or struck. |
 | `SHOW room [version]` | Prints a design. |
 
-A host's command is answered like `OK game 3 playing 12:30`, a question with `OK n` and n lines, and a refusal with `ERR word: explanation`. After `ERR down` or no reply, look at `GAME` before you send a command again, or a hint may be recorded twice.
+A host's command is answered like `OK game 3 playing 12:30`, a question with `OK n` and n lines, and a refusal with `ERR word: explanation`. After `ERR down` or no reply, look at `LOG` before you send a command again, or a hint may be recorded twice. `STRIKE`, `RESTORE`, `VOID` and `UNVOID` are safe to repeat.
 
-A backdated `START` gets `ERR overlap` if it falls in a stop of the last game, by the host or a reset, and that game was resumed at any later time. So if you sent `RESUME` for a new team, backdate a `STOP` to just after it, and start from there. For a `RESUME` 10 minutes ago, send these together:
+Games are numbered in the order that they were told. Without a number, `GAME` and `LOG` show the one with the latest start.
 
-    AGO 599s STOP cellar
-    AGO 598s START cellar Bob
+A backdated `START` may come before other games, and its game ends when the next begins, at the latest. It gets `ERR overlap` if the game that had last started by then was playing. It also does if it falls in a stop of that game, by the host or a reset, and that game has a later `RESUME` that isn't struck.
 
-If you've stopped and resumed again since, the new game can only start after the last `RESUME`.
+## Put a mistake right
+
+An *entry* is a saved `START`, `STOP`, `RESUME`, `HINT` or `SKIP`, or a prop's solution or reset. `LOG cellar` lists a game's, in the order that they take effect:
+
+    ENTRY  TIME                  CLOCK  NOTE   WHAT
+       41  2027-01-09T14:00:00Z   0:00  -      START Ann
+       44  2027-01-09T14:05:00Z   5:00  -      solved diary
+       45  2027-01-09T14:06:00Z   6:00  -      reset clock
+       49  2027-01-09T14:10:00Z   6:00  staff  solved portrait
+
+`CLOCK` never goes past the game's end. `NOTE` is the first that applies of `struck`, `over` (the game had already ended) and `staff` (a solution while the clock stood still).
+
+`STRIKE` and `RESTORE` answer for the game that the entry is in afterward, or with a bare `OK` if there's none. Nothing is erased, so `RESTORE` undoes any strike.
+
+- **A stray reset** stopped Ann's game above. `STRIKE cellar 45` gives her the rest of it.
+- **A misfiring prop** said `solved`. Strike that entry, and each repeat of it. If it was the exit, the game goes on, and what was `over` counts.
+- **A hint was sent twice.** Strike one of the two.
+- **A false `START`.** Strike it, and its game never took place. The entries after it fall to the game before, so send a backdated `RESUME` if that team played on. `GAMES` still lists it as `struck`, and `LOG` with its number shows the entry to restore. Restoring it ends the game before there, even if that was playing.
+- **A late `START`,** or an early one. Strike it, and send another with the right age, even if other games have been played since. The new game gets the next number.
+- **A `RESUME` that was meant as a `START`.** Strike it, and send a backdated `START`.
+- **A test run by staff** did take place, so don't strike it. `VOID cellar 7` leaves game 7 out of `REPORT`. Its status reads `void`, and otherwise it's a game like any other.
+
+If you strike a `START` whose game had a `RESUME`, that falls to the game before too. If that game was only stopped, it runs on, and the new `START` gets `ERR overlap`. So strike such `RESUME`s until the new game is there. Say that Cy's `START` is entry 52, and should have been 105 minutes ago, and that Cy's `RESUME` is entry 60:
+
+    STRIKE cellar 52
+    STRIKE cellar 60
+    AGO 105m START cellar Cy
+    RESTORE cellar 60
 
 ## Read the figures
 
@@ -126,22 +157,26 @@ Only the prop is told when a puzzle has used up its quota of 3,600 touches in an
 **A report:**
 - However a game ended, it adds each of its outcomes, shortcuts and hints once. For each puzzle that was ever its only thing to do, it adds one game and the time of those stretches.
 - A puzzle's five counts are exact. A median's bounds are right, with unfinished teams included, and no wider than they have to be.
-- It adds only games of the version that was asked for, and as many as there are up to the room's latest game.
+- It adds only games of the version that was asked for, and none that's void or struck. Up to the room's highest number, it adds as many as there are, and counts the version's others as left out.
 
 **Saved data,** if the store does what its authors say:
 - No request changes or removes a design, a game, an event or an event's id, and each write saves as many props' events as new ids.
 - A new version is saved with its time, which never changes. A game is booked with the version that the host named. Otherwise it gets the latest, or if it's backdated, the one that was latest at its start, or the first if there was none. It's worked out, shown and reported by that version from then on.
-- A game only starts if, at that moment, the one before it was over, or was stopped and no later resume was found.
+- A game only starts if no game was found before it, or if at that moment the one that was found was over, or was stopped and no later resume was found.
+- A game and its clock are worked out only from saved events that aren't struck, and a game whose `START` is struck is never worked out.
+- A strike or a restore changes nothing but whether one entry of that room is struck. Any game that isn't struck can be voided or put back, and that changes nothing else.
 - A prop's event with a new id is saved at the time that the server read it, less its age, unless its room or puzzle is unknown or its quota is used up. An id that comes again changes nothing. The reply is `OK` only after the store has taken the change.
 - A datagram only reaches saved data with the key, and a console only after its token was accepted.
 
 The first of those, and that a game is booked with a version that its room has, are also checked on every write. That a game's stops, resets and resumes are in order, and none is from before its start, is checked each time that it's read.
 
 **Only tested:**
-- Which saved events are fetched for a game, which game a backdated command goes to, and when a command is refused. These are compared with plain lists, over several rooms, versions and games, and whole games with a minute-by-minute model.
+- Which saved events are fetched for a game, which game a backdated command goes to, which entries a log lists, which one a number strikes, and when a command is refused. These are compared with plain lists, over several rooms, versions and games, and whole games with a minute-by-minute model.
 - That a version's time is when its last line was read, and that a `START`'s `AGO` and `@` reach the booking as they were typed.
-- Finding a later resume, and so that a start never takes playing time or an escape from an earlier game.
-- That what was acknowledged survives. Simulated crashes, disk faults and races check that for an event and a host's stop.
+- Finding the game before a start and its later resumes, and so that a start never takes playing time or an escape from another game.
+- That no event counts in two games, that a strike leaves games as if the entry had never been told, and that restoring it undoes that exactly.
+- A log's readings and notes.
+- That what was acknowledged survives. Simulated crashes, disk faults and races check that for an event, a host's stop and each of the four corrections.
 - The counts of early touches, and the order of hints, or of a solution and a skip, that have the same time.
 - The server's time, the quotas' counts, and reading designs, commands, ages and datagrams.
 - That the server only starts with a key that a datagram can carry.
@@ -152,11 +187,15 @@ The first of those, and that a game is booked with a version that its room has, 
 
 Events are kept on disk for good. On a four-core test machine the server took 20,000 events a second. A report on 3,000 games of 100 puzzles took 3 s and under 200 MB, and no prop waited more than 20 ms meanwhile.
 
-A host's command holds up every room's props while it goes through its game's events. That took 0.2 s for a game with 350,000 touches, and 7.5 s and 1.2 GB for one with 8.4 million, which is about the most that the quota allows.
+A host's command holds up every room's props while it goes through its game's events. That took 0.2 s for a game with 350,000 touches, and 7.5 s and 1.2 GB for one with 8.4 million, which is about the most that the quota allows. A correction does the same, and took 0.7 s in a game with 2 million solutions.
+
+A log is never cut short. That game's took 5 s and 1.5 GB, and no prop waited more than 0.3 s meanwhile. If there isn't the memory for one, just that connection is closed.
+
+The first start on data from before `LOG` indexes the entries, which took under a second for 750,000 events.
 
 ## The source
 
 - `main` starts `props` (UDP) and `talk` (TCP, with `protocol`, `commands` and `queries`), which share `state`.
 - `design`, `game_clock`, `timing` and `game` work out a game, and `stretches`, `hints`, `figures` and `report` draw conclusions. None of them does any input or output.
 - `src/proofs` has the lemmas of the modules with the same names.
-- `game_view` and `report_view` lay out the answers.
+- `game_view`, `game_log` and `report_view` lay out the answers.
