@@ -28,7 +28,7 @@ None.
 - A touch stops being early once its puzzle is bypassed or skipped.
 - The host may give a hint or skip a puzzle while the clock is stopped. Those keep their order, though they all show one time, and a hint whose puzzle is skipped before the team could try it is *ignored*. They and `RESUME` are refused once the game is over.
 - A version is in use from the very moment that its last line is read, and sending it again while it's the latest doesn't change that. Versions from before the server kept their times count as having been there all along.
-- A backdated command goes to the game that had last started by then. A game may start before others, and then ends as `stopped` when the next begins, if it isn't over by then.
+- A backdated command goes to the game that had last started by then. Only a backdated game may start before others. It then ends as `stopped` when the next begins, if it isn't over by then.
 - A backdated `START` takes the hints and skips from after its moment, up to the next game, even a skip of the exit. A later `RESUME` only stands in its way if it's unstruck, and belongs to the game before, and that game wasn't over at that moment.
 - A touch isn't an entry, so it can't be struck. Entries' numbers have gaps, and follow the order in which they were told.
 - An entry from before a room's first game is in no log, though it can be struck or restored by its number.

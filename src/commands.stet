@@ -12,6 +12,12 @@ pub fn run(edit state: State, room: Name, command: Command, at: Moment, now: Mom
     :mark(what) => mark(edit state, room, Event { at, what })
   }
 
+  // Only a backdated start may come before another game. When two hosts start at once, the one
+  // that was read first may get here second.
+  if command is :start(_, _) and at == now and state.game_at(room, state.latest_time) != number {
+    fail Refusal.overlap
+  }
+
   reply(state, room, number, now)
 }
 
