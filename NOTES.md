@@ -1,10 +1,10 @@
 # Notes
 
 ## Open questions about the spec
-None.
+- Should a touch from before a puzzle is solvable start its `WORKED`? The ticket says that a touch starts it, and has no case with an early one. That would break rule 1, and for a bypass rule 2. So an early touch starts nothing, and the first touch once the puzzle is solvable does. The other way to keep those rules would be to start at the moment that it becomes solvable, but that would show a team as working on a puzzle that it never came back to.
 
 ## Rules that must always hold
-1. A puzzle's clock never starts before its prerequisites are met.
+1. A puzzle's clock never starts before its prerequisites are met. That goes for `WORKED` too.
 2. A puzzle that's solved early is reported as a bypass, and never as a solving time.
 3. Staff resetting the room never count as players, unless the host strikes the reset or the stop.
 4. Unfinished puzzles stay in the figures as unfinished, unless the host voids their game or strikes its `START`.
@@ -15,6 +15,7 @@ None.
 9. A struck entry has no effect on any game's figures. It's never erased, and restoring it undoes the strike exactly.
 10. A correction that was answered `OK` survives a crash.
 11. An entry's number is unique on the server, and never changes.
+12. `WORKED` is the same however late, however often and in whatever order the datagrams arrive. Like every figure, it goes by the events that were accepted, at the times that they were saved with.
 
 ## Other rules
 - A reset means that staff are in the room, so it stops the game until the host resumes it or strikes the reset. A prop that restarts itself after a wrong try must send `touch`, and not `reset`.
@@ -26,6 +27,7 @@ None.
 - There's no tolerance for a bypass. A solution at the same moment as its last clue isn't one, and any earlier one is, even if a delay on the way is all that made the clue later. It's listed with the route that lacked the fewest clues.
 - Of events with the same time, the host's commands and props' resets take effect first, in the order that they were told, and then touches and solutions, however late any of them arrived. So a skip comes before a solution, and a touch or a solution at the very moment of the time limit is staff's, as is one at a stop or a reset unless the host resumed at that same moment. But a puzzle counts as finished from the very moment of its solution or skip, for a hint or another puzzle at that moment too.
 - A touch stops being early once its puzzle is bypassed or skipped.
+- A touch at the very moment that its puzzle becomes solvable starts `WORKED`. One at the very moment of its skip doesn't, since the skip comes first. One at the very moment that the exit is finished gives an unfinished puzzle `0:00`.
 - The host may give a hint or skip a puzzle while the clock is stopped. Those keep their order, though they all show one time, and a hint whose puzzle is skipped before the team could try it is *ignored*. They and `RESUME` are refused once the game is over.
 - A version is in use from the very moment that its last line is read, and sending it again while it's the latest doesn't change that. Versions from before the server kept their times count as having been there all along.
 - A backdated command goes to the game that had last started by then. Only a backdated game may start before others. It then ends as `stopped` when the next begins, if it isn't over by then.
