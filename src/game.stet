@@ -2,7 +2,7 @@
 import ./design { Design }
 import ./events { Event }
 import ./game_clock { GameClock, Instant }
-import ./timing { Finish, Outcome }
+import ./timing { Finish, Outcome, Span }
 import ./words { Phrase }
 
 part proofs/game
@@ -54,6 +54,23 @@ spec fn are_in_order(times: [Duration]) -> Bool {
 pub fn Game.early_touches(self, puzzle: Size) -> Size {
   locked_until = @outcomes[puzzle].span()?.from else @finishes[puzzle].instant()?.time else forever
   @touches[puzzle].count(time => time < locked_until)
+}
+
+// The puzzle's outcome, timed from the first touch while it was open. It's none without one.
+pub fn Game.worked(self, puzzle: Size) -> Outcome? {
+  outcome = @outcomes[puzzle]
+  open = try outcome.span()
+  touches = @touches[puzzle]
+  from = try touches.get(touches.partition_point(time => time < open.from))
+  span = Span { from, to: open.to }
+
+  // A touch with the same reading as a skip comes after it.
+  match outcome {
+    :solved(_) if from <= open.to => :solved(span)
+    :unfinished(_) if from <= open.to => :unfinished(span)
+    :skipped(_) if from < open.to => :skipped(span)
+    else => none
+  }
 }
 
 // What happens at the very instant that the exit is finished is still part of the game.

@@ -52,6 +52,7 @@ fn puzzle_table(plan: Design, played: Game) -> List<Text> {
       time_or_dash(span?.from),
       time_or_dash(played.finishes[i].instant()?.time),
       time_or_dash(span?.length()),
+      time_or_dash(played.worked(i)?.span()?.length()),
       "{played.touches[i].size}",
       "{played.early_touches(i)}",
       outcome_text(plan, played, i),
@@ -59,7 +60,7 @@ fn puzzle_table(plan: Design, played: Game) -> List<Text> {
     row
   })
 
-  columns("PUZZLE SOLVABLE FINISHED SPENT TOUCHES EARLY OUTCOME", "<>>>>><", rows)
+  columns("PUZZLE SOLVABLE FINISHED SPENT WORKED TOUCHES EARLY OUTCOME", "<>>>>>><", rows)
 }
 
 fn time_or_dash(time: Duration?) -> Text { time.map(clock_text) else "-" }

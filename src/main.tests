@@ -375,12 +375,12 @@ test "a game shows each puzzle's true time, and what a bypass left out" {
     expect host("AGO 5m STOP cellar") == "OK game 1 stopped 25:00"
     expect prop("portrait solved a 1m") == "OK a"
     expect section(host("GAME cellar"), 1) == [
-      "PUZZLE SOLVABLE FINISHED SPENT TOUCHES EARLY OUTCOME",
-      "diary 0:00 4:00 4:00 0 0 solved",
-      "portrait 0:00 - 25:00 0 0 unfinished",
-      "safe - 10:00 - 1 1 bypassed, without portrait",
-      "vent - - - 0 0 locked",
-      "door 10:00 - 15:00 1 0 unfinished",
+      "PUZZLE SOLVABLE FINISHED SPENT WORKED TOUCHES EARLY OUTCOME",
+      "diary 0:00 4:00 4:00 - 0 0 solved",
+      "portrait 0:00 - 25:00 - 0 0 unfinished",
+      "safe - 10:00 - - 1 1 bypassed, without portrait",
+      "vent - - - - 0 0 locked",
+      "door 10:00 - 15:00 14:00 1 0 unfinished",
     ]
     expect section(host("GAME cellar"), 2) == [
       "FROM TO OPEN",
@@ -410,8 +410,8 @@ test "a game keeps the design that it started with" {
     expect host("DESIGN cellar 1m\nhatch\n.") == "OK version 2"
     expect prop("door solved a 1m") == "OK a"
     expect host("START cellar B") == "OK game 2 playing 0:00"
-    expect section(host("GAME cellar 1"), 1)[5] == "door - 4:00 - 0 0 bypassed, without safe"
-    expect section(host("GAME cellar 2"), 1)[1..] == ["hatch 0:00 - 0:00 0 0 unfinished"]
+    expect section(host("GAME cellar 1"), 1)[5] == "door - 4:00 - - 0 0 bypassed, without safe"
+    expect section(host("GAME cellar 2"), 1)[1..] == ["hatch 0:00 - 0:00 - 0 0 unfinished"]
     expect host("GAME cellar 3").starts_with("ERR game")
   })
 }
@@ -431,7 +431,7 @@ test "games are listed fifty at a time, newest first" {
 }
 
 fn diary_touches(connection: Str) -> Text {
-  Text(section(send(connection, "GAME cellar"), 1)[1].words().list()[4])
+  Text(section(send(connection, "GAME cellar"), 1)[1].words().list()[5])
 }
 
 test "copies of a datagram that arrive together count once" {
@@ -520,7 +520,7 @@ fn tell_shed_game(room_word: Str) {
 test "a game from before its room was changed is judged by the old design" {
   with_cellar(() => {
     tell_shed_game("shed")
-    expect section(host("GAME shed"), 1)[3] == "door 5:00 10:00 5:00 0 0 solved"
+    expect section(host("GAME shed"), 1)[3] == "door 5:00 10:00 5:00 - 0 0 solved"
     expect section(host("GAME shed"), 0)[1].ends_with("Z 1 escaped 10:00 Ann")
     expect section(host("REPORT shed 1"), 0) == ["Version 1, 1 game, 1 escaped"]
     expect section(host("REPORT shed 1"), 2) == ["SHORTCUT GAMES WITHOUT"]
@@ -570,7 +570,7 @@ test "a game from after a design gets it, even if the machine's clock was set ba
 test "the host can name a game's version" {
   with_cellar(() => {
     tell_shed_game("shed@2")
-    expect section(host("GAME shed"), 1)[3] == "door - 10:00 - 0 0 bypassed, without box"
+    expect section(host("GAME shed"), 1)[3] == "door - 10:00 - - 0 0 bypassed, without box"
     expect host("START shed@3 Bob").starts_with("ERR version")
     expect host("START attic@1 Bob").starts_with("ERR room")
     for target in ["shed@0", "shed@", "shed@x", "shed@-1", "shed@1@1", "@1"] {
@@ -831,8 +831,8 @@ test "striking a stray reset gives back the rest of the game, and restoring it u
       if round == 2 { restart() }
       expect log_rows()[2..] == ["6:00 struck reset clock", "10:00 - solved portrait"]
       puzzles = section(host("GAME cellar"), 1)
-      expect puzzles[2] == "portrait 0:00 10:00 10:00 0 0 solved"
-      expect puzzles[4] == "safe - - - 1 1 locked"
+      expect puzzles[2] == "portrait 0:00 10:00 10:00 - 0 0 solved"
+      expect puzzles[4] == "safe - - - - 1 1 locked"
     }
 
     for _ in 0..2 {
@@ -904,7 +904,7 @@ test "a false start never took place once it's struck" {
 
     page = host("GAME cellar")
     expect listed_games(page)[0].starts_with("1 playing ")
-    expect section(page, 1)[1] == "diary 0:00 19:00 19:00 0 0 solved"
+    expect section(page, 1)[1] == "diary 0:00 19:00 19:00 - 0 0 solved"
     expect section(page, 3)[1..] == ["17:00 diary helped Read it"]
     expect listed_games(host("GAMES cellar"))[0] == "2 struck 0:00 Oops"
     expect listed_games(host("GAME cellar 2")) == ["2 struck 0:00 Oops"]
@@ -969,7 +969,7 @@ test "a void game is left out of the report, and is otherwise like any other" {
     for _ in 0..2 { expect host("VOID cellar 2") == "OK game 2 void 60:00" }
     expect listed_games(host("GAMES cellar")) == ["2 void 60:00 Cy", "1 stopped 10:00 Ann"]
     expect listed_games(host("GAME cellar")) == ["2 void 60:00 Cy"]
-    expect section(host("GAME cellar"), 1)[1] == "diary 0:00 - 60:00 0 0 unfinished"
+    expect section(host("GAME cellar"), 1)[1] == "diary 0:00 - 60:00 - 0 0 unfinished"
     expect host("LOG cellar") == log
     expect section(host("REPORT cellar"), 0) == ["Version 1, 1 game, 1 stopped, and 1 left out"]
     expect story.ago(85m, "START cellar Bob").starts_with("ERR overlap")
@@ -1184,7 +1184,7 @@ test "a report has the worst first, and a range for a median that isn't known" {
     expect section(reply, 1)[1] == "diary 4:00-10:00 2 0 0 1 0 0"
     expect section(reply, 2)[1..] == ["safe 2 diary and portrait", "vent 1 portrait"]
     expect section(reply, 4)[1..] == ["door 2 0 0 2 2 early Push hard", "diary 1 1 0 0 - Read it"]
-    expect section(host("GAME cellar 2"), 1)[1] == "diary 0:00 4:00 4:00 0 0 skipped"
+    expect section(host("GAME cellar 2"), 1)[1] == "diary 0:00 4:00 4:00 - 0 0 skipped"
   })
 }
 
@@ -1236,7 +1236,7 @@ test "nothing counts from after the team was let out, even in the same stop" {
     ])
 
     reply = host("GAME cellar")
-    expect section(reply, 1)[1] == "diary 0:00 - 10:00 0 0 unfinished"
+    expect section(reply, 1)[1] == "diary 0:00 - 10:00 - 0 0 unfinished"
     expect section(reply, 3) == ["AT PUZZLE VERDICT HINT"]
   })
 }
@@ -1245,5 +1245,93 @@ test "a room with no games has an empty report" {
   with_cellar(() => {
     expect section(host("REPORT cellar"), 1)[1] == "diary - 0 0 0 0 0 0"
     expect host("REPORT cellar 2").starts_with("ERR version")
+  })
+}
+
+// ## How long a team worked
+
+// Sends each event under a new id, such as "diary touch" at its age.
+fn Story.props(self, events: [(Duration, Str)]) {
+  for (age, event) in events { @prop(age, "{event} {event.cut(' ').1 else ""}-{age.ms()}") }
+}
+
+// The name, SPENT and WORKED of each puzzle in the latest game.
+fn spent_and_worked() -> List<Text> {
+  section(host("GAME cellar"), 1)[1..].map(row => {
+    cells = row.words().list()
+    "{cells[0]} {cells[3]} {cells[4]}"
+  })
+}
+
+test "a game shows how long the team worked on each puzzle, up to now if it's unfinished" {
+  with_story(story => {
+    // The story is told a minute ahead of its ages, so that the game is read at just that time.
+    expect story.ago(49m, "START cellar Ann").starts_with("OK")
+    story.props([
+      (46m, "diary touch"),
+      (45m, "diary touch"),
+      (44m, "diary solved"),
+      (39m, "portrait solved"),
+      (41m, "clock touch"),
+      (37m, "clock solved"),
+      (19m, "vent touch"),
+    ])
+
+    wait(1m - (Clock.monotonic() - story.began))
+    expect spent_and_worked() == [
+      "diary 5:00 2:00",
+      "portrait 10:00 -",
+      "clock 7:00 4:00",
+      "safe 38:00 -",
+      "vent 40:00 20:00",
+      "door - -",
+    ]
+  })
+}
+
+test "a stop isn't time worked, and a touch in it starts nothing" {
+  with_story(story => {
+    for (age, command) in [
+      (50m, "START cellar Ann"),
+      (45m, "STOP cellar"),
+      (40m, "RESUME cellar"),
+      (30m, "SKIP cellar portrait"),
+    ] {
+      expect story.ago(age, command).starts_with("OK")
+    }
+
+    story.props([
+      (48m, "diary touch"),
+      (37m, "diary solved"),
+      (43m, "portrait touch"),
+      (35m, "portrait touch"),
+    ])
+    expect spent_and_worked()[..2] == ["diary 8:00 6:00", "portrait 15:00 5:00"]
+  })
+}
+
+test "the earliest touch starts the work, however late or often it arrives" {
+  with_story(story => {
+    expect story.ago(50m, "START cellar Ann").starts_with("OK")
+    story.prop(45m, "diary solved a")
+    for (age, id, worked) in [(44m, "b", "-"), (46m, "c", "1:00"), (49m, "d", "4:00")] {
+      story.prop(age, "diary touch {id}")
+      expect spent_and_worked()[0] == "diary 5:00 {worked}"
+    }
+
+    story.prop(49m, "diary touch d")
+    expect spent_and_worked()[0] == "diary 5:00 4:00"
+    restart()
+    expect spent_and_worked()[0] == "diary 5:00 4:00"
+  })
+}
+
+test "the work runs on to the next solution once the first is struck" {
+  with_story(story => {
+    expect story.ago(50m, "START cellar Ann").starts_with("OK")
+    story.props([(48m, "diary touch"), (45m, "diary solved"), (40m, "diary solved")])
+    expect spent_and_worked()[0] == "diary 5:00 3:00"
+    expect host("STRIKE cellar {entry_number("solved diary")}").starts_with("OK")
+    expect spent_and_worked()[0] == "diary 10:00 8:00"
   })
 }

@@ -157,7 +157,7 @@ def check_report_while_props_send(console):
     games = str(GAMES)
     expected = [[games, "0", "0", "0", "0"]] * 98 + [["0", "0", games, "0", "0"], ["0"] * 4 + [games]]
     assert [row[2:7] for row in puzzles] == expected
-    assert [row[4] for row in touched] == [str(TOUCHES)] * 100
+    assert [row[5] for row in touched] == [str(TOUCHES)] * 100
 
 
 server = start_server()
