@@ -53,7 +53,7 @@ spec fn reached(outcomes: [Outcome]) -> Int {
   outcomes.count(outcome => outcome.span() is not none)
 }
 
-fn median(outcomes: [Outcome]) -> Median? {
+pub fn median(outcomes: [Outcome]) -> Median? {
   claim (result is none) == (reached(outcomes) == 0)
 
   // Of all the teams that had the puzzle open, finished or not, half solved it within `at_most`,

@@ -1139,12 +1139,12 @@ test "a report adds up the games of one version" {
     reply = host("REPORT cellar 1")
     expect section(reply, 0) == ["Version 1, 3 games, 1 stopped, 1 escaped, 1 out-of-time"]
     expect section(reply, 1) == [
-      "PUZZLE MEDIAN SOLVED BYPASSED UNFINISHED SKIPPED LOCKED EARLY",
-      "diary 4:00 3 0 0 0 0 0",
-      "portrait 36:00+ 1 0 1 1 0 0",
-      "safe 8:00 1 1 1 0 0 1",
-      "vent 4:00 1 0 1 0 1 0",
-      "door 20:00+ 1 0 2 0 0 0",
+      "PUZZLE MEDIAN WORKED SOLVED BYPASSED UNFINISHED SKIPPED LOCKED EARLY",
+      "diary 4:00 - 3 0 0 0 0 0",
+      "portrait 36:00+ 44:00+ 1 0 1 1 0 0",
+      "safe 8:00 - 1 1 1 0 0 1",
+      "vent 4:00 - 1 0 1 0 1 0",
+      "door 20:00+ - 1 0 2 0 0 0",
     ]
     expect section(reply, 2) == ["SHORTCUT GAMES WITHOUT", "safe 1 portrait"]
     expect section(reply, 3) == ["BOTTLENECK GAMES AVERAGE SHARE", "portrait 3 20:00 43%"]
@@ -1181,7 +1181,7 @@ test "a report has the worst first, and a range for a median that isn't known" {
     ])
 
     reply = host("REPORT cellar")
-    expect section(reply, 1)[1] == "diary 4:00-10:00 2 0 0 1 0 0"
+    expect section(reply, 1)[1] == "diary 4:00-10:00 - 2 0 0 1 0 0"
     expect section(reply, 2)[1..] == ["safe 2 diary and portrait", "vent 1 portrait"]
     expect section(reply, 4)[1..] == ["door 2 0 0 2 2 early Push hard", "diary 1 1 0 0 - Read it"]
     expect section(host("GAME cellar 2"), 1)[1] == "diary 0:00 4:00 4:00 - 0 0 skipped"
@@ -1222,7 +1222,7 @@ test "a puzzle that's skipped before its clue, in one stop, isn't in the median"
   with_cellar(() => {
     tell_game(4, [(2, "portrait solved"), (7, "vent solved")])
     tell_game(2, [(10, "STOP cellar"), (11, "SKIP cellar vent"), (12, "SKIP cellar portrait")])
-    expect section(host("REPORT cellar"), 1)[4] == "vent 5:00 1 0 0 1 0 0"
+    expect section(host("REPORT cellar"), 1)[4] == "vent 5:00 - 1 0 0 1 0 0"
   })
 }
 
@@ -1243,7 +1243,7 @@ test "nothing counts from after the team was let out, even in the same stop" {
 
 test "a room with no games has an empty report" {
   with_cellar(() => {
-    expect section(host("REPORT cellar"), 1)[1] == "diary - 0 0 0 0 0 0"
+    expect section(host("REPORT cellar"), 1)[1] == "diary - - 0 0 0 0 0 0"
     expect host("REPORT cellar 2").starts_with("ERR version")
   })
 }
@@ -1333,5 +1333,52 @@ test "the work runs on to the next solution once the first is struck" {
     expect spent_and_worked()[0] == "diary 5:00 3:00"
     expect host("STRIKE cellar {entry_number("solved diary")}").starts_with("OK")
     expect spent_and_worked()[0] == "diary 10:00 8:00"
+  })
+}
+
+fn Story.tell_three_portraits(self) {
+  for (age, team) in [(300m, "Ann"), (200m, "Bob"), (100m, "Cy")] {
+    expect @ago(age, "START cellar {team}").starts_with("OK")
+  }
+
+  @props([292m, 186m, 44m].map(age => (age, "portrait touch")))
+  @props([290m, 180m].map(age => (age, "portrait solved")))
+}
+
+// The name, MEDIAN and WORKED of each puzzle in the report.
+fn median_and_worked() -> List<Text> {
+  section(host("REPORT cellar"), 1)[1..].map(row => row.words().list()[..3].join(" "))
+}
+
+test "a report has the median of the work in its games, which may be a range or have no end" {
+  with_story(story => {
+    story.tell_three_portraits()
+    expect median_and_worked()[..2] == ["diary 60:00+ -", "portrait 20:00 4:00-6:00"]
+    expect host("VOID cellar 2").starts_with("OK")
+    expect median_and_worked()[1] == "portrait 10:00 2:00"
+    expect host("VOID cellar 1").starts_with("OK")
+    expect median_and_worked()[1] == "portrait 60:00+ 4:00+"
+  })
+}
+
+test "a game with no touch is in a puzzle's median, and not in its work" {
+  with_story(story => {
+    story.tell_three_portraits()
+    expect story.ago(400m, "START cellar Di").starts_with("OK")
+    story.prop(399m, "portrait solved a")
+    expect median_and_worked()[1] == "portrait 10:00 4:00-6:00"
+  })
+}
+
+test "a team that was let past needed at least the time that it worked, and a bypass has none" {
+  with_cellar(() => {
+    tell_game(2, [
+      (1, "vent touch"),
+      (2, "vent solved"),
+      (3, "diary touch"),
+      (10, "SKIP cellar diary"),
+    ])
+    expect median_and_worked()
+      == ["diary 10:00+ 7:00+", "portrait 60:00+ -", "safe - -", "vent - -", "door 58:00+ -"]
   })
 }

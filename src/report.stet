@@ -13,6 +13,7 @@ pub data Bottleneck { games: Int = 0, time: Duration = 0s }
 
 pub data PuzzleRecord {
   outcomes: List<Outcome> = [],  // One for each game.
+  worked: List<Outcome> = [],    // One for each game in which a touch started work on it.
   early_touches: Int = 0,
   bottleneck: Bottleneck = Bottleneck {},
 }
@@ -80,6 +81,7 @@ fn add_outcomes(edit records: List<PuzzleRecord>, played: Game) {
     }
 
     records[puzzle].outcomes.push(outcome)
+    if played.worked(puzzle) is some(work) { records[puzzle].worked.push(work) }
     records[puzzle].early_touches += played.early_touches(puzzle)
   }
 }

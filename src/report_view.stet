@@ -32,14 +32,18 @@ fn puzzle_table(report: Report) -> List<Text> {
   for puzzle, record in report.puzzles {
     found = figures.of(record.outcomes)
     counts = [found.solved, found.bypassed, found.unfinished, found.skipped, found.locked]
-    var row: Row = [report.plan.puzzles[puzzle].name, found.median.map(median_text) else "-"]
+    var row: Row = [
+      report.plan.puzzles[puzzle].name,
+      found.median.map(median_text) else "-",
+      figures.median(record.worked).map(median_text) else "-",
+    ]
     for count in counts { row.push("{count}") }
 
     row.push("{record.early_touches}")
     rows.push(row)
   }
 
-  columns("PUZZLE MEDIAN SOLVED BYPASSED UNFINISHED SKIPPED LOCKED EARLY", "<>>>>>>>", rows)
+  columns("PUZZLE MEDIAN WORKED SOLVED BYPASSED UNFINISHED SKIPPED LOCKED EARLY", "<>>>>>>>>", rows)
 }
 
 fn median_text(median: Median) -> Text {

@@ -156,7 +156,7 @@ def check_report_while_props_send(console):
     print(f"a prop's longest wait: {max(waits, default=0):.3f} s")
     games = str(GAMES)
     expected = [[games, "0", "0", "0", "0"]] * 98 + [["0", "0", games, "0", "0"], ["0"] * 4 + [games]]
-    assert [row[2:7] for row in puzzles] == expected
+    assert [row[3:8] for row in puzzles] == expected
     assert [row[5] for row in touched] == [str(TOUCHES)] * 100
 
 
