@@ -38,6 +38,7 @@ type Standing = locked | open | finished
 type Model {
   played: Int = 0,
   outcomes: List<Outcome> = List.filled(puzzle_count, Outcome.locked),
+  worked: List<Outcome?> = List.filled(puzzle_count, none),
   touches: List<Int> = List.filled(puzzle_count, 0),
   early_touches: List<Int> = List.filled(puzzle_count, 0),
   open_by_minute: List<List<Size>> = [],
@@ -48,6 +49,7 @@ fn run_model(needs: [Needs; puzzle_count], story: [Told]) -> Model {
   var model = Model {}, is_running = true
   var finished_by: List<Kind?> = List.filled(puzzle_count, none)
   var opened: List<Int?> = List.filled(puzzle_count, none)
+  var work_began: List<Int?> = List.filled(puzzle_count, none)
   var judged = Set<Size>()
 
   for minute in first_minute..=last_minute {
@@ -83,6 +85,21 @@ fn run_model(needs: [Needs; puzzle_count], story: [Told]) -> Model {
         (some(_), none) => :bypassed(now)
         (none, some(span)) => :unfinished(span)
         (none, none) => :locked
+      }
+
+      // A skip in this minute came before its touches.
+      is_touched = is_running and news.any(told => told.kind is :touch and told.puzzle == puzzle)
+      if is_touched and has_clues and finished_by[puzzle] is not some(:skip) {
+        work_began[puzzle] = work_began[puzzle] else model.played
+      }
+
+      if work_began[puzzle] is some(from) {
+        work = Span { from: 1m * from, to: 1m * model.played }
+        model.worked[puzzle] = match finished_by[puzzle] {
+          some(:skip) => Outcome.skipped(work)
+          some(_) => Outcome.solved(work)
+          none => Outcome.unfinished(work)
+        }
       }
 
       if finished_by[puzzle] is not none {
@@ -165,6 +182,7 @@ fn expect_agreement(needs: [Needs; puzzle_count], story: [Told]) {
   model = run_model(needs, story)
   expect played.end == 1m * model.played
   expect played.outcomes == model.outcomes
+  expect List.filled_by(puzzle_count, i => played.worked(i)) == model.worked
   expect played.touches.map(times => Int(times.size)) == model.touches
   expect List.filled_by(puzzle_count, i => Int(played.early_touches(i))) == model.early_touches
 
@@ -221,6 +239,55 @@ test "any hints and skips during a stop give the model's game" (
   }
 
   expect_agreement(needs, story)
+}
+
+// Random touches seldom tie with a clue, a finish or a resume, so this one tries every minute.
+test "a touch at any moment gives the model's game" (
+  needs: [Needs; puzzle_count],
+  finishes: [Help?; puzzle_count],
+  stop: (Minute, Minute),
+) {
+  var story: List<Told> = [
+    Told { minute: stop.0, kind: :stop, puzzle: 0, is_repeated: false },
+    Told { minute: stop.1, kind: :resume, puzzle: 0, is_repeated: false },
+  ]
+  for finish in finishes {
+    Help { minute, is_skip, puzzle } = finish else continue
+    kind: Kind = if is_skip { :skip } else { :solved }
+    story.push(Told { minute, kind, puzzle, is_repeated: false })
+  }
+
+  for minute in 0..last_minute {
+    touches = List.filled_by(puzzle_count, puzzle => {
+      Told { minute, kind: :touch, puzzle, is_repeated: true }
+    })
+
+    expect_agreement(needs, story + touches)
+  }
+}
+
+// This doesn't ask the model. The host's commands and the resets are told first, since those of one
+// moment take effect in the order that they were told.
+test "the work is the same however often and in whatever order touches and solutions arrive" (
+  needs: [Needs; puzzle_count],
+  story: List<Told>,
+  arrivals: List<u8>,
+) {
+  var in_order = new_room(needs)
+  for id, told in story { in_order.tell(id, told) }
+
+  ids = List.filled_by(story.size, id => id).filter(id => story[id].kind is :touch | :solved)
+  var jumbled = new_room(needs)
+  for id, told in story {
+    if not ids.has(id) { jumbled.tell(id, told) }
+  }
+
+  copies = arrivals.filter_map(pick => ids.get(pick % (ids.size + 1)))
+  for id in copies + ids.reversed() { jumbled.tell(id, story[id]) }
+
+  until = moment(last_minute)
+  (one, other) = (in_order.game("room", 1, until), jumbled.game("room", 1, until))
+  for puzzle in 0..puzzle_count { expect one.worked(puzzle) == other.worked(puzzle) }
 }
 
 // ## Quotas

@@ -100,12 +100,13 @@ def flood_one_game(console):
 
 
 def play_many_games(console):
-    """Each team solves all but the last two puzzles, in order, and then staff reset the room."""
+    """Each team touches and solves all but the last two puzzles, in order, and then staff reset the room."""
     console.ask(largest_design("hall"))
     for game in range(GAMES):
         start = time.monotonic() - 800 * (GAMES - game)
         console.ask(f"AGO {age(start)} START hall Team {game}")
         events = [(p, "solved", f"{p}-{game}", start + 7 * n + 7) for n, p in enumerate(PUZZLES[:98])]
+        events += [(p, "touch", f"t-{p}-{game}", start + 7 * n + 4) for n, p in enumerate(PUZZLES[:98])]
         events.append(("p0", "reset", f"reset-{game}", start + 720))
         events.append(("p98", "solved", f"staff-{game}", start + 750))
         send_events("hall", events[::-1])
@@ -158,6 +159,10 @@ def check_report_while_props_send(console):
     expected = [[games, "0", "0", "0", "0"]] * 98 + [["0", "0", games, "0", "0"], ["0"] * 4 + [games]]
     assert [row[3:8] for row in puzzles] == expected
     assert [row[5] for row in touched] == [str(TOUCHES)] * 100
+    assert [row[2] for row in puzzles] == ["0:03"] * 98 + ["-"] * 2
+
+    # Only the flooded game's first puzzle is solvable, so the touches of the others are early.
+    assert [row[4] != "-" for row in touched] == [True] + [False] * 99
 
 
 server = start_server()
