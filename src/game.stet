@@ -58,6 +58,33 @@ pub fn Game.early_touches(self, puzzle: Size) -> Size {
 
 // The puzzle's outcome, timed from the first touch while it was open. It's none without one.
 pub fn Game.worked(self, puzzle: Size) -> Outcome? {
+  claim (result is not none)
+    == any touch in @touches[puzzle] { can_start_work(touch, @outcomes[puzzle]) }
+
+  // It begins with the earliest touch that can start it, and ends when and how the puzzle did.
+  claim if result is some(work) {
+    work.span() is some(span)
+      and @touches[puzzle].has(span.from)
+      and can_start_work(span.from, @outcomes[puzzle])
+      and every touch in @touches[puzzle] {
+        if can_start_work(touch, @outcomes[puzzle]) { span.from <= touch }
+      }
+  }
+
+  claim if result is some(work) {
+    match @outcomes[puzzle] {
+      :solved(whole) => work is :solved(span) and span.to == whole.to
+      :unfinished(whole) => work is :unfinished(span) and span.to == whole.to
+      :skipped(whole) => work is :skipped(some(span)) and whole?.to == span.to
+      :bypassed(_) | :locked => false
+    }
+  }
+
+  // No team is timed on a puzzle that it couldn't have solved, and no time is negative.
+  claim if result?.span() is some(span) {
+    @outcomes[puzzle].span() is some(whole) and whole.from <= span.from <= span.to <= whole.to
+  }
+
   outcome = @outcomes[puzzle]
   open = try outcome.span()
   touches = @touches[puzzle]
@@ -70,6 +97,15 @@ pub fn Game.worked(self, puzzle: Size) -> Outcome? {
     :unfinished(_) if from <= open.to => :unfinished(span)
     :skipped(_) if from < open.to => :skipped(span)
     else => none
+  }
+}
+
+// The puzzle was solvable at that reading, and hadn't been finished before the touch.
+spec fn can_start_work(touch: Duration, outcome: Outcome) -> Bool {
+  match outcome {
+    :solved(span) | :unfinished(span) => span.from <= touch <= span.to
+    :skipped(some(span)) => span.from <= touch < span.to
+    :skipped(none) | :bypassed(_) | :locked => false
   }
 }
 

@@ -47,6 +47,11 @@ pub fn Report.add(edit self, played: Game) {
     @puzzles[puzzle].outcomes == (old @puzzles)[puzzle].outcomes + [outcome]
   }
 
+  // The work on each puzzle is added once, if there was any.
+  claim every puzzle in 0..played.outcomes.size {
+    @puzzles[puzzle].worked == (old @puzzles)[puzzle].worked + work_on(puzzle, played)
+  }
+
   claim every puzzle, record in @puzzles {
     is_added(record.bottleneck, (old @puzzles)[puzzle].bottleneck, puzzle, played.outcomes)
   }
@@ -80,6 +85,10 @@ fn add_outcomes(edit records: List<PuzzleRecord>, played: Game) {
           == (old records)[i].outcomes + if i < puzzle { [played.outcomes[i]] } else { [] }
     }
 
+    invariant every i, record in records {
+      record.worked == (old records)[i].worked + if i < puzzle { work_on(i, played) } else { [] }
+    }
+
     records[puzzle].outcomes.push(outcome)
     if played.worked(puzzle) is some(work) { records[puzzle].worked.push(work) }
     records[puzzle].early_touches += played.early_touches(puzzle)
@@ -90,6 +99,7 @@ fn add_bottlenecks(edit records: List<PuzzleRecord>, outcomes: [Outcome]) {
   claim records.size == old records.size
   claim every puzzle, record in records {
     record.outcomes == (old records)[puzzle].outcomes
+      and record.worked == (old records)[puzzle].worked
       and is_added(record.bottleneck, (old records)[puzzle].bottleneck, puzzle, outcomes)
   }
 
@@ -104,6 +114,7 @@ fn add_bottlenecks(edit records: List<PuzzleRecord>, outcomes: [Outcome]) {
     invariant every puzzle, record in records {
       was = (old records)[puzzle]
       record.outcomes == was.outcomes
+        and record.worked == was.worked
         and record.bottleneck.games == was.bottleneck.games + Int(held_up_by.has(puzzle))
         and record.bottleneck.time == plus_time_alone(was.bottleneck.time, puzzle, found[..done])
     }
@@ -161,6 +172,10 @@ fn add_hints(edit by_words: Map<(Size, Phrase), List<Verdict>>, plan: Design, pl
 }
 
 // ## What the claims mean
+
+spec fn work_on(puzzle: Size, played: Game) -> List<Outcome> {
+  if puzzle < played.outcomes.size and played.worked(puzzle) is some(work) { [work] } else { [] }
+}
 
 // A game counts once for a bottleneck, if that puzzle was ever the only thing to do, and adds the
 // time of all such stretches.
