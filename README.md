@@ -13,13 +13,13 @@ The demo tells the server about twelve games in [a cellar](demo/cellar.txt), and
 
     Version 1, 12 games, 11 escaped, 1 out-of-time
 
-    PUZZLE         MEDIAN  SOLVED  BYPASSED  UNFINISHED  SKIPPED  LOCKED  EARLY
-    diary            4:31      12         0           0        0       0      0
-    portrait        14:09      10         0           2        0       0      0
-    clock            5:20      12         0           0        0       0      2
-    safe            12:49       6         4           2        0       0      6
-    vent           15:10+       4         0           6        0       2      0
-    door      10:14-11:32      11         0           1        0       0      5
+    PUZZLE         MEDIAN  WORKED  SOLVED  BYPASSED  UNFINISHED  SKIPPED  LOCKED  EARLY
+    diary            4:31    0:59      12         0           0        0       0      0
+    portrait        14:09    3:43      10         0           2        0       0      0
+    clock            5:20    2:31      12         0           0        0       0      2
+    safe            12:49    2:52       6         4           2        0       0      6
+    vent           15:10+    6:38       4         0           6        0       2      0
+    door      10:14-11:32    2:55      11         0           1        0       0      5
 
     SHORTCUT  GAMES  WITHOUT
     safe          4  portrait
@@ -137,11 +137,19 @@ If you strike a `START` whose game had a `RESUME`, that falls to the game before
 
 **Medians** are the time by which half of the teams that had a puzzle open had solved it. A team that didn't finish, or was let past, counts as needing at least the time that it spent. So a median can be a range, like `10:14-11:32`, or have no upper end, like `15:10+`.
 
+**`WORKED`** is how long a team worked on a puzzle. In `GAME` it runs from the first touch once the puzzle is solvable, until it's solved or skipped, or else to the game's end or to now. It's `-` if no touch started it, as for a prop that can't feel one. An early touch starts nothing, so it's never more than `SPENT`, and a bypassed or locked puzzle has none. In `REPORT` it's the median of those times, worked out and written like `MEDIAN`.
+
+Read it beside a long `MEDIAN`:
+- If `WORKED` is much shorter, teams don't find the puzzle, and it needs a better signpost. The portrait above takes them `14:09`, and they work on it for `3:43`.
+- If it's nearly as long, they find it and can't solve it, and it needs to be easier.
+
+`WORKED` is only over the games in which a touch started it. Those may be fewer than `MEDIAN`'s, so it can even be the longer of the two.
+
 **A bottleneck** is a stretch with just one puzzle open. `AVERAGE` is over the games that had it, and `SHARE` is of all the time played.
 
 **A hint** *helped* if the team solved its puzzle within the hint window, before another hint for it. It's *undecided* if the game ended first, or the window is still open. Otherwise it led nowhere, because it was *late* (the puzzle was finished), *followed* by another, *early* (the puzzle wasn't solvable), *ignored* (no touch in the window) or *tried* without success.
 
-Only the prop is told when a puzzle has used up its quota of 3,600 touches in an hour. The rest of that hour's touches are missing, so a hint that was tried may then show as ignored.
+Only the prop is told when a puzzle has used up its quota of 3,600 touches in an hour. The rest of that hour's touches are missing, so a hint that was tried may then show as ignored, and `WORKED` may start late or not at all.
 
 ## What's proved
 
@@ -151,11 +159,12 @@ Only the prop is told when a puzzle has used up its quota of 3,600 touches in an
 - Its touches and solutions are the ones that came while the clock ran, and its hints and skips are the host's. None counts from after the end. Up to then, every touch of one of its puzzles counts once, and so does every hint for one, and each one's earliest solution or skip.
 - A puzzle's clock starts at the very moment that its prerequisites are first met, and no time is negative.
 - A solution from before that moment is a bypass, and one from then on isn't. A bypass names the clues of the route that lacked the fewest. A puzzle that was solvable and never finished is unfinished.
+- `WORKED` starts at the earliest touch from when the puzzle was solvable, up to its solution or the game's end, or before its skip. Without such a touch there's none. It ends when and how the puzzle did, so it's never negative or more than `SPENT`.
 - Stretches are in order, have no gaps, and cover every moment at which a puzzle was open. Each lists exactly the open ones.
 - Each hint gets the verdict that's described above, by its design's window, and no two get the credit for one solution.
 
 **A report:**
-- However a game ended, it adds each of its outcomes, shortcuts and hints once. For each puzzle that was ever its only thing to do, it adds one game and the time of those stretches.
+- However a game ended, it adds each of its outcomes, times worked, shortcuts and hints once. For each puzzle that was ever its only thing to do, it adds one game and the time of those stretches.
 - A puzzle's five counts are exact. A median's bounds are right, with unfinished teams included, and no wider than they have to be.
 - It adds only games of the version that was asked for, and none that's void or struck. Up to the room's highest number, it adds as many as there are, and counts the version's others as left out.
 
@@ -178,6 +187,7 @@ The first of those, and that a game is booked with a version that its room has, 
 - A log's readings and notes.
 - That what was acknowledged survives. Simulated crashes, disk faults and races check that for an event, a host's stop and each of the four corrections.
 - The counts of early touches, and the order of hints, or of a solution and a skip, that have the same time.
+- That `WORKED` is the same however late, however often and in whatever order the datagrams arrive, and that a touch with the same reading as a skip came after it.
 - The server's time, the quotas' counts, and reading designs, commands, ages and datagrams.
 - That the server only starts with a key that a datagram can carry.
 - That a refusal tells nothing of the key or a token.
