@@ -147,9 +147,16 @@ Read it beside a long `MEDIAN`:
 
 **A bottleneck** is a stretch with just one puzzle open. `AVERAGE` is over the games that had it, and `SHARE` is of all the time played.
 
-**A hint** *helped* if the team solved its puzzle within the hint window, before another hint for it. It's *undecided* if the game ended first, or the window is still open. Otherwise it led nowhere, because it was *late* (the puzzle was finished), *followed* by another, *early* (the puzzle wasn't solvable), *ignored* (no touch in the window) or *tried* without success.
+**A hint** gets the first of these verdicts that fits. All but *helped* and *undecided* count as leading nowhere.
+- *late*, if its puzzle was already finished
+- *followed*, if another hint for the puzzle came within the hint window, before it was finished
+- *helped*, if the team solved it within the window, even by a bypass
+- *undecided*, if the game ended before the window did, or the window is still open. A hint is never undecided once its puzzle is skipped, however soon that was.
+- *early*, if the puzzle wasn't solvable when the hint was given
+- *tried*, if the team touched it within the window, and not after a skip
+- *ignored* otherwise
 
-Only the prop is told when a puzzle has used up its quota of 3,600 touches in an hour. The rest of that hour's touches are missing, so a hint that was tried may then show as ignored, and `WORKED` may start late or not at all.
+Only the prop is told when a puzzle has used up its quota of 3,600 touches in an hour. The rest of that hour's touches are missing, so a hint that was tried may then show as ignored, and `WORKED` may start late or not at all. Solutions and resets each have the same quota, so a prop that keeps sending `solved` can lose the team's real solution.
 
 ## What's proved
 
@@ -166,12 +173,12 @@ Only the prop is told when a puzzle has used up its quota of 3,600 touches in an
 **A report:**
 - However a game ended, it adds each of its outcomes, times worked, shortcuts and hints once. For each puzzle that was ever its only thing to do, it adds one game and the time of those stretches.
 - A puzzle's five counts are exact. A median's bounds are right, with unfinished teams included, and no wider than they have to be.
-- It adds only games of the version that was asked for, and none that's void or struck. Up to the room's highest number, it adds as many as there are, and counts the version's others as left out.
+- It adds only games of the version that was asked for, and none that's void or struck. Its numbers of games added and left out are right, given the room's highest game number.
 
 **Saved data,** if the store does what its authors say:
 - No request changes or removes a design, a game, an event or an event's id, and each write saves as many props' events as new ids.
 - A new version is saved with its time, which never changes. A game is booked with the version that the host named. Otherwise it gets the latest, or if it's backdated, the one that was latest at its start, or the first if there was none. It's worked out, shown and reported by that version from then on.
-- A game only starts if no game was found before it, or if at that moment the one that was found was over, or was stopped and no later resume was found.
+- A game only starts if the one before it was over by then, or was stopped and not resumed later. Finding that game and its resumes is only tested.
 - A game and its clock are worked out only from saved events that aren't struck, and a game whose `START` is struck is never worked out.
 - A strike or a restore changes nothing but whether one entry of that room is struck. Any game that isn't struck can be voided or put back, and that changes nothing else.
 - A prop's event with a new id is saved at the time that the server read it, less its age, unless its room or puzzle is unknown or its quota is used up. An id that comes again changes nothing. The reply is `OK` only after the store has taken the change.
@@ -181,13 +188,16 @@ The first of those, and that a game is booked with a version that its room has, 
 
 **Only tested:**
 - Which saved events are fetched for a game, which game a backdated command goes to, which entries a log lists, which one a number strikes, and when a command is refused. These are compared with plain lists, over several rooms, versions and games, and whole games with a minute-by-minute model.
-- That a version's time is when its last line was read, and that a `START`'s `AGO` and `@` reach the booking as they were typed.
-- Finding the game before a start and its later resumes, and so that a start never takes playing time or an escape from another game.
+- That a console's command does what was typed, to the room, game or entry that it names, with its `AGO` and `@`. So it's only tested that a stop, a resume, a hint or a skip is saved at its time.
+- That a version's time is when its last line was read.
+- That a report has each of its games just once, as that game stands now.
+- That a start never takes playing time or an escape from another game.
 - That no event counts in two games, that a strike leaves games as if the entry had never been told, and that restoring it undoes that exactly.
 - A log's readings and notes.
 - That what was acknowledged survives. Simulated crashes, disk faults and races check that for an event, a host's stop and each of the four corrections.
 - The counts of early touches, and the order of hints, or of a solution and a skip, that have the same time.
-- That `WORKED` is the same however late, however often and in whatever order the datagrams arrive, and that a touch with the same reading as a skip came after it.
+- That `WORKED` is the same however late, however often and in whatever order the datagrams arrive. That doesn't hold once a quota is used up, or if a delay on the way makes an event's time late.
+- That a touch with the same reading as a skip came after it.
 - The server's time, the quotas' counts, and reading designs, commands, ages and datagrams.
 - That the server only starts with a key that a datagram can carry.
 - That a refusal tells nothing of the key or a token.
