@@ -34,3 +34,29 @@ README.md or NOTES.md names each of these, or a test expects it, so I don't coun
 - 24 consoles at once, 600 silent strangers, wrong tokens and keys, and a second server on the same data, also through a link.
 - 120,000 touches across 11 kills and restarts. Each counted once. With a data file cut short or removed, the server either lost nothing or exited with code 4.
 - 100 puzzles with 4 KB of routes each, a week of a stuck reset sensor, and 3,000 games with 15 million touches, whose report took 3 s and 220 MB.
+
+## 2027-01-09, a second review of the same code
+
+I looked where the review above didn't, all on the built server, and found no new bug. The code hasn't changed, so its bug is still open.
+
+### For the owner to decide
+
+README.md or NOTES.md names each of these, so I don't count them as bugs. Each gives a misleading figure with no warning. They're in the order of their harm, and all use README.md's cellar.
+
+1. **Two events of one moment give figures that depend on the order of their datagrams.** The tests have exact ties, but on the built server the datagram that's read second is the later event. I sent each pair back to back with the same age, 50 times in each order, and each order always gave the same answer.
+   - The diary's `touch` and then its `solved` give a `WORKED` of `0:00`, and the other order gives `-`. The ticket asks for `0:00`, in whatever order they arrive.
+   - The safe's `solved` and then the door's give two solutions. The other order gives a door that's `bypassed, without safe`, and a safe that's `unfinished`. NOTES.md says that a solution at the same moment as its last clue is no bypass, but a prop has no way to say that the moment was the same.
+2. **An unused alternative hides a bottleneck, and looks like a hard puzzle.** A team touches the vent once at 4:00, opens the safe at 10:00, and is stuck at the door for 50 minutes. `REPORT` lists no bottleneck, since the vent is still open. The vent has a `MEDIAN` of `57:00+` and a `WORKED` of `56:00+`, which README.md says to read as "it needs to be easier".
+3. **A prop that's left with its old name is told `OK`, and ignored.** Version 2 renames `diary` to `journal`, and the prop still sends `diary`. In a game of version 2 the journal is `unfinished`, and the clock is `bypassed, without journal`. `LOG` has `solved diary` with no note, as if it counted.
+4. **A puzzle that's solved in a stop becomes a shortcut for the next one.** The diary is solved during a 2-minute stop, as when staff free a jammed lock, and the host resumes. The diary is `unfinished` for the rest of the game, and the clock is `bypassed, without diary`. Only `LOG` shows why, and README.md doesn't tell the host to skip such a puzzle.
+
+One blemish: from 1,000 games, a report's first line writes its counts in two ways, as in `Version 1, 1,892 games, 1892 stopped`.
+
+### What else I tried, and found right
+
+- 1,081 random games in 300 rooms of up to three versions, told out of order. I compared what the first review's model left out with a model of my own: stretches, 3,049 hints' verdicts, early touches, logs' readings and notes, and a report's shortcuts, bottlenecks and hints. One verdict differed, where my input had a window end within a millisecond of the time limit. `SHOW`'s answer, sent back, never made a new version.
+- Data written by the builds at 2776632, 88049f4 and 4132bb9, after a kill and after a clean stop. Every earlier figure was as it had been, an old id was still known, and old entries could be struck and restored.
+- Six hosts starting, resuming and stopping games in one room while six consoles read it, for 95,000 requests.
+- Writes that fail and then work again, and the data folder replaced while in use. No event was acknowledged meanwhile, and none that had been was lost.
+- 15 million resets after a game's end. A host's command there took 4 s and 1.3 GB, and events that another room sent meanwhile kept their right times.
+- CRLF, a half-closed connection, a pause of two minutes inside a design or a line, a port that's taken, and empty tokens and keys.
