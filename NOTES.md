@@ -1,7 +1,7 @@
 # Notes
 
 ## Open questions about the spec
-- Should a touch from before a puzzle is solvable start its `WORKED`? The ticket says that a touch starts it, and has no case with an early one. That would break rule 1, and for a bypass rule 2. So an early touch starts nothing, and the first touch once the puzzle is solvable does. The other way to keep those rules would be to start at the moment that it becomes solvable, but that would show a team as working on a puzzle that it never came back to.
+None.
 
 ## Rules that must always hold
 1. A puzzle's clock never starts before its prerequisites are met. That goes for `WORKED` too.
