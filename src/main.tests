@@ -1382,3 +1382,64 @@ test "a team that was let past needed at least the time that it worked, and a by
       == ["diary 10:00+ 7:00+", "portrait 60:00+ -", "safe - -", "vent - -", "door 58:00+ -"]
   })
 }
+
+// ## Puzzles that are no longer needed
+
+// The safe opens the way to the door at 10:00, and the team gets no further.
+fn Story.tell_unused_vent(self) {
+  expect @ago(70m, "START cellar Ann").starts_with("OK")
+  @props([
+    (68m, "diary solved"),
+    (67m, "portrait solved"),
+    (66m, "vent touch"),
+    (65m, "clock solved"),
+    (60m, "safe solved"),
+  ])
+}
+
+test "an unused alternative is timed only while it's needed, and hides no bottleneck" {
+  with_story(story => {
+    story.tell_unused_vent()
+    page = host("GAME cellar")
+    expect section(page, 1)[5] == "vent 3:00 - 7:00 6:00 1 0 unfinished"
+    expect section(page, 2).last() == "10:00 60:00 vent (not needed), door (bottleneck)"
+    expect median_and_worked()[4] == "vent 7:00+ 6:00+"
+    expect section(host("REPORT cellar"), 3)[1..] == ["door 1 50:00 83%"]
+  })
+}
+
+test "an alternative that's solved after all keeps its times, and hides no bottleneck" {
+  with_story(story => {
+    story.tell_unused_vent()
+    story.props([(40m, "vent solved")])
+    page = host("GAME cellar")
+    expect section(page, 1)[5] == "vent 3:00 30:00 27:00 26:00 1 0 solved"
+    expect section(page, 2).last_items(2)
+      == ["10:00 30:00 vent (not needed), door (bottleneck)", "30:00 60:00 door (bottleneck)"]
+    expect section(host("REPORT cellar"), 3)[1..] == ["door 1 50:00 83%"]
+  })
+}
+
+test "no time is spent on a puzzle that's only solvable once it isn't needed" {
+  with_story(story => {
+    expect story.ago(70m, "START cellar Ann").starts_with("OK")
+    story.props([
+      (68m, "diary solved"),
+      (65m, "clock solved"),
+      (60m, "safe solved"),
+      (55m, "portrait solved"),
+      (52m, "vent touch"),
+      (50m, "door solved"),
+    ])
+
+    page = host("GAME cellar")
+    expect section(page, 1)[2] == "portrait 0:00 15:00 15:00 - 0 0 solved"
+    expect section(page, 1)[4] == "safe - 10:00 - - 0 0 bypassed, without portrait"
+    expect section(page, 1)[5] == "vent 15:00 - 0:00 - 1 0 unfinished"
+    expect section(page, 2).last_items(3) == [
+      "5:00 10:00 portrait (bottleneck)",
+      "10:00 15:00 portrait (not needed), door (bottleneck)",
+      "15:00 20:00 vent (not needed), door (bottleneck)",
+    ]
+  })
+}
