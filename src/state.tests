@@ -4,6 +4,7 @@ import ./cellar
 import ./design { Puzzle, Route }
 import ./game_clock { Instant }
 import ./hints
+import ./report { Report }
 import ./stretches
 import ./timing { Outcome, Span }
 
@@ -38,11 +39,35 @@ type Standing = locked | open | finished
 type Model {
   played: Int = 0,
   outcomes: List<Outcome> = List.filled(puzzle_count, Outcome.locked),
+  spent: List<Outcome> = List.filled(puzzle_count, Outcome.locked),
   worked: List<Outcome?> = List.filled(puzzle_count, none),
   touches: List<Int> = List.filled(puzzle_count, 0),
   early_touches: List<Int> = List.filled(puzzle_count, 0),
   open_by_minute: List<List<Size>> = [],
+  needed_by_minute: List<List<Size>> = [],  // Of the open ones.
   hinted: List<Standing> = [],
+}
+
+fn has_clues(needs: [Needs; puzzle_count], puzzle: Size, finished_by: [Kind?]) -> Bool {
+  routes_of(needs, puzzle).any(route => route.all(clue => finished_by[clue] is not none))
+}
+
+fn is_needed(needs: [Needs; puzzle_count], puzzle: Size, finished_by: [Kind?]) -> Bool {
+  naming = List
+    .filled_by(puzzle_count, other => Size(other))
+    .filter(other => routes_of(needs, other).any(route => route.has(puzzle)))
+  naming.is_empty() or naming.any(other => {
+    finished_by[other] is none
+      and not has_clues(needs, other, finished_by)
+      and is_needed(needs, other, finished_by)
+  })
+}
+
+// An unfinished puzzle's time stands still once it isn't needed.
+fn until_unneeded(outcome: Outcome, unneeded_since: Int?) -> Outcome {
+  :unfinished(span) = outcome else return outcome
+  minutes = unneeded_since else return outcome
+  :unfinished(Span { from: span.from, to: max(span.from, 1m * minutes) })
 }
 
 fn run_model(needs: [Needs; puzzle_count], story: [Told]) -> Model {
@@ -50,7 +75,8 @@ fn run_model(needs: [Needs; puzzle_count], story: [Told]) -> Model {
   var finished_by: List<Kind?> = List.filled(puzzle_count, none)
   var opened: List<Int?> = List.filled(puzzle_count, none)
   var work_began: List<Int?> = List.filled(puzzle_count, none)
-  var judged = Set<Size>()
+  var unneeded_since: List<Int?> = List.filled(puzzle_count, none)
+  var judged = Set<Size>(), touched_while_needed = Set<Size>()
 
   for minute in first_minute..=last_minute {
     news = story.filter(told => told.minute == minute and model.played < time_limit)
@@ -74,9 +100,13 @@ fn run_model(needs: [Needs; puzzle_count], story: [Told]) -> Model {
     var open = List<Size>()
     for puzzle in 0..puzzle_count {
       if judged.has(puzzle) { continue }
-      has_clues =
-        routes_of(needs, puzzle).any(route => route.all(clue => finished_by[clue] is not none))
-      if has_clues and opened[puzzle] is none { opened[puzzle] = model.played }
+      is_solvable = has_clues(needs, puzzle, finished_by)
+      if is_solvable and opened[puzzle] is none { opened[puzzle] = model.played }
+
+      was_needed = unneeded_since[puzzle] is none
+      if was_needed and not is_needed(needs, puzzle, finished_by) {
+        unneeded_since[puzzle] = model.played
+      }
 
       so_far = opened[puzzle].map(from => Span { from: 1m * from, to: 1m * model.played })
       model.outcomes[puzzle] = match (finished_by[puzzle], so_far) {
@@ -87,10 +117,13 @@ fn run_model(needs: [Needs; puzzle_count], story: [Told]) -> Model {
         (none, none) => :locked
       }
 
+      model.spent[puzzle] = until_unneeded(model.outcomes[puzzle], unneeded_since[puzzle])
+
       // A skip in this minute came before its touches.
       is_touched = is_running and news.any(told => told.kind is :touch and told.puzzle == puzzle)
-      if is_touched and has_clues and finished_by[puzzle] is not some(:skip) {
+      if is_touched and is_solvable and finished_by[puzzle] is not some(:skip) {
         work_began[puzzle] = work_began[puzzle] else model.played
+        if was_needed { touched_while_needed.add(puzzle) }
       }
 
       if work_began[puzzle] is some(from) {
@@ -98,13 +131,15 @@ fn run_model(needs: [Needs; puzzle_count], story: [Told]) -> Model {
         model.worked[puzzle] = match finished_by[puzzle] {
           some(:skip) => Outcome.skipped(work)
           some(_) => Outcome.solved(work)
-          none => Outcome.unfinished(work)
+          none if touched_while_needed.has(puzzle) =>
+            until_unneeded(:unfinished(work), unneeded_since[puzzle])
+          none => none
         }
       }
 
       if finished_by[puzzle] is not none {
         judged.add(puzzle)
-      } else if has_clues {
+      } else if is_solvable {
         open.push(puzzle)
       } else if is_running {
         model.early_touches[puzzle] += news.count(
@@ -129,6 +164,7 @@ fn run_model(needs: [Needs; puzzle_count], story: [Told]) -> Model {
     if has_left or model.played == time_limit or minute == last_minute { break }
     if not is_running { continue }
 
+    model.needed_by_minute.push(open.filter(puzzle => unneeded_since[puzzle] is none))
     model.open_by_minute.push(open)
     model.played += 1
   }
@@ -186,9 +222,17 @@ fn expect_agreement(needs: [Needs; puzzle_count], story: [Told]) {
   expect played.touches.map(times => Int(times.size)) == model.touches
   expect List.filled_by(puzzle_count, i => Int(played.early_touches(i))) == model.early_touches
 
-  open_by_minute = stretches.of(played.outcomes)
-    .flat_map(stretch => List.filled((stretch.to - stretch.from) / 1m, stretch.open))
-  expect open_by_minute == model.open_by_minute
+  by_minute = stretches.of(played.outcomes)
+    .flat_map(stretch => List.filled((stretch.to - stretch.from) / 1m, stretch))
+  expect by_minute.map(stretch => stretch.open) == model.open_by_minute
+  expect model.needed_by_minute.all(needed => not needed.is_empty())
+
+  var found = Report(state.design("room", 1))
+  found.add(played)
+  for puzzle, record in found.puzzles {
+    expect record.outcomes == [model.spent[puzzle]]
+    expect record.bottleneck.time == 1m * model.needed_by_minute.count(needed => needed == [puzzle])
+  }
 
   verdicts = hints.verdicts(state.design("room", 1), played)
   expect verdicts.size == model.hinted.size
