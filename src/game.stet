@@ -22,7 +22,6 @@ pub fn Status.shown(self, is_void: Bool) -> Str {
 
 pub data Hint { puzzle: Size, at: Instant, text: Phrase }
 
-// Its Durations are readings of the clock.
 pub type Game {
   pub readonly status: Status,
   pub readonly end: Duration,  // How long the team played, or has played so far.
@@ -31,7 +30,7 @@ pub type Game {
   // These have an item for each puzzle of the design.
   pub readonly finishes: List<Finish>,
   pub readonly outcomes: List<Outcome>,
-  pub readonly touches: List<List<Duration>>,
+  pub readonly touches: List<List<Instant>>,
 }
   claim @finishes.size == @outcomes.size == @touches.size
   claim 0s <= @end <= design.max_length
@@ -44,7 +43,7 @@ pub type Game {
 
   claim every times in @touches { are_in_order(times) }
 
-spec fn are_in_order(times: [Duration]) -> Bool {
+spec fn are_in_order(times: [Instant]) -> Bool {
   every j in 0..times.size {
     every i in 0..j { times[i] <= times[j] }
   }
@@ -53,7 +52,7 @@ spec fn are_in_order(times: [Duration]) -> Bool {
 // The touches from before the puzzle was solvable, which show that it draws teams too soon.
 pub fn Game.early_touches(self, puzzle: Size) -> Size {
   locked_until = @outcomes[puzzle].span()?.from else @finishes[puzzle].instant()?.time else forever
-  @touches[puzzle].count(time => time < locked_until)
+  @touches[puzzle].count(touch => touch.time < locked_until)
 }
 
 // The puzzle's outcome, timed from the first touch while it was open. It's none without one.
@@ -64,10 +63,11 @@ pub fn Game.worked(self, puzzle: Size) -> Outcome? {
   // It begins with the earliest touch that can start it, and ends when and how the puzzle did.
   claim if result is some(work) {
     work.span() is some(span)
-      and @touches[puzzle].has(span.from)
-      and can_start_work(span.from, @outcomes[puzzle])
+      and (any touch in @touches[puzzle] {
+        touch.time == span.from and can_start_work(touch, @outcomes[puzzle])
+      })
       and every touch in @touches[puzzle] {
-        if can_start_work(touch, @outcomes[puzzle]) { span.from <= touch }
+        if can_start_work(touch, @outcomes[puzzle]) { span.from <= touch.time }
       }
   }
 
@@ -88,7 +88,7 @@ pub fn Game.worked(self, puzzle: Size) -> Outcome? {
   outcome = @outcomes[puzzle]
   open = try outcome.span()
   touches = @touches[puzzle]
-  from = try touches.get(touches.partition_point(time => time < open.from))
+  from = try touches.get(touches.partition_point(touch => touch.time < open.from))?.time
   span = Span { from, to: open.to }
 
   // A touch with the same reading as a skip comes after it.
@@ -101,10 +101,10 @@ pub fn Game.worked(self, puzzle: Size) -> Outcome? {
 }
 
 // The puzzle was solvable at that reading, and hadn't been finished before the touch.
-spec fn can_start_work(touch: Duration, outcome: Outcome) -> Bool {
+spec fn can_start_work(touch: Instant, outcome: Outcome) -> Bool {
   match outcome {
-    :solved(span) | :unfinished(span) => span.from <= touch <= span.to
-    :skipped(some(span)) => span.from <= touch < span.to
+    :solved(span) | :unfinished(span) => span.from <= touch.time <= span.to
+    :skipped(some(span)) => span.from <= touch.time < span.to
     :skipped(none) | :bypassed(_) | :locked => false
   }
 }
@@ -170,19 +170,13 @@ spec fn host_skipped(name: Str, at: Instant, clock: GameClock, events: [Event]) 
   }
 }
 
-// The event is a touch of that puzzle at that reading, with the team alone in the room.
-spec fn is_touch(
-  event: Event,
-  puzzle: Int,
-  time: Duration,
-  plan: Design,
-  clock: GameClock,
-) -> Bool {
+// The event is a touch of that puzzle at that instant, with the team alone in the room.
+spec fn is_touch(event: Event, puzzle: Int, at: Instant, plan: Design, clock: GameClock) -> Bool {
   event.what is :touch(name)
     and plan.position(name) is some(i)
     and i == puzzle
     and clock.is_team_alone(event.at)
-    and clock.reading(event.at) == time
+    and clock.instant(event.at) == at
 }
 
 spec fn is_hint(event: Event, hint: Hint, plan: Design, clock: GameClock) -> Bool {
@@ -255,10 +249,9 @@ pub fn replay(plan: Design, clock: GameClock, events: [Event]) -> Game {
 
   // The touches are just the team's, and the hints just the host's, up to the end and once each.
   claim every i in 0..plan.puzzles.size {
-    every time: Duration {
-      result.touches[i].count_of(time) == events.count(event => {
-        is_touch(event, i, time, plan, clock) and is_in_game(clock.instant(event.at), result, plan)
-      })
+    every at: Instant {
+      told = events.count(event => is_touch(event, i, at, plan, clock))
+      result.touches[i].count_of(at) == if is_in_game(at, result, plan) { told } else { 0 }
     }
   }
 
@@ -284,15 +277,12 @@ pub fn replay(plan: Design, clock: GameClock, events: [Event]) -> Game {
   touches = touch_times(moves, plan.puzzles.size, end)
   hints = hints_given(moves, end)
   prove every i in 0..plan.puzzles.size {
-    every time: Duration {
-      touches[i].count_of(time) == events.count(event => {
-        is_touch(event, i, time, plan, clock)
-          and time < plan.time_limit
-          and clock.instant(event.at) <= end
-      })
+    every at: Instant {
+      told = events.count(event => is_touch(event, i, at, plan, clock))
+      touches[i].count_of(at) == if at <= end and at.time < plan.time_limit { told } else { 0 }
     }
   } by {
-    touches_are_told(events, plan, clock, end, i, time)
+    touches_are_told(events, plan, clock, end, i, at)
   }
 
   prove every hint: Hint {
@@ -328,15 +318,15 @@ fn first_finishes(moves: [Move], puzzle_count: Size, end: Instant) -> List<Finis
   finishes
 }
 
-fn touch_times(moves: [Move], puzzle_count: Size, end: Instant) -> List<List<Duration>> {
+fn touch_times(moves: [Move], puzzle_count: Size, end: Instant) -> List<List<Instant>> {
   claim result.size == puzzle_count and every times in result { are_in_order(times) }
   claim every i in 0..puzzle_count { is_permutation(result[i], touches_of(i, moves, end)) }
 
-  var touches = List.filled(puzzle_count, List<Duration>())
+  var touches = List.filled(puzzle_count, List<Instant>())
   for done, move in moves {
     invariant every i in 0..puzzle_count { touches[i] == touches_of(i, moves[..done], end) }
 
-    if move.action is :touch and move.at <= end { touches[move.puzzle].push(move.at.time) }
+    if move.action is :touch and move.at <= end { touches[move.puzzle].push(move.at) }
   }
 
   for edit times in touches { times.sort() }

@@ -47,7 +47,8 @@ test "a repair takes no game time, and takes back nothing that the team solved" 
   expect played.finishes[portrait] == :solved(at(5m)) and played.finishes[diary] == :not_yet
   expect played.outcomes[vent] == :skipped(Span { from: 5m, to: 8m })
   expect played.outcomes[door] == :solved(Span { from: 8m, to: 59m })
-  expect played.touches[diary] == [10m] and played.outcomes[safe] == :locked
+  expect played.touches[diary] == [Instant { time: 10m, elapsed: 20m }]
+  expect played.outcomes[safe] == :locked
 }
 
 test "a prop that isn't in the design is ignored" {
@@ -73,7 +74,7 @@ test "events may be in any order" {
   ]
   events = script.map(((after, what)) => Event { at: start + after, what })
   played = replay(cellar.plan(), GameClock(start, [], start + 3h), events)
-  expect played.touches[diary] == [3m, 9m] and played.finishes[diary] == :solved(at(5m))
+  expect played.touches[diary] == [at(3m), at(9m)] and played.finishes[diary] == :solved(at(5m))
   expect played.hints.map(hint => hint.at.time) == [2m, 7m]
 }
 

@@ -36,7 +36,7 @@ pub spec fn deserved(played: Game, i: Int, plan: Design) -> Verdict? {
   if not timing.is_solvable(puzzle, played.finishes, hint.at) { return :too_early }
 
   is_tried = any touch in played.touches[hint.puzzle] {
-    hint.at.time <= touch <= deadline and not (finish is :skipped(at) and at.time < touch)
+    hint.at.time <= touch.time <= deadline and not (finish is :skipped(at) and at.time < touch.time)
   }
 
   if is_tried { :tried } else { :ignored }
@@ -122,8 +122,8 @@ fn verdict(hint: Hint, next_hint_at: Instant?, plan: Design, played: Game) -> Ve
   if not (unlocked is some(from) and from <= hint.at) { return :too_early }
 
   touches = played.touches[hint.puzzle]
-  next_touch = touches.get(touches.partition_point(time => time < hint.at.time))
-  if next_touch is some(time) and time <= min(deadline, finished_at.time) {
+  next_touch = touches.get(touches.partition_point(touch => touch.time < hint.at.time))
+  if next_touch is some(touch) and touch.time <= min(deadline, finished_at.time) {
     :tried
   } else {
     :ignored

@@ -20,11 +20,11 @@ spec fn cut_off(finish: Finish, end: Instant) -> Finish {
   if finish.instant() is some(at) and at > end { :not_yet } else { finish }
 }
 
-spec fn touches_of(puzzle: Int, moves: [Move], end: Instant) -> List<Duration> {
+spec fn touches_of(puzzle: Int, moves: [Move], end: Instant) -> List<Instant> {
   last = moves.last() else return []
   earlier = touches_of(puzzle, moves[..moves.size - 1], end)
   if last.action is :touch and last.puzzle == puzzle and last.at <= end {
-    earlier + [last.at.time]
+    earlier + [last.at]
   } else {
     earlier
   }
@@ -46,19 +46,19 @@ proof fn touches_are_told(
   clock: GameClock,
   end: Instant,
   puzzle: Int,
-  time: Duration,
+  at: Instant,
 ) {
   require every event in events { move_of(event, plan, clock) returns _ }
   claim touches_of(puzzle, events.filter_map(event => move_of(event, plan, clock)), end)
-      .count_of(time)
-    == events.count(event => {
-      is_touch(event, puzzle, time, plan, clock)
-        and time < plan.time_limit
-        and clock.instant(event.at) <= end
-    })
+      .count_of(at)
+    == if at <= end and at.time < plan.time_limit {
+      events.count(event => is_touch(event, puzzle, at, plan, clock))
+    } else {
+      0
+    }
 
   if events.size > 0 {
-    touches_are_told(events[..events.size - 1], plan, clock, end, puzzle, time)
+    touches_are_told(events[..events.size - 1], plan, clock, end, puzzle, at)
   }
 }
 
