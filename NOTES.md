@@ -16,18 +16,19 @@ None.
 10. A correction that was answered `OK` survives a crash.
 11. An entry's number is unique on the server, and never changes.
 12. `WORKED` is the same however late, however often and in whatever order the datagrams arrive. Like every figure, it goes by the events that were accepted, at the times that they were saved with.
+13. While a game is playing, at least one open puzzle is needed.
 
 ## Other rules
 - A reset means that staff are in the room, so it stops the game until the host resumes it or strikes the reset. A prop that restarts itself after a wrong try must send `touch`, and not `reset`.
 - If a team leaves early and the host forgets `STOP`, staff can't be told from players before the first reset. The host mends that with a backdated `STOP`.
-- A puzzle that's no longer needed is still open. So an unused alternative ends as unfinished, and a stretch with it and one other puzzle isn't a bottleneck.
+- An unfinished puzzle that only became solvable once it wasn't needed is still in the median, as a team that needed at least `0:00`.
 - A hint is judged by its window. It led nowhere if the team didn't solve its puzzle in that time, or needed another hint for it first.
 - Only a puzzle's first solution or skip counts. A reset doesn't take back what the team has solved.
 - A bypassed or skipped puzzle unlocks what follows it. Bypassing the exit is an escape, and skipping it ends the game as `let-out`.
 - There's no tolerance for a bypass. A solution at the same moment as its last clue isn't one, and any earlier one is, even if a delay on the way is all that made the clue later. It's listed with the route that lacked the fewest clues.
 - Of events with the same time, the host's commands and props' resets take effect first, in the order that they were told, and then touches and solutions, however late any of them arrived. So a skip comes before a solution, and a touch or a solution at the very moment of the time limit is staff's, as is one at a stop or a reset unless the host resumed at that same moment. But a puzzle counts as finished from the very moment of its solution or skip, for a hint or another puzzle at that moment too.
 - A touch stops being early once its puzzle is bypassed or skipped.
-- A touch at the very moment that its puzzle becomes solvable starts `WORKED`. One at the very moment of its skip doesn't, since the skip comes first. One at the very moment that the exit is finished gives an unfinished puzzle `0:00`.
+- A touch at the very moment that its puzzle becomes solvable starts `WORKED`. One at the very moment of its skip doesn't, since the skip comes first. One at the very moment that the exit is finished, or that its puzzle stops being needed, gives an unfinished puzzle `0:00`.
 - The host may give a hint or skip a puzzle while the clock is stopped. Those keep their order, though they all show one time, and a hint whose puzzle is skipped before the team could try it is *ignored*. They and `RESUME` are refused once the game is over.
 - A version is in use from the very moment that its last line is read, and sending it again while it's the latest doesn't change that. Versions from before the server kept their times count as having been there all along.
 - A backdated command goes to the game that had last started by then. Only a backdated game may start before others. It then ends as `stopped` when the next begins, if it isn't over by then.

@@ -15,18 +15,18 @@ The demo tells the server about twelve games in [a cellar](demo/cellar.txt), and
 
     PUZZLE         MEDIAN  WORKED  SOLVED  BYPASSED  UNFINISHED  SKIPPED  LOCKED  EARLY
     diary            4:31    0:59      12         0           0        0       0      0
-    portrait        14:09    3:43      10         0           2        0       0      0
+    portrait  13:40-14:09    3:43      10         0           2        0       0      0
     clock            5:20    2:31      12         0           0        0       0      2
     safe            12:49    2:52       6         4           2        0       0      6
-    vent           15:10+    6:38       4         0           6        0       2      0
+    vent           10:54+    6:38       4         0           6        0       2      0
     door      10:14-11:32    2:55      11         0           1        0       0      5
 
     SHORTCUT  GAMES  WITHOUT
     safe          4  portrait
 
     BOTTLENECK  GAMES  AVERAGE  SHARE
+    door           12    10:52    31%
     portrait        9     3:47     8%
-    door            2     8:56     4%
 
     PUZZLE    GIVEN  HELPED  UNDECIDED  NOWHERE  WHY        HINT
     portrait      6       3          0        3  3 ignored  Look around
@@ -135,17 +135,19 @@ If you strike a `START` whose game had a `RESUME`, that falls to the game before
 
 `EARLY` counts the touches from before a puzzle was solvable.
 
-**Medians** are the time by which half of the teams that had a puzzle open had solved it. A team that didn't finish, or was let past, counts as needing at least the time that it spent. So a median can be a range, like `10:14-11:32`, or have no upper end, like `15:10+`.
+**Not needed.** A puzzle isn't needed from the moment that every puzzle whose line names it is solvable, finished or itself not needed. So the vent isn't once the safe has opened the way to the door. One that no line names is always needed. If such a puzzle is never finished, it stays unfinished or locked, and its `SPENT` and `WORKED` end at that moment. A later touch starts nothing, and if it only became solvable afterward, `SPENT` is `0:00`. If it's finished after all, it's timed like any other. Its touches are counted and its hints judged either way.
 
-**`WORKED`** is how long a team worked on a puzzle. In `GAME` it runs from the first touch once the puzzle is solvable, until it's solved or skipped, or else to the game's end or to now. It's `-` if no touch started it, as for a prop that can't feel one. An early touch starts nothing, so it's never more than `SPENT`, and a bypassed or locked puzzle has none. In `REPORT` it's the median of those times, worked out and written like `MEDIAN`.
+**Medians** are the time by which half of the teams that had a puzzle open had solved it. A team that didn't finish, or was let past, counts as needing at least the time that it spent. So a median can be a range, like `10:14-11:32`, or have no upper end, like `10:54+`.
+
+**`WORKED`** is how long a team worked on a puzzle. In `GAME` it runs from the first touch once the puzzle is solvable, until it's solved or skipped, or else until it isn't needed, to the game's end or to now. It's `-` if no touch started it, as for a prop that can't feel one. An early touch starts nothing, so it's never more than `SPENT`, and a bypassed or locked puzzle has none. In `REPORT` it's the median of those times, worked out and written like `MEDIAN`.
 
 Read it beside a long `MEDIAN`:
-- If `WORKED` is much shorter, teams don't find the puzzle, and it needs a better signpost. The portrait above takes them `14:09`, and they work on it for `3:43`.
+- If `WORKED` is much shorter, teams don't find the puzzle, and it needs a better signpost. The portrait above takes them about 14 minutes, and they work on it for `3:43`.
 - If it's nearly as long, they find it and can't solve it, and it needs to be easier.
 
 `WORKED` is only over the games in which a touch started it. Those may be fewer than `MEDIAN`'s, so it can even be the longer of the two.
 
-**A bottleneck** is a stretch with just one puzzle open. `AVERAGE` is over the games that had it, and `SHARE` is of all the time played.
+**A bottleneck** is a stretch in which just one of the open puzzles is needed. `GAME` lists all that are open, as in `vent (not needed), door (bottleneck)`, and a stretch also ends when one of them stops being needed. `AVERAGE` is over the games that had it, and `SHARE` is of all the time played.
 
 **A hint** gets the first of these verdicts that fits. All but *helped* and *undecided* count as leading nowhere.
 - *late*, if its puzzle was already finished
@@ -166,12 +168,13 @@ Only the prop is told when a puzzle has used up its quota of 3,600 touches in an
 - Its touches and solutions are the ones that came while the clock ran, and its hints and skips are the host's. None counts from after the end. Up to then, every touch of one of its puzzles counts once, and so does every hint for one, and each one's earliest solution or skip.
 - A puzzle's clock starts at the very moment that its prerequisites are first met, and no time is negative.
 - A solution from before that moment is a bypass, and one from then on isn't. A bypass names the clues of the route that lacked the fewest. A puzzle that was solvable and never finished is unfinished.
-- `WORKED` starts at the earliest touch from when the puzzle was solvable, up to its solution or the game's end, or before its skip. Without such a touch there's none. It ends when and how the puzzle did, so it's never negative or more than `SPENT`.
-- Stretches are in order, have no gaps, and cover every moment at which a puzzle was open. Each lists exactly the open ones.
+- A puzzle stops being needed at the very moment that's described above. If it's unfinished, `SPENT` is just the time that it was open and needed. Otherwise it's the whole time that it was open.
+- `WORKED` starts at the earliest touch from when the puzzle was solvable, up to its solution or before its skip, or if it's unfinished, up to the game's end or the moment that it stopped being needed. Without such a touch there's none. It ends when and how `SPENT` does, so it's never negative or more than `SPENT`.
+- Stretches are in order, have no gaps, and cover every moment at which a puzzle was open. Each lists exactly the open ones, and which of those are needed.
 - Each hint gets the verdict that's described above, by its design's window, and no two get the credit for one solution.
 
 **A report:**
-- However a game ended, it adds each of its outcomes, times worked, shortcuts and hints once. For each puzzle that was ever its only thing to do, it adds one game and the time of those stretches.
+- However a game ended, it adds each of its outcomes, times worked, shortcuts and hints once. For each puzzle that was ever the only one that was open and needed, it adds one game and the time of those stretches.
 - A puzzle's five counts are exact. A median's bounds are right, with unfinished teams included, and no wider than they have to be.
 - It adds only games of the version that was asked for, and none that's void or struck. Its numbers of games added and left out are right, given the room's highest game number.
 
@@ -216,6 +219,6 @@ The first start on data from before `LOG` indexes the entries, which took under 
 ## The source
 
 - `main` starts `props` (UDP) and `talk` (TCP, with `protocol`, `commands` and `queries`), which share `state`.
-- `design`, `game_clock`, `timing` and `game` work out a game, and `stretches`, `hints`, `figures` and `report` draw conclusions. None of them does any input or output.
+- `design`, `game_clock`, `timing`, `unneeded` and `game` work out a game, and `stretches`, `hints`, `figures` and `report` draw conclusions. None of them does any input or output.
 - `src/proofs` has the lemmas of the modules with the same names.
 - `game_view`, `game_log` and `report_view` lay out the answers.

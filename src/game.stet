@@ -3,6 +3,7 @@ import ./design { Design }
 import ./events { Event }
 import ./game_clock { GameClock, Instant }
 import ./timing { Finish, Outcome, Span }
+import ./unneeded
 import ./words { Phrase }
 
 part proofs/game
@@ -31,8 +32,9 @@ pub type Game {
   pub readonly finishes: List<Finish>,
   pub readonly outcomes: List<Outcome>,
   pub readonly touches: List<List<Instant>>,
+  pub readonly unneeded_since: List<Instant?>,
 }
-  claim @finishes.size == @outcomes.size == @touches.size
+  claim @finishes.size == @outcomes.size == @touches.size == @unneeded_since.size
   claim 0s <= @end <= design.max_length
   claim every hint in @hints { hint.puzzle < @outcomes.size and hint.at.time <= @end }
 
@@ -55,24 +57,43 @@ pub fn Game.early_touches(self, puzzle: Size) -> Size {
   @touches[puzzle].count(touch => touch.time < locked_until)
 }
 
-// The puzzle's outcome, timed from the first touch while it was open. It's none without one.
-pub fn Game.worked(self, puzzle: Size) -> Outcome? {
-  claim (result is not none)
-    == any touch in @touches[puzzle] { can_start_work(touch, @outcomes[puzzle]) }
+// The puzzle's outcome as the figures time it. One that's never finished may stay open to the end,
+// but it's only timed while it's needed.
+pub fn Game.spent(self, puzzle: Size) -> Outcome {
+  claim match @outcomes[puzzle] {
+    :unfinished(open) => result is :unfinished(span)
+      and span.from == open.from
+      and every time: Duration {
+        (span.from <= time < span.to)
+          == (open.from <= time < open.to and unneeded.is_needed(@unneeded_since[puzzle], time))
+      }
+      and if open.from <= open.to { span.from <= span.to <= open.to }
+    else => result == @outcomes[puzzle]
+  }
 
-  // It begins with the earliest touch that can start it, and ends when and how the puzzle did.
+  outcome = @outcomes[puzzle]
+  :unfinished(open) = outcome else return outcome
+  unneeded_at = @unneeded_since[puzzle] else return outcome
+  :unfinished(Span { from: open.from, to: max(open.from, min(unneeded_at.time, open.to)) })
+}
+
+// The same, timed from the first touch in that time. It's none without one.
+pub fn Game.worked(self, puzzle: Size) -> Outcome? {
+  claim (result is not none) == any touch in @touches[puzzle] { @can_start_work(puzzle, touch) }
+
+  // It begins with the earliest touch that can start it, and ends when and how the time spent did.
   claim if result is some(work) {
     work.span() is some(span)
       and (any touch in @touches[puzzle] {
-        touch.time == span.from and can_start_work(touch, @outcomes[puzzle])
+        touch.time == span.from and @can_start_work(puzzle, touch)
       })
       and every touch in @touches[puzzle] {
-        if can_start_work(touch, @outcomes[puzzle]) { span.from <= touch.time }
+        if @can_start_work(puzzle, touch) { span.from <= touch.time }
       }
   }
 
   claim if result is some(work) {
-    match @outcomes[puzzle] {
+    match @spent(puzzle) {
       :solved(whole) => work is :solved(span) and span.to == whole.to
       :unfinished(whole) => work is :unfinished(span) and span.to == whole.to
       :skipped(whole) => work is :skipped(some(span)) and whole?.to == span.to
@@ -82,28 +103,32 @@ pub fn Game.worked(self, puzzle: Size) -> Outcome? {
 
   // No team is timed on a puzzle that it couldn't have solved, and no time is negative.
   claim if result?.span() is some(span) {
-    @outcomes[puzzle].span() is some(whole) and whole.from <= span.from <= span.to <= whole.to
+    @spent(puzzle).span() is some(whole) and whole.from <= span.from <= span.to <= whole.to
   }
 
-  outcome = @outcomes[puzzle]
-  open = try outcome.span()
+  open = try @outcomes[puzzle].span()
   touches = @touches[puzzle]
-  from = try touches.get(touches.partition_point(touch => touch.time < open.from))?.time
-  span = Span { from, to: open.to }
+  first = try touches.get(touches.partition_point(touch => touch.time < open.from))
+  is_too_late = @unneeded_since[puzzle] is some(unneeded_at) and unneeded_at < first
+  from = first.time
 
   // A touch with the same reading as a skip comes after it.
-  match outcome {
-    :solved(_) if from <= open.to => :solved(span)
-    :unfinished(_) if from <= open.to => :unfinished(span)
-    :skipped(_) if from < open.to => :skipped(span)
+  match @spent(puzzle) {
+    :solved(Span { to, .. }) if from <= to => :solved(Span { from, to })
+    :unfinished(Span { to, .. }) if from <= open.to and not is_too_late =>
+      :unfinished(Span { from, to })
+    :skipped(some(Span { to, .. })) if from < to => :skipped(Span { from, to })
     else => none
   }
 }
 
-// The puzzle was solvable at that reading, and hadn't been finished before the touch.
-spec fn can_start_work(touch: Instant, outcome: Outcome) -> Bool {
-  match outcome {
-    :solved(span) | :unfinished(span) => span.from <= touch.time <= span.to
+// The puzzle was solvable at that reading, and hadn't been finished before the touch. If it never
+// was, it hadn't stopped being needed before the touch either.
+spec fn Game.can_start_work(self, puzzle: Size, touch: Instant) -> Bool {
+  match @outcomes[puzzle] {
+    :solved(span) => span.from <= touch.time <= span.to
+    :unfinished(span) => span.from <= touch.time <= span.to
+      and not (@unneeded_since[puzzle] is some(at) and at < touch)
     :skipped(some(span)) => span.from <= touch.time < span.to
     :skipped(none) | :bypassed(_) | :locked => false
   }
@@ -221,6 +246,8 @@ pub fn replay(plan: Design, clock: GameClock, events: [Event]) -> Game {
     )
   }
 
+  claim unneeded.is_right(result.unneeded_since, plan.puzzles, result.finishes)
+
   // Every solution that counts is the team's own, from before the game ended.
   claim every i in 0..plan.puzzles.size {
     if result.finishes[i] is :solved(at) {
@@ -296,7 +323,8 @@ pub fn replay(plan: Design, clock: GameClock, events: [Event]) -> Game {
     hints_are_told(events, plan, clock, end, hint)
   }
 
-  Game { status, end: end.time, hints, finishes, outcomes, touches }
+  unneeded_since = unneeded.since(plan.puzzles, finishes)
+  Game { status, end: end.time, hints, finishes, outcomes, touches, unneeded_since }
 }
 
 // Each puzzle's earliest finish, up to and including `end`.

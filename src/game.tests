@@ -129,3 +129,33 @@ test "a touch at the moment that the exit is finished is work of no length" {
   expect play([(20m, last), (20m, :touch("diary"))]).worked(diary)
     == :unfinished(Span { from: 20m, to: 20m })
 }
+
+// ## Puzzles that are no longer needed
+
+test "a touch starts work up to the very moment that its puzzle stops being needed" {
+  opening: (Duration, Happening) = (10m, each(:solved("safe"), :skip("safe")))
+  expect play([opening, (10m, :touch("diary"))]).worked(diary)
+    == :unfinished(Span { from: 10m, to: 10m })
+  expect play([opening, (10m + 1us, :touch("diary"))]).worked(diary) is none
+}
+
+test "a touch as play resumes is too late if a skip in the stop made its puzzle unneeded" {
+  played = play([(10m, :stop), (11m, :skip("safe")), (12m, :resume), (12m, :touch("diary"))])
+  expect played.spent(diary) == :unfinished(Span { from: 0s, to: 10m })
+  expect played.worked(diary) is none and played.touches[diary].size == 1
+}
+
+test "a puzzle that's finished after it stopped being needed is timed in full" {
+  script: List<(Duration, Happening)> = [(10m, :solved("safe")), (15m, :touch("diary"))]
+  (whole, work) = (Span { from: 0s, to: 20m }, Span { from: 15m, to: 20m })
+  solved = play(script + [(20m, :solved("diary"))])
+  expect solved.spent(diary) == :solved(whole) and solved.worked(diary) == :solved(work)
+  skipped = play(script + [(20m, :skip("diary"))])
+  expect skipped.spent(diary) == :skipped(whole) and skipped.worked(diary) == :skipped(work)
+}
+
+test "a puzzle is needed until its last use has gone, and the exit always is" {
+  played = play([(4m, :skip("safe")), (9m, :solved("door"))])
+  expect played.unneeded_since == [at(4m), at(4m), at(4m), at(4m), none]
+  expect play([(4m, :solved("portrait"))]).unneeded_since == [none, none, none, none, none]
+}

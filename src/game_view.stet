@@ -4,7 +4,7 @@ import ./game { Game }
 import ./hints
 import ./layout { columns, Row }
 import ./state { Booking }
-import ./stretches
+import ./stretches { Stretch }
 import ./timing { Outcome }
 import ./words { clock_text, moment_text }
 
@@ -46,7 +46,7 @@ pub fn page(
 
 fn puzzle_table(plan: Design, played: Game) -> List<Text> {
   rows = List.filled_by(plan.puzzles.size, i => {
-    span = played.outcomes[i].span()
+    span = played.spent(i).span()
     row: Row = [
       plan.puzzles[i].name,
       time_or_dash(span?.from),
@@ -79,17 +79,18 @@ fn outcome_text(plan: Design, played: Game, puzzle: Size) -> Text {
 }
 
 fn stretch_table(plan: Design, played: Game) -> List<Text> {
-  rows = stretches.of(played.outcomes).map(stretch => {
-    open = plan.names(stretch.open).join(", ")
-    row: Row = [
-      clock_text(stretch.from),
-      clock_text(stretch.to),
-      if stretch.bottleneck() is none { open } else { "{open} (bottleneck)" },
-    ]
+  rows = stretches.of(played).map(stretch => {
+    open = stretch.open.map(puzzle => "{plan.puzzles[puzzle].name}{remark(stretch, puzzle)}")
+    row: Row = [clock_text(stretch.from), clock_text(stretch.to), open.join(", ")]
     row
   })
 
   columns("FROM TO OPEN", ">><", rows)
+}
+
+fn remark(stretch: Stretch, puzzle: Size) -> Str {
+  if stretch.bottleneck() == puzzle { return " (bottleneck)" }
+  if stretch.needed.has(puzzle) { "" } else { " (not needed)" }
 }
 
 fn hint_table(plan: Design, played: Game) -> List<Text> {

@@ -377,7 +377,7 @@ test "a game shows each puzzle's true time, and what a bypass left out" {
     expect section(host("GAME cellar"), 1) == [
       "PUZZLE SOLVABLE FINISHED SPENT WORKED TOUCHES EARLY OUTCOME",
       "diary 0:00 4:00 4:00 - 0 0 solved",
-      "portrait 0:00 - 25:00 - 0 0 unfinished",
+      "portrait 0:00 - 10:00 - 0 0 unfinished",
       "safe - 10:00 - - 1 1 bypassed, without portrait",
       "vent - - - - 0 0 locked",
       "door 10:00 - 15:00 14:00 1 0 unfinished",
@@ -386,7 +386,7 @@ test "a game shows each puzzle's true time, and what a bypass left out" {
       "FROM TO OPEN",
       "0:00 4:00 diary, portrait",
       "4:00 10:00 portrait (bottleneck)",
-      "10:00 25:00 portrait, door",
+      "10:00 25:00 portrait (not needed), door (bottleneck)",
     ]
   })
 }
@@ -1141,13 +1141,14 @@ test "a report adds up the games of one version" {
     expect section(reply, 1) == [
       "PUZZLE MEDIAN WORKED SOLVED BYPASSED UNFINISHED SKIPPED LOCKED EARLY",
       "diary 4:00 - 3 0 0 0 0 0",
-      "portrait 36:00+ 44:00+ 1 0 1 1 0 0",
-      "safe 8:00 - 1 1 1 0 0 1",
+      "portrait 24:00+ 18:00+ 1 0 1 1 0 0",
+      "safe 4:00-8:00 - 1 1 1 0 0 1",
       "vent 4:00 - 1 0 1 0 1 0",
       "door 20:00+ - 1 0 2 0 0 0",
     ]
     expect section(reply, 2) == ["SHORTCUT GAMES WITHOUT", "safe 1 portrait"]
-    expect section(reply, 3) == ["BOTTLENECK GAMES AVERAGE SHARE", "portrait 3 20:00 43%"]
+    expect section(reply, 3)
+      == ["BOTTLENECK GAMES AVERAGE SHARE", "portrait 3 20:00 43%", "door 3 18:40 40%"]
     expect section(reply, 4) == [
       "PUZZLE GIVEN HELPED UNDECIDED NOWHERE WHY HINT",
       "portrait 2 0 0 2 1 ignored, 1 tried Look up",
@@ -1379,7 +1380,7 @@ test "a team that was let past needed at least the time that it worked, and a by
       (10, "SKIP cellar diary"),
     ])
     expect median_and_worked()
-      == ["diary 10:00+ 7:00+", "portrait 60:00+ -", "safe - -", "vent - -", "door 58:00+ -"]
+      == ["diary 10:00+ 7:00+", "portrait 2:00+ -", "safe - -", "vent - -", "door 58:00+ -"]
   })
 }
 

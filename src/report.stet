@@ -8,11 +8,11 @@ import ./words { Phrase }
 
 part proofs/report
 
-// How often, and for how long in all, a puzzle was the only thing to do.
+// How often, and for how long in all, a puzzle was the only thing worth doing.
 pub data Bottleneck { games: Int = 0, time: Duration = 0s }
 
 pub data PuzzleRecord {
-  outcomes: List<Outcome> = [],  // One for each game.
+  outcomes: List<Outcome> = [],  // One for each game, with the time that was spent.
   worked: List<Outcome> = [],    // One for each game in which a touch started work on it.
   early_touches: Int = 0,
   bottleneck: Bottleneck = Bottleneck {},
@@ -43,8 +43,8 @@ pub fn Report.add(edit self, played: Game) {
   claim @time_played == old @time_played + played.end
 
   // However the game ended, each of its puzzles is in the figures once, with the outcome it had.
-  claim every puzzle, outcome in played.outcomes {
-    @puzzles[puzzle].outcomes == (old @puzzles)[puzzle].outcomes + [outcome]
+  claim every puzzle in 0..played.outcomes.size {
+    @puzzles[puzzle].outcomes == (old @puzzles)[puzzle].outcomes + [played.spent(puzzle)]
   }
 
   // The work on each puzzle is added once, if there was any.
@@ -53,7 +53,7 @@ pub fn Report.add(edit self, played: Game) {
   }
 
   claim every puzzle, record in @puzzles {
-    is_added(record.bottleneck, (old @puzzles)[puzzle].bottleneck, puzzle, played.outcomes)
+    is_added(record.bottleneck, (old @puzzles)[puzzle].bottleneck, puzzle, played)
   }
 
   // Each bypass is one more shortcut, under the clues that it lacked, and nothing else is.
@@ -71,44 +71,44 @@ pub fn Report.add(edit self, played: Game) {
   @statuses.push(played.status)
   @time_played += played.end
   add_outcomes(edit @puzzles, played)
-  add_bottlenecks(edit @puzzles, played.outcomes)
+  add_bottlenecks(edit @puzzles, played)
   add_shortcuts(edit @shortcuts, @plan, played)
   add_hints(edit @hints, @plan, played)
 }
 
 fn add_outcomes(edit records: List<PuzzleRecord>, played: Game) {
-  for puzzle, outcome in played.outcomes {
+  for puzzle in 0..played.outcomes.size {
     invariant records.size == old records.size and puzzle <= records.size
     invariant every i, record in records {
       record.bottleneck == (old records)[i].bottleneck
         and record.outcomes
-          == (old records)[i].outcomes + if i < puzzle { [played.outcomes[i]] } else { [] }
+          == (old records)[i].outcomes + if i < puzzle { [played.spent(i)] } else { [] }
     }
 
     invariant every i, record in records {
       record.worked == (old records)[i].worked + if i < puzzle { work_on(i, played) } else { [] }
     }
 
-    records[puzzle].outcomes.push(outcome)
+    records[puzzle].outcomes.push(played.spent(puzzle))
     if played.worked(puzzle) is some(work) { records[puzzle].worked.push(work) }
     records[puzzle].early_touches += played.early_touches(puzzle)
   }
 }
 
-fn add_bottlenecks(edit records: List<PuzzleRecord>, outcomes: [Outcome]) {
+fn add_bottlenecks(edit records: List<PuzzleRecord>, played: Game) {
   claim records.size == old records.size
   claim every puzzle, record in records {
     record.outcomes == (old records)[puzzle].outcomes
       and record.worked == (old records)[puzzle].worked
-      and is_added(record.bottleneck, (old records)[puzzle].bottleneck, puzzle, outcomes)
+      and is_added(record.bottleneck, (old records)[puzzle].bottleneck, puzzle, played)
   }
 
-  found = stretches.of(outcomes)
+  found = stretches.of(played)
   var held_up_by = Set<Size>()
   for done, stretch in found {
     invariant records.size == old records.size
     invariant every puzzle: Size {
-      held_up_by.has(puzzle) == any earlier in found[..done] { earlier.open == [puzzle] }
+      held_up_by.has(puzzle) == any earlier in found[..done] { earlier.needed == [puzzle] }
     }
 
     invariant every puzzle, record in records {
@@ -129,17 +129,17 @@ fn add_bottlenecks(edit records: List<PuzzleRecord>, outcomes: [Outcome]) {
     every puzzle: Size {
       every time: Duration {
         if stretch.from <= time < stretch.to {
-          (stretch.open == [puzzle]) == is_only_one_open(puzzle, outcomes, time)
+          (stretch.needed == [puzzle]) == is_only_one_needed(puzzle, played, time)
         }
       }
     }
   } by {
-    lists_only(stretch, outcomes, puzzle, time)
+    lists_only(stretch, played, puzzle, time)
   }
 
   prove every stretch in found {
     every puzzle: Size {
-      if stretch.open == [puzzle] { is_only_one_open(puzzle, outcomes, stretch.from) }
+      if stretch.needed == [puzzle] { is_only_one_needed(puzzle, played, stretch.from) }
     }
   }
 }
@@ -177,24 +177,24 @@ spec fn work_on(puzzle: Size, played: Game) -> List<Outcome> {
   if puzzle < played.outcomes.size and played.worked(puzzle) is some(work) { [work] } else { [] }
 }
 
-// A game counts once for a bottleneck, if that puzzle was ever the only thing to do, and adds the
-// time of all such stretches.
-spec fn is_added(now: Bottleneck, was: Bottleneck, puzzle: Int, outcomes: [Outcome]) -> Bool {
-  was_alone = any time: Duration { is_only_one_open(puzzle, outcomes, time) }
+// A game counts once for a bottleneck, if that puzzle was ever the only thing worth doing, and adds
+// the time of all such stretches.
+spec fn is_added(now: Bottleneck, was: Bottleneck, puzzle: Int, played: Game) -> Bool {
+  was_alone = any time: Duration { is_only_one_needed(puzzle, played, time) }
   now.games == was.games + Int(was_alone)
-    and now.time == plus_time_alone(was.time, puzzle, stretches.of(outcomes))
+    and now.time == plus_time_alone(was.time, puzzle, stretches.of(played))
 }
 
 spec fn plus_time_alone(time: Duration, puzzle: Int, all: [Stretch]) -> Duration {
   last = all.last() else return time
   earlier = plus_time_alone(time, puzzle, all[..all.size - 1])
-  if last.open is [only] and only == puzzle { earlier + (last.to - last.from) } else { earlier }
+  if last.needed is [only] and only == puzzle { earlier + (last.to - last.from) } else { earlier }
 }
 
-spec fn is_only_one_open(puzzle: Int, outcomes: [Outcome], time: Duration) -> Bool {
-  0 <= puzzle < outcomes.size
-    and stretches.is_open(outcomes[puzzle], time)
-    and every other, outcome in outcomes { other == puzzle or not stretches.is_open(outcome, time) }
+spec fn is_only_one_needed(puzzle: Int, played: Game, time: Duration) -> Bool {
+  stretches.is_worth_doing(puzzle, played, time) and every other in 0..played.outcomes.size {
+    other == puzzle or not stretches.is_worth_doing(other, played, time)
+  }
 }
 
 spec fn took_shortcut(key: (Size, List<Size>), plan: Design, played: Game) -> Bool {

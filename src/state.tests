@@ -222,9 +222,10 @@ fn expect_agreement(needs: [Needs; puzzle_count], story: [Told]) {
   expect played.touches.map(times => Int(times.size)) == model.touches
   expect List.filled_by(puzzle_count, i => Int(played.early_touches(i))) == model.early_touches
 
-  by_minute = stretches.of(played.outcomes)
-    .flat_map(stretch => List.filled((stretch.to - stretch.from) / 1m, stretch))
+  by_minute =
+    stretches.of(played).flat_map(stretch => List.filled((stretch.to - stretch.from) / 1m, stretch))
   expect by_minute.map(stretch => stretch.open) == model.open_by_minute
+  expect by_minute.map(stretch => stretch.needed) == model.needed_by_minute
   expect model.needed_by_minute.all(needed => not needed.is_empty())
 
   var found = Report(state.design("room", 1))

@@ -1,21 +1,34 @@
 import ./cellar { diary, door, play, portrait, safe, vent }
+import ./events { Event }
+import ./game_clock { GameClock }
+import ./design
 
-test "the stretches cover the game, and those with one open puzzle are bottlenecks" {
+test "the stretches cover the game, and those with one needed puzzle are bottlenecks" {
   played = play([
     (4m, :solved("diary")),
     (9m, :solved("portrait")),
     (12m, :solved("vent")),
     (20m, :solved("safe")),
   ])
-  found = of(played.outcomes)
+  found = of(played)
   expect found == [
-    Stretch { from: 0s, to: 4m, open: [diary, portrait] },
-    Stretch { from: 4m, to: 9m, open: [portrait] },
-    Stretch { from: 9m, to: 12m, open: [safe, vent] },
-    Stretch { from: 12m, to: 20m, open: [safe, door] },
-    Stretch { from: 20m, to: 1h, open: [door] },
+    Stretch { from: 0s, to: 4m, open: [diary, portrait], needed: [diary, portrait] },
+    Stretch { from: 4m, to: 9m, open: [portrait], needed: [portrait] },
+    Stretch { from: 9m, to: 12m, open: [safe, vent], needed: [safe, vent] },
+    Stretch { from: 12m, to: 20m, open: [safe, door], needed: [door] },
+    Stretch { from: 20m, to: 1h, open: [door], needed: [door] },
   ]
-  expect found.filter_map(stretch => stretch.bottleneck()) == [portrait, door]
+  expect found.filter_map(stretch => stretch.bottleneck()) == [portrait, door, door]
 }
 
-expect of(play([(0s, :stop)]).outcomes) == []
+test "a stretch ends when one of its puzzles stops being needed, though the same ones are open" {
+  room = design.parse(1h, 5m, ["a", "b needs a", "c needs b", "d", "door needs c and d"])
+  start = Moment.epoch()
+  events = [Event { at: start + 4m, what: :solved("c") }]
+  expect of(game.replay(room, GameClock(start, events, start + 9m), events)) == [
+    Stretch { from: 0s, to: 4m, open: [0, 3], needed: [0, 3] },
+    Stretch { from: 4m, to: 9m, open: [0, 3], needed: [3] },
+  ]
+}
+
+expect of(play([(0s, :stop)])) == []

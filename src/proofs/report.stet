@@ -1,14 +1,14 @@
 // Lemmas about a report.
 part of report
 
-proof fn lists_only(stretch: Stretch, outcomes: [Outcome], puzzle: Size, time: Duration) {
-  require stretches.lists_puzzles(stretch.open, outcomes.size)
-  require every other in 0..outcomes.size {
-    stretch.open.has(other) == stretches.is_open(outcomes[other], time)
+proof fn lists_only(stretch: Stretch, played: Game, puzzle: Size, time: Duration) {
+  require stretches.lists_puzzles(stretch.needed, played.outcomes.size)
+  require every other in 0..played.outcomes.size {
+    stretch.needed.has(other) == stretches.is_worth_doing(other, played, time)
   }
 
-  claim (stretch.open == [puzzle]) == is_only_one_open(puzzle, outcomes, time)
+  claim (stretch.needed == [puzzle]) == is_only_one_needed(puzzle, played, time)
 
-  if stretch.open.size > 0 { prove stretch.open.has(stretch.open[0]) }
-  if stretch.open.size > 1 { prove stretch.open.has(stretch.open[1]) }
+  if stretch.needed.size > 0 { prove stretch.needed.has(stretch.needed[0]) }
+  if stretch.needed.size > 1 { prove stretch.needed.has(stretch.needed[1]) }
 }
