@@ -16,6 +16,17 @@ pub data Puzzle { name: Name, routes: List<Route> }
 pub data Design { time_limit: Length, hint_window: Length, puzzles: List<Puzzle> }
   where 1 <= puzzles.size <= max_puzzles
 
+// Every puzzle has a route, and its clues are all earlier puzzles.
+pub spec fn can_all_be_reached(puzzles: [Puzzle]) -> Bool {
+  every i, puzzle in puzzles { needs_only_earlier(puzzle.routes, i) }
+}
+
+spec fn needs_only_earlier(routes: [Route], position: Int) -> Bool {
+  routes.size > 0 and every route in routes {
+    every clue in route.clues { clue < position }
+  }
+}
+
 pub fn Design.position(self, name: Str) -> Size? {
   claim if result is some(i) { i < @puzzles.size and @puzzles[i].name == name }
   claim (result is none) == every puzzle in @puzzles { puzzle.name != name }
@@ -35,6 +46,8 @@ pub data InvalidDesign { line_number: Int, fault: Fault }
 
 // Reads a puzzle from each line.
 pub fn parse(time_limit: Length, hint_window: Length, lines: [Text]) -> Design {
+  claim if succeeds { can_all_be_reached(result.puzzles) }
+
   if lines.is_empty() { fail InvalidDesign { line_number: 1, fault: :no_puzzles } }
 
   var puzzles = List<Puzzle>()
@@ -50,6 +63,8 @@ pub fn parse(time_limit: Length, hint_window: Length, lines: [Text]) -> Design {
 }
 
 fn parse_puzzle(line: Str, earlier: [Puzzle]) -> Puzzle fails Fault {
+  claim if succeeds { needs_only_earlier(result.routes, earlier.size) }
+
   if earlier.size >= max_puzzles { fail :too_many }
 
   parts = line.words().list()
@@ -67,6 +82,8 @@ fn parse_puzzle(line: Str, earlier: [Puzzle]) -> Puzzle fails Fault {
 
 // Names alternate with "and" and "or", and "and" binds tighter.
 fn parse_routes(parts: [Str], earlier: [Puzzle]) -> List<Route> fails Fault {
+  claim if succeeds { needs_only_earlier(result, earlier.size) }
+
   if parts.size % 2 == 0 { fail :syntax }
 
   var routes = List<Route>(), clues = List<Size>()

@@ -1,5 +1,8 @@
 // What a team could have been working on at every moment.
+import ./design { Design }
+import ./events { Event }
 import ./game { Game }
+import ./game_clock { GameClock, Instant }
 import ./timing { Outcome }
 import ./unneeded
 
@@ -139,4 +142,39 @@ fn stretch_at(played: Game, from: Duration, to: Duration) -> Stretch {
   }
 
   Stretch { from, to, open, needed }
+}
+
+// At every reading that a team has played, and right now if it's still playing, at least one open
+// puzzle is needed.
+pub proof fn one_is_always_needed(plan: Design, clock: GameClock, events: [Event], time: Duration) {
+  require design.can_all_be_reached(plan.puzzles) and game.replay(plan, clock, events) returns _
+
+  spec played = game.replay(plan, clock, events)
+  claim if 0s <= time < played.end {
+    any puzzle in 0..played.outcomes.size { is_worth_doing(puzzle, played, time) }
+  }
+
+  claim if played.status is :playing {
+    any puzzle, outcome in played.outcomes {
+      outcome is :unfinished(_) and unneeded.is_needed(played.unneeded_since[puzzle], played.end)
+    }
+  }
+
+  if 0s <= time < played.end {
+    unneeded.one_is_always_needed(
+      plan.puzzles,
+      played.finishes,
+      played.unneeded_since,
+      Instant.last_at(time),
+    )
+  }
+
+  if played.status is :playing {
+    unneeded.one_is_always_needed(
+      plan.puzzles,
+      played.finishes,
+      played.unneeded_since,
+      Instant.last_at(played.end),
+    )
+  }
 }

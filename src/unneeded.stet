@@ -3,6 +3,8 @@ import ./design { Puzzle }
 import ./game_clock { Instant, kickoff }
 import ./timing { Finish }
 
+part proofs/unneeded
+
 pub spec fn names(puzzle: Puzzle, clue: Int) -> Bool {
   any route in puzzle.routes {
     any each in route.clues { each == clue }
@@ -117,4 +119,26 @@ fn last_settled(users: [Size], settled: [Instant?]) -> Instant? {
 
 fn earlier(one: Instant?, other: Instant?) -> Instant? {
   min(one else return other, other else return one)
+}
+
+// Until the exit is finished, some puzzle is solvable, unfinished and needed.
+pub proof fn one_is_always_needed(
+  puzzles: [Puzzle],
+  finishes: [Finish],
+  since: [Instant?],
+  when: Instant,
+) {
+  require puzzles.size > 0
+    and design.can_all_be_reached(puzzles)
+    and is_right(since, puzzles, finishes)
+  require when >= kickoff and not has_come(finishes[puzzles.size - 1].instant(), when)
+  claim any i, puzzle in puzzles {
+    timing.is_solvable(puzzle, finishes, when) and is_awaited(i, finishes, since, when)
+  }
+
+  leads_to_an_open_one(puzzles.size - 1, puzzles, finishes, since, when)
+}
+
+spec fn is_awaited(puzzle: Int, finishes: [Finish], since: [Instant?], when: Instant) -> Bool {
+  not has_come(finishes[puzzle].instant(), when) and not has_come(since[puzzle], when)
 }
