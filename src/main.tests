@@ -1444,3 +1444,70 @@ test "no time is spent on a puzzle that's only solvable once it isn't needed" {
     ]
   })
 }
+
+// ## Locks that staff free
+
+// The diary and the door say that they're solved during a stop, and the team then solves the clock.
+fn Story.tell_freed_diary(self) {
+  for (age, command) in [(50m, "START cellar Ann"), (45m, "STOP cellar"), (42m, "RESUME cellar")] {
+    expect @ago(age, command).starts_with("OK")
+  }
+
+  @props([(44m, "diary solved"), (44m, "door solved"), (37m, "clock solved")])
+}
+
+// The latest game's rows for the diary and the clock.
+fn diary_and_clock() -> List<Text> {
+  rows = section(host("GAME cellar"), 1)
+  [rows[1], rows[3]]
+}
+
+const freed_diary: List<Text> = [
+  "diary 0:00 5:00 5:00 - 0 0 skipped",
+  "clock 5:00 10:00 5:00 - 0 0 solved",
+]
+
+const missed_diary: List<Text> = [
+  "diary 0:00 - 10:00 - 0 0 unfinished",
+  "clock - 10:00 - - 0 0 bypassed, without diary",
+]
+
+test "a puzzle that staff open in a stop is skipped, and the next one is no shortcut" {
+  with_story(story => {
+    story.tell_freed_diary()
+    expect diary_and_clock() == freed_diary
+    expect section(host("GAME cellar"), 1)[6] == "door - - - - 0 0 locked"
+    expect section(host("REPORT cellar"), 2) == ["SHORTCUT GAMES WITHOUT"]
+    expect log_rows() == [
+      "0:00 - START Ann",
+      "5:00 - STOP",
+      "5:00 staff solved diary",
+      "5:00 staff solved door",
+      "5:00 - RESUME",
+      "10:00 - solved clock",
+    ]
+
+    entry = entry_number("solved diary")
+    expect story.playing(1, 47m) == host("STRIKE cellar {entry}")
+    expect diary_and_clock() == missed_diary
+    expect story.playing(1, 47m) == host("RESTORE cellar {entry}")
+    expect diary_and_clock() == freed_diary
+  })
+}
+
+test "a puzzle that staff open isn't skipped if they reset it, or the team then solves it" {
+  with_story(story => {
+    story.tell_freed_diary()
+    (age, event, rows) = each<(Duration, Str, List<Text>)>(
+      (43m, "diary reset", missed_diary),
+      (43m, "portrait reset", freed_diary),
+      (
+        39m,
+        "diary solved",
+        ["diary 0:00 8:00 8:00 - 0 0 solved", "clock 8:00 10:00 2:00 - 0 0 solved"],
+      ),
+    )
+    story.props([(age, event)])
+    expect diary_and_clock() == rows
+  })
+}
