@@ -46,6 +46,7 @@ type Model {
   open_by_minute: List<List<Size>> = [],
   needed_by_minute: List<List<Size>> = [],  // Of the open ones.
   hinted: List<Standing> = [],
+  last_solved: Map<Size, Int> = Map(),  // The minute of the team's last solution of each puzzle.
 }
 
 fn has_clues(needs: [Needs; puzzle_count], puzzle: Size, finished_by: [Kind?]) -> Bool {
@@ -70,8 +71,13 @@ fn until_unneeded(outcome: Outcome, unneeded_since: Int?) -> Outcome {
   :unfinished(Span { from: span.from, to: max(span.from, 1m * minutes) })
 }
 
+// What staff left open depends on what the team solves afterward, so it's lived through twice.
 fn run_model(needs: [Needs; puzzle_count], story: [Told]) -> Model {
-  var model = Model {}, is_running = true
+  live_through(needs, story, live_through(needs, story, Map()).last_solved)
+}
+
+fn live_through(needs: [Needs; puzzle_count], story: [Told], last_solved: Map<Size, Int>) -> Model {
+  var model = Model {}, is_running = true, left_open = List<Size>()
   var finished_by: List<Kind?> = List.filled(puzzle_count, none)
   var opened: List<Int?> = List.filled(puzzle_count, none)
   var work_began: List<Int?> = List.filled(puzzle_count, none)
@@ -82,14 +88,28 @@ fn run_model(needs: [Needs; puzzle_count], story: [Told]) -> Model {
     news = story.filter(told => told.minute == minute and model.played < time_limit)
     for told in news {
       if told.kind is :stop | :reset { is_running = false }
-      if told.kind is :resume { is_running = true }
+      if told.kind is :reset { left_open.retain(puzzle => puzzle != told.puzzle) }
+      if told.kind is :resume {
+        is_running = true
+        for puzzle in replace(edit left_open, []) {
+          is_solved_afterward = last_solved.get(puzzle) is some(last) and last >= minute
+          if puzzle == puzzle_count - 1 or is_solved_afterward { continue }
+          finished_by[puzzle] = finished_by[puzzle] else :skip
+        }
+      }
+
       if told.kind is :skip and finished_by[told.puzzle] is none {
         finished_by[told.puzzle] = :skip
       }
     }
 
     for told in news {
-      if not is_running { break }
+      if not is_running {
+        if told.kind is :solved { left_open.push(told.puzzle) }
+        continue
+      }
+
+      if told.kind is :solved { model.last_solved[told.puzzle] = minute }
       if told.kind is :touch { model.touches[told.puzzle] += 1 }
       if told.kind is :solved and finished_by[told.puzzle] is none {
         finished_by[told.puzzle] = :solved
@@ -285,6 +305,27 @@ test "any hints and skips during a stop give the model's game" (
 
   expect_agreement(needs, story)
 }
+
+// Random solutions seldom fall in a stop that's resumed, so this one begins with some that do, and
+// crowds the other events around them.
+test "whatever staff open or reset during a stop gives the model's game" (
+  needs: [Needs; puzzle_count],
+  opened: List<Position>,
+  before: List<Told>,
+  after: List<Told>,
+) {
+  var repair: List<Told> = [
+    Told { minute: 4, kind: :stop, puzzle: 0, is_repeated: false },
+    Told { minute: 6, kind: :resume, puzzle: 0, is_repeated: false },
+  ]
+  for puzzle in opened {
+    repair.push(Told { minute: 5, kind: :solved, puzzle, is_repeated: true })
+  }
+
+  expect_agreement(needs, before.map(near_the_stop) + repair + after.map(near_the_stop))
+}
+
+fn near_the_stop(told: Told) -> Told { Told { ..told, minute: 4 + told.minute % 5 } }
 
 // Random touches seldom tie with a clue, a finish or a resume, so this one tries every minute.
 test "a touch at any moment gives the model's game" (
