@@ -1,7 +1,7 @@
 # Notes
 
 ## Open questions about the spec
-None.
+- Staff leave a puzzle open, the host resumes and later skips it, and its prop then says `solved`. Has the team solved it afterward? A solution after a skip counts for nothing else, but it does show that the lock was shut. So it's taken as one, and the puzzle is skipped at the host's `SKIP`, and not at the `RESUME`.
 
 ## Rules that must always hold
 1. A puzzle's clock never starts before its prerequisites are met. That goes for `WORKED` too.
@@ -17,6 +17,7 @@ None.
 11. An entry's number is unique on the server, and never changes.
 12. `WORKED` is the same however late, however often and in whatever order the datagrams arrive. Like every figure, it goes by the events that were accepted, at the times that they were saved with.
 13. While a game is playing, at least one open puzzle is needed.
+14. Nothing that a prop says while the clock stands still becomes a solution, or ends a game.
 
 ## Other rules
 - A reset means that staff are in the room, so it stops the game until the host resumes it or strikes the reset. A prop that restarts itself after a wrong try must send `touch`, and not `reset`.
@@ -27,6 +28,7 @@ None.
 - A bypassed or skipped puzzle unlocks what follows it. Bypassing the exit is an escape, and skipping it ends the game as `let-out`.
 - There's no tolerance for a bypass. A solution at the same moment as its last clue isn't one, and any earlier one is, even if a delay on the way is all that made the clue later. It's listed with the route that lacked the fewest clues.
 - Of events with the same time, the host's commands and props' resets take effect first, in the order that they were told, and then touches and solutions, however late any of them arrived. So a skip comes before a solution, and a touch or a solution at the very moment of the time limit is staff's, as is one at a stop or a reset unless the host resumed at that same moment. But a puzzle counts as finished from the very moment of its solution or skip, for a hint or another puzzle at that moment too.
+- A reset at the very moment of staff's solution comes before it, so the puzzle is still left open. One at the very moment of the `RESUME` undoes that only if it was told first. A solution from after the game's end doesn't undo it.
 - A touch stops being early once its puzzle is bypassed or skipped.
 - A touch at the very moment that its puzzle becomes solvable starts `WORKED`. One at the very moment of its skip doesn't, since the skip comes first. One at the very moment that the exit is finished, or that its puzzle stops being needed, gives an unfinished puzzle `0:00`.
 - The host may give a hint or skip a puzzle while the clock is stopped. Those keep their order, though they all show one time, and a hint whose puzzle is skipped before the team could try it is *ignored*. They and `RESUME` are refused once the game is over.

@@ -126,11 +126,15 @@ If you strike a `START` whose game had a `RESUME`, that falls to the game before
 
 **Staff.** Touches and solutions count only while a game's clock runs. It stops at `STOP` and at any prop's `reset`, and the game is over when the exit is finished or the time limit is reached. Every time in the figures is on that clock.
 
+**A lock that staff free.** A puzzle that says `solved` while the clock stands still counts as skipped at the `RESUME` that ends that stop. It doesn't if it's reset later in that stop, if the team solves it afterward, or if it's the exit, since staff may come in by that. With no `RESUME`, nothing is skipped. `LOG` shows just the solution, as `staff`.
+
+The server can't tell that from a test of the prop. If staff test one, and it sends no `reset`, its puzzle shows as skipped unless the team goes on to solve it. That also starts the clocks of what it unlocks, and can hide a real shortcut. Strike the solution, and each repeat of it, to undo the skip.
+
 **Outcomes.** In each game, a puzzle is one of these:
 - *solved*, and timed from when its prerequisites were first met
 - *bypassed*, if it was solved before that. It has no solving time, and the shortcut names the clues that were missing.
 - *unfinished*, if it was solvable and the team didn't solve it
-- *skipped* by the host
+- *skipped* by the host, or left open by staff
 - *locked*, if it never became solvable
 
 `EARLY` counts the touches from before a puzzle was solvable.
@@ -165,7 +169,8 @@ Only the prop is told when a puzzle has used up its quota of 3,600 touches in an
 **A game,** given its design and its events:
 - The clock runs from the start, except between a stop or a reset and the host's next resume. Its reading is just the time that it has run, and what happens while it stands still keeps its order.
 - The game ends when the exit is finished or the time limit is reached, and no sooner.
-- Its touches and solutions are the ones that came while the clock ran, and its hints and skips are the host's. None counts from after the end. Up to then, every touch of one of its puzzles counts once, and so does every hint for one, and each one's earliest solution or skip.
+- Its touches and solutions are the ones that came while the clock ran, and its hints are the host's. So are its skips, except of what staff left open. None counts from after the end. Up to then, every touch of one of its puzzles counts once, and so does every hint for one, and each one's earliest solution or skip.
+- Nothing that a prop says while the clock stands still becomes a solution or ends the game. What staff left open is skipped at that `RESUME` just as is described above, unless it was already finished. That leaves out a reset at the very moment of the `RESUME`, which is only tested.
 - A puzzle's clock starts at the very moment that its prerequisites are first met, and no time is negative.
 - A solution from before that moment is a bypass, and one from then on isn't. A bypass names the clues of the route that lacked the fewest. A puzzle that was solvable and never finished is unfinished.
 - A puzzle stops being needed at the very moment that's described above. If it's unfinished, `SPENT` is just the time that it was open and needed. Otherwise it's the whole time that it was open.
@@ -220,6 +225,6 @@ The first start on data from before `LOG` indexes the entries, which took under 
 ## The source
 
 - `main` starts `props` (UDP) and `talk` (TCP, with `protocol`, `commands` and `queries`), which share `state`.
-- `design`, `game_clock`, `timing`, `unneeded` and `game` work out a game, and `stretches`, `hints`, `figures` and `report` draw conclusions. None of them does any input or output.
+- `design`, `game_clock`, `repairs`, `timing`, `unneeded` and `game` work out a game, and `stretches`, `hints`, `figures` and `report` draw conclusions. None of them does any input or output.
 - `src/proofs` has the lemmas of the modules with the same names.
 - `game_view`, `game_log` and `report_view` lay out the answers.

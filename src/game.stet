@@ -2,6 +2,7 @@
 import ./design { Design }
 import ./events { Event }
 import ./game_clock { GameClock, Instant }
+import ./repairs
 import ./timing { Finish, Outcome, Span }
 import ./unneeded
 import ./words { Phrase }
@@ -188,6 +189,23 @@ spec fn team_solved(name: Str, at: Instant, clock: GameClock, events: [Event]) -
   }
 }
 
+// The team solved the puzzle at some point of the game.
+spec fn is_ever_solved(
+  puzzle: Int,
+  played: Game,
+  plan: Design,
+  clock: GameClock,
+  events: [Event],
+) -> Bool {
+  any event in events {
+    event.what is :solved(name)
+      and plan.position(name) is some(i)
+      and i == puzzle
+      and clock.is_team_alone(event.at)
+      and is_in_game(clock.instant(event.at), played, plan)
+  }
+}
+
 // The host skipped the puzzle at that instant.
 spec fn host_skipped(name: Str, at: Instant, clock: GameClock, events: [Event]) -> Bool {
   any event in events {
@@ -233,7 +251,8 @@ spec fn ends_rightly(played: Game, plan: Design, clock: GameClock) -> Bool {
   }
 }
 
-// `events` may be in any order.
+// `events` may be in any order, except that the host's commands and the resets of one moment are in
+// the order that they were told.
 pub fn replay(plan: Design, clock: GameClock, events: [Event]) -> Game {
   claim result.outcomes.size == plan.puzzles.size and result.finishes.size == plan.puzzles.size
   claim every i in 0..plan.puzzles.size {
@@ -255,10 +274,31 @@ pub fn replay(plan: Design, clock: GameClock, events: [Event]) -> Game {
     }
   }
 
-  // Every skip that counts is the host's, from before the game ended.
+  // Every skip that counts is from before the game ended. It's the host's, or else staff left the
+  // puzzle open. So nothing that a prop says while the clock stands still ends a game.
   claim every i in 0..plan.puzzles.size {
     if result.finishes[i] is :skipped(at) {
-      is_in_game(at, result, plan) and host_skipped(plan.puzzles[i].name, at, clock, events)
+      name = plan.puzzles[i].name
+      is_in_game(at, result, plan)
+        and (host_skipped(name, at, clock, events)
+          or (i < plan.puzzles.size - 1
+            and not is_ever_solved(i, result, plan, clock, events)
+            and any resumed: Moment {
+              repairs.was_left_open(name, resumed, events, clock) and clock.instant(resumed) == at
+            }))
+    }
+  }
+
+  // What staff left open is finished by that resume, unless it's the exit or the team solves it.
+  claim every i in 0..plan.puzzles.size - 1 {
+    every resumed: Moment {
+      name = plan.puzzles[i].name
+      if repairs.was_left_open(name, resumed, events, clock)
+          and not repairs.is_reset_at(name, resumed, events)
+          and is_in_game(clock.instant(resumed), result, plan)
+          and not is_ever_solved(i, result, plan, clock, events) {
+        result.finishes[i].instant() is some(first) and first <= clock.instant(resumed)
+      }
     }
   }
 
@@ -296,7 +336,9 @@ pub fn replay(plan: Design, clock: GameClock, events: [Event]) -> Game {
 
   uncut = first_finishes(moves, plan.puzzles.size, Instant.last_at(forever))
   (status, end) = ending(plan, clock, uncut)
-  finishes = first_finishes(moves, plan.puzzles.size, end)
+  freed = skips_for_staff(plan, clock, events, moves, end)
+  direct = first_finishes(moves, plan.puzzles.size, end)
+  finishes = List.filled_by(plan.puzzles.size, i => direct[i].or_earlier_skip(freed[i]))
   outcomes = List.filled_by(plan.puzzles.size, i => {
     timing.judge(plan.puzzles[i], finishes[i], finishes, end.time)
   })
@@ -344,6 +386,57 @@ fn first_finishes(moves: [Move], puzzle_count: Size, end: Instant) -> List<Finis
   }
 
   finishes
+}
+
+// For each puzzle, when it counts as skipped because staff left it open, up to and including `end`.
+fn skips_for_staff(
+  plan: Design,
+  clock: GameClock,
+  events: [Event],
+  moves: [Move],
+  end: Instant,
+) -> List<Instant?> {
+  claim result.size == plan.puzzles.size
+  claim every i, skip in result {
+    if skip is some(at) {
+      can_skip_for_staff(i, at, plan, moves, end) and any resumed: Moment {
+        repairs.was_left_open(plan.puzzles[i].name, resumed, events, clock)
+          and clock.instant(resumed) == at
+      }
+    }
+  }
+
+  claim every i, skip in result {
+    every resumed: Moment {
+      name = plan.puzzles[i].name
+      if repairs.was_left_open(name, resumed, events, clock)
+          and not repairs.is_reset_at(name, resumed, events)
+          and can_skip_for_staff(i, clock.instant(resumed), plan, moves, end) {
+        skip is some(first) and first <= clock.instant(resumed)
+      }
+    }
+  }
+
+  left_open = repairs.left_open(events, clock)
+  solved = solved_by_team(moves, plan.puzzles.size, end)
+  List.filled_by(plan.puzzles.size, i => {
+    // Staff may come in by the exit, and may only have been testing what the team then solves.
+    if i == plan.puzzles.size - 1 or solved[i] { return none }
+    at = clock.instant(try left_open.get(plan.puzzles[i].name))
+    if at <= end and at.time < plan.time_limit { some(at) } else { none }
+  })
+}
+
+fn solved_by_team(moves: [Move], puzzle_count: Size, end: Instant) -> List<Bool> {
+  claim result.size == puzzle_count
+  claim every i, is_solved in result { is_solved == has_solution(i, moves, end) }
+
+  var solved = List.filled(puzzle_count, false)
+  for move in moves {
+    if move.action is :solve and move.at <= end { solved[move.puzzle] = true }
+  }
+
+  solved
 }
 
 fn touch_times(moves: [Move], puzzle_count: Size, end: Instant) -> List<List<Instant>> {

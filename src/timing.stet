@@ -2,7 +2,7 @@
 import ./design { Puzzle, Route }
 import ./game_clock { Instant, kickoff }
 
-// How a puzzle was first finished. The host skips one to let the team past it.
+// How a puzzle was first finished. It's skipped if the host or staff let the team past it.
 pub type Finish = not_yet | solved(at: Instant) | skipped(at: Instant)
 
 pub fn Finish.instant(self) -> Instant? {
@@ -10,6 +10,11 @@ pub fn Finish.instant(self) -> Instant? {
     :solved(at) | :skipped(at) => at
     :not_yet => none
   }
+}
+
+pub fn Finish.or_earlier_skip(self, skip: Instant?) -> Finish {
+  at = skip else return self
+  if @instant() is some(first) and first <= at { self } else { :skipped(at) }
 }
 
 // A time in which a puzzle was solvable and not finished. It includes `from`, and not `to`.
@@ -21,7 +26,7 @@ pub type Outcome =
   | solved(Span)
   | bypassed(at: Instant)  // Solved before it was solvable.
   | unfinished(Span)       // Solvable until the game ended.
-  | skipped(Span?)         // It has no span if the host skipped it while it was locked.
+  | skipped(Span?)         // It has no span if it was skipped while it was locked.
   | locked                 // Never solvable.
 
 // When the team could have been working on the puzzle.
