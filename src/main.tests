@@ -1511,3 +1511,39 @@ test "a puzzle that staff open isn't skipped if they reset it, or the team then 
     expect diary_and_clock() == rows
   })
 }
+
+// ## A clock that was once fast
+
+// Restarts the server with a clock that's that fast, has Ann start and stop, sets the clock right
+// and restarts it again.
+fn play_while_fast(by: Duration) {
+  move_clock(by)
+  restart()
+  expect host("START cellar Ann\nSTOP cellar").ends_with("OK game 1 stopped 0:00")
+  move_clock(-by)
+  restart()
+}
+
+fn Story.wait_until(self, time: Duration) { wait(time - (Clock.monotonic() - @began), jumps: 5) }
+
+test "a clock that was once fast spoils no later game" {
+  with_cellar(plan: readme_cellar, () => {
+    play_while_fast(2h)
+    wait(each(20h, 1m), jumps: 5)
+    (started, story) = (Clock.now(), Story { began: Clock.monotonic() })
+    expect host("START cellar Bob") == "OK game 2 playing 0:00"
+    for (time, puzzle) in [(5m, "diary"), (10m, "clock"), (15m, "portrait")] {
+      story.wait_until(time)
+      expect prop("{puzzle} solved a 0s") == "OK a"
+    }
+
+    story.wait_until(25m)
+    restart()
+    story.prop(5s - 25m, "safe solved a")
+
+    page = host("GAME cellar")
+    expect section(page, 1)[4] == "safe 15:00 24:55 9:55 - 0 0 solved"
+    expect section(page, 0)[1] == "2 {words.moment_text(started)} 1 playing 25:00 Bob"
+    expect listed_games(host("GAME cellar 1")) == ["1 stopped 0:00 Ann"]
+  })
+}
