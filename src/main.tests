@@ -1514,12 +1514,12 @@ test "a puzzle that staff open isn't skipped if they reset it, or the team then 
 
 // ## A clock that was once fast
 
-// Restarts the server with a clock that's that fast, has Ann start and stop, sets the clock right
-// and restarts it again.
-fn play_while_fast(by: Duration) {
+// Ann starts and stops in a run of the server whose clock is fast by that much. It's then set
+// right, and the server is restarted.
+fn play_while_wrong(by: Duration) {
   move_clock(by)
   restart()
-  expect host("START cellar Ann\nSTOP cellar").ends_with("OK game 1 stopped 0:00")
+  expect host("START cellar Ann\nSTOP cellar").ends_with(" stopped 0:00")
   move_clock(-by)
   restart()
 }
@@ -1528,7 +1528,7 @@ fn Story.wait_until(self, time: Duration) { wait(time - (Clock.monotonic() - @be
 
 test "a clock that was once fast spoils no later game" {
   with_cellar(plan: readme_cellar, () => {
-    play_while_fast(2h)
+    play_while_wrong(2h)
     wait(each(20h, 1m), jumps: 5)
     (started, story) = (Clock.now(), Story { began: Clock.monotonic() })
     expect host("START cellar Bob") == "OK game 2 playing 0:00"
@@ -1545,5 +1545,37 @@ test "a clock that was once fast spoils no later game" {
     expect section(page, 1)[4] == "safe 15:00 24:55 9:55 - 0 0 solved"
     expect section(page, 0)[1] == "2 {words.moment_text(started)} 1 playing 25:00 Bob"
     expect listed_games(host("GAME cellar 1")) == ["1 stopped 0:00 Ann"]
+  })
+}
+
+// The machine's clock is twice wrong for one run of the server, and is then set right.
+test "whatever the clock did before, a game keeps true time through every restart" {
+  set_time_limit(120s)
+  with_cellar(plan: readme_cellar, () => {
+    idle = each(1s, 1m, 4h)
+    for error in [each(-2h, 3m, 2h, 24h * 400), each(-1h, 0s, 1h)] { play_while_wrong(error) }
+
+    // The game begins before this restart, and is only told after it.
+    wait(idle, jumps: 1)
+    (started, story) = (Clock.now(), Story { began: Clock.monotonic() })
+    restart()
+    expect story.ago(0s, "START cellar Bob").starts_with("OK")
+
+    var expected: List<Text> = ["{words.moment_text(started)} 0:00 - START Bob"]
+    for (playing, down) in [(0s, 0s), (4m, 2m), (5m, 0s)] {
+      wait(playing)
+      close("host")
+      power_loss()
+      wait(down)
+      start([])
+      sign_in("host")
+
+      (now, played) = (Clock.now(), Clock.monotonic() - story.began)
+      expect host("HINT cellar diary Read it").ends_with(" playing {words.clock_text(played)}")
+      expected.push("{words.moment_text(now)} {words.clock_text(played)} - HINT diary Read it")
+    }
+
+    expect section(host("LOG cellar"), 0)[1..].map(row => Text(row.cut(' ').1 else "")) == expected
+    expect section(host("GAMES cellar"), 0)[1].contains(" {words.moment_text(started)} ")
   })
 }
