@@ -8,7 +8,7 @@
 2. A puzzle that's solved early is reported as a bypass, and never as a solving time.
 3. Staff resetting the room never count as players, unless the host strikes the reset or the stop.
 4. Unfinished puzzles stay in the figures as unfinished, unless the host voids their game or strikes its `START`.
-5. An event that was acknowledged is never lost. Unless it's struck, it counts once, at the time that it happened, however late or often it arrives. The limit is that a correction of the machine's clock can't be told from downtime. It takes effect at the next restart, and spoils the times of any game that's then going on.
+5. An event that was acknowledged is never lost. Unless it's struck, it counts once, at the time that it happened, however late or often it arrives. The limit is that a correction of the machine's clock can't be told from downtime. It takes effect at the next restart, and spoils the times of any game that's then going on. A game that starts after that restart keeps its right times, and comes after the games before it.
 6. A game is judged by the design that was in use when it started, unless the host named another, and its version never changes.
 7. A new `START` never takes playing time or an escape from another game. Restoring a struck one may.
 8. No event counts in two games.
@@ -45,7 +45,7 @@
 - An event takes its time from the first copy that's saved. A later datagram with its id is a copy if it has the same signal and a time within a minute of that.
 - A prop's event is accepted if any version of the room has had its puzzle. A game ignores the touches and solutions of puzzles that aren't in its own version, but any reset stops it.
 - A datagram gets no reply if it isn't six words with a valid id, if it's over 512 bytes, or if it can't be saved.
-- The server's time is set from the machine's clock at startup, never earlier than the latest saved event or design, and ignores changes to that clock while it runs.
+- The server's time is set from the machine's clock at startup, and ignores changes to that clock while it runs. It's never earlier than the latest saved event or design, so it may lead that clock, and the lead never shrinks. `STARTED` and a log's `TIME` leave out the lead that each entry was told with.
 - Any console token may do everything. A wrong token, an unknown command or a line of over 4,096 bytes closes the connection, and so does a day of silence.
-- The quotas are 100 puzzles in a room, 24 hours for a time limit or a hint window, 30 days for an age, 500 bytes for a hint or a team's name, 10,000 versions of designs in all, and 3,600 of each signal from one puzzle in each hour of the clock.
+- The quotas are 100 puzzles in a room, 24 hours for a time limit or a hint window, 30 days for an age, 500 bytes for a hint or a team's name, 10,000 versions of designs in all, and 3,600 of each signal from one puzzle in each hour of the server's time.
 - Only the prop is told that it has used up a quota. The figures don't say so.

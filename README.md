@@ -34,7 +34,9 @@ The demo tells the server about twelve games in [a cellar](demo/cellar.txt), and
 
 `CONSOLE_TOKENS` has `name:token` pairs, separated by commas. `PROP_KEY` is one random word that all props share. Make it long, since guesses aren't slowed. The server exits with code 2 if the key is more than one word, or is over 497 bytes, which leaves no room for an event in a datagram's 512. Nothing is encrypted, so keep both ports on a network that players can't join.
 
-Start the server only once the machine's clock is right. A later correction takes effect at the next restart, and spoils the times of any game that's then going on.
+Start the server only once the machine's clock is right. A later correction takes effect at the next restart, and spoils the times of any game that's then going on. What was told before it keeps its wrong date in `STARTED` and `LOG`.
+
+A game that starts after that restart has the right times and dates, however soon it starts and through any later restart. It comes after the games before it, even if its `STARTED` reads earlier than theirs. For that, the server saves how far it has to stay ahead of a clock that was set back, and exits with code 1 if it can't. It can't know how long it was down, so an age that reaches back past that restart may be off. Games that were spoiled before the server saved this stay as they are.
 
 ## Describe a room
 
@@ -89,7 +91,7 @@ A datagram is six words, and the reply is `OK id` once the event is on disk, or 
 
 A host's command is answered like `OK game 3 playing 12:30`, a question with `OK n` and n lines, and a refusal with `ERR word: explanation`. After `ERR down` or no reply, look at `LOG` before you send a command again, or a hint may be recorded twice. `STRIKE`, `RESTORE`, `VOID` and `UNVOID` are safe to repeat.
 
-Games are numbered in the order that they were told. Without a number, `GAME` and `LOG` show the one with the latest start.
+Games are numbered in the order that they were told. Without a number, `GAME` and `LOG` show the one that started last.
 
 A backdated `START` may come before other games, and its game ends when the next begins, at the latest. It gets `ERR overlap` if the game that had last started by then was playing. It also does if it falls in a stop of that game, by the host or a reset, and that game has a later `RESUME` that isn't struck.
 
@@ -207,6 +209,7 @@ The first of those, and that a game is booked with a version that its room has, 
 - The counts of early touches, and the order of hints, or of a solution and a skip, that have the same time.
 - That `WORKED` is the same however late, however often and in whatever order the datagrams arrive. That doesn't hold once a quota is used up, or if a delay on the way makes an event's time late.
 - That a touch with the same reading as a skip came after it.
+- That a game keeps its times and dates after the machine's clock was wrong.
 - The server's time, the quotas' counts, and reading designs, commands, ages and datagrams.
 - That the server only starts with a key that a datagram can carry.
 - That a refusal tells nothing of the key or a token.

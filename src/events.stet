@@ -33,5 +33,12 @@ pub data Event { at: Moment, what: Happening }
 pub fn Event.stops_play(self) -> Bool { @what is :stop | :reset(_) }
 
 // A line of a game's log, which is a start or any event but a touch.
-pub data Entry { number: Int, at: Moment, deed: Deed, is_struck: Bool = false }
+pub data Entry {
+  number: Int,
+  at: Moment,
+  lead: Duration = 0s,  // How far `at` is ahead of the machine's clock.
+  deed: Deed,
+  is_struck: Bool = false,
+}
+
 pub type Deed = start(team: Phrase) | event(Happening)

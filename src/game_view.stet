@@ -8,21 +8,22 @@ import ./stretches { Stretch }
 import ./timing { Outcome }
 import ./words { clock_text, moment_text }
 
-pub fn summary_row(number: Int, booking: Booking, played: Game, is_void: Bool) -> Row {
-  game_row(number, booking, played.status.shown(is_void), played.end)
+pub fn summary_row(
+  number: Int,
+  booking: Booking,
+  started: Moment,
+  played: Game,
+  is_void: Bool,
+) -> Row {
+  game_row(number, booking, started, played.status.shown(is_void), played.end)
 }
 
-pub fn struck_row(number: Int, booking: Booking) -> Row { game_row(number, booking, "struck", 0s) }
+pub fn struck_row(number: Int, booking: Booking, started: Moment) -> Row {
+  game_row(number, booking, started, "struck", 0s)
+}
 
-fn game_row(number: Int, booking: Booking, status: Str, played: Duration) -> Row {
-  [
-    "{number}",
-    moment_text(booking.start),
-    "{booking.version}",
-    status,
-    clock_text(played),
-    booking.team,
-  ]
+fn game_row(number: Int, booking: Booking, started: Moment, status: Str, played: Duration) -> Row {
+  ["{number}", moment_text(started), "{booking.version}", status, clock_text(played), booking.team]
 }
 
 pub fn list(rows: [Row]) -> List<Text> {
@@ -32,12 +33,13 @@ pub fn list(rows: [Row]) -> List<Text> {
 pub fn page(
   number: Int,
   booking: Booking,
+  started: Moment,
   plan: Design,
   played: Game,
   is_void: Bool,
 ) -> List<Text> {
   layout.page([
-    list([summary_row(number, booking, played, is_void)]),
+    list([summary_row(number, booking, started, played, is_void)]),
     puzzle_table(plan, played),
     stretch_table(plan, played),
     hint_table(plan, played),

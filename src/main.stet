@@ -32,6 +32,14 @@ fn read_prop_key() -> props.KeyHash {
   hash
 }
 
+// A new lead is on disk before any request is timed by it.
+fn start_timebase() -> Timebase {
+  last_lead = database.state().lead()
+  timebase = Timebase(last_lead, database.state().latest_time)
+  if timebase.lead != last_lead { state.change(draft => draft.set_lead(timebase.lead)) }
+  timebase
+}
+
 fn serve_consoles(address: net.Address, tokens: config.Tokens, timebase: Timebase) {
   has_listened = listener.serve(
     address.host,
@@ -53,8 +61,8 @@ fn main() {
   key_hash = read_prop_key()
   folder: Path = options.data?.path() else "data"
   with saved_state.Store = saved_state_disk.open_in(database, folder) {
-    timebase = Timebase(database.state().latest_time)
     database.upkeep().run(() => {
+      timebase = start_timebase()
       _serving = serving.begin()
       socket = net.listen_udp(options.props.host, options.props.port)
       tasks.cancel_when(

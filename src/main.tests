@@ -1579,3 +1579,49 @@ test "whatever the clock did before, a game keeps true time through every restar
     expect section(host("GAMES cellar"), 0)[1].contains(" {words.moment_text(started)} ")
   })
 }
+
+test "a game from before a correction keeps the date that it was told with" {
+  with_cellar(() => {
+    expect host("AGO 2h START cellar Early").starts_with("OK")
+    (games, log) = (section(host("GAMES cellar"), 0), host("LOG cellar"))
+    play_while_wrong(2h)
+    expect section(host("GAMES cellar 1"), 0) == games and host("LOG cellar 1") == log
+  })
+}
+
+test "whatever fails as the server restarts after a correction, a later game keeps true time" {
+  with_cellar(() => {
+    move_clock(2h)
+    restart()
+    expect host("START cellar Ann\nSTOP cellar").ends_with(" stopped 0:00")
+    move_clock(-2h)
+    close("host")
+
+    // Another jump of the date would look like downtime at the next restart.
+    simulate(except: [:clock_jump], () => start([]))
+
+    wait(20s)
+    sign_in("host")
+    (started, story) = (Clock.now(), Story { began: Clock.monotonic() })
+    expect host("START cellar Bob") == "OK game 2 playing 0:00"
+    story.wait_until(1m)
+    restart()
+    expect section(host("GAME cellar"), 0)[1] == "2 {words.moment_text(started)} 1 playing 1:00 Bob"
+  })
+}
+
+test "the server doesn't start after a correction until it can save its lead" {
+  with_cellar(() => {
+    send_sigterm()
+    move_clock(-1h)
+    set_disk_fault(:full)
+    since = checkpoint()
+    start([])
+    expect since.exit_codes() == [1] and since.output() == ""
+
+    set_disk_fault(:ok)
+    start([])
+    sign_in("back")
+    expect send("back", "START cellar Ann") == "OK game 1 playing 0:00"
+  })
+}

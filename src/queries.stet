@@ -38,11 +38,14 @@ fn list_games(saved: State, room: Name, last: Int?, now: Moment) -> List<Text> {
   for back in 0..min(newest, games_per_page) {
     number = newest - back
     booking = saved.booking(room, number)
+    started = saved.started(booking)
     if saved.is_struck(room, booking) {
-      rows.push(game_view.struck_row(number, booking))
+      rows.push(game_view.struck_row(number, booking, started))
     } else {
       played = saved.game(room, number, now)
-      rows.push(game_view.summary_row(number, booking, played, saved.is_void(room, number)))
+      rows.push(
+        game_view.summary_row(number, booking, started, played, saved.is_void(room, number))
+      )
     }
   }
 
@@ -56,19 +59,21 @@ fn chosen_game(saved: State, room: Name, wanted: Int?, now: Moment) -> Int {
 
 fn describe_game(saved: State, room: Name, wanted: Int?, now: Moment) -> List<Text> {
   // The page judges hints and shortcuts, so it has to get the game's own design too.
-  claim before game_view.page(shown, _, plan, _, _) {
+  claim before game_view.page(shown, _, _, plan, _, _) {
     saved.version_of(room, shown) is some(version) and saved.plan_of(room, version) == plan
   }
 
   number = chosen_game(saved, room, wanted, now)
   booking = saved.booking(room, number)
+  started = saved.started(booking)
   if saved.is_struck(room, booking) {
-    return game_view.list([game_view.struck_row(number, booking)])
+    return game_view.list([game_view.struck_row(number, booking, started)])
   }
 
   game_view.page(
     number,
     booking,
+    started,
     saved.design(room, booking.version),
     saved.game(room, number, now),
     saved.is_void(room, number),

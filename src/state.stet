@@ -75,6 +75,10 @@ pub type State {
   // The entries that are struck. Their own rows stay as they were.
   strikes: store.Table<EventKey, (), store.OnDisk> = store.Table(),
 
+  // How far the server's time was ahead of the machine's clock, for the events from that serial
+  // number on. There's no row until that clock is set back.
+  leads: store.Table<Int, Duration> = store.Table(),
+
   last_serial: Int = 0,
   pub readonly latest_time: Moment = Moment.epoch(),  // No event or design is later than this.
 }
@@ -123,6 +127,23 @@ pub State is saved_state.Stored {
 pub fn change<T: Copy + Owned>(apply: fn(edit State) -> T fails Refusal) -> T {
   database.change(rules.no_caller(), (state, _) => apply(edit state))
 }
+
+// ## The server's time
+
+// The lead when the event with that serial number was told.
+fn State.lead_at(self, serial: Int) -> Duration {
+  for row in @leads.all().through(serial).reversed() { return row.value() }
+
+  0s
+}
+
+// The lead for the events that are told from now on.
+pub fn State.lead(self) -> Duration { @lead_at(@last_serial + 1) }
+
+pub fn State.set_lead(edit self, lead: Duration) { @leads.put(@last_serial + 1, lead) }
+
+// When the game started, by the machine's clock.
+pub fn State.started(self, booking: Booking) -> Moment { booking.start - @lead_at(booking.serial) }
 
 // ## Designs
 
@@ -516,7 +537,7 @@ fn State.entry(self, key: EventKey, what: Happening) -> Entry {
     deed = :start(booking.team)
   }
 
-  Entry { number: key.2, at: key.1, deed, is_struck: @strikes.has(key) }
+  Entry { number: key.2, at: key.1, lead: @lead_at(key.2), deed, is_struck: @strikes.has(key) }
 }
 
 // Strikes or restores an entry. Returns the number of the game that it's in afterward.
