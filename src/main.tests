@@ -1512,6 +1512,33 @@ test "a puzzle that staff open isn't skipped if they reset it, or the team then 
   })
 }
 
+// ## Hints and skips
+
+test "a hint isn't blamed if its puzzle is skipped before its window ends" {
+  with_story(story => {
+    for (age, command) in [
+      (50m, "START cellar Ann"),
+      (45m, "HINT cellar diary Read it"),
+      (44m, "SKIP cellar diary"),
+      (40m, "HINT cellar portrait Look up"),
+      (39m, "HINT cellar portrait Lift it"),
+      (33m, "SKIP cellar portrait"),
+      (31m, "HINT cellar door Push"),
+      (30m, "SKIP cellar door"),
+    ] {
+      expect story.ago(age, command).starts_with("OK")
+    }
+
+    expect section(host("GAME cellar"), 3)[1..] == [
+      "5:00 diary undecided Read it",
+      "10:00 portrait followed Look up",
+      "11:00 portrait ignored Lift it",
+      "19:00 door undecided Push",
+    ]
+    expect section(host("REPORT cellar"), 4).has("diary 1 0 1 0 - Read it")
+  })
+}
+
 // ## A clock that was once fast
 
 // Ann starts and stops in a run of the server whose clock is fast by that much. It's then set
