@@ -61,6 +61,14 @@ pub fn verdicts(plan: Design, played: Game) -> List<Verdict> {
     }
   }
 
+  // A hint is only blamed for how the team did if its puzzle was there to try for the whole window.
+  claim every i, hint in played.hints {
+    if result[i] is :too_early | :ignored | :tried {
+      hint.at.time + plan.hint_window
+        <= (played.finishes[hint.puzzle].instant()?.time else played.end)
+    }
+  }
+
   // No two hints get the credit for one solution.
   claim every j, later in played.hints {
     every i in 0..j {
