@@ -23,7 +23,7 @@
 - A reset means that staff are in the room, so it stops the game until the host resumes it or strikes the reset. A prop that restarts itself after a wrong try must send `touch`, and not `reset`.
 - If a team leaves early and the host forgets `STOP`, staff can't be told from players before the first reset. The host mends that with a backdated `STOP`.
 - An unfinished puzzle that only became solvable once it wasn't needed is still in the median, as a team that needed at least `0:00`.
-- A hint is judged by its window. It led nowhere if the team didn't solve its puzzle in that time, or needed another hint for it first.
+- A hint is judged by its window. It led nowhere if the team didn't solve its puzzle in that time, or needed another hint for it first. A skip at the very end of the window doesn't cut it short.
 - Only a puzzle's first solution or skip counts. A reset doesn't take back what the team has solved.
 - A bypassed or skipped puzzle unlocks what follows it. Bypassing the exit is an escape, and skipping it ends the game as `let-out`.
 - There's no tolerance for a bypass. A solution at the same moment as its last clue isn't one, and any earlier one is, even if a delay on the way is all that made the clue later. It's listed with the route that lacked the fewest clues.
@@ -31,7 +31,7 @@
 - A reset at the very moment of staff's solution comes before it, so the puzzle is still left open. One at the very moment of the `RESUME` undoes that only if it was told first. A solution from after the game's end doesn't undo it.
 - A touch stops being early once its puzzle is bypassed or skipped.
 - A touch at the very moment that its puzzle becomes solvable starts `WORKED`. One at the very moment of its skip doesn't, since the skip comes first. One at the very moment that the exit is finished, or that its puzzle stops being needed, gives an unfinished puzzle `0:00`.
-- The host may give a hint or skip a puzzle while the clock is stopped. Those keep their order, though they all show one time, and a hint whose puzzle is skipped before the team could try it is *ignored*. They and `RESUME` are refused once the game is over.
+- The host may give a hint or skip a puzzle while the clock is stopped. Those keep their order, though they all show one time. They and `RESUME` are refused once the game is over.
 - A version is in use from the very moment that its last line is read, and sending it again while it's the latest doesn't change that. Versions from before the server kept their times count as having been there all along.
 - A backdated command goes to the game that had last started by then. Only a backdated game may start before others. It then ends as `stopped` when the next begins, if it isn't over by then.
 - A backdated `START` takes the hints and skips from after its moment, up to the next game, even a skip of the exit. A later `RESUME` only stands in its way if it's unstruck, and belongs to the game before, and that game wasn't over at that moment.

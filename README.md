@@ -159,9 +159,9 @@ Read it beside a long `MEDIAN`:
 - *late*, if its puzzle was already finished
 - *followed*, if another hint for the puzzle came within the hint window, before it was finished
 - *helped*, if the team solved it within the window, even by a bypass
-- *undecided*, if the game ended before the window did, or the window is still open. A hint is never undecided once its puzzle is skipped, however soon that was.
+- *undecided*, if the puzzle was skipped or the game ended before the window did, or the window is still open
 - *early*, if the puzzle wasn't solvable when the hint was given
-- *tried*, if the team touched it within the window, and not after a skip
+- *tried*, if the team touched it within the window
 - *ignored* otherwise
 
 Only the prop is told when a puzzle has used up its quota of 3,600 touches in an hour. The rest of that hour's touches are missing, so a hint that was tried may then show as ignored, and `WORKED` may start late or not at all. Solutions and resets each have the same quota, so a prop that keeps sending `solved` can lose the team's real solution.
@@ -179,7 +179,7 @@ Only the prop is told when a puzzle has used up its quota of 3,600 touches in an
 - `WORKED` starts at the earliest touch from when the puzzle was solvable, up to its solution or before its skip, or if it's unfinished, up to the game's end or the moment that it stopped being needed. Without such a touch there's none. It ends when and how `SPENT` does, so it's never negative or more than `SPENT`.
 - Stretches are in order, have no gaps, and cover every moment at which a puzzle was open. Each lists exactly the open ones, and which of those are needed.
 - At least one open puzzle is needed at every moment of play, in any design that the server accepts.
-- Each hint gets the verdict that's described above, by its design's window, and no two get the credit for one solution.
+- Each hint gets the verdict that's described above, by its design's window, and no two get the credit for one solution. None is early, tried or ignored unless its whole window had passed before its puzzle or the game ended.
 
 **A report:**
 - However a game ended, it adds each of its outcomes, times worked, shortcuts and hints once. For each puzzle that was ever the only one that was open and needed, it adds one game and the time of those stretches.

@@ -6,12 +6,12 @@ import ./timing { Finish }
 
 pub table Verdict | label: Str  | led_nowhere: Bool {
   helped          | "helped"    | false  // The team solved the puzzle within the hint window.
-  undecided       | "undecided" | false  // The game ended before the window did, or is still in it.
-  too_late        | "late"      | true   // The puzzle was already finished.
-  needed_another  | "followed"  | true   // The host gave another hint for it within the window.
-  too_early       | "early"     | true   // The puzzle wasn't solvable yet.
-  ignored         | "ignored"   | true   // The team didn't touch the puzzle within the window.
-  tried           | "tried"     | true   // The team touched it, and didn't solve it.
+  undecided       | "undecided" | false  // A skip or the game's end cut the window short, or it's open.
+  too_late        | "late"      | true  // The puzzle was already finished.
+  needed_another  | "followed"  | true  // The host gave another hint for it within the window.
+  too_early       | "early"     | true  // The puzzle wasn't solvable yet.
+  ignored         | "ignored"   | true  // The team didn't touch the puzzle within the window.
+  tried           | "tried"     | true  // The team touched it, and didn't solve it.
 }
 
 // What came of the game's hint at position `i`, as README.md words it.
@@ -31,14 +31,12 @@ pub spec fn deserved(played: Game, i: Int, plan: Design) -> Verdict? {
   if is_followed { return :needed_another }
   if finish is :solved(at) and at.time <= deadline { return :helped }
   if finish is :not_yet and played.end < deadline { return :undecided }
+  if finish is :skipped(at) and at.time < deadline { return :undecided }
 
   puzzle = try plan.puzzles.get(hint.puzzle)
   if not timing.is_solvable(puzzle, played.finishes, hint.at) { return :too_early }
 
-  is_tried = any touch in played.touches[hint.puzzle] {
-    hint.at.time <= touch.time <= deadline and not (finish is :skipped(at) and at.time < touch.time)
-  }
-
+  is_tried = any touch in played.touches[hint.puzzle] { hint.at.time <= touch.time <= deadline }
   if is_tried { :tried } else { :ignored }
 }
 
@@ -125,15 +123,12 @@ fn verdict(hint: Hint, next_hint_at: Instant?, plan: Design, played: Game) -> Ve
 
   if finish is :solved(at) and at.time <= deadline { return :helped }
   if finish is :not_yet and played.end < deadline { return :undecided }
+  if finish is :skipped(at) and at.time < deadline { return :undecided }
 
   unlocked = timing.solvable_from(plan.puzzles[hint.puzzle], played.finishes)
   if not (unlocked is some(from) and from <= hint.at) { return :too_early }
 
   touches = played.touches[hint.puzzle]
   next_touch = touches.get(touches.partition_point(touch => touch.time < hint.at.time))
-  if next_touch is some(touch) and touch.time <= min(deadline, finished_at.time) {
-    :tried
-  } else {
-    :ignored
-  }
+  if next_touch is some(touch) and touch.time <= deadline { :tried } else { :ignored }
 }

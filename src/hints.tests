@@ -26,8 +26,21 @@ test "a hint isn't blamed if the game ends within its window" {
 
 test "a hint gets no credit for what staff or the host did" {
   expect judged([nudge, (11m, :reset("safe")), (12m, :solved("diary")), (13m, :resume)])
-    == [:ignored]
-  expect judged([nudge, (11m, :skip("diary"))]) == [:ignored]
+    == [:undecided]
+  expect judged([nudge, (11m, :skip("diary"))]) == [:undecided]
+}
+
+test "a hint is undecided if its puzzle is skipped before its window ends" {
+  expect judged([nudge, (11m, :touch("diary")), (15m - 1us, :skip("diary"))]) == [:undecided]
+  expect judged([nudge, (11m, :touch("diary")), (15m, :skip("diary"))]) == [:tried]
+  expect judged([nudge, (15m, :skip("diary"))]) == [:ignored]
+  expect judged([(10m, :hint("safe", "Try 1234")), (11m, :skip("safe"))]) == [:undecided]
+}
+
+test "a hint is late or followed even if its puzzle is skipped" {
+  expect judged([nudge, (10m, :skip("diary"))]) == [:too_late]
+  expect judged([nudge, (11m, :hint("diary", "Page nine")), (12m, :skip("diary"))])
+    == [:needed_another, :undecided]
 }
 
 test "a hint can be given while the clock is stopped, and its window waits" {
@@ -37,7 +50,7 @@ test "a hint can be given while the clock is stopped, and its window waits" {
 test "a touch is a try only from the hint to the end of its window" {
   expect judged([nudge, (each(10m, 15m), :touch("diary"))]) == [:tried]
   expect judged([nudge, (15m + 1us, :touch("diary"))]) == [:ignored]
-  expect judged([nudge, (11m, :skip("diary")), (12m, :touch("diary"))]) == [:ignored]
+  expect judged([nudge, (11m, :skip("diary")), (12m, :touch("diary"))]) == [:undecided]
 }
 
 test "the window is the room's own" {

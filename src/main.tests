@@ -1212,7 +1212,7 @@ test "what the host does during a stop keeps its order, though the clock stands 
     ])
 
     expect section(host("GAME cellar"), 3)[1..] == [
-      "10:00 diary ignored Try it again",
+      "10:00 diary undecided Try it again",
       "10:00 safe early Turn it left",
       "10:00 portrait late Never mind that",
     ]
