@@ -752,6 +752,15 @@ test "a game can start between others, and ends when the next begins" {
   })
 }
 
+test "a start that overlaps blames the game before it, which needn't be the room's last" {
+  with_story(story => {
+    expect story.ago(300m, "START cellar Ann").starts_with("OK")
+    expect story.ago(100m, "START cellar Bob").starts_with("OK")
+    expect story.ago(290m, "START cellar Cy")
+      == "ERR overlap: the game before it hadn't stopped by then, or was resumed later"
+  })
+}
+
 test "a log has each entry's number, time and reading, and says why one doesn't count" {
   with_story(story => {
     expect story.ago(3h, "START cellar@1 The Smiths").starts_with("OK")
@@ -1239,6 +1248,21 @@ test "nothing counts from after the team was let out, even in the same stop" {
     reply = host("GAME cellar")
     expect section(reply, 1)[1] == "diary 0:00 - 10:00 - 0 0 unfinished"
     expect section(reply, 3) == ["AT PUZZLE VERDICT HINT"]
+  })
+}
+
+test "a report's first line writes its counts without commas" {
+  set_time_limit(120s)
+  with_story(story => {
+    expect story.ago(300m, "START cellar Ann").starts_with("OK")
+    expect story.ago(100m, "START cellar Bob").starts_with("OK")
+    for _ in 0..10 {
+      expect host(List.filled(100, "START cellar Team\nSTOP cellar").join("\n"))
+        .ends_with(" stopped 0:00")
+    }
+
+    expect section(host("REPORT cellar"), 0)
+      == ["Version 1, 1002 games, 1000 stopped, 2 out-of-time"]
   })
 }
 
