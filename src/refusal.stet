@@ -7,7 +7,7 @@ pub table Refusal | message: Str {
   puzzle          | "the room's design has no such puzzle"
   game            | "there's no such game"
   entry           | "the room has no such entry"
-  overlap         | "the room's last game hadn't stopped by then, or was resumed later"
+  overlap         | "the game before it hadn't stopped by then, or was resumed later"
   over            | "the game was over by then"
   reused          | "the prop used this id for a different event"
   full            | "a quota is used up"

@@ -17,7 +17,8 @@ pub fn page(version: Int, report: Report) -> List<Text> {
 }
 
 fn summary(version: Int, report: Report) -> List<Text> {
-  var parts: List<Text> = ["Version {version}", report.statuses.size.with_noun("game", "games")]
+  games = report.statuses.size
+  var parts: List<Text> = ["Version {version}", if games == 1 { "1 game" } else { "{games} games" }]
   for status in Status.all {
     count = report.statuses.count(each => each == status)
     if count > 0 { parts.push("{count} {status.label}") }
