@@ -219,7 +219,7 @@ The first of those, and that a game is booked with a version that its room has, 
 
 Events are kept on disk for good. On a four-core test machine the server took 20,000 events a second. A report on 3,000 games of 100 puzzles took 3 s and under 200 MB, and no prop waited more than 20 ms meanwhile.
 
-A host's command holds up every room's props while it goes through its game's events. That took 0.2 s for a game with 350,000 touches, and 7.5 s and 1.2 GB for one with 8.4 million, which is about the most that the quota allows. A correction does the same, and took 0.7 s in a game with 2 million solutions.
+A host's command holds up every room's props while it goes through its game's events. That took 0.2 s for a game with 350,000 touches, and 7.5 s and 1.2 GB for one with 8.4 million, which is about the most that the quota allows. A correction does the same, and took 0.7 s in a game with 2 million solutions, as did a `RESUME` after that many in one stop.
 
 A log is never cut short. That game's took 5 s and 1.5 GB, and no prop waited more than 0.3 s meanwhile. If there isn't the memory for one, just that connection is closed.
 

@@ -2,7 +2,7 @@
 """Runs the built server on real sockets: the demo, the largest design, a flood, corrections and a kill.
 
 To try other sizes by hand, set GAMES, TOUCHES for each puzzle of the flooded game, and MISFIRES
-for each puzzle of the game that's corrected.
+for each puzzle of the games that are corrected and repaired.
 """
 import concurrent.futures
 import os
@@ -128,6 +128,24 @@ def correct_a_long_log(console):
     assert console.ask("VOID attic 1") == "OK game 1 void 1440:00"
 
 
+def resume_after_a_long_repair(console):
+    """In one stop, every prop keeps saying that it's solved, and every other one is then reset."""
+    console.ask(largest_design("shed"))
+    start = time.monotonic() - 25 * 3600
+    console.ask(f"AGO {age(start)} START shed Jammed")
+    console.ask(f"AGO {age(start + 60)} STOP shed")
+    events = [(p, "solved", f"{p}-{n}", start + 120 + n) for n in range(MISFIRES) for p in PUZZLES]
+    send_events("shed", events + [(p, "reset", p, start + 24 * 3600) for p in PUZZLES[::2]])
+
+    began = time.monotonic()
+    assert console.ask("RESUME shed") == "OK game 1 playing 1:00"
+    print(f"RESUME shed: {time.monotonic() - began:.2f} s")
+    _, puzzles, stretches, _ = console.tables("GAME shed")
+    assert [row[7] for row in puzzles] == ["unfinished", "skipped"] * 49 + ["unfinished", "locked"]
+    assert stretches[0] == ["0:00", "1:00", "p0", "(bottleneck)"]
+    assert [row[2] for row in puzzles[1:99:2]] == ["1:00"] * 49
+
+
 def check_corrections(console):
     [log] = console.tables("LOG attic")
     assert [row[3] for row in log] == ["-", "struck"] + ["-"] * (99 * MISFIRES)
@@ -171,6 +189,7 @@ try:
     flood_one_game(Console())
     play_many_games(Console())
     correct_a_long_log(Console())
+    resume_after_a_long_repair(Console())
     server.kill()
     server.wait()
 
