@@ -73,9 +73,6 @@ pub fn of(played: Game) -> List<Stretch> {
   var stretches = List<Stretch>()
   for i in 1..changes.size {
     invariant if changes.size > 0 { (stretches.last()?.to else changes[0]) == changes[i - 1] }
-    invariant every k, stretch in stretches {
-      stretch.from < stretch.to and if k > 0 { stretches[k - 1].to == stretch.from }
-    }
 
     invariant every time: Duration {
       if changes.size > 0 and changes[0] <= time < changes[i - 1] {

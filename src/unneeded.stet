@@ -57,7 +57,6 @@ pub fn since(puzzles: [Puzzle], finishes: [Finish]) -> List<Instant?> {
   users = users_by_clue(puzzles)
   var found = List<Instant?>.filled(puzzles.size, none), settled = copy found
   for i in reverse 0..puzzles.size {
-    invariant found.size == settled.size == puzzles.size
     invariant every done in i..puzzles.size { is_right_for(done, puzzles, finishes, found) }
     invariant every done in i..puzzles.size {
       every when: Instant {

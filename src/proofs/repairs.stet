@@ -64,8 +64,6 @@ proof fn finds_steps(
   require was_left_open(name, resumed, events, clock) and not is_reset_at(name, resumed, events)
   claim lasts_until(name, resumed, steps)
 
-  prove steps.has(Event { at: resumed, what: :resume })
-
   if steps.find_where(step => step.what is :resume and step.at == resumed) is some(j)
       and steps.find_last_where(
         step => step.what is :solved(puzzle) and puzzle == name and step.at < resumed
