@@ -213,7 +213,7 @@ The first of those, and that a game is booked with a version that its room has, 
 - The server's time, the quotas' counts, and reading designs, commands, ages and datagrams.
 - That the server only starts with a key that a datagram can carry.
 - That a refusal tells nothing of the key or a token.
-- The printed pages: that each figure is in its column, their rounding and order, `AVERAGE` and `SHARE`, and the counts of statuses and verdicts.
+- The printed pages: that each figure is in its column, their rounding and order, `AVERAGE` and `SHARE`, the remarks in `OPEN`, and the counts of statuses and verdicts.
 
 ## Size
 

@@ -26,7 +26,7 @@ pub data Hint { puzzle: Size, at: Instant, text: Phrase }
 
 pub type Game {
   pub readonly status: Status,
-  pub readonly end: Duration,  // How long the team played, or has played so far.
+  pub readonly end: Duration,  // How long the team played, or has played so far, on the clock.
   pub readonly hints: List<Hint>,
 
   // These have an item for each puzzle of the design.

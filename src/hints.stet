@@ -6,12 +6,12 @@ import ./timing { Finish }
 
 pub table Verdict | label: Str  | led_nowhere: Bool {
   helped          | "helped"    | false  // The team solved the puzzle within the hint window.
-  undecided       | "undecided" | false  // A skip or the game's end cut the window short, or it's open.
-  too_late        | "late"      | true  // The puzzle was already finished.
-  needed_another  | "followed"  | true  // The host gave another hint for it within the window.
-  too_early       | "early"     | true  // The puzzle wasn't solvable yet.
-  ignored         | "ignored"   | true  // The team didn't touch the puzzle within the window.
-  tried           | "tried"     | true  // The team touched it, and didn't solve it.
+  undecided       | "undecided" | false  // The window was cut short, or is still open.
+  too_late        | "late"      | true   // The puzzle was already finished.
+  needed_another  | "followed"  | true   // The host gave another hint for it within the window.
+  too_early       | "early"     | true   // The puzzle wasn't solvable yet.
+  ignored         | "ignored"   | true   // The team didn't touch the puzzle within the window.
+  tried           | "tried"     | true   // The team touched it, and didn't solve it.
 }
 
 // What came of the game's hint at position `i`, as README.md words it.

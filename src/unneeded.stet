@@ -5,7 +5,7 @@ import ./timing { Finish }
 
 part proofs/unneeded
 
-pub spec fn names(puzzle: Puzzle, clue: Int) -> Bool {
+spec fn names(puzzle: Puzzle, clue: Int) -> Bool {
   any route in puzzle.routes {
     any each in route.clues { each == clue }
   }
