@@ -23,7 +23,7 @@
 - A reset means that staff are in the room, so it stops the game until the host resumes it or strikes the reset. A prop that restarts itself after a wrong try must send `touch`, and not `reset`.
 - If a team leaves early and the host forgets `STOP`, staff can't be told from players before the first reset. The host mends that with a backdated `STOP`.
 - An unfinished puzzle that only became solvable once it wasn't needed is still in the median, as a team that needed at least `0:00`.
-- A hint is judged by its window. It led nowhere if the team didn't solve its puzzle in that time, or needed another hint for it first. A skip at the very end of the window doesn't cut it short.
+- A hint is judged by its window. It led nowhere if the team had all of that time and didn't solve its puzzle, or needed another hint for it first. A skip at the very end of the window doesn't cut it short.
 - Only a puzzle's first solution or skip counts. A reset doesn't take back what the team has solved.
 - A bypassed or skipped puzzle unlocks what follows it. Bypassing the exit is an escape, and skipping it ends the game as `let-out`.
 - There's no tolerance for a bypass. A solution at the same moment as its last clue isn't one, and any earlier one is, even if a delay on the way is all that made the clue later. It's listed with the route that lacked the fewest clues.

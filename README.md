@@ -178,7 +178,7 @@ Only the prop is told when a puzzle has used up its quota of 3,600 touches in an
 - A puzzle stops being needed at the very moment that's described above. If it's unfinished, `SPENT` is just the time that it was open and needed. Otherwise it's the whole time that it was open.
 - `WORKED` starts at the earliest touch from when the puzzle was solvable, up to its solution or before its skip, or if it's unfinished, up to the game's end or the moment that it stopped being needed. Without such a touch there's none. It ends when and how `SPENT` does, so it's never negative or more than `SPENT`.
 - Stretches are in order, have no gaps, and cover every moment at which a puzzle was open. Each lists exactly the open ones, and which of those are needed.
-- At least one open puzzle is needed at every moment of play, in any design that the server accepts.
+- At least one open puzzle is needed at every moment of play, in any design that can be read from a `DESIGN`'s lines.
 - Each hint gets the verdict that's described above, by its design's window, and no two get the credit for one solution. None is early, tried or ignored unless its whole window had passed before its puzzle or the game ended.
 
 **A report:**

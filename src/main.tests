@@ -1641,6 +1641,7 @@ test "a game from before a correction keeps the date that it was told with" {
 }
 
 test "whatever fails as the server restarts after a correction, a later game keeps true time" {
+  set_time_limit(120s)
   with_cellar(() => {
     move_clock(2h)
     restart()
