@@ -1,4 +1,4 @@
-import ./cellar { at }
+import ./study { at }
 import ./timing { Span }
 
 fn solved(time: Duration) -> Outcome { :solved(Span { from: 1m, to: 1m + time }) }

@@ -1,5 +1,5 @@
 import ./events { Happening }
-import ./cellar { at, diary, door, play, portrait, safe, vent }
+import ./study { at, diary, door, play, portrait, safe, vent }
 import ./timing { Span }
 
 test "a team escapes by one route, and the other stays unfinished" {
@@ -74,7 +74,7 @@ test "events may be in any order" {
     (2m, :hint("diary", "Read it")),
   ]
   events = script.map(((after, what)) => Event { at: start + after, what })
-  played = replay(cellar.plan(), GameClock(start, [], start + 3h), events)
+  played = replay(study.plan(), GameClock(start, [], start + 3h), events)
   expect played.touches[diary] == [at(3m), at(9m)] and played.finishes[diary] == :solved(at(5m))
   expect played.hints.map(hint => hint.at.time) == [2m, 7m]
 }
@@ -205,7 +205,7 @@ test "the host's later skip only counts if the team's solution shows that nothin
 test "whatever props say while the clock stands still solves nothing and ends no game" (
   said: List<(u8, events.PropSignal, u8)>,
 ) {
-  names = cellar.plan().puzzles.map(puzzle => puzzle.name)
+  names = study.plan().puzzles.map(puzzle => puzzle.name)
   stop = said.map(((second, signal, i)) => (5m + 1s * second, signal.about(names[i % names.size])))
   played = play([(5m, :stop)] + stop.sorted_by(each => each.0) + [(10m, :resume)], until: 20m)
   expect played.status == :playing and played.end == 15m

@@ -1,4 +1,4 @@
-import ./cellar
+import ./study
 import ./events { Event, Happening }
 
 // The notes on these events, in a game that's looked at `until` after its start.
@@ -6,9 +6,9 @@ fn notes(script: [(Duration, Happening)], until: Duration = 3h) -> List<Note?> {
   start = Moment.epoch()
   told = script.map(((after, what)) => Event { at: start + after, what })
   clock = GameClock(start, told, start + until)
-  played = cellar.play(script, until)
+  played = study.play(script, until)
   told.map(event => {
-    note(Entry { number: 1, at: event.at, deed: :event(event.what) }, cellar.plan(), clock, played)
+    note(Entry { number: 1, at: event.at, deed: :event(event.what) }, study.plan(), clock, played)
   })
 }
 

@@ -1,7 +1,7 @@
-import ./cellar { plan, play }
+import ./study { plan, play }
 import ./events { Happening }
 
-// The cellar's hint window is five minutes.
+// The study's hint window is five minutes.
 fn judged(script: [(Duration, Happening)]) -> List<Verdict> { verdicts(plan(), play(script)) }
 
 const nudge: (Duration, Happening) = (10m, :hint("diary", "Read it"))

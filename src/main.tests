@@ -4,6 +4,7 @@ import server/scenarios {
   checkpoint, close, move_clock, power_loss, send_sigterm, set_disk_fault, start, udp_connect_to,
   wait, write_bytes,
 }
+import ./study
 import ./words
 
 with scenarios
@@ -12,15 +13,22 @@ const token = "0123456789abcdef"
 
 const key = "fedcba9876543210"
 
+// README.md's room.
 const cellar = """
   DESIGN cellar 1h 5m
   diary
   portrait
-  safe needs diary and portrait
+  clock needs diary
+  safe needs clock and portrait
   vent needs portrait
-  door needs safe or vent
+  door needs safe or vent and clock
   .
   """
+
+// The smaller room of src/study.tests.
+fn study_design() -> Text {
+  (["DESIGN study 1h 5m"] + study.plan().lines() + ["."]).join("\n")
+}
 
 // Sends a request on the named connection, which stays open. Returns the reply, which is empty if
 // there wasn't one. Each call takes a tenth of a second.
@@ -38,11 +46,13 @@ fn datagram(socket: Str, text: Str) -> Text {
   send(socket, text)
 }
 
-// Sends an event such as "safe solved 7 90s" for the cellar.
-fn prop(event: Str, socket: Str = "prop") -> Text { datagram(socket, "{key} cellar {event}") }
+// Sends an event such as "safe solved 7 90s".
+fn prop(event: Str, room: Str = "cellar", socket: Str = "prop") -> Text {
+  datagram(socket, "{key} {room} {event}")
+}
 
-// Starts the server, signs the host in and describes the cellar.
-fn with_cellar(plan: Str = cellar, scenario: fn()) {
+// Starts the server, signs the host in and describes a room.
+fn with_room(plan: Str, scenario: fn()) {
   settings = [
     "--listen",
     "127.0.0.1:8090",
@@ -57,6 +67,10 @@ fn with_cellar(plan: Str = cellar, scenario: fn()) {
     scenario()
   })
 }
+
+fn with_cellar(scenario: fn()) { with_room(cellar, scenario) }
+
+fn with_study(scenario: fn()) { with_room(study_design(), scenario) }
 
 // Cuts the power, starts the server and signs the host in again.
 fn restart() {
@@ -93,7 +107,7 @@ test "a line that isn't a command closes the connection" {
 
 test "a line can have 4,096 bytes, and a longer one closes the connection" {
   with_cellar(() => {
-    expect host("\n \n{"SHOW cellar".pad_end(4_096)}") == "OK 7\n{cellar}"
+    expect host("\n \n{"SHOW cellar".pad_end(4_096)}") == "OK 8\n{cellar}"
     reply = write_bytes("host", "{"SHOW cellar".pad_end(4_097)}\n", 1s)
     expect reply.bytes() == "ERR syntax: the line is too long\n" and reply.is_closed()
   })
@@ -102,7 +116,7 @@ test "a line can have 4,096 bytes, and a longer one closes the connection" {
 test "a console may be silent for a day, and no longer" {
   with_cellar(() => {
     wait(23h + 59m, jumps: 10)
-    expect host("SHOW cellar") == "OK 7\n{cellar}"
+    expect host("SHOW cellar") == "OK 8\n{cellar}"
     wait(24h + 1m, jumps: 10)
     expect write_bytes("host", "", 1s).is_closed()
   })
@@ -127,7 +141,7 @@ test "each new design is a version, and all of them survive a power failure" {
     start([])
     sign_in("designer")
     expect send("designer", "SHOW cellar") == "OK 3\nDESIGN cellar 45m 5m\ndoor\n."
-    expect send("designer", "SHOW cellar 1") == "OK 7\n{cellar}"
+    expect send("designer", "SHOW cellar 1") == "OK 8\n{cellar}"
     expect send("designer", "SHOW cellar 3").starts_with("ERR version")
     expect send("designer", "SHOW attic").starts_with("ERR room")
   })
@@ -140,7 +154,7 @@ test "a faulty design changes nothing" {
     expect host("DESIGN cellar 1h\n{List.filled_by(150, i => "p{i}").join("\n")}\n.")
       == "ERR design: puzzle 101: a room can have at most 100 puzzles"
     expect host("DESIGN cellar {each("0m", "25h", "60")}").starts_with("ERR syntax")
-    expect host("SHOW cellar") == "OK 7\n{cellar}"
+    expect host("SHOW cellar") == "OK 8\n{cellar}"
   })
 }
 
@@ -336,7 +350,7 @@ test "the server doesn't start with a key of several words, and doesn't show it"
 
 // The server either refuses the key, or answers the shortest datagram that has it.
 fn expect_usable_or_refused(prop_key: Str) {
-  with_cellar(plan: "DESIGN r 1h\np\n.", () => {
+  with_room("DESIGN r 1h\np\n.", () => {
     send_sigterm()
     since = checkpoint()
     start(["PROP_KEY={prop_key}"])
@@ -364,17 +378,17 @@ fn section(reply: Str, index: Int) -> List<Text> {
 }
 
 test "a game shows each puzzle's true time, and what a bypass left out" {
-  with_cellar(() => {
-    expect host("AGO 30m START cellar The Smiths") == "OK game 1 playing 30:00"
+  with_study(() => {
+    expect host("AGO 30m START study The Smiths") == "OK game 1 playing 30:00"
     for event in [
       "diary solved a 26m", "safe touch a 25m", "safe solved b 20m", "door touch a 19m",
     ] {
-      expect prop(event).starts_with("OK")
+      expect prop(event, "study").starts_with("OK")
     }
 
-    expect host("AGO 5m STOP cellar") == "OK game 1 stopped 25:00"
-    expect prop("portrait solved a 1m") == "OK a"
-    expect section(host("GAME cellar"), 1) == [
+    expect host("AGO 5m STOP study") == "OK game 1 stopped 25:00"
+    expect prop("portrait solved a 1m", "study") == "OK a"
+    expect section(host("GAME study"), 1) == [
       "PUZZLE SOLVABLE FINISHED SPENT WORKED TOUCHES EARLY OUTCOME",
       "diary 0:00 4:00 4:00 - 0 0 solved",
       "portrait 0:00 - 10:00 - 0 0 unfinished",
@@ -382,7 +396,7 @@ test "a game shows each puzzle's true time, and what a bypass left out" {
       "vent - - - - 0 0 locked",
       "door 10:00 - 15:00 14:00 1 0 unfinished",
     ]
-    expect section(host("GAME cellar"), 2) == [
+    expect section(host("GAME study"), 2) == [
       "FROM TO OPEN",
       "0:00 4:00 diary, portrait",
       "4:00 10:00 portrait (bottleneck)",
@@ -405,14 +419,14 @@ test "a game shows what came of each hint" {
 }
 
 test "a game keeps the design that it started with" {
-  with_cellar(() => {
-    expect host("AGO 5m START cellar A") == "OK game 1 playing 5:00"
-    expect host("DESIGN cellar 1m\nhatch\n.") == "OK version 2"
-    expect prop("door solved a 1m") == "OK a"
-    expect host("START cellar B") == "OK game 2 playing 0:00"
-    expect section(host("GAME cellar 1"), 1)[5] == "door - 4:00 - - 0 0 bypassed, without safe"
-    expect section(host("GAME cellar 2"), 1)[1..] == ["hatch 0:00 - 0:00 - 0 0 unfinished"]
-    expect host("GAME cellar 3").starts_with("ERR game")
+  with_study(() => {
+    expect host("AGO 5m START study A") == "OK game 1 playing 5:00"
+    expect host("DESIGN study 1m\nhatch\n.") == "OK version 2"
+    expect prop("door solved a 1m", "study") == "OK a"
+    expect host("START study B") == "OK game 2 playing 0:00"
+    expect section(host("GAME study 1"), 1)[5] == "door - 4:00 - - 0 0 bypassed, without safe"
+    expect section(host("GAME study 2"), 1)[1..] == ["hatch 0:00 - 0:00 - 0 0 unfinished"]
+    expect host("GAME study 3").starts_with("ERR game")
   })
 }
 
@@ -594,19 +608,8 @@ test "no other command's room can have a version" {
   })
 }
 
-const readme_cellar = """
-  DESIGN cellar 60m 5m
-  diary
-  portrait
-  clock needs diary
-  safe needs clock and portrait
-  vent needs portrait
-  door needs safe or vent and clock
-  .
-  """
-
 test "a game can't start in a stop that the last team came back from" {
-  with_cellar(plan: readme_cellar, () => {
+  with_cellar(() => {
     then = Clock.monotonic()
     expect host("AGO 120m START cellar Ann").starts_with("OK")
     if each("by the host", "by a reset") == "by the host" {
@@ -643,7 +646,7 @@ fn tell_resumed_game() -> MonotonicTime {
 }
 
 test "a host who resumed for a new team stops the game again, and starts from there" {
-  with_cellar(plan: readme_cellar, () => {
+  with_cellar(() => {
     then = tell_resumed_game()
     expect host("AGO 11m START cellar Bob").cut(':').0 == "ERR overlap"
     expect host("AGO {aged(599s, then)} STOP cellar") == "OK game 1 stopped 20:01"
@@ -652,7 +655,7 @@ test "a host who resumed for a new team stops the game again, and starts from th
 }
 
 test "a resume doesn't stand in a new game's way if the last team had escaped" {
-  with_cellar(plan: readme_cellar, () => {
+  with_cellar(() => {
     then = tell_resumed_game()
     expect prop("door solved a {aged(35m, then)}") == "OK a"
     expect host("AGO 20m START cellar Bob") == "OK game 2 playing 20:00"
@@ -661,7 +664,7 @@ test "a resume doesn't stand in a new game's way if the last team had escaped" {
 }
 
 test "a hint from after a backdated start goes to the new game" {
-  with_cellar(plan: readme_cellar, () => {
+  with_cellar(() => {
     expect host("AGO 50m START cellar Ann").starts_with("OK")
     expect host("AGO 30m STOP cellar").starts_with("OK")
     expect host("AGO 5m HINT cellar diary Read it").starts_with("OK")
@@ -691,7 +694,7 @@ test "if one host resumes as another backdates a start, a resumed game keeps its
 type Story { began: MonotonicTime }
 
 fn with_story(scenario: fn(Story)) {
-  with_cellar(plan: readme_cellar, () => scenario(Story { began: Clock.monotonic() }))
+  with_cellar(() => scenario(Story { began: Clock.monotonic() }))
 }
 
 fn Story.ago(self, age: Duration, command: Str) -> Text {
@@ -1106,22 +1109,27 @@ test "a void that races its game's start comes either before it or after it" {
 // Tells of a game that started `hours` ago. Each event is a minute of that game, and either a
 // host's command or a prop's puzzle and kind.
 fn tell_game(hours: Int, events: [(Int, Str)]) {
-  expect host("AGO {hours}h START cellar Team").starts_with("OK")
+  expect host("AGO {hours}h START study Team").starts_with("OK")
   for i, (minute, event) in events {
     // Each call takes a tenth of a second, which is added so that the times come out whole.
     age = "{(1h * hours - 1m * minute + 100ms * (i + 1)).ms()}ms"
     is_command = event[0] is 'A'..='Z'
-    reply = if is_command { host("AGO {age} {event}") } else { prop("{event} {hours}-{i} {age}") }
+    reply = if is_command {
+      host("AGO {age} {event}")
+    } else {
+      prop("{event} {hours}-{i} {age}", "study")
+    }
+
     expect reply.starts_with("OK")
   }
 }
 
 test "a report adds up the games of one version" {
-  with_cellar(() => {
+  with_study(() => {
     tell_game(6, [
       (2, "diary solved"),
-      (4, "HINT cellar portrait Look up"),
-      (10, "HINT cellar portrait Behind the frame"),
+      (4, "HINT study portrait Look up"),
+      (10, "HINT study portrait Behind the frame"),
       (12, "portrait solved"),
       (20, "safe solved"),
       (30, "door solved"),
@@ -1129,7 +1137,7 @@ test "a report adds up the games of one version" {
     ])
     tell_game(4, [
       (4, "diary solved"),
-      (5, "HINT cellar portrait Look up"),
+      (5, "HINT study portrait Look up"),
       (6, "portrait touch"),
       (7, "safe touch"),
       (24, "safe solved"),
@@ -1138,14 +1146,14 @@ test "a report adds up the games of one version" {
     ])
     tell_game(2, [
       (6, "diary solved"),
-      (36, "SKIP cellar portrait"),
+      (36, "SKIP study portrait"),
       (40, "vent solved"),
-      (58, "HINT cellar door Push"),
+      (58, "HINT study door Push"),
     ])
-    expect host("DESIGN cellar 1h\nhatch\n.") == "OK version 2"
-    expect host("START cellar Later") == "OK game 4 playing 0:00"
+    expect host("DESIGN study 1h\nhatch\n.") == "OK version 2"
+    expect host("START study Later") == "OK game 4 playing 0:00"
 
-    reply = host("REPORT cellar 1")
+    reply = host("REPORT study 1")
     expect section(reply, 0) == ["Version 1, 3 games, 1 stopped, 1 escaped, 1 out-of-time"]
     expect section(reply, 1) == [
       "PUZZLE MEDIAN WORKED SOLVED BYPASSED UNFINISHED SKIPPED LOCKED EARLY",
@@ -1164,63 +1172,63 @@ test "a report adds up the games of one version" {
       "portrait 1 1 0 0 - Behind the frame",
       "door 1 0 1 0 - Push",
     ]
-    expect section(host("REPORT cellar"), 0) == ["Version 2, 1 game, 1 playing"]
+    expect section(host("REPORT study"), 0) == ["Version 2, 1 game, 1 playing"]
   })
 }
 
 test "a report has the worst first, and a range for a median that isn't known" {
-  with_cellar(() => {
+  with_study(() => {
     tell_game(6, [
-      (1, "HINT cellar diary Read it"),
+      (1, "HINT study diary Read it"),
       (2, "vent solved"),
       (3, "diary solved"),
       (8, "portrait solved"),
       (9, "door solved"),
     ])
     tell_game(4, [
-      (1, "HINT cellar door Push hard"),
+      (1, "HINT study door Push hard"),
       (2, "safe solved"),
-      (4, "SKIP cellar diary"),
+      (4, "SKIP study diary"),
       (20, "door solved"),
     ])
     tell_game(2, [
-      (1, "HINT cellar door Push   hard"),
+      (1, "HINT study door Push   hard"),
       (2, "safe solved"),
       (10, "diary solved"),
       (12, "door solved"),
     ])
 
-    reply = host("REPORT cellar")
+    reply = host("REPORT study")
     expect section(reply, 1)[1] == "diary 4:00-10:00 - 2 0 0 1 0 0"
     expect section(reply, 2)[1..] == ["safe 2 diary and portrait", "vent 1 portrait"]
     expect section(reply, 4)[1..] == ["door 2 0 0 2 2 early Push hard", "diary 1 1 0 0 - Read it"]
-    expect section(host("GAME cellar 2"), 1)[1] == "diary 0:00 4:00 4:00 - 0 0 skipped"
+    expect section(host("GAME study 2"), 1)[1] == "diary 0:00 4:00 4:00 - 0 0 skipped"
   })
 }
 
 test "the bottleneck that cost the most time comes first" {
-  with_cellar(() => {
-    expect host("DESIGN cellar 10m\nkey\ndoor needs key\n.") == "OK version 2"
+  with_study(() => {
+    expect host("DESIGN study 10m\nkey\ndoor needs key\n.") == "OK version 2"
     wait(3h, jumps: 5)
     tell_game(2, [(3, "key solved")])
-    expect section(host("REPORT cellar"), 3)[1..] == ["door 1 7:00 70%", "key 1 3:00 30%"]
+    expect section(host("REPORT study"), 3)[1..] == ["door 1 7:00 70%", "key 1 3:00 30%"]
   })
 }
 
 test "what the host does during a stop keeps its order, though the clock stands still" {
-  with_cellar(() => {
+  with_study(() => {
     tell_game(2, [
-      (10, "STOP cellar"),
-      (11, "HINT cellar diary Try it again"),
-      (12, "HINT cellar safe Turn it left"),
-      (13, "SKIP cellar diary"),
-      (14, "SKIP cellar vent"),
-      (15, "SKIP cellar portrait"),
-      (16, "HINT cellar portrait Never mind that"),
-      (20, "RESUME cellar"),
+      (10, "STOP study"),
+      (11, "HINT study diary Try it again"),
+      (12, "HINT study safe Turn it left"),
+      (13, "SKIP study diary"),
+      (14, "SKIP study vent"),
+      (15, "SKIP study portrait"),
+      (16, "HINT study portrait Never mind that"),
+      (20, "RESUME study"),
     ])
 
-    expect section(host("GAME cellar"), 3)[1..] == [
+    expect section(host("GAME study"), 3)[1..] == [
       "10:00 diary undecided Try it again",
       "10:00 safe early Turn it left",
       "10:00 portrait late Never mind that",
@@ -1229,23 +1237,23 @@ test "what the host does during a stop keeps its order, though the clock stands 
 }
 
 test "a puzzle that's skipped before its clue, in one stop, isn't in the median" {
-  with_cellar(() => {
+  with_study(() => {
     tell_game(4, [(2, "portrait solved"), (7, "vent solved")])
-    tell_game(2, [(10, "STOP cellar"), (11, "SKIP cellar vent"), (12, "SKIP cellar portrait")])
-    expect section(host("REPORT cellar"), 1)[4] == "vent 5:00 - 1 0 0 1 0 0"
+    tell_game(2, [(10, "STOP study"), (11, "SKIP study vent"), (12, "SKIP study portrait")])
+    expect section(host("REPORT study"), 1)[4] == "vent 5:00 - 1 0 0 1 0 0"
   })
 }
 
 test "nothing counts from after the team was let out, even in the same stop" {
-  with_cellar(() => {
+  with_study(() => {
     tell_game(2, [
-      (10, "STOP cellar"),
-      (12, "HINT cellar diary Read it"),
-      (13, "SKIP cellar diary"),
-      (11, "SKIP cellar door"),
+      (10, "STOP study"),
+      (12, "HINT study diary Read it"),
+      (13, "SKIP study diary"),
+      (11, "SKIP study door"),
     ])
 
-    reply = host("GAME cellar")
+    reply = host("GAME study")
     expect section(reply, 1)[1] == "diary 0:00 - 10:00 - 0 0 unfinished"
     expect section(reply, 3) == ["AT PUZZLE VERDICT HINT"]
   })
@@ -1371,8 +1379,8 @@ fn Story.tell_three_portraits(self) {
 }
 
 // The name, MEDIAN and WORKED of each puzzle in the report.
-fn median_and_worked() -> List<Text> {
-  section(host("REPORT cellar"), 1)[1..].map(row => row.words().list()[..3].join(" "))
+fn median_and_worked(room: Str = "cellar") -> List<Text> {
+  section(host("REPORT {room}"), 1)[1..].map(row => row.words().list()[..3].join(" "))
 }
 
 test "a report has the median of the work in its games, which may be a range or have no end" {
@@ -1396,14 +1404,14 @@ test "a game with no touch is in a puzzle's median, and not in its work" {
 }
 
 test "a team that was let past needed at least the time that it worked, and a bypass has none" {
-  with_cellar(() => {
+  with_study(() => {
     tell_game(2, [
       (1, "vent touch"),
       (2, "vent solved"),
       (3, "diary touch"),
-      (10, "SKIP cellar diary"),
+      (10, "SKIP study diary"),
     ])
-    expect median_and_worked()
+    expect median_and_worked("study")
       == ["diary 10:00+ 7:00+", "portrait 2:00+ -", "safe - -", "vent - -", "door 58:00+ -"]
   })
 }
@@ -1578,7 +1586,7 @@ fn play_while_wrong(by: Duration) {
 fn Story.wait_until(self, time: Duration) { wait(time - (Clock.monotonic() - @began), jumps: 5) }
 
 test "a clock that was once fast spoils no later game" {
-  with_cellar(plan: readme_cellar, () => {
+  with_cellar(() => {
     play_while_wrong(2h)
     wait(each(20h, 1m), jumps: 5)
     (started, story) = (Clock.now(), Story { began: Clock.monotonic() })
@@ -1602,7 +1610,7 @@ test "a clock that was once fast spoils no later game" {
 // The machine's clock is twice wrong for one run of the server, and is then set right.
 test "whatever the clock did before, a game keeps true time through every restart" {
   set_time_limit(120s)
-  with_cellar(plan: readme_cellar, () => {
+  with_cellar(() => {
     idle = each(1s, 1m, 4h)
     for error in [each(-2h, 3m, 2h, 24h * 400), each(-1h, 0s, 1h)] { play_while_wrong(error) }
 

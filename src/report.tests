@@ -1,4 +1,4 @@
-import ./cellar { diary, plan, play }
+import ./study { diary, plan, play }
 import ./events { Event, Happening }
 import ./game_clock { GameClock }
 import ./timing { Span }

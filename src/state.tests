@@ -1,6 +1,6 @@
 // Compares games that are worked out from saved events with a plain model, which is written from
 // README.md and lives through a game one minute at a time.
-import ./cellar
+import ./study
 import ./design { Puzzle, Route }
 import ./game_clock { Instant }
 import ./hints
@@ -414,7 +414,7 @@ test "a skip comes before a solution at the same moment, whichever was told firs
   first = each(0, 1)
   for id in [first, 1 - first] { state.tell(id, story[id]) }
 
-  expect state.game("room", 1, moment(9)).finishes[0] == :skipped(cellar.at(3m))
+  expect state.game("room", 1, moment(9)).finishes[0] == :skipped(study.at(3m))
 }
 
 // ## Older data

@@ -1,4 +1,4 @@
-import ./cellar { diary, door, play, portrait, safe, vent }
+import ./study { diary, door, play, portrait, safe, vent }
 import ./events { Event }
 import ./game_clock { GameClock }
 import ./design

@@ -1,4 +1,4 @@
-import ./cellar { at }
+import ./study { at }
 
 // It needs puzzles 0 and 1, or else puzzle 2.
 const door = Puzzle { name: "door", routes: [Route { clues: [0, 1] }, Route { clues: [2] }] }

@@ -18,7 +18,7 @@ pub fn plan() -> Design {
     "vent needs portrait",
     "door needs safe or vent",
   ]
-  design.parse(1h, 5m, lines) catch _ { panic("the cellar's design is valid") }
+  design.parse(1h, 5m, lines) catch _ { panic("the study's design is valid") }
 }
 
 // An instant before a game's first stop.
