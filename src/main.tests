@@ -4,81 +4,14 @@ import server/scenarios {
   checkpoint, close, move_clock, power_loss, send_sigterm, set_disk_fault, start, udp_connect_to,
   wait, write_bytes,
 }
-import ./study
+import ./scenes/pages { entry_number, standing }
+import ./scenes/running {
+  cellar, datagram, host, key, prop, restart, send, sign_in, token, with_cellar, with_room,
+  with_study,
+}
 import ./words
 
 with scenarios
-
-const token = "0123456789abcdef"
-
-const key = "fedcba9876543210"
-
-// README.md's room.
-const cellar = """
-  DESIGN cellar 1h 5m
-  diary
-  portrait
-  clock needs diary
-  safe needs clock and portrait
-  vent needs portrait
-  door needs safe or vent and clock
-  .
-  """
-
-// The smaller room of src/study.tests.
-fn study_design() -> Text {
-  (["DESIGN study 1h 5m"] + study.plan().lines() + ["."]).join("\n")
-}
-
-// Sends a request on the named connection, which stays open. Returns the reply, which is empty if
-// there wasn't one. Each call takes a tenth of a second.
-fn send(connection: Str, request: Str) -> Text {
-  write_bytes(connection, "{request}\n", 10s).bytes().utf8_lossy().trim_end()
-}
-
-fn sign_in(connection: Str) { expect send(connection, "AUTH {token}") == "OK" }
-
-fn host(request: Str) -> Text { send("host", request) }
-
-// Sends a datagram from the named socket, and returns the reply, if there is one.
-fn datagram(socket: Str, text: Str) -> Text {
-  udp_connect_to(socket, 8091)
-  send(socket, text)
-}
-
-// Sends an event such as "safe solved 7 90s".
-fn prop(event: Str, room: Str = "cellar", socket: Str = "prop") -> Text {
-  datagram(socket, "{key} {room} {event}")
-}
-
-// Starts the server, signs the host in and describes a room.
-fn with_room(plan: Str, scenario: fn()) {
-  settings = [
-    "--listen",
-    "127.0.0.1:8090",
-    "--props",
-    "127.0.0.1:8091",
-    "CONSOLE_TOKENS=ann:{token}",
-    "PROP_KEY={key}",
-  ]
-  scenarios.run(main, settings: settings.map(each => each[..]), () => {
-    sign_in("host")
-    expect host(plan) == "OK version 1"
-    scenario()
-  })
-}
-
-fn with_cellar(scenario: fn()) { with_room(cellar, scenario) }
-
-fn with_study(scenario: fn()) { with_room(study_design(), scenario) }
-
-// Cuts the power, starts the server and signs the host in again.
-fn restart() {
-  close("host")
-  power_loss()
-  start([])
-  sign_in("host")
-}
 
 // ## The console
 
@@ -296,7 +229,7 @@ test "a datagram can have 512 bytes, and a longer one is ignored" {
     // `send` adds a newline.
     expect datagram("prop", "{key} cellar diary touch a 0s".pad_end(511)) == "OK a"
     expect datagram("prop", "{key} cellar diary touch b 0s".pad_end(512)) == ""
-    expect diary_touches("host") == "1"
+    expect pages.game().puzzles.row("diary", "TOUCHES") == "1"
   })
 }
 
@@ -316,7 +249,7 @@ test "without the key, a reply tells nothing of the key, the rooms or the events
       expect datagram("stranger", "{guess} {event}") == "ERR a key"
     }
 
-    expect section(host("GAMES cellar"), 0)[1].contains(" playing ")
+    expect pages.games().row("1", "STATUS") == "playing"
   })
 }
 
@@ -371,12 +304,6 @@ test "however long its key is, a server that starts can be reached by a prop" {
 
 // ## Reading games
 
-// The lines of a reply's section, with one space between columns.
-fn section(reply: Str, index: Int) -> List<Text> {
-  body = reply.cut('\n').1 else panic("a listing has lines")
-  body.split_text("\n\n").list()[index].lines().map(line => line.words().list().join(" "))
-}
-
 test "a game shows each puzzle's true time, and what a bypass left out" {
   with_study(() => {
     expect host("AGO 30m START study The Smiths") == "OK game 1 playing 30:00"
@@ -388,16 +315,14 @@ test "a game shows each puzzle's true time, and what a bypass left out" {
 
     expect host("AGO 5m STOP study") == "OK game 1 stopped 25:00"
     expect prop("portrait solved a 1m", "study") == "OK a"
-    expect section(host("GAME study"), 1) == [
-      "PUZZLE SOLVABLE FINISHED SPENT WORKED TOUCHES EARLY OUTCOME",
+    expect pages.game("GAME study").puzzles.rows() == [
       "diary 0:00 4:00 4:00 - 0 0 solved",
       "portrait 0:00 - 10:00 - 0 0 unfinished",
       "safe - 10:00 - - 1 1 bypassed, without portrait",
       "vent - - - - 0 0 locked",
       "door 10:00 - 15:00 14:00 1 0 unfinished",
     ]
-    expect section(host("GAME study"), 2) == [
-      "FROM TO OPEN",
+    expect pages.game("GAME study").stretches.rows() == [
       "0:00 4:00 diary, portrait",
       "4:00 10:00 portrait (bottleneck)",
       "10:00 25:00 portrait (not needed), door (bottleneck)",
@@ -413,8 +338,8 @@ test "a game shows what came of each hint" {
     expect prop("diary solved a 8m") == "OK a"
     expect host("HINT cellar ghost Boo").starts_with("ERR puzzle")
     expect host("HINT cellar diary").starts_with("ERR syntax")
-    expect section(host("GAME cellar"), 3)
-      == ["AT PUZZLE VERDICT HINT", "10:00 diary ignored Déjà lu?", "20:00 diary helped Page nine"]
+    expect pages.game().hints.rows()
+      == ["10:00 diary ignored Déjà lu?", "20:00 diary helped Page nine"]
   })
 }
 
@@ -424,8 +349,9 @@ test "a game keeps the design that it started with" {
     expect host("DESIGN study 1m\nhatch\n.") == "OK version 2"
     expect prop("door solved a 1m", "study") == "OK a"
     expect host("START study B") == "OK game 2 playing 0:00"
-    expect section(host("GAME study 1"), 1)[5] == "door - 4:00 - - 0 0 bypassed, without safe"
-    expect section(host("GAME study 2"), 1)[1..] == ["hatch 0:00 - 0:00 - 0 0 unfinished"]
+    expect pages.game("GAME study 1").puzzles.row("door")
+      == "door - 4:00 - - 0 0 bypassed, without safe"
+    expect pages.game("GAME study 2").puzzles.rows() == ["hatch 0:00 - 0:00 - 0 0 unfinished"]
     expect host("GAME study 3").starts_with("ERR game")
   })
 }
@@ -437,15 +363,11 @@ test "games are listed fifty at a time, newest first" {
       expect host("AGO {60 - n}h START cellar Team {n}").starts_with("OK")
     }
 
-    page = section(host("GAMES cellar"), 0)
-    expect page.size == 51 and page[1].starts_with("52 ") and page[50].starts_with("3 ")
-    expect page[1].ends_with("Z 1 out-of-time 60:00 Team 52")
-    expect section(host("GAMES cellar 2"), 0).size == 3
+    page = pages.games()
+    expect page.rows("GAME") == List.filled_by(50, back => "{52 - back}")
+    expect page.row("52").ends_with("Z 1 out-of-time 60:00 Team 52")
+    expect pages.games("GAMES cellar 2").rows("GAME") == ["2", "1"]
   })
-}
-
-fn diary_touches(connection: Str) -> Text {
-  Text(section(send(connection, "GAME cellar"), 1)[1].words().list()[5])
 }
 
 test "copies of a datagram that arrive together count once" {
@@ -455,7 +377,8 @@ test "copies of a datagram that arrive together count once" {
       tasks.map_index(3, i => prop("diary touch a 1s", socket: "prop-{i}"))
     })
 
-    expect replies == ["OK a", "OK a", "OK a"] and diary_touches("host") == "1"
+    expect replies == ["OK a", "OK a", "OK a"]
+      and pages.game().puzzles.row("diary", "TOUCHES") == "1"
   })
 }
 
@@ -479,12 +402,14 @@ test "whatever fails, an acknowledged event is kept, and a repeated one counts o
     reply = simulate(() => prop("diary touch a 0s"))
 
     sign_in("reader")
-    if reply == "OK a" { expect diary_touches("reader") == "1" }
+    if reply == "OK a" {
+      expect pages.game(connection: "reader").puzzles.row("diary", "TOUCHES") == "1"
+    }
 
     wait(20s)
     age = Clock.monotonic() - sent_at
     expect prop("diary touch a {age.ms()}ms", socket: "again") == "OK a"
-    expect diary_touches("reader") == "1"
+    expect pages.game(connection: "reader").puzzles.row("diary", "TOUCHES") == "1"
   })
 }
 
@@ -503,7 +428,9 @@ test "whatever fails, a stop that was acknowledged still keeps staff out of the 
     wait(20s)
     sign_in("reader")
     expect prop("diary touch a 0s") == "OK a"
-    if reply.starts_with("OK") { expect diary_touches("reader") == "0" }
+    if reply.starts_with("OK") {
+      expect pages.game(connection: "reader").puzzles.row("diary", "TOUCHES") == "0"
+    }
   })
 }
 
@@ -515,11 +442,6 @@ const shed_2 = "DESIGN shed 60m\nkey\nbox\ndoor needs key and box\n."
 // The age of something that was `age` old at `then`, since each call takes time.
 fn aged(age: Duration, then: MonotonicTime) -> Text {
   "{(age + (Clock.monotonic() - then)).ms()}ms"
-}
-
-// The version of each of the room's games, oldest first.
-fn versions(room: Str) -> List<Text> {
-  section(host("GAMES {room}"), 0)[1..].map(row => Text(row.words().list()[2])).reversed()
 }
 
 // Sends both versions of the shed, and then an earlier game, in which Ann left the box alone.
@@ -534,11 +456,11 @@ fn tell_shed_game(room_word: Str) {
 test "a game from before its room was changed is judged by the old design" {
   with_cellar(() => {
     tell_shed_game("shed")
-    expect section(host("GAME shed"), 1)[3] == "door 5:00 10:00 5:00 - 0 0 solved"
-    expect section(host("GAME shed"), 0)[1].ends_with("Z 1 escaped 10:00 Ann")
-    expect section(host("REPORT shed 1"), 0) == ["Version 1, 1 game, 1 escaped"]
-    expect section(host("REPORT shed 1"), 2) == ["SHORTCUT GAMES WITHOUT"]
-    expect section(host("REPORT shed 2"), 0) == ["Version 2, 0 games"]
+    expect pages.game("GAME shed").puzzles.row("door") == "door 5:00 10:00 5:00 - 0 0 solved"
+    expect pages.game("GAME shed").heading.row("1").ends_with("Z 1 escaped 10:00 Ann")
+    expect pages.report("REPORT shed 1").summary == "Version 1, 1 game, 1 escaped"
+    expect pages.report("REPORT shed 1").shortcuts.rows().is_empty()
+    expect pages.report("REPORT shed 2").summary == "Version 2, 0 games"
   })
 }
 
@@ -556,7 +478,7 @@ test "a version keeps its time when it's sent again, and over a restart" {
       expect host("{ago} START hut Team").starts_with("OK")
     }
 
-    expect versions("hut") == ["1", "1", "2", "3", "3"]
+    expect pages.games("GAMES hut").rows("VERSION") == ["3", "3", "2", "1", "1"]
   })
 }
 
@@ -566,7 +488,7 @@ test "a design that's typed slowly isn't in use until its last line" {
     wait(1m)
     expect host(".") == "OK version 2"
     expect host("AGO 30s START cellar Ann") == "OK game 1 playing 0:30"
-    expect versions("cellar") == ["1"]
+    expect pages.games().rows("VERSION") == ["1"]
   })
 }
 
@@ -577,14 +499,15 @@ test "a game from after a design gets it, even if the machine's clock was set ba
     restart()
     wait(20s)
     expect host("{each("", "AGO 10s")} START cellar Ann").starts_with("OK")
-    expect versions("cellar") == ["2"]
+    expect pages.games().rows("VERSION") == ["2"]
   })
 }
 
 test "the host can name a game's version" {
   with_cellar(() => {
     tell_shed_game("shed@2")
-    expect section(host("GAME shed"), 1)[3] == "door - 10:00 - - 0 0 bypassed, without box"
+    expect pages.game("GAME shed").puzzles.row("door")
+      == "door - 10:00 - - 0 0 bypassed, without box"
     expect host("START shed@3 Bob").starts_with("ERR version")
     expect host("START attic@1 Bob").starts_with("ERR room")
     for target in ["shed@0", "shed@", "shed@x", "shed@-1", "shed@1@1", "@1"] {
@@ -592,7 +515,7 @@ test "the host can name a game's version" {
     }
 
     expect host("START shed@{each("1", "01", "+1")} Bob") == "OK game 2 playing 0:00"
-    expect versions("shed") == ["2", "1"]
+    expect pages.games("GAMES shed").rows("GAME VERSION") == ["2 1", "1 2"]
   })
 }
 
@@ -630,8 +553,7 @@ test "a game can't start in a stop that the last team came back from" {
     }
 
     expect host("AGO 114m START cellar Bob").cut(':').0 == "ERR overlap"
-    games = section(host("GAMES cellar"), 0)[1..]
-    expect games.size == 1 and games[0].ends_with(" escaped 23:00 Ann")
+    expect pages.games().rows(standing) == ["1 escaped 23:00 Ann"]
     expect host("AGO 14m START cellar Bob") == "OK game 2 playing 14:00"
   })
 }
@@ -659,7 +581,7 @@ test "a resume doesn't stand in a new game's way if the last team had escaped" {
     then = tell_resumed_game()
     expect prop("door solved a {aged(35m, then)}") == "OK a"
     expect host("AGO 20m START cellar Bob") == "OK game 2 playing 20:00"
-    expect section(host("GAME cellar 1"), 0)[1].ends_with(" escaped 15:00 Ann")
+    expect pages.game("GAME cellar 1").heading.rows(standing) == ["1 escaped 15:00 Ann"]
   })
 }
 
@@ -669,8 +591,8 @@ test "a hint from after a backdated start goes to the new game" {
     expect host("AGO 30m STOP cellar").starts_with("OK")
     expect host("AGO 5m HINT cellar diary Read it").starts_with("OK")
     expect host("AGO 10m START cellar Bob") == "OK game 2 playing 10:00"
-    expect section(host("GAME cellar 2"), 3)[1..] == ["5:00 diary ignored Read it"]
-    expect section(host("GAME cellar 1"), 3) == ["AT PUZZLE VERDICT HINT"]
+    expect pages.game("GAME cellar 2").hints.rows() == ["5:00 diary ignored Read it"]
+    expect pages.game("GAME cellar 1").hints.rows().is_empty()
   })
 }
 
@@ -712,26 +634,6 @@ fn Story.playing(self, number: Int, played: Duration) -> Text {
   "OK game {number} playing {words.clock_text(played + (Clock.monotonic() - @began))}"
 }
 
-// The number of the first entry that a LOG lists with that WHAT.
-fn entry_number(what: Str, question: Str = "LOG cellar") -> Text {
-  row = section(host(question), 0).first_where(each => each.ends_with(" {what}"))
-    else panic("the log has no {what}")
-  row.cut(' ').0
-}
-
-// The CLOCK, NOTE and WHAT of each row that a LOG lists.
-fn log_rows(question: Str = "LOG cellar") -> List<Text> {
-  section(host(question), 0)[1..].map(row => row.words().list()[2..].join(" "))
-}
-
-// The number, status, time played and team of each game that a reply lists.
-fn listed_games(reply: Str) -> List<Text> {
-  section(reply, 0)[1..].map(row => {
-    cells = row.words().list()
-    "{cells[0]} {cells[3..].join(" ")}"
-  })
-}
-
 fn Story.tell_ann_and_cy(self) {
   for (age, command) in [
     (200m, "START cellar Ann"),
@@ -749,9 +651,9 @@ test "a game can start between others, and ends when the next begins" {
     story.tell_ann_and_cy()
     expect story.ago(195m, "START cellar Bob").starts_with("ERR overlap")
     expect story.ago(120m, "START cellar Bob") == "OK game 3 stopped 20:00"
-    expect listed_games(host("GAMES cellar"))
+    expect pages.games().rows(standing)
       == ["3 stopped 20:00 Bob", "2 out-of-time 60:00 Cy", "1 stopped 10:00 Ann"]
-    expect listed_games(host("GAME cellar")) == ["2 out-of-time 60:00 Cy"]
+    expect pages.game().heading.rows(standing) == ["2 out-of-time 60:00 Cy"]
   })
 }
 
@@ -785,7 +687,7 @@ test "a log has each entry's number, time and reading, and says why one doesn't 
     story.prop(99m, "safe solved a")
     story.prop(98m, "safe reset b")
     story.prop(29m, "clock solved a")
-    expect log_rows("LOG cellar 1") == [
+    expect pages.entries("LOG cellar 1") == [
       "0:00 - START The Smiths",
       "10:00 - STOP",
       "10:00 staff solved diary",
@@ -798,11 +700,11 @@ test "a log has each entry's number, time and reading, and says why one doesn't 
       "60:00 over reset safe",
     ]
 
-    started = Text(section(host("GAME cellar"), 0)[1].words().list()[1])
-    page = section(host("LOG cellar"), 0)
-    expect page[..2] == ["ENTRY TIME CLOCK NOTE WHAT", "7 {started} 0:00 - START Bob"]
-    expect page.size == 3 and page[2].starts_with("14 ")
-    expect page[2].ends_with("Z 1:00 - solved clock")
+    started = pages.game().heading.row("2", "STARTED")
+    page = pages.log()
+    expect page.rows("ENTRY") == ["7", "14"]
+    expect page.row("7") == "7 {started} 0:00 - START Bob"
+    expect page.row("14").ends_with("Z 1:00 - solved clock")
   })
 }
 
@@ -826,7 +728,7 @@ test "striking a stray reset gives back the rest of the game, and restoring it u
     story.prop(40m, "portrait solved a")
     story.prop(39m, "safe touch a")
     first_log = host("LOG cellar")
-    expect log_rows() == [
+    expect pages.entries() == [
       "0:00 - START Ann",
       "5:00 - solved diary",
       "6:00 - reset clock",
@@ -841,10 +743,10 @@ test "striking a stray reset gives back the rest of the game, and restoring it u
     for round in 0..3 {
       if round == 1 { story.prop(44m, "clock reset a") }
       if round == 2 { restart() }
-      expect log_rows()[2..] == ["6:00 struck reset clock", "10:00 - solved portrait"]
-      puzzles = section(host("GAME cellar"), 1)
-      expect puzzles[2] == "portrait 0:00 10:00 10:00 - 0 0 solved"
-      expect puzzles[4] == "safe - - - - 1 1 locked"
+      expect pages.entries()[2..] == ["6:00 struck reset clock", "10:00 - solved portrait"]
+      puzzles = pages.game().puzzles
+      expect puzzles.row("portrait") == "portrait 0:00 10:00 10:00 - 0 0 solved"
+      expect puzzles.row("safe") == "safe - - - - 1 1 locked"
     }
 
     for _ in 0..2 {
@@ -860,20 +762,20 @@ test "a misfired exit and a hint that was sent twice can be struck" {
     expect story.ago(50m, "START cellar Ann").starts_with("OK")
     story.prop(48m, "door solved a")
     story.prop(45m, "diary solved a")
-    expect log_rows()[1..] == ["2:00 - solved door", "2:00 over solved diary"]
+    expect pages.entries()[1..] == ["2:00 - solved door", "2:00 over solved diary"]
     expect story.ago(47m, "HINT cellar diary Read it").starts_with("ERR over")
 
     door = entry_number("solved door")
     expect story.playing(1, 50m) == host("STRIKE cellar {door}")
-    expect section(host("REPORT cellar"), 2) == ["SHORTCUT GAMES WITHOUT"]
+    expect pages.report().shortcuts.rows().is_empty()
 
     for _ in 0..2 {
       expect story.ago(47m, "HINT cellar diary Read it").starts_with("OK")
     }
 
-    expect section(host("REPORT cellar"), 4)[1..] == ["diary 2 1 0 1 1 followed Read it"]
+    expect pages.report().hints.rows() == ["diary 2 1 0 1 1 followed Read it"]
     expect host("STRIKE cellar {entry_number("HINT diary Read it")}").starts_with("OK")
-    expect section(host("REPORT cellar"), 4)[1..] == ["diary 1 1 0 0 - Read it"]
+    expect pages.report().hints.rows() == ["diary 1 1 0 0 - Read it"]
   })
 }
 
@@ -914,19 +816,19 @@ test "a false start never took place once it's struck" {
     expect host("STRIKE cellar {oops}") == "OK game 1 stopped 10:00"
     expect story.playing(1, 47m) == story.ago(37m, "RESUME cellar")
 
-    page = host("GAME cellar")
-    expect listed_games(page)[0].starts_with("1 playing ")
-    expect section(page, 1)[1] == "diary 0:00 19:00 19:00 - 0 0 solved"
-    expect section(page, 3)[1..] == ["17:00 diary helped Read it"]
-    expect listed_games(host("GAMES cellar"))[0] == "2 struck 0:00 Oops"
-    expect listed_games(host("GAME cellar 2")) == ["2 struck 0:00 Oops"]
+    page = pages.game()
+    expect page.heading.rows("GAME STATUS") == ["1 playing"]
+    expect page.puzzles.row("diary") == "diary 0:00 19:00 19:00 - 0 0 solved"
+    expect page.hints.rows() == ["17:00 diary helped Read it"]
+    expect pages.games().rows(standing)[0] == "2 struck 0:00 Oops"
+    expect pages.games("GAME cellar 2").rows(standing) == ["2 struck 0:00 Oops"]
     expect host("GAME cellar 2").starts_with("OK 2\n")
-    expect log_rows("LOG cellar 2") == ["0:00 struck START Oops"]
-    expect section(host("REPORT cellar"), 0) == ["Version 1, 1 game, 1 playing, and 1 left out"]
+    expect pages.entries("LOG cellar 2") == ["0:00 struck START Oops"]
+    expect pages.report().summary == "Version 1, 1 game, 1 playing, and 1 left out"
 
     expect story.playing(2, 38m) == host("RESTORE cellar {oops}")
-    expect listed_games(host("GAME cellar 1")) == ["1 stopped 10:00 Ann"]
-    expect section(host("GAME cellar 1"), 3) == ["AT PUZZLE VERDICT HINT"]
+    expect pages.game("GAME cellar 1").heading.rows(standing) == ["1 stopped 10:00 Ann"]
+    expect pages.game("GAME cellar 1").hints.rows().is_empty()
   })
 }
 
@@ -938,11 +840,11 @@ test "a late start is struck and sent again, though another game has begun since
     story.prop(150m, "door solved a")
     expect host("STRIKE cellar {entry_number("START Ann", "LOG cellar 1")}") == "OK"
     expect story.ago(180m, "START cellar Ann") == "OK game 3 escaped 30:00"
-    expect log_rows("LOG cellar 3")
+    expect pages.entries("LOG cellar 3")
       == ["0:00 - START Ann", "3:00 - solved diary", "5:00 struck START Ann", "30:00 - solved door"]
-    expect listed_games(host("GAMES cellar")).map(row => Text(row.cut(' ').0)) == ["3", "2", "1"]
-    expect listed_games(host("GAME cellar"))[0].starts_with("2 playing ")
-    expect log_rows() == ["0:00 - START Bob"]
+    expect pages.games().rows("GAME") == ["3", "2", "1"]
+    expect pages.game().heading.rows("GAME STATUS") == ["2 playing"]
+    expect pages.entries() == ["0:00 - START Bob"]
     expect story.playing(2, 30m) == host("HINT cellar diary Read it")
   })
 }
@@ -957,7 +859,7 @@ test "a resume that falls to the game before is struck while a start is mended" 
     expect story.ago(105m, "START cellar Cy") == "OK game 3 stopped 15:00"
     expect host("RESTORE cellar {resume}") == "OK game 3 out-of-time 60:00"
     expect host("RESTORE cellar {late_start}") == "OK game 2 out-of-time 60:00"
-    expect listed_games(host("GAME cellar 3")) == ["3 stopped 5:00 Cy"]
+    expect pages.game("GAME cellar 3").heading.rows(standing) == ["3 stopped 5:00 Cy"]
   })
 }
 
@@ -969,8 +871,8 @@ test "a room whose only start is struck has no game" {
       expect host(line).starts_with("ERR game")
     }
 
-    expect log_rows("LOG cellar 1") == ["0:00 struck START Ann"]
-    expect section(host("REPORT cellar"), 0) == ["Version 1, 0 games, and 1 left out"]
+    expect pages.entries("LOG cellar 1") == ["0:00 struck START Ann"]
+    expect pages.report().summary == "Version 1, 0 games, and 1 left out"
   })
 }
 
@@ -979,11 +881,11 @@ test "a void game is left out of the report, and is otherwise like any other" {
     story.tell_ann_and_cy()
     (report, log) = (host("REPORT cellar"), host("LOG cellar"))
     for _ in 0..2 { expect host("VOID cellar 2") == "OK game 2 void 60:00" }
-    expect listed_games(host("GAMES cellar")) == ["2 void 60:00 Cy", "1 stopped 10:00 Ann"]
-    expect listed_games(host("GAME cellar")) == ["2 void 60:00 Cy"]
-    expect section(host("GAME cellar"), 1)[1] == "diary 0:00 - 60:00 - 0 0 unfinished"
+    expect pages.games().rows(standing) == ["2 void 60:00 Cy", "1 stopped 10:00 Ann"]
+    expect pages.game().heading.rows(standing) == ["2 void 60:00 Cy"]
+    expect pages.game().puzzles.row("diary") == "diary 0:00 - 60:00 - 0 0 unfinished"
     expect host("LOG cellar") == log
-    expect section(host("REPORT cellar"), 0) == ["Version 1, 1 game, 1 stopped, and 1 left out"]
+    expect pages.report().summary == "Version 1, 1 game, 1 stopped, and 1 left out"
     expect story.ago(85m, "START cellar Bob").starts_with("ERR overlap")
     expect host("RESUME cellar").starts_with("ERR over:")
     expect host("STOP cellar") == "OK game 2 void 60:00"
@@ -1003,10 +905,10 @@ test "a void game that's struck is left out once, and is still void when it's re
     expect host("DESIGN cellar 1h\nhatch\n.") == "OK version 2"
     expect host("VOID cellar 1") == "OK game 1 void 60:00"
     expect host("STRIKE cellar {entry}") == "OK"
-    expect listed_games(host("GAMES cellar")) == ["1 struck 0:00 Staff"]
-    expect versions("cellar") == ["1"]
-    expect section(host("REPORT cellar 1"), 0) == ["Version 1, 0 games, and 1 left out"]
-    expect section(host("REPORT cellar 2"), 0) == ["Version 2, 0 games"]
+    expect pages.games().rows(standing) == ["1 struck 0:00 Staff"]
+    expect pages.games().rows("VERSION") == ["1"]
+    expect pages.report("REPORT cellar 1").summary == "Version 1, 0 games, and 1 left out"
+    expect pages.report("REPORT cellar 2").summary == "Version 2, 0 games"
     expect host("RESTORE cellar {entry}") == "OK game 1 void 60:00"
   })
 }
@@ -1039,7 +941,7 @@ fn expect_correction_kept(corrections: [Str], before: Str, after: Str) {
 
     wait(20s)
     restart()
-    games = listed_games(host("GAMES cellar"))
+    games = pages.games().rows(standing)
     expect games == ["1 {after} Ann"]
       or (games == ["1 {before} Ann"] and not reply.starts_with("OK"))
   })
@@ -1083,11 +985,10 @@ test "if one host restores a resume as another starts a game, the resume is in j
     replies = simulate(only: [], () => tasks.map_index(2, i => send("host-{i}", lines[i])))
     if replies[1].starts_with("ERR overlap") {
       expect replies[0] == "OK game 1 out-of-time 60:00"
-      expect listed_games(host("GAMES cellar")) == ["1 out-of-time 60:00 Ann"]
+      expect pages.games().rows(standing) == ["1 out-of-time 60:00 Ann"]
     } else {
       expect replies == ["OK game 2 out-of-time 60:00", "OK game 2 out-of-time 60:00"]
-      expect listed_games(host("GAMES cellar"))
-        == ["2 out-of-time 60:00 Bob", "1 stopped 10:00 Ann"]
+      expect pages.games().rows(standing) == ["2 out-of-time 60:00 Bob", "1 stopped 10:00 Ann"]
     }
   })
 }
@@ -1100,7 +1001,7 @@ test "a void that races its game's start comes either before it or after it" {
     expect replies[1] == "OK game 1 playing 0:00"
     status = if replies[0].starts_with("ERR game") { "playing" } else { "void" }
     expect status == "playing" or replies[0] == "OK game 1 void 0:00"
-    expect listed_games(host("GAMES cellar"))[0].starts_with("1 {status} ")
+    expect pages.games().rows("GAME STATUS") == ["1 {status}"]
   })
 }
 
@@ -1153,26 +1054,23 @@ test "a report adds up the games of one version" {
     expect host("DESIGN study 1h\nhatch\n.") == "OK version 2"
     expect host("START study Later") == "OK game 4 playing 0:00"
 
-    reply = host("REPORT study 1")
-    expect section(reply, 0) == ["Version 1, 3 games, 1 stopped, 1 escaped, 1 out-of-time"]
-    expect section(reply, 1) == [
-      "PUZZLE MEDIAN WORKED SOLVED BYPASSED UNFINISHED SKIPPED LOCKED EARLY",
+    page = pages.report("REPORT study 1")
+    expect page.summary == "Version 1, 3 games, 1 stopped, 1 escaped, 1 out-of-time"
+    expect page.puzzles.rows() == [
       "diary 4:00 - 3 0 0 0 0 0",
       "portrait 24:00+ 18:00+ 1 0 1 1 0 0",
       "safe 4:00-8:00 - 1 1 1 0 0 1",
       "vent 4:00 - 1 0 1 0 1 0",
       "door 20:00+ - 1 0 2 0 0 0",
     ]
-    expect section(reply, 2) == ["SHORTCUT GAMES WITHOUT", "safe 1 portrait"]
-    expect section(reply, 3)
-      == ["BOTTLENECK GAMES AVERAGE SHARE", "portrait 3 20:00 43%", "door 3 18:40 40%"]
-    expect section(reply, 4) == [
-      "PUZZLE GIVEN HELPED UNDECIDED NOWHERE WHY HINT",
+    expect page.shortcuts.rows() == ["safe 1 portrait"]
+    expect page.bottlenecks.rows() == ["portrait 3 20:00 43%", "door 3 18:40 40%"]
+    expect page.hints.rows() == [
       "portrait 2 0 0 2 1 ignored, 1 tried Look up",
       "portrait 1 1 0 0 - Behind the frame",
       "door 1 0 1 0 - Push",
     ]
-    expect section(host("REPORT study"), 0) == ["Version 2, 1 game, 1 playing"]
+    expect pages.report("REPORT study").summary == "Version 2, 1 game, 1 playing"
   })
 }
 
@@ -1198,11 +1096,11 @@ test "a report has the worst first, and a range for a median that isn't known" {
       (12, "door solved"),
     ])
 
-    reply = host("REPORT study")
-    expect section(reply, 1)[1] == "diary 4:00-10:00 - 2 0 0 1 0 0"
-    expect section(reply, 2)[1..] == ["safe 2 diary and portrait", "vent 1 portrait"]
-    expect section(reply, 4)[1..] == ["door 2 0 0 2 2 early Push hard", "diary 1 1 0 0 - Read it"]
-    expect section(host("GAME study 2"), 1)[1] == "diary 0:00 4:00 4:00 - 0 0 skipped"
+    page = pages.report("REPORT study")
+    expect page.puzzles.row("diary") == "diary 4:00-10:00 - 2 0 0 1 0 0"
+    expect page.shortcuts.rows() == ["safe 2 diary and portrait", "vent 1 portrait"]
+    expect page.hints.rows() == ["door 2 0 0 2 2 early Push hard", "diary 1 1 0 0 - Read it"]
+    expect pages.game("GAME study 2").puzzles.row("diary") == "diary 0:00 4:00 4:00 - 0 0 skipped"
   })
 }
 
@@ -1211,7 +1109,7 @@ test "the bottleneck that cost the most time comes first" {
     expect host("DESIGN study 10m\nkey\ndoor needs key\n.") == "OK version 2"
     wait(3h, jumps: 5)
     tell_game(2, [(3, "key solved")])
-    expect section(host("REPORT study"), 3)[1..] == ["door 1 7:00 70%", "key 1 3:00 30%"]
+    expect pages.report("REPORT study").bottlenecks.rows() == ["door 1 7:00 70%", "key 1 3:00 30%"]
   })
 }
 
@@ -1228,7 +1126,7 @@ test "what the host does during a stop keeps its order, though the clock stands 
       (20, "RESUME study"),
     ])
 
-    expect section(host("GAME study"), 3)[1..] == [
+    expect pages.game("GAME study").hints.rows() == [
       "10:00 diary undecided Try it again",
       "10:00 safe early Turn it left",
       "10:00 portrait late Never mind that",
@@ -1240,7 +1138,7 @@ test "a puzzle that's skipped before its clue, in one stop, isn't in the median"
   with_study(() => {
     tell_game(4, [(2, "portrait solved"), (7, "vent solved")])
     tell_game(2, [(10, "STOP study"), (11, "SKIP study vent"), (12, "SKIP study portrait")])
-    expect section(host("REPORT study"), 1)[4] == "vent 5:00 - 1 0 0 1 0 0"
+    expect pages.report("REPORT study").puzzles.row("vent") == "vent 5:00 - 1 0 0 1 0 0"
   })
 }
 
@@ -1253,9 +1151,9 @@ test "nothing counts from after the team was let out, even in the same stop" {
       (11, "SKIP study door"),
     ])
 
-    reply = host("GAME study")
-    expect section(reply, 1)[1] == "diary 0:00 - 10:00 - 0 0 unfinished"
-    expect section(reply, 3) == ["AT PUZZLE VERDICT HINT"]
+    page = pages.game("GAME study")
+    expect page.puzzles.row("diary") == "diary 0:00 - 10:00 - 0 0 unfinished"
+    expect page.hints.rows().is_empty()
   })
 }
 
@@ -1269,14 +1167,13 @@ test "a report's first line writes its counts without commas" {
         .ends_with(" stopped 0:00")
     }
 
-    expect section(host("REPORT cellar"), 0)
-      == ["Version 1, 1002 games, 1000 stopped, 2 out-of-time"]
+    expect pages.report().summary == "Version 1, 1002 games, 1000 stopped, 2 out-of-time"
   })
 }
 
 test "a room with no games has an empty report" {
   with_cellar(() => {
-    expect section(host("REPORT cellar"), 1)[1] == "diary - - 0 0 0 0 0 0"
+    expect pages.report().puzzles.row("diary") == "diary - - 0 0 0 0 0 0"
     expect host("REPORT cellar 2").starts_with("ERR version")
   })
 }
@@ -1286,14 +1183,6 @@ test "a room with no games has an empty report" {
 // Sends each event under a new id, such as "diary touch" at its age.
 fn Story.props(self, events: [(Duration, Str)]) {
   for (age, event) in events { @prop(age, "{event} {event.cut(' ').1 else ""}-{age.ms()}") }
-}
-
-// The name, SPENT and WORKED of each puzzle in the latest game.
-fn spent_and_worked() -> List<Text> {
-  section(host("GAME cellar"), 1)[1..].map(row => {
-    cells = row.words().list()
-    "{cells[0]} {cells[3]} {cells[4]}"
-  })
 }
 
 test "a game shows how long the team worked on each puzzle, up to now if it's unfinished" {
@@ -1311,7 +1200,7 @@ test "a game shows how long the team worked on each puzzle, up to now if it's un
     ])
 
     wait(1m - (Clock.monotonic() - story.began))
-    expect spent_and_worked() == [
+    expect pages.game().puzzles.rows("PUZZLE SPENT WORKED") == [
       "diary 5:00 2:00",
       "portrait 10:00 -",
       "clock 7:00 4:00",
@@ -1339,7 +1228,8 @@ test "a stop isn't time worked, and a touch in it starts nothing" {
       (43m, "portrait touch"),
       (35m, "portrait touch"),
     ])
-    expect spent_and_worked()[..2] == ["diary 8:00 6:00", "portrait 15:00 5:00"]
+    expect pages.game().puzzles.rows("PUZZLE SPENT WORKED")[..2]
+      == ["diary 8:00 6:00", "portrait 15:00 5:00"]
   })
 }
 
@@ -1349,13 +1239,13 @@ test "the earliest touch starts the work, however late or often it arrives" {
     story.prop(45m, "diary solved a")
     for (age, id, worked) in [(44m, "b", "-"), (46m, "c", "1:00"), (49m, "d", "4:00")] {
       story.prop(age, "diary touch {id}")
-      expect spent_and_worked()[0] == "diary 5:00 {worked}"
+      expect pages.game().puzzles.row("diary", "SPENT WORKED") == "5:00 {worked}"
     }
 
     story.prop(49m, "diary touch d")
-    expect spent_and_worked()[0] == "diary 5:00 4:00"
+    expect pages.game().puzzles.row("diary", "SPENT WORKED") == "5:00 4:00"
     restart()
-    expect spent_and_worked()[0] == "diary 5:00 4:00"
+    expect pages.game().puzzles.row("diary", "SPENT WORKED") == "5:00 4:00"
   })
 }
 
@@ -1363,9 +1253,9 @@ test "the work runs on to the next solution once the first is struck" {
   with_story(story => {
     expect story.ago(50m, "START cellar Ann").starts_with("OK")
     story.props([(48m, "diary touch"), (45m, "diary solved"), (40m, "diary solved")])
-    expect spent_and_worked()[0] == "diary 5:00 3:00"
+    expect pages.game().puzzles.row("diary", "SPENT WORKED") == "5:00 3:00"
     expect host("STRIKE cellar {entry_number("solved diary")}").starts_with("OK")
-    expect spent_and_worked()[0] == "diary 10:00 8:00"
+    expect pages.game().puzzles.row("diary", "SPENT WORKED") == "10:00 8:00"
   })
 }
 
@@ -1378,19 +1268,15 @@ fn Story.tell_three_portraits(self) {
   @props([290m, 180m].map(age => (age, "portrait solved")))
 }
 
-// The name, MEDIAN and WORKED of each puzzle in the report.
-fn median_and_worked(room: Str = "cellar") -> List<Text> {
-  section(host("REPORT {room}"), 1)[1..].map(row => row.words().list()[..3].join(" "))
-}
-
 test "a report has the median of the work in its games, which may be a range or have no end" {
   with_story(story => {
     story.tell_three_portraits()
-    expect median_and_worked()[..2] == ["diary 60:00+ -", "portrait 20:00 4:00-6:00"]
+    expect pages.report().puzzles.rows("PUZZLE MEDIAN WORKED")[..2]
+      == ["diary 60:00+ -", "portrait 20:00 4:00-6:00"]
     expect host("VOID cellar 2").starts_with("OK")
-    expect median_and_worked()[1] == "portrait 10:00 2:00"
+    expect pages.report().puzzles.row("portrait", "MEDIAN WORKED") == "10:00 2:00"
     expect host("VOID cellar 1").starts_with("OK")
-    expect median_and_worked()[1] == "portrait 60:00+ 4:00+"
+    expect pages.report().puzzles.row("portrait", "MEDIAN WORKED") == "60:00+ 4:00+"
   })
 }
 
@@ -1399,7 +1285,7 @@ test "a game with no touch is in a puzzle's median, and not in its work" {
     story.tell_three_portraits()
     expect story.ago(400m, "START cellar Di").starts_with("OK")
     story.prop(399m, "portrait solved a")
-    expect median_and_worked()[1] == "portrait 10:00 4:00-6:00"
+    expect pages.report().puzzles.row("portrait", "MEDIAN WORKED") == "10:00 4:00-6:00"
   })
 }
 
@@ -1411,7 +1297,7 @@ test "a team that was let past needed at least the time that it worked, and a by
       (3, "diary touch"),
       (10, "SKIP study diary"),
     ])
-    expect median_and_worked("study")
+    expect pages.report("REPORT study").puzzles.rows("PUZZLE MEDIAN WORKED")
       == ["diary 10:00+ 7:00+", "portrait 2:00+ -", "safe - -", "vent - -", "door 58:00+ -"]
   })
 }
@@ -1433,11 +1319,11 @@ fn Story.tell_unused_vent(self) {
 test "an unused alternative is timed only while it's needed, and hides no bottleneck" {
   with_story(story => {
     story.tell_unused_vent()
-    page = host("GAME cellar")
-    expect section(page, 1)[5] == "vent 3:00 - 7:00 6:00 1 0 unfinished"
-    expect section(page, 2).last() == "10:00 60:00 vent (not needed), door (bottleneck)"
-    expect median_and_worked()[4] == "vent 7:00+ 6:00+"
-    expect section(host("REPORT cellar"), 3)[1..] == ["door 1 50:00 83%"]
+    page = pages.game()
+    expect page.puzzles.row("vent") == "vent 3:00 - 7:00 6:00 1 0 unfinished"
+    expect page.stretches.rows().last() == "10:00 60:00 vent (not needed), door (bottleneck)"
+    expect pages.report().puzzles.row("vent", "MEDIAN WORKED") == "7:00+ 6:00+"
+    expect pages.report().bottlenecks.rows() == ["door 1 50:00 83%"]
   })
 }
 
@@ -1445,11 +1331,11 @@ test "an alternative that's solved after all keeps its times, and hides no bottl
   with_story(story => {
     story.tell_unused_vent()
     story.props([(40m, "vent solved")])
-    page = host("GAME cellar")
-    expect section(page, 1)[5] == "vent 3:00 30:00 27:00 26:00 1 0 solved"
-    expect section(page, 2).last_items(2)
+    page = pages.game()
+    expect page.puzzles.row("vent") == "vent 3:00 30:00 27:00 26:00 1 0 solved"
+    expect page.stretches.rows().last_items(2)
       == ["10:00 30:00 vent (not needed), door (bottleneck)", "30:00 60:00 door (bottleneck)"]
-    expect section(host("REPORT cellar"), 3)[1..] == ["door 1 50:00 83%"]
+    expect pages.report().bottlenecks.rows() == ["door 1 50:00 83%"]
   })
 }
 
@@ -1465,11 +1351,11 @@ test "no time is spent on a puzzle that's only solvable once it isn't needed" {
       (50m, "door solved"),
     ])
 
-    page = host("GAME cellar")
-    expect section(page, 1)[2] == "portrait 0:00 15:00 15:00 - 0 0 solved"
-    expect section(page, 1)[4] == "safe - 10:00 - - 0 0 bypassed, without portrait"
-    expect section(page, 1)[5] == "vent 15:00 - 0:00 - 1 0 unfinished"
-    expect section(page, 2).last_items(3) == [
+    page = pages.game()
+    expect page.puzzles.row("portrait") == "portrait 0:00 15:00 15:00 - 0 0 solved"
+    expect page.puzzles.row("safe") == "safe - 10:00 - - 0 0 bypassed, without portrait"
+    expect page.puzzles.row("vent") == "vent 15:00 - 0:00 - 1 0 unfinished"
+    expect page.stretches.rows().last_items(3) == [
       "5:00 10:00 portrait (bottleneck)",
       "10:00 15:00 portrait (not needed), door (bottleneck)",
       "15:00 20:00 vent (not needed), door (bottleneck)",
@@ -1490,8 +1376,8 @@ fn Story.tell_freed_diary(self) {
 
 // The latest game's rows for the diary and the clock.
 fn diary_and_clock() -> List<Text> {
-  rows = section(host("GAME cellar"), 1)
-  [rows[1], rows[3]]
+  puzzles = pages.game().puzzles
+  [puzzles.row("diary"), puzzles.row("clock")]
 }
 
 const freed_diary: List<Text> = [
@@ -1508,9 +1394,9 @@ test "a puzzle that staff open in a stop is skipped, and the next one is no shor
   with_story(story => {
     story.tell_freed_diary()
     expect diary_and_clock() == freed_diary
-    expect section(host("GAME cellar"), 1)[6] == "door - - - - 0 0 locked"
-    expect section(host("REPORT cellar"), 2) == ["SHORTCUT GAMES WITHOUT"]
-    expect log_rows() == [
+    expect pages.game().puzzles.row("door") == "door - - - - 0 0 locked"
+    expect pages.report().shortcuts.rows().is_empty()
+    expect pages.entries() == [
       "0:00 - START Ann",
       "5:00 - STOP",
       "5:00 staff solved diary",
@@ -1561,13 +1447,13 @@ test "a hint isn't blamed if its puzzle is skipped before its window ends" {
       expect story.ago(age, command).starts_with("OK")
     }
 
-    expect section(host("GAME cellar"), 3)[1..] == [
+    expect pages.game().hints.rows() == [
       "5:00 diary undecided Read it",
       "10:00 portrait followed Look up",
       "11:00 portrait ignored Lift it",
       "19:00 door undecided Push",
     ]
-    expect section(host("REPORT cellar"), 4).has("diary 1 0 1 0 - Read it")
+    expect pages.report().hints.rows().has("diary 1 0 1 0 - Read it")
   })
 }
 
@@ -1600,10 +1486,10 @@ test "a clock that was once fast spoils no later game" {
     restart()
     story.prop(5s - 25m, "safe solved a")
 
-    page = host("GAME cellar")
-    expect section(page, 1)[4] == "safe 15:00 24:55 9:55 - 0 0 solved"
-    expect section(page, 0)[1] == "2 {words.moment_text(started)} 1 playing 25:00 Bob"
-    expect listed_games(host("GAME cellar 1")) == ["1 stopped 0:00 Ann"]
+    page = pages.game()
+    expect page.puzzles.row("safe") == "safe 15:00 24:55 9:55 - 0 0 solved"
+    expect page.heading.row("2") == "2 {words.moment_text(started)} 1 playing 25:00 Bob"
+    expect pages.game("GAME cellar 1").heading.rows(standing) == ["1 stopped 0:00 Ann"]
   })
 }
 
@@ -1634,17 +1520,17 @@ test "whatever the clock did before, a game keeps true time through every restar
       expected.push("{words.moment_text(now)} {words.clock_text(played)} - HINT diary Read it")
     }
 
-    expect section(host("LOG cellar"), 0)[1..].map(row => Text(row.cut(' ').1 else "")) == expected
-    expect section(host("GAMES cellar"), 0)[1].contains(" {words.moment_text(started)} ")
+    expect pages.log().rows("TIME CLOCK NOTE WHAT") == expected
+    expect pages.games().rows("STARTED")[0] == words.moment_text(started)
   })
 }
 
 test "a game from before a correction keeps the date that it was told with" {
   with_cellar(() => {
     expect host("AGO 2h START cellar Early").starts_with("OK")
-    (games, log) = (section(host("GAMES cellar"), 0), host("LOG cellar"))
+    (games, log) = (pages.games().rows(), host("LOG cellar"))
     play_while_wrong(2h)
-    expect section(host("GAMES cellar 1"), 0) == games and host("LOG cellar 1") == log
+    expect pages.games("GAMES cellar 1").rows() == games and host("LOG cellar 1") == log
   })
 }
 
@@ -1666,7 +1552,7 @@ test "whatever fails as the server restarts after a correction, a later game kee
     expect host("START cellar Bob") == "OK game 2 playing 0:00"
     story.wait_until(1m)
     restart()
-    expect section(host("GAME cellar"), 0)[1] == "2 {words.moment_text(started)} 1 playing 1:00 Bob"
+    expect pages.game().heading.row("2") == "2 {words.moment_text(started)} 1 playing 1:00 Bob"
   })
 }
 
