@@ -9,6 +9,7 @@ import ./scenes/running {
   cellar, datagram, host, key, prop, restart, send, sign_in, token, with_cellar, with_room,
   with_study,
 }
+import ./scenes/story { Story }
 import ./words
 
 with scenarios
@@ -106,13 +107,13 @@ test "the host starts, stops and resumes a game, and may do so afterward" {
 
 test "games never overlap" {
   with_cellar(() => {
-    then = Clock.monotonic()
-    expect host("AGO 3h START cellar First") == "OK game 1 out-of-time 60:00"
-    expect host("AGO 150m START cellar Second").starts_with("ERR overlap")
-    expect host("AGO 170m STOP cellar") == "OK game 1 stopped 10:00"
-    expect host("AGO 150m START cellar Second") == "OK game 2 out-of-time 60:00"
-    expect host("AGO 155m RESUME cellar") == "OK game 1 stopped 15:00"
-    expect host("AGO {aged(210m, then)} START cellar Earliest") == "OK game 3 stopped 30:00"
+    story = Story(ago: 210m)
+    expect story.host(30m, "START cellar First") == "OK game 1 out-of-time 60:00"
+    expect story.host(60m, "START cellar Second").starts_with("ERR overlap")
+    expect story.host(40m, "STOP cellar") == "OK game 1 stopped 10:00"
+    expect story.host(60m, "START cellar Second") == "OK game 2 out-of-time 60:00"
+    expect story.host(55m, "RESUME cellar") == "OK game 1 stopped 15:00"
+    expect story.host(0m, "START cellar Earliest") == "OK game 3 stopped 30:00"
   })
 }
 
@@ -439,18 +440,12 @@ test "whatever fails, a stop that was acknowledged still keeps staff out of the 
 const shed_1 = "DESIGN shed 60m\nkey\nbox\ndoor needs key\n."
 const shed_2 = "DESIGN shed 60m\nkey\nbox\ndoor needs key and box\n."
 
-// The age of something that was `age` old at `then`, since each call takes time.
-fn aged(age: Duration, then: MonotonicTime) -> Text {
-  "{(age + (Clock.monotonic() - then)).ms()}ms"
-}
-
 // Sends both versions of the shed, and then an earlier game, in which Ann left the box alone.
 fn tell_shed_game(room_word: Str) {
   expect host(shed_1) == "OK version 1" and host(shed_2) == "OK version 2"
-  then = Clock.monotonic()
-  expect host("AGO 2h START {room_word} Ann") == "OK game 1 out-of-time 60:00"
-  expect datagram("prop", "{key} shed key solved a {aged(115m, then)}") == "OK a"
-  expect datagram("prop", "{key} shed door solved a {aged(110m, then)}") == "OK a"
+  story = Story(ago: 2h, room: "shed")
+  expect story.host(0m, "START {room_word} Ann") == "OK game 1 out-of-time 60:00"
+  story.tell([(5m, "key solved"), (10m, "door solved")])
 }
 
 test "a game from before its room was changed is judged by the old design" {
@@ -533,64 +528,54 @@ test "no other command's room can have a version" {
 
 test "a game can't start in a stop that the last team came back from" {
   with_cellar(() => {
-    then = Clock.monotonic()
-    expect host("AGO 120m START cellar Ann").starts_with("OK")
-    if each("by the host", "by a reset") == "by the host" {
-      expect host("AGO {aged(115m, then)} STOP cellar").starts_with("OK")
-    } else {
-      expect prop("clock reset a {aged(115m, then)}") == "OK a"
-    }
+    story = Story(ago: 2h)
+    story.tell([
+      (0m, "START cellar Ann"),
+      (5m, each("STOP cellar", "clock reset")),
+      (7m, "RESUME cellar"),
+      (2m, "diary solved"),
+      (10m, "portrait solved"),
+      (15m, "clock solved"),
+      (20m, "safe solved"),
+      (25m, "door solved"),
+    ])
 
-    expect host("AGO {aged(113m, then)} RESUME cellar").starts_with("OK")
-    for (puzzle, age) in [
-      ("diary", 118m),
-      ("portrait", 110m),
-      ("clock", 105m),
-      ("safe", 100m),
-      ("door", 95m),
-    ] {
-      expect prop("{puzzle} solved b {aged(age, then)}") == "OK b"
-    }
-
-    expect host("AGO 114m START cellar Bob").cut(':').0 == "ERR overlap"
+    expect story.host(6m, "START cellar Bob").cut(':').0 == "ERR overlap"
     expect pages.games().rows(standing) == ["1 escaped 23:00 Ann"]
     expect host("AGO 14m START cellar Bob") == "OK game 2 playing 14:00"
   })
 }
 
-// Ann starts 50 minutes ago, and is stopped from 30 to 10 minutes ago. The commands are sent
-// together, so their ages all count from the time that this returns.
-fn tell_resumed_game() -> MonotonicTime {
-  then = Clock.monotonic()
-  expect host("AGO 50m START cellar Ann\nAGO 30m STOP cellar\nAGO 10m RESUME cellar")
-    .ends_with("OK game 1 playing 30:00")
-  then
+fn tell_resumed_game() -> Story {
+  story = Story(ago: 50m)
+  story.tell([(0m, "START cellar Ann"), (20m, "STOP cellar")])
+  expect story.playing(1, 30m) == story.host(40m, "RESUME cellar")
+  story
 }
 
 test "a host who resumed for a new team stops the game again, and starts from there" {
   with_cellar(() => {
-    then = tell_resumed_game()
-    expect host("AGO 11m START cellar Bob").cut(':').0 == "ERR overlap"
-    expect host("AGO {aged(599s, then)} STOP cellar") == "OK game 1 stopped 20:01"
-    expect host("AGO 598s START cellar Bob") == "OK game 2 playing 9:58"
+    story = tell_resumed_game()
+    expect story.host(39m, "START cellar Bob").cut(':').0 == "ERR overlap"
+    expect story.host(40m + 1s, "STOP cellar") == "OK game 1 stopped 20:01"
+    expect story.playing(2, 9m + 58s) == story.host(40m + 2s, "START cellar Bob")
   })
 }
 
 test "a resume doesn't stand in a new game's way if the last team had escaped" {
   with_cellar(() => {
-    then = tell_resumed_game()
-    expect prop("door solved a {aged(35m, then)}") == "OK a"
-    expect host("AGO 20m START cellar Bob") == "OK game 2 playing 20:00"
+    story = tell_resumed_game()
+    story.tell([(15m, "door solved")])
+    expect story.playing(2, 20m) == story.host(30m, "START cellar Bob")
     expect pages.game("GAME cellar 1").heading.rows(standing) == ["1 escaped 15:00 Ann"]
   })
 }
 
 test "a hint from after a backdated start goes to the new game" {
   with_cellar(() => {
-    expect host("AGO 50m START cellar Ann").starts_with("OK")
-    expect host("AGO 30m STOP cellar").starts_with("OK")
-    expect host("AGO 5m HINT cellar diary Read it").starts_with("OK")
-    expect host("AGO 10m START cellar Bob") == "OK game 2 playing 10:00"
+    story = Story(ago: 50m)
+    story.tell([(0m, "START cellar Ann"), (20m, "STOP cellar"), (45m, "HINT cellar diary Read it")])
+    expect story.playing(2, 10m) == story.host(40m, "START cellar Bob")
     expect pages.game("GAME cellar 2").hints.rows() == ["5:00 diary ignored Read it"]
     expect pages.game("GAME cellar 1").hints.rows().is_empty()
   })
@@ -598,7 +583,9 @@ test "a hint from after a backdated start goes to the new game" {
 
 test "if one host resumes as another backdates a start, a resumed game keeps its time" {
   with_cellar(() => {
-    expect host("AGO 50m START cellar Ann\nAGO 30m STOP cellar").ends_with("stopped 20:00")
+    story = Story(ago: 50m)
+    story.tell([(0m, "START cellar Ann")])
+    expect story.host(20m, "STOP cellar") == "OK game 1 stopped 20:00"
     for i in 0..2 { sign_in("host-{i}") }
     lines = ["AGO 10m RESUME cellar", "AGO 20m START cellar Bob"]
     replies = simulate(only: [], () => tasks.map_index(2, i => send("host-{i}", lines[i])))
@@ -612,45 +599,23 @@ test "if one host resumes as another backdates a start, a resumed game keeps its
 
 // ## Putting mistakes right
 
-// A story in README.md's cellar. Each call takes time, so its ages all count from `began`.
-type Story { began: MonotonicTime }
-
-fn with_story(scenario: fn(Story)) {
-  with_cellar(() => scenario(Story { began: Clock.monotonic() }))
-}
-
-fn Story.ago(self, age: Duration, command: Str) -> Text {
-  host("AGO {aged(age, @began)} {command}")
-}
-
-// Sends an event such as "diary solved a", which ends with its id.
-fn Story.prop(self, age: Duration, event: Str) {
-  expect prop("{event} {aged(age, @began)}") == "OK {event.cut_last(' ').1 else ""}"
-}
-
-// The reply about a game that's playing, and had played that long when the story began. It's for
-// the call that comes after it.
-fn Story.playing(self, number: Int, played: Duration) -> Text {
-  "OK game {number} playing {words.clock_text(played + (Clock.monotonic() - @began))}"
-}
-
-fn Story.tell_ann_and_cy(self) {
-  for (age, command) in [
-    (200m, "START cellar Ann"),
-    (190m, "STOP cellar"),
+fn tell_ann_and_cy() -> Story {
+  story = Story(ago: 200m)
+  story.tell([
+    (0m, "START cellar Ann"),
+    (10m, "STOP cellar"),
     (100m, "START cellar Cy"),
-    (90m, "STOP cellar"),
-    (80m, "RESUME cellar"),
-  ] {
-    expect @ago(age, command).starts_with("OK")
-  }
+    (110m, "STOP cellar"),
+    (120m, "RESUME cellar"),
+  ])
+  story
 }
 
 test "a game can start between others, and ends when the next begins" {
-  with_story(story => {
-    story.tell_ann_and_cy()
-    expect story.ago(195m, "START cellar Bob").starts_with("ERR overlap")
-    expect story.ago(120m, "START cellar Bob") == "OK game 3 stopped 20:00"
+  with_cellar(() => {
+    story = tell_ann_and_cy()
+    expect story.host(5m, "START cellar Bob").starts_with("ERR overlap")
+    expect story.host(80m, "START cellar Bob") == "OK game 3 stopped 20:00"
     expect pages.games().rows(standing)
       == ["3 stopped 20:00 Bob", "2 out-of-time 60:00 Cy", "1 stopped 10:00 Ann"]
     expect pages.game().heading.rows(standing) == ["2 out-of-time 60:00 Cy"]
@@ -658,35 +623,35 @@ test "a game can start between others, and ends when the next begins" {
 }
 
 test "a start that overlaps blames the game before it, which needn't be the room's last" {
-  with_story(story => {
-    expect story.ago(300m, "START cellar Ann").starts_with("OK")
-    expect story.ago(100m, "START cellar Bob").starts_with("OK")
-    expect story.ago(290m, "START cellar Cy")
+  with_cellar(() => {
+    story = Story(ago: 300m)
+    story.tell([(0m, "START cellar Ann"), (200m, "START cellar Bob")])
+    expect story.host(10m, "START cellar Cy")
       == "ERR overlap: the game before it hadn't stopped by then, or was resumed later"
   })
 }
 
 test "a log has each entry's number, time and reading, and says why one doesn't count" {
-  with_story(story => {
-    expect story.ago(3h, "START cellar@1 The Smiths").starts_with("OK")
-    for (age, command) in [
-      (170m, "STOP cellar"),
-      (168m, "HINT cellar diary Read   it"),
-      (167m, "SKIP cellar vent"),
-      (165m, "RESUME cellar"),
-      (100m, "STOP cellar"),
-      (30m, "START cellar Bob"),
-    ] {
-      expect story.ago(age, command).starts_with("OK")
-    }
-
-    story.prop(181m, "door solved early")
-    story.prop(175m, "diary touch a")
-    story.prop(169m, "diary solved b")
-    story.prop(160m, "diary solved c")
-    story.prop(99m, "safe solved a")
-    story.prop(98m, "safe reset b")
-    story.prop(29m, "clock solved a")
+  with_cellar(() => {
+    story = Story(ago: 3h)
+    story.tell([
+      (0m, "START cellar@1 The Smiths"),
+      (10m, "STOP cellar"),
+      (12m, "HINT cellar diary Read   it"),
+      (13m, "SKIP cellar vent"),
+      (15m, "RESUME cellar"),
+      (80m, "STOP cellar"),
+      (150m, "START cellar Bob"),
+    ])
+    Story(ago: 181m).tell([(0m, "door solved")])  // It's from before the first game.
+    story.tell([
+      (5m, "diary touch"),
+      (11m, "diary solved"),
+      (20m, "diary solved"),
+      (81m, "safe solved"),
+      (82m, "safe reset"),
+      (151m, "clock solved"),
+    ])
     expect pages.entries("LOG cellar 1") == [
       "0:00 - START The Smiths",
       "10:00 - STOP",
@@ -709,9 +674,9 @@ test "a log has each entry's number, time and reading, and says why one doesn't 
 }
 
 test "a log that can't be shown is refused" {
-  with_story(story => {
+  with_cellar(() => {
     expect host("LOG cellar").starts_with("ERR game")
-    expect story.ago(5m, "START cellar Ann").starts_with("OK")
+    Story(ago: 5m).tell([(0m, "START cellar Ann")])
     expect host("LOG attic").starts_with("ERR room")
     expect host("LOG cellar 2").starts_with("ERR game")
     for line in ["LOG", "LOG cellar 0", "LOG cellar 1 1", "LOG cellar@1", "AGO 1m LOG cellar"] {
@@ -721,12 +686,15 @@ test "a log that can't be shown is refused" {
 }
 
 test "striking a stray reset gives back the rest of the game, and restoring it undoes that" {
-  with_story(story => {
-    expect story.ago(50m, "START cellar Ann").starts_with("OK")
-    story.prop(45m, "diary solved a")
-    story.prop(44m, "clock reset a")
-    story.prop(40m, "portrait solved a")
-    story.prop(39m, "safe touch a")
+  with_cellar(() => {
+    story = Story(ago: 50m)
+    story.tell([
+      (0m, "START cellar Ann"),
+      (5m, "diary solved"),
+      (6m, "clock reset"),
+      (10m, "portrait solved"),
+      (11m, "safe touch"),
+    ])
     first_log = host("LOG cellar")
     expect pages.entries() == [
       "0:00 - START Ann",
@@ -741,7 +709,7 @@ test "striking a stray reset gives back the rest of the game, and restoring it u
     }
 
     for round in 0..3 {
-      if round == 1 { story.prop(44m, "clock reset a") }
+      if round == 1 { story.tell([(6m, "clock reset")]) }
       if round == 2 { restart() }
       expect pages.entries()[2..] == ["6:00 struck reset clock", "10:00 - solved portrait"]
       puzzles = pages.game().puzzles
@@ -758,20 +726,17 @@ test "striking a stray reset gives back the rest of the game, and restoring it u
 }
 
 test "a misfired exit and a hint that was sent twice can be struck" {
-  with_story(story => {
-    expect story.ago(50m, "START cellar Ann").starts_with("OK")
-    story.prop(48m, "door solved a")
-    story.prop(45m, "diary solved a")
+  with_cellar(() => {
+    story = Story(ago: 50m)
+    story.tell([(0m, "START cellar Ann"), (2m, "door solved"), (5m, "diary solved")])
     expect pages.entries()[1..] == ["2:00 - solved door", "2:00 over solved diary"]
-    expect story.ago(47m, "HINT cellar diary Read it").starts_with("ERR over")
+    expect story.host(3m, "HINT cellar diary Read it").starts_with("ERR over")
 
     door = entry_number("solved door")
     expect story.playing(1, 50m) == host("STRIKE cellar {door}")
     expect pages.report().shortcuts.rows().is_empty()
 
-    for _ in 0..2 {
-      expect story.ago(47m, "HINT cellar diary Read it").starts_with("OK")
-    }
+    for _ in 0..2 { story.tell([(3m, "HINT cellar diary Read it")]) }
 
     expect pages.report().hints.rows() == ["diary 2 1 0 1 1 followed Read it"]
     expect host("STRIKE cellar {entry_number("HINT diary Read it")}").starts_with("OK")
@@ -780,11 +745,11 @@ test "a misfired exit and a hint that was sent twice can be struck" {
 }
 
 test "only an entry of that room can be struck or restored" {
-  with_story(story => {
+  with_cellar(() => {
     expect host(shed_1) == "OK version 1"
-    expect story.ago(5m, "START cellar Ann").starts_with("OK")
-    expect story.ago(5m, "START shed Bob").starts_with("OK")
-    story.prop(4m, "diary touch a")  // This has the number 3.
+
+    // The touch has the number 3.
+    Story(ago: 5m).tell([(0m, "START cellar Ann"), (0m, "START shed Bob"), (1m, "diary touch")])
 
     word = each("STRIKE", "RESTORE")
     for entry in [entry_number("START Bob", "LOG shed"), "3", "4"] {
@@ -801,20 +766,18 @@ test "only an entry of that room can be struck or restored" {
 }
 
 test "a false start never took place once it's struck" {
-  with_story(story => {
-    for (age, command) in [
-      (50m, "START cellar Ann"),
-      (40m, "STOP cellar"),
-      (38m, "START cellar Oops"),
-      (30m, "HINT cellar diary Read it"),
-    ] {
-      expect story.ago(age, command).starts_with("OK")
-    }
-
-    story.prop(28m, "diary solved a")
+  with_cellar(() => {
+    story = Story(ago: 50m)
+    story.tell([
+      (0m, "START cellar Ann"),
+      (10m, "STOP cellar"),
+      (12m, "START cellar Oops"),
+      (20m, "HINT cellar diary Read it"),
+      (22m, "diary solved"),
+    ])
     oops = entry_number("START Oops")
     expect host("STRIKE cellar {oops}") == "OK game 1 stopped 10:00"
-    expect story.playing(1, 47m) == story.ago(37m, "RESUME cellar")
+    expect story.playing(1, 47m) == story.host(13m, "RESUME cellar")
 
     page = pages.game()
     expect page.heading.rows("GAME STATUS") == ["1 playing"]
@@ -833,13 +796,16 @@ test "a false start never took place once it's struck" {
 }
 
 test "a late start is struck and sent again, though another game has begun since" {
-  with_story(story => {
-    expect story.ago(175m, "START cellar Ann").starts_with("OK")
-    expect story.ago(30m, "START cellar Bob").starts_with("OK")
-    story.prop(177m, "diary solved a")
-    story.prop(150m, "door solved a")
+  with_cellar(() => {
+    story = Story(ago: 180m)
+    story.tell([
+      (5m, "START cellar Ann"),
+      (150m, "START cellar Bob"),
+      (3m, "diary solved"),
+      (30m, "door solved"),
+    ])
     expect host("STRIKE cellar {entry_number("START Ann", "LOG cellar 1")}") == "OK"
-    expect story.ago(180m, "START cellar Ann") == "OK game 3 escaped 30:00"
+    expect story.host(0m, "START cellar Ann") == "OK game 3 escaped 30:00"
     expect pages.entries("LOG cellar 3")
       == ["0:00 - START Ann", "3:00 - solved diary", "5:00 struck START Ann", "30:00 - solved door"]
     expect pages.games().rows("GAME") == ["3", "2", "1"]
@@ -850,13 +816,13 @@ test "a late start is struck and sent again, though another game has begun since
 }
 
 test "a resume that falls to the game before is struck while a start is mended" {
-  with_story(story => {
-    story.tell_ann_and_cy()
+  with_cellar(() => {
+    story = tell_ann_and_cy()
     (late_start, resume) = (entry_number("START Cy"), entry_number("RESUME"))
     expect host("STRIKE cellar {late_start}") == "OK game 1 out-of-time 60:00"
-    expect story.ago(105m, "START cellar Cy").starts_with("ERR overlap")
+    expect story.host(95m, "START cellar Cy").starts_with("ERR overlap")
     expect host("STRIKE cellar {resume}") == "OK game 1 stopped 10:00"
-    expect story.ago(105m, "START cellar Cy") == "OK game 3 stopped 15:00"
+    expect story.host(95m, "START cellar Cy") == "OK game 3 stopped 15:00"
     expect host("RESTORE cellar {resume}") == "OK game 3 out-of-time 60:00"
     expect host("RESTORE cellar {late_start}") == "OK game 2 out-of-time 60:00"
     expect pages.game("GAME cellar 3").heading.rows(standing) == ["3 stopped 5:00 Cy"]
@@ -864,8 +830,8 @@ test "a resume that falls to the game before is struck while a start is mended" 
 }
 
 test "a room whose only start is struck has no game" {
-  with_story(story => {
-    expect story.ago(5m, "START cellar Ann").starts_with("OK")
+  with_cellar(() => {
+    Story(ago: 5m).tell([(0m, "START cellar Ann")])
     expect host("STRIKE cellar {entry_number("START Ann")}") == "OK"
     for line in ["GAME cellar", "LOG cellar", "STOP cellar", "VOID cellar 1", "UNVOID cellar 1"] {
       expect host(line).starts_with("ERR game")
@@ -877,8 +843,8 @@ test "a room whose only start is struck has no game" {
 }
 
 test "a void game is left out of the report, and is otherwise like any other" {
-  with_story(story => {
-    story.tell_ann_and_cy()
+  with_cellar(() => {
+    story = tell_ann_and_cy()
     (report, log) = (host("REPORT cellar"), host("LOG cellar"))
     for _ in 0..2 { expect host("VOID cellar 2") == "OK game 2 void 60:00" }
     expect pages.games().rows(standing) == ["2 void 60:00 Cy", "1 stopped 10:00 Ann"]
@@ -886,7 +852,7 @@ test "a void game is left out of the report, and is otherwise like any other" {
     expect pages.game().puzzles.row("diary") == "diary 0:00 - 60:00 - 0 0 unfinished"
     expect host("LOG cellar") == log
     expect pages.report().summary == "Version 1, 1 game, 1 stopped, and 1 left out"
-    expect story.ago(85m, "START cellar Bob").starts_with("ERR overlap")
+    expect story.host(115m, "START cellar Bob").starts_with("ERR overlap")
     expect host("RESUME cellar").starts_with("ERR over:")
     expect host("STOP cellar") == "OK game 2 void 60:00"
 
@@ -899,8 +865,8 @@ test "a void game is left out of the report, and is otherwise like any other" {
 }
 
 test "a void game that's struck is left out once, and is still void when it's restored" {
-  with_story(story => {
-    expect story.ago(2h, "START cellar Staff").starts_with("OK")
+  with_cellar(() => {
+    Story(ago: 2h).tell([(0m, "START cellar Staff")])
     entry = entry_number("START Staff")
     expect host("DESIGN cellar 1h\nhatch\n.") == "OK version 2"
     expect host("VOID cellar 1") == "OK game 1 void 60:00"
@@ -914,8 +880,8 @@ test "a void game that's struck is left out once, and is still void when it's re
 }
 
 test "only a game of that room can be voided or put back" {
-  with_story(story => {
-    expect story.ago(5m, "START cellar Ann").starts_with("OK")
+  with_cellar(() => {
+    Story(ago: 5m).tell([(0m, "START cellar Ann")])
     word = each("VOID", "UNVOID")
     expect host("{word} cellar 2").starts_with("ERR game")
     expect host("{word} attic 1").starts_with("ERR room")
@@ -929,10 +895,8 @@ test "only a game of that room can be voided or put back" {
 
 // Ann's game stands one way before the last correction, and another way after it.
 fn expect_correction_kept(corrections: [Str], before: Str, after: Str) {
-  with_story(story => {
-    for (age, command) in [(3h, "START cellar Ann"), (170m, "STOP cellar")] {
-      expect story.ago(age, command).starts_with("OK")
-    }
+  with_cellar(() => {
+    Story(ago: 3h).tell([(0m, "START cellar Ann"), (10m, "STOP cellar")])
 
     last = corrections[corrections.size - 1]
     for line in corrections[..corrections.size - 1] { expect host(line).starts_with("OK") }
@@ -964,8 +928,8 @@ test "whatever fails, an unvoid that was acknowledged is kept" {
 }
 
 test "a repeated correction isn't acknowledged while the first is on its way to the disk" {
-  with_story(story => {
-    expect story.ago(2h, "START cellar Ann").starts_with("OK")
+  with_cellar(() => {
+    Story(ago: 2h).tell([(0m, "START cellar Ann")])
     expect host("VOID cellar 1").starts_with("OK")
     sign_in("other")
     set_disk_fault(:slow(5s))
@@ -977,9 +941,8 @@ test "a repeated correction isn't acknowledged while the first is on its way to 
 
 test "if one host restores a resume as another starts a game, the resume is in just one game" {
   with_cellar(() => {
-    expect host(
-      "AGO 3h START cellar Ann\nAGO 170m STOP cellar\nAGO 80m RESUME cellar\nSTRIKE cellar 3"
-    ).ends_with("OK game 1 stopped 10:00")
+    Story(ago: 3h).tell([(0m, "START cellar Ann"), (10m, "STOP cellar"), (100m, "RESUME cellar")])
+    expect host("STRIKE cellar 3") == "OK game 1 stopped 10:00"
     for i in 0..2 { sign_in("host-{i}") }
     lines = ["RESTORE cellar 3", "AGO 100m START cellar Bob"]
     replies = simulate(only: [], () => tasks.map_index(2, i => send("host-{i}", lines[i])))
@@ -1007,49 +970,34 @@ test "a void that races its game's start comes either before it or after it" {
 
 // ## Reports
 
-// Tells of a game that started `hours` ago. Each event is a minute of that game, and either a
-// host's command or a prop's puzzle and kind.
-fn tell_game(hours: Int, events: [(Int, Str)]) {
-  expect host("AGO {hours}h START study Team").starts_with("OK")
-  for i, (minute, event) in events {
-    // Each call takes a tenth of a second, which is added so that the times come out whole.
-    age = "{(1h * hours - 1m * minute + 100ms * (i + 1)).ms()}ms"
-    is_command = event[0] is 'A'..='Z'
-    reply = if is_command {
-      host("AGO {age} {event}")
-    } else {
-      prop("{event} {hours}-{i} {age}", "study")
-    }
-
-    expect reply.starts_with("OK")
-  }
-}
-
 test "a report adds up the games of one version" {
   with_study(() => {
-    tell_game(6, [
-      (2, "diary solved"),
-      (4, "HINT study portrait Look up"),
-      (10, "HINT study portrait Behind the frame"),
-      (12, "portrait solved"),
-      (20, "safe solved"),
-      (30, "door solved"),
-      (35, "vent solved"),
+    Story(ago: 6h, room: "study").tell([
+      (0m, "START study Team"),
+      (2m, "diary solved"),
+      (4m, "HINT study portrait Look up"),
+      (10m, "HINT study portrait Behind the frame"),
+      (12m, "portrait solved"),
+      (20m, "safe solved"),
+      (30m, "door solved"),
+      (35m, "vent solved"),
     ])
-    tell_game(4, [
-      (4, "diary solved"),
-      (5, "HINT study portrait Look up"),
-      (6, "portrait touch"),
-      (7, "safe touch"),
-      (24, "safe solved"),
-      (50, "door reset"),
-      (51, "portrait solved"),
+    Story(ago: 4h, room: "study").tell([
+      (0m, "START study Team"),
+      (4m, "diary solved"),
+      (5m, "HINT study portrait Look up"),
+      (6m, "portrait touch"),
+      (7m, "safe touch"),
+      (24m, "safe solved"),
+      (50m, "door reset"),
+      (51m, "portrait solved"),
     ])
-    tell_game(2, [
-      (6, "diary solved"),
-      (36, "SKIP study portrait"),
-      (40, "vent solved"),
-      (58, "HINT study door Push"),
+    Story(ago: 2h, room: "study").tell([
+      (0m, "START study Team"),
+      (6m, "diary solved"),
+      (36m, "SKIP study portrait"),
+      (40m, "vent solved"),
+      (58m, "HINT study door Push"),
     ])
     expect host("DESIGN study 1h\nhatch\n.") == "OK version 2"
     expect host("START study Later") == "OK game 4 playing 0:00"
@@ -1076,24 +1024,27 @@ test "a report adds up the games of one version" {
 
 test "a report has the worst first, and a range for a median that isn't known" {
   with_study(() => {
-    tell_game(6, [
-      (1, "HINT study diary Read it"),
-      (2, "vent solved"),
-      (3, "diary solved"),
-      (8, "portrait solved"),
-      (9, "door solved"),
+    Story(ago: 6h, room: "study").tell([
+      (0m, "START study Team"),
+      (1m, "HINT study diary Read it"),
+      (2m, "vent solved"),
+      (3m, "diary solved"),
+      (8m, "portrait solved"),
+      (9m, "door solved"),
     ])
-    tell_game(4, [
-      (1, "HINT study door Push hard"),
-      (2, "safe solved"),
-      (4, "SKIP study diary"),
-      (20, "door solved"),
+    Story(ago: 4h, room: "study").tell([
+      (0m, "START study Team"),
+      (1m, "HINT study door Push hard"),
+      (2m, "safe solved"),
+      (4m, "SKIP study diary"),
+      (20m, "door solved"),
     ])
-    tell_game(2, [
-      (1, "HINT study door Push   hard"),
-      (2, "safe solved"),
-      (10, "diary solved"),
-      (12, "door solved"),
+    Story(ago: 2h, room: "study").tell([
+      (0m, "START study Team"),
+      (1m, "HINT study door Push   hard"),
+      (2m, "safe solved"),
+      (10m, "diary solved"),
+      (12m, "door solved"),
     ])
 
     page = pages.report("REPORT study")
@@ -1108,22 +1059,23 @@ test "the bottleneck that cost the most time comes first" {
   with_study(() => {
     expect host("DESIGN study 10m\nkey\ndoor needs key\n.") == "OK version 2"
     wait(3h, jumps: 5)
-    tell_game(2, [(3, "key solved")])
+    Story(ago: 2h, room: "study").tell([(0m, "START study Team"), (3m, "key solved")])
     expect pages.report("REPORT study").bottlenecks.rows() == ["door 1 7:00 70%", "key 1 3:00 30%"]
   })
 }
 
 test "what the host does during a stop keeps its order, though the clock stands still" {
   with_study(() => {
-    tell_game(2, [
-      (10, "STOP study"),
-      (11, "HINT study diary Try it again"),
-      (12, "HINT study safe Turn it left"),
-      (13, "SKIP study diary"),
-      (14, "SKIP study vent"),
-      (15, "SKIP study portrait"),
-      (16, "HINT study portrait Never mind that"),
-      (20, "RESUME study"),
+    Story(ago: 2h, room: "study").tell([
+      (0m, "START study Team"),
+      (10m, "STOP study"),
+      (11m, "HINT study diary Try it again"),
+      (12m, "HINT study safe Turn it left"),
+      (13m, "SKIP study diary"),
+      (14m, "SKIP study vent"),
+      (15m, "SKIP study portrait"),
+      (16m, "HINT study portrait Never mind that"),
+      (20m, "RESUME study"),
     ])
 
     expect pages.game("GAME study").hints.rows() == [
@@ -1136,19 +1088,26 @@ test "what the host does during a stop keeps its order, though the clock stands 
 
 test "a puzzle that's skipped before its clue, in one stop, isn't in the median" {
   with_study(() => {
-    tell_game(4, [(2, "portrait solved"), (7, "vent solved")])
-    tell_game(2, [(10, "STOP study"), (11, "SKIP study vent"), (12, "SKIP study portrait")])
+    Story(ago: 4h, room: "study")
+      .tell([(0m, "START study Team"), (2m, "portrait solved"), (7m, "vent solved")])
+    Story(ago: 2h, room: "study").tell([
+      (0m, "START study Team"),
+      (10m, "STOP study"),
+      (11m, "SKIP study vent"),
+      (12m, "SKIP study portrait"),
+    ])
     expect pages.report("REPORT study").puzzles.row("vent") == "vent 5:00 - 1 0 0 1 0 0"
   })
 }
 
 test "nothing counts from after the team was let out, even in the same stop" {
   with_study(() => {
-    tell_game(2, [
-      (10, "STOP study"),
-      (12, "HINT study diary Read it"),
-      (13, "SKIP study diary"),
-      (11, "SKIP study door"),
+    Story(ago: 2h, room: "study").tell([
+      (0m, "START study Team"),
+      (10m, "STOP study"),
+      (12m, "HINT study diary Read it"),
+      (13m, "SKIP study diary"),
+      (11m, "SKIP study door"),
     ])
 
     page = pages.game("GAME study")
@@ -1159,9 +1118,8 @@ test "nothing counts from after the team was let out, even in the same stop" {
 
 test "a report's first line writes its counts without commas" {
   set_time_limit(120s)
-  with_story(story => {
-    expect story.ago(300m, "START cellar Ann").starts_with("OK")
-    expect story.ago(100m, "START cellar Bob").starts_with("OK")
+  with_cellar(() => {
+    Story(ago: 300m).tell([(0m, "START cellar Ann"), (200m, "START cellar Bob")])
     for _ in 0..10 {
       expect host(List.filled(100, "START cellar Team\nSTOP cellar").join("\n"))
         .ends_with(" stopped 0:00")
@@ -1180,26 +1138,21 @@ test "a room with no games has an empty report" {
 
 // ## How long a team worked
 
-// Sends each event under a new id, such as "diary touch" at its age.
-fn Story.props(self, events: [(Duration, Str)]) {
-  for (age, event) in events { @prop(age, "{event} {event.cut(' ').1 else ""}-{age.ms()}") }
-}
-
 test "a game shows how long the team worked on each puzzle, up to now if it's unfinished" {
-  with_story(story => {
-    // The story is told a minute ahead of its ages, so that the game is read at just that time.
-    expect story.ago(49m, "START cellar Ann").starts_with("OK")
-    story.props([
-      (46m, "diary touch"),
-      (45m, "diary touch"),
-      (44m, "diary solved"),
-      (39m, "portrait solved"),
-      (41m, "clock touch"),
-      (37m, "clock solved"),
-      (19m, "vent touch"),
+  with_cellar(() => {
+    story = Story(ago: 49m)
+    story.tell([
+      (0m, "START cellar Ann"),
+      (3m, "diary touch"),
+      (4m, "diary touch"),
+      (5m, "diary solved"),
+      (10m, "portrait solved"),
+      (8m, "clock touch"),
+      (12m, "clock solved"),
+      (30m, "vent touch"),
     ])
 
-    wait(1m - (Clock.monotonic() - story.began))
+    story.wait_until(50m)
     expect pages.game().puzzles.rows("PUZZLE SPENT WORKED") == [
       "diary 5:00 2:00",
       "portrait 10:00 -",
@@ -1212,21 +1165,16 @@ test "a game shows how long the team worked on each puzzle, up to now if it's un
 }
 
 test "a stop isn't time worked, and a touch in it starts nothing" {
-  with_story(story => {
-    for (age, command) in [
-      (50m, "START cellar Ann"),
-      (45m, "STOP cellar"),
-      (40m, "RESUME cellar"),
-      (30m, "SKIP cellar portrait"),
-    ] {
-      expect story.ago(age, command).starts_with("OK")
-    }
-
-    story.props([
-      (48m, "diary touch"),
-      (37m, "diary solved"),
-      (43m, "portrait touch"),
-      (35m, "portrait touch"),
+  with_cellar(() => {
+    Story(ago: 50m).tell([
+      (0m, "START cellar Ann"),
+      (5m, "STOP cellar"),
+      (10m, "RESUME cellar"),
+      (20m, "SKIP cellar portrait"),
+      (2m, "diary touch"),
+      (13m, "diary solved"),
+      (7m, "portrait touch"),
+      (15m, "portrait touch"),
     ])
     expect pages.game().puzzles.rows("PUZZLE SPENT WORKED")[..2]
       == ["diary 8:00 6:00", "portrait 15:00 5:00"]
@@ -1234,15 +1182,15 @@ test "a stop isn't time worked, and a touch in it starts nothing" {
 }
 
 test "the earliest touch starts the work, however late or often it arrives" {
-  with_story(story => {
-    expect story.ago(50m, "START cellar Ann").starts_with("OK")
-    story.prop(45m, "diary solved a")
-    for (age, id, worked) in [(44m, "b", "-"), (46m, "c", "1:00"), (49m, "d", "4:00")] {
-      story.prop(age, "diary touch {id}")
+  with_cellar(() => {
+    story = Story(ago: 50m)
+    story.tell([(0m, "START cellar Ann"), (5m, "diary solved")])
+    for (time, worked) in [(6m, "-"), (4m, "1:00"), (1m, "4:00")] {
+      story.tell([(time, "diary touch")])
       expect pages.game().puzzles.row("diary", "SPENT WORKED") == "5:00 {worked}"
     }
 
-    story.prop(49m, "diary touch d")
+    story.tell([(1m, "diary touch")])
     expect pages.game().puzzles.row("diary", "SPENT WORKED") == "5:00 4:00"
     restart()
     expect pages.game().puzzles.row("diary", "SPENT WORKED") == "5:00 4:00"
@@ -1250,27 +1198,30 @@ test "the earliest touch starts the work, however late or often it arrives" {
 }
 
 test "the work runs on to the next solution once the first is struck" {
-  with_story(story => {
-    expect story.ago(50m, "START cellar Ann").starts_with("OK")
-    story.props([(48m, "diary touch"), (45m, "diary solved"), (40m, "diary solved")])
+  with_cellar(() => {
+    Story(ago: 50m).tell([
+      (0m, "START cellar Ann"),
+      (2m, "diary touch"),
+      (5m, "diary solved"),
+      (10m, "diary solved"),
+    ])
     expect pages.game().puzzles.row("diary", "SPENT WORKED") == "5:00 3:00"
     expect host("STRIKE cellar {entry_number("solved diary")}").starts_with("OK")
     expect pages.game().puzzles.row("diary", "SPENT WORKED") == "10:00 8:00"
   })
 }
 
-fn Story.tell_three_portraits(self) {
-  for (age, team) in [(300m, "Ann"), (200m, "Bob"), (100m, "Cy")] {
-    expect @ago(age, "START cellar {team}").starts_with("OK")
-  }
-
-  @props([292m, 186m, 44m].map(age => (age, "portrait touch")))
-  @props([290m, 180m].map(age => (age, "portrait solved")))
+fn tell_three_portraits() {
+  Story(ago: 300m)
+    .tell([(0m, "START cellar Ann"), (8m, "portrait touch"), (10m, "portrait solved")])
+  Story(ago: 200m)
+    .tell([(0m, "START cellar Bob"), (14m, "portrait touch"), (20m, "portrait solved")])
+  Story(ago: 100m).tell([(0m, "START cellar Cy"), (56m, "portrait touch")])
 }
 
 test "a report has the median of the work in its games, which may be a range or have no end" {
-  with_story(story => {
-    story.tell_three_portraits()
+  with_cellar(() => {
+    tell_three_portraits()
     expect pages.report().puzzles.rows("PUZZLE MEDIAN WORKED")[..2]
       == ["diary 60:00+ -", "portrait 20:00 4:00-6:00"]
     expect host("VOID cellar 2").starts_with("OK")
@@ -1281,21 +1232,21 @@ test "a report has the median of the work in its games, which may be a range or 
 }
 
 test "a game with no touch is in a puzzle's median, and not in its work" {
-  with_story(story => {
-    story.tell_three_portraits()
-    expect story.ago(400m, "START cellar Di").starts_with("OK")
-    story.prop(399m, "portrait solved a")
+  with_cellar(() => {
+    tell_three_portraits()
+    Story(ago: 400m).tell([(0m, "START cellar Di"), (1m, "portrait solved")])
     expect pages.report().puzzles.row("portrait", "MEDIAN WORKED") == "10:00 4:00-6:00"
   })
 }
 
 test "a team that was let past needed at least the time that it worked, and a bypass has none" {
   with_study(() => {
-    tell_game(2, [
-      (1, "vent touch"),
-      (2, "vent solved"),
-      (3, "diary touch"),
-      (10, "SKIP study diary"),
+    Story(ago: 2h, room: "study").tell([
+      (0m, "START study Team"),
+      (1m, "vent touch"),
+      (2m, "vent solved"),
+      (3m, "diary touch"),
+      (10m, "SKIP study diary"),
     ])
     expect pages.report("REPORT study").puzzles.rows("PUZZLE MEDIAN WORKED")
       == ["diary 10:00+ 7:00+", "portrait 2:00+ -", "safe - -", "vent - -", "door 58:00+ -"]
@@ -1305,20 +1256,22 @@ test "a team that was let past needed at least the time that it worked, and a by
 // ## Puzzles that are no longer needed
 
 // The safe opens the way to the door at 10:00, and the team gets no further.
-fn Story.tell_unused_vent(self) {
-  expect @ago(70m, "START cellar Ann").starts_with("OK")
-  @props([
-    (68m, "diary solved"),
-    (67m, "portrait solved"),
-    (66m, "vent touch"),
-    (65m, "clock solved"),
-    (60m, "safe solved"),
+fn tell_unused_vent() -> Story {
+  story = Story(ago: 70m)
+  story.tell([
+    (0m, "START cellar Ann"),
+    (2m, "diary solved"),
+    (3m, "portrait solved"),
+    (4m, "vent touch"),
+    (5m, "clock solved"),
+    (10m, "safe solved"),
   ])
+  story
 }
 
 test "an unused alternative is timed only while it's needed, and hides no bottleneck" {
-  with_story(story => {
-    story.tell_unused_vent()
+  with_cellar(() => {
+    _ = tell_unused_vent()
     page = pages.game()
     expect page.puzzles.row("vent") == "vent 3:00 - 7:00 6:00 1 0 unfinished"
     expect page.stretches.rows().last() == "10:00 60:00 vent (not needed), door (bottleneck)"
@@ -1328,9 +1281,9 @@ test "an unused alternative is timed only while it's needed, and hides no bottle
 }
 
 test "an alternative that's solved after all keeps its times, and hides no bottleneck" {
-  with_story(story => {
-    story.tell_unused_vent()
-    story.props([(40m, "vent solved")])
+  with_cellar(() => {
+    story = tell_unused_vent()
+    story.tell([(30m, "vent solved")])
     page = pages.game()
     expect page.puzzles.row("vent") == "vent 3:00 30:00 27:00 26:00 1 0 solved"
     expect page.stretches.rows().last_items(2)
@@ -1340,15 +1293,15 @@ test "an alternative that's solved after all keeps its times, and hides no bottl
 }
 
 test "no time is spent on a puzzle that's only solvable once it isn't needed" {
-  with_story(story => {
-    expect story.ago(70m, "START cellar Ann").starts_with("OK")
-    story.props([
-      (68m, "diary solved"),
-      (65m, "clock solved"),
-      (60m, "safe solved"),
-      (55m, "portrait solved"),
-      (52m, "vent touch"),
-      (50m, "door solved"),
+  with_cellar(() => {
+    Story(ago: 70m).tell([
+      (0m, "START cellar Ann"),
+      (2m, "diary solved"),
+      (5m, "clock solved"),
+      (10m, "safe solved"),
+      (15m, "portrait solved"),
+      (18m, "vent touch"),
+      (20m, "door solved"),
     ])
 
     page = pages.game()
@@ -1366,12 +1319,17 @@ test "no time is spent on a puzzle that's only solvable once it isn't needed" {
 // ## Locks that staff free
 
 // The diary and the door say that they're solved during a stop, and the team then solves the clock.
-fn Story.tell_freed_diary(self) {
-  for (age, command) in [(50m, "START cellar Ann"), (45m, "STOP cellar"), (42m, "RESUME cellar")] {
-    expect @ago(age, command).starts_with("OK")
-  }
-
-  @props([(44m, "diary solved"), (44m, "door solved"), (37m, "clock solved")])
+fn tell_freed_diary() -> Story {
+  story = Story(ago: 50m)
+  story.tell([
+    (0m, "START cellar Ann"),
+    (5m, "STOP cellar"),
+    (8m, "RESUME cellar"),
+    (6m, "diary solved"),
+    (6m, "door solved"),
+    (13m, "clock solved"),
+  ])
+  story
 }
 
 // The latest game's rows for the diary and the clock.
@@ -1391,8 +1349,8 @@ const missed_diary: List<Text> = [
 ]
 
 test "a puzzle that staff open in a stop is skipped, and the next one is no shortcut" {
-  with_story(story => {
-    story.tell_freed_diary()
+  with_cellar(() => {
+    story = tell_freed_diary()
     expect diary_and_clock() == freed_diary
     expect pages.game().puzzles.row("door") == "door - - - - 0 0 locked"
     expect pages.report().shortcuts.rows().is_empty()
@@ -1414,18 +1372,18 @@ test "a puzzle that staff open in a stop is skipped, and the next one is no shor
 }
 
 test "a puzzle that staff open isn't skipped if they reset it, or the team then solves it" {
-  with_story(story => {
-    story.tell_freed_diary()
-    (age, event, rows) = each<(Duration, Str, List<Text>)>(
-      (43m, "diary reset", missed_diary),
-      (43m, "portrait reset", freed_diary),
+  with_cellar(() => {
+    story = tell_freed_diary()
+    (time, event, rows) = each<(Duration, Str, List<Text>)>(
+      (7m, "diary reset", missed_diary),
+      (7m, "portrait reset", freed_diary),
       (
-        39m,
+        11m,
         "diary solved",
         ["diary 0:00 8:00 8:00 - 0 0 solved", "clock 8:00 10:00 2:00 - 0 0 solved"],
       ),
     )
-    story.props([(age, event)])
+    story.tell([(time, event)])
     expect diary_and_clock() == rows
   })
 }
@@ -1433,19 +1391,17 @@ test "a puzzle that staff open isn't skipped if they reset it, or the team then 
 // ## Hints and skips
 
 test "a hint isn't blamed if its puzzle is skipped before its window ends" {
-  with_story(story => {
-    for (age, command) in [
-      (50m, "START cellar Ann"),
-      (45m, "HINT cellar diary Read it"),
-      (44m, "SKIP cellar diary"),
-      (40m, "HINT cellar portrait Look up"),
-      (39m, "HINT cellar portrait Lift it"),
-      (33m, "SKIP cellar portrait"),
-      (31m, "HINT cellar door Push"),
-      (30m, "SKIP cellar door"),
-    ] {
-      expect story.ago(age, command).starts_with("OK")
-    }
+  with_cellar(() => {
+    Story(ago: 50m).tell([
+      (0m, "START cellar Ann"),
+      (5m, "HINT cellar diary Read it"),
+      (6m, "SKIP cellar diary"),
+      (10m, "HINT cellar portrait Look up"),
+      (11m, "HINT cellar portrait Lift it"),
+      (17m, "SKIP cellar portrait"),
+      (19m, "HINT cellar door Push"),
+      (20m, "SKIP cellar door"),
+    ])
 
     expect pages.game().hints.rows() == [
       "5:00 diary undecided Read it",
@@ -1469,13 +1425,11 @@ fn play_while_wrong(by: Duration) {
   restart()
 }
 
-fn Story.wait_until(self, time: Duration) { wait(time - (Clock.monotonic() - @began), jumps: 5) }
-
 test "a clock that was once fast spoils no later game" {
   with_cellar(() => {
     play_while_wrong(2h)
     wait(each(20h, 1m), jumps: 5)
-    (started, story) = (Clock.now(), Story { began: Clock.monotonic() })
+    (started, story) = (Clock.now(), Story(ago: 0s))
     expect host("START cellar Bob") == "OK game 2 playing 0:00"
     for (time, puzzle) in [(5m, "diary"), (10m, "clock"), (15m, "portrait")] {
       story.wait_until(time)
@@ -1484,7 +1438,7 @@ test "a clock that was once fast spoils no later game" {
 
     story.wait_until(25m)
     restart()
-    story.prop(5s - 25m, "safe solved a")
+    story.tell([(24m + 55s, "safe solved")])
 
     page = pages.game()
     expect page.puzzles.row("safe") == "safe 15:00 24:55 9:55 - 0 0 solved"
@@ -1502,9 +1456,9 @@ test "whatever the clock did before, a game keeps true time through every restar
 
     // The game begins before this restart, and is only told after it.
     wait(idle, jumps: 1)
-    (started, story) = (Clock.now(), Story { began: Clock.monotonic() })
+    (started, story) = (Clock.now(), Story(ago: 0s))
     restart()
-    expect story.ago(0s, "START cellar Bob").starts_with("OK")
+    story.tell([(0m, "START cellar Bob")])
 
     var expected: List<Text> = ["{words.moment_text(started)} 0:00 - START Bob"]
     for (playing, down) in [(0s, 0s), (4m, 2m), (5m, 0s)] {
@@ -1515,7 +1469,7 @@ test "whatever the clock did before, a game keeps true time through every restar
       start([])
       sign_in("host")
 
-      (now, played) = (Clock.now(), Clock.monotonic() - story.began)
+      (now, played) = (Clock.now(), story.now())
       expect host("HINT cellar diary Read it").ends_with(" playing {words.clock_text(played)}")
       expected.push("{words.moment_text(now)} {words.clock_text(played)} - HINT diary Read it")
     }
@@ -1548,7 +1502,7 @@ test "whatever fails as the server restarts after a correction, a later game kee
 
     wait(20s)
     sign_in("host")
-    (started, story) = (Clock.now(), Story { began: Clock.monotonic() })
+    (started, story) = (Clock.now(), Story(ago: 0s))
     expect host("START cellar Bob") == "OK game 2 playing 0:00"
     story.wait_until(1m)
     restart()
