@@ -234,6 +234,24 @@ test "a resume that falls to the game before is struck while a start is mended" 
   })
 }
 
+test "a struck start's resume and escape fall to the game before, until it's restored" {
+  with_cellar(() => {
+    Story(ago: 200m).tell([
+      (0m, "START cellar Ann"),
+      (5m, "STOP cellar"),
+      (100m, "START cellar Bob"),
+      (110m, "STOP cellar"),
+      (111m, "RESUME cellar"),
+      (140m, "door solved"),
+    ])
+
+    entry = entry_number("START Bob")
+    expect host("STRIKE cellar {entry}") == "OK game 1 escaped 34:00"
+    expect host("RESTORE cellar {entry}") == "OK game 2 escaped 39:00"
+    expect pages.games().row("1", standing) == "1 stopped 5:00 Ann"
+  })
+}
+
 test "a room whose only start is struck has no game" {
   with_cellar(() => {
     Story(ago: 5m).tell([(0m, "START cellar Ann")])

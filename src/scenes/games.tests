@@ -1,7 +1,7 @@
 // What GAME and GAMES show.
 import server/scenarios
 import ./pages { entry_number }
-import ./running { host, prop, restart, with_cellar, with_study }
+import ./running { cellar, host, prop, restart, with_cellar, with_study }
 import ./story { Story }
 
 with scenarios
@@ -57,6 +57,18 @@ test "a game keeps the design that it started with" {
       == "door - 4:00 - - 0 0 bypassed, without safe"
     expect pages.game("GAME study 2").puzzles.rows() == ["hatch 0:00 - 0:00 - 0 0 unfinished"]
     expect host("GAME study 3").starts_with("ERR game")
+  })
+}
+
+test "a prop that sends a renamed puzzle's old name is accepted and logged, and counts for nothing" {
+  with_cellar(() => {
+    expect host(cellar.replace("diary", "journal")) == "OK version 2"
+    Story(ago: 70m).tell([(0m, "START cellar@2 Ann"), (5m, "diary solved"), (10m, "clock solved")])
+
+    puzzles = pages.game().puzzles
+    expect puzzles.row("journal", "SPENT OUTCOME") == "10:00 unfinished"
+    expect puzzles.row("clock", "OUTCOME") == "bypassed, without journal"
+    expect pages.entries() == ["0:00 - START Ann", "5:00 - solved diary", "10:00 - solved clock"]
   })
 }
 
@@ -211,6 +223,24 @@ test "an alternative that's solved after all keeps its times, and hides no bottl
   })
 }
 
+test "a touch of a puzzle that's no longer needed tries a hint, and starts no work" {
+  with_cellar(() => {
+    Story(ago: 70m).tell([
+      (0m, "START cellar Ann"),
+      (2m, "diary solved"),
+      (3m, "portrait solved"),
+      (5m, "clock solved"),
+      (10m, "safe solved"),
+      (15m, "HINT cellar vent Unscrew it"),
+      (16m, "vent touch"),
+    ])
+
+    page = pages.game()
+    expect page.hints.rows() == ["15:00 vent tried Unscrew it"]
+    expect page.puzzles.row("vent") == "vent 3:00 - 7:00 - 1 0 unfinished"
+  })
+}
+
 test "no time is spent on a puzzle that's only solvable once it isn't needed" {
   with_cellar(() => {
     Story(ago: 70m).tell([
@@ -304,5 +334,24 @@ test "a puzzle that staff open isn't skipped if they reset it, or the team then 
     )
     story.tell([(time, event)])
     expect diary_and_clock() == rows
+  })
+}
+
+test "a puzzle and its clue that staff left open in one stop are skipped at one moment" {
+  with_cellar(() => {
+    story = Story(ago: 49m)
+    story.tell([
+      (0m, "START cellar Ann"),
+      (5m, "STOP cellar"),
+      (8m, "RESUME cellar"),
+      (6m, "clock solved"),
+      (7m, "diary solved"),
+    ])
+
+    story.wait_until(50m)
+    page = pages.game()
+    expect page.puzzles.row("diary") == "diary 0:00 5:00 5:00 - 0 0 skipped"
+    expect page.puzzles.row("clock") == "clock 5:00 5:00 0:00 - 0 0 skipped"
+    expect page.stretches.rows().last() == "5:00 47:00 portrait (bottleneck)"
   })
 }

@@ -3,7 +3,7 @@ import tasks
 import server/scenarios { wait }
 import ../words
 import ./pages { standing }
-import ./running { host, prop, restart, send, sign_in, with_cellar }
+import ./running { cellar, host, prop, restart, send, sign_in, with_cellar }
 import ./story { Story }
 
 with scenarios
@@ -225,6 +225,25 @@ test "a hint from after a backdated start goes to the new game" {
     expect story.playing(2, 10m) == story.host(40m, "START cellar Bob")
     expect pages.game("GAME cellar 2").hints.rows() == ["5:00 diary ignored Read it"]
     expect pages.game("GAME cellar 1").hints.rows().is_empty()
+  })
+}
+
+test "a skip of the exit from after a backdated start lets the new team out" {
+  with_cellar(() => {
+    story = Story(ago: 50m)
+    story.tell([(0m, "START cellar Ann"), (20m, "STOP cellar")])
+    expect story.host(30m, "SKIP cellar door") == "OK game 1 let-out 20:00"
+    expect story.host(25m, "START cellar Bob") == "OK game 2 let-out 5:00"
+    expect pages.games().row("1", standing) == "1 stopped 20:00 Ann"
+  })
+}
+
+test "a start that's backdated by no time gets the version that was just sent" {
+  with_cellar(() => {
+    expect host(cellar.replace("diary", "journal")) == "OK version 2"
+    expect host("AGO 0s START cellar Ann") == "OK game 1 playing 0:00"
+    expect pages.games().rows("VERSION") == ["2"]
+    expect host("AGO 0s START cellar Bob").cut(':').0 == "ERR overlap"
   })
 }
 
