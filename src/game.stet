@@ -2,12 +2,10 @@
 import ./design { Design }
 import ./events { Event }
 import ./game_clock { GameClock, Instant }
+import ./moves { Hint, Move }
 import ./repairs
 import ./timing { Finish, Outcome, Span }
 import ./unneeded
-import ./words { Phrase }
-
-part proofs/game
 
 pub table Status | is_over: Bool | label: Str {
   playing        | false         | "playing"
@@ -21,8 +19,6 @@ pub table Status | is_over: Bool | label: Str {
 pub fn Status.shown(self, is_void: Bool) -> Str {
   if is_void { "void" } else { @label }
 }
-
-pub data Hint { puzzle: Size, at: Instant, text: Phrase }
 
 pub type Game {
   pub readonly status: Status,
@@ -44,13 +40,7 @@ pub type Game {
     every i in 0..j { @hints[i].at <= @hints[j].at }
   }
 
-  claim every times in @touches { are_in_order(times) }
-
-spec fn are_in_order(times: [Instant]) -> Bool {
-  every j in 0..times.size {
-    every i in 0..j { times[i] <= times[j] }
-  }
-}
+  claim every times in @touches { moves.are_in_order(times) }
 
 // The touches from before the puzzle was solvable, which show that it draws teams too soon.
 pub fn Game.early_touches(self, puzzle: Size) -> Size {
@@ -144,41 +134,6 @@ pub fn Game.had_ended(self, at: Instant, plan: Design) -> Bool {
     or (@finishes.last()?.instant() is some(left) and left < at)
 }
 
-// An event that's part of the game.
-data Move { puzzle: Size, at: Instant, action: Action }
-type Action = touch | solve | skip | hint(Phrase)
-
-// Returns none for an event that's staff's, or isn't about one of this design's puzzles. The host
-// can act while the clock is stopped, and the team can't.
-fn move_of(event: Event, plan: Design, clock: GameClock) -> Move? {
-  claim if result is some(move) and move.action is :touch | :solve { clock.is_team_alone(event.at) }
-
-  // What a prop feels while staff may be in the room doesn't count as anything else either.
-  claim if event.what is :touch(_) | :solved(_) and not clock.is_team_alone(event.at) {
-    result is none
-  }
-
-  (name, action) = match event.what {
-    :touch(name) if clock.is_team_alone(event.at) => (name, Action.touch)
-    :solved(name) if clock.is_team_alone(event.at) => (name, Action.solve)
-    :skip(name) => (name, Action.skip)
-    :hint(name, text) => (name, Action.hint(text))
-    :touch(_) | :solved(_) | :reset(_) | :stop | :resume => return none
-  }
-
-  at = clock.instant(event.at)
-  if at.time >= plan.time_limit { return none }
-  Move { puzzle: try plan.position(name), at, action }
-}
-
-fn Move.finish(self) -> Finish {
-  match @action {
-    :solve => :solved(@at)
-    :skip => :skipped(@at)
-    :touch | :hint(_) => :not_yet
-  }
-}
-
 // A prop said that the puzzle was solved at that instant, with the team alone in the room.
 spec fn team_solved(name: Str, at: Instant, clock: GameClock, events: [Event]) -> Bool {
   any event in events {
@@ -211,22 +166,6 @@ spec fn host_skipped(name: Str, at: Instant, clock: GameClock, events: [Event]) 
   any event in events {
     event.what is :skip(puzzle) and puzzle == name and clock.instant(event.at) == at
   }
-}
-
-// The event is a touch of that puzzle at that instant, with the team alone in the room.
-spec fn is_touch(event: Event, puzzle: Int, at: Instant, plan: Design, clock: GameClock) -> Bool {
-  event.what is :touch(name)
-    and plan.position(name) is some(i)
-    and i == puzzle
-    and clock.is_team_alone(event.at)
-    and clock.instant(event.at) == at
-}
-
-spec fn is_hint(event: Event, hint: Hint, plan: Design, clock: GameClock) -> Bool {
-  event.what is :hint(name, text)
-    and plan.position(name) == hint.puzzle
-    and text == hint.text
-    and clock.instant(event.at) == hint.at
 }
 
 // The game hadn't ended before then, not even earlier in the same stop.
@@ -317,75 +256,37 @@ pub fn replay(plan: Design, clock: GameClock, events: [Event]) -> Game {
   // The touches are just the team's, and the hints just the host's, up to the end and once each.
   claim every i in 0..plan.puzzles.size {
     every at: Instant {
-      told = events.count(event => is_touch(event, i, at, plan, clock))
+      told = events.count(event => moves.is_touch(event, i, at, plan, clock))
       result.touches[i].count_of(at) == if is_in_game(at, result, plan) { told } else { 0 }
     }
   }
 
   claim every hint: Hint {
-    told = events.count(event => is_hint(event, hint, plan, clock))
+    told = events.count(event => moves.is_hint(event, hint, plan, clock))
     result.hints.count_of(hint) == if is_in_game(hint.at, result, plan) { told } else { 0 }
   }
 
   claim ends_rightly(result, plan, clock)
 
-  moves = events.filter_map(event => move_of(event, plan, clock))
-  prove every move in moves {
-    move.puzzle < plan.puzzles.size and 0s <= move.at.time < plan.time_limit
-  }
-
-  uncut = first_finishes(moves, plan.puzzles.size, Instant.last_at(forever))
-  (status, end) = ending(plan, clock, uncut)
-  freed = skips_for_staff(plan, clock, events, moves, end)
-  direct = first_finishes(moves, plan.puzzles.size, end)
+  made = moves.of(events, plan, clock)
+  (status, end) = ending(plan, clock, made)
+  freed = skips_for_staff(plan, clock, events, made, end)
+  direct = moves.first_finishes(made, plan.puzzles.size, end)
   finishes = List.filled_by(plan.puzzles.size, i => direct[i].or_earlier_skip(freed[i]))
   outcomes = List.filled_by(plan.puzzles.size, i => {
     timing.judge(plan.puzzles[i], finishes[i], finishes, end.time)
   })
 
-  touches = touch_times(moves, plan.puzzles.size, end)
-  hints = hints_given(moves, end)
-  prove every i in 0..plan.puzzles.size {
-    every at: Instant {
-      told = events.count(event => is_touch(event, i, at, plan, clock))
-      touches[i].count_of(at) == if at <= end and at.time < plan.time_limit { told } else { 0 }
-    }
-  } by {
-    touches_are_told(events, plan, clock, end, i, at)
+  proof moves.each_is_listed_once(events, plan, clock, end)
+  Game {
+    status,
+    end: end.time,
+    hints: moves.hints_given(made, end),
+    touches: moves.touch_times(made, plan.puzzles.size, end),
+    unneeded_since: unneeded.since(plan.puzzles, finishes),
+    finishes,
+    outcomes,
   }
-
-  prove every hint: Hint {
-    hints.count_of(hint)
-      == if hint.at <= end and hint.at.time < plan.time_limit {
-        events.count(event => is_hint(event, hint, plan, clock))
-      } else {
-        0
-      }
-  } by {
-    hints_are_told(events, plan, clock, end, hint)
-  }
-
-  unneeded_since = unneeded.since(plan.puzzles, finishes)
-  Game { status, end: end.time, hints, finishes, outcomes, touches, unneeded_since }
-}
-
-// Each puzzle's earliest finish, up to and including `end`.
-fn first_finishes(moves: [Move], puzzle_count: Size, end: Instant) -> List<Finish> {
-  claim result.size == puzzle_count
-  claim every i, finish in result { finish == cut_off(first_finish(i, moves), end) }
-
-  var finishes = List.filled(puzzle_count, Finish.not_yet)
-  for done, move in moves {
-    invariant every i in 0..puzzle_count {
-      finishes[i] == cut_off(first_finish(i, moves[..done]), end)
-    }
-
-    if move.finish() is :not_yet or move.at > end { continue }
-    if finishes[move.puzzle].instant() is some(first) and first <= move.at { continue }
-    finishes[move.puzzle] = move.finish()
-  }
-
-  finishes
 }
 
 // For each puzzle, when it counts as skipped because staff left it open, up to and including `end`.
@@ -427,6 +328,25 @@ fn skips_for_staff(
   })
 }
 
+spec fn has_solution(puzzle: Int, moves: [Move], end: Instant) -> Bool {
+  any move in moves {
+    move.puzzle == puzzle and move.action is :solve and move.at <= end
+  }
+}
+
+spec fn can_skip_for_staff(
+  puzzle: Int,
+  at: Instant,
+  plan: Design,
+  moves: [Move],
+  end: Instant,
+) -> Bool {
+  puzzle < plan.puzzles.size - 1
+    and at <= end
+    and at.time < plan.time_limit
+    and not has_solution(puzzle, moves, end)
+}
+
 fn solved_by_team(moves: [Move], puzzle_count: Size, end: Instant) -> List<Bool> {
   claim result.size == puzzle_count
   claim every i, is_solved in result { is_solved == has_solution(i, moves, end) }
@@ -439,43 +359,10 @@ fn solved_by_team(moves: [Move], puzzle_count: Size, end: Instant) -> List<Bool>
   solved
 }
 
-fn touch_times(moves: [Move], puzzle_count: Size, end: Instant) -> List<List<Instant>> {
-  claim result.size == puzzle_count and every times in result { are_in_order(times) }
-  claim every i in 0..puzzle_count { is_permutation(result[i], touches_of(i, moves, end)) }
-
-  var touches = List.filled(puzzle_count, List<Instant>())
-  for done, move in moves {
-    invariant every i in 0..puzzle_count { touches[i] == touches_of(i, moves[..done], end) }
-
-    if move.action is :touch and move.at <= end { touches[move.puzzle].push(move.at) }
-  }
-
-  for edit times in touches { times.sort() }
-
-  touches
-}
-
-fn hints_given(moves: [Move], end: Instant) -> List<Hint> {
-  claim every hint in result {
-    hint.at <= end and any move in moves { move.puzzle == hint.puzzle }
-  }
-
-  claim is_permutation(result, hints_of(moves, end))
-  claim every j in 0..result.size {
-    every i in 0..j { result[i].at <= result[j].at }
-  }
-
-  var hints = List<Hint>()
-  for move in moves {
-    if move.action is :hint(text) and move.at <= end {
-      hints.push(Hint { puzzle: move.puzzle, at: move.at, text })
-    }
-  }
-
-  hints.sorted_by(hint => hint.at)
-}
-
-fn ending(plan: Design, clock: GameClock, finishes: [Finish]) -> (Status, Instant) {
+// Only the exit and the clock decide this, so it's known before the other puzzles' finishes, which
+// count up to it.
+fn ending(plan: Design, clock: GameClock, made: [Move]) -> (Status, Instant) {
+  finishes = moves.first_finishes(made, plan.puzzles.size, Instant.last_at(forever))
   match finishes[plan.puzzles.size - 1] {
     :solved(at) => return (:escaped, at)
     :skipped(at) => return (:let_out, at)

@@ -1,7 +1,8 @@
 // What came of each hint.
 import ./design { Design }
-import ./game { Game, Hint }
+import ./game { Game }
 import ./game_clock { Instant }
+import ./moves { Hint }
 import ./timing { Finish }
 
 pub table Verdict | label: Str  | led_nowhere: Bool {

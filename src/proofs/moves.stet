@@ -1,5 +1,5 @@
 // Lemmas about a game's moves.
-part of game
+part of moves
 
 spec fn first_finish(puzzle: Int, moves: [Move]) -> Finish {
   claim result is :not_yet
@@ -18,25 +18,6 @@ spec fn first_finish(puzzle: Int, moves: [Move]) -> Finish {
 
 spec fn cut_off(finish: Finish, end: Instant) -> Finish {
   if finish.instant() is some(at) and at > end { :not_yet } else { finish }
-}
-
-spec fn has_solution(puzzle: Int, moves: [Move], end: Instant) -> Bool {
-  any move in moves {
-    move.puzzle == puzzle and move.action is :solve and move.at <= end
-  }
-}
-
-spec fn can_skip_for_staff(
-  puzzle: Int,
-  at: Instant,
-  plan: Design,
-  moves: [Move],
-  end: Instant,
-) -> Bool {
-  puzzle < plan.puzzles.size - 1
-    and at <= end
-    and at.time < plan.time_limit
-    and not has_solution(puzzle, moves, end)
 }
 
 spec fn touches_of(puzzle: Int, moves: [Move], end: Instant) -> List<Instant> {
