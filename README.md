@@ -128,7 +128,7 @@ If you strike a `START` whose game had a `RESUME`, that falls to the game before
 
 **Staff.** Touches and solutions count only while a game's clock runs. It stops at `STOP` and at any prop's `reset`, and the game is over when the exit is finished or the time limit is reached. Every time in the figures is on that clock.
 
-**A lock that staff free.** A puzzle that says `solved` while the clock stands still counts as skipped at the `RESUME` that ends that stop. It doesn't if it's reset later in that stop, if the team solves it afterward, or if it's the exit, since staff may come in by that. With no `RESUME`, nothing is skipped. `LOG` shows just the solution, as `staff`.
+**Left open.** Staff may open a puzzle for the team, as when its lock jams. So one that says `solved` while the clock stands still counts as skipped at the `RESUME` that ends that stop. It doesn't if it's reset later in that stop, if the team solves it afterward, or if it's the exit, since staff may come in by that. With no `RESUME`, nothing is skipped. `LOG` shows just the solution, as `staff`.
 
 The server can't tell that from a test of the prop. If staff test one, and it sends no `reset`, its puzzle shows as skipped unless the team goes on to solve it. That also starts the clocks of what it unlocks, and can hide a real shortcut. Strike the solution, and each repeat of it, to undo the skip.
 
@@ -228,6 +228,6 @@ The first start on data from before `LOG` indexes the entries, which took under 
 ## The source
 
 - `main` starts `props` (UDP) and `talk` (TCP, with `protocol`, `commands` and `queries`), which share `state`.
-- `design`, `game_clock`, `repairs`, `timing`, `unneeded` and `game` work out a game, and `stretches`, `hints`, `figures` and `report` draw conclusions. None of them does any input or output.
+- `design`, `game_clock`, `moves`, `left_open`, `timing`, `unneeded` and `game` work out a game, and `stretches`, `hints`, `figures` and `report` draw conclusions. None of them does any input or output.
 - `src/proofs` has the lemmas of the modules with the same names.
 - `game_view`, `game_log` and `report_view` lay out the answers.

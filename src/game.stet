@@ -2,8 +2,8 @@
 import ./design { Design }
 import ./events { Event }
 import ./game_clock { GameClock, Instant }
+import ./left_open
 import ./moves { Hint, Move }
-import ./repairs
 import ./timing { Finish, Outcome, Span }
 import ./unneeded
 
@@ -223,7 +223,7 @@ pub fn replay(plan: Design, clock: GameClock, events: [Event]) -> Game {
           or (i < plan.puzzles.size - 1
             and not is_ever_solved(i, result, plan, clock, events)
             and any resumed: Moment {
-              repairs.was_left_open(name, resumed, events, clock) and clock.instant(resumed) == at
+              left_open.was_left_open(name, resumed, events, clock) and clock.instant(resumed) == at
             }))
     }
   }
@@ -232,8 +232,8 @@ pub fn replay(plan: Design, clock: GameClock, events: [Event]) -> Game {
   claim every i in 0..plan.puzzles.size - 1 {
     every resumed: Moment {
       name = plan.puzzles[i].name
-      if repairs.was_left_open(name, resumed, events, clock)
-          and not repairs.is_reset_at(name, resumed, events)
+      if left_open.was_left_open(name, resumed, events, clock)
+          and not left_open.is_reset_at(name, resumed, events)
           and is_in_game(clock.instant(resumed), result, plan)
           and not is_ever_solved(i, result, plan, clock, events) {
         result.finishes[i].instant() is some(first) and first <= clock.instant(resumed)
@@ -270,9 +270,8 @@ pub fn replay(plan: Design, clock: GameClock, events: [Event]) -> Game {
 
   made = moves.of(events, plan, clock)
   (status, end) = ending(plan, clock, made)
-  freed = skips_for_staff(plan, clock, events, made, end)
-  direct = moves.first_finishes(made, plan.puzzles.size, end)
-  finishes = List.filled_by(plan.puzzles.size, i => direct[i].or_earlier_skip(freed[i]))
+  solved_or_skipped = moves.first_finishes(made, plan.puzzles.size, end)
+  finishes = left_open.with_skips(solved_or_skipped, plan, clock, events, made, end)
   outcomes = List.filled_by(plan.puzzles.size, i => {
     timing.judge(plan.puzzles[i], finishes[i], finishes, end.time)
   })
@@ -289,78 +288,8 @@ pub fn replay(plan: Design, clock: GameClock, events: [Event]) -> Game {
   }
 }
 
-// For each puzzle, when it counts as skipped because staff left it open, up to and including `end`.
-fn skips_for_staff(
-  plan: Design,
-  clock: GameClock,
-  events: [Event],
-  moves: [Move],
-  end: Instant,
-) -> List<Instant?> {
-  claim result.size == plan.puzzles.size
-  claim every i, skip in result {
-    if skip is some(at) {
-      can_skip_for_staff(i, at, plan, moves, end) and any resumed: Moment {
-        repairs.was_left_open(plan.puzzles[i].name, resumed, events, clock)
-          and clock.instant(resumed) == at
-      }
-    }
-  }
-
-  claim every i, skip in result {
-    every resumed: Moment {
-      name = plan.puzzles[i].name
-      if repairs.was_left_open(name, resumed, events, clock)
-          and not repairs.is_reset_at(name, resumed, events)
-          and can_skip_for_staff(i, clock.instant(resumed), plan, moves, end) {
-        skip is some(first) and first <= clock.instant(resumed)
-      }
-    }
-  }
-
-  left_open = repairs.left_open(events, clock)
-  solved = solved_by_team(moves, plan.puzzles.size, end)
-  List.filled_by(plan.puzzles.size, i => {
-    // Staff may come in by the exit, and may only have been testing what the team then solves.
-    if i == plan.puzzles.size - 1 or solved[i] { return none }
-    at = clock.instant(try left_open.get(plan.puzzles[i].name))
-    if at <= end and at.time < plan.time_limit { some(at) } else { none }
-  })
-}
-
-spec fn has_solution(puzzle: Int, moves: [Move], end: Instant) -> Bool {
-  any move in moves {
-    move.puzzle == puzzle and move.action is :solve and move.at <= end
-  }
-}
-
-spec fn can_skip_for_staff(
-  puzzle: Int,
-  at: Instant,
-  plan: Design,
-  moves: [Move],
-  end: Instant,
-) -> Bool {
-  puzzle < plan.puzzles.size - 1
-    and at <= end
-    and at.time < plan.time_limit
-    and not has_solution(puzzle, moves, end)
-}
-
-fn solved_by_team(moves: [Move], puzzle_count: Size, end: Instant) -> List<Bool> {
-  claim result.size == puzzle_count
-  claim every i, is_solved in result { is_solved == has_solution(i, moves, end) }
-
-  var solved = List.filled(puzzle_count, false)
-  for move in moves {
-    if move.action is :solve and move.at <= end { solved[move.puzzle] = true }
-  }
-
-  solved
-}
-
-// Only the exit and the clock decide this, so it's known before the other puzzles' finishes, which
-// count up to it.
+// The other puzzles' finishes only count up to the end, so it has to be found first. It can be,
+// since only the clock and the exit decide it, and staff can't leave the exit open.
 fn ending(plan: Design, clock: GameClock, made: [Move]) -> (Status, Instant) {
   finishes = moves.first_finishes(made, plan.puzzles.size, Instant.last_at(forever))
   match finishes[plan.puzzles.size - 1] {

@@ -314,15 +314,15 @@ test "whatever staff open or reset during a stop gives the model's game" (
   before: List<Told>,
   after: List<Told>,
 ) {
-  var repair: List<Told> = [
+  var stop: List<Told> = [
     Told { minute: 4, kind: :stop, puzzle: 0, is_repeated: false },
     Told { minute: 6, kind: :resume, puzzle: 0, is_repeated: false },
   ]
   for puzzle in opened {
-    repair.push(Told { minute: 5, kind: :solved, puzzle, is_repeated: true })
+    stop.push(Told { minute: 5, kind: :solved, puzzle, is_repeated: true })
   }
 
-  expect_agreement(needs, before.map(near_the_stop) + repair + after.map(near_the_stop))
+  expect_agreement(needs, before.map(near_the_stop) + stop + after.map(near_the_stop))
 }
 
 fn near_the_stop(told: Told) -> Told { Told { ..told, minute: 4 + told.minute % 5 } }

@@ -2,7 +2,7 @@
 import ./design { Puzzle, Route }
 import ./game_clock { Instant, kickoff }
 
-// How a puzzle was first finished. It's skipped if the host or staff let the team past it.
+// How a puzzle was first finished. It's skipped by the host, or because staff left it open.
 pub type Finish = not_yet | solved(at: Instant) | skipped(at: Instant)
 
 pub fn Finish.instant(self) -> Instant? {
@@ -10,11 +10,6 @@ pub fn Finish.instant(self) -> Instant? {
     :solved(at) | :skipped(at) => at
     :not_yet => none
   }
-}
-
-pub fn Finish.or_earlier_skip(self, skip: Instant?) -> Finish {
-  at = skip else return self
-  if @instant() is some(first) and first <= at { self } else { :skipped(at) }
 }
 
 // A time in which a puzzle was solvable and not finished. It includes `from`, and not `to`.

@@ -2,7 +2,7 @@
 """Runs the built server on real sockets: the demo, the largest design, a flood, corrections and a kill.
 
 To try other sizes by hand, set GAMES, TOUCHES for each puzzle of the flooded game, and MISFIRES
-for each puzzle of the games that are corrected and repaired.
+for each puzzle of the game that's corrected and the one that staff leave open.
 """
 import concurrent.futures
 import os
@@ -128,7 +128,7 @@ def correct_a_long_log(console):
     assert console.ask("VOID attic 1") == "OK game 1 void 1440:00"
 
 
-def resume_after_a_long_repair(console):
+def resume_with_puzzles_left_open(console):
     """In one stop, every prop keeps saying that it's solved, and every other one is then reset."""
     console.ask(largest_design("shed"))
     start = time.monotonic() - 25 * 3600
@@ -189,7 +189,7 @@ try:
     flood_one_game(Console())
     play_many_games(Console())
     correct_a_long_log(Console())
-    resume_after_a_long_repair(Console())
+    resume_with_puzzles_left_open(Console())
     server.kill()
     server.wait()
 

@@ -268,7 +268,7 @@ test "no time is spent on a puzzle that's only solvable once it isn't needed" {
 // ## Puzzles that staff left open
 
 // The diary and the door say that they're solved during a stop, and the team then solves the clock.
-fn tell_freed_diary() -> Story {
+fn tell_diary_left_open() -> Story {
   story = Story(ago: 50m)
   story.tell([
     (0m, "START cellar Ann"),
@@ -287,7 +287,7 @@ fn diary_and_clock() -> List<Text> {
   [puzzles.row("diary"), puzzles.row("clock")]
 }
 
-const freed_diary: List<Text> = [
+const skipped_diary: List<Text> = [
   "diary 0:00 5:00 5:00 - 0 0 skipped",
   "clock 5:00 10:00 5:00 - 0 0 solved",
 ]
@@ -299,8 +299,8 @@ const missed_diary: List<Text> = [
 
 test "a puzzle that staff open in a stop is skipped, and the next one is no shortcut" {
   with_cellar(() => {
-    story = tell_freed_diary()
-    expect diary_and_clock() == freed_diary
+    story = tell_diary_left_open()
+    expect diary_and_clock() == skipped_diary
     expect pages.game().puzzles.row("door") == "door - - - - 0 0 locked"
     expect pages.report().shortcuts.rows().is_empty()
     expect pages.entries() == [
@@ -316,16 +316,16 @@ test "a puzzle that staff open in a stop is skipped, and the next one is no shor
     expect story.playing(1, 47m) == host("STRIKE cellar {entry}")
     expect diary_and_clock() == missed_diary
     expect story.playing(1, 47m) == host("RESTORE cellar {entry}")
-    expect diary_and_clock() == freed_diary
+    expect diary_and_clock() == skipped_diary
   })
 }
 
 test "a puzzle that staff open isn't skipped if they reset it, or the team then solves it" {
   with_cellar(() => {
-    story = tell_freed_diary()
+    story = tell_diary_left_open()
     (time, event, rows) = each<(Duration, Str, List<Text>)>(
       (7m, "diary reset", missed_diary),
-      (7m, "portrait reset", freed_diary),
+      (7m, "portrait reset", skipped_diary),
       (
         11m,
         "diary solved",

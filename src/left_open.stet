@@ -1,9 +1,14 @@
-// Which puzzles staff left open for the team, as when they free a jammed lock during a stop.
+// The whole rule for a puzzle that staff left open for the team, as when they free a jammed lock
+// during a stop. It counts as skipped at the resume that ends that stop. It doesn't if it's reset
+// later in the stop, if the team solves it after all, or if it's the exit.
+import ./design { Design }
 import ./events { Event }
-import ./game_clock { GameClock }
+import ./game_clock { GameClock, Instant }
+import ./moves { Move }
+import ./timing { Finish }
 import ./words { Name }
 
-part proofs/repairs
+part proofs/left_open
 
 // The event settles whether an earlier solution by staff leaves that puzzle open.
 spec fn is_decisive(event: Event, name: Str) -> Bool {
@@ -31,8 +36,75 @@ pub spec fn is_reset_at(name: Str, at: Moment, events: [Event]) -> Bool {
   }
 }
 
+// Each puzzle's first finish up to and including `end`, once what staff left open is skipped.
+// `finishes` has the team's solutions and the host's skips, which stand unless they came later.
+pub fn with_skips(
+  finishes: [Finish],
+  plan: Design,
+  clock: GameClock,
+  events: [Event],
+  moves: [Move],
+  end: Instant,
+) -> List<Finish> {
+  found = skips(plan, clock, events, moves, end)
+  List.filled_by(plan.puzzles.size, i => {
+    at = found[i] else return finishes[i]
+    if finishes[i].instant() is some(first) and first <= at { finishes[i] } else { :skipped(at) }
+  })
+}
+
+// For each puzzle, when it counts as skipped because staff left it open, up to and including `end`.
+fn skips(
+  plan: Design,
+  clock: GameClock,
+  events: [Event],
+  moves: [Move],
+  end: Instant,
+) -> List<Instant?> {
+  claim result.size == plan.puzzles.size
+  claim every i, skip in result {
+    if skip is some(at) {
+      can_be_skipped(i, at, plan, moves, end) and any resumed: Moment {
+        was_left_open(plan.puzzles[i].name, resumed, events, clock) and clock.instant(resumed) == at
+      }
+    }
+  }
+
+  claim every i, skip in result {
+    every resumed: Moment {
+      name = plan.puzzles[i].name
+      if was_left_open(name, resumed, events, clock)
+          and not is_reset_at(name, resumed, events)
+          and can_be_skipped(i, clock.instant(resumed), plan, moves, end) {
+        skip is some(first) and first <= clock.instant(resumed)
+      }
+    }
+  }
+
+  resumes = resumes_by_name(events, clock)
+  solved = solved_by_team(moves, plan.puzzles.size, end)
+  List.filled_by(plan.puzzles.size, i => {
+    // Staff may come in by the exit, and may only have been testing what the team then solves.
+    if i == plan.puzzles.size - 1 or solved[i] { return none }
+    at = clock.instant(try resumes.get(plan.puzzles[i].name))
+    if at <= end and at.time < plan.time_limit { some(at) } else { none }
+  })
+}
+
+fn solved_by_team(moves: [Move], puzzle_count: Size, end: Instant) -> List<Bool> {
+  claim result.size == puzzle_count
+  claim every i, is_solved in result { is_solved == has_solution(i, moves, end) }
+
+  var solved = List.filled(puzzle_count, false)
+  for move in moves {
+    if move.action is :solve and move.at <= end { solved[move.puzzle] = true }
+  }
+
+  solved
+}
+
 // For each puzzle, the first resume at which it had been left open.
-pub fn left_open(events: [Event], clock: GameClock) -> Map<Name, Moment> {
+fn resumes_by_name(events: [Event], clock: GameClock) -> Map<Name, Moment> {
   claim every name: Name {
     if result.get(name) is some(resumed) { was_left_open(name, resumed, events, clock) }
   }

@@ -1,5 +1,24 @@
-// What the steps of a repair mean, by their positions.
-part of repairs
+// What the inner claims mean, and a lemma about the steps.
+part of left_open
+
+spec fn has_solution(puzzle: Int, moves: [Move], end: Instant) -> Bool {
+  any move in moves {
+    move.puzzle == puzzle and move.action is :solve and move.at <= end
+  }
+}
+
+spec fn can_be_skipped(
+  puzzle: Int,
+  at: Instant,
+  plan: Design,
+  moves: [Move],
+  end: Instant,
+) -> Bool {
+  puzzle < plan.puzzles.size - 1
+    and at <= end
+    and at.time < plan.time_limit
+    and not has_solution(puzzle, moves, end)
+}
 
 spec fn are_in_order(steps: [Event]) -> Bool {
   every j in 0..steps.size {
