@@ -228,6 +228,6 @@ The first start on data from before `LOG` indexes the entries, which took under 
 ## The source
 
 - `main` starts `props` (UDP) and `talk` (TCP, with `protocol`, `commands` and `queries`), which share `state`.
-- `design`, `game_clock`, `moves`, `left_open`, `timing`, `unneeded` and `game` work out a game, and `stretches`, `hints`, `figures` and `report` draw conclusions. None of them does any input or output.
+- `design`, `game_clock`, `moves`, `left_open`, `timing`, `unneeded` and `game` work out a game, and `effort`, `stretches`, `hints`, `figures` and `report` draw conclusions. None of them does any input or output.
 - `src/proofs` has the lemmas of the modules with the same names.
 - `game_view`, `game_log` and `report_view` lay out the answers.

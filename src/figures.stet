@@ -1,4 +1,5 @@
 // One puzzle's figures over many games.
+import ./effort { Effort }
 import ./timing { Outcome }
 
 // The time by which half of the teams that reached a puzzle had solved it. A team that didn't
@@ -6,17 +7,10 @@ import ./timing { Outcome }
 // range.
 pub data Median { at_least: Duration, at_most: Duration? }
 
-pub data Figures {
-  solved: Size,
-  bypassed: Size,
-  unfinished: Size,
-  skipped: Size,
-  locked: Size,
-  median: Median?,  // It's none if no team ever had the puzzle open.
-}
+pub data Counts { solved: Size, bypassed: Size, unfinished: Size, skipped: Size, locked: Size }
 
 // `outcomes` has one for each game.
-pub fn of(outcomes: [Outcome]) -> Figures {
+pub fn counts(outcomes: [Outcome]) -> Counts {
   // Every game is counted once, and an unfinished one as unfinished.
   claim result.solved + result.bypassed + result.unfinished + result.skipped + result.locked
     == outcomes.size
@@ -25,90 +19,75 @@ pub fn of(outcomes: [Outcome]) -> Figures {
   claim result.unfinished == outcomes.count(outcome => outcome is :unfinished(_))
   claim result.skipped == outcomes.count(outcome => outcome is :skipped(_))
   claim result.locked == outcomes.count(outcome => outcome is :locked)
-  claim result.median == median(outcomes)
 
-  var figures = Figures {
-    solved: 0,
-    bypassed: 0,
-    unfinished: 0,
-    skipped: 0,
-    locked: 0,
-    median: median(outcomes),
-  }
-
+  var found = Counts { solved: 0, bypassed: 0, unfinished: 0, skipped: 0, locked: 0 }
   for outcome in outcomes {
     match outcome {
-      :solved(_) => figures.solved += 1
-      :bypassed(_) => figures.bypassed += 1
-      :unfinished(_) => figures.unfinished += 1
-      :skipped(_) => figures.skipped += 1
-      :locked => figures.locked += 1
+      :solved(_) => found.solved += 1
+      :bypassed(_) => found.bypassed += 1
+      :unfinished(_) => found.unfinished += 1
+      :skipped(_) => found.skipped += 1
+      :locked => found.locked += 1
     }
   }
 
-  figures
+  found
 }
 
-spec fn reached(outcomes: [Outcome]) -> Int {
-  outcomes.count(outcome => outcome.span() is not none)
-}
+// `efforts` has one for each team that had the puzzle open, or for each that worked on it.
+pub fn median(efforts: [Effort]) -> Median? {
+  claim (result is none) == (efforts.size == 0)
 
-pub fn median(outcomes: [Outcome]) -> Median? {
-  claim (result is none) == (reached(outcomes) == 0)
-
-  // Of all the teams that had the puzzle open, finished or not, half solved it within `at_most`,
-  // and fewer than half spent less than `at_least` on it.
+  // Of all those teams, finished or not, half solved it within `at_most`, and fewer than half
+  // spent less than `at_least` on it.
   claim if result is some(range) and range.at_most is some(most) {
-    2 * outcomes.count(outcome => outcome is :solved(span) and span.length() <= most)
-      >= reached(outcomes)
+    2 * efforts.count(effort => effort.is_solved and effort.length() <= most) >= efforts.size
   }
 
   claim if result is some(range) {
-    2 * outcomes.count(outcome => outcome.span() is some(span) and span.length() < range.at_least)
-      < reached(outcomes)
+    2 * efforts.count(effort => effort.length() < range.at_least) < efforts.size
   }
 
   // The range is no wider than it has to be.
   claim if result is some(range) {
-    2 * outcomes.count(outcome => outcome.span() is some(span) and span.length() <= range.at_least)
-      >= reached(outcomes)
+    2 * efforts.count(effort => effort.length() <= range.at_least) >= efforts.size
   }
 
   claim if result is some(range) {
     match range.at_most {
-      some(most) => 2 * outcomes.count(outcome => outcome is :solved(span) and span.length() < most)
-        < reached(outcomes)
-      none => 2 * outcomes.count(outcome => outcome is :solved(_)) < reached(outcomes)
+      some(most) =>
+        2 * efforts.count(effort => effort.is_solved and effort.length() < most) < efforts.size
+      none => 2 * efforts.count(effort => effort.is_solved) < efforts.size
     }
   }
 
-  spent = outcomes.filter_map(outcome => outcome.span()?.length())
-  if spent.is_empty() { return none }
+  if efforts.is_empty() { return none }
 
-  solving_times = outcomes.filter_map(solving_time)
-  middle = (spent.size - 1) / 2
-  at_least = at_rank(spent, middle)
-  proof counts_agree(outcomes, at_least)
+  times = efforts.map(effort => effort.length())
+  solving_times = efforts.filter_map(solving_time)
+  middle = (times.size - 1) / 2
+  at_least = at_rank(times, middle)
+  proof counts_agree(efforts, at_least)
   if middle >= solving_times.size { return Median { at_least, at_most: none } }
 
   at_most = at_rank(solving_times, middle)
-  proof counts_agree(outcomes, at_most)
+  proof counts_agree(efforts, at_most)
   Median { at_least, at_most }
 }
 
-// Counting the times comes to the same as counting the outcomes that they're taken from.
-proof fn counts_agree(outcomes: [Outcome], limit: Duration) {
-  claim outcomes.filter_map(solving_time).count(time => time <= limit)
-    == outcomes.count(outcome => outcome is :solved(span) and span.length() <= limit)
-  claim outcomes.filter_map(outcome => outcome.span()?.length()).count(time => time < limit)
-    == outcomes.count(outcome => outcome.span() is some(span) and span.length() < limit)
-  claim outcomes.filter_map(solving_time).count(time => time < limit)
-    == outcomes.count(outcome => outcome is :solved(span) and span.length() < limit)
-  claim outcomes.filter_map(outcome => outcome.span()?.length()).count(time => time <= limit)
-    == outcomes.count(outcome => outcome.span() is some(span) and span.length() <= limit)
-  claim outcomes.filter_map(solving_time).size == outcomes.count(outcome => outcome is :solved(_))
+// Counting the times comes to the same as counting the efforts that they're taken from.
+proof fn counts_agree(efforts: [Effort], limit: Duration) {
+  claim efforts.filter_map(solving_time).count(time => time <= limit)
+    == efforts.count(effort => effort.is_solved and effort.length() <= limit)
+  claim efforts.map(effort => effort.length()).count(time => time < limit)
+    == efforts.count(effort => effort.length() < limit)
+  claim efforts.filter_map(solving_time).count(time => time < limit)
+    == efforts.count(effort => effort.is_solved and effort.length() < limit)
+  claim efforts.map(effort => effort.length()).count(time => time <= limit)
+    == efforts.count(effort => effort.length() <= limit)
+  claim efforts.filter_map(solving_time).size == efforts.count(effort => effort.is_solved)
 
-  if outcomes.size > 0 { counts_agree(outcomes[..outcomes.size - 1], limit) }
+  if efforts.size > 0 { counts_agree(efforts[..efforts.size - 1], limit) }
 }
 
 // The shortest time has rank 0.
@@ -122,6 +101,6 @@ fn at_rank(times: [Duration], rank: Size) -> Duration {
   found
 }
 
-fn solving_time(outcome: Outcome) -> Duration? {
-  if outcome is :solved(span) { span.length() } else { none }
+fn solving_time(effort: Effort) -> Duration? {
+  if effort.is_solved { effort.length() } else { none }
 }

@@ -1,15 +1,12 @@
-import ./study { at }
-import ./timing { Span }
-
-fn solved(time: Duration) -> Outcome { :solved(Span { from: 1m, to: 1m + time }) }
-fn unfinished(time: Duration) -> Outcome { :unfinished(Span { from: 1m, to: 1m + time }) }
+fn solved(time: Duration) -> Effort { Effort { from: 1m, to: 1m + time, is_solved: true } }
+fn unfinished(time: Duration) -> Effort { Effort { ..solved(time), is_solved: false } }
 
 expect median([solved(9m), solved(1m), solved(4m)]) == Median { at_least: 4m, at_most: 4m }
 expect median([solved(9m), solved(4m)]) == Median { at_least: 4m, at_most: 4m }
-expect median([:locked, :bypassed(at(1m)), :skipped(none)]) is none
+expect median([]) is none
 
 test "teams that didn't finish don't make a puzzle look easy" {
-  expect median([solved(1m), unfinished(20m), :skipped(Span { from: 0s, to: 30m })])
+  expect median([solved(1m), unfinished(20m), unfinished(30m)])
     == Median { at_least: 20m, at_most: none }
   expect median([solved(1m), solved(8m), unfinished(20m)]) == Median { at_least: 8m, at_most: 8m }
   expect median([solved(1m), solved(8m), unfinished(2m)]) == Median { at_least: 2m, at_most: 8m }
@@ -22,7 +19,7 @@ test "the median that teams would have had with time to spare is in the range" (
   others: List<Team>,
 ) {
   teams = [first] + others
-  outcomes = teams.map(team => {
+  efforts = teams.map(team => {
     if team.needs <= team.has { solved(1s * team.needs) } else { unfinished(1s * team.has) }
   })
 
@@ -31,6 +28,6 @@ test "the median that teams would have had with time to spare is in the range" (
     .filter(time => 2 * teams.count(team => team.needs <= time) >= teams.size)
     .min()
   expect truth is some(seconds)
-    and median(outcomes) is some(range)
+    and median(efforts) is some(range)
     and range.at_least <= 1s * seconds <= (range.at_most else forever)
 }

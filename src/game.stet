@@ -4,7 +4,7 @@ import ./events { Event }
 import ./game_clock { GameClock, Instant }
 import ./left_open
 import ./moves { Hint, Move }
-import ./timing { Finish, Outcome, Span }
+import ./timing { Finish, Outcome }
 import ./unneeded
 
 pub table Status | is_over: Bool | label: Str {
@@ -33,6 +33,10 @@ pub type Game {
 }
   claim @finishes.size == @outcomes.size == @touches.size == @unneeded_since.size
   claim 0s <= @end <= design.max_length
+  claim every outcome in @outcomes {
+    if outcome.span() is some(span) { span.from <= span.to }
+  }
+
   claim every hint in @hints { hint.puzzle < @outcomes.size and hint.at.time <= @end }
 
   // The hints are in order, and so are each puzzle's touches.
@@ -46,83 +50,6 @@ pub type Game {
 pub fn Game.early_touches(self, puzzle: Size) -> Size {
   locked_until = @outcomes[puzzle].span()?.from else @finishes[puzzle].instant()?.time else forever
   @touches[puzzle].count(touch => touch.time < locked_until)
-}
-
-// The puzzle's outcome as the figures time it. One that's never finished may stay open to the end,
-// but it's only timed while it's needed.
-pub fn Game.spent(self, puzzle: Size) -> Outcome {
-  claim match @outcomes[puzzle] {
-    :unfinished(open) => result is :unfinished(span)
-      and span.from == open.from
-      and every time: Duration {
-        (span.from <= time < span.to)
-          == (open.from <= time < open.to and unneeded.is_needed(@unneeded_since[puzzle], time))
-      }
-      and if open.from <= open.to { span.from <= span.to <= open.to }
-    else => result == @outcomes[puzzle]
-  }
-
-  outcome = @outcomes[puzzle]
-  :unfinished(open) = outcome else return outcome
-  unneeded_at = @unneeded_since[puzzle] else return outcome
-  :unfinished(Span { from: open.from, to: max(open.from, min(unneeded_at.time, open.to)) })
-}
-
-// The same, timed from the first touch in that time. It's none without one.
-pub fn Game.worked(self, puzzle: Size) -> Outcome? {
-  claim (result is not none) == any touch in @touches[puzzle] { @can_start_work(puzzle, touch) }
-
-  // It begins with the earliest touch that can start it, and ends when and how the time spent did.
-  claim if result is some(work) {
-    work.span() is some(span)
-      and (any touch in @touches[puzzle] {
-        touch.time == span.from and @can_start_work(puzzle, touch)
-      })
-      and every touch in @touches[puzzle] {
-        if @can_start_work(puzzle, touch) { span.from <= touch.time }
-      }
-  }
-
-  claim if result is some(work) {
-    match @spent(puzzle) {
-      :solved(whole) => work is :solved(span) and span.to == whole.to
-      :unfinished(whole) => work is :unfinished(span) and span.to == whole.to
-      :skipped(whole) => work is :skipped(some(span)) and whole?.to == span.to
-      :bypassed(_) | :locked => false
-    }
-  }
-
-  // No team is timed on a puzzle that it couldn't have solved, and no time is negative.
-  claim if result?.span() is some(span) {
-    @spent(puzzle).span() is some(whole) and whole.from <= span.from <= span.to <= whole.to
-  }
-
-  open = try @outcomes[puzzle].span()
-  touches = @touches[puzzle]
-  first = try touches.get(touches.partition_point(touch => touch.time < open.from))
-  is_too_late = @unneeded_since[puzzle] is some(unneeded_at) and unneeded_at < first
-  from = first.time
-
-  // A touch with the same reading as a skip comes after it.
-  match @spent(puzzle) {
-    :solved(Span { to, .. }) if from <= to => :solved(Span { from, to })
-    :unfinished(Span { to, .. }) if from <= open.to and not is_too_late =>
-      :unfinished(Span { from, to })
-    :skipped(some(Span { to, .. })) if from < to => :skipped(Span { from, to })
-    else => none
-  }
-}
-
-// The puzzle was solvable at that reading, and hadn't been finished before the touch. If it never
-// was, it hadn't stopped being needed before the touch either.
-spec fn Game.can_start_work(self, puzzle: Size, touch: Instant) -> Bool {
-  match @outcomes[puzzle] {
-    :solved(span) => span.from <= touch.time <= span.to
-    :unfinished(span) => span.from <= touch.time <= span.to
-      and not (@unneeded_since[puzzle] is some(at) and at < touch)
-    :skipped(some(span)) => span.from <= touch.time < span.to
-    :skipped(none) | :bypassed(_) | :locked => false
-  }
 }
 
 // What happens at the very instant that the exit is finished is still part of the game.

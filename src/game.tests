@@ -79,82 +79,6 @@ test "events may be in any order" {
   expect played.hints.map(hint => hint.at.time) == [2m, 7m]
 }
 
-// ## How long a team worked
-
-test "an early touch starts no work, and the first one once the puzzle is solvable does" {
-  early: List<(Duration, Happening)> = [(5m - 1us, :touch("vent")), (5m, :solved("portrait"))]
-  expect play(early + [(12m, :solved("vent"))]).worked(vent) is none
-
-  from = each(5m, 8m, 12m)
-  expect play(early + [(from, :touch("vent")), (12m, :solved("vent"))]).worked(vent)
-    == :solved(Span { from, to: 12m })
-}
-
-test "no work is timed on a puzzle that's locked, bypassed or skipped while it's locked" {
-  last = each<Happening>(:touch("vent"), :solved("vent"), :skip("vent"))
-  expect play([(2m, :touch("vent")), (5m, last), (5m, :touch("vent"))]).worked(vent) is none
-}
-
-test "a touch after a solution starts no work, and nor does one at the moment of a skip" {
-  expect play([(5m, :solved("diary")), (5m + 1us, :touch("diary"))]).worked(diary) is none
-  expect play([(5m, :touch("diary")), (5m, :skip("diary"))]).worked(diary) is none
-  expect play([(5m - 1us, :touch("diary")), (5m, :skip("diary"))]).worked(diary)
-    == :skipped(Span { from: 5m - 1us, to: 5m })
-}
-
-test "a touch as play resumes comes after what the host skipped in the stop" {
-  played = play([
-    (5m, :stop),
-    (6m, :skip("portrait")),
-    (9m, :resume),
-    (9m, :touch("portrait")),
-    (9m, :touch("vent")),
-  ])
-  expect played.worked(portrait) is none
-  expect played.worked(vent) == :unfinished(Span { from: 5m, to: 1h })
-}
-
-test "work on an unfinished puzzle runs to the game's end, however that came" {
-  (last, to) = each<(Happening, Duration)>(
-    (:solved("door"), 20m),
-    (:skip("door"), 20m),
-    (:stop, 20m),
-    (:touch("diary"), 1h),
-  )
-  expect play([(3m, :touch("diary")), (20m, last)]).worked(diary)
-    == :unfinished(Span { from: 3m, to })
-}
-
-test "a touch at the moment that the exit is finished is work of no length" {
-  last = each<Happening>(:solved("door"), :skip("door"))
-  expect play([(20m, last), (20m, :touch("diary"))]).worked(diary)
-    == :unfinished(Span { from: 20m, to: 20m })
-}
-
-// ## Puzzles that are no longer needed
-
-test "a touch starts work up to the very moment that its puzzle stops being needed" {
-  opening: (Duration, Happening) = (10m, each(:solved("safe"), :skip("safe")))
-  expect play([opening, (10m, :touch("diary"))]).worked(diary)
-    == :unfinished(Span { from: 10m, to: 10m })
-  expect play([opening, (10m + 1us, :touch("diary"))]).worked(diary) is none
-}
-
-test "a touch as play resumes is too late if a skip in the stop made its puzzle unneeded" {
-  played = play([(10m, :stop), (11m, :skip("safe")), (12m, :resume), (12m, :touch("diary"))])
-  expect played.spent(diary) == :unfinished(Span { from: 0s, to: 10m })
-  expect played.worked(diary) is none and played.touches[diary].size == 1
-}
-
-test "a puzzle that's finished after it stopped being needed is timed in full" {
-  script: List<(Duration, Happening)> = [(10m, :solved("safe")), (15m, :touch("diary"))]
-  (whole, work) = (Span { from: 0s, to: 20m }, Span { from: 15m, to: 20m })
-  solved = play(script + [(20m, :solved("diary"))])
-  expect solved.spent(diary) == :solved(whole) and solved.worked(diary) == :solved(work)
-  skipped = play(script + [(20m, :skip("diary"))])
-  expect skipped.spent(diary) == :skipped(whole) and skipped.worked(diary) == :skipped(work)
-}
-
 test "a puzzle is needed until its last use has gone, and the exit always is" {
   played = play([(4m, :skip("safe")), (9m, :solved("door"))])
   expect played.unneeded_since == [at(4m), at(4m), at(4m), at(4m), none]

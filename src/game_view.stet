@@ -1,5 +1,6 @@
 // Lays out games for people to read.
 import ./design { Design }
+import ./effort
 import ./game { Game }
 import ./hints
 import ./layout { columns, Row }
@@ -48,13 +49,13 @@ pub fn page(
 
 fn puzzle_table(plan: Design, played: Game) -> List<Text> {
   rows = List.filled_by(plan.puzzles.size, i => {
-    span = played.spent(i).span()
+    spent = effort.spent(played, i)
     row: Row = [
       plan.puzzles[i].name,
-      time_or_dash(span?.from),
+      time_or_dash(spent?.from),
       time_or_dash(played.finishes[i].instant()?.time),
-      time_or_dash(span?.length()),
-      time_or_dash(played.worked(i)?.span()?.length()),
+      time_or_dash(spent?.length()),
+      time_or_dash(effort.worked(played, i)?.length()),
       "{played.touches[i].size}",
       "{played.early_touches(i)}",
       outcome_text(plan, played, i),

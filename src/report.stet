@@ -1,5 +1,6 @@
 // Adds up the games that were played under one design.
 import ./design { Design }
+import ./effort { Effort }
 import ./game { Game, Status }
 import ./hints { Verdict }
 import ./stretches { Stretch }
@@ -12,8 +13,9 @@ part proofs/report
 pub data Bottleneck { games: Int = 0, time: Duration = 0s }
 
 pub data PuzzleRecord {
-  outcomes: List<Outcome> = [],  // One for each game, with the time that was spent.
-  worked: List<Outcome> = [],    // One for each game in which a touch started work on it.
+  outcomes: List<Outcome> = [],  // One for each game.
+  spent: List<Effort> = [],      // One for each game in which it was open.
+  worked: List<Effort> = [],     // One for each game in which a touch started work on it.
   early_touches: Int = 0,
   bottleneck: Bottleneck = Bottleneck {},
 }
@@ -44,10 +46,14 @@ pub fn Report.add(edit self, played: Game) {
 
   // However the game ended, each of its puzzles is in the figures once, with the outcome it had.
   claim every puzzle in 0..played.outcomes.size {
-    @puzzles[puzzle].outcomes == (old @puzzles)[puzzle].outcomes + [played.spent(puzzle)]
+    @puzzles[puzzle].outcomes == (old @puzzles)[puzzle].outcomes + [played.outcomes[puzzle]]
   }
 
-  // The work on each puzzle is added once, if there was any.
+  // The time spent on each puzzle is added once if there was any, and so is the time worked.
+  claim every puzzle in 0..played.outcomes.size {
+    @puzzles[puzzle].spent == (old @puzzles)[puzzle].spent + spent_on(puzzle, played)
+  }
+
   claim every puzzle in 0..played.outcomes.size {
     @puzzles[puzzle].worked == (old @puzzles)[puzzle].worked + work_on(puzzle, played)
   }
@@ -82,16 +88,22 @@ fn add_outcomes(edit records: List<PuzzleRecord>, played: Game) {
     invariant every i, record in records {
       record.bottleneck == (old records)[i].bottleneck
         and record.outcomes
-          == (old records)[i].outcomes + if i < puzzle { [played.spent(i)] } else { [] }
+          == (old records)[i].outcomes + if i < puzzle { [played.outcomes[i]] } else { [] }
+    }
+
+    invariant every i, record in records {
+      record.spent == (old records)[i].spent + if i < puzzle { spent_on(i, played) } else { [] }
     }
 
     invariant every i, record in records {
       record.worked == (old records)[i].worked + if i < puzzle { work_on(i, played) } else { [] }
     }
 
-    records[puzzle].outcomes.push(played.spent(puzzle))
-    if played.worked(puzzle) is some(work) { records[puzzle].worked.push(work) }
-    records[puzzle].early_touches += played.early_touches(puzzle)
+    edit record = records[puzzle]
+    record.outcomes.push(played.outcomes[puzzle])
+    if effort.spent(played, puzzle) is some(spent) { record.spent.push(spent) }
+    if effort.worked(played, puzzle) is some(work) { record.worked.push(work) }
+    record.early_touches += played.early_touches(puzzle)
   }
 }
 
@@ -99,6 +111,7 @@ fn add_bottlenecks(edit records: List<PuzzleRecord>, played: Game) {
   claim records.size == old records.size
   claim every puzzle, record in records {
     record.outcomes == (old records)[puzzle].outcomes
+      and record.spent == (old records)[puzzle].spent
       and record.worked == (old records)[puzzle].worked
       and is_added(record.bottleneck, (old records)[puzzle].bottleneck, puzzle, played)
   }
@@ -114,6 +127,7 @@ fn add_bottlenecks(edit records: List<PuzzleRecord>, played: Game) {
     invariant every puzzle, record in records {
       was = (old records)[puzzle]
       record.outcomes == was.outcomes
+        and record.spent == was.spent
         and record.worked == was.worked
         and record.bottleneck.games == was.bottleneck.games + Int(held_up_by.has(puzzle))
         and record.bottleneck.time == plus_time_alone(was.bottleneck.time, puzzle, found[..done])
@@ -173,8 +187,20 @@ fn add_hints(edit by_words: Map<(Size, Phrase), List<Verdict>>, plan: Design, pl
 
 // ## What the claims mean
 
-spec fn work_on(puzzle: Size, played: Game) -> List<Outcome> {
-  if puzzle < played.outcomes.size and played.worked(puzzle) is some(work) { [work] } else { [] }
+spec fn spent_on(puzzle: Size, played: Game) -> List<Effort> {
+  if puzzle < played.outcomes.size and effort.spent(played, puzzle) is some(spent) {
+    [spent]
+  } else {
+    []
+  }
+}
+
+spec fn work_on(puzzle: Size, played: Game) -> List<Effort> {
+  if puzzle < played.outcomes.size and effort.worked(played, puzzle) is some(work) {
+    [work]
+  } else {
+    []
+  }
 }
 
 // A game counts once for a bottleneck, if that puzzle was ever the only thing worth doing, and adds

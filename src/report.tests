@@ -19,6 +19,7 @@ test "an unfinished puzzle is in the figures, however its game ended" {
   found = report_on([(20m, last)])
   expect found.statuses == [status] and found.time_played == end
   expect found.puzzles[diary].outcomes == [:unfinished(Span { from: 0s, to: end })]
+  expect found.puzzles[diary].spent == [Effort { from: 0s, to: end, is_solved: false }]
 }
 
 // The bypass of b opens c for a while, in the middle of the wait for a.

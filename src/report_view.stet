@@ -31,11 +31,11 @@ fn summary(version: Int, report: Report) -> List<Text> {
 fn puzzle_table(report: Report) -> List<Text> {
   var rows = List<Row>()
   for puzzle, record in report.puzzles {
-    found = figures.of(record.outcomes)
+    found = figures.counts(record.outcomes)
     counts = [found.solved, found.bypassed, found.unfinished, found.skipped, found.locked]
     var row: Row = [
       report.plan.puzzles[puzzle].name,
-      found.median.map(median_text) else "-",
+      figures.median(record.spent).map(median_text) else "-",
       figures.median(record.worked).map(median_text) else "-",
     ]
     for count in counts { row.push("{count}") }

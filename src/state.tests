@@ -2,6 +2,7 @@
 // README.md and lives through a game one minute at a time.
 import ./study
 import ./design { Puzzle, Route }
+import ./effort { Effort }
 import ./game_clock { Instant }
 import ./hints
 import ./report { Report }
@@ -69,6 +70,11 @@ fn until_unneeded(outcome: Outcome, unneeded_since: Int?) -> Outcome {
   :unfinished(span) = outcome else return outcome
   minutes = unneeded_since else return outcome
   :unfinished(Span { from: span.from, to: max(span.from, 1m * minutes) })
+}
+
+fn as_effort(outcome: Outcome) -> Effort? {
+  Span { from, to } = try outcome.span()
+  Effort { from, to, is_solved: outcome is :solved(_) }
 }
 
 // What staff left open depends on what the team solves afterward, so it's lived through twice.
@@ -238,7 +244,8 @@ fn expect_agreement(needs: [Needs; puzzle_count], story: [Told]) {
   model = run_model(needs, story)
   expect played.end == 1m * model.played
   expect played.outcomes == model.outcomes
-  expect List.filled_by(puzzle_count, i => played.worked(i)) == model.worked
+  expect List.filled_by(puzzle_count, i => effort.worked(played, i))
+    == model.worked.map(work => as_effort(try work))
   expect played.touches.map(times => Int(times.size)) == model.touches
   expect List.filled_by(puzzle_count, i => Int(played.early_touches(i))) == model.early_touches
 
@@ -251,7 +258,8 @@ fn expect_agreement(needs: [Needs; puzzle_count], story: [Told]) {
   var found = Report(state.design("room", 1))
   found.add(played)
   for puzzle, record in found.puzzles {
-    expect record.outcomes == [model.spent[puzzle]]
+    expect record.outcomes == [model.outcomes[puzzle]]
+    expect record.spent == [model.spent[puzzle]].filter_map(as_effort)
     expect record.bottleneck.time == 1m * model.needed_by_minute.count(needed => needed == [puzzle])
   }
 
@@ -373,7 +381,9 @@ test "the work is the same however often and in whatever order touches and solut
 
   until = moment(last_minute)
   (one, other) = (in_order.game("room", 1, until), jumbled.game("room", 1, until))
-  for puzzle in 0..puzzle_count { expect one.worked(puzzle) == other.worked(puzzle) }
+  for puzzle in 0..puzzle_count {
+    expect effort.worked(one, puzzle) == effort.worked(other, puzzle)
+  }
 }
 
 // ## Quotas

@@ -12,7 +12,8 @@ pub fn Finish.instant(self) -> Instant? {
   }
 }
 
-// A time in which a puzzle was solvable and not finished. It includes `from`, and not `to`.
+// A time in which a puzzle was open, which is solvable and not finished, whether or not it was
+// needed. It includes `from`, and not `to`.
 pub data Span { from: Duration, to: Duration }
 
 pub fn Span.length(self) -> Duration { @to - @from }
