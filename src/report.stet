@@ -9,7 +9,7 @@ import ./words { Phrase }
 
 part proofs/report
 
-// How often, and for how long in all, a puzzle was the only thing worth doing.
+// How often, and for how long in all, a puzzle was the only open one that was needed.
 pub data Bottleneck { games: Int = 0, time: Duration = 0s }
 
 pub data PuzzleRecord {
@@ -130,7 +130,8 @@ fn add_bottlenecks(edit records: List<PuzzleRecord>, played: Game) {
         and record.spent == was.spent
         and record.worked == was.worked
         and record.bottleneck.games == was.bottleneck.games + Int(held_up_by.has(puzzle))
-        and record.bottleneck.time == plus_time_alone(was.bottleneck.time, puzzle, found[..done])
+        and record.bottleneck.time
+          == plus_time_as_bottleneck(was.bottleneck.time, puzzle, found[..done])
     }
 
     puzzle = stretch.bottleneck() else continue
@@ -143,7 +144,7 @@ fn add_bottlenecks(edit records: List<PuzzleRecord>, played: Game) {
     every puzzle: Size {
       every time: Duration {
         if stretch.from <= time < stretch.to {
-          (stretch.needed == [puzzle]) == is_only_one_needed(puzzle, played, time)
+          (stretch.needed == [puzzle]) == is_bottleneck(puzzle, played, time)
         }
       }
     }
@@ -153,7 +154,7 @@ fn add_bottlenecks(edit records: List<PuzzleRecord>, played: Game) {
 
   prove every stretch in found {
     every puzzle: Size {
-      if stretch.needed == [puzzle] { is_only_one_needed(puzzle, played, stretch.from) }
+      if stretch.needed == [puzzle] { is_bottleneck(puzzle, played, stretch.from) }
     }
   }
 }
@@ -203,23 +204,24 @@ spec fn work_on(puzzle: Size, played: Game) -> List<Effort> {
   }
 }
 
-// A game counts once for a bottleneck, if that puzzle was ever the only thing worth doing, and adds
-// the time of all such stretches.
+// A game counts once if that puzzle was ever its bottleneck, and adds the time of all such
+// stretches.
 spec fn is_added(now: Bottleneck, was: Bottleneck, puzzle: Int, played: Game) -> Bool {
-  was_alone = any time: Duration { is_only_one_needed(puzzle, played, time) }
-  now.games == was.games + Int(was_alone)
-    and now.time == plus_time_alone(was.time, puzzle, stretches.of(played))
+  was_bottleneck = any time: Duration { is_bottleneck(puzzle, played, time) }
+  now.games == was.games + Int(was_bottleneck)
+    and now.time == plus_time_as_bottleneck(was.time, puzzle, stretches.of(played))
 }
 
-spec fn plus_time_alone(time: Duration, puzzle: Int, all: [Stretch]) -> Duration {
+spec fn plus_time_as_bottleneck(time: Duration, puzzle: Int, all: [Stretch]) -> Duration {
   last = all.last() else return time
-  earlier = plus_time_alone(time, puzzle, all[..all.size - 1])
+  earlier = plus_time_as_bottleneck(time, puzzle, all[..all.size - 1])
   if last.needed is [only] and only == puzzle { earlier + (last.to - last.from) } else { earlier }
 }
 
-spec fn is_only_one_needed(puzzle: Int, played: Game, time: Duration) -> Bool {
-  stretches.is_worth_doing(puzzle, played, time) and every other in 0..played.outcomes.size {
-    other == puzzle or not stretches.is_worth_doing(other, played, time)
+// It was the only puzzle that was both open and needed at that reading.
+spec fn is_bottleneck(puzzle: Int, played: Game, time: Duration) -> Bool {
+  stretches.is_open_and_needed(puzzle, played, time) and every other in 0..played.outcomes.size {
+    other == puzzle or not stretches.is_open_and_needed(other, played, time)
   }
 }
 

@@ -10,7 +10,7 @@ import ./unneeded
 // `from`, and not `to`.
 pub data Stretch { from: Duration, to: Duration, open: List<Size>, needed: List<Size> }
 
-// The puzzle that held the whole team up, if there was only one thing worth doing.
+// The puzzle that held the whole team up, if only one of the open ones was needed.
 pub fn Stretch.bottleneck(self) -> Size? {
   claim (result is not none) == (@needed.size == 1)
   claim if result is some(only) { @needed[0] == only }
@@ -22,7 +22,7 @@ pub spec fn is_open(outcome: Outcome, time: Duration) -> Bool {
   outcome.span() is some(span) and span.from <= time < span.to
 }
 
-pub spec fn is_worth_doing(puzzle: Int, played: Game, time: Duration) -> Bool {
+pub spec fn is_open_and_needed(puzzle: Int, played: Game, time: Duration) -> Bool {
   0 <= puzzle < played.outcomes.size
     and is_open(played.outcomes[puzzle], time)
     and unneeded.is_needed(played.unneeded_since[puzzle], time)
@@ -43,7 +43,7 @@ pub fn of(played: Game) -> List<Stretch> {
       if stretch.from <= time < stretch.to {
         every puzzle in 0..played.outcomes.size {
           stretch.open.has(puzzle) == is_open(played.outcomes[puzzle], time)
-            and stretch.needed.has(puzzle) == is_worth_doing(puzzle, played, time)
+            and stretch.needed.has(puzzle) == is_open_and_needed(puzzle, played, time)
         }
       }
     }
@@ -122,7 +122,7 @@ fn stretch_at(played: Game, from: Duration, to: Duration) -> Stretch {
   claim result.from == from and result.to == to
   claim every puzzle, outcome in played.outcomes {
     result.open.has(puzzle) == is_open(outcome, from)
-      and result.needed.has(puzzle) == is_worth_doing(puzzle, played, from)
+      and result.needed.has(puzzle) == is_open_and_needed(puzzle, played, from)
   }
 
   claim lists_puzzles(result.open, played.outcomes.size)
@@ -148,7 +148,7 @@ pub proof fn one_is_always_needed(plan: Design, clock: GameClock, events: [Event
 
   spec played = game.replay(plan, clock, events)
   claim if 0s <= time < played.end {
-    any puzzle in 0..played.outcomes.size { is_worth_doing(puzzle, played, time) }
+    any puzzle in 0..played.outcomes.size { is_open_and_needed(puzzle, played, time) }
   }
 
   claim if played.status is :playing {
@@ -158,7 +158,7 @@ pub proof fn one_is_always_needed(plan: Design, clock: GameClock, events: [Event
   }
 
   if 0s <= time < played.end {
-    unneeded.one_is_always_needed(
+    unneeded.one_is_needed_until_the_exit(
       plan.puzzles,
       played.finishes,
       played.unneeded_since,
@@ -167,7 +167,7 @@ pub proof fn one_is_always_needed(plan: Design, clock: GameClock, events: [Event
   }
 
   if played.status is :playing {
-    unneeded.one_is_always_needed(
+    unneeded.one_is_needed_until_the_exit(
       plan.puzzles,
       played.finishes,
       played.unneeded_since,

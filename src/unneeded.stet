@@ -121,7 +121,7 @@ fn earlier(one: Instant?, other: Instant?) -> Instant? {
 }
 
 // Until the exit is finished, some puzzle is solvable, unfinished and needed.
-pub proof fn one_is_always_needed(
+pub proof fn one_is_needed_until_the_exit(
   puzzles: [Puzzle],
   finishes: [Finish],
   since: [Instant?],
@@ -132,12 +132,18 @@ pub proof fn one_is_always_needed(
     and is_right(since, puzzles, finishes)
   require when >= kickoff and not has_come(finishes[puzzles.size - 1].instant(), when)
   claim any i, puzzle in puzzles {
-    timing.is_solvable(puzzle, finishes, when) and is_awaited(i, finishes, since, when)
+    timing.is_solvable(puzzle, finishes, when)
+      and is_unfinished_and_needed(i, finishes, since, when)
   }
 
   leads_to_an_open_one(puzzles.size - 1, puzzles, finishes, since, when)
 }
 
-spec fn is_awaited(puzzle: Int, finishes: [Finish], since: [Instant?], when: Instant) -> Bool {
+spec fn is_unfinished_and_needed(
+  puzzle: Int,
+  finishes: [Finish],
+  since: [Instant?],
+  when: Instant,
+) -> Bool {
   not has_come(finishes[puzzle].instant(), when) and not has_come(since[puzzle], when)
 }

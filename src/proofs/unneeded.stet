@@ -10,9 +10,12 @@ proof fn leads_to_an_open_one(
   when: Instant,
 ) {
   require design.can_all_be_reached(puzzles) and is_right(since, puzzles, finishes)
-  require when >= kickoff and 0 <= from < puzzles.size and is_awaited(from, finishes, since, when)
+  require when >= kickoff
+    and 0 <= from < puzzles.size
+    and is_unfinished_and_needed(from, finishes, since, when)
   claim any i, puzzle in puzzles {
-    timing.is_solvable(puzzle, finishes, when) and is_awaited(i, finishes, since, when)
+    timing.is_solvable(puzzle, finishes, when)
+      and is_unfinished_and_needed(i, finishes, since, when)
   }
 
   decreases from
