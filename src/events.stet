@@ -35,8 +35,8 @@ pub fn Event.stops_play(self) -> Bool { @what is :stop | :reset(_) }
 // A line of a game's log, which is a start or any event but a touch.
 pub data Entry {
   number: Int,
-  at: Moment,
-  lead: Duration = 0s,  // How far `at` is ahead of the machine's clock.
+  at: Moment,    // By the server's time.
+  date: Moment,  // By the machine's clock, which the server's time may lead.
   deed: Deed,
   is_struck: Bool = false,
 }

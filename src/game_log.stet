@@ -32,7 +32,7 @@ fn list(rows: [Row]) -> List<Text> { columns("ENTRY TIME CLOCK NOTE WHAT", "><><
 fn row(entry: Entry, reading: Duration, why: Note?) -> Row {
   [
     "{entry.number}",
-    moment_text(entry.at - entry.lead),
+    moment_text(entry.date),
     clock_text(reading),
     why?.name else "-",
     deed_text(entry.deed),

@@ -8,7 +8,8 @@ fn notes(script: [(Duration, Happening)], until: Duration = 3h) -> List<Note?> {
   clock = GameClock(start, told, start + until)
   played = study.play(script, until)
   told.map(event => {
-    note(Entry { number: 1, at: event.at, deed: :event(event.what) }, study.plan(), clock, played)
+    entry = Entry { number: 1, at: event.at, date: event.at, deed: :event(event.what) }
+    note(entry, study.plan(), clock, played)
   })
 }
 

@@ -4,43 +4,38 @@ import ./effort
 import ./game { Game }
 import ./hints
 import ./layout { columns, Row }
-import ./state { Booking }
 import ./stretches { Stretch }
 import ./timing { Outcome }
-import ./words { clock_text, moment_text }
+import ./words { clock_text, moment_text, Phrase }
 
-pub fn summary_row(
+// A game's line in a list, and the top of its page.
+pub data Heading {
   number: Int,
-  booking: Booking,
-  started: Moment,
-  played: Game,
-  is_void: Bool,
-) -> Row {
-  game_row(number, booking, started, played.status.shown(is_void), played.end)
+  started: Moment,  // By the machine's clock.
+  version: Int,
+  status: Text,
+  played: Duration,
+  team: Phrase,
 }
 
-pub fn struck_row(number: Int, booking: Booking, started: Moment) -> Row {
-  game_row(number, booking, started, "struck", 0s)
+pub fn list(headings: [Heading]) -> List<Text> {
+  columns("GAME STARTED VERSION STATUS PLAYED TEAM", "><><><", headings.map(heading_row))
 }
 
-fn game_row(number: Int, booking: Booking, started: Moment, status: Str, played: Duration) -> Row {
-  ["{number}", moment_text(started), "{booking.version}", status, clock_text(played), booking.team]
+fn heading_row(heading: Heading) -> Row {
+  [
+    "{heading.number}",
+    moment_text(heading.started),
+    "{heading.version}",
+    heading.status,
+    clock_text(heading.played),
+    heading.team,
+  ]
 }
 
-pub fn list(rows: [Row]) -> List<Text> {
-  columns("GAME STARTED VERSION STATUS PLAYED TEAM", "><><><", rows)
-}
-
-pub fn page(
-  number: Int,
-  booking: Booking,
-  started: Moment,
-  plan: Design,
-  played: Game,
-  is_void: Bool,
-) -> List<Text> {
+pub fn page(heading: Heading, plan: Design, played: Game) -> List<Text> {
   layout.page([
-    list([summary_row(number, booking, started, played, is_void)]),
+    list([heading]),
     puzzle_table(plan, played),
     stretch_table(plan, played),
     hint_table(plan, played),

@@ -1,8 +1,8 @@
 // Answers the console's questions, each from one snapshot of the saved state.
 import server/store
+import ./game { Game }
 import ./game_log
-import ./game_view
-import ./layout { Row }
+import ./game_view { Heading }
 import ./protocol { Query }
 import ./refusal { Refusal }
 import ./report { Report }
@@ -32,24 +32,31 @@ pub fn answer(room: Name, query: Query, now: Moment) -> List<Text> {
   }
 }
 
-fn list_games(saved: State, room: Name, last: Int?, now: Moment) -> List<Text> {
-  newest = last else saved.game_count(room)
-  var rows = List<Row>()
-  for back in 0..min(newest, games_per_page) {
-    number = newest - back
-    booking = saved.booking(room, number)
-    started = saved.started(booking)
-    if saved.is_struck(room, booking) {
-      rows.push(game_view.struck_row(number, booking, started))
-    } else {
-      played = saved.game(room, number, now)
-      rows.push(
-        game_view.summary_row(number, booking, started, played, saved.is_void(room, number))
-      )
-    }
+// A struck game never took place, so it has only a heading.
+fn read_game(saved: State, room: Name, number: Int, now: Moment) -> (Heading, Game?) {
+  booking = saved.booking(room, number)
+  found: Game? = if saved.is_struck(room, booking) { none } else { saved.game(room, number, now) }
+  heading = Heading {
+    number,
+    started: saved.date(booking.start, booking.serial),
+    version: booking.version,
+    status: found?.status.shown(saved.is_void(room, number)) else "struck",
+    played: found?.end else 0s,
+    team: booking.team,
   }
 
-  game_view.list(rows)
+  (heading, found)
+}
+
+fn list_games(saved: State, room: Name, last: Int?, now: Moment) -> List<Text> {
+  newest = last else saved.game_count(room)
+  var headings = List<Heading>()
+  for back in 0..min(newest, games_per_page) {
+    (heading, _) = read_game(saved, room, newest - back, now)
+    headings.push(heading)
+  }
+
+  game_view.list(headings)
 }
 
 // Without a number, it's the game with the latest start.
@@ -59,25 +66,13 @@ fn chosen_game(saved: State, room: Name, wanted: Int?, now: Moment) -> Int {
 
 fn describe_game(saved: State, room: Name, wanted: Int?, now: Moment) -> List<Text> {
   // The page judges hints and shortcuts, so it has to get the game's own design too.
-  claim before game_view.page(shown, _, _, plan, _, _) {
-    saved.version_of(room, shown) is some(version) and saved.plan_of(room, version) == plan
+  claim before game_view.page(shown, plan, _) {
+    saved.version_of(room, shown.number) is some(version) and saved.plan_of(room, version) == plan
   }
 
-  number = chosen_game(saved, room, wanted, now)
-  booking = saved.booking(room, number)
-  started = saved.started(booking)
-  if saved.is_struck(room, booking) {
-    return game_view.list([game_view.struck_row(number, booking, started)])
-  }
-
-  game_view.page(
-    number,
-    booking,
-    started,
-    saved.design(room, booking.version),
-    saved.game(room, number, now),
-    saved.is_void(room, number),
-  )
+  (heading, found) = read_game(saved, room, chosen_game(saved, room, wanted, now), now)
+  played = found else return game_view.list([heading])
+  game_view.page(heading, saved.design(room, heading.version), played)
 }
 
 fn list_entries(saved: State, room: Name, wanted: Int?, now: Moment) -> List<Text> {

@@ -4,7 +4,6 @@
 import ./commands
 import ./design { Design }
 import ./events { Deed, Entry, Event, Happening, PropSignal }
-import ./game { Game }
 import ./game_clock { GameClock }
 import ./protocol { Command, Correction }
 import ./state { VersionChoice }
@@ -142,7 +141,8 @@ fn ModelRoom.logs(self) -> List<List<Entry>> {
       :event(what) => :event(what)
     }
 
-    logs[current].push(Entry { number: line.number, at: line.at, deed, is_struck: line.is_struck })
+    Line { number, at, is_struck, .. } = line
+    logs[current].push(Entry { number, at, date: at, deed, is_struck })
   }
 
   logs

@@ -142,8 +142,9 @@ pub fn State.lead(self) -> Duration { @lead_at(@last_serial + 1) }
 
 pub fn State.set_lead(edit self, lead: Duration) { @leads.put(@last_serial + 1, lead) }
 
-// When the game started, by the machine's clock.
-pub fn State.started(self, booking: Booking) -> Moment { booking.start - @lead_at(booking.serial) }
+// What the machine's clock made of the time of the event with that serial number. Every date that's
+// shown comes from here.
+pub fn State.date(self, at: Moment, serial: Int) -> Moment { at - @lead_at(serial) }
 
 // ## Designs
 
@@ -537,7 +538,7 @@ fn State.entry(self, key: EventKey, what: Happening) -> Entry {
     deed = :start(booking.team)
   }
 
-  Entry { number: key.2, at: key.1, lead: @lead_at(key.2), deed, is_struck: @strikes.has(key) }
+  Entry { number: key.2, at: key.1, date: @date(key.1, key.2), deed, is_struck: @strikes.has(key) }
 }
 
 // Strikes or restores an entry. Returns the number of the game that it's in afterward.
