@@ -8,14 +8,8 @@ import ./words { clock_text, Name }
 // Carries out a command as of `at`. The reply says how its game stands `now`.
 pub fn run(edit state: State, room: Name, command: Command, at: Moment, now: Moment) -> Text {
   number = match command {
-    :start(team, choice) => state.start_game(room, team, choice, at)
-    :mark(what) => mark(edit state, room, Event { at, what })
-  }
-
-  // Only a backdated start may come before another game. When two hosts start at once, the one
-  // that was read first may get here second.
-  if command is :start(_, _) and at == now and state.game_at(room, state.latest_time) != number {
-    fail Refusal.overlap
+    :start(start) => state.start_game(room, start, at)
+    :act(what) => add_action(edit state, room, Event { at, what })
   }
 
   reply(state, room, number, now)
@@ -43,7 +37,7 @@ fn reply(state: State, room: Name, number: Int, now: Moment) -> Text {
 }
 
 // Returns the number of the game that the event is part of.
-fn mark(edit state: State, room: Name, event: Event) -> Int {
+fn add_action(edit state: State, room: Name, event: Event) -> Int {
   state.check_room(room)
   number = state.game_at(room, event.at) else fail Refusal.game
   plan = state.design(room, state.booking(room, number).version)

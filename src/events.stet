@@ -8,10 +8,14 @@ pub type Happening =
   | solved(puzzle: Name)
   | reset(puzzle: Name)
   // From the host's console:
-  | stop
+  | stop  // A STOP, or a START: see `saved_start`.
   | resume
   | skip(puzzle: Name)
   | hint(puzzle: Name, text: Phrase)
+
+// A START has no case of its own. It's saved as a stop, which ends the game before it even if that
+// is resumed by a backdated command. What tells it from a STOP is a Booking with the same key.
+pub const saved_start = Happening.stop
 
 // The console can't speak for a prop, whose events have ids so that each counts once.
 pub type HostAction = Happening where it is :stop | :resume | :skip(_) | :hint(_, _)

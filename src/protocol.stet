@@ -2,7 +2,7 @@
 import ./design { Length }
 import ./events { HostAction }
 import ./refusal { Refusal }
-import ./state { VersionChoice }
+import ./state { Start, VersionChoice }
 import ./words { Name, Phrase }
 
 const default_hint_window = 5m
@@ -13,7 +13,7 @@ pub type Request =
   | correction(room: Name, correction: Correction)
   | query(room: Name, query: Query)
 
-pub type Command = start(team: Phrase, choice: VersionChoice) | mark(HostAction)
+pub type Command = start(Start) | act(HostAction)
 
 pub type Correction = strike(entry: Int) | restore(entry: Int) | void(game: Int) | unvoid(game: Int)
 
@@ -50,10 +50,10 @@ pub fn parse(line: [u8]) -> Request fails Refusal {
 fn parse_command(parts: [Str], age: Duration?) -> Request fails Refusal {
   command: Command = match parts {
     ["START", target, ..] => return parse_start(target, phrase(parts[2..]), age)
-    ["STOP", _] => :mark(:stop)
-    ["RESUME", _] => :mark(:resume)
-    ["SKIP", _, puzzle] => :mark(:skip(name(puzzle)))
-    ["HINT", _, puzzle, ..] => :mark(:hint(name(puzzle), phrase(parts[3..])))
+    ["STOP", _] => :act(:stop)
+    ["RESUME", _] => :act(:resume)
+    ["SKIP", _, puzzle] => :act(:skip(name(puzzle)))
+    ["HINT", _, puzzle, ..] => :act(:hint(name(puzzle), phrase(parts[3..])))
     [] | ["AGO" | "START" | "STOP" | "RESUME" | "SKIP" | "HINT", ..] => fail :syntax
     else => fail :unknown
   }
@@ -61,7 +61,9 @@ fn parse_command(parts: [Str], age: Duration?) -> Request fails Refusal {
   :command(name(parts[1]), command, age else 0s)
 }
 
-// `target` is a room, as in "shed", or one of its versions, as in "shed@2".
+// `target` is a room, as in "shed", or one of its versions, as in "shed@2". This alone decides what
+// a START's age means. "AGO 0s" chooses a version as any other age does, but like a plain START it
+// means now, so no game may come after it.
 fn parse_start(target: Str, team: Phrase, age: Duration?) -> Request fails Refusal {
   (room, version) = target.cut('@')
   choice: VersionChoice = match version {
@@ -70,7 +72,8 @@ fn parse_start(target: Str, team: Phrase, age: Duration?) -> Request fails Refus
     none => :latest_at_start
   }
 
-  :command(name(room), :start(team, choice), age else 0s)
+  ago = age else 0s
+  :command(name(room), :start(Start { team, choice, may_precede_others: ago > 0s }), ago)
 }
 
 fn phrase(parts: [Str]) -> Phrase fails Refusal { Phrase.of(parts.join(" ")) else fail :syntax }

@@ -6,7 +6,7 @@ import ./design { Design }
 import ./events { Deed, Entry, Event, Happening, PropSignal }
 import ./game_clock { GameClock }
 import ./protocol { Command, Correction }
-import ./state { VersionChoice }
+import ./state { Start, VersionChoice }
 
 // One name begins with the other, and they sort next to each other.
 const rooms: [Name] = ["hall", "hall-2"]
@@ -150,8 +150,8 @@ fn ModelRoom.logs(self) -> List<List<Entry>> {
 
 fn ModelRoom.command(edit self, command: Command, at: Moment) -> Refusal? {
   match command {
-    :start(_, choice) => @start(choice, at)
-    :mark(what) => @mark(what, at)
+    :start(start) => @start(start.choice, at)
+    :act(what) => @act(what, at)
   }
 }
 
@@ -175,7 +175,7 @@ fn ModelRoom.start(edit self, choice: VersionChoice, at: Moment) -> Refusal? {
   none
 }
 
-fn ModelRoom.mark(edit self, what: Happening, at: Moment) -> Refusal? {
+fn ModelRoom.act(edit self, what: Happening, at: Moment) -> Refusal? {
   number = @started_by(at)
   if number == 0 { return :game }
   if what is :skip(name) | :hint(name, _) and not @plan(number).puzzles.any(it => it.name == name) {
@@ -269,7 +269,7 @@ fn World.correct(edit self, room: Room, correction: Correction) {
 // Whatever the model allows, a start never takes playing time or an escape from another game.
 fn World.start(edit self, room: Room, tick: Tick, choice: VersionChoice) {
   others = @games(room)
-  @command(room, tick, :start("Team", choice))
+  @command(room, tick, :start(Start { team: "Team", choice, may_precede_others: tick < last_tick }))
   for number, was in others {
     played = @saved.game(rooms[room], number, now)
     expect played.end == was.end
@@ -289,10 +289,10 @@ fn World.take_step(edit self, step: Step) {
       expect @saved.add_design(rooms[room], plan, moment(tick)) == @models[room].plans.size
     }
     :start(room, tick, choice) => @start(room, tick, choice)
-    :stop(room, tick) => @command(room, tick, :mark(:stop))
-    :resume(room, tick) => @command(room, tick, :mark(:resume))
-    :skip(room, tick, puzzle) => @command(room, tick, :mark(:skip(puzzles[puzzle])))
-    :hint(room, tick, puzzle) => @command(room, tick, :mark(:hint(puzzles[puzzle], "Look")))
+    :stop(room, tick) => @command(room, tick, :act(:stop))
+    :resume(room, tick) => @command(room, tick, :act(:resume))
+    :skip(room, tick, puzzle) => @command(room, tick, :act(:skip(puzzles[puzzle])))
+    :hint(room, tick, puzzle) => @command(room, tick, :act(:hint(puzzles[puzzle], "Look")))
     :prop(room, tick, puzzle, signal, id) => {
       (name, at) = (puzzles[puzzle], moment(tick))
       refusal = refusal_of(() => @saved.add_prop_event(rooms[room], name, "{id}", signal, at))

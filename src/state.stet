@@ -3,7 +3,7 @@ import server/rules
 import server/saved_state
 import server/store
 import ./design { Design }
-import ./events { Deed, Entry, Event, Happening, PropSignal }
+import ./events { Deed, Entry, Event, Happening, PropSignal, saved_start }
 import ./game { Game }
 import ./game_clock { GameClock }
 import ./refusal { Refusal }
@@ -29,7 +29,7 @@ EventIndexes is store.Indexes<EventKey, Happening> {
   }
 }
 
-// What the host said at the start of a game. `serial` is that of the stop which began it.
+// What the host said at the start of a game. `serial` is that of its `saved_start`.
 pub data Booking { team: Phrase, version: Int, start: Moment, serial: Int }
 
 // Where the game's START is among its room's events.
@@ -43,6 +43,9 @@ BookingIndexes is store.Indexes<(Name, Int), Booking> {
 
 // Which version of its room's design a new game gets.
 pub type VersionChoice = latest | latest_at_start | named(version: Int)
+
+// What a START asks for. Only one with an age above zero may come before another game.
+pub data Start { team: Phrase, choice: VersionChoice, may_precede_others: Bool }
 
 pub type State {
   // By room and version. Versions count from 1.
@@ -67,8 +70,9 @@ pub type State {
   // The games that took place, and that reports leave out.
   voids: store.Table<(Name, Int), (), store.OnDisk> = store.Table(),
 
-  // Touches and solutions are kept apart from the other events, so that a game can be read without
-  // all that the props felt before the next one.
+  // Activity is the touches and solutions. A mark is any other event: a START, one of the host's
+  // actions or a prop's reset. They're kept apart so that a game can be read without all that the
+  // props felt before the next one.
   activity: store.Table<EventKey, Happening, store.OnDisk, EventIndexes> = store.Table(),
   marks: store.Table<EventKey, Happening, store.OnDisk, EventIndexes> = store.Table(),
 
@@ -350,6 +354,14 @@ fn State.next_start(self, key: EventKey) -> EventKey? {
   none
 }
 
+// Whether another game is in the way of one that starts then.
+fn State.overlaps(self, room: Name, start: Start, at: Moment) -> Bool {
+  if @game_at(room, at) is some(last) and not @has_left_by(room, last, at) { return true }
+
+  // When two hosts start at once, the one that was read first may get here second.
+  not start.may_precede_others and @next_start((room, at, @last_serial)) is not none
+}
+
 // Whether the team of the last game that had started by then had done all of its playing.
 fn State.has_left_by(self, room: Name, last: Int, at: Moment) -> Bool {
   match @game(room, last, at).status {
@@ -369,53 +381,50 @@ fn State.is_resumed_after(self, room: Name, at: Moment) -> Bool {
     .any(row => { row.value() is :resume and not @strikes.has(row.key()) })
 }
 
-// Returns the game's number. It begins with a stop, so that the last game can't run into it, even
-// if that one is resumed by a backdated command.
-pub fn State.start_game(
-  edit self,
-  room: Name,
-  team: Phrase,
-  choice: VersionChoice,
-  start: Moment,
-) -> Int {
-  claim if succeeds { @bookings.row((room, result))?.start == start }
+// Returns the game's number.
+pub fn State.start_game(edit self, room: Name, start: Start, at: Moment) -> Int {
+  claim if succeeds { @bookings.row((room, result))?.start == at }
   claim if succeeds and @version_of(room, result) is some(booked) {
-    match choice {
+    match start.choice {
       :latest => booked == @designs.count_in(:under(room))
-      :latest_at_start => @was_in_use(room, booked, start)
+      :latest_at_start => @was_in_use(room, booked, at)
       :named(wanted) => booked == wanted
     }
   }
 
   // At that moment any game before it was over, or else stopped with no resume to come.
   claim if succeeds {
-    State.game_at(room: room, at: start) returned none
+    State.game_at(room: room, at: at) returned none
       or any State.game(_, its_room, number, until) returned played {
         its_room == room
-          and State.game_at(room: room, at: start) returned some(number)
-          and until == start
+          and State.game_at(room: room, at: at) returned some(number)
+          and until == at
           and played.status is not :playing
           and if not played.status.is_over {
-            State.is_resumed_after(room: room, at: start) returned false
+            State.is_resumed_after(room: room, at: at) returned false
           }
       }
   }
 
   latest = @latest_version(room)
-  version = match choice {
+  version = match start.choice {
     :latest => latest
-    :latest_at_start => @version_at(room, start)
+    :latest_at_start => @version_at(room, at)
     :named(wanted) if 1 <= wanted <= latest => wanted
     :named(_) => fail Refusal.version
   }
 
-  if @game_at(room, start) is some(last) and not @has_left_by(room, last, start) {
-    fail Refusal.overlap
-  }
+  if @overlaps(room, start, at) { fail Refusal.overlap }
 
   number = @game_count(room) + 1
-  @add_event(room, Event { at: start, what: :stop })
-  @bookings.insert((room, number), Booking { team, version, start, serial: @last_serial })
+  @add_event(room, Event { at, what: saved_start })
+  @bookings.insert((room, number), Booking {
+    team: start.team,
+    version,
+    start: at,
+    serial: @last_serial,
+  })
+
   number
 }
 
@@ -475,7 +484,7 @@ spec fn State.stands(self, event: Event) -> Bool {
   }
 }
 
-// The host's commands and the resets, up to the stop that begins the next game.
+// The marks after the game's START, up to and including the next game's, which stops this one.
 fn State.marks_of(self, room: Name, booking: Booking, until: Moment) -> List<Event> {
   claim every event in result { @stands(event) }
 
@@ -513,7 +522,7 @@ pub fn State.clock(self, room: Name, booking: Booking, until: Moment) -> GameClo
 // From the game's START until the next game begins, in the order that they take effect.
 // A struck game has only its START.
 pub fn State.entries(self, room: Name, booking: Booking) -> List<Entry> {
-  if @is_struck(room, booking) { return [@entry(booking.key(room), :stop)] }
+  if @is_struck(room, booking) { return [@entry(booking.key(room), saved_start)] }
 
   next = @next_start(booking.key(room))
   var entries = @marks.all()
@@ -533,8 +542,9 @@ pub fn State.entries(self, room: Name, booking: Booking) -> List<Entry> {
 }
 
 fn State.entry(self, key: EventKey, what: Happening) -> Entry {
+  // A START was saved like a STOP, and is known by its booking.
   var deed = Deed.event(what)
-  if what is :stop and @bookings.find(it => it.start, key) is some((_, booking)) {
+  if what == saved_start and @bookings.find(it => it.start, key) is some((_, booking)) {
     deed = :start(booking.team)
   }
 

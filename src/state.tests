@@ -203,6 +203,10 @@ fn live_through(needs: [Needs; puzzle_count], story: [Told], last_solved: Map<Si
 fn moment(minute: Int) -> Moment { Moment.epoch() + 1m * minute }
 fn puzzle_name(puzzle: Size) -> Name { "p{puzzle}" }
 
+fn past_start(choice: VersionChoice) -> Start {
+  Start { team: "Team", choice, may_precede_others: true }
+}
+
 fn new_room(needs: [Needs; puzzle_count]) -> State {
   puzzles = List.filled_by(puzzle_count, puzzle => Puzzle {
     name: puzzle_name(puzzle),
@@ -215,7 +219,7 @@ fn new_room(needs: [Needs; puzzle_count]) -> State {
     Design { time_limit: 1m * time_limit, hint_window: 1m, puzzles },
     moment(0),
   )
-  _ = state.start_game("room", "Team", :latest, moment(first_minute))
+  _ = state.start_game("room", past_start(:latest), moment(first_minute))
   state
 }
 
@@ -438,7 +442,7 @@ test "versions that were saved without a time have been there all along" {
   expect state.add_design("room", state.design("room", 2), moment(10)) == 2
   expect state.add_design("room", state.design("room", 1), moment(20)) == 3
   for (minute, version) in [(0, 2), (15, 2), (20, 3)] {
-    number = state.start_game("room", "Team", :latest_at_start, moment(minute))
+    number = state.start_game("room", past_start(:latest_at_start), moment(minute))
     expect state.booking("room", number).version == version
   }
 }
@@ -466,7 +470,7 @@ fn State.shorten_limit(edit self) {
 test "the rules allow a new design, game or event" {
   expect broken_rule(state => {
     state.shorten_limit()
-    _ = state.start_game("room", "Next", :latest, moment(30))
+    _ = state.start_game("room", past_start(:latest), moment(30))
     state.add_prop_event("room", "p0", "b", each(PropSignal.all), moment(31))
     state.add_event("room", Event { at: moment(32), what: :stop })
   }) is none
