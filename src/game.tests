@@ -64,7 +64,6 @@ test "a hint, a skip or a touch from after the escape isn't part of the game" {
 }
 
 test "events may be in any order" {
-  start = Moment.epoch()
   script: List<(Duration, Happening)> = [
     (9m, :touch("diary")),
     (8m, :solved("diary")),
@@ -73,8 +72,7 @@ test "events may be in any order" {
     (3m, :touch("diary")),
     (2m, :hint("diary", "Read it")),
   ]
-  events = script.map(((after, what)) => Event { at: start + after, what })
-  played = replay(study.plan(), GameClock(start, [], start + 3h), events)
+  played = replay(study.plan(), study.clock_of([]), study.events_of(script))
   expect played.touches[diary] == [at(3m), at(9m)] and played.finishes[diary] == :solved(at(5m))
   expect played.hints.map(hint => hint.at.time) == [2m, 7m]
 }

@@ -1,13 +1,10 @@
+import ./events { Happening }
 import ./study
-import ./events { Event, Happening }
 
 // The notes on these events, in a game that's looked at `until` after its start.
 fn notes(script: [(Duration, Happening)], until: Duration = 3h) -> List<Note?> {
-  start = Moment.epoch()
-  told = script.map(((after, what)) => Event { at: start + after, what })
-  clock = GameClock(start, told, start + until)
-  played = study.play(script, until)
-  told.map(event => {
+  (clock, played) = (study.clock_of(script, until), study.play(script, until))
+  study.events_of(script).map(event => {
     entry = Entry { number: 1, at: event.at, date: event.at, deed: :event(event.what) }
     note(entry, study.plan(), clock, played)
   })

@@ -1,5 +1,5 @@
-import ./study { plan, play }
 import ./events { Happening }
+import ./study { plan, play }
 
 // The study's hint window is five minutes.
 fn judged(script: [(Duration, Happening)]) -> List<Verdict> { verdicts(plan(), play(script)) }

@@ -1,6 +1,5 @@
+import ./events { Happening }
 import ./study { diary, plan, play }
-import ./events { Event, Happening }
-import ./game_clock { GameClock }
 import ./timing { Span }
 
 fn report_on(script: [(Duration, Happening)]) -> Report {
@@ -25,13 +24,8 @@ test "an unfinished puzzle is in the figures, however its game ended" {
 // The bypass of b opens c for a while, in the middle of the wait for a.
 test "a game counts once for a puzzle that held it up twice" {
   room = design.parse(1h, 5m, ["a", "b needs a", "c needs b", "door needs a and c"])
-  start = Moment.epoch()
-  events = [
-    Event { at: start + 4m, what: :solved("b") },
-    Event { at: start + 6m, what: :solved("c") },
-  ]
   var found = Report(room)
-  found.add(game.replay(room, GameClock(start, events, start + 9m), events))
+  found.add(play([(4m, :solved("b")), (6m, :solved("c"))], 9m, room))
   expect found.puzzles[0].bottleneck == Bottleneck { games: 1, time: 7m }
   expect found.shortcuts.entry_list().map(entry => entry.key) == [(1, [0])]
 }

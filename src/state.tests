@@ -1,12 +1,12 @@
 // Compares games that are worked out from saved events with a plain model, which is written from
 // README.md and lives through a game one minute at a time.
-import ./study
 import ./design { Puzzle, Route }
 import ./effort { Effort }
 import ./game_clock { Instant }
 import ./hints
 import ./report { Report }
 import ./stretches
+import ./study
 import ./timing { Outcome, Span }
 
 const puzzle_count = 4

@@ -1,7 +1,5 @@
-import ./study { diary, door, play, portrait, safe, vent }
-import ./events { Event }
-import ./game_clock { GameClock }
 import ./design
+import ./study { diary, door, play, portrait, safe, vent }
 
 test "the stretches cover the game, and those with one needed puzzle are bottlenecks" {
   played = play([
@@ -23,9 +21,7 @@ test "the stretches cover the game, and those with one needed puzzle are bottlen
 
 test "a stretch ends when one of its puzzles stops being needed, though the same ones are open" {
   room = design.parse(1h, 5m, ["a", "b needs a", "c needs b", "d", "door needs c and d"])
-  start = Moment.epoch()
-  events = [Event { at: start + 4m, what: :solved("c") }]
-  expect of(game.replay(room, GameClock(start, events, start + 9m), events)) == [
+  expect of(play([(4m, :solved("c"))], 9m, room)) == [
     Stretch { from: 0s, to: 4m, open: [0, 3], needed: [0, 3] },
     Stretch { from: 4m, to: 9m, open: [0, 3], needed: [3] },
   ]

@@ -24,9 +24,18 @@ pub fn plan() -> Design {
 // An instant before a game's first stop.
 pub fn at(time: Duration) -> Instant { Instant { time, elapsed: time } }
 
-// Plays a game with these events, each at a time after the start, and looks at it at `until`.
-pub fn play(script: [(Duration, Happening)], until: Duration = 3h) -> Game {
-  start = Moment.epoch()
-  events = script.map(((after, what)) => Event { at: start + after, what })
-  game.replay(plan(), GameClock(start, events, start + until), events)
+const start = Moment.epoch()
+
+// A script has each event's time after the start of the game.
+pub fn events_of(script: [(Duration, Happening)]) -> List<Event> {
+  script.map(((after, what)) => Event { at: start + after, what })
+}
+
+pub fn clock_of(script: [(Duration, Happening)], until: Duration = 3h) -> GameClock {
+  GameClock(start, events_of(script), start + until)
+}
+
+// Plays a game in the study or another room, and looks at it `until` after its start.
+pub fn play(script: [(Duration, Happening)], until: Duration = 3h, room: Design = plan()) -> Game {
+  game.replay(room, clock_of(script, until), events_of(script))
 }
