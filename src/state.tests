@@ -7,7 +7,7 @@ import ./hints
 import ./report { Report }
 import ./stretches
 import ./study
-import ./timing { Outcome, Span }
+import ./timing { Finish, Outcome, Span }
 
 const puzzle_count = 4
 const time_limit = 12
@@ -24,6 +24,11 @@ type Needs { route: Bits, alternative: Bits? }
 type Kind = touch | solved | reset | stop | resume | skip | hint
 type Told { minute: Minute, kind: Kind, puzzle: Position, is_repeated: Bool }
 
+// An event that's told just once. A stop or a resume has no use for its puzzle.
+fn Told.new(minute: Minute, kind: Kind, puzzle: Position = 0) -> Told {
+  Told { minute, kind, puzzle, is_repeated: false }
+}
+
 fn routes_of(needs: [Needs; puzzle_count], puzzle: Size) -> List<List<Size>> {
   var all: List<Bits> = [needs[puzzle].route]
   if needs[puzzle].alternative is some(bits) { all.push(bits) }
@@ -34,168 +39,182 @@ fn routes_of(needs: [Needs; puzzle_count], puzzle: Size) -> List<List<Size>> {
 
 // ## The model
 
-// How a puzzle stood when the host gave a hint for it.
+// What has become of a puzzle so far.
+type ModelPuzzle {
+  routes: List<List<Size>>,
+  opened: Duration? = none,  // When it became solvable, unless it was already finished.
+  finish: Finish = :not_yet,
+  unneeded_since: Instant? = none,
+  first_touch: Instant? = none,  // The first while it was open.
+  touches: Int = 0,
+  early_touches: Int = 0,
+  is_left_open: Bool = false,    // By staff, in the stop that's going on.
+  last_solved: Instant? = none,  // By the team, even if it was already finished.
+}
+
+// Only the first solution or skip counts.
+fn ModelPuzzle.end_with(edit self, finish: Finish) {
+  if @finish is :not_yet { @finish = finish }
+}
+
 type Standing = locked | open | finished
 
+fn ModelPuzzle.standing(self) -> Standing {
+  if @finish is not :not_yet { return :finished }
+  if @opened is none { :locked } else { :open }
+}
+
+// A solution at this moment comes after the touch, and a skip comes before it.
+fn ModelPuzzle.touch(edit self, now: Instant) {
+  @touches += 1
+  if @standing() is :locked { @early_touches += 1 }
+  if @standing() is :open or (@opened is not none and @finish == :solved(now)) {
+    @first_touch = @first_touch else now
+  }
+}
+
+fn ModelPuzzle.outcome(self, end: Duration) -> Outcome {
+  match (@finish, @opened) {
+    (:solved(at), some(from)) => :solved(Span { from, to: at.time })
+    (:solved(at), none) => :bypassed(at)
+    (:skipped(at), some(from)) => :skipped(Span { from, to: at.time })
+    (:skipped(_), none) => :skipped(none)
+    (:not_yet, some(from)) => :unfinished(Span { from, to: end })
+    (:not_yet, none) => :locked
+  }
+}
+
+// If it's never finished, its time ends when it stops being needed.
+fn ModelPuzzle.timed_from(self, from: Duration, end: Duration) -> Effort {
+  match @finish {
+    :solved(at) => Effort { from, to: at.time, is_solved: true }
+    :skipped(at) => Effort { from, to: at.time, is_solved: false }
+    :not_yet => Effort { from, to: max(from, @unneeded_since?.time else end), is_solved: false }
+  }
+}
+
+fn ModelPuzzle.spent(self, end: Duration) -> Effort? { @timed_from(try @opened, end) }
+
+// If it's never finished, a touch from after it stopped being needed starts nothing.
+fn ModelPuzzle.worked(self, end: Duration) -> Effort? {
+  touch = try @first_touch
+  if @finish is :not_yet and @unneeded_since is some(at) and at < touch { return none }
+  @timed_from(touch.time, end)
+}
+
+type ModelMinute { open: List<Size>, needed: List<Size> }
+
 type Model {
-  played: Int = 0,
-  outcomes: List<Outcome> = List.filled(puzzle_count, Outcome.locked),
-  spent: List<Outcome> = List.filled(puzzle_count, Outcome.locked),
-  worked: List<Outcome?> = List.filled(puzzle_count, none),
-  touches: List<Int> = List.filled(puzzle_count, 0),
-  early_touches: List<Int> = List.filled(puzzle_count, 0),
-  open_by_minute: List<List<Size>> = [],
-  needed_by_minute: List<List<Size>> = [],  // Of the open ones.
-  hinted: List<Standing> = [],
-  last_solved: Map<Size, Int> = Map(),  // The minute of the team's last solution of each puzzle.
+  puzzles: List<ModelPuzzle>,
+  foreseen: List<Instant?>,  // Each puzzle's `last_solved`, as it will be when the game is over.
+  now: Instant = Instant { time: 0s, elapsed: 0s },
+  is_running: Bool = true,
+  minutes: List<ModelMinute> = [],  // One for each that was played.
+  hinted: List<Standing> = [],      // How each hint's puzzle stood when it was given.
 }
 
-fn has_clues(needs: [Needs; puzzle_count], puzzle: Size, finished_by: [Kind?]) -> Bool {
-  routes_of(needs, puzzle).any(route => route.all(clue => finished_by[clue] is not none))
+const exit = puzzle_count - 1
+const positions: List<Size> = List.filled_by(puzzle_count, i => Size(i))
+
+fn Model.is_solvable(self, puzzle: Size) -> Bool {
+  @puzzles[puzzle].routes.any(route => route.all(clue => @puzzles[clue].finish is not :not_yet))
 }
 
-fn is_needed(needs: [Needs; puzzle_count], puzzle: Size, finished_by: [Kind?]) -> Bool {
-  naming = List
-    .filled_by(puzzle_count, other => Size(other))
-    .filter(other => routes_of(needs, other).any(route => route.has(puzzle)))
+// It's needed if no line names it, or while one that does is locked and needed itself.
+fn Model.is_needed(self, puzzle: Size) -> Bool {
+  naming = positions.filter(other => @puzzles[other].routes.any(route => route.has(puzzle)))
   naming.is_empty() or naming.any(other => {
-    finished_by[other] is none
-      and not has_clues(needs, other, finished_by)
-      and is_needed(needs, other, finished_by)
+    @puzzles[other].finish is :not_yet and not @is_solvable(other) and @is_needed(other)
   })
 }
 
-// An unfinished puzzle's time stands still once it isn't needed.
-fn until_unneeded(outcome: Outcome, unneeded_since: Int?) -> Outcome {
-  :unfinished(span) = outcome else return outcome
-  minutes = unneeded_since else return outcome
-  :unfinished(Span { from: span.from, to: max(span.from, 1m * minutes) })
+// What staff left open is skipped, unless it's the exit or the team solves it afterward.
+fn Model.resume(edit self) {
+  @is_running = true
+  for i in positions {
+    is_solved_afterward = @foreseen[i] is some(at) and at >= @now
+    if @puzzles[i].is_left_open and i != exit and not is_solved_afterward {
+      @puzzles[i].end_with(:skipped(@now))
+    }
+
+    @puzzles[i].is_left_open = false
+  }
 }
 
-fn as_effort(outcome: Outcome) -> Effort? {
-  Span { from, to } = try outcome.span()
-  Effort { from, to, is_solved: outcome is :solved(_) }
+fn Model.take_command_or_reset(edit self, told: Told) {
+  match told.kind {
+    :stop => @is_running = false
+    :reset => {
+      @is_running = false
+      @puzzles[told.puzzle].is_left_open = false
+    }
+    :resume => @resume()
+    :skip => @puzzles[told.puzzle].end_with(:skipped(@now))
+    :touch | :solved | :hint => {}
+  }
+}
+
+fn Model.take_solution(edit self, puzzle: Size) {
+  if @is_running {
+    @puzzles[puzzle].end_with(:solved(@now))
+    @puzzles[puzzle].last_solved = @now
+  } else {
+    @puzzles[puzzle].is_left_open = true
+  }
+}
+
+// Notes what has become solvable, and what has stopped being needed. A puzzle that's finished at
+// the very moment that it becomes solvable was still open.
+fn Model.look_around(edit self) {
+  for i in positions {
+    if @puzzles[i].finish is :solved(at) | :skipped(at) and at < @now { continue }
+    if @is_solvable(i) { @puzzles[i].opened = @puzzles[i].opened else @now.time }
+    if not @is_needed(i) {
+      @puzzles[i].unneeded_since = @puzzles[i].unneeded_since else @now
+    }
+  }
+}
+
+// The events of one moment, in the order that NOTES.md gives.
+fn Model.take_moment(edit self, news: [Told]) {
+  for told in news { @take_command_or_reset(told) }
+  for told in news {
+    if told.kind is :solved { @take_solution(told.puzzle) }
+  }
+
+  @look_around()
+  for told in news {
+    if told.kind is :touch and @is_running { @puzzles[told.puzzle].touch(@now) }
+    if told.kind is :hint { @hinted.push(@puzzles[told.puzzle].standing()) }
+  }
+}
+
+fn Model.pass_a_minute(edit self) {
+  @now.elapsed += 1m
+  if not @is_running { return }
+
+  open = positions.filter(i => @puzzles[i].standing() is :open)
+  @minutes.push(ModelMinute { needed: open.filter(i => @puzzles[i].unneeded_since is none), open })
+  @now.time += 1m
+}
+
+fn live_through(needs: [Needs; puzzle_count], story: [Told], foreseen: [Instant?]) -> Model {
+  puzzles = positions.map(i => ModelPuzzle { routes: routes_of(needs, i) })
+  var model = Model { puzzles, foreseen }
+  for minute in first_minute..last_minute {
+    model.take_moment(story.filter(told => told.minute == minute))
+    if model.puzzles[exit].finish is not :not_yet { break }
+    model.pass_a_minute()
+    if model.minutes.size == time_limit { break }
+  }
+
+  model
 }
 
 // What staff left open depends on what the team solves afterward, so it's lived through twice.
 fn run_model(needs: [Needs; puzzle_count], story: [Told]) -> Model {
-  live_through(needs, story, live_through(needs, story, Map()).last_solved)
-}
-
-fn live_through(needs: [Needs; puzzle_count], story: [Told], last_solved: Map<Size, Int>) -> Model {
-  var model = Model {}, is_running = true, left_open = List<Size>()
-  var finished_by: List<Kind?> = List.filled(puzzle_count, none)
-  var opened: List<Int?> = List.filled(puzzle_count, none)
-  var work_began: List<Int?> = List.filled(puzzle_count, none)
-  var unneeded_since: List<Int?> = List.filled(puzzle_count, none)
-  var judged = Set<Size>(), touched_while_needed = Set<Size>()
-
-  for minute in first_minute..=last_minute {
-    news = story.filter(told => told.minute == minute and model.played < time_limit)
-    for told in news {
-      if told.kind is :stop | :reset { is_running = false }
-      if told.kind is :reset { left_open.retain(puzzle => puzzle != told.puzzle) }
-      if told.kind is :resume {
-        is_running = true
-        for puzzle in replace(edit left_open, []) {
-          is_solved_afterward = last_solved.get(puzzle) is some(last) and last >= minute
-          if puzzle == puzzle_count - 1 or is_solved_afterward { continue }
-          finished_by[puzzle] = finished_by[puzzle] else :skip
-        }
-      }
-
-      if told.kind is :skip and finished_by[told.puzzle] is none {
-        finished_by[told.puzzle] = :skip
-      }
-    }
-
-    for told in news {
-      if not is_running {
-        if told.kind is :solved { left_open.push(told.puzzle) }
-        continue
-      }
-
-      if told.kind is :solved { model.last_solved[told.puzzle] = minute }
-      if told.kind is :touch { model.touches[told.puzzle] += 1 }
-      if told.kind is :solved and finished_by[told.puzzle] is none {
-        finished_by[told.puzzle] = :solved
-      }
-    }
-
-    now = Instant { time: 1m * model.played, elapsed: 1m * (minute - first_minute) }
-    var open = List<Size>()
-    for puzzle in 0..puzzle_count {
-      if judged.has(puzzle) { continue }
-      is_solvable = has_clues(needs, puzzle, finished_by)
-      if is_solvable and opened[puzzle] is none { opened[puzzle] = model.played }
-
-      was_needed = unneeded_since[puzzle] is none
-      if was_needed and not is_needed(needs, puzzle, finished_by) {
-        unneeded_since[puzzle] = model.played
-      }
-
-      so_far = opened[puzzle].map(from => Span { from: 1m * from, to: 1m * model.played })
-      model.outcomes[puzzle] = match (finished_by[puzzle], so_far) {
-        (some(:skip), _) => :skipped(so_far)
-        (some(_), some(span)) => :solved(span)
-        (some(_), none) => :bypassed(now)
-        (none, some(span)) => :unfinished(span)
-        (none, none) => :locked
-      }
-
-      model.spent[puzzle] = until_unneeded(model.outcomes[puzzle], unneeded_since[puzzle])
-
-      // A skip in this minute came before its touches.
-      is_touched = is_running and news.any(told => told.kind is :touch and told.puzzle == puzzle)
-      if is_touched and is_solvable and finished_by[puzzle] is not some(:skip) {
-        work_began[puzzle] = work_began[puzzle] else model.played
-        if was_needed { touched_while_needed.add(puzzle) }
-      }
-
-      if work_began[puzzle] is some(from) {
-        work = Span { from: 1m * from, to: 1m * model.played }
-        model.worked[puzzle] = match finished_by[puzzle] {
-          some(:skip) => Outcome.skipped(work)
-          some(_) => Outcome.solved(work)
-          none if touched_while_needed.has(puzzle) =>
-            until_unneeded(:unfinished(work), unneeded_since[puzzle])
-          none => none
-        }
-      }
-
-      if finished_by[puzzle] is not none {
-        judged.add(puzzle)
-      } else if is_solvable {
-        open.push(puzzle)
-      } else if is_running {
-        model.early_touches[puzzle] += news.count(
-          told => told.kind is :touch and told.puzzle == puzzle
-        )
-      }
-    }
-
-    for told in news.filter(each => each.kind is :hint) {
-      standing: Standing = if judged.has(told.puzzle) {
-        :finished
-      } else if open.has(told.puzzle) {
-        :open
-      } else {
-        :locked
-      }
-
-      model.hinted.push(standing)
-    }
-
-    has_left = finished_by[puzzle_count - 1] is not none
-    if has_left or model.played == time_limit or minute == last_minute { break }
-    if not is_running { continue }
-
-    model.needed_by_minute.push(open.filter(puzzle => unneeded_since[puzzle] is none))
-    model.open_by_minute.push(open)
-    model.played += 1
-  }
-
-  model
+  first = live_through(needs, story, List<Instant?>.filled(puzzle_count, none))
+  live_through(needs, story, first.puzzles.map(puzzle => puzzle.last_solved))
 }
 
 // ## The real code
@@ -246,26 +265,28 @@ fn expect_agreement(needs: [Needs; puzzle_count], story: [Told]) {
 
   played = state.game("room", 1, moment(last_minute))
   model = run_model(needs, story)
-  expect played.end == 1m * model.played
-  expect played.outcomes == model.outcomes
-  expect List.filled_by(puzzle_count, i => effort.worked(played, i))
-    == model.worked.map(work => as_effort(try work))
-  expect played.touches.map(times => Int(times.size)) == model.touches
-  expect List.filled_by(puzzle_count, i => Int(played.early_touches(i))) == model.early_touches
-
-  by_minute =
-    stretches.of(played).flat_map(stretch => List.filled((stretch.to - stretch.from) / 1m, stretch))
-  expect by_minute.map(stretch => stretch.open) == model.open_by_minute
-  expect by_minute.map(stretch => stretch.needed) == model.needed_by_minute
-  expect model.needed_by_minute.all(needed => not needed.is_empty())
+  end = model.now.time
+  expect played.end == end
 
   var found = Report(state.design("room", 1))
   found.add(played)
-  for puzzle, record in found.puzzles {
-    expect record.outcomes == [model.outcomes[puzzle]]
-    expect record.spent == [model.spent[puzzle]].filter_map(as_effort)
-    expect record.bottleneck.time == 1m * model.needed_by_minute.count(needed => needed == [puzzle])
+  for i, puzzle in model.puzzles {
+    expect played.outcomes[i] == puzzle.outcome(end)
+    expect effort.worked(played, i) == puzzle.worked(end)
+    expect played.touches[i].size == puzzle.touches
+    expect played.early_touches(i) == puzzle.early_touches
+
+    record = found.puzzles[i]
+    expect record.outcomes == [puzzle.outcome(end)]
+    expect record.spent == if puzzle.spent(end) is some(spent) { [spent] } else { [] }
+    expect record.bottleneck.time == 1m * model.minutes.count(minute => minute.needed == [i])
   }
+
+  expect model.minutes.all(minute => not minute.needed.is_empty())
+  expect model.minutes == stretches.of(played).flat_map(stretch => {
+    minute = ModelMinute { open: stretch.open, needed: stretch.needed }
+    List.filled((stretch.to - stretch.from) / 1m, minute)
+  })
 
   verdicts = hints.verdicts(state.design("room", 1), played)
   expect verdicts.size == model.hinted.size
@@ -306,13 +327,10 @@ test "any hints and skips during a stop give the model's game" (
   needs: [Needs; puzzle_count],
   help: List<Help>,
 ) {
-  var story: List<Told> = [
-    Told { minute: first_minute + 1, kind: :stop, puzzle: 0, is_repeated: false },
-    Told { minute: last_minute - 3, kind: :resume, puzzle: 0, is_repeated: false },
-  ]
+  var story: List<Told> = [Told(first_minute + 1, :stop), Told(last_minute - 3, :resume)]
   for each in help {
     kind: Kind = if each.is_skip { :skip } else { :hint }
-    story.push(Told { minute: each.minute, kind, puzzle: each.puzzle, is_repeated: false })
+    story.push(Told(each.minute, kind, each.puzzle))
   }
 
   expect_agreement(needs, story)
@@ -326,10 +344,7 @@ test "whatever staff open or reset during a stop gives the model's game" (
   before: List<Told>,
   after: List<Told>,
 ) {
-  var stop: List<Told> = [
-    Told { minute: 4, kind: :stop, puzzle: 0, is_repeated: false },
-    Told { minute: 6, kind: :resume, puzzle: 0, is_repeated: false },
-  ]
+  var stop: List<Told> = [Told(4, :stop), Told(6, :resume)]
   for puzzle in opened {
     stop.push(Told { minute: 5, kind: :solved, puzzle, is_repeated: true })
   }
@@ -345,14 +360,11 @@ test "a touch at any moment gives the model's game" (
   finishes: [Help?; puzzle_count],
   stop: (Minute, Minute),
 ) {
-  var story: List<Told> = [
-    Told { minute: stop.0, kind: :stop, puzzle: 0, is_repeated: false },
-    Told { minute: stop.1, kind: :resume, puzzle: 0, is_repeated: false },
-  ]
+  var story: List<Told> = [Told(stop.0, :stop), Told(stop.1, :resume)]
   for finish in finishes {
     Help { minute, is_skip, puzzle } = finish else continue
     kind: Kind = if is_skip { :skip } else { :solved }
-    story.push(Told { minute, kind, puzzle, is_repeated: false })
+    story.push(Told(minute, kind, puzzle))
   }
 
   for minute in 0..last_minute {
@@ -420,10 +432,7 @@ test "there can be 10,000 versions of designs, and no more" {
 // ## Ties
 
 test "a skip comes before a solution at the same moment, whichever was told first" {
-  story = [
-    Told { minute: 5, kind: :solved, puzzle: 0, is_repeated: false },
-    Told { minute: 5, kind: :skip, puzzle: 0, is_repeated: false },
-  ]
+  story = [Told(5, :solved, puzzle: 0), Told(5, :skip, puzzle: 0)]
   var state = new_room(no_needs)
   first = each(0, 1)
   for id in [first, 1 - first] { state.tell(id, story[id]) }
