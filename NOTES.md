@@ -20,8 +20,6 @@
 ### Playing
 - Only a puzzle's first solution or skip counts, and a reset doesn't take it back. Either one unlocks what follows, even if it's a bypass, and a touch after it isn't early.
 - Bypassing the exit is an escape, and skipping it ends the game as `let-out`.
-- A prop that restarts itself after a wrong try must send `touch`, and not `reset`.
-- If a team leaves early and the host forgets `STOP`, staff can't be told from players before the first reset. The host mends that with a backdated `STOP`.
 - Any solution by the team before the game's end shows that staff hadn't left that puzzle open, even one after the host's `SKIP`. The puzzle is then skipped at that `SKIP`, and not at the `RESUME`.
 - The host may give a hint or skip a puzzle while the clock is stopped. Those keep their order, though they all show one time. They and `RESUME` are refused once the game is over.
 - A game ignores the touches, solutions, hints and skips of a puzzle that isn't in its version, though its log lists those that are entries. Any reset stops it. A prop's event is accepted if any version of the room has had its puzzle.
@@ -29,9 +27,9 @@
 ### Events of one moment
 The host's commands and props' resets take effect first, in the order that they were told, and then touches and solutions, however late any of them arrived. So a touch at the moment of a skip starts no `WORKED`, and a reset at the moment of staff's solution doesn't undo it.
 
-But a puzzle is finished, and what it unlocks is solvable, for the whole moment of its solution or skip. So a solution at the moment of its last clue is no bypass, though any earlier one is.
+But a puzzle is finished, and what it unlocks is solvable, for the whole moment of its solution or skip. So a hint at that moment is late, and a solution at the moment of its last clue is no bypass, though any earlier one is.
 
-What comes at the very moment that a puzzle is solved or stops being needed, that the exit is finished or that a hint's window ends is still in time, and a skip then doesn't cut that window short. What comes at the very moment of the time limit is too late. A log's `over` goes by the same.
+A touch at the very moment that its puzzle is solved or stops being needed is still in time. So is anything at the very moment that the exit is finished or a hint's window ends, and a skip then doesn't cut that window short. What comes at the very moment of the time limit is too late. A log's `over` goes by the same.
 
 ### Backdating and corrections
 - A backdated command goes to the game that had last started by then. So a backdated `START` takes the hints and skips from after its moment, up to the next game. Its game ends as `stopped` when that one begins, if it isn't over by then.

@@ -32,11 +32,7 @@ The demo tells the server about twelve games in [a cellar](demo/cellar.txt), and
     portrait      6       3          0        3  3 ignored  Look around
     portrait      3       0          2        1  1 ignored  Lift the frame
 
-`CONSOLE_TOKENS` has `name:token` pairs, separated by commas. `PROP_KEY` is one random word that all props share. Make it long, since guesses aren't slowed. The server exits with code 2 if the key is more than one word, or is over 497 bytes, which leaves no room for an event in a datagram's 512. Nothing is encrypted, so keep both ports on a network that players can't join.
-
-Start the server only once the machine's clock is right. A later correction takes effect at the next restart, and spoils the times of any game that's then going on. What was told before it keeps its wrong date in `STARTED` and `LOG`.
-
-A game that starts after that restart has the right times and dates, however soon it starts and through any later restart. It comes after the games before it, even if its `STARTED` reads earlier than theirs. For that, the server saves how far it has to stay ahead of a clock that was set back, and exits with code 1 if it can't. It can't know how long it was down, so an age that reaches back past that restart may be off. Games that were spoiled before the server saved this stay as they are.
+`CONSOLE_TOKENS` has `name:token` pairs, separated by commas. `PROP_KEY` is one random word that all props share. The server exits with code 2 if the key is more than one word, or is over 497 bytes, which leaves no room for an event in a datagram's 512.
 
 ## Describe a room
 
@@ -63,9 +59,10 @@ A datagram is six words, and the reply is `OK id` once the event is on disk, or 
 
     KEY ROOM PUZZLE touch|solved|reset ID AGE
 
-- `AGE` is how long ago it happened, such as `0s` or `1500ms`, so a prop needs no calendar clock. It's counted back from when the server reads the datagram, so any delay on the way makes the event that much later.
+- `AGE` is how long ago it happened, such as `0s` or `1500ms`, so a prop needs no calendar clock. It's counted back from when the server reads the datagram.
 - `ID` is a name that this puzzle's props never use again. A random word chosen at boot, plus a counter, will do.
 - Until there's a reply, send it again every second or so, with the same id and its new age.
+- A `reset` says that staff are in the room. So a prop that restarts itself after a wrong try must send `touch` instead.
 - Any reply is final. The reasons are `key`, `syntax`, `room`, `puzzle`, `full` and `reused`, for an id that was already used for another event.
 
 ## The console
@@ -89,7 +86,7 @@ A datagram is six words, and the reply is `OK id` once the event is on disk, or 
 | `REPORT room [version]` | Adds up the games of a version, including one that's still going on. Its first line says how many are left out as void or struck. |
 | `SHOW room [version]` | Prints a design. |
 
-A host's command is answered like `OK game 3 playing 12:30`, a question with `OK n` and n lines, and a refusal with `ERR word: explanation`. After `ERR down` or no reply, look at `LOG` before you send a command again, or a hint may be recorded twice. `STRIKE`, `RESTORE`, `VOID` and `UNVOID` are safe to repeat.
+A host's command is answered like `OK game 3 playing 12:30`, a question with `OK n` and n lines, and a refusal with `ERR word: explanation`.
 
 Games are numbered in the order that they were told. Without a number, `GAME` and `LOG` show the one that started last.
 
@@ -112,17 +109,10 @@ An *entry* is a saved `START`, `STOP`, `RESUME`, `HINT` or `SKIP`, or a prop's s
 - **A stray reset** stopped Ann's game above. `STRIKE cellar 45` gives her the rest of it.
 - **A misfiring prop** said `solved`. Strike that entry, and each repeat of it. If it was the exit, the game goes on, and what was `over` counts.
 - **A hint was sent twice.** Strike one of the two.
-- **A false `START`.** Strike it, and its game never took place. The entries after it fall to the game before, so send a backdated `RESUME` if that team played on. `GAMES` still lists it as `struck`, and `LOG` with its number shows the entry to restore. Restoring it ends the game before there, even if that was playing.
+- **A false `START`.** Strike it, and its game never took place. The entries after it fall to the game before, so send a backdated `RESUME` if that team played on, and see [the limits](#known-limits) if the false game had one. `GAMES` still lists it as `struck`, and `LOG` with its number shows the entry to restore. Restoring it ends the game before there, even if that was playing.
 - **A late `START`,** or an early one. Strike it, and send another with the right age, even if other games have been played since. The new game gets the next number.
 - **A `RESUME` that was meant as a `START`.** Strike it, and send a backdated `START`.
 - **A test run by staff** did take place, so don't strike it. `VOID cellar 7` leaves game 7 out of `REPORT`. Its status reads `void`, and otherwise it's a game like any other.
-
-If you strike a `START` whose game had a `RESUME`, that falls to the game before too. If that game was only stopped, it runs on, and the new `START` gets `ERR overlap`. So strike such `RESUME`s until the new game is there. Say that Cy's `START` is entry 52, and should have been 105 minutes ago, and that Cy's `RESUME` is entry 60:
-
-    STRIKE cellar 52
-    STRIKE cellar 60
-    AGO 105m START cellar Cy
-    RESTORE cellar 60
 
 ## Read the figures
 
@@ -130,11 +120,9 @@ If you strike a `START` whose game had a `RESUME`, that falls to the game before
 
 **Left open.** Staff may open a puzzle for the team, as when its lock jams. So one that says `solved` while the clock stands still counts as skipped at the `RESUME` that ends that stop. It doesn't if it's reset later in that stop, if the team solves it afterward, or if it's the exit, since staff may come in by that. With no `RESUME`, nothing is skipped. `LOG` shows just the solution, as `staff`.
 
-The server can't tell that from a test of the prop. If staff test one, and it sends no `reset`, its puzzle shows as skipped unless the team goes on to solve it. That also starts the clocks of what it unlocks, and can hide a real shortcut. Strike the solution, and each repeat of it, to undo the skip.
-
 **Outcomes.** In each game, a puzzle is one of these:
 - *solved*, and timed from when its prerequisites were first met
-- *bypassed*, if it was solved before that. It has no solving time, and the shortcut names the clues that were missing.
+- *bypassed*, if it was solved before that. It has no solving time, and the shortcut names the clues that were missing from the route that lacked the fewest.
 - *unfinished*, if it was solvable and the team didn't solve it
 - *skipped* by the host, or left open by staff
 - *locked*, if it never became solvable
@@ -143,7 +131,7 @@ The server can't tell that from a test of the prop. If staff test one, and it se
 
 **Not needed.** A puzzle isn't needed from the moment that every puzzle whose line names it is solvable, finished or itself not needed. So the vent isn't once the safe has opened the way to the door. One that no line names is always needed. If such a puzzle is never finished, it stays unfinished or locked, and its `SPENT` and `WORKED` end at that moment. A later touch starts nothing, and if it only became solvable afterward, `SPENT` is `0:00`. If it's finished after all, it's timed like any other. Its touches are counted and its hints judged either way.
 
-**Medians** are the time by which half of the teams that had a puzzle open had solved it. A team that didn't finish, or was let past, counts as needing at least the time that it spent. So a median can be a range, like `10:14-11:32`, or have no upper end, like `10:54+`.
+**Medians** are the time by which half of the teams that had a puzzle open had solved it. A team that didn't finish, or was let past, counts as needing at least the time that it spent, even if that's `0:00`. So a median can be a range, like `10:14-11:32`, or have no upper end, like `10:54+`.
 
 **`WORKED`** is how long a team worked on a puzzle. In `GAME` it runs from the first touch once the puzzle is solvable, until it's solved or skipped, or else until it isn't needed, to the game's end or to now. It's `-` if no touch started it, as for a prop that can't feel one. An early touch starts nothing, so it's never more than `SPENT`, and a bypassed or locked puzzle has none. In `REPORT` it's the median of those times, worked out and written like `MEDIAN`.
 
@@ -164,7 +152,39 @@ Read it beside a long `MEDIAN`:
 - *tried*, if the team touched it within the window
 - *ignored* otherwise
 
-Only the prop is told when a puzzle has used up its quota of 3,600 touches in an hour. The rest of that hour's touches are missing, so a hint that was tried may then show as ignored, and `WORKED` may start late or not at all. Solutions and resets each have the same quota, so a prop that keeps sending `solved` can lose the team's real solution.
+## Known limits
+
+Most of these give a wrong figure with no warning on the page. If a game can't be mended, `VOID` keeps it out of the report.
+
+**A used-up quota can lose a solution, or move `WORKED`.** Each puzzle may send 3,600 touches, 3,600 solutions and 3,600 resets in an hour. The rest get `ERR full`, and only the prop is told. So a prop that keeps sending `solved` can lose the team's real solution. Lost touches can make `WORKED` start late or not at all, depending on the order in which they arrived, and can make a hint that was tried show as ignored. Mend the prop. The host can't enter a solution or a touch, but a backdated `SKIP` unlocks what follows the puzzle.
+
+**A stalled server, or the order of two datagrams of one moment, can invent a shortcut or change `WORKED`.** An age is counted from when the server reads the datagram, so any delay makes the event that much later, and of two that happened together the one that's read second is later. A clue can then seem to be solved after the puzzle that needs it, or a touch after its solution. The host can't change an event's time. A `SKIP` of the clue, backdated to just before that puzzle's solution, removes the shortcut, but the clue then has no solving time.
+
+**A struck `START`'s `RESUME` and escape fall to the game before.** If that game was only stopped, it runs on, and may get the other team's escape. A new `START` in its place then gets `ERR overlap`. So strike those `RESUME`s too, until the new game is there. Say that Cy's `START` is entry 52, and should have been 105 minutes ago, and that Cy's `RESUME` is entry 60:
+
+    STRIKE cellar 52
+    STRIKE cellar 60
+    AGO 105m START cellar Cy
+    RESTORE cellar 60
+
+**A backdated `START` takes a later skip of the exit.** If the last team was let out after that moment, the new team is let out instead. Strike that `SKIP`, and send it again with an age that puts it before the new `START`.
+
+**A prop that sends a renamed puzzle's old name gets `OK`, and its touches and solutions are ignored.** `LOG` still lists its solutions, with no note. The renamed puzzle stays unfinished, and the next one looks bypassed. Rename the prop when you rename the puzzle. For a game that's already played, strike its `START`, and send it again under the old version, as in `AGO 2h START cellar@1 Ann`.
+
+**A prop that staff test looks left open.** If it says `solved` in a stop and sends no `reset`, its puzzle shows as skipped unless the team goes on to solve it. That also starts the clocks of what it unlocks, and can hide a real shortcut. Strike the solution, and each repeat of it.
+
+**Staff look like players until a `STOP` or the first reset.** If a team left early and the host forgot to stop its game, send a backdated `STOP`.
+
+**A command that gets `ERR down` or no reply may still have been saved.** Look at `LOG` before you send it again, or a hint may be recorded twice. `STRIKE`, `RESTORE`, `VOID` and `UNVOID` are safe to repeat.
+
+**Correcting the machine's clock spoils a game that's going on at the next restart,** which is when the correction takes effect. So start the server only once that clock is right, or else restart it between games.
+- What was told before the correction keeps its wrong date in `STARTED` and `LOG`, and a spoiled game can't be mended.
+- A game that starts after that restart has the right times and dates, through any later restart. It comes after the games before it, even if its `STARTED` reads earlier than theirs.
+- For that, the server saves how far it has to stay ahead of a clock that was set back, and exits with code 1 if it can't. It can't know how long it was down, so an age that reaches back past that restart may be off.
+
+**Nothing is encrypted, and guesses of the props' key aren't slowed.** Make the key long, and keep both ports on a network that players can't join.
+
+**A game with millions of events is slow.** A host's command holds up every room's props while it goes through its game's events, and a log is never cut short. If there isn't the memory for one, just that connection is closed. [Size](#size) has the figures. Mend a prop that chatters before it comes to that.
 
 ## What's proved
 
@@ -219,9 +239,9 @@ The first of those, and that a game is booked with a version that its room has, 
 
 Events are kept on disk for good. On a four-core test machine the server took 20,000 events a second. A report on 3,000 games of 100 puzzles took 3 s and under 200 MB, and no prop waited more than 20 ms meanwhile.
 
-A host's command holds up every room's props while it goes through its game's events. That took 0.2 s for a game with 350,000 touches, and 7.5 s and 1.2 GB for one with 8.4 million, which is about the most that the quota allows. A correction does the same, and took 0.7 s in a game with 2 million solutions, as did a `RESUME` after that many in one stop.
+A host's command took 0.2 s in a game with 350,000 touches, and 7.5 s and 1.2 GB for one with 8.4 million, which is about the most that the quota allows. A correction took 0.7 s in a game with 2 million solutions, as did a `RESUME` after that many in one stop.
 
-A log is never cut short. That game's took 5 s and 1.5 GB, and no prop waited more than 0.3 s meanwhile. If there isn't the memory for one, just that connection is closed.
+That game's log took 5 s and 1.5 GB, and no prop waited more than 0.3 s meanwhile.
 
 The first start on data from before `LOG` indexes the entries, which took under a second for 750,000 events.
 
