@@ -1,42 +1,125 @@
 # Where escape teams get stuck
 
-A server that collects the events of escape room props, times each puzzle from when it became solvable, and shows shortcuts, bottlenecks and useless hints. Props send datagrams over UDP. Hosts and designers type commands over TCP.
+This server shows the designer of an escape room where teams get stuck. You describe which puzzles unlock which. During a game, the room's props report each touch, solution and reset, and the host adds any hints. The server times each puzzle from the moment that it became solvable. It then shows which puzzles held teams up, which were solved without their clues, and which hints led nowhere.
 
-## Run it
+Hosts and designers type commands on a *console*, which is a plain TCP connection. Props send datagrams over UDP.
 
-    stet build
-    export TOKEN=$(openssl rand -hex 16) PROP_KEY=$(openssl rand -hex 16)
-    CONSOLE_TOKENS=ann:$TOKEN tmp/main --listen 127.0.0.1:7400 --props 127.0.0.1:7400 --data data &
-    sleep 2; demo/play.py 7400
+## Try it
 
-The demo tells the server about twelve games in [a cellar](demo/cellar.txt), and prints its report:
+Run these commands in bash, from the top of the project. The lines that begin with `#` are what you should see, though your dates and seconds will differ.
 
-    Version 1, 12 games, 11 escaped, 1 out-of-time
+Build the server, and start it on an empty folder. It needs a token for the console, and a key for the props. It also warns that the folder is new and has no backup, which is fine for now.
 
-    PUZZLE         MEDIAN  WORKED  SOLVED  BYPASSED  UNFINISHED  SKIPPED  LOCKED  EARLY
-    diary            4:31    0:59      12         0           0        0       0      0
-    portrait  13:40-14:09    3:43      10         0           2        0       0      0
-    clock            5:20    2:31      12         0           0        0       0      2
-    safe            12:49    2:52       6         4           2        0       0      6
-    vent           10:54+    6:38       4         0           6        0       2      0
-    door      10:14-11:32    2:55      11         0           1        0       0      5
+```bash
+stet build
+export TOKEN=$(openssl rand -hex 16) PROP_KEY=$(openssl rand -hex 16)
+CONSOLE_TOKENS=ann:$TOKEN tmp/main --listen 127.0.0.1:7400 --props 127.0.0.1:7400 --data $(mktemp -d) &
+sleep 2
+# listening on 127.0.0.1:7400
+```
 
-    SHORTCUT  GAMES  WITHOUT
-    safe          4  portrait
+Open a console and sign in. Any line-based client will do, but here bash is the client: `>&3` sends a line, and `head` reads the reply.
 
-    BOTTLENECK  GAMES  AVERAGE  SHARE
-    door           12    10:52    31%
-    portrait        9     3:47     8%
+```bash
+exec 3<>/dev/tcp/127.0.0.1/7400
+echo "AUTH $TOKEN" >&3; head -1 <&3
+# OK
+```
 
-    PUZZLE    GIVEN  HELPED  UNDECIDED  NOWHERE  WHY        HINT
-    portrait      6       3          0        3  3 ignored  Look around
-    portrait      3       0          2        1  1 ignored  Lift the frame
+Describe a room. This one is called the cellar, and a team has 60 minutes to get through its door.
+
+```bash
+echo "DESIGN cellar 60m 5m
+diary
+portrait
+clock needs diary
+safe needs clock and portrait
+vent needs portrait
+door needs safe or vent and clock
+." >&3; head -1 <&3
+# OK version 1
+```
+
+Start a game. So that there's something to read, say that it started ten minutes ago.
+
+```bash
+echo "AGO 10m START cellar The Smiths" >&3; head -1 <&3
+# OK game 1 playing 10:00
+```
+
+Now play the diary's prop. It says that it was touched eight minutes ago, and solved six minutes ago, and it gives each event an id.
+
+```bash
+exec 4<>/dev/udp/127.0.0.1/7400
+echo "$PROP_KEY cellar diary touch id-1 8m" >&4; head -1 <&4
+# OK id-1
+echo "$PROP_KEY cellar diary solved id-2 6m" >&4; head -1 <&4
+# OK id-2
+```
+
+Read the game. The diary took four minutes, and the team worked on it for two of them. The clock needs the diary, so its time only started then.
+
+```bash
+echo "GAME cellar" >&3; head -17 <&3
+# OK 16
+# GAME  STARTED               VERSION  STATUS   PLAYED  TEAM
+#    1  2027-01-09T14:00:00Z        1  playing   10:00  The Smiths
+#
+# PUZZLE    SOLVABLE  FINISHED  SPENT  WORKED  TOUCHES  EARLY  OUTCOME
+# diary         0:00      4:00   4:00    2:00        1      0  solved
+# portrait      0:00         -  10:00       -        0      0  unfinished
+# clock         4:00         -   6:00       -        0      0  unfinished
+# safe             -         -      -       -        0      0  locked
+# vent             -         -      -       -        0      0  locked
+# door             -         -      -       -        0      0  locked
+#
+# FROM     TO  OPEN
+# 0:00   4:00  diary, portrait
+# 4:00  10:00  portrait, clock
+#
+# AT  PUZZLE  VERDICT  HINT
+```
+
+A report adds up many games. Leave your trial out of it, and let [the demo](demo/play.py) tell the server about twelve made-up games and send `REPORT cellar`. Then stop the server.
+
+```bash
+echo "VOID cellar 1" >&3; head -1 <&3
+# OK game 1 void 10:00
+demo/play.py 7400
+# Version 1, 12 games, 11 escaped, 1 out-of-time, and 1 left out
+#
+# PUZZLE         MEDIAN  WORKED  SOLVED  BYPASSED  UNFINISHED  SKIPPED  LOCKED  EARLY
+# diary            4:31    0:59      12         0           0        0       0      0
+# portrait  13:40-14:09    3:43      10         0           2        0       0      0
+# clock            5:20    2:31      12         0           0        0       0      2
+# safe            12:49    2:52       6         4           2        0       0      6
+# vent           10:54+    6:38       4         0           6        0       2      0
+# door      10:14-11:32    2:55      11         0           1        0       0      5
+#
+# SHORTCUT  GAMES  WITHOUT
+# safe          4  portrait
+#
+# BOTTLENECK  GAMES  AVERAGE  SHARE
+# door           12    10:52    31%
+# portrait        9     3:47     8%
+#
+# PUZZLE    GIVEN  HELPED  UNDECIDED  NOWHERE  WHY        HINT
+# portrait      6       3          0        3  3 ignored  Look around
+# portrait      3       0          2        1  1 ignored  Lift the frame
+kill $!
+```
+
+Here four teams opened the safe without the portrait, the door held every team up, and half of the hints to look around were ignored. [Read the figures](#read-the-figures) explains each column.
+
+## Run it for a real room
+
+Give `--listen` and `--props` addresses that the consoles and the props can reach, and give `--data` a folder to keep, which is `data` if you leave it out. Read [the known limits](#known-limits) first, above all those on the network and the machine's clock.
 
 `CONSOLE_TOKENS` has `name:token` pairs, separated by commas. `PROP_KEY` is one random word that all props share. The server exits with code 2 if the key is more than one word, or is over 497 bytes, which leaves no room for an event in a datagram's 512.
 
 ## Describe a room
 
-Connect with any line-based client, and send `AUTH token` first. Then:
+A design has a line for each puzzle, and ends with a dot.
 
     DESIGN cellar 60m 5m
     diary
@@ -66,6 +149,8 @@ A datagram is six words, and the reply is `OK id` once the event is on disk, or 
 - Any reply is final. The reasons are `key`, `syntax`, `room`, `puzzle`, `full` and `reused`, for an id that was already used for another event.
 
 ## The console
+
+A console's first line is `AUTH token`. It can then send a `DESIGN`, or any of these.
 
 | Command | What it does |
 |-|-|
@@ -127,9 +212,9 @@ An *entry* is a saved `START`, `STOP`, `RESUME`, `HINT` or `SKIP`, or a prop's s
 - *skipped* by the host, or left open by staff
 - *locked*, if it never became solvable
 
-`EARLY` counts the touches from before a puzzle was solvable.
+`SPENT` is how long a puzzle was solvable and not finished, though it may end once the puzzle isn't needed. `EARLY` counts the touches from before a puzzle was solvable.
 
-**Not needed.** A puzzle isn't needed from the moment that every puzzle whose line names it is solvable, finished or itself not needed. So the vent isn't once the safe has opened the way to the door. One that no line names is always needed. If such a puzzle is never finished, it stays unfinished or locked, and its `SPENT` and `WORKED` end at that moment. A later touch starts nothing, and if it only became solvable afterward, `SPENT` is `0:00`. If it's finished after all, it's timed like any other. Its touches are counted and its hints judged either way.
+**Not needed.** A puzzle isn't needed from the moment that every puzzle whose line names it is solvable, finished or itself not needed. So the vent isn't once the safe has opened the way to the door. One that no line names is always needed. If a puzzle that isn't needed is never finished, it stays unfinished or locked, and its `SPENT` and `WORKED` end at that moment. A later touch starts nothing, and if it only became solvable afterward, `SPENT` is `0:00`. If it's finished after all, it's timed like any other. Its touches are counted and its hints judged either way.
 
 **Medians** are the time by which half of the teams that had a puzzle open had solved it. A team that didn't finish, or was let past, counts as needing at least the time that it spent, even if that's `0:00`. So a median can be a range, like `10:14-11:32`, or have no upper end, like `10:54+`.
 
@@ -141,7 +226,7 @@ Read it beside a long `MEDIAN`:
 
 `WORKED` is only over the games in which a touch started it. Those may be fewer than `MEDIAN`'s, so it can even be the longer of the two.
 
-**A bottleneck** is a stretch in which just one of the open puzzles is needed. `GAME` lists all that are open, as in `vent (not needed), door (bottleneck)`, and a stretch also ends when one of them stops being needed. `AVERAGE` is over the games that had it, and `SHARE` is of all the time played.
+**A bottleneck** is a stretch in which just one of the open puzzles is needed. `GAME` lists all that are open in each stretch, as in `vent (not needed), door (bottleneck)`, and a stretch also ends when one of them stops being needed. `AVERAGE` is over the games that had it, and `SHARE` is of all the time played.
 
 **A hint** gets the first of these verdicts that fits. All but *helped* and *undecided* count as leading nowhere.
 - *late*, if its puzzle was already finished
@@ -186,62 +271,44 @@ Most of these give a wrong figure with no warning on the page. If a game can't b
 
 **A game with millions of events is slow.** A host's command holds up every room's props while it goes through its game's events, and a log is never cut short. If there isn't the memory for one, just that connection is closed. [Size](#size) has the figures. Mend a prop that chatters before it comes to that.
 
-## What's proved
+## What's proved, and what's only tested
 
-**A game,** given its design and its events:
-- The clock runs from the start, except between a stop or a reset and the host's next resume. Its reading is just the time that it has run, and what happens while it stands still keeps its order.
-- The game ends when the exit is finished or the time limit is reached, and no sooner.
-- Its touches and solutions are the ones that came while the clock ran, and its hints are the host's. So are its skips, except of what staff left open. None counts from after the end. Up to then, every touch of one of its puzzles counts once, and so does every hint for one, and each one's earliest solution or skip.
-- Nothing that a prop says while the clock stands still becomes a solution or ends the game. What staff left open is skipped at that `RESUME` just as is described above, unless it was already finished. That leaves out a reset at the very moment of the `RESUME`, which is only tested.
-- A puzzle's clock starts at the very moment that its prerequisites are first met, and no time is negative.
-- A solution from before that moment is a bypass, and one from then on isn't. A bypass names the clues of the route that lacked the fewest. A puzzle that was solvable and never finished is unfinished.
-- A puzzle stops being needed at the very moment that's described above. If it's unfinished, `SPENT` is just the time that it was open and needed. Otherwise it's the whole time that it was open.
-- `WORKED` starts at the earliest touch from when the puzzle was solvable, up to its solution or before its skip, or if it's unfinished, up to the game's end or the moment that it stopped being needed. Without such a touch there's none. It ends when and how `SPENT` does, so it's never negative or more than `SPENT`.
-- Stretches are in order, have no gaps, and cover every moment at which a puzzle was open. Each lists exactly the open ones, and which of those are needed.
-- At least one open puzzle is needed at every moment of play, in any design that can be read from a `DESIGN`'s lines.
-- Each hint gets the verdict that's described above, by its design's window, and no two get the credit for one solution. None is early, tried or ignored unless its whole window had passed before its puzzle or the game ended.
+`stet prove` checks the proofs, and `stet test --scripts` runs the tests.
 
-**A report:**
-- However a game ended, it adds each of its outcomes, times worked, shortcuts and hints once. For each puzzle that was ever the only one that was open and needed, it adds one game and the time of those stretches.
-- A puzzle's five counts are exact. A median's bounds are right, with unfinished teams included, and no wider than they have to be.
-- It adds only games of the version that was asked for, and none that's void or struck. Its numbers of games added and left out are right, given the room's highest game number.
+**These are proved of a game,** given its design and its events:
+- Its clock runs from the start, except between a stop or a reset and the next `RESUME`. It ends when the exit is finished or the time is up, and no sooner.
+- Up to its end, each of the team's touches and the host's hints counts once, and so does each puzzle's earliest solution or skip. Nothing that a prop says while the clock stands still becomes a solution or ends the game.
+- A puzzle's clock starts at the moment that its prerequisites are first met. An earlier solution is a bypass, and a solvable puzzle that's never finished is unfinished.
+- What staff left open, what a shortcut lacked, when a puzzle stops being needed, `SPENT`, `WORKED`, the stretches and the hints' verdicts are as [Read the figures](#read-the-figures) says. That leaves out a reset at the very moment of a `RESUME`.
+- At every moment of play, at least one open puzzle is needed, in any design that `DESIGN` accepts.
 
-**Saved data,** if the store does what its authors say:
-- No request changes or removes a design, a game, an event or an event's id, and each write saves as many props' events as new ids.
-- A new version is saved with its time, which never changes. A game is booked with the version that the host named. Otherwise it gets the latest, or if it's backdated, the one that was latest at its start, or the first if there was none. It's worked out, shown and reported by that version from then on.
-- A game only starts if the one before it was over by then, or was stopped and not resumed later. Finding that game and its resumes is only tested.
-- A game and its clock are worked out only from saved events that aren't struck, and a game whose `START` is struck is never worked out.
-- A strike or a restore changes nothing but whether one entry of that room is struck. Any game that isn't struck can be voided or put back, and that changes nothing else.
-- A prop's event with a new id is saved at the time that the server read it, less its age, unless its room or puzzle is unknown or its quota is used up. An id that comes again changes nothing. The reply is `OK` only after the store has taken the change.
-- A datagram only reaches saved data with the key, and a console only after its token was accepted.
+**These are proved of a report:**
+- It adds only games of the version that was asked for, and none that's void or struck.
+- Adding a game adds each of its outcomes, times, shortcuts, bottlenecks and hints once, however it ended.
+- A puzzle's five counts of outcomes are exact. A median's bounds are right, and no wider than they have to be.
 
-The first of those, and that a game is booked with a version that its room has, are also checked on every write. That a game's stops, resets and resumes are in order, and none is from before its start, is checked each time that it's read.
+**These are proved of the saved data,** if the store does what its authors say:
+- No request changes or removes a design, a game or an event. That's also checked on every write.
+- Unless it's refused, a prop's event is saved once for its id, at the time that it was read less its age. The reply is `OK` only after the store has taken it.
+- A game gets the version that its `START` calls for, and is judged by that one from then on.
+- A game only starts if the one before it was over, or was stopped and not resumed later. Finding that game and its resumes is only tested.
+- A game is worked out only from saved events that aren't struck. A correction changes only whether one entry is struck, or one game is void.
+- No datagram reaches the saved data without the key, and no console without a token.
 
-**Only tested:**
-- Which saved events are fetched for a game, which game a backdated command goes to, which entries a log lists, which one a number strikes, and when a command is refused. These are compared with plain lists, over several rooms, versions and games, and whole games with a minute-by-minute model.
-- That a console's command does what was typed, to the room, game or entry that it names, with its `AGO` and `@`. So it's only tested that a stop, a resume, a hint or a skip is saved at its time.
-- That a version's time is when its last line was read.
-- That a report has each of its games just once, as that game stands now.
-- That a start never takes playing time or an escape from another game.
-- That no event counts in two games, that a strike leaves games as if the entry had never been told, and that restoring it undoes that exactly.
-- A log's readings and notes.
-- That what was acknowledged survives. Simulated crashes, disk faults and races check that for an event, a host's stop and each of the four corrections.
-- The counts of early touches, and the order of hints, or of a solution and a skip, that have the same time.
-- That `WORKED` is the same however late, however often and in whatever order the datagrams arrive. That doesn't hold once a quota is used up, or if a delay on the way makes an event's time late.
-- That a touch with the same reading as a skip came after it.
-- That a game keeps its times and dates after the machine's clock was wrong.
-- The server's time, the quotas' counts, and reading designs, commands, ages and datagrams.
-- That the server only starts with a key that a datagram can carry.
-- That a refusal tells nothing of the key or a token.
-- The printed pages: that each figure is in its column, their rounding and order, `AVERAGE` and `SHARE`, the remarks in `OPEN`, and the counts of statuses and verdicts.
+**The rest is only tested,** much of it against simple models and with simulated crashes, disk faults and races:
+- Reading commands, designs and datagrams, and doing what a command says, in the right game and at the right time.
+- Which saved events make up a game or a log, and that a report has each of its games just once.
+- That no event counts in two games, that a start takes no playing time or escape from another game, and that `RESTORE` undoes a strike exactly.
+- That what was acknowledged survives a crash, and that a later game keeps its times after the machine's clock was wrong.
+- That `WORKED` doesn't depend on the order of the datagrams, within [the known limits](#known-limits).
+- The order of some events of one moment, such as a solution and a skip, or a reset and a `RESUME`.
+- The quotas, the counts of early touches, a log's notes, and the pages as they're printed, with `AVERAGE` and `SHARE`.
 
 ## Size
 
 Events are kept on disk for good. On a four-core test machine the server took 20,000 events a second. A report on 3,000 games of 100 puzzles took 3 s and under 200 MB, and no prop waited more than 20 ms meanwhile.
 
-A host's command took 0.2 s in a game with 350,000 touches, and 7.5 s and 1.2 GB for one with 8.4 million, which is about the most that the quota allows. A correction took 0.7 s in a game with 2 million solutions, as did a `RESUME` after that many in one stop.
-
-That game's log took 5 s and 1.5 GB, and no prop waited more than 0.3 s meanwhile.
+A host's command took 0.2 s in a game with 350,000 touches, and 7.5 s and 1.2 GB in one with 8.4 million, which is about the most that the quota allows. A correction took 0.7 s in a game with 2 million solutions, as did a `RESUME` after that many in one stop. That game's log took 5 s and 1.5 GB, and no prop waited more than 0.3 s meanwhile.
 
 The first start on data from before `LOG` indexes the entries, which took under a second for 750,000 events.
 
@@ -249,5 +316,7 @@ The first start on data from before `LOG` indexes the entries, which took under 
 
 - `main` starts `props` (UDP) and `talk` (TCP, with `protocol`, `commands` and `queries`), which share `state`.
 - `design`, `game_clock`, `moves`, `left_open`, `timing`, `unneeded` and `game` work out a game, and `effort`, `stretches`, `hints`, `figures` and `report` draw conclusions. None of them does any input or output.
-- `src/proofs` has the lemmas of the modules with the same names.
 - `game_view`, `game_log` and `report_view` lay out the answers.
+- `src/proofs` has the lemmas of the modules with the same names.
+- A module's tests are beside it, and most play in the small room of `study.tests`. `state.tests` and `queries.tests` have the models.
+- `main.tests` and `src/scenes` run the real `main` on a simulated machine, and `test/` runs the built server on this page's example and on large inputs.
