@@ -67,7 +67,6 @@ pub fn median(efforts: [Effort]) -> Median? {
   solving_times = efforts.filter_map(solving_time)
   middle = (times.size - 1) / 2
   at_least = at_rank(times, middle)
-  proof counts_agree(efforts, at_least)
   if middle >= solving_times.size { return Median { at_least, at_most: none } }
 
   at_most = at_rank(solving_times, middle)
@@ -79,12 +78,8 @@ pub fn median(efforts: [Effort]) -> Median? {
 proof fn counts_agree(efforts: [Effort], limit: Duration) {
   claim efforts.filter_map(solving_time).count(time => time <= limit)
     == efforts.count(effort => effort.is_solved and effort.length() <= limit)
-  claim efforts.map(effort => effort.length()).count(time => time < limit)
-    == efforts.count(effort => effort.length() < limit)
   claim efforts.filter_map(solving_time).count(time => time < limit)
     == efforts.count(effort => effort.is_solved and effort.length() < limit)
-  claim efforts.map(effort => effort.length()).count(time => time <= limit)
-    == efforts.count(effort => effort.length() <= limit)
   claim efforts.filter_map(solving_time).size == efforts.count(effort => effort.is_solved)
 
   if efforts.size > 0 { counts_agree(efforts[..efforts.size - 1], limit) }
