@@ -12,11 +12,9 @@ pub fn Finish.instant(self) -> Instant? {
   }
 }
 
-// A time in which a puzzle was open, which is solvable and not finished, whether or not it was
-// needed. It includes `from`, and not `to`.
+// A time in which a puzzle was open: solvable and not finished, whether or not it was needed. It
+// includes `from`, and not `to`. The part that the figures count is an Effort.
 pub data Span { from: Duration, to: Duration }
-
-pub fn Span.length(self) -> Duration { @to - @from }
 
 pub type Outcome =
   | solved(Span)
@@ -27,7 +25,7 @@ pub type Outcome =
 
 // When the team could have been working on the puzzle.
 pub fn Outcome.span(self) -> Span? {
-  // A bypass has no time, and an unfinished puzzle keeps the time that was spent on it.
+  // A bypass has no time, and an unfinished puzzle keeps the time that it was open.
   claim if self is :bypassed(_) | :locked | :skipped(none) { result is none }
   claim if self is :solved(span) | :unfinished(span) | :skipped(some(span)) { result == span }
 
